@@ -1,0 +1,41 @@
+// matcher --coach HOST:PORT [--data DIR]
+//
+// Aligns what riders did with their coach's planned intervals. README.md has the protocols.
+import cli
+import net
+import system
+import tasks
+import server/config
+import server/listener
+import server/saved_state
+import ./state { database }
+import ./talk
+
+data Options is cli.Cli {
+  coach: net.Address,  // where the coach connects, over TCP
+  data: cli.File?,     // the folder that holds everything saved (data by default)
+}
+
+fn serve(options: Options, tokens: config.Tokens) {
+  has_listened = listener.serve(
+    options.coach.host,
+    options.coach.port,
+    talk.options,
+    port => Console.line("listening on {options.coach.line_with_port(port)}"),
+    connection => talk.handle_connection(edit connection, tokens),
+    talk.send_goodbye,
+  )
+  if not has_listened { tasks.quit(1) }
+}
+
+// The exit code is 2 for a bad setting, 3 if the data is in use, 4 if it's damaged, and 1 for any
+// other failure.
+fn main() {
+  system.private_file_modes()  // so that this machine's other users can't read what it saves
+  options = cli.read<Options>("matcher")
+  tokens = config.tokens_from_env("COACH_TOKENS")
+  data: Path = options.data?.path() else "data"
+  with saved_state.Store = database.open_in(data, saved_state.Options {}) {
+    database.upkeep().run(() => serve(options, tokens))
+  }
+}
