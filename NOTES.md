@@ -14,3 +14,6 @@ SPEC.md is a brief, so these are guesses that the owner may want to change.
 4. My targets come from my fitness setting on the day of the ride. A setting for a later day never changes them.
 5. A reading that the server has confirmed is never lost or changed, however datagrams are repeated or reordered.
 6. Only my bike can add to my rides, and only the coach can read them.
+
+## Other rules
+- An assignment keeps the workout as it was when it was assigned. To pass on an edit, assign it again.

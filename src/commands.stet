@@ -1,8 +1,11 @@
 // The coach's commands. A write gets its reply only once it's safely on disk.
+import server/marks
 import server/rules
+import server/store
+import ./fitness { Setting, Threshold }
 import ./rejection { Rejection }
 import ./state { database, State }
-import ./units { parse_name }
+import ./units { parse_day, parse_name, parse_number }
 import ./workouts
 
 // Returns the lines of the reply.
@@ -12,11 +15,19 @@ pub fn run(command: Str, arguments: [Str]) -> List<Text> {
     "RETIRE" => retire_workout(arguments)
     "WORKOUTS" => list_workouts(arguments)
     "SHOW" => show_workout(arguments)
+    "RIDER" => add_rider(arguments)
+    "RIDERS" => list_riders(arguments)
+    "FITNESS" => set_fitness(arguments)
+    "UNSET" => unset_fitness(arguments)
+    "HISTORY" => list_fitness(arguments)
+    "ASSIGN" => assign(arguments)
+    "UNASSIGN" => unassign(arguments)
+    "PLAN" => show_plan(arguments)
     else => fail Rejection.unknown
   }
 }
 
-fn change(apply: pure fn(edit State) fails Rejection uses nothing) {
+fn change(apply: pure fn(edit State) fails Rejection allowing marks.Rows) {
   database.change(rules.no_caller(), (state, _) => apply(edit state))
 }
 
@@ -43,4 +54,61 @@ fn list_workouts(arguments: [Str]) -> List<Text> {
 fn show_workout(arguments: [Str]) -> List<Text> {
   [name] = arguments else fail Rejection.bad
   [database.state().workout(parse_name(name)).text()]
+}
+
+// ## Riders
+
+fn add_rider(arguments: [Str]) -> List<Text> {
+  [rider] = arguments else fail Rejection.bad
+  change(state => state.add_rider(parse_name(rider)))
+  []
+}
+
+fn list_riders(arguments: [Str]) -> List<Text> {
+  if not arguments.is_empty() { fail Rejection.bad }
+  database.state().rider_names().map(name => "{name}")
+}
+
+// ## Fitness
+
+fn set_fitness(arguments: [Str]) -> List<Text> {
+  [rider, day, watts] = arguments else fail Rejection.bad
+  threshold = Threshold.of(parse_number(watts)) else fail Rejection.bad
+  change(state => state.set_fitness(parse_name(rider), Setting { day: parse_day(day), threshold }))
+  []
+}
+
+fn unset_fitness(arguments: [Str]) -> List<Text> {
+  [rider, day] = arguments else fail Rejection.bad
+  change(state => state.unset_fitness(parse_name(rider), parse_day(day)))
+  []
+}
+
+fn list_fitness(arguments: [Str]) -> List<Text> {
+  [rider] = arguments else fail Rejection.bad
+  history = database.state().fitness_history(parse_name(rider))
+  history.map(setting => "{setting.day} {setting.threshold}W")
+}
+
+// ## Assignments
+
+fn assign(arguments: [Str]) -> List<Text> {
+  [rider, day, workout] = arguments else fail Rejection.bad
+  change(state => state.assign(parse_name(rider), parse_day(day), parse_name(workout)))
+  []
+}
+
+fn unassign(arguments: [Str]) -> List<Text> {
+  [rider, day] = arguments else fail Rejection.bad
+  change(state => state.unassign(parse_name(rider), parse_day(day)))
+  []
+}
+
+fn show_plan(arguments: [Str]) -> List<Text> {
+  [rider, day] = arguments else fail Rejection.bad
+  assignment = store.read_state(
+    database.state(),
+    state => state.assignment(parse_name(rider), parse_day(day)) else fail Rejection.missing,
+  )
+  ["{assignment.name} {assignment.workout.text()}"]
 }

@@ -72,3 +72,47 @@ test "the coach adds, replaces and retires workouts, and they survive a power fa
     expect coach("RETIRE spin") == "ERR missing"
   })
 }
+
+// ## Riders and their plans
+
+test "a rider's fitness settings are kept by day, and can be corrected" {
+  with_server(() => {
+    expect coach("FITNESS ann 2027-01-01 200") == "ERR missing"
+    expect coach("RIDER ann") == "OK 0"
+    expect coach("RIDER ann") == "ERR exists"
+    expect coach("RIDER anna") == "OK 0"
+    expect coach("RIDERS") == "OK 2\nann\nanna"
+
+    for setting in ["2027-03-01 220", "2027-01-01 20", "2027-01-01 200", "2072-01-01 210"] {
+      expect coach("FITNESS ann {setting}") == "OK 0"
+    }
+
+    for setting in ["2027-02-30 200", "2027-02-01 19", "2027-02-01 1001", "2027-02-01"] {
+      expect coach("FITNESS ann {setting}") == "ERR bad"
+    }
+
+    expect coach("UNSET ann 2072-01-01") == "OK 0"
+    expect coach("UNSET ann 2072-01-01") == "ERR missing"
+    expect coach("HISTORY ann") == "OK 2\n2027-01-01 200W\n2027-03-01 220W"
+    expect coach("HISTORY anna") == "OK 0"
+  })
+}
+
+test "an assignment keeps the workout as it was when it was assigned" {
+  with_server(() => {
+    expect coach("RIDER ann") == "OK 0"
+    expect coach("ASSIGN ann 2027-01-07 spin") == "ERR missing"
+    expect coach("WORKOUT spin easy:30m@60") == "OK 0"
+    expect coach("ASSIGN bo 2027-01-07 spin") == "ERR missing"
+    expect coach("ASSIGN ann 2027-01-07 spin") == "OK 0"
+    expect coach("WORKOUT spin easy:45m@60") == "OK 0"
+    expect coach("ASSIGN ann 2027-01-08 spin") == "OK 0"
+    expect coach("RETIRE spin") == "OK 0"
+
+    cut_power_and_restart()
+    expect coach("PLAN ann 2027-01-07") == "OK 1\nspin easy:30m@60"
+    expect coach("PLAN ann 2027-01-08") == "OK 1\nspin easy:45m@60"
+    expect coach("UNASSIGN ann 2027-01-08") == "OK 0"
+    expect coach("PLAN ann 2027-01-08") == "ERR missing"
+  })
+}

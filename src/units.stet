@@ -1,5 +1,6 @@
 // Names and quantities. Each one's range is part of its type, so it's checked once, where it's read
 // from the network or the disk.
+import time { Date }
 import ./rejection { Rejection }
 
 pub const max_ride_seconds = 8 * 3600
@@ -14,6 +15,8 @@ fn is_name(text: Str) -> Bool {
 }
 
 pub fn parse_name(word: Str) -> Name { Name.of(word) else fail Rejection.bad }
+
+pub fn parse_day(word: Str) -> Date { Date.parse(word) else fail Rejection.bad }
 
 pub fn parse_number(word: Str) -> Int {
   Int.of(word.parse_digits(10) else fail Rejection.bad) else fail Rejection.bad
