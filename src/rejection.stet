@@ -1,7 +1,8 @@
 // Why a command or a datagram was rejected. The sender gets "ERR" and the case's name.
 pub type Rejection =
-  | unknown  // There's no such command.
-  | bad      // An argument is missing, malformed or out of range.
-  | missing  // There's no such workout, rider, setting or assignment.
-  | exists   // A rider already has that name.
-  | full     // A quota has been reached.
+  | unknown   // There's no such command.
+  | bad       // An argument is missing, malformed or out of range.
+  | missing   // There's no such workout, rider, setting, assignment or ride.
+  | exists    // A rider already has that name.
+  | conflict  // The bike has already said something else about that ride.
+  | full      // A quota has been reached.

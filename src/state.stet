@@ -4,11 +4,13 @@ import server/saved_state
 import server/store
 import ./fitness { Setting, Threshold }
 import ./rejection { Rejection }
-import ./units { Name }
+import ./rides { Minute, Recording, Ride, Start, Watts }
+import ./units { Name, Seconds }
 import ./workouts { Workout }
 
 const max_workouts = 10_000
 const max_riders = 10_000
+const max_rides_per_rider = 20_000
 
 data Rider {}
 
@@ -20,6 +22,8 @@ pub type State {
   riders: store.Table<Name, Rider> = store.Table(),
   thresholds: store.Table<(Name, Date), Threshold> = store.Table(),
   assignments: store.Table<(Name, Date), Assignment, store.OnDisk> = store.Table(),
+  rides: store.Table<(Name, Start), Ride, store.OnDisk> = store.Table(),
+  minutes: store.Table<(Name, Start, Int), Minute, store.OnDisk> = store.Table(),
 }
 
 pub State is store.Tables
@@ -27,7 +31,15 @@ pub State is store.Tables
 pub const database = saved_state.Database<State>.new()
 
 pub State is saved_state.Stored {
-  fn rules(_before: State, _after: State, edit _tx: saved_state.Tx) {}
+  fn rules(before: State, after: State, edit tx: saved_state.Tx) {
+    tx.guard_rule("a saved reading is never changed or removed", after.keeps_readings_of(before))
+  }
+}
+
+fn State.keeps_readings_of(self, before: State) -> Bool {
+  @minutes.all_changes(before.minutes, (_, old_minute, new_minute) => {
+    (new_minute else Minute {}).keeps_readings_of(old_minute else Minute {})
+  })
 }
 
 // ## The catalog
@@ -92,4 +104,46 @@ pub fn State.assign(edit self, rider: Name, day: Date, name: Name) {
 pub fn State.unassign(edit self, rider: Name, day: Date) {
   if not @assignments.has((rider, day)) { fail Rejection.missing }
   @assignments.remove((rider, day))
+}
+
+// ## Rides
+
+pub fn State.recording(self, rider: Name, start: Start) -> Recording {
+  ride = @rides.get((rider, start)) else fail Rejection.missing
+  var readings = List<Watts?>()
+  for number in 0..ride.seconds.ceil_div(60) {
+    minute = @minutes.get((rider, start, number)) else Minute {}
+    readings.extend(minute.readings)
+  }
+
+  readings.truncate(ride.seconds)
+  Recording { readings, has_ended: ride.has_ended }
+}
+
+// If this fails, discard the state, since some of the readings may have been added.
+fn State.add_readings(edit self, rider: Name, start: Start, first: Seconds, readings: [Watts]) {
+  end = Seconds.of(first + readings.size) else fail Rejection.bad
+  @update_ride(rider, start, ride => ride.reach(end))
+  for number in first / 60..end.ceil_div(60) {
+    saved = @minutes.get((rider, start, number)) else Minute {}
+    var minute = saved
+    for second in max(first, number * 60)..min(end, (number + 1) * 60) {
+      minute.record(second % 60, readings[second - first])
+    }
+
+    if minute != saved { @minutes.put((rider, start, number), minute) }
+  }
+}
+
+fn State.end_ride(edit self, rider: Name, start: Start, seconds: Seconds) {
+  @update_ride(rider, start, ride => ride.end(seconds))
+}
+
+// Any datagram may be the first to arrive, so this begins the ride if it has to.
+fn State.update_ride(edit self, rider: Name, start: Start, update: fn(edit Ride) fails Rejection) {
+  saved = @rides.get((rider, start))
+  if saved is none and @rides.count_under(rider) >= max_rides_per_rider { fail Rejection.full }
+  var ride = saved else Ride {}
+  update(edit ride)
+  if saved != ride { @rides.put((rider, start), ride) }
 }

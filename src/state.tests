@@ -1,0 +1,65 @@
+const start = Start { day: Date { year: 2027, month: 1, day: 7 }, second: 18 * 3600 }
+
+fn state_with_ann() -> State {
+  var state = State {}
+  state.add_rider("ann")
+  state
+}
+
+test "readings that never arrived leave holes, at either end too" {
+  var state = state_with_ann()
+  state.add_readings("ann", start, 4, [0, 210])
+  state.add_readings("ann", start, 1, [200])
+  expect state.recording("ann", start)
+    == Recording { readings: [none, 200, none, none, 0, 210], has_ended: false }
+
+  state.end_ride("ann", start, 7)
+  expect state.recording("ann", start)
+    == Recording { readings: [none, 200, none, none, 0, 210, none], has_ended: true }
+}
+
+test "a bike can't contradict what it has already said" {
+  var state = state_with_ann()
+  state.add_readings("ann", start, 0, [200, 210])
+  expect state.add_readings("ann", start, 1, [211]) fails Rejection.conflict
+  expect state.end_ride("ann", start, 1) fails Rejection.conflict
+
+  state.end_ride("ann", start, 3)
+  state.end_ride("ann", start, 3)
+  expect state.end_ride("ann", start, 4) fails Rejection.conflict
+  expect state.add_readings("ann", start, 2, [220, 230]) fails Rejection.conflict
+  state.add_readings("ann", start, 2, [220])
+  expect state.recording("ann", start).readings == [200, 210, 220]
+}
+
+test "a ride can last eight hours, and no longer" {
+  var state = state_with_ann()
+  expect state.add_readings("ann", start, 8 * 3600 - 1, [90, 90]) fails Rejection.bad
+  state.add_readings("ann", start, 8 * 3600 - 1, [90])
+  expect state.recording("ann", start).readings.size == 8 * 3600
+}
+
+test "batches in any order, repeated or overlapping, give the same ride" (batches: List<(u8, u8)>) {
+  var state = state_with_ann(), expected = List<Watts?>()
+  state.add_readings("ann", start, 0, [])
+  for (first, count) in batches {
+    state.add_readings("ann", start, first, List<Watts>.filled_by(count, i => 3 * (first + i)))
+    expected.grow_to(Int(first) + count, none)
+    for second in Int(first)..Int(first) + count { expected[second] = 3 * second }
+  }
+
+  expect state.recording("ann", start).readings == expected
+}
+
+test "the store's rule notices a reading that's changed or removed" {
+  var before = state_with_ann()
+  before.add_readings("ann", start, 0, [200])
+
+  var added = copy before, changed = copy before, removed = copy before, other = Minute {}
+  added.add_readings("ann", start, 1, [210])
+  other.record(0, 201)
+  changed.minutes.put(("ann", start, 0), other)
+  removed.minutes.remove(("ann", start, 0))
+  expect added.keeps_readings_of(before)
+  expect not changed.keeps_readings_of(before) and not removed.keeps_readings_of(before)
+}
