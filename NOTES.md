@@ -17,3 +17,5 @@ SPEC.md is a brief, so these are guesses that the owner may want to change.
 
 ## Other rules
 - An assignment keeps the workout as it was when it was assigned. To pass on an edit, assign it again.
+- A ride is whatever the bike sends under one start time. Each ride on a day is aligned with that day's plan by itself, and one that passes midnight belongs to the day that it began.
+- The bike's clock is trusted. A ride with a wrong date is saved under that date.

@@ -2,11 +2,14 @@
 import server/marks
 import server/rules
 import server/store
+import ./datagrams
 import ./fitness { Setting, Threshold }
 import ./rejection { Rejection }
 import ./state { database, State }
 import ./units { parse_day, parse_name, parse_number }
 import ./workouts
+
+const rides_per_page = 100
 
 // Returns the lines of the reply.
 pub fn run(command: Str, arguments: [Str]) -> List<Text> {
@@ -16,6 +19,7 @@ pub fn run(command: Str, arguments: [Str]) -> List<Text> {
     "WORKOUTS" => list_workouts(arguments)
     "SHOW" => show_workout(arguments)
     "RIDER" => add_rider(arguments)
+    "REKEY" => replace_key(arguments)
     "RIDERS" => list_riders(arguments)
     "FITNESS" => set_fitness(arguments)
     "UNSET" => unset_fitness(arguments)
@@ -23,6 +27,7 @@ pub fn run(command: Str, arguments: [Str]) -> List<Text> {
     "ASSIGN" => assign(arguments)
     "UNASSIGN" => unassign(arguments)
     "PLAN" => show_plan(arguments)
+    "RIDES" => list_rides(arguments)
     else => fail Rejection.unknown
   }
 }
@@ -60,8 +65,16 @@ fn show_workout(arguments: [Str]) -> List<Text> {
 
 fn add_rider(arguments: [Str]) -> List<Text> {
   [rider] = arguments else fail Rejection.bad
-  change(state => state.add_rider(parse_name(rider)))
-  []
+  key = datagrams.new_key()
+  change(state => state.add_rider(parse_name(rider), key))
+  [key]
+}
+
+fn replace_key(arguments: [Str]) -> List<Text> {
+  [rider] = arguments else fail Rejection.bad
+  key = datagrams.new_key()
+  change(state => state.replace_key(parse_name(rider), key))
+  [key]
 }
 
 fn list_riders(arguments: [Str]) -> List<Text> {
@@ -111,4 +124,15 @@ fn show_plan(arguments: [Str]) -> List<Text> {
     state => state.assignment(parse_name(rider), parse_day(day)) else fail Rejection.missing,
   )
   ["{assignment.name} {assignment.workout.text()}"]
+}
+
+// ## Rides
+
+fn list_rides(arguments: [Str]) -> List<Text> {
+  if not (1 <= arguments.size <= 2) { fail Rejection.bad }
+  rider = parse_name(arguments[0])
+  through = arguments.get(1).map(word => parse_day(word))
+  latest =
+    store.read_state(database.state(), state => state.latest_rides(rider, through, rides_per_page))
+  latest.map(((start, ride)) => "{start.text()} {ride.text()}")
 }

@@ -1,4 +1,4 @@
-// matcher --coach HOST:PORT [--data DIR]
+// matcher --coach HOST:PORT --bikes HOST:PORT [--data DIR]
 //
 // Aligns what riders did with their coach's planned intervals. README.md has the protocols.
 import cli
@@ -9,15 +9,18 @@ import server/config
 import server/listener
 import server/saved_state
 import server/saved_state_disk
+import ./bikes
 import ./state { database }
 import ./talk
 
 data Options is cli.Cli {
   coach: net.Address,  // where the coach connects, over TCP
+  bikes: net.Address,  // where the bikes send their readings, over UDP
   data: cli.File?,     // the folder that holds everything saved (data by default)
 }
 
 fn serve(options: Options, tokens: config.Tokens) {
+  socket = net.listen_udp(options.bikes.host, options.bikes.port)
   has_listened = listener.serve(
     options.coach.host,
     options.coach.port,
@@ -25,6 +28,13 @@ fn serve(options: Options, tokens: config.Tokens) {
     port => Console.line("listening on {options.coach.line_with_port(port)}"),
     connection => talk.handle_connection(edit connection, tokens),
     talk.send_goodbye,
+    background: () => {
+      bikes.serve(socket)
+      if not tasks.is_canceled() {
+        Log.line("the bikes' socket failed")
+        tasks.quit(1)
+      }
+    },
   )
   if not has_listened { tasks.quit(1) }
 }

@@ -1,15 +1,28 @@
 // These tests run the real main on a simulated network, disk and clock.
-import server/scenarios { power_loss, start, write_bytes }
+import codec
+import sha256
+import tasks
+import server/scenarios { power_loss, set_disk_fault, start, udp_connect_to, write_bytes }
 
 with scenarios
 
 const token = "0123456789abcdef0123456789abcdef"
 
 fn with_server(scenario: fn()) {
-  scenarios.run(main, settings: ["COACH_TOKENS=coach:{token}", "--coach", "127.0.0.1:8090"], () => {
-    log_in()
-    scenario()
-  })
+  scenarios.run(
+    main,
+    settings: [
+      "COACH_TOKENS=coach:{token}",
+      "--coach",
+      "127.0.0.1:8090",
+      "--bikes",
+      "127.0.0.1:8091",
+    ],
+    () => {
+      log_in()
+      scenario()
+    },
+  )
 }
 
 // Sends a line on the named connection, which stays open. Returns the reply, or "" if none came.
@@ -30,6 +43,32 @@ fn cut_power_and_restart() {
   power_loss()
   start([])
   reconnect()
+}
+
+// Runs RIDER or REKEY, and returns the new key.
+fn key_from(command: Str) -> Text {
+  ["OK 1", key] = coach(command).lines() else panic("the reply has no key")
+  key
+}
+
+fn signed(key: Str, body: Str) -> Text { "{codec.hex(sha256.hmac(key, body).to_send())} {body}" }
+
+// Returns the reply without its MAC, or "" if none came.
+fn send_datagram(socket: Str, datagram: Str) -> Text {
+  udp_connect_to(socket, 8091)
+  reply = write_bytes(socket, datagram, 3s).bytes().utf8_lossy()
+  if reply.is_empty() { return "" }
+  expect reply.size < datagram.size
+  (mac, status) = reply.trim_end().cut(' ')
+  expect mac == datagram.cut(' ').0
+  status else panic("the reply has no status")
+}
+
+const evening = "2027-01-07T18:00:00"
+
+// Sends a message about Ann's evening ride.
+fn bike(key: Str, message: Str, socket: Str = "bike") -> Text {
+  send_datagram(socket, signed(key, "ann {evening} {message}"))
 }
 
 // ## The coach's connection
@@ -78,9 +117,9 @@ test "the coach adds, replaces and retires workouts, and they survive a power fa
 test "a rider's fitness settings are kept by day, and can be corrected" {
   with_server(() => {
     expect coach("FITNESS ann 2027-01-01 200") == "ERR missing"
-    expect coach("RIDER ann") == "OK 0"
+    _ = key_from("RIDER ann")
     expect coach("RIDER ann") == "ERR exists"
-    expect coach("RIDER anna") == "OK 0"
+    _ = key_from("RIDER anna")
     expect coach("RIDERS") == "OK 2\nann\nanna"
 
     for setting in ["2027-03-01 220", "2027-01-01 20", "2027-01-01 200", "2072-01-01 210"] {
@@ -100,7 +139,7 @@ test "a rider's fitness settings are kept by day, and can be corrected" {
 
 test "an assignment keeps the workout as it was when it was assigned" {
   with_server(() => {
-    expect coach("RIDER ann") == "OK 0"
+    _ = key_from("RIDER ann")
     expect coach("ASSIGN ann 2027-01-07 spin") == "ERR missing"
     expect coach("WORKOUT spin easy:30m@60") == "OK 0"
     expect coach("ASSIGN bo 2027-01-07 spin") == "ERR missing"
@@ -114,5 +153,94 @@ test "an assignment keeps the workout as it was when it was assigned" {
     expect coach("PLAN ann 2027-01-08") == "OK 1\nspin easy:45m@60"
     expect coach("UNASSIGN ann 2027-01-08") == "OK 0"
     expect coach("PLAN ann 2027-01-08") == "ERR missing"
+  })
+}
+
+// ## Bikes
+
+test "a rider's rides are listed newest first" {
+  with_server(() => {
+    key = key_from("RIDER ann")
+    other_key = key_from("RIDER anna")
+    expect bike(key, "POWER 58 200 210 220") == "OK"
+    expect send_datagram("bike", signed(key, "ann 2027-01-06T23:59:59 END 600\n")) == "OK"
+    expect send_datagram("bike", signed(other_key, "anna {evening} END 5")) == "OK"
+
+    expect coach("RIDES ann") == "OK 2\n{evening} 1:01 open\n2027-01-06T23:59:59 10:00 ended"
+    expect coach("RIDES ann 2027-01-06") == "OK 1\n2027-01-06T23:59:59 10:00 ended"
+    expect coach("RIDES anna 2027-01-06") == "OK 0"
+    expect coach("RIDES bo") == "ERR missing"
+  })
+}
+
+test "only a rider's own bike can add to their rides" {
+  with_server(() => {
+    old_key = key_from("RIDER ann")
+    key = key_from("REKEY ann")
+    other_key = key_from("RIDER bo")
+    body = "ann {evening} POWER 0 200"
+    for datagram in [
+      signed(old_key, body),
+      signed(other_key, body),
+      signed(key, body).replace(" 200", " 300"),
+      signed(key, "cy {evening} END 5"),
+      signed(key, body)[32..],
+      " {body}",
+      body,
+    ] {
+      expect send_datagram("stranger", datagram) == ""
+    }
+
+    expect coach("RIDES ann") == "OK 0"
+    expect bike(key, "POWER 0 200") == "OK"
+  })
+}
+
+test "a datagram that's rejected changes nothing" {
+  with_server(() => {
+    key = key_from("RIDER ann")
+    for message in ["POWER 0", "POWER 0 4001", "POWER -1 5", "POWER 28800 5", "END 28801", "LAP"] {
+      expect bike(key, message) == "ERR bad"
+    }
+
+    expect coach("RIDES ann") == "OK 0"
+    expect bike(key, "POWER 60 200") == "OK"
+    expect bike(key, "POWER 59 190 201 210") == "ERR conflict"
+    expect coach("RIDES ann") == "OK 1\n{evening} 1:01 open"
+    expect bike(key, "POWER 59 195") == "OK"
+  })
+}
+
+test "of two datagrams that disagree and arrive at once, just one is confirmed" {
+  with_server(() => {
+    key = key_from("RIDER ann")
+    simulate(only: [], () => {
+      replies = tasks.map_index(2, i => bike(key, "POWER 0 {200 + i}", "bike-{i}"))
+      expect replies.sorted() == ["ERR conflict", "OK"]
+    })
+  })
+}
+
+test "a datagram isn't confirmed while the disk is full, and can be sent again" {
+  with_server(() => {
+    key = key_from("RIDER ann")
+    set_disk_fault(:full)
+    expect bike(key, "POWER 0 200") == "ERR down"
+    expect coach("RIDES ann") == "OK 0"
+
+    set_disk_fault(:ok)
+    expect bike(key, "POWER 0 200") == "OK"
+  })
+}
+
+// The second copy has nothing to add, but it still mustn't be confirmed before the first is saved.
+test "whatever fails, a confirmed datagram is kept, even if only its repeat was confirmed" {
+  with_server(() => {
+    key = key_from("RIDER ann")
+    replies = simulate(() => tasks.map_index(2, i => bike(key, "POWER 59 200 200", "bike-{i}")))
+
+    cut_power_and_restart()
+    listing = coach("RIDES ann")
+    expect listing == "OK 1\n{evening} 1:01 open" or (listing == "OK 0" and not replies.has("OK"))
   })
 }

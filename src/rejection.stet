@@ -5,4 +5,5 @@ pub type Rejection =
   | missing   // There's no such workout, rider, setting, assignment or ride.
   | exists    // A rider already has that name.
   | conflict  // The bike has already said something else about that ride.
+  | denied    // The datagram isn't signed with its rider's key.
   | full      // A quota has been reached.

@@ -29,6 +29,10 @@ pub fn parse_start(word: Str) -> Start {
 // Until the bike says that the ride has ended, `seconds` is only how far it's known to have got.
 pub data Ride { seconds: Seconds = 0, has_ended: Bool = false }
 
+pub fn Ride.text(self) -> Text {
+  "{units.clock_text(@seconds)} {if @has_ended { "ended" } else { "open" }}"
+}
+
 pub fn Ride.reach(edit self, seconds: Seconds) {
   if seconds <= @seconds { return }
   if @has_ended { fail Rejection.conflict }

@@ -2,6 +2,7 @@
 import time { Date }
 import server/saved_state
 import server/store
+import ./datagrams { BikeKey, Envelope }
 import ./fitness { Setting, Threshold }
 import ./rejection { Rejection }
 import ./rides { Minute, Recording, Ride, Start, Watts }
@@ -12,7 +13,7 @@ const max_workouts = 10_000
 const max_riders = 10_000
 const max_rides_per_rider = 20_000
 
-data Rider {}
+data Rider { key: BikeKey }
 
 // This holds a copy of the workout, so that editing the catalog never rewrites an old report.
 pub data Assignment { name: Name, workout: Workout }
@@ -66,10 +67,19 @@ fn State.check_rider(self, rider: Name) {
   if not @riders.has(rider) { fail Rejection.missing }
 }
 
-pub fn State.add_rider(edit self, rider: Name) {
+pub fn State.add_rider(edit self, rider: Name, key: BikeKey) {
   if @riders.has(rider) { fail Rejection.exists }
   if @riders.size() >= max_riders { fail Rejection.full }
-  @riders.insert(rider, Rider {})
+  @riders.insert(rider, Rider { key })
+}
+
+pub fn State.replace_key(edit self, rider: Name, key: BikeKey) {
+  edit saved = @riders.get_to_edit(rider) else fail Rejection.missing
+  saved.key = key
+}
+
+pub fn State.is_from_riders_bike(self, envelope: Envelope) -> Bool {
+  @riders.get(envelope.rider) is some(rider) and envelope.is_signed_by(rider.key)
 }
 
 // ## Fitness
@@ -108,6 +118,14 @@ pub fn State.unassign(edit self, rider: Name, day: Date) {
 
 // ## Rides
 
+// Newest first.
+pub fn State.latest_rides(self, rider: Name, through: Date?, limit: Size) -> List<(Start, Ride)> {
+  @check_rider(rider)
+  var rows = @rides.all().under(rider)
+  if through is some(day) { rows = rows.through((rider, Start { day, second: 86_399 })) }
+  rows.reversed().limit(limit).map(row => (row.key().1, row.value()))
+}
+
 pub fn State.recording(self, rider: Name, start: Start) -> Recording {
   ride = @rides.get((rider, start)) else fail Rejection.missing
   var readings = List<Watts?>()
@@ -120,7 +138,16 @@ pub fn State.recording(self, rider: Name, start: Start) -> Recording {
   Recording { readings, has_ended: ride.has_ended }
 }
 
-// If this fails, discard the state, since some of the readings may have been added.
+// This is the only way to add to a ride. If it fails, discard the state, since some of the readings
+// may have been added.
+pub fn State.receive(edit self, envelope: Envelope) {
+  if not @is_from_riders_bike(envelope) { fail Rejection.denied }
+  match envelope.message() {
+    :power(start, first, readings) => @add_readings(envelope.rider, start, first, readings)
+    :end(start, seconds) => @end_ride(envelope.rider, start, seconds)
+  }
+}
+
 fn State.add_readings(edit self, rider: Name, start: Start, first: Seconds, readings: [Watts]) {
   end = Seconds.of(first + readings.size) else fail Rejection.bad
   @update_ride(rider, start, ride => ride.reach(end))

@@ -2,7 +2,7 @@ const start = Start { day: Date { year: 2027, month: 1, day: 7 }, second: 18 * 3
 
 fn state_with_ann() -> State {
   var state = State {}
-  state.add_rider("ann")
+  state.add_rider("ann", "k".repeat(32))
   state
 }
 

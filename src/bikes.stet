@@ -1,0 +1,61 @@
+// Receives the bikes' datagrams, and confirms each one once it's safely on disk.
+//
+// A sender's address can be forged. So a datagram that isn't properly signed gets no reply, and a
+// reply is always shorter than what it answers.
+import codec
+import error
+import net
+import tasks
+import server/rules
+import ./datagrams { Envelope }
+import ./rejection { Rejection }
+import ./state { database }
+
+// While this many are waiting for the disk, others are dropped, and their bikes send them again.
+const max_unsaved_datagrams = 2_000
+
+data Arrival { sender: net.Peer, envelope: Envelope }
+
+// Returns when it's canceled, or if the socket fails.
+pub fn serve(socket: net.Socket) {
+  tasks.workers<Arrival>(
+    max_tasks: max_unsaved_datagrams,
+    limits: tasks.request_limits,
+    () => next_signed_datagram(socket),
+    arrival => {
+      status = save(arrival.envelope)
+      _ = Udp.reply(socket, arrival.sender, "{codec.hex(arrival.envelope.mac)} {status}\n")
+    },
+  )
+}
+
+// The signature is checked here as well as in the change, so that a stranger can't hold up writes.
+fn next_signed_datagram(socket: net.Socket) -> tasks.Next<Arrival> {
+  var bytes = List<u8>()
+  match Udp.receive(socket, edit bytes, datagrams.max_size) {
+    :ok(_, sender) => {
+      envelope = datagrams.parse_envelope(bytes) else return :not_yet
+      if database.state().is_from_riders_bike(envelope) {
+        :ok(Arrival { sender, envelope })
+      } else {
+        :not_yet
+      }
+    }
+    :refused | :timed_out => :not_yet
+    :closed | :canceled | :malformed => :done
+  }
+}
+
+fn save(envelope: Envelope) -> Text {
+  database.change(rules.no_caller(), (state, _) => state.receive(envelope)) catch e {
+    match e {
+      Rejection(reason) => return "ERR {reason.name}"
+      error.Error(failure) => {
+        Log.line("can't save a datagram: {failure}")
+        return "ERR down"
+      }
+    }
+  }
+
+  "OK"
+}
