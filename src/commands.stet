@@ -1,11 +1,14 @@
 // The coach's commands. A write gets its reply only once it's safely on disk.
+import cores
 import server/marks
 import server/rules
 import server/store
 import ./datagrams
 import ./fitness { Setting, Threshold }
 import ./rejection { Rejection }
+import ./rides
 import ./state { database, State }
+import ./stretches
 import ./units { parse_day, parse_name, parse_number }
 import ./workouts
 
@@ -28,6 +31,7 @@ pub fn run(command: Str, arguments: [Str]) -> List<Text> {
     "UNASSIGN" => unassign(arguments)
     "PLAN" => show_plan(arguments)
     "RIDES" => list_rides(arguments)
+    "STRETCHES" => list_stretches(arguments)
     else => fail Rejection.unknown
   }
 }
@@ -135,4 +139,22 @@ fn list_rides(arguments: [Str]) -> List<Text> {
   latest =
     store.read_state(database.state(), state => state.latest_rides(rider, through, rides_per_page))
   latest.map(((start, ride)) => "{start.text()} {ride.text()}")
+}
+
+fn list_stretches(arguments: [Str]) -> List<Text> {
+  [rider, start] = arguments else fail Rejection.bad
+  recording = store.read_state(
+    database.state(),
+    state => state.recording(parse_name(rider), rides.parse_start(start)),
+  )
+
+  // A long ride takes a while, and datagrams have to be received meanwhile.
+  found = cores.compute(() => stretches.divide(stretches.efforts(recording.readings)))
+    else fail Rejection.down
+  lines = found.map(stretch => stretch.text())
+  if recording.has_ended {
+    lines
+  } else {
+    lines + [stretches.open_end_text(recording.readings.size)]
+  }
 }

@@ -244,3 +244,28 @@ test "whatever fails, a confirmed datagram is kept, even if only its repeat was 
     expect listing == "OK 1\n{evening} 1:01 open" or (listing == "OK 0" and not replies.has("OK"))
   })
 }
+
+// ## Reading a ride
+
+test "a ride's stretches show lost readings as unknown, until they arrive" {
+  with_server(() => {
+    key = key_from("RIDER ann")
+    expect coach("STRETCHES ann {evening}") == "ERR missing"
+    expect bike(key, "POWER 6 0 0 250 251 252") == "OK"
+    expect bike(key, "POWER 0 99 100 101") == "OK"
+    expect coach("STRETCHES ann {evening}") == """
+      OK 5
+      0:00-0:03 steady 100W
+      0:03-0:06 unknown
+      0:06-0:08 paused
+      0:08-0:11 steady 251W
+      0:11-? unknown
+      """
+
+    expect bike(key, "END 11") == "OK"
+    expect bike(key, "POWER 3 100 0 0") == "OK"
+    cut_power_and_restart()
+    expect coach("STRETCHES ann {evening}")
+      == "OK 3\n0:00-0:04 steady 100W\n0:04-0:08 paused\n0:08-0:11 steady 251W"
+  })
+}

@@ -7,3 +7,4 @@ pub type Rejection =
   | conflict  // The bike has already said something else about that ride.
   | denied    // The datagram isn't signed with its rider's key.
   | full      // A quota has been reached.
+  | down      // The server can't do it just now.

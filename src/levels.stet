@@ -1,0 +1,90 @@
+// Finds the steady levels in a noisy series of power readings.
+import ./rides { Watts }
+
+const min_piece = 3  // Readings. Anything shorter is a wobble.
+
+// This keeps the search linear. `join_similar` undoes the cuts that it forces.
+const max_piece = 300
+
+// A cut has to remove this much squared error, even if the readings have no noise. At 150 W, that's
+// about a step of 8 W that's held for a minute, or of 20 W for ten seconds.
+const min_cut_cost = 0.1
+
+// Readings `from..to`, which add up to `total`.
+data Piece { from: Size, to: Size, total: Int }
+
+fn Piece.mean(self) -> Int {
+  count = @to - @from
+  (@total + count / 2) / count
+}
+
+// Returns, for each reading, the mean of the steady piece that it's in.
+pub fn smooth(readings: [Watts]) -> List<Watts> {
+  var means = List<Watts>()
+  for piece in join_similar(best_pieces(readings)) { means.grow_to(piece.to, piece.mean()) }
+  means
+}
+
+// Power wobbles in proportion to its size, so changes are measured as ratios. The offset stops tiny
+// changes near zero from looking large.
+fn relative(watts: Watts) -> F64 { F64(watts + 50).ln() }
+
+// Noisier readings need stronger evidence for a cut. The median step from one reading to the next
+// is close to the noise's standard deviation, and real changes of effort are too rare to move it.
+fn cut_cost(values: [F64]) -> F64 {
+  if values.size < 2 { return min_cut_cost }
+  var steps = List.filled_by(values.size - 1, i => (values[i + 1] - values[i]).abs())
+  steps.sort_by(step => step)
+  noise = steps[steps.size / 2]
+  max(30.0 * noise * noise, min_cut_cost)
+}
+
+// Cuts the readings so that their squared error from each piece's mean, plus the cost of the cuts,
+// is least. That's the same as making the sum of each piece's sum² / count greatest.
+fn best_pieces(readings: [Watts]) -> List<Piece> {
+  values = readings.map(watts => relative(watts))
+  cost = cut_cost(values)
+  var sums: List<F64> = [0.0]
+  for at, value in values { sums.push(sums[at] + value) }
+
+  // For the first n readings, these have the best score and where its last piece begins.
+  var scores = List.filled(sums.size, -F64.infinity()), starts = List.filled(sums.size, 0)
+  scores[0] = 0.0
+  for to in 1..sums.size {
+    for from in max(to - max_piece, 0)..=to - min_piece {
+      sum = sums[to] - sums[from]
+      score = scores[from] + sum * sum / F64(to - from) - cost
+      if score > scores[to] { (scores[to], starts[to]) = (score, from) }
+    }
+  }
+
+  var pieces = List<Piece>(), end = readings.size
+  while end > 0 {
+    pieces.push(Piece { from: starts[end], to: end, total: readings[starts[end]..end].sum() })
+    end = starts[end]
+  }
+
+  pieces.reversed()
+}
+
+// Nobody holds a target more closely than 3%, or than a few watts.
+fn are_similar(first: Int, second: Int) -> Bool {
+  (first - second).abs() <= max(first * 3 / 100, 4)
+}
+
+fn join_similar(pieces: [Piece]) -> List<Piece> {
+  var joined = List<Piece>()
+  for piece in pieces {
+    if edit joined.last() is some(last) and are_similar(last.mean(), piece.mean()) {
+      last.to = piece.to
+      last.total += piece.total
+    } else {
+      joined.push(piece)
+    }
+  }
+
+  joined
+}
+
+expect smooth([]) == [] and smooth([100, 301]) == [201, 201]
+expect smooth([98, 102, 100, 305, 295, 300]) == [100, 100, 100, 300, 300, 300]

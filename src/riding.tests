@@ -1,0 +1,35 @@
+// Makes up readings for the tests.
+import random
+import time
+import ./rides { Watts }
+
+// Reads a ride such as "2m@100 30s@0 10s@? 3m@220", where ? stands for lost readings.
+pub fn ride(script: Str) -> List<Watts?> {
+  var readings = List<Watts?>()
+  for word in script.words() {
+    (length, some(power)) = word.cut('@') else panic("a part has no @")
+    duration = time.parse_duration(length) else panic("a part has a bad length")
+    watts: Watts? = if power == "?" { none } else { power.to_int() else panic("bad watts") }
+    readings.grow_by(duration.seconds(), watts)
+  }
+
+  readings
+}
+
+// Makes readings look like a person's. Power takes a few seconds to change, drifts by a few
+// percent, and jumps by up to 12% from one second to the next.
+pub fn roughen(readings: [Watts?], seed: u64) -> List<Watts?> {
+  var rng = random.new(seed), rough = List<Watts?>(), power = F64(readings[0] else 0), drift = 0.0
+  for reading in readings {
+    if reading is some(watts) and watts > 0 {
+      power += (F64(watts) - power) * 0.6
+      drift = drift * 0.9 + (rng.float() - 0.5) * 0.03
+      jump = (rng.float() + rng.float() - 1.0) * 0.12
+      rough.push((power * (1.0 + drift + jump)).to_int_clamped(1, 4_000))
+    } else {
+      rough.push(reading)
+    }
+  }
+
+  rough
+}

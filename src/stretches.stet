@@ -1,0 +1,87 @@
+// Divides a ride into stretches of steady effort, pauses and lost readings.
+import ./levels
+import ./rides { Watts }
+import ./units { clock_text }
+
+// A steady effort carries on across a break that's shorter than this many seconds.
+pub const min_break = 5
+
+pub type Effort = unknown | paused | steady(Watts)
+
+// The seconds `from..to` of a ride.
+pub data Span { from: Size, to: Size } where from <= to
+
+pub fn Span.text(self) -> Text { "{clock_text(@from)}-{clock_text(@to)}" }
+
+pub data Stretch { span: Span, effort: Effort }
+
+pub fn Stretch.text(self) -> Text {
+  match @effort {
+    :unknown => "{@span.text()} unknown"
+    :paused => "{@span.text()} paused"
+    :steady(watts) => "{@span.text()} steady {watts}W"
+  }
+}
+
+// Returns the effort in each second.
+pub fn efforts(readings: [Watts?]) -> List<Effort> {
+  // A second is unknown exactly if its reading is lost, and paused exactly if the bike read zero.
+  claim result.size == readings.size
+  claim every second in 0..readings.size {
+    (result[second] is :unknown) == (readings[second] is none)
+      and (result[second] is :paused) == (readings[second] == some(0))
+  }
+
+  smoothed = smooth_pedaling(readings)
+  List<Effort>.filled_by(readings.size, second => match readings[second] {
+    none => :unknown
+    some(0) => :paused
+    some(_) => :steady(smoothed[second])
+  })
+}
+
+// Returns the level of each second in which the rider pedaled. The other items mean nothing.
+fn smooth_pedaling(readings: [Watts?]) -> List<Watts> {
+  var smoothed = List<Watts>.filled(readings.size, 0)
+  for spell in spells_of_pedaling(readings) {
+    means = levels.smooth(spell.map(((_, watts)) => watts))
+    for at, (second, _) in spell { smoothed[second] = means[at] }
+  }
+
+  smoothed
+}
+
+// Splits the readings above zero at each break. Each comes with its second.
+fn spells_of_pedaling(readings: [Watts?]) -> List<List<(Size, Watts)>> {
+  var spells = List<List<(Size, Watts)>>(), previous = 0
+  for second, reading in readings {
+    watts = reading else continue
+    if watts == 0 { continue }
+    if spells.is_empty() or second - previous > min_break { spells.push([]) }
+    spells[spells.size - 1].push((second, watts))
+    previous = second
+  }
+
+  spells
+}
+
+// Joins neighboring seconds that have the same effort.
+pub fn divide(seconds: [Effort]) -> List<Stretch> {
+  // No stretch covers a second that had some other effort.
+  claim every stretch in result {
+    stretch.span.to <= seconds.size
+      and every second in stretch.span.from..stretch.span.to { seconds[second] == stretch.effort }
+  }
+
+  var stretches = List<Stretch>(), from = 0
+  for second, effort in seconds {
+    if seconds.get(second + 1) == effort { continue }
+    stretches.push(Stretch { span: Span { from, to: second + 1 }, effort })
+    from = second + 1
+  }
+
+  stretches
+}
+
+// Without the bike's last message, nobody knows how long the ride went on.
+pub fn open_end_text(seconds: Size) -> Text { "{clock_text(seconds)}-? unknown" }
