@@ -19,3 +19,4 @@ SPEC.md is a brief, so these are guesses that the owner may want to change.
 - An assignment keeps the workout as it was when it was assigned. To pass on an edit, assign it again.
 - A ride is whatever the bike sends under one start time. Each ride on a day is aligned with that day's plan by itself, and one that passes midnight belongs to the day that it began.
 - The bike's clock is trusted. A ride with a wrong date is saved under that date.
+- Not pedaling is a pause, even during an easy interval. To let the rider stop, give that interval a target of 0.

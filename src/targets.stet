@@ -1,0 +1,82 @@
+// Turns a workout into watts for one rider, and says which efforts count toward each interval.
+import ./fitness { Threshold, target_watts }
+import ./stretches { Effort }
+import ./workouts { Interval, Workout }
+
+// An easy interval may be ridden this far from its target, as a percentage of the rider's
+// threshold.
+const easy_leeway = 30
+
+// Under this percentage of its target, an effort isn't an attempt at a hard interval.
+const hard_floor = 70
+
+// Watts, including both ends.
+pub data Band { low: Int, high: Int }
+
+pub fn Band.has(self, watts: Int) -> Bool { @low <= watts <= @high }
+
+pub data Target {
+  interval: Interval,
+  watts: Size,
+  band: Band,  // The levels that count as riding this interval.
+}
+
+// What one second is to an interval.
+pub type Fit = on_target | off_target | paused | unknown
+
+pub fn Target.fit(self, effort: Effort) -> Fit {
+  claim (result is :unknown) == (effort is :unknown)
+
+  match effort {
+    :unknown => :unknown
+    :paused => if @interval.percent == 0 { :on_target } else { :paused }
+    :steady(watts) => if @band.has(watts) { :on_target } else { :off_target }
+  }
+}
+
+// Anything shorter is a surge or a lull, and not an attempt at the interval.
+pub fn Target.seconds_to_attempt(self) -> Size { (@interval.seconds / 4).clamp(3, 20) }
+
+// A rider needs a few seconds to get up to power, however short the interval is.
+pub fn Target.seconds_to_complete(self) -> Size {
+  max(@interval.seconds - max(@interval.seconds / 10, 3), @seconds_to_attempt())
+}
+
+pub fn for_rider(workout: Workout, threshold: Threshold) -> List<Target> {
+  claim result.size == workout.intervals.size
+  claim every at, target in result {
+    target.interval == workout.intervals[at]
+      and target.watts == target_watts(threshold, target.interval.percent)
+  }
+
+  List.filled_by(workout.intervals.size, at => Target {
+    interval: workout.intervals[at],
+    watts: target_watts(threshold, workout.intervals[at].percent),
+    band: band(workout.intervals, at, threshold),
+  })
+}
+
+// A band stops halfway to the neighboring intervals of the other kind. So even in a workout whose
+// rests are nearly as hard as its efforts, riding one doesn't count as the other.
+fn band(intervals: [Interval], at: Size, threshold: Threshold) -> Band {
+  interval = intervals[at]
+  watts = target_watts(threshold, interval.percent)
+  leeway = target_watts(threshold, easy_leeway)
+  var found = match interval.kind {
+    :hard => Band { low: watts * hard_floor / 100, high: Int.max_value() }
+    :easy => Band { low: watts - leeway, high: watts + leeway }
+  }
+
+  before = intervals[..at].last_where(other => other.kind != interval.kind)
+  after = intervals[at..].first_where(other => other.kind != interval.kind)
+  for neighbor in [before?.percent, after?.percent] {
+    other = target_watts(threshold, neighbor else continue)
+    halfway = (watts + other) / 2
+    match interval.kind {
+      :hard => if other < watts { found.low = max(found.low, halfway + 1) }
+      :easy => if other > watts { found.high = min(found.high, halfway) }
+    }
+  }
+
+  found
+}
