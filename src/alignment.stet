@@ -1,0 +1,115 @@
+// Finds where each of the plan's intervals was ridden, by dynamic programming over the intervals
+// and the ride's seconds. A stretch may be shared out, since two easy intervals in a row look like
+// one.
+import ./scoring
+import ./stretches { Effort, Span }
+import ./targets { Target }
+
+// The last step of the best way to align some intervals with some seconds.
+type Move =
+  | skip_interval
+  | skip_second
+  | ride(seconds: u16)  // The interval takes the last few seconds.
+
+// Each span ends before any later one begins.
+pub spec fn in_order(spans: [Span?]) -> Bool {
+  every later in 0..spans.size {
+    every earlier in 0..later {
+      if spans[earlier] is some(first) and spans[later] is some(second) { first.to <= second.from }
+    }
+  }
+}
+
+// Returns a span for each interval, or none if it wasn't seen. A span begins and ends with seconds
+// that were on target, and may have pauses, lost readings and other efforts between them.
+pub fn align(plan: [Target], efforts: [Effort]) -> List<Span?> {
+  claim result.size == plan.size and in_order(result)
+  claim every found in result {
+    if found is some(span) { span.to <= efforts.size }
+  }
+
+  cool_down = scoring.cool_down_start(plan)
+  var scores = List.filled(efforts.size + 1, 0), moves = List<List<Move>>()
+
+  // A rider may give up on the efforts after the first interval, at no cost for all that's left
+  // out. These have the best score for doing so by each second, and the number of intervals that
+  // came before.
+  var scores_on_leaving = copy scores, left_after = List.filled(scores.size, 0)
+  for at in 0..cool_down {
+    moves.push(add_interval(edit scores, plan, at, efforts))
+    for second, score in scores {
+      if at == 0 or score > scores_on_leaving[second] {
+        (scores_on_leaving[second], left_after[second]) = (score, at + 1)
+      }
+    }
+  }
+
+  for at in cool_down..plan.size {
+    moves.push(add_interval(edit scores_on_leaving, plan, at, efforts))
+  }
+
+  var spans = List<Span?>.filled(plan.size, none), end = efforts.size, reached = plan.size
+  for at in reverse 0..plan.size {
+    invariant in_order(spans)
+    invariant every other, found in spans {
+      if found is some(span) { other >= at and end <= span.from }
+    }
+
+    if at + 1 == cool_down { reached = left_after[end] }
+    if at >= reached { continue }
+    while moves[at][end] is :skip_second { end -= 1 }
+    :ride(seconds) = moves[at][end] else continue
+    spans[at] = trim(Span { from: end - seconds, to: end }, plan[at], efforts)
+    end -= seconds
+  }
+
+  spans
+}
+
+// A place where the interval could begin, and its score there less the sheet's running points.
+data Opening { from: Size, score: Int }
+
+// `scores[n]` is the best score for the ride's first n seconds. This updates them to allow one more
+// interval, and returns the move that gives each. Ties go to earlier intervals and earlier seconds.
+fn add_interval(edit scores: List<Int>, plan: [Target], at: Size, efforts: [Effort]) -> List<Move> {
+  target = plan[at]
+  sheet = scoring.sheet(plan, at, efforts)
+  skip_cost = scoring.skip_cost(plan, at)
+  without = copy scores
+  for edit score in scores { score -= skip_cost }
+  var moves = List<Move>.filled(scores.size, :skip_interval)
+
+  // An interval that ends at `to` has to be long enough for an attempt, and no longer than planned.
+  // These are the openings that allow that, best first, without those that a later one beats.
+  var openings = Deque<Opening>(), from = 0
+  for to in 1..scores.size {
+    while sheet.progress[to] - sheet.progress[from] >= target.seconds_to_attempt() {
+      score = without[from] - sheet.start_cost[from] - sheet.points[from]
+      while openings.last() is some(last) and last.score < score { _ = openings.pop_back() }
+      openings.push_back(Opening { from, score })
+      from += 1
+    }
+
+    while openings.first() is some(first)
+        and sheet.progress[to] - sheet.progress[first.from] > target.interval.seconds {
+      _ = openings.pop_front()
+    }
+
+    if scores[to - 1] > scores[to] { (scores[to], moves[to]) = (scores[to - 1], :skip_second) }
+    best = openings.first() else continue
+    score = best.score + sheet.points[to] + sheet.end_bonus[to]
+    if score > scores[to] {
+      (scores[to], moves[to]) = (score, :ride(u16(to - best.from)))
+    }
+  }
+
+  moves
+}
+
+// Lost readings help to place an interval, but at its ends nothing shows that they belong to it.
+fn trim(span: Span, target: Target, efforts: [Effort]) -> Span? {
+  covered = efforts[span.from..span.to]
+  first = try covered.find_where(effort => target.fit(effort) is :on_target)
+  last = try covered.find_last_where(effort => target.fit(effort) is :on_target)
+  Span { from: span.from + first, to: span.from + last + 1 }
+}
