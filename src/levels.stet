@@ -1,8 +1,6 @@
 // Finds the steady levels in a noisy series of power readings.
 import ./rides { Watts }
 
-const min_piece = 3  // Readings. Anything shorter is a wobble.
-
 // This keeps the search linear. `join_similar` undoes the cuts that it forces.
 const max_piece = 300
 
@@ -51,7 +49,7 @@ fn best_pieces(readings: [Watts]) -> List<Piece> {
   var scores = List.filled(sums.size, -F64.infinity()), starts = List.filled(sums.size, 0)
   scores[0] = 0.0
   for to in 1..sums.size {
-    for from in max(to - max_piece, 0)..=to - min_piece {
+    for from in max(to - max_piece, 0)..to {
       sum = sums[to] - sums[from]
       score = scores[from] + sum * sum / F64(to - from) - cost
       if score > scores[to] { (scores[to], starts[to]) = (score, from) }
@@ -88,3 +86,6 @@ fn join_similar(pieces: [Piece]) -> List<Piece> {
 
 expect smooth([]) == [] and smooth([100, 301]) == [201, 201]
 expect smooth([98, 102, 100, 305, 295, 300]) == [100, 100, 100, 300, 300, 300]
+
+// A single reading isn't blended into its neighbors, which would make a level that nobody rode.
+expect smooth([100, 100, 100, 100, 300]) == [100, 100, 100, 100, 300]

@@ -10,6 +10,9 @@ const easy_leeway = 30
 // Under this percentage of its target, an effort isn't an attempt at a hard interval.
 const hard_floor = 70
 
+// This many seconds are an attempt at any interval, however long.
+pub const longest_attempt = 20
+
 // Watts, including both ends.
 pub data Band { low: Int, high: Int }
 
@@ -35,7 +38,7 @@ pub fn Target.fit(self, effort: Effort) -> Fit {
 }
 
 // Anything shorter is a surge or a lull, and not an attempt at the interval.
-pub fn Target.seconds_to_attempt(self) -> Size { (@interval.seconds / 4).clamp(3, 20) }
+pub fn Target.seconds_to_attempt(self) -> Size { (@interval.seconds / 4).clamp(3, longest_attempt) }
 
 // A rider needs a few seconds to get up to power, however short the interval is.
 pub fn Target.seconds_to_complete(self) -> Size {

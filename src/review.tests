@@ -1,0 +1,159 @@
+import random
+import ./rides { Watts }
+import ./riding { ride, roughen }
+import ./units
+
+const today = Date { year: 2027, month: 1, day: 7 }
+
+// With a threshold of 200 W, the watts are twice the percentage.
+fn review_of(plan: Str, readings: List<Watts?>, has_ended: Bool = true) -> Review {
+  history = [Setting { day: today, threshold: 200 }]
+  review(workouts.parse(plan.words().list()), history, today, Recording { readings, has_ended })
+}
+
+// Writes + for completed, < for shortened, - for skipped and ? for unknown.
+fn marks(found: Review) -> Text {
+  found.findings.map(finding => mark(finding.outcome)).join("")
+}
+
+table mark(outcome: Outcome) -> Str {
+  :completed => "+"
+  :shortened => "<"
+  :skipped   => "-"
+  :unknown   => "?"
+}
+
+const repeats = "easy:5m@55 hard:3m@110 easy:2m@50 hard:3m@110 easy:2m@50 hard:3m@110 easy:5m@50"
+
+fn outcomes(script: Str, has_ended: Bool = true) -> Text {
+  marks(review_of(repeats, ride(script), has_ended))
+}
+
+test "completed, shortened and skipped, with or without noise" {
+  (script, expected) = each(
+    ("5m@110 3m@220 2m@100 3m@220 2m@100 3m@220 5m@100", "+++++++"),
+    ("5m@110 3m@220 2m@100 2m@220 2m@100 1m@220 5m@100", "+++<+<+"),
+    ("5m@110 3m@220 7m@100 3m@220 5m@100", "+++-+++"),
+    ("5m@110 3m@220 2m@100 3m@195 2m@100 3m@185 5m@100", "+++++++"),
+    ("9m@110 1m@220 8m@0 2m@220 4m@100 3m@220 1m@0 2m@100 3m@220 20m@100", "+++++++"),
+    ("5m@110 3m@220 2m@0 3m@220 2m@0 3m@220", "++-+-+-"),
+    ("5m@110 3m@220 2m@100 1m@220", "+++<---"),
+  )
+  expect outcomes(script) == expected
+  for seed in 0..10 {
+    expect marks(review_of(repeats, roughen(ride(script), u64(seed)))) == expected
+  }
+}
+
+test "sprints and over-unders are found through noise" {
+  (plan, script) = each(
+    ("hard:10s@200 easy:50s@50 ", "10s@400 50s@100 "),
+    ("hard:20s@150 easy:10s@40 ", "20s@300 10s@80 "),
+    ("hard:20s@150 easy:10s@0 ", "20s@300 10s@0 "),
+    ("hard:1m@108 easy:2m@88 ", "1m@216 2m@176 "),
+  )
+  for seed in 0..10 {
+    readings = roughen(ride("5m@110 {script.repeat(8)}"), u64(seed))
+    expect marks(review_of("easy:5m@55 {plan.repeat(8)}", readings)) == "+".repeat(17)
+  }
+}
+
+test "an interval is completed at nine tenths of its time" {
+  expect marks(review_of("hard:100s@100", ride("90s@200"))) == "+"
+  expect marks(review_of("hard:100s@100", ride("89s@200"))) == "<"
+  expect marks(review_of("hard:100s@100", ride("89s@200 1s@?"))) == "?"
+  expect marks(review_of("hard:100s@100", ride("19s@?"))) == "-"
+  expect marks(review_of("hard:100s@100", ride("20s@?"))) == "?"
+}
+
+test "an interval in a gap is unknown, whether it's an effort or a rest" {
+  expect outcomes("5m@110 3m@220 2m@100 3m@? 2m@100 3m@220 5m@100") == "+++?+++"
+  expect outcomes("5m@110 3m@220 2m@? 3m@220 2m@100 3m@220 5m@100") == "++?++++"
+  expect outcomes("9m@? 1m@100 3m@220 2m@100 1m@220 7m@?") == "???++??"
+  expect outcomes("23m@?") == "???????"
+}
+
+test "a gap only casts doubt where it could matter" {
+  expect outcomes("2m@110 1m@? 2m@110 3m@220 2m@100 1m@220 2m@100") == "?++<+--"
+  expect outcomes("5m@110 1m@220 10s@? 110s@220 2m@100 1m@220 10s@? 7m@100") == "+++<+-+"
+}
+
+test "until a ride has ended, what's still to come is unknown" {
+  expect outcomes("5m@110 2m@220 2m@100 1m@220", has_ended: false) == "+<+????"
+  expect outcomes("5m@110 3m@220 75s@100 25s@? 20s@100 17s@220", has_ended: false) == "++?????"
+
+  // This long rest would pass for the cool-down, if the ride had ended.
+  expect outcomes("5m@110 3m@220 7m@100", has_ended: false)[..6] == "+++???"
+}
+
+test "a rest isn't called shortened when a gap may have hidden the effort that ended it" {
+  plan = "easy:4m@55 {"hard:10s@150 easy:2m@40 ".repeat(4)}"
+  readings = ride("4m@110 10s@300 26s@80 13s@? 2s@80 18s@? 14s@80 206s@?")
+  expect marks(review_of(plan, readings, has_ended: false)) == "++???????"
+}
+
+test "a span's seconds are all accounted for" {
+  found = review_of("hard:3m@110", ride("1m@220 5s@? 30s@0 10s@100 2m@220"))
+  expect found.findings[0].tally == Tally { ridden: 175, off_target: 10, paused: 30, unknown: 5 }
+}
+
+test "there's no review without a fitness setting from that day or earlier" {
+  later = [Setting { day: Date { year: 2027, month: 1, day: 8 }, threshold: 200 }]
+  recording = Recording { readings: [], has_ended: true }
+  expect review(workouts.parse(["easy:5m@50"]), later, today, recording) fails Rejection.no_fitness
+}
+
+// ## Generated rides
+
+// Returns a warm-up and some sets of repeats, and a ride that follows them exactly.
+fn random_session(edit rng: random.Rng) -> (Text, List<Watts?>) {
+  var plan = "easy:4m@55 ", script = "4m@110 "
+  for _ in 0..=rng.below(2) {
+    (work, rest) = (10 + 10 * rng.below(12), 10 + 10 * rng.below(12))
+    (hard, easy) = (90 + 10 * rng.below(8), 40 + 5 * rng.below(5))
+    count = 1 + rng.below(4)
+    plan.add("hard:{work}s@{hard} easy:{rest}s@{easy} ".repeat(count))
+    script.add("{work}s@{2 * hard} {rest}s@{2 * easy} ".repeat(count))
+  }
+
+  (plan, ride(script))
+}
+
+test "whatever is lost, a rider who did it all isn't said to have skipped or shortened anything" (
+  seed: u64,
+) {
+  var rng = random.new(seed)
+  (plan, whole) = random_session(edit rng)
+  expect review_of(plan, whole).findings.all(finding => finding.outcome is :completed)
+
+  var readings = whole
+  for _ in 0..rng.below(30) {
+    from = rng.below(readings.size)
+    length = 1 + rng.below([3, 20, 300][rng.below(3)])
+    for second in from..min(from + length, readings.size) { readings[second] = none }
+  }
+
+  has_ended = rng.below(2) == 0
+  if not has_ended { readings.truncate(rng.below(readings.size + 1)) }
+  for finding in review_of(plan, readings, has_ended).findings {
+    expect finding.outcome is :completed | :unknown
+  }
+}
+
+test "any ride can be reviewed against any workout" (workout: Workout, parts: List<(u8, Watts?)>) {
+  var readings = List<Watts?>()
+  for (seconds, reading) in parts.first_items(units.max_ride_seconds / 255) {
+    readings.grow_by(seconds, reading)
+  }
+
+  history = [Setting { day: today, threshold: 200 }]
+  var end = 0
+  for finding in review(workout, history, today, Recording { readings, has_ended: true }).findings {
+    span = finding.span else continue
+    expect end <= span.from
+      and readings[span.from] is not none
+      and readings[span.to - 1] is not none
+    expect finding.tally.ridden <= finding.target.interval.seconds
+    end = span.to
+  }
+}
