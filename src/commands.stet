@@ -6,6 +6,8 @@ import server/store
 import ./datagrams
 import ./fitness { Setting, Threshold }
 import ./rejection { Rejection }
+import ./report
+import ./review
 import ./rides
 import ./state { database, State }
 import ./stretches
@@ -32,6 +34,7 @@ pub fn run(command: Str, arguments: [Str]) -> List<Text> {
     "PLAN" => show_plan(arguments)
     "RIDES" => list_rides(arguments)
     "STRETCHES" => list_stretches(arguments)
+    "REPORT" => show_report(arguments)
     else => fail Rejection.unknown
   }
 }
@@ -157,4 +160,23 @@ fn list_stretches(arguments: [Str]) -> List<Text> {
   } else {
     lines + [stretches.open_end_text(recording.readings.size)]
   }
+}
+
+// A report is never saved, so it always reflects late readings and the coach's corrections.
+fn show_report(arguments: [Str]) -> List<Text> {
+  [rider_word, start_word] = arguments else fail Rejection.bad
+  rider = parse_name(rider_word)
+  start = rides.parse_start(start_word)
+  (recording, assigned, history) = store.read_state(database.state(), state => {
+    (
+      state.recording(rider, start),
+      state.assignment(rider, start.day),
+      state.fitness_history(rider),
+    )
+  })
+
+  assignment = assigned else fail Rejection.no_plan
+  found = cores.compute(() => review.review(assignment.workout, history, start.day, recording))
+    else fail Rejection.down
+  report.lines(assignment.name, recording, found)
 }

@@ -269,3 +269,35 @@ test "a ride's stretches show lost readings as unknown, until they arrive" {
       == "OK 3\n0:00-0:04 steady 100W\n0:04-0:08 paused\n0:08-0:11 steady 251W"
   })
 }
+
+test "a report uses the plan and the fitness setting from the day that the ride began" {
+  with_server(() => {
+    key = key_from("RIDER ann")
+    late = "2027-01-07T23:59:30"
+    for message in ["END 90", "POWER 30{" 200".repeat(60)}", "POWER 0{" 100".repeat(30)}"] {
+      expect send_datagram("bike", signed(key, "ann {late} {message}")) == "OK"
+    }
+
+    expect coach("REPORT ann {evening}") == "ERR missing"
+    expect coach("WORKOUT test easy:30s@50 hard:1m@100") == "OK 0"
+    expect coach("ASSIGN ann 2027-01-08 test") == "OK 0"
+    expect coach("REPORT ann {late}") == "ERR no_plan"
+    expect coach("ASSIGN ann 2027-01-07 test") == "OK 0"
+    expect coach("FITNESS ann 2027-01-08 400") == "OK 0"
+    expect coach("REPORT ann {late}") == "ERR no_fitness"
+
+    expect coach("FITNESS ann 2026-12-01 200") == "OK 0"
+    expect coach("FITNESS ann 2026-06-01 150") == "OK 0"
+    expect coach("WORKOUT test easy:1h@50") == "OK 0"
+    expect coach("REPORT ann {late}") == """
+      OK 3
+      workout test fitness=200W ride=1:30 ended
+      1 easy completed plan=0:30@100W at=0:00-0:30 ridden=0:30@100W
+      2 hard completed plan=1:00@200W at=0:30-1:30 ridden=1:00@200W
+      """
+
+    // A setting for the day itself is a correction.
+    expect coach("FITNESS ann 2027-01-07 210") == "OK 0"
+    expect coach("REPORT ann {late}").contains("2 hard completed plan=1:00@210W")
+  })
+}

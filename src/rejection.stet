@@ -6,6 +6,7 @@ pub type Rejection =
   | exists      // A rider already has that name.
   | conflict    // The bike has already said something else about that ride.
   | denied      // The datagram isn't signed with its rider's key.
+  | no_plan     // No workout is assigned for the day of that ride.
   | no_fitness  // The rider had no fitness setting on the day of that ride.
   | full        // A quota has been reached.
   | down        // The server can't do it just now.
