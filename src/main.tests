@@ -290,10 +290,11 @@ test "a report uses the plan and the fitness setting from the day that the ride 
     expect coach("FITNESS ann 2026-06-01 150") == "OK 0"
     expect coach("WORKOUT test easy:1h@50") == "OK 0"
     expect coach("REPORT ann {late}") == """
-      OK 3
+      OK 4
       workout test fitness=200W ride=1:30 ended
       1 easy completed plan=0:30@100W at=0:00-0:30 ridden=0:30@100W
       2 hard completed plan=1:00@200W at=0:30-1:30 ridden=1:00@200W
+      fade none
       """
 
     // A setting for the day itself is a correction.

@@ -1,4 +1,5 @@
 // Writes a review for the coach, with a line for each interval and for whatever came between them.
+import ./fade
 import ./review { Finding, Review }
 import ./rides { Recording, Ride, Watts }
 import ./stretches { Effort, Span }
@@ -22,6 +23,7 @@ pub fn lines(workout: Name, recording: Recording, found: Review) -> List<Text> {
 
   add_extra(edit out, Span { from: end, to: ride.seconds }, recording.readings)
   if not ride.has_ended { out.push("unknown at={clock_text(ride.seconds)}-?") }
+  out.push(fade.find(found).text())
   out
 }
 

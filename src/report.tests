@@ -1,14 +1,8 @@
-import time { Date }
-import ./fitness { Setting }
-import ./riding { ride }
-import ./workouts
+import ./riding { review_of, ride }
 
 fn report(plan: Str, script: Str, has_ended: Bool = true) -> Text {
-  day = Date { year: 2027, month: 1, day: 7 }
-  recording = Recording { readings: ride(script), has_ended }
-  workout = workouts.parse(plan.words().list())
-  found = review.review(workout, [Setting { day, threshold: 200 }], day, recording)
-  lines("hills", recording, found).join("\n")
+  readings = ride(script)
+  lines("hills", Recording { readings, has_ended }, review_of(plan, readings, has_ended)).join("\n")
 }
 
 test "a report tells the ride in order" {
@@ -27,6 +21,7 @@ test "a report tells the ride in order" {
     7 easy completed plan=2:00@100W at=19:00-21:00 ridden=2:00@100W
     8 hard skipped plan=3:00@220W
     9 easy completed plan=5:00@100W at=21:00-26:00 ridden=5:00@100W
+    fade possible interval=6 at=19:00
     """
 }
 
@@ -39,5 +34,6 @@ test "lost readings are always shown, and don't lower the average or count as a 
       2 easy unknown plan=1:00@0W at=1:00-1:20 ridden=0:20@0W
       unknown at=1:20-2:20
       unknown at=2:20-?
+      fade none
       """
 }

@@ -1,15 +1,7 @@
 import random
 import ./rides { Watts }
-import ./riding { ride, roughen }
+import ./riding { review_of, ride, roughen, today }
 import ./units
-
-const today = Date { year: 2027, month: 1, day: 7 }
-
-// With a threshold of 200 W, the watts are twice the percentage.
-fn review_of(plan: Str, readings: List<Watts?>, has_ended: Bool = true) -> Review {
-  history = [Setting { day: today, threshold: 200 }]
-  review(workouts.parse(plan.words().list()), history, today, Recording { readings, has_ended })
-}
 
 // Writes + for completed, < for shortened, - for skipped and ? for unknown.
 fn marks(found: Review) -> Text {

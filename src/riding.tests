@@ -1,7 +1,10 @@
-// Makes up readings for the tests.
+// Makes up rides for the tests.
 import random
-import time
-import ./rides { Watts }
+import time { Date }
+import ./fitness { Setting }
+import ./review { Review }
+import ./rides { Recording, Watts }
+import ./workouts
 
 // Reads a ride such as "2m@100 30s@0 10s@? 3m@220", where ? stands for lost readings.
 pub fn ride(script: Str) -> List<Watts?> {
@@ -32,4 +35,15 @@ pub fn roughen(readings: [Watts?], seed: u64) -> List<Watts?> {
   }
 
   rough
+}
+
+pub const today = Date { year: 2027, month: 1, day: 7 }
+
+// With a threshold of 200 W, the watts are twice the percentage.
+pub fn review_of(plan: Str, readings: List<Watts?>, has_ended: Bool = true) -> Review {
+  history = [Setting { day: today, threshold: 200 }]
+  review.review(workouts.parse(plan.words().list()), history, today, Recording {
+    readings,
+    has_ended,
+  })
 }

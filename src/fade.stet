@@ -1,0 +1,117 @@
+// Finds where a rider began to fade, which is the point from which no hard interval was held again.
+// Power is measured as a percentage of each interval's target, so unlike intervals can be compared.
+import ./review { Finding, Review }
+import ./stretches { Effort }
+import ./units
+
+// Riding slumps when it's under this share of the rider's par, which is their best hard interval of
+// the ride, or the target if that's less. So someone who is a little low all day hasn't faded.
+const slump_share = 0.95
+
+// Slumps could be chance, unless they add up to this long or one is as deep as this.
+const telling_seconds = 60
+const telling_share = 0.90
+
+pub type Fade =
+  | steady
+  | unknown  // No fade was seen, but the last of the hard work wasn't either.
+  | began(Onset)
+
+pub data Onset {
+  interval: Size,    // Its position in the plan.
+  second: Size?,     // This is none if the interval was skipped.
+  is_certain: Bool,  // Lost readings could hide an earlier onset, or a recovery.
+}
+
+// One second that counted toward an interval.
+data Sample { second: Size, percent: F64 }
+
+// The weak end of an interval.
+data Slump { from: Size, seconds: Size, percent: F64 }
+
+pub fn find(found: Review) -> Fade {
+  work = found.findings.map(finding => samples(finding, found.efforts))
+  par = par(work)
+  var onset: (Size, Size?)? = none, slumped_seconds = 0, is_telling = false, is_certain = true
+  for at, finding in reverse found.findings {
+    if finding.target.interval.kind is :easy { continue }
+    slump = slump(work[at], finding.target.interval.seconds, par * slump_share)
+    match finding.outcome {
+      :completed => if slump is none { break }
+      :unknown => is_certain = false
+      :shortened | :skipped => (onset, is_telling) = (some((at, finding.span?.to)), true)
+    }
+
+    if slump is some(Slump { from, seconds, percent }) {
+      onset = (at, from)
+      slumped_seconds += seconds
+      is_telling = is_telling or slumped_seconds >= telling_seconds or percent < par * telling_share
+    }
+  }
+
+  if is_telling and onset is some((interval, second)) {
+    return :began(Onset { interval, second, is_certain })
+  }
+
+  if is_certain { :steady } else { :unknown }
+}
+
+// Returns nothing for an easy interval, or for a hard one that was mostly lost.
+fn samples(finding: Finding, efforts: [Effort]) -> List<Sample> {
+  target = finding.target
+  span = finding.span else return []
+  if target.interval.kind is :easy { return [] }
+  if finding.outcome is :unknown and 2 * finding.tally.ridden < target.interval.seconds {
+    return []
+  }
+
+  var found = List<Sample>()
+  for second in span.from..span.to {
+    :steady(watts) = efforts[second] else continue
+    if not target.band.has(watts) { continue }
+
+    // A tiny target can round to 0 W.
+    found.push(Sample { second, percent: 100.0 * F64(watts) / F64(max(target.watts, 1)) })
+  }
+
+  found
+}
+
+fn par(work: [List<Sample>]) -> F64 {
+  var best = 0.0
+  for interval in work {
+    if interval.is_empty() { continue }
+    best = max(best, interval.sum(sample => sample.percent) / F64(interval.size))
+  }
+
+  min(best, 100.0)
+}
+
+// Returns the ending that falls furthest short of `bar` in total, if any falls short. Easing off in
+// the last few seconds doesn't count.
+fn slump(work: [Sample], planned_seconds: Size, bar: F64) -> Slump? {
+  shortest = min((planned_seconds / 4).clamp(10, 60), work.size)
+  var worst: Slump? = none, worst_shortfall = 0.0, total = 0.0
+  for at, sample in reverse work {
+    total += sample.percent
+    seconds = work.size - at
+    shortfall = bar * F64(seconds) - total
+    if seconds >= shortest and shortfall > worst_shortfall {
+      worst = Slump { from: sample.second, seconds, percent: total / F64(seconds) }
+      worst_shortfall = shortfall
+    }
+  }
+
+  worst
+}
+
+pub fn Fade.text(self) -> Text {
+  match self {
+    :steady => "fade none"
+    :unknown => "fade unknown"
+    :began(onset) => {
+      at = if onset.second is some(second) { " at={units.clock_text(second)}" } else { "" }
+      "fade {if onset.is_certain { "began" } else { "possible" }} interval={onset.interval + 1}{at}"
+    }
+  }
+}

@@ -1,0 +1,52 @@
+import ./riding { review_of, ride, roughen }
+
+const repeats = "hard:3m@100 easy:2m@50 ".repeat(4)
+
+// Takes the four efforts, each of which is followed by its rest.
+fn fade_of(efforts: [Str]) -> Text {
+  find(review_of(repeats, ride(efforts.map(effort => "{effort} 2m@100 ").join("")))).text()
+}
+
+test "a rider who holds their power hasn't faded, even if it's under the target" {
+  expect fade_of(["3m@200", "3m@200", "3m@200", "3m@192"]) == "fade none"
+  expect fade_of(["3m@180", "3m@180", "3m@180", "3m@180"]) == "fade none"
+}
+
+expect fade_of(["3m@240", "3m@220", "3m@210", "3m@200"]) == "fade none"  // It's all on target.
+expect find(review_of("easy:10m@60", ride("5m@120 2m@80"))).text() == "fade none"
+
+test "a fade begins with the first effort that the rider never recovers from" {
+  expect fade_of(["3m@200", "3m@198", "3m@188", "3m@182"]) == "fade began interval=5 at=10:00"
+  expect fade_of(["3m@200", "3m@170", "3m@200", "3m@170"]) == "fade began interval=7 at=15:00"
+  expect fade_of(["3m@200", "3m@170", "1m@200", "3m@200"]) == "fade none"
+}
+
+test "a fade can begin partway through an effort" {
+  expect find(review_of("hard:20m@100", ride("12m@200 8m@170"))).text()
+    == "fade began interval=1 at=12:00"
+  expect fade_of(["3m@200", "3m@200", "3m@200", "175s@200 5s@160"]) == "fade none"
+}
+
+test "stopping short is fading" {
+  expect fade_of(["3m@200", "3m@200", "2m@200", "3m@170"]) == "fade began interval=5 at=12:00"
+  expect fade_of(["3m@200", "3m@200", "3m@200", "3m@100"]) == "fade began interval=7"
+}
+
+test "lost readings are never a fade, and can make one uncertain" {
+  expect fade_of(["3m@200", "3m@200", "3m@200", "3m@?"]) == "fade unknown"
+  expect fade_of(["3m@200", "3m@200", "3m@200", "2m@200 1m@?"]) == "fade unknown"
+  expect fade_of(["3m@200", "3m@?", "3m@200", "3m@200"]) == "fade none"
+  expect fade_of(["3m@200", "3m@?", "3m@170", "3m@170"]) == "fade possible interval=5 at=10:00"
+  expect fade_of(["3m@200", "3m@200", "3m@170", "3m@?"]) == "fade possible interval=5 at=10:00"
+}
+
+test "noise isn't a fade, and doesn't hide one" {
+  seed = u64(each(0..20))
+  expect find(review_of(repeats, roughen(ride("3m@200 2m@100 ".repeat(4)), seed))) == :steady
+
+  sprints = roughen(ride("50s@100 10s@400 ".repeat(8)), seed)
+  expect find(review_of("easy:50s@50 hard:10s@200 ".repeat(8), sprints)) == :steady
+
+  tiring = ride("3m@200 2m@100 3m@200 2m@100 3m@180 2m@100 3m@170 2m@100")
+  expect find(review_of(repeats, roughen(tiring, seed))) is :began(Onset { interval: 4, .. })
+}
