@@ -4,7 +4,7 @@ import time { Date }
 import ./alignment
 import ./fitness { Setting }
 import ./rejection { Rejection }
-import ./rides { Recording }
+import ./rides { Recording, Watts }
 import ./stretches { Effort, Span }
 import ./targets { Target }
 import ./workouts { Workout }
@@ -19,7 +19,98 @@ pub data Finding { target: Target, span: Span?, tally: Tally, outcome: Outcome }
 // There's a finding for each interval, and an effort for each second.
 pub data Review { setting: Setting, findings: List<Finding>, efforts: List<Effort> }
 
+spec fn is_true_count(finding: Finding, readings: [Watts?]) -> Bool {
+  tally = finding.tally
+  span = finding.span else return tally == Tally {}
+  span.to <= readings.size
+    and tally.unknown == readings[span.from..span.to].count(reading => reading is none)
+    and tally.ridden + tally.off_target + tally.paused + tally.unknown == span.to - span.from
+}
+
+// The seconds `from..to` come after every earlier interval, and before every later one.
+spec fn is_place_for(spans: [Span?], at: Int, from: Int, to: Int) -> Bool {
+  every other, found in spans {
+    if found is some(span) {
+      (other >= at or span.to <= from) and (other <= at or to <= span.from)
+    }
+  }
+}
+
+// At most `lost` readings are missing from the interval's place, and the ride was heard past it.
+spec fn loses_at_most(
+  lost: Int,
+  spans: [Span?],
+  at: Int,
+  efforts: [Effort],
+  has_ended: Bool,
+) -> Bool {
+  (has_ended or any other in 0..spans.size { other > at and spans[other] is not none })
+    and every from in 0..=efforts.size {
+      every to in from..=efforts.size {
+        if is_place_for(spans, at, from, to) {
+          efforts[from..to].count(effort => effort is :unknown) <= lost
+        }
+      }
+    }
+}
+
+spec fn is_fair(
+  finding: Finding,
+  spans: [Span?],
+  at: Int,
+  efforts: [Effort],
+  has_ended: Bool,
+) -> Bool {
+  still_to_ride = finding.target.interval.seconds - finding.tally.ridden
+  if finding.outcome is :shortened | :skipped {
+    loses_at_most(still_to_ride - 1, spans, at, efforts, has_ended)
+  } else {
+    true
+  }
+}
+
 pub fn review(workout: Workout, history: [Setting], day: Date, recording: Recording) -> Review {
+  // **Targets.** Each comes from the plan and from the setting that was in force on the day.
+  claim succeeds == (fitness.on_day(history, day) is not none)
+  claim if succeeds {
+    fitness.on_day(history, day) == result.setting
+      and result.findings.size == workout.intervals.size
+  }
+
+  claim if succeeds {
+    every at, finding in result.findings {
+      finding.target.interval == workout.intervals[at]
+        and finding.target.watts
+          == fitness.target_watts(result.setting.threshold, workout.intervals[at].percent)
+    }
+  }
+
+  // **Order.** Each interval ends before any later one begins, so no second is in two.
+  claim if succeeds {
+    alignment.in_order(result.findings.map(finding => finding.span))
+  }
+
+  // **Lost readings.** They're counted as unknown, and as nothing else.
+  claim if succeeds {
+    every finding in result.findings { is_true_count(finding, recording.readings) }
+  }
+
+  // An interval isn't called skipped or shortened if the rest of it would fit in lost readings at
+  // its place in the ride.
+  claim if succeeds {
+    every at in 0..result.findings.size {
+      is_fair(
+        result.findings[at],
+        result.findings.map(finding => finding.span),
+        at,
+        result.efforts,
+        recording.has_ended,
+      )
+    }
+  }
+
+  claim if succeeds { result.efforts == stretches.efforts(recording.readings) }
+
   setting = fitness.on_day(history, day) else fail Rejection.no_fitness
   plan = targets.for_rider(workout, setting.threshold)
   efforts = stretches.efforts(recording.readings)
@@ -37,6 +128,8 @@ pub fn review(workout: Workout, history: [Setting], day: Date, recording: Record
 type Aligned { plan: [Target], spans: [Span?], efforts: [Effort], has_ended: Bool }
 
 fn Aligned.assess(self, at: Size) -> Finding {
+  claim is_fair(result, @spans, at, @efforts, @has_ended)
+
   target = @plan[at]
   tally = if @spans[at] is some(span) {
     tally_of(target, @efforts[span.from..span.to])
@@ -59,6 +152,9 @@ fn Aligned.is_hidden_effort(self, at: Int) -> Bool {
 }
 
 fn tally_of(target: Target, efforts: [Effort]) -> Tally {
+  claim result.unknown == efforts.count(effort => effort is :unknown)
+  claim result.ridden + result.off_target + result.paused + result.unknown == efforts.size
+
   var tally = Tally {}
   for effort in efforts {
     match target.fit(effort) {
@@ -75,8 +171,13 @@ fn tally_of(target: Target, efforts: [Effort]) -> Tally {
 // Counts the lost seconds that the interval could have been ridden in, which are those between the
 // intervals on either side. Returns none if it could be in the unheard rest of an open ride.
 fn Aligned.lost_around(self, at: Size) -> Size? {
+  claim if result is some(lost) { loses_at_most(lost, @spans, at, @efforts, @has_ended) }
+
   var from = 0, to: Size? = none
   for other, found in @spans {
+    invariant from == 0 or any earlier in 0..min(at, other) { @spans[earlier]?.to == from }
+    invariant to is none or any later in at + 1..other { @spans[later]?.from == to }
+
     span = found else continue
 
     // One easy interval looks like another, so they don't show where a missing interval belongs.
@@ -91,6 +192,19 @@ fn Aligned.lost_around(self, at: Size) -> Size? {
 
 // `lost` is how much more might have been ridden, or none if there's no telling.
 fn judge(target: Target, ridden: Size, lost: Size?) -> Outcome {
+  spec planned = target.interval.seconds
+
+  // Only time that was seen to be ridden completes an interval, and all of its time always does.
+  claim if result is :completed { 10 * ridden >= 9 * planned or ridden >= planned - 3 }
+  claim if ridden >= planned { result is :completed }
+
+  // It's never held against the rider if what was lost could have made up the time.
+  claim if result is :shortened | :skipped { lost is some(seconds) and ridden + seconds < planned }
+  claim if result is :skipped { ridden == 0 }
+
+  // With nothing lost, there's always a verdict.
+  claim if lost == 0 { result is not :unknown }
+
   if ridden >= target.seconds_to_complete() { return :completed }
   at_most = ridden + (lost else return :unknown)
   if ridden == 0 {

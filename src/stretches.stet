@@ -65,6 +65,8 @@ fn spells_of_pedaling(readings: [Watts?]) -> List<List<(Size, Watts)>> {
   spells
 }
 
+spec fn end_of(stretches: [Stretch]) -> Int { stretches.last()?.span.to else 0 }
+
 // Joins neighboring seconds that have the same effort.
 pub fn divide(seconds: [Effort]) -> List<Stretch> {
   // No stretch covers a second that had some other effort.
@@ -73,8 +75,15 @@ pub fn divide(seconds: [Effort]) -> List<Stretch> {
       and every second in stretch.span.from..stretch.span.to { seconds[second] == stretch.effort }
   }
 
+  // They cover the whole ride, end to end.
+  claim end_of(result) == seconds.size
+  claim every at, stretch in result { stretch.span.from == end_of(result[..at]) }
+
   var stretches = List<Stretch>(), from = 0
   for second, effort in seconds {
+    invariant from == end_of(stretches) and (second < seconds.size or from == second)
+    invariant every at, stretch in stretches { stretch.span.from == end_of(stretches[..at]) }
+
     if seconds.get(second + 1) == effort { continue }
     stretches.push(Stretch { span: Span { from, to: second + 1 }, effort })
     from = second + 1
