@@ -1,0 +1,143 @@
+#!/usr/bin/env python3
+"""Runs the built server on real sockets, with the largest rides and many bikes at once.
+
+It speaks both protocols from README.md alone, and shares no code with the server.
+"""
+import hmac
+import os
+import random
+import socket
+import subprocess
+import time
+from concurrent.futures import ThreadPoolExecutor
+
+COACH = ("127.0.0.1", int(os.environ["PORT"]))
+BIKES = ("127.0.0.1", COACH[1] + 1)
+TOKEN = os.urandom(16).hex()
+DAY = "2027-01-07"
+START = f"{DAY}T18:00:00"
+LONGEST_RIDE = 8 * 3600
+
+
+def start_server():
+    server = subprocess.Popen(
+        [os.environ["PROGRAM"], "--coach", "%s:%d" % COACH, "--bikes", "%s:%d" % BIKES],
+        env={**os.environ, "COACH_TOKENS": f"coach:{TOKEN}"},
+        stdout=subprocess.PIPE,
+    )
+    assert server.stdout.readline().startswith(b"listening")
+    return server
+
+
+class Coach:
+    def __init__(self):
+        self.stream = socket.create_connection(COACH, timeout=60).makefile("rw")
+        self.ask(f"AUTH {TOKEN}")
+
+    def ask(self, line):
+        self.stream.write(line + "\n")
+        self.stream.flush()
+        status, count = self.stream.readline().split()
+        assert status == "OK", (line, count)
+        return [self.stream.readline().rstrip("\n") for _ in range(int(count))]
+
+    def add_rider(self, name, workout):
+        [key] = self.ask(f"RIDER {name}")
+        self.ask(f"FITNESS {name} {DAY} 200")
+        self.ask(f"ASSIGN {name} {DAY} {workout}")
+        return key
+
+
+def send_ride(rider, key, batches, seconds):
+    """Sends each (first second, readings), and then the end, until each one is confirmed."""
+    messages = [f"POWER {first} {' '.join(map(str, watts))}" for first, watts in batches]
+    waiting = {}
+    for message in messages + [f"END {seconds}"]:
+        body = f"{rider} {START} {message}".encode()
+        mac = hmac.new(key.encode(), body, "sha256").hexdigest().encode()
+        waiting[mac] = mac + b" " + body
+
+    deadline = time.monotonic() + 120
+    with socket.socket(socket.AF_INET, socket.SOCK_DGRAM) as bike:
+        bike.connect(BIKES)
+        bike.settimeout(1)
+        while waiting:
+            assert time.monotonic() < deadline
+            window = [mac for mac, _ in zip(waiting, range(16))]
+            for mac in window:
+                bike.send(waiting[mac])
+            try:
+                for _ in window:
+                    mac, status = bike.recv(200).split(maxsplit=1)
+                    assert status == b"OK\n", status
+                    waiting.pop(mac, None)
+            except socket.timeout:
+                pass
+
+
+def in_batches(readings, size):
+    batches = [(first, readings[first:first + size]) for first in range(0, len(readings), size)]
+    random.shuffle(batches)
+    return batches
+
+
+def outcomes(report):
+    return [line.split()[2] for line in report if line[0].isdigit()]
+
+
+def timed(label, work):
+    began = time.monotonic()
+    result = work()
+    print(f"{label}: {time.monotonic() - began:.2f} s")
+    return result
+
+
+def longest_rides(coach):
+    coach.ask("WORKOUT long " + "hard:144s@110 easy:144s@50 " * 100)
+
+    readings = [round(w * random.uniform(0.9, 1.1)) for w in ([220] * 144 + [100] * 144) * 100]
+    send_ride("ann", coach.add_rider("ann", "long"), in_batches(readings, 240), LONGEST_RIDE)
+    report = timed("longest report", lambda: coach.ask(f"REPORT ann {START}"))
+    assert outcomes(report) == ["completed"] * 200 and report[-1] == "fade none", report
+
+    # Losing every other reading makes as many stretches as there can be.
+    halves = [(second, [readings[second]]) for second in range(0, LONGEST_RIDE, 2)]
+    send_ride("bo", coach.add_rider("bo", "long"), halves, LONGEST_RIDE)
+    assert len(coach.ask(f"STRETCHES bo {START}")) == LONGEST_RIDE
+    report = timed("most broken report", lambda: coach.ask(f"REPORT bo {START}"))
+    assert outcomes(report) == ["unknown"] * 200 and report[-1] == "fade unknown", report
+
+
+def many_bikes(coach):
+    coach.ask("WORKOUT short easy:5m@50 hard:5m@110")
+    keys = {f"rider-{n}": coach.add_rider(f"rider-{n}", "short") for n in range(100)}
+    batches = in_batches([100] * 300 + [220] * 300, 5)
+    with ThreadPoolExecutor(len(keys)) as pool:
+        sending = lambda: list(pool.map(lambda name: send_ride(name, keys[name], batches, 600), keys))
+        timed("100 bikes", sending)
+    return list(keys)
+
+
+def main():
+    random.seed(1)
+    server = start_server()
+    try:
+        coach = Coach()
+        longest_rides(coach)
+        riders = many_bikes(coach)
+
+        server.kill()
+        server.wait()
+        server = start_server()
+        coach = Coach()
+        for rider in riders:
+            stretches = coach.ask(f"STRETCHES {rider} {START}")
+            assert stretches == ["0:00-5:00 steady 100W", "5:00-10:00 steady 220W"], stretches
+
+        server.terminate()
+        assert server.wait(15) == 0
+    finally:
+        server.kill()
+
+
+main()
