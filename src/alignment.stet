@@ -74,9 +74,8 @@ data Opening { from: Size, score: Int }
 fn add_interval(edit scores: List<Int>, plan: [Target], at: Size, efforts: [Effort]) -> List<Move> {
   target = plan[at]
   sheet = scoring.sheet(plan, at, efforts)
-  skip_cost = scoring.skip_cost(plan, at)
   without = copy scores
-  for edit score in scores { score -= skip_cost }
+  for second, cost in sheet.skip_cost { scores[second] -= cost }
   var moves = List<Move>.filled(scores.size, :skip_interval)
 
   // An interval that ends at `to` has to be long enough for an attempt, and no longer than planned.

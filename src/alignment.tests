@@ -80,9 +80,10 @@ test "a ride that stops in the warm-up isn't all cool-down" {
 fn best_score(plan: [Target], sheets: [Sheet], at: Size, start: Size) -> Int {
   target = plan.get(at) else return 0
   sheet = sheets[at]
-  var best = best_score(plan, sheets, at + 1, start) - scoring.skip_cost(plan, at)
+  var best = Int.min_value()
   for to in start..sheet.points.size {
     rest = best_score(plan, sheets, at + 1, to)
+    best = max(best, rest - sheet.skip_cost[to])
     for from in start..to {
       if target.seconds_to_attempt()
           <= sheet.progress[to] - sheet.progress[from]

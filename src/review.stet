@@ -137,18 +137,15 @@ fn Aligned.assess(self, at: Size) -> Finding {
     Tally {}
   }
 
-  // If the effort between two rests wasn't seen, nothing shows where one rest became the other.
-  is_blurred =
-    target.interval.kind is :easy and (@is_hidden_effort(at - 1) or @is_hidden_effort(at + 1))
-  lost = if is_blurred { none } else { @lost_around(at) }
+  // If a gap hides the interval next to this one, nothing shows where this one really ended or
+  // began.
+  lost = if @is_hidden(at - 1) or @is_hidden(at + 1) { none } else { @lost_around(at) }
   Finding { target, span: @spans[at], tally, outcome: judge(target, tally.ridden, lost) }
 }
 
-fn Aligned.is_hidden_effort(self, at: Int) -> Bool {
+fn Aligned.is_hidden(self, at: Int) -> Bool {
   target = @plan.get(at) else return false
-  target.interval.kind is :hard
-    and @spans[at] is none
-    and judge(target, 0, @lost_around(at)) is :unknown
+  @spans[at] is none and judge(target, 0, @lost_around(at)) is :unknown
 }
 
 fn tally_of(target: Target, efforts: [Effort]) -> Tally {

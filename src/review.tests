@@ -37,6 +37,14 @@ test "completed, shortened and skipped, with or without noise" {
   }
 }
 
+test "a rider can pause anywhere, for any time, and still complete everything" {
+  whole = ride("5m@110 3m@220 2m@100 3m@220 2m@100 3m@220 5m@100")
+  pause = ride(each("10s@0", "2m@0", "3m@0", "20m@0"))
+  for second in 0..whole.size by 20 {
+    expect marks(review_of(repeats, whole[..second] + pause + whole[second..])) == "+++++++"
+  }
+}
+
 test "sprints and over-unders are found through noise" {
   (plan, script) = each(
     ("hard:10s@200 easy:50s@50 ", "10s@400 50s@100 "),
@@ -82,6 +90,12 @@ test "a rest isn't called shortened when a gap may have hidden the effort that e
   plan = "easy:4m@55 {"hard:10s@150 easy:2m@40 ".repeat(4)}"
   readings = ride("4m@110 10s@300 26s@80 13s@? 2s@80 18s@? 14s@80 206s@?")
   expect marks(review_of(plan, readings, has_ended: false)) == "++???????"
+}
+
+test "an effort isn't called shortened when a gap in it may have been a rest" {
+  plan = "easy:4m@55 {"hard:110s@160 easy:10s@55 ".repeat(4)}"
+  readings = ride("4m@110 1m@320 19s@? 27s@320")
+  expect not marks(review_of(plan, readings, has_ended: false)).contains("<")
 }
 
 test "a span's seconds are all accounted for" {

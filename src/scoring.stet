@@ -17,6 +17,7 @@ pub data Sheet {
   progress: List<Int>,    // The running count of seconds that use up the interval's time.
   start_cost: List<Int>,  // What it costs to begin the interval here.
   end_bonus: List<Int>,   // What it earns to end it here.
+  skip_cost: List<Int>,   // What it costs to leave it out here.
 }
 
 pub fn sheet(plan: [Target], at: Size, efforts: [Effort]) -> Sheet {
@@ -25,6 +26,7 @@ pub fn sheet(plan: [Target], at: Size, efforts: [Effort]) -> Sheet {
   distinctive = distinctive_band(plan, at)
   var points: List<Int> = [0], progress: List<Int> = [0]
   var end_bonus = List.filled(efforts.size + 1, 0)
+  var skip_cost = List.filled(efforts.size + 1, usual_skip_cost(plan, at))
   for Stretch { span, effort } in stretches.divide(efforts) {
     fit = target.fit(effort)
     watts = level(effort)
@@ -40,19 +42,23 @@ pub fn sheet(plan: [Target], at: Size, efforts: [Effort]) -> Sheet {
       progress.push(progress[second] + if fit is :on_target | :unknown { 1 } else { 0 })
     }
 
-    if fit is :paused { points[span.to] -= pause_cost(plan, at, span.to - span.from) }
+    if fit is :paused {
+      pause = span.to - span.from
+      points[span.to] -= pause_cost(plan, at, pause)
+      if stands_in_for_rest(plan, at, pause) { skip_cost[span.to] = 0 }
+    }
 
     // This only breaks ties, in favor of ending where the effort does.
     ends_effort = efforts.get(span.to) is some(next) and target.fit(next) is not :on_target
     if fit is :on_target and ends_effort { end_bonus[span.to] = 1 }
   }
 
-  Sheet { points, progress, start_cost: start_costs(plan, at, efforts), end_bonus }
+  Sheet { points, progress, start_cost: start_costs(plan, at, efforts), end_bonus, skip_cost }
 }
 
 // This keeps a gap from being filled with whichever intervals happen to fit it best. Riders skip
 // efforts more often than the rest between two.
-pub fn skip_cost(plan: [Target], at: Size) -> Int {
+fn usual_skip_cost(plan: [Target], at: Size) -> Int {
   if at >= cool_down_start(plan) { return 0 }
   match plan[at].interval.kind {
     :hard => opening_cost(plan[at]) / 2
@@ -106,16 +112,21 @@ fn distinctive_band(plan: [Target], at: Size) -> Band {
 
 fn opening_cost(target: Target) -> Int { target.seconds_to_attempt() * exact_points }
 
-// A pause that's about as long as the next interval probably stood in for it, so riding on through
-// one costs more than skipping that interval and beginning another. Any other pause is cheap, and
-// however long it lasts, the rider can come back and finish.
-fn pause_cost(plan: [Target], at: Size, seconds: Int) -> Int {
+// A rider who stops for about as long as a planned rest has probably taken that as the rest.
+fn stands_in_for_rest(plan: [Target], at: Int, pause: Size) -> Bool {
+  rest = plan.get(at)?.interval else return false
+  rest.kind is :easy and rest.seconds / 2 <= pause <= rest.seconds * 2
+}
+
+// A pause is cheap however long it lasts, so the rider can always come back and finish. After one
+// that stands in for a rest, it's just a little cheaper to begin the next effort.
+fn pause_cost(plan: [Target], at: Size, pause: Size) -> Int {
   target = plan[at]
-  if plan.get(at + 1)?.interval.seconds is some(next) and next / 2 <= seconds <= next * 2 {
-    return skip_cost(plan, at + 1) + 2 * opening_cost(target)
+  if target.interval.kind is :hard and stands_in_for_rest(plan, at + 1, pause) {
+    return opening_cost(target) * 5 / 4
   }
 
-  opening_cost(target) * min(seconds, target.interval.seconds) / target.interval.seconds
+  opening_cost(target) / 2 * min(pause, target.interval.seconds) / target.interval.seconds
 }
 
 // Beginning partway through an unbroken effort says that the interval before was left out. It's
