@@ -177,14 +177,21 @@ fn Aligned.lost_around(self, at: Size) -> Size? {
 
     span = found else continue
 
-    // One easy interval looks like another, so they don't show where a missing interval belongs.
-    if @spans[at] is none and @plan[other].interval.kind is :easy { continue }
+    if @spans[at] is none and not @is_landmark(@plan[other], span) { continue }
     if other < at { from = span.to }
     if other > at and to is none { to = span.from }
   }
 
   if to is none and not @has_ended { return none }
   @efforts[from..(to else @efforts.size)].count(effort => effort is :unknown)
+}
+
+// Only an effort that was seen whole shows where a missing interval belongs. One rest looks like
+// another, and an effort that a gap cuts off could be part of a different one.
+fn Aligned.is_landmark(self, target: Target, span: Span) -> Bool {
+  if target.interval.kind is :easy { return false }
+  touches_gap = @efforts.get(span.from - 1) == :unknown or @efforts.get(span.to) == :unknown
+  not touches_gap or span.to - span.from >= target.seconds_to_complete()
 }
 
 // `lost` is how much more might have been ridden, or none if there's no telling.

@@ -98,6 +98,12 @@ test "an effort isn't called shortened when a gap in it may have been a rest" {
   expect not marks(review_of(plan, readings, has_ended: false)).contains("<")
 }
 
+test "a glimpse of an effort before a gap doesn't show that earlier ones were skipped" {
+  plan = "{"hard:50s@150 easy:10s@40 ".repeat(2)}{"hard:100s@160 easy:80s@40 ".repeat(4)}"
+  readings = ride("50s@300 10s@80 5s@300 235s@? 22s@320")
+  expect marks(review_of(plan, readings, has_ended: false)) == "++??????????"
+}
+
 test "a span's seconds are all accounted for" {
   found = review_of("hard:3m@110", ride("1m@220 5s@? 30s@0 10s@100 2m@220"))
   expect found.findings[0].tally == Tally { ridden: 175, off_target: 10, paused: 30, unknown: 5 }
