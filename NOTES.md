@@ -20,3 +20,9 @@ SPEC.md is a brief, so these are guesses that the owner may want to change.
 - A ride is whatever the bike sends under one start time. Each ride on a day is aligned with that day's plan by itself, and one that passes midnight belongs to the day that it began.
 - The bike's clock is trusted. A ride with a wrong date is saved under that date.
 - Not pedaling is a pause, even during an easy interval. To let the rider stop, give that interval a target of 0.
+- A hard interval counts from 70% of its target up, and an easy one within 30% of the fitness setting either side of its target. Neither reaches past halfway to the neighboring intervals of the other kind.
+- An attempt is a quarter of the interval, but at least 3 seconds, and 20 seconds always does. Anything less leaves it skipped.
+- Time beyond an interval's planned length is extra. Under 10 seconds between intervals gets no line, unless a reading in it is lost.
+- Where identical efforts can't be told apart by timing, the missing ones are taken to be the last. A rest that's about long enough to hold the next effort and the rest after it is taken as skipping that effort.
+- A lost reading only casts doubt on the intervals near it in the best alignment. So an effort that was ridden in a gap, far from its planned time, can still be reported as skipped.
+- A hard interval isn't held if it's skipped or shortened, or ends under 95% of the rider's best one that ride (or of the target, if that's less). Low power alone is a fade only if it lasts a minute in all, or falls under 90%.

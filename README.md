@@ -1,2 +1,100 @@
 # Workout Plan Matcher
-A server that collects power readings from exercise bikes, and aligns each ride with the coach's planned intervals.
+A server that collects power readings from exercise bikes over UDP, divides each ride into stretches of steady effort, and aligns them with the coach's plan. The coach reads which intervals were completed, shortened or skipped, and where the rider began to fade.
+
+## Try it
+Build it with `stet build`, and start it:
+
+    COACH_TOKENS=coach:try-me-0123456789 tmp/main --coach 127.0.0.1:7000 --bikes 127.0.0.1:7001 --data data
+
+Then play both the coach and the bike, in bash:
+
+```bash
+exec 3<>/dev/tcp/127.0.0.1/7000
+coach() { echo "$*" >&3; read -r ok n <&3; [ "$ok" = OK ] || { echo "$ok $n"; return; }
+          for ((; n > 0; n--)); do read -r line <&3; echo "$line"; done; }
+coach AUTH try-me-0123456789
+coach WORKOUT hills easy:2m@55 $(for i in 1 2 3 4; do echo hard:1m@120 easy:1m@50; done)
+key=$(coach RIDER ann)
+coach FITNESS ann 2027-01-01 200
+coach ASSIGN ann 2027-01-07 hills
+
+bike() { body="ann 2027-01-07T18:00:00 $*"
+         mac=$(printf %s "$body" | openssl dgst -sha256 -hmac "$key" -r)
+         printf %s "${mac%% *} $body" >/dev/udp/127.0.0.1/7001; }
+ride() { bike POWER "$1" $(yes "$3" | head -n "$2"); }  # first second, seconds, watts
+ride 0 120 110; ride 120 60 240; ride 180 60 100   # The next minute is lost.
+ride 300 60 100; ride 360 60 238; ride 420 60 100; ride 480 45 0
+ride 525 40 205; ride 565 60 100; bike END 625
+sleep 1; coach REPORT ann 2027-01-07T18:00:00
+```
+```text
+workout hills fitness=200W ride=10:25 ended
+1 easy completed plan=2:00@110W at=0:00-2:00 ridden=2:00@110W
+2 hard completed plan=1:00@240W at=2:00-3:00 ridden=1:00@240W
+3 easy completed plan=1:00@100W at=3:00-4:00 ridden=1:00@100W
+4 hard unknown plan=1:00@240W
+unknown at=4:00-5:00
+5 easy completed plan=1:00@100W at=5:00-6:00 ridden=1:00@100W
+6 hard completed plan=1:00@240W at=6:00-7:00 ridden=1:00@238W
+7 easy completed plan=1:00@100W at=7:00-8:00 ridden=1:00@100W
+pause at=8:00-8:45
+8 hard shortened plan=1:00@240W at=8:45-9:25 ridden=0:40@205W
+9 easy completed plan=1:00@100W at=9:25-10:25 ridden=1:00@100W
+fade began interval=8 at=8:45
+```
+
+For real use, make the token from 16 random bytes. Neither protocol is encrypted, so keep the coach's port on this machine or behind a tunnel.
+
+## Reading a report
+| An interval is | When |
+|-|-|
+| `completed` | It was ridden for nine tenths of its time, or for all but three seconds |
+| `shortened` | It was ridden for less than that |
+| `skipped` | It wasn't attempted |
+| `unknown` | Lost readings could change the answer, or the bike hasn't ended the ride and it may be still to come |
+
+`ridden` is the time that counted, and its average power. Interruptions are given as `off-target`, `paused` and `unknown`. Time between intervals gets a line of its own, which is `pause`, `unknown`, or `extra` for riding or a mixture.
+
+The last line is `fade none`, `fade began …`, or if lost readings leave it in doubt, `fade possible …` or `fade unknown`. A fade is the point from which no hard interval was held again. NOTES.md has the thresholds.
+
+## The coach's protocol
+Send a line of words over TCP, beginning with `AUTH token`. The reply is `OK n` and n more lines, or `ERR word` (src/rejection.stet explains the words). The connection closes after a failed sign-in, an unknown command or a disk failure. After `ERR down`, a write may or may not have been saved.
+
+| Command | What it does |
+|-|-|
+| `WORKOUT name interval…` | Adds or replaces a workout. `hard:3m@110` is three minutes at 110% of the rider's fitness setting |
+| `WORKOUTS`, `SHOW name`, `RETIRE name` | Lists, shows or removes workouts |
+| `RIDER rider`, `REKEY rider`, `RIDERS` | Adds a rider or replaces their bike's key, and returns the key; lists riders |
+| `FITNESS rider day watts` | Sets their threshold power from that day on |
+| `HISTORY rider`, `UNSET rider day` | Lists or removes those settings |
+| `ASSIGN rider day workout` | Sets their plan for that day |
+| `PLAN rider day`, `UNASSIGN rider day` | Shows or removes it |
+| `RIDES rider [day]` | Lists their latest 100 rides, or the latest 100 through that day |
+| `STRETCHES rider start` | Lists a ride's steady stretches, pauses and gaps. It needs no plan |
+| `REPORT rider start` | Aligns a ride with its plan, even while it's under way |
+
+## The bikes' protocol
+A datagram is text, of up to 1,400 bytes:
+
+    MAC rider start POWER first-second watts watts …
+    MAC rider start END seconds
+
+- `start` is the local time when the ride began, as in `2027-01-07T18:00:00`, and names the ride.
+- There's one reading for each second, counted from 0. While the rider isn't pedaling, keep counting and send 0. When the ride is over, send `END` with its length.
+- `MAC` is the HMAC-SHA-256, in hex, of everything after the first space. Its key is the 32 characters that `RIDER` returned.
+- The reply is `MAC OK` once the datagram is on disk, or `MAC ERR word`. A wrong MAC gets no reply. After silence or `ERR down`, send it again. Order, repeats and delays don't matter.
+
+## Limits
+A name is up to 32 lower-case letters, digits and hyphens. A ride lasts up to 8 hours, with readings up to 4,000 W. A workout has up to 200 intervals, each of at least 5 seconds and up to 500%. A fitness setting is 20 to 1,000 W. There's room for 10,000 workouts, 10,000 riders and 20,000 rides each. The largest report takes about 0.1 s and 30 MB.
+
+## What's proved
+These hold for every review of a ride that the server finishes:
+- Matched intervals are in the plan's order, and no second belongs to two of them.
+- Each target is the planned share of the latest fitness setting that isn't after the given day. Passing in the ride's own day and the rider's own settings is only tested.
+- A second is unknown exactly when its reading is lost, and paused exactly when the bike read zero. The stretches cover the whole ride, and none mixes those kinds.
+- Within an interval, the unknown time is exactly the lost readings, and they aren't counted as anything else.
+- An interval isn't called skipped or shortened if the rest of it would fit in the readings lost between its matched neighbors, or if the ride is open and nothing later was matched.
+
+**Checked on every write:** a saved reading is never changed or removed.
+
+**Only tested:** that the alignment is the one that a coach would pick, the levels of the stretches, the fade, the report's text and its lines between intervals, both protocols and their sign-in, and that confirmed writes survive a crash. The tests' rides are made up, so the thresholds haven't met a real bike.
