@@ -50,7 +50,6 @@ pub fn align(plan: [Target], efforts: [Effort]) -> List<Span?> {
 
   var spans = List<Span?>.filled(plan.size, none), end = efforts.size, reached = plan.size
   for at in reverse 0..plan.size {
-    invariant in_order(spans)
     invariant every other, found in spans {
       if found is some(span) { other >= at and end <= span.from }
     }

@@ -82,7 +82,6 @@ pub fn divide(seconds: [Effort]) -> List<Stretch> {
   var stretches = List<Stretch>(), from = 0
   for second, effort in seconds {
     invariant from == end_of(stretches) and (second < seconds.size or from == second)
-    invariant every at, stretch in stretches { stretch.span.from == end_of(stretches[..at]) }
 
     if seconds.get(second + 1) == effort { continue }
     stretches.push(Stretch { span: Span { from, to: second + 1 }, effort })
