@@ -10,7 +10,7 @@ SPEC.md is a brief, so these are guesses that the owner may want to change.
 ## Rules that must always hold
 1. My intervals are matched in the order that the coach planned them.
 2. No second of my ride counts toward two intervals.
-3. A lost reading is shown as unknown. It never counts as resting or as riding, and I'm not said to have skipped or shortened an interval that I may have done while readings were lost.
+3. A lost reading is shown as unknown. It never counts as resting or as riding, and I'm not said to have skipped or shortened an interval if enough readings were lost at its place in the ride for me to have done it.
 4. My targets come from my fitness setting on the day of the ride. A setting for a later day never changes them.
 5. A reading that the server has confirmed is never lost or changed, however datagrams are repeated or reordered.
 6. Only my bike can add to my rides, and only the coach can read them.
