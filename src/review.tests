@@ -1,4 +1,5 @@
 import random
+import ./fade
 import ./rides { Watts }
 import ./riding { review_of, ride, roughen, today }
 import ./units
@@ -113,6 +114,49 @@ test "there's no review without a fitness setting from that day or earlier" {
   later = [Setting { day: Date { year: 2027, month: 1, day: 8 }, threshold: 200 }]
   recording = Recording { readings: [], has_ended: true }
   expect review(workouts.parse(["easy:5m@50"]), later, today, recording) fails Rejection.no_fitness
+}
+
+// ## Efforts that a gap hides
+
+const sprints = "easy:10m@55 {"hard:30s@130 easy:30s@50 ".repeat(3)}hard:30s@130 easy:5m@50"
+
+// Gives the outcomes, when each hard interval was ridden, and the fade.
+fn summary(plan: Str, script: Str, has_ended: Bool = true) -> Text {
+  found = review_of(plan, ride(script), has_ended)
+  hard = found.findings.filter(finding => finding.target.interval.kind is :hard)
+  times = hard.map(finding => finding.span?.text() else "-").join(" ")
+  "{marks(found)} {times} {fade.find(found).text()}"
+}
+
+test "a hidden effort is unknown, even if the rider cools down for longer" {
+  expect summary(repeats, "5m@110 3m@220 2m@100 5m@? 3m@220 10m@100")
+    == "+++??++ 5:00-8:00 - 15:00-18:00 fade none"
+  expect summary(sprints, "10m@110 30s@260 90s@? 30s@260 30s@100 30s@260 6m@100")
+    == "++???++++ 10:00-10:30 - 12:00-12:30 13:00-13:30 fade none"
+}
+
+test "a hidden effort is unknown, even if the rider warms up for longer" {
+  expect summary(sprints, "11m@110 30s@260 90s@? 30s@260 30s@100 30s@260 5m@100")
+    == "++???++++ 11:00-11:30 - 13:00-13:30 14:00-14:30 fade none"
+}
+
+test "a short gap can hide a sprint" {
+  plan = "easy:10m@55 {"hard:15s@200 easy:165s@50 ".repeat(2)}hard:15s@200 easy:5m@50"
+  expect summary(plan, "10m@110 15s@400 160s@100 30s@? 155s@100 15s@400 8m@100")
+    == "+++?+++ 10:00-10:15 - 16:00-16:15 fade none"
+}
+
+test "a hidden effort is unknown, even if another really was short" {
+  expect summary(repeats, "5m@110 90s@220 2m@100 5m@? 3m@220 10m@100")
+    == "+<+??++ 5:00-6:30 - 13:30-16:30 fade none"
+}
+
+test "a gap that's too short, or comes too late, doesn't hide an effort" {
+  expect summary(repeats, "5m@110 3m@220 1m@100 10s@? 50s@100 3m@220 10m@100")
+    == "+++++-+ 5:00-8:00 10:00-13:00 - fade began interval=6"
+
+  plan = "easy:5m@55 hard:1m@150 easy:2m@50 hard:10m@95 easy:5m@50"
+  expect summary(plan, "8m@110 10m@190 1m@100 2m@? 2m@100") == "+-++? - 8:00-18:00 fade none"
 }
 
 // ## Generated rides
