@@ -3,6 +3,7 @@
 import time { Date }
 import ./alignment
 import ./fitness { Setting }
+import ./following
 import ./rejection { Rejection }
 import ./rides { Recording, Watts }
 import ./stretches { Effort, Span }
@@ -106,6 +107,15 @@ pub fn review(workout: Workout, history: [Setting], day: Date, recording: Record
         result.efforts,
         recording.has_ended,
       )
+    }
+  }
+
+  // Whatever is lost, a rider who rode every interval in full and in order is never blamed, however
+  // much longer they rode or paused.
+  claim if succeeds and recording.readings.has(none) {
+    plan = targets.for_rider(workout, result.setting.threshold)
+    if following.follows(plan, plan.size, recording.readings, recording.readings.size) {
+      every finding in result.findings { finding.outcome is :completed | :unknown }
     }
   }
 

@@ -1,7 +1,7 @@
 import random
 import ./fade
 import ./rides { Watts }
-import ./riding { review_of, ride, roughen, today }
+import ./riding { lose_some, random_plan, review_of, ride, ride_at_leisure, roughen, today }
 import ./units
 
 // Writes + for completed, < for shortened, - for skipped and ? for unknown.
@@ -193,6 +193,60 @@ test "whatever is lost, a rider who did it all isn't said to have skipped or sho
   if not has_ended { readings.truncate(rng.below(readings.size + 1)) }
   for finding in review_of(plan, readings, has_ended).findings {
     expect finding.outcome is :completed | :unknown
+  }
+}
+
+test "whatever is lost, a rider who did it all in their own time isn't blamed or said to fade" (
+  seed: u64,
+) {
+  var rng = random.new(seed), whole = List<Watts?>()
+  plan = random_plan(edit rng, 1 + rng.below(2))
+  for part in ride_at_leisure(edit rng, plan) {
+    pause = List<Watts?>.filled(if rng.below(4) == 0 { rng.below(300) } else { 0 }, 0)
+    second = rng.below(part.size)
+    whole.append(part[..second] + pause + part[second..])
+  }
+
+  // If the ride's end is lost too, it stays open.
+  has_ended = rng.below(4) > 0
+  if not has_ended { whole.truncate(1 + rng.below(whole.size)) }
+  readings = lose_some(edit rng, whole)
+  found = review_of(plan, readings, has_ended)
+  expect fade.find(found) is :steady | :unknown
+  for Finding { target, span, outcome, .. } in found.findings {
+    expect outcome is :completed | :unknown
+    heard = if span is some(place) {
+      readings[place.from..place.to].count(reading => reading is not none)
+    } else {
+      0
+    }
+
+    expect outcome is :unknown or heard >= target.seconds_to_complete()
+  }
+}
+
+test "the efforts around a gap keep their true numbers, even if one of them was short" (seed: u64) {
+  var rng = random.new(seed)
+  plan = random_plan(edit rng, 1)
+  var parts = ride_at_leisure(edit rng, plan)
+
+  // The hard intervals are the odd ones. The gap covers one, and parts of the rests beside it.
+  (hidden, short) = (1 + 2 * rng.below(parts.size / 2), 1 + 2 * rng.below(parts.size / 2))
+  if short != hidden {
+    parts[short].truncate(parts[short].size * (5 + rng.below(6)) / 10)
+  }
+
+  starts = List.filled_by(parts.size + 1, at => parts[..at].sum(part => part.size))
+  from = starts[hidden] - rng.below(parts[hidden - 1].size + 1)
+  to = starts[hidden + 1] + rng.below(parts[hidden + 1].size + 1)
+  var readings = parts.flat_map(part => part)
+  for second in from..to { readings[second] = none }
+
+  findings = review_of(plan, readings).findings
+  expect findings[hidden].outcome is :unknown
+  for at in 1..parts.size by 2 {
+    expect findings[at].span
+      == if at == hidden { none } else { Span { from: starts[at], to: starts[at + 1] } }
   }
 }
 

@@ -47,3 +47,40 @@ pub fn review_of(plan: Str, readings: List<Watts?>, has_ended: Bool = true) -> R
     has_ended,
   })
 }
+
+// Returns a warm-up, some sets of like efforts and a cool-down.
+pub fn random_plan(edit rng: random.Rng, sets: Size) -> Text {
+  var words: List<Text> = ["easy:4m@55"]
+  for _ in 0..sets {
+    (work, rest) = (10 + 10 * rng.below(18), 10 + 10 * rng.below(12))
+    (hard, easy) = (90 + 10 * rng.below(8), 40 + 5 * rng.below(5))
+    for _ in 0..2 + rng.below(3) { words.extend(["hard:{work}s@{hard}", "easy:{rest}s@{easy}"]) }
+  }
+
+  words[words.size - 1] = "easy:4m@50"
+  words.join(" ")
+}
+
+// Rides each interval in full and on target, and some easy ones for longer. Returns the readings of
+// each.
+pub fn ride_at_leisure(edit rng: random.Rng, plan: Str) -> List<List<Watts?>> {
+  var parts = List<List<Watts?>>()
+  for interval in workouts.parse(plan.words().list()).intervals {
+    extra = if interval.kind is :easy and rng.below(2) == 0 { rng.below(300) } else { 0 }
+    parts.push(List<Watts?>.filled(interval.seconds + extra, 2 * interval.percent))
+  }
+
+  parts
+}
+
+// Loses at least one reading, in gaps of any length.
+pub fn lose_some(edit rng: random.Rng, take readings: List<Watts?>) -> List<Watts?> {
+  var left = readings
+  for _ in 0..=rng.below([1, 4, 30][rng.below(3)]) {
+    from = rng.below(left.size)
+    length = 1 + rng.below([3, 20, 400, 400][rng.below(4)])
+    for second in from..min(from + length, left.size) { left[second] = none }
+  }
+
+  left
+}
