@@ -24,5 +24,7 @@ SPEC.md is a brief, so these are guesses that the owner may want to change.
 - An attempt is a quarter of the interval, but at least 3 seconds, and 20 seconds always does. Anything less leaves it skipped.
 - Time beyond an interval's planned length is extra. Under 10 seconds between intervals gets no line, unless a reading in it is lost.
 - Where identical efforts can't be told apart by timing, the missing ones are taken to be the last. A rest that's about long enough to hold the next effort and the rest after it is taken as skipping that effort.
-- A lost reading only casts doubt on the intervals near it in the best alignment. So an effort that was ridden in a gap, far from its planned time, can still be reported as skipped.
+- A gap holds as many missing efforts as could be completed in it end to end, with no time allowed for rests. Glimpses of an effort in the gap count toward its length. Where there's a choice, as few efforts as possible are renumbered.
+- An effort is like an interval if it fits that one's length as well as its own, and its power is at most 5 percentage points further from the target.
+- Until a ride has ended, an effort after the last one that was seen is still to come, so it isn't put in a gap.
 - A hard interval isn't held if it's skipped or shortened, or ends under 95% of the rider's best one that ride (or of the target, if that's less). Low power alone is a fade only if it lasts a minute in all, or falls under 90%.

@@ -6,7 +6,7 @@ import ./stretches { Effort, Span }
 import ./targets { Target }
 
 // The last step of the best way to align some intervals with some seconds.
-type Move =
+pub type Move =
   | skip_interval
   | skip_second
   | ride(seconds: u16)  // The interval takes the last few seconds.
@@ -28,6 +28,20 @@ pub fn align(plan: [Target], efforts: [Effort]) -> List<Span?> {
     if found is some(span) { span.to <= efforts.size }
   }
 
+  search(plan, efforts, (scores, at) => add_interval(edit scores, plan, at, efforts))
+}
+
+// Finds the best alignment. `add` takes each interval in turn, as `add_interval` does.
+pub fn search(
+  plan: [Target],
+  efforts: [Effort],
+  add: fn(edit List<Int>, Size) -> List<Move>,
+) -> List<Span?> {
+  claim result.size == plan.size and in_order(result)
+  claim every found in result {
+    if found is some(span) { span.to <= efforts.size }
+  }
+
   cool_down = scoring.cool_down_start(plan)
   var scores = List.filled(efforts.size + 1, 0), moves = List<List<Move>>()
 
@@ -36,7 +50,7 @@ pub fn align(plan: [Target], efforts: [Effort]) -> List<Span?> {
   // came before.
   var scores_on_leaving = copy scores, left_after = List.filled(scores.size, 0)
   for at in 0..cool_down {
-    moves.push(add_interval(edit scores, plan, at, efforts))
+    moves.push(add(edit scores, at))
     for second, score in scores {
       if at == 0 or score > scores_on_leaving[second] {
         (scores_on_leaving[second], left_after[second]) = (score, at + 1)
@@ -44,9 +58,7 @@ pub fn align(plan: [Target], efforts: [Effort]) -> List<Span?> {
     }
   }
 
-  for at in cool_down..plan.size {
-    moves.push(add_interval(edit scores_on_leaving, plan, at, efforts))
-  }
+  for at in cool_down..plan.size { moves.push(add(edit scores_on_leaving, at)) }
 
   var spans = List<Span?>.filled(plan.size, none), end = efforts.size, reached = plan.size
   for at in reverse 0..plan.size {
@@ -70,7 +82,12 @@ data Opening { from: Size, score: Int }
 
 // `scores[n]` is the best score for the ride's first n seconds. This updates them to allow one more
 // interval, and returns the move that gives each. Ties go to earlier intervals and earlier seconds.
-fn add_interval(edit scores: List<Int>, plan: [Target], at: Size, efforts: [Effort]) -> List<Move> {
+pub fn add_interval(
+  edit scores: List<Int>,
+  plan: [Target],
+  at: Size,
+  efforts: [Effort],
+) -> List<Move> {
   target = plan[at]
   sheet = scoring.sheet(plan, at, efforts)
   without = copy scores

@@ -4,6 +4,7 @@ import time { Date }
 import ./alignment
 import ./fitness { Setting }
 import ./following
+import ./gaps
 import ./rejection { Rejection }
 import ./rides { Recording, Watts }
 import ./stretches { Effort, Span }
@@ -128,7 +129,8 @@ pub fn review(workout: Workout, history: [Setting], day: Date, recording: Record
   // An open ride goes on unheard, so an interval that has only just begun can still be matched.
   unheard =
     List<Effort>.filled(if recording.has_ended { 0 } else { targets.longest_attempt }, :unknown)
-  spans = alignment.align(plan, efforts + unheard)
+  by_timing = alignment.align(plan, efforts + unheard)
+  spans = gaps.place_missing(plan, efforts, by_timing, recording.has_ended)
   aligned = Aligned { plan, spans, efforts, has_ended: recording.has_ended }
   findings = List.filled_by(plan.size, at => aligned.assess(at))
   Review { setting, findings, efforts }

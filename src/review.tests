@@ -159,6 +159,43 @@ test "a gap that's too short, or comes too late, doesn't hide an effort" {
   expect summary(plan, "8m@110 10m@190 1m@100 2m@? 2m@100") == "+-++? - 8:00-18:00 fade none"
 }
 
+test "a gap hides an effort if it's long enough to complete it, however far from its time" {
+  expect summary(repeats, "1m@110 162s@? 20m@110 3m@220 2m@100 3m@220 10m@100")
+    == "??+++++ - 23:42-26:42 28:42-31:42 fade none"
+  expect summary(repeats, "1m@110 161s@? 20m@110 3m@220 2m@100 3m@220 10m@100")
+    == "+++++-+ 23:41-26:41 28:41-31:41 - fade began interval=6"
+}
+
+test "a gap hides as many efforts as it has room for" {
+  expect summary(repeats, "5m@110 324s@? 4m@100 3m@220 10m@100")
+    == "+???+++ - - 14:24-17:24 fade none"
+  expect summary(repeats, "5m@110 323s@? 4m@100 3m@220 10m@100")
+    == "+?+++-+ - 14:23-17:23 - fade began interval=6"
+}
+
+test "a glimpse of an effort doesn't stop a gap from hiding the rest of it" {
+  expect summary(repeats, "5m@110 90s@220 2m@100 100s@? 10s@220 190s@? 3m@220 10m@100")
+    == "+<+??++ 5:00-6:30 10:10-10:20 13:30-16:30 fade none"
+}
+
+test "only like efforts take later numbers" {
+  (last, expected) = each(
+    ("3m@112", "??+++ - 10:00-13:00 fade none"),
+    ("3m@130", "+++-+ 10:00-13:00 - fade began interval=4"),
+    ("5m@110", "+++-+ 10:00-13:00 - fade began interval=4"),
+    ("1m@110", "+++-+ 10:00-13:00 - fade began interval=4"),
+  )
+  plan = "easy:5m@55 hard:3m@110 easy:2m@50 hard:{last} easy:5m@50"
+  expect summary(plan, "1m@110 3m@? 6m@110 3m@220 10m@100") == expected
+}
+
+test "in an open ride, an effort that's still to come isn't put in a gap" {
+  expect summary(repeats, "1m@110 3m@? 6m@110 3m@220 2m@100", has_ended: false)
+    == "++????? 10:00-13:00 - - fade unknown"
+  expect summary(sprints, "11m@110 30s@260 90s@? 30s@260 30s@100 30s@260", has_ended: false)
+    == "++???+++? 11:00-11:30 - 13:00-13:30 14:00-14:30 fade none"
+}
+
 // ## Generated rides
 
 // Returns a warm-up and some sets of repeats, and a ride that follows them exactly.

@@ -80,7 +80,7 @@ fn level(effort: Effort) -> Int {
 }
 
 // This tells the steps of a ladder apart, whose bands overlap. Riders take easy targets loosely.
-fn closeness(target: Target, watts: Int) -> Int {
+pub fn closeness(target: Target, watts: Int) -> Int {
   percent_off = 100 * (watts - target.watts).abs() / max(target.watts, 1)
   penalty = if target.interval.kind is :hard { percent_off } else { percent_off / 4 }
   max(exact_points - penalty, loose_points)
@@ -97,7 +97,7 @@ fn weight(plan: [Target], at: Size) -> Int {
 
 // The levels that are nearer to this target than to any easy one. Only they get a hard interval's
 // weight, so that it can't claim a brisk warm-up.
-fn distinctive_band(plan: [Target], at: Size) -> Band {
+pub fn distinctive_band(plan: [Target], at: Size) -> Band {
   watts = plan[at].watts
   var band = plan[at].band
   for other in plan {

@@ -1,0 +1,146 @@
+// Puts missing hard intervals in the gaps that could hide them. The first alignment goes by timing,
+// which can't settle what happened in a gap. So it only says which efforts were seen, and a second
+// search numbers them.
+import ./alignment { Move }
+import ./scoring
+import ./stretches { Effort, Span }
+import ./targets { Target }
+import ./workouts { max_intervals }
+
+// Each of these outweighs any number of the one before, and the first outweighs all the points that
+// easy intervals can earn. So every effort that was seen stays matched, as many intervals as
+// possible are put in gaps, and as few efforts as possible change their numbers.
+const same_number_points = 1_000_000_000
+const hidden_points = same_number_points * (max_intervals + 1)
+const seen_points = hidden_points * (max_intervals + 1)
+
+// An effort can't move to an interval whose target it misses by this many more percentage points.
+const like_leeway = 5
+
+// An effort that was seen, and the hard interval that it was first matched with.
+data Seen { at: Size, span: Span }
+
+// Somewhere that a hard interval could have been ridden.
+data Place { span: Span, points: Int }
+
+// Returns the spans as they were, unless renumbering the efforts lets more intervals be in gaps.
+pub fn place_missing(
+  plan: [Target],
+  efforts: [Effort],
+  take spans: List<Span?>,
+  has_ended: Bool,
+) -> List<Span?> {
+  // A ride with nothing lost is left alone.
+  claim if not efforts.has(:unknown) { result == old spans }
+
+  var seen = List<Seen>()
+  for at, found in spans {
+    if plan[at].interval.kind is :hard and found is some(span) { seen.push(Seen { at, span }) }
+  }
+
+  // In an open ride, what comes after the last effort isn't missing yet.
+  due = if has_ended { plan.size } else if seen.last() is some(last) { last.at + 1 } else { 0 }
+  missing = plan[..due].count(target => target.interval.kind is :hard) - seen.size
+  if missing == 0 or not efforts.has(:unknown) { return spans }
+
+  // Nothing else can hide in an effort that was seen.
+  var unclaimed = copy efforts
+  for Seen { span, .. } in seen {
+    for second in span.from..span.to { unclaimed[second] = :paused }
+  }
+
+  placed = alignment.search(plan, efforts, (scores, at) => {
+    if plan[at].interval.kind is :easy {
+      alignment.add_interval(edit scores, plan, at, efforts)
+    } else if at < due {
+      places = seen_places(plan, at, efforts, seen) + hiding_places(plan, at, unclaimed)
+      add_places(edit scores, places)
+    } else {
+      add_places(edit scores, [])
+    }
+  })
+  if seen.all(effort => placed[effort.at] == effort.span) { spans } else { placed }
+}
+
+fn seen_places(plan: [Target], at: Size, efforts: [Effort], seen: [Seen]) -> List<Place> {
+  var places = List<Place>()
+  for effort in seen {
+    if effort.at == at {
+      places.push(Place { span: effort.span, points: seen_points + same_number_points })
+    } else if suits_as_well(plan[at], plan[effort.at], efforts, effort.span) {
+      places.push(Place { span: effort.span, points: seen_points })
+    }
+  }
+
+  places
+}
+
+// Says whether an effort is about as much like `target` as like the one that it was matched with.
+fn suits_as_well(target: Target, matched: Target, efforts: [Effort], span: Span) -> Bool {
+  var ridden = 0, ridden_as_matched = 0, closeness_lost = 0
+  for effort in efforts[span.from..span.to] {
+    :steady(watts) = effort else continue
+    if matched.band.has(watts) { ridden_as_matched += 1 }
+    if not target.band.has(watts) { continue }
+    ridden += 1
+    closeness_lost += scoring.closeness(matched, watts) - scoring.closeness(target, watts)
+  }
+
+  lost = lost_in(efforts, with_gaps_at_ends(efforts, span))
+  would_fall_short = ridden + lost < target.seconds_to_complete()
+    and ridden_as_matched + lost >= matched.seconds_to_complete()
+  would_run_over = ridden + lost_in(efforts, span) > target.interval.seconds
+  is_like_in_power = 2 * ridden > ridden_as_matched and closeness_lost <= like_leeway * ridden
+  is_like_in_power and not would_fall_short and not would_run_over
+}
+
+fn lost_in(efforts: [Effort], span: Span) -> Size {
+  efforts[span.from..span.to].count(effort => effort is :unknown)
+}
+
+fn with_gaps_at_ends(efforts: [Effort], span: Span) -> Span {
+  var from = span.from, to = span.to
+  while efforts.get(from - 1) == :unknown { from -= 1 }
+  while efforts.get(to) == :unknown { to += 1 }
+  Span { from, to }
+}
+
+// Returns each span that's just long enough to complete the interval, and is all lost readings but
+// for glimpses of its effort.
+fn hiding_places(plan: [Target], at: Size, efforts: [Effort]) -> List<Place> {
+  band = scoring.distinctive_band(plan, at)
+  needed = plan[at].seconds_to_complete()
+  var places = List<Place>(), earliest = 0, last_lost = -1
+  for second, effort in efforts {
+    match effort {
+      :unknown => last_lost = second
+      :steady(watts) if band.has(watts) => {}
+      else => earliest = second + 1
+    }
+
+    from = second + 1 - needed
+    if earliest <= from <= last_lost {
+      places.push(Place { span: Span { from, to: second + 1 }, points: hidden_points })
+    }
+  }
+
+  places
+}
+
+// Does what `alignment.add_interval` does, for an interval that can only be in one of `places`.
+fn add_places(edit scores: List<Int>, places: [Place]) -> List<Move> {
+  without = copy scores
+  var moves = List<Move>.filled(scores.size, :skip_interval)
+  for Place { span, points } in places {
+    score = without[span.from] + points
+    if score > scores[span.to] {
+      (scores[span.to], moves[span.to]) = (score, :ride(u16(span.to - span.from)))
+    }
+  }
+
+  for to in 1..scores.size {
+    if scores[to - 1] > scores[to] { (scores[to], moves[to]) = (scores[to - 1], :skip_second) }
+  }
+
+  moves
+}
