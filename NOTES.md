@@ -26,5 +26,6 @@ SPEC.md is a brief, so these are guesses that the owner may want to change.
 - Where identical efforts can't be told apart by timing, the missing ones are taken to be the last. A rest that's about long enough to hold the next effort and the rest after it is taken as skipping that effort.
 - A gap holds as many missing efforts as could be completed in it end to end, with no time allowed for rests. Glimpses of an effort in the gap count toward its length. Where there's a choice, as few efforts as possible are renumbered.
 - An effort is like an interval if it fits that one's length as well as its own, and its power is at most 5 percentage points further from the target.
-- Until a ride has ended, an effort after the last one that was seen is still to come, so it isn't put in a gap.
+- If any reading is lost and the ride could be the whole plan, an interval that would be skipped or shortened is unknown.
+- If a ride with lost readings hasn't ended, its unheard rest counts as a gap too. So an effort that's still to come moves no others, and none is skipped unless an unlike one follows it.
 - A hard interval isn't held if it's skipped or shortened, or ends under 95% of the rider's best one that ride (or of the target, if that's less). Low power alone is a fade only if it lasts a minute in all, or falls under 90%.

@@ -1,6 +1,8 @@
-// Says what it is to follow a plan, without looking at any alignment.
+// Decides whether a ride could be the whole plan, with some readings lost. Unlike the alignment, it
+// weighs nothing, so no accident of timing can count against a rider who did everything.
 import ./rides { Watts }
-import ./targets { Target }
+import ./stretches { Effort, Span }
+import ./targets { Fit, Target }
 
 // The reading is on target, or is lost and so could have been.
 spec fn may_count(target: Target, reading: Watts?) -> Bool {
@@ -8,11 +10,20 @@ spec fn may_count(target: Target, reading: Watts?) -> Bool {
   if watts == 0 { target.interval.percent == 0 } else { target.band.has(watts) }
 }
 
-// The rider only rode the interval or paused, and rode it for its whole time or longer.
-spec fn is_in_full(target: Target, readings: [Watts?], from: Int, to: Int) -> Bool {
+// The rider only rode the interval or paused.
+spec fn keeps_to(target: Target, readings: [Watts?], from: Int, to: Int) -> Bool {
   0 <= from <= to <= readings.size
-    and (every second in from..to { readings[second] == 0 or may_count(target, readings[second]) })
-    and readings[from..to].count(reading => may_count(target, reading)) >= target.interval.seconds
+    and every second in from..to { readings[second] == 0 or may_count(target, readings[second]) }
+}
+
+spec fn time_in(target: Target, readings: [Watts?], from: Int, to: Int) -> Int {
+  if not (0 <= from <= to <= readings.size) { return 0 }
+  readings[from..to].count(reading => may_count(target, reading))
+}
+
+spec fn is_in_full(target: Target, readings: [Watts?], from: Int, to: Int) -> Bool {
+  keeps_to(target, readings, from, to)
+    and time_in(target, readings, from, to) >= target.interval.seconds
 }
 
 // The ride's first `to` seconds could be the plan's first `count` intervals, in full and in order.
@@ -21,4 +32,94 @@ pub spec fn follows(plan: [Target], count: Int, readings: [Watts?], to: Int) -> 
   any from in 0..=to {
     follows(plan, count - 1, readings, from) and is_in_full(plan[count - 1], readings, from, to)
   }
+}
+
+// Other riding may come between intervals, but not an effort that `spans` gives to a hard one.
+pub fn is_possible(
+  plan: [Target],
+  readings: [Watts?],
+  efforts: [Effort],
+  spans: [Span?],
+  has_ended: Bool,
+) -> Bool {
+  claim if follows(plan, plan.size, readings, readings.size) { result }
+
+  var is_spare = List.filled(readings.size, true)
+  for at, found in spans {
+    if plan[at].interval.kind is :hard and found is some(span) {
+      for second in span.from..span.to { is_spare[second] = false }
+    }
+  }
+
+  // This says when the intervals so far could have been done by.
+  first_effort = is_spare.find(false) else readings.size
+  var is_done = List.filled_by(readings.size + 1, second => second <= first_effort)
+  for at, target in plan {
+    invariant is_done.size == readings.size + 1
+    invariant every to in 0..=readings.size {
+      if follows(plan, at, readings, to) { is_done[to] }
+    }
+
+    (is_next_done, is_under_way) = add_interval(target, is_done, readings, efforts, is_spare)
+    if not has_ended and is_under_way { return true }
+    is_done = is_next_done
+  }
+
+  is_done[readings.size]
+}
+
+// Returns when the interval could have been done by, and whether it could be under way at the end.
+fn add_interval(
+  target: Target,
+  can_start: [Bool],
+  readings: [Watts?],
+  efforts: [Effort],
+  is_spare: [Bool],
+) -> (List<Bool>, Bool) {
+  require can_start.size == readings.size + 1
+  claim result.0.size == can_start.size
+  claim every to in 0..=readings.size {
+    every from in 0..=to {
+      if can_start[from] and is_in_full(target, readings, from, to) { result.0[to] }
+    }
+  }
+
+  // `ridden` is the most that an unbroken attempt could have come to.
+  var is_done = List.filled(can_start.size, false), ridden: Int? = none
+  for second, reading in readings {
+    invariant is_done.size == can_start.size
+    invariant every from in 0..second {
+      if can_start[from] and keeps_to(target, readings, from, second) {
+        ridden is some(seconds) and seconds >= time_in(target, readings, from, second)
+      }
+    }
+
+    invariant every to in 0..=second {
+      every from in 0..=to {
+        if can_start[from] and is_in_full(target, readings, from, to) { is_done[to] }
+      }
+    }
+
+    invariant if ridden is some(seconds) { seconds >= 0 }
+
+    if can_start[second] and ridden is none { ridden = 0 }
+    match best_fit(target, reading, efforts[second]) {
+      :on_target | :unknown => if ridden is some(seconds) { ridden = seconds + 1 }
+      :paused => {}
+      :off_target => ridden = none
+    }
+
+    is_done[second + 1] = (ridden is some(seconds) and seconds >= target.seconds_to_complete())
+      or (is_done[second] and is_spare[second])
+  }
+
+  (is_done, ridden is not none or can_start[readings.size])
+}
+
+// A reading may be noisy, and a gap can leave too few readings to find their true level. So either
+// will do.
+fn best_fit(target: Target, reading: Watts?, effort: Effort) -> Fit {
+  watts = reading else return :unknown
+  if watts == 0 { return target.fit(:paused) }
+  if target.band.has(watts) { :on_target } else { target.fit(effort) }
 }

@@ -38,9 +38,7 @@ pub fn place_missing(
     if plan[at].interval.kind is :hard and found is some(span) { seen.push(Seen { at, span }) }
   }
 
-  // In an open ride, what comes after the last effort isn't missing yet.
-  due = if has_ended { plan.size } else if seen.last() is some(last) { last.at + 1 } else { 0 }
-  missing = plan[..due].count(target => target.interval.kind is :hard) - seen.size
+  missing = plan.count(target => target.interval.kind is :hard) - seen.size
   if missing == 0 or not efforts.has(:unknown) { return spans }
 
   // Nothing else can hide in an effort that was seen.
@@ -51,14 +49,22 @@ pub fn place_missing(
 
   placed = alignment.search(plan, efforts, (scores, at) => {
     if plan[at].interval.kind is :easy {
-      alignment.add_interval(edit scores, plan, at, efforts)
-    } else if at < due {
-      places = seen_places(plan, at, efforts, seen) + hiding_places(plan, at, unclaimed)
-      add_places(edit scores, places)
-    } else {
-      add_places(edit scores, [])
+      return alignment.add_interval(edit scores, plan, at, efforts)
     }
+
+    var places = seen_places(plan, at, efforts, seen) + hiding_places(plan, at, unclaimed)
+
+    // The unheard rest of an open ride has room for anything.
+    if not has_ended {
+      places.push(Place {
+        span: Span { from: efforts.size, to: efforts.size },
+        points: hidden_points,
+      })
+    }
+
+    add_places(edit scores, places)
   })
+
   if seen.all(effort => placed[effort.at] == effort.span) { spans } else { placed }
 }
 

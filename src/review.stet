@@ -131,13 +131,21 @@ pub fn review(workout: Workout, history: [Setting], day: Date, recording: Record
     List<Effort>.filled(if recording.has_ended { 0 } else { targets.longest_attempt }, :unknown)
   by_timing = alignment.align(plan, efforts + unheard)
   spans = gaps.place_missing(plan, efforts, by_timing, recording.has_ended)
-  aligned = Aligned { plan, spans, efforts, has_ended: recording.has_ended }
+  may_be_whole = recording.readings.has(none)
+    and following.is_possible(plan, recording.readings, efforts, spans, recording.has_ended)
+  aligned = Aligned { plan, spans, efforts, has_ended: recording.has_ended, may_be_whole }
   findings = List.filled_by(plan.size, at => aligned.assess(at))
   Review { setting, findings, efforts }
 }
 
 // A ride that has been aligned with its plan, which has a span for each interval.
-type Aligned { plan: [Target], spans: [Span?], efforts: [Effort], has_ended: Bool }
+type Aligned {
+  plan: [Target],
+  spans: [Span?],
+  efforts: [Effort],
+  has_ended: Bool,
+  may_be_whole: Bool,  // Readings were lost, and the rider could have done the whole plan.
+}
 
 fn Aligned.assess(self, at: Size) -> Finding {
   claim is_fair(result, @spans, at, @efforts, @has_ended)
@@ -151,7 +159,8 @@ fn Aligned.assess(self, at: Size) -> Finding {
 
   // If a gap hides the interval next to this one, nothing shows where this one really ended or
   // began.
-  lost = if @is_hidden(at - 1) or @is_hidden(at + 1) { none } else { @lost_around(at) }
+  is_beside_hidden = @is_hidden(at - 1) or @is_hidden(at + 1)
+  lost = if @may_be_whole or is_beside_hidden { none } else { @lost_around(at) }
   Finding { target, span: @spans[at], tally, outcome: judge(target, tally.ridden, lost) }
 }
 

@@ -196,6 +196,19 @@ test "in an open ride, an effort that's still to come isn't put in a gap" {
     == "++???+++? 11:00-11:30 - 13:00-13:30 14:00-14:30 fade none"
 }
 
+test "a rider who may have done it all isn't blamed for their timing" {
+  // A long warm-up looks like a skipped effort, and the rest of the ride was never heard.
+  expect outcomes("4m@110 3s@? 6m@110 3m@220 2m@100", has_ended: false) == "+++????"
+
+  // The alignment drops the few seconds of a rest that come before a long pause.
+  plan = "hard:1m@150 easy:1m@50 hard:1m@150 easy:2m@50"
+  expect marks(review_of(plan, ride("1m@300 7s@100 2m@0 53s@100 1m@300 1m@100 1m@?"))) == "+?+?"
+}
+
+test "a gap elsewhere doesn't excuse an effort that was seen to be short" {
+  expect outcomes("5m@110 90s@220 2m@100 3m@220 2m@100 3m@220 2m@100 5m@? 5m@100") == "+<+++++"
+}
+
 // ## Generated rides
 
 // Returns a warm-up and some sets of repeats, and a ride that follows them exactly.
