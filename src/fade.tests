@@ -40,6 +40,41 @@ test "lost readings are never a fade, and can make one uncertain" {
   expect fade_of(["3m@200", "3m@200", "3m@170", "3m@?"]) == "fade possible interval=5 at=10:00"
 }
 
+test "a gap that hides a recovery isn't a fade" {
+  expect fade_of(["3m@200", "3m@200", "3m@200", "130s@200 33s@172 17s@200"]) == "fade none"
+  expect fade_of(["3m@200", "3m@200", "3m@200", "130s@200 33s@172 17s@?"])
+    == "fade possible interval=7 at=16:58"
+}
+
+test "a gap that flatters the rider's best effort isn't a fade" {
+  expect fade_of(["90s@200 90s@160", "3m@191", "3m@191", "3m@184"]) == "fade none"
+  expect fade_of(["90s@200 90s@?", "3m@191", "3m@191", "3m@184"])
+    == "fade possible interval=7 at=15:00"
+}
+
+test "a weak effort isn't a fade if a gap may hide a later one" {
+  script = "3m@? 2m@100 3m@200 2m@100 3m@200 2m@100 3m@170 2m@100"
+  expect find(review_of(repeats, ride(script))).text() == "fade began interval=7 at=15:00"
+  expect find(review_of(repeats, ride("{script} 3m@?"))).text()
+    == "fade possible interval=7 at=15:00"
+  expect find(review_of(repeats, ride(script), has_ended: false)).text()
+    == "fade possible interval=7 at=15:00"
+}
+
+test "a gap that upsets which effort was skipped isn't a fade" {
+  plan = "easy:10m@55 hard:30s@150 easy:1m@60 hard:30s@150 easy:5m@50"
+  rest_of_ride = "358s@110 76s@120 30s@300 5m@100"
+  expect find(review_of(plan, ride("272s@110 {rest_of_ride}"))).text() == "fade none"
+  expect find(review_of(plan, ride("254s@110 18s@? {rest_of_ride}"))).text()
+    == "fade possible interval=4"
+}
+
+test "a fade is still certain when lost readings have no bearing on it" {
+  expect fade_of(["1m@200 30s@? 90s@200", "3m@200", "3m@?", "3m@200"]) == "fade none"
+  expect fade_of(["1m@200 30s@? 90s@200", "3m@?", "3m@200", "1m@170 5s@? 115s@170"])
+    == "fade began interval=7 at=15:00"
+}
+
 test "noise isn't a fade, and doesn't hide one" {
   seed = u64(each(0..20))
   expect find(review_of(repeats, roughen(ride("3m@200 2m@100 ".repeat(4)), seed))) == :steady
