@@ -1,4 +1,5 @@
-import ./riding { review_of, ride, roughen }
+import random
+import ./riding { lose_some, random_plan, review_of, ride, ride_at_leisure, roughen }
 
 const repeats = "hard:3m@100 easy:2m@50 ".repeat(4)
 
@@ -84,4 +85,31 @@ test "noise isn't a fade, and doesn't hide one" {
 
   tiring = ride("3m@200 2m@100 3m@200 2m@100 3m@180 2m@100 3m@170 2m@100")
   expect find(review_of(repeats, roughen(tiring, seed))) is :began(Onset { interval: 4, .. })
+}
+
+test "losing readings never makes a fade begin, however uneven the efforts were" (seed: u64) {
+  var rng = random.new(seed)
+  plan = random_plan(edit rng, 1)
+  var parts = ride_at_leisure(edit rng, plan)
+
+  // The hard intervals are the odd ones. Each sags for a while, by up to 15%.
+  for at in 1..parts.size by 2 {
+    edit part = parts[at]
+    from = rng.below(part.size)
+    percent = 85 + rng.below(16)
+    for second in from..from + rng.below(part.size - from + 1) {
+      part[second] = part[second].map(watts => watts * percent / 100)
+    }
+  }
+
+  whole = parts.flat_map(part => part)
+  if find(review_of(plan, whole)) is :began(_) { return }
+
+  // Besides gaps anywhere, lose the end of the last effort, where a recovery would be.
+  end = whole.size - parts[parts.size - 1].size
+  for seconds in [0, 3, 8, 15] {
+    var readings = lose_some(edit rng, whole)
+    for second in end - seconds..end { readings[second] = none }
+    expect find(review_of(plan, readings)) is not :began(Onset { is_certain: true, .. })
+  }
 }
