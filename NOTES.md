@@ -29,3 +29,4 @@ SPEC.md is a brief, so these are guesses that the owner may want to change.
 - If any reading is lost and the ride could be the whole plan, an interval that would be skipped or shortened is unknown.
 - If a ride with lost readings hasn't ended, its unheard rest counts as a gap too. So an effort that's still to come moves no others, and none is skipped unless an unlike one follows it.
 - A hard interval isn't held if it's skipped or shortened, or ends under 95% of the rider's best one that ride (or of the target, if that's less). Low power alone is a fade only if it lasts a minute in all, or falls under 90%.
+- A fade is only `possible` if it isn't found again with each gap filled as the plan asked, or if an effort is unknown and there was room to ride it unheard after the last one.

@@ -2,6 +2,7 @@
 // Power is measured as a percentage of each interval's target, so unlike intervals can be compared.
 import ./review { Finding, Review }
 import ./stretches { Effort }
+import ./targets
 import ./units
 
 // Riding slumps when it's under this share of the rider's par, which is their best hard interval of
@@ -20,7 +21,7 @@ pub type Fade =
 pub data Onset {
   interval: Size,    // Its position in the plan.
   second: Size?,     // This is none if the interval was skipped.
-  is_certain: Bool,  // Lost readings could hide an earlier onset, or a recovery.
+  is_certain: Bool,  // Lost readings could hide an earlier onset or a recovery, or be the cause.
 }
 
 // One second that counted toward an interval.
@@ -30,8 +31,31 @@ data Sample { second: Size, percent: F64 }
 data Slump { from: Size, seconds: Size, percent: F64 }
 
 pub fn find(found: Review) -> Fade {
-  work = found.findings.map(finding => samples(finding, found.efforts))
-  par = par(work)
+  fade = find_against(found, par(work(found)))
+  :began(onset) = fade else return fade
+  :began(Onset { ..onset, is_certain: onset.is_certain and not may_be_due_to_loss(found) })
+}
+
+// A gap can hide a strong finish, flatter the rider's best interval, or upset the timing that shows
+// which effort was skipped. So a fade has to be found again with the gaps filled in their favor.
+fn may_be_due_to_loss(found: Review) -> Bool {
+  if not found.efforts.has(:unknown) { return false }
+  may_have_ended_unseen(found)
+    or find_against(found.with_gaps_filled(), lowest_par(found)) is not :began(_)
+}
+
+// If an effort is unaccounted for, it may have come after the one that's taken to be the last.
+fn may_have_ended_unseen(found: Review) -> Bool {
+  hard = found.findings.filter(finding => finding.target.interval.kind is :hard)
+  last = hard.last() else return false
+  span = last.span else return false
+  lost_after = found.efforts[span.to..].count(effort => effort is :unknown)
+  hard.any(finding => finding.outcome is :unknown)
+    and (not found.recording.has_ended or lost_after >= last.target.seconds_to_complete())
+}
+
+fn find_against(found: Review, par: F64) -> Fade {
+  work = work(found)
   var onset: (Size, Size?)? = none, slumped_seconds = 0, is_telling = false, is_certain = true
   for at, finding in reverse found.findings {
     if finding.target.interval.kind is :easy { continue }
@@ -54,6 +78,10 @@ pub fn find(found: Review) -> Fade {
   }
 
   if is_certain { :steady } else { :unknown }
+}
+
+fn work(found: Review) -> List<List<Sample>> {
+  found.findings.map(finding => samples(finding, found.efforts))
 }
 
 // Returns nothing for an easy interval, or for a hard one that was mostly lost.
@@ -85,6 +113,18 @@ fn par(work: [List<Sample>]) -> F64 {
   }
 
   min(best, 100.0)
+}
+
+// Returns the par if the lost parts of the intervals were as weak as they could be and still count.
+fn lowest_par(found: Review) -> F64 {
+  var padded = work(found)
+  for at, Finding { target, tally, outcome, .. } in found.findings {
+    last = padded[at].last() else continue
+    lost = if outcome is :unknown { target.interval.seconds - tally.ridden } else { tally.unknown }
+    padded[at].grow_by(lost, Sample { ..last, percent: F64(targets.hard_floor) })
+  }
+
+  par(padded)
 }
 
 // Returns the ending that falls furthest short of `bar` in total, if any falls short. Easing off in

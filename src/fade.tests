@@ -45,6 +45,8 @@ test "a gap that hides a recovery isn't a fade" {
   expect fade_of(["3m@200", "3m@200", "3m@200", "130s@200 33s@172 17s@200"]) == "fade none"
   expect fade_of(["3m@200", "3m@200", "3m@200", "130s@200 33s@172 17s@?"])
     == "fade possible interval=7 at=16:58"
+  expect fade_of(["3m@200", "3m@?", "3m@200", "130s@200 33s@172 17s@? 10m@100"])
+    == "fade possible interval=7 at=16:58"
 }
 
 test "a gap that flatters the rider's best effort isn't a fade" {

@@ -30,6 +30,8 @@ pub fn place_missing(
   take spans: List<Span?>,
   has_ended: Bool,
 ) -> List<Span?> {
+  claim if alignment.in_order(old spans) { alignment.in_order(result) }
+
   // A ride with nothing lost is left alone.
   claim if not efforts.has(:unknown) { result == old spans }
 
@@ -104,7 +106,7 @@ fn lost_in(efforts: [Effort], span: Span) -> Size {
   efforts[span.from..span.to].count(effort => effort is :unknown)
 }
 
-fn with_gaps_at_ends(efforts: [Effort], span: Span) -> Span {
+pub fn with_gaps_at_ends(efforts: [Effort], span: Span) -> Span {
   var from = span.from, to = span.to
   while efforts.get(from - 1) == :unknown { from -= 1 }
   while efforts.get(to) == :unknown { to += 1 }

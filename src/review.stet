@@ -19,7 +19,12 @@ pub data Tally { ridden: Size = 0, off_target: Size = 0, paused: Size = 0, unkno
 pub data Finding { target: Target, span: Span?, tally: Tally, outcome: Outcome }
 
 // There's a finding for each interval, and an effort for each second.
-pub data Review { setting: Setting, findings: List<Finding>, efforts: List<Effort> }
+pub data Review {
+  setting: Setting,
+  recording: Recording,
+  findings: List<Finding>,
+  efforts: List<Effort>,
+}
 
 spec fn is_true_count(finding: Finding, readings: [Watts?]) -> Bool {
   tally = finding.tally
@@ -123,7 +128,40 @@ pub fn review(workout: Workout, history: [Setting], day: Date, recording: Record
   claim if succeeds { result.efforts == stretches.efforts(recording.readings) }
 
   setting = fitness.on_day(history, day) else fail Rejection.no_fitness
-  plan = targets.for_rider(workout, setting.threshold)
+  review_against(targets.for_rider(workout, setting.threshold), setting, recording)
+}
+
+// Reviews the ride again, as if each lost reading were what the plan asked for at that point, and
+// the efforts that are wholly hidden weren't in the plan. This is only for testing a conclusion,
+// and the coach never sees it.
+pub fn Review.with_gaps_filled(self) -> Review {
+  var plan = List<Target>(), planned = List<Size>(), between = @findings[0].target.watts
+  for at, Finding { target, span: found, tally, outcome } in @findings {
+    is_hidden = target.interval.kind is :hard and found is none and outcome is :unknown
+    if not is_hidden { plan.push(target) }
+    span = found else continue
+
+    // What's left of the interval goes in the gap after it, or else in the one before.
+    reach = gaps.with_gaps_at_ends(@efforts, span)
+    time_left = target.interval.seconds - tally.ridden - tally.unknown
+    after = min(time_left, reach.to - span.to)
+    from = max(reach.from, span.from - (time_left - after))
+    planned.truncate(from)
+    planned.grow_to(from, between)
+    planned.grow_to(span.to + after, target.watts)
+    between =
+      @findings[at..].first_where(next => next.target.interval.kind is :easy)?.target.watts else 0
+  }
+
+  planned.grow_to(@efforts.size, between)
+  readings = List<Watts?>.filled_by(@efforts.size, second => {
+    @recording.readings[second] else Watts.of(planned[second])
+  })
+
+  review_against(plan, @setting, Recording { readings, has_ended: @recording.has_ended })
+}
+
+fn review_against(plan: [Target], setting: Setting, recording: Recording) -> Review {
   efforts = stretches.efforts(recording.readings)
 
   // An open ride goes on unheard, so an interval that has only just begun can still be matched.
@@ -135,7 +173,7 @@ pub fn review(workout: Workout, history: [Setting], day: Date, recording: Record
     and following.is_possible(plan, recording.readings, efforts, spans, recording.has_ended)
   aligned = Aligned { plan, spans, efforts, has_ended: recording.has_ended, may_be_whole }
   findings = List.filled_by(plan.size, at => aligned.assess(at))
-  Review { setting, findings, efforts }
+  Review { setting, recording, findings, efforts }
 }
 
 // A ride that has been aligned with its plan, which has a span for each interval.

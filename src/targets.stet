@@ -8,7 +8,7 @@ import ./workouts { Interval, Workout }
 const easy_leeway = 30
 
 // Under this percentage of its target, an effort isn't an attempt at a hard interval.
-const hard_floor = 70
+pub const hard_floor = 70
 
 // This many seconds are an attempt at any interval, however long.
 pub const longest_attempt = 20
