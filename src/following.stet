@@ -55,7 +55,6 @@ pub fn is_possible(
   first_effort = is_spare.find(false) else readings.size
   var is_done = List.filled_by(readings.size + 1, second => second <= first_effort)
   for at, target in plan {
-    invariant is_done.size == readings.size + 1
     invariant every to in 0..=readings.size {
       if follows(plan, at, readings, to) { is_done[to] }
     }
@@ -87,7 +86,6 @@ fn add_interval(
   // `ridden` is the most that an unbroken attempt could have come to.
   var is_done = List.filled(can_start.size, false), ridden: Int? = none
   for second, reading in readings {
-    invariant is_done.size == can_start.size
     invariant every from in 0..second {
       if can_start[from] and keeps_to(target, readings, from, second) {
         ridden is some(seconds) and seconds >= time_in(target, readings, from, second)
