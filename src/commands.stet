@@ -176,7 +176,8 @@ fn show_report(arguments: [Str]) -> List<Text> {
   })
 
   assignment = assigned else fail Rejection.no_plan
-  found = cores.compute(() => review.review(assignment.workout, history, start.day, recording))
-    else fail Rejection.down
-  report.lines(assignment.name, recording, found)
+  cores.compute(() => {
+    found = review.review(assignment.workout, history, start.day, recording)
+    report.lines(assignment.name, found)
+  }) else fail Rejection.down
 }

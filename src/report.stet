@@ -1,14 +1,15 @@
 // Writes a review for the coach, with a line for each interval and for whatever came between them.
 import ./fade
 import ./review { Finding, Review }
-import ./rides { Recording, Ride, Watts }
+import ./rides { Ride, Watts }
 import ./stretches { Effort, Span }
 import ./units { Name, clock_text }
 
 // A rider takes a moment to change gear, so less than this between intervals isn't worth a line.
 const min_extra_seconds = 10
 
-pub fn lines(workout: Name, recording: Recording, found: Review) -> List<Text> {
+pub fn lines(workout: Name, found: Review) -> List<Text> {
+  recording = found.recording
   ride = Ride { seconds: recording.readings.size, has_ended: recording.has_ended }
   var out: List<Text> = ["workout {workout} fitness={found.setting.threshold}W ride={ride.text()}"]
   var end = 0

@@ -1,8 +1,7 @@
 import ./riding { review_of, ride }
 
 fn report(plan: Str, script: Str, has_ended: Bool = true) -> Text {
-  readings = ride(script)
-  lines("hills", Recording { readings, has_ended }, review_of(plan, readings, has_ended)).join("\n")
+  lines("hills", review_of(plan, ride(script), has_ended)).join("\n")
 }
 
 test "a report tells the ride in order" {

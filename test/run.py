@@ -107,6 +107,15 @@ def longest_rides(coach):
     report = timed("most broken report", lambda: coach.ask(f"REPORT bo {START}"))
     assert outcomes(report) == ["unknown"] * 200 and report[-1] == "fade unknown", report
 
+    # A hidden effort, a skipped one and a fade make the server align the ride three times.
+    tiring = [220] * 144 + [100] * 144
+    tiring = tiring * 98 + [180] * 144 + [100] * 432
+    heard = [batch for batch in in_batches(tiring, 144) if batch[0] != 10 * 288]
+    send_ride("cy", coach.add_rider("cy", "long"), heard, LONGEST_RIDE)
+    report = timed("report with a gap and a fade", lambda: coach.ask(f"REPORT cy {START}"))
+    assert outcomes(report)[20] == "unknown" and outcomes(report)[198] == "skipped", report
+    assert report[-1] == "fade began interval=197 at=470:24", report
+
 
 def many_bikes(coach):
     coach.ask("WORKOUT short easy:5m@50 hard:5m@110")
