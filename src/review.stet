@@ -102,6 +102,16 @@ pub fn review(workout: Workout, history: [Setting], day: Date, recording: Record
     every finding in result.findings { is_true_count(finding, recording.readings) }
   }
 
+  // They never help to complete an interval.
+  claim if succeeds {
+    every finding in result.findings {
+      planned = finding.target.interval.seconds
+      if finding.outcome is :completed {
+        10 * finding.tally.ridden >= 9 * planned or finding.tally.ridden >= planned - 3
+      }
+    }
+  }
+
   // An interval isn't called skipped or shortened if the rest of it would fit in lost readings at
   // its place in the ride.
   claim if succeeds {
