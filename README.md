@@ -87,7 +87,7 @@ A datagram is text, of up to 1,400 bytes:
 - The reply is `MAC OK` once the datagram is on disk, or `MAC ERR word`. A wrong MAC gets no reply. After silence or `ERR down`, send it again. Order, repeats and delays don't matter.
 
 ## Limits
-A name is up to 32 lower-case letters, digits and hyphens. A ride lasts up to 8 hours, with readings up to 4,000 W. A workout has up to 200 intervals, each of at least 5 seconds and up to 500%. A fitness setting is 20 to 1,000 W. There's room for 10,000 workouts, 10,000 riders and 20,000 rides each. The largest report takes about 0.1 s and 30 MB.
+A name is up to 32 lower-case letters, digits and hyphens. A ride lasts up to 8 hours, with readings up to 4,000 W. A workout has up to 200 intervals, each of at least 5 seconds and up to 500%. A fitness setting is 20 to 1,000 W. There's room for 10,000 workouts, 10,000 riders and 20,000 rides each. The largest report takes about 0.2 s and 40 MB, or 0.5 s if it has both a gap and a fade.
 
 ## What's proved
 These hold for every review of a ride that the server finishes:
@@ -95,8 +95,10 @@ These hold for every review of a ride that the server finishes:
 - Each target is the planned share of the latest fitness setting that isn't after the given day. Passing in the ride's own day and the rider's own settings is only tested.
 - A second is unknown exactly when its reading is lost, and paused exactly when the bike read zero. The stretches cover the whole ride, and none mixes those kinds.
 - Within an interval, the unknown time is exactly the lost readings, and they aren't counted as anything else.
+- An interval is only completed by riding that was seen, and never by lost readings.
+- If any reading is lost, and the ride could be every interval in order, each on target for its whole time or longer, with pauses anywhere, then none is called skipped or shortened. That this also holds when the ride's end was never heard is only tested.
 - An interval isn't called skipped or shortened if the rest of it would fit in the readings lost between its matched neighbors, or if the ride is open and nothing later was matched.
 
 **Checked on every write:** a saved reading is never changed or removed.
 
-**Only tested:** that the alignment is the one that a coach would pick, the levels of the stretches, the fade, the report's text and its lines between intervals, both protocols and their sign-in, and that confirmed writes survive a crash. The tests' rides are made up, so the thresholds haven't met a real bike.
+**Only tested:** that the alignment is the one that a coach would pick, which gap a missing effort is put in and how the others are numbered, which power is on target, the levels of the stretches, the fade and that lost readings don't cause one, the report's text and its lines between intervals, both protocols and their sign-in, and that confirmed writes survive a crash. The tests' rides are made up, so the thresholds haven't met a real bike.
