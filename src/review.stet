@@ -183,6 +183,9 @@ fn review_against(plan: [Target], setting: Setting, recording: Recording) -> Rev
     and following.is_possible(plan, recording.readings, efforts, spans, recording.has_ended)
   aligned = Aligned { plan, spans, efforts, has_ended: recording.has_ended, may_be_whole }
   findings = List.filled_by(plan.size, at => aligned.assess(at))
+
+  // The claims on `review` see the spans through the findings. Saying so keeps their proofs quick.
+  prove findings.map(finding => finding.span) == spans
   Review { setting, recording, findings, efforts }
 }
 
