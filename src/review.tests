@@ -209,6 +209,39 @@ test "a gap elsewhere doesn't excuse an effort that was seen to be short" {
   expect outcomes("5m@110 90s@220 2m@100 3m@220 2m@100 3m@220 2m@100 5m@? 5m@100") == "+<+++++"
 }
 
+// ## Rides under way
+
+fn so_far(plan: Str, script: Str) -> Text { summary(plan, script, has_ended: false) }
+
+test "under way, a long warm-up isn't a skipped effort" {
+  expect so_far(sprints, "11m@110 30s@260 30s@100 30s@260 10s@100")
+    == "++++????? 11:00-11:30 12:00-12:30 - - fade unknown"
+  expect so_far(repeats, "10m@110 3m@220 1m@100") == "++????? 10:00-13:00 - - fade unknown"
+}
+
+test "a real skip among like efforts only shows once the ride has ended" {
+  script = "10m@110 30s@260 90s@100 30s@260 10s@100"
+  expect so_far(sprints, script) == "++++????? 10:00-10:30 12:00-12:30 - - fade unknown"
+  expect summary(sprints, "{script} 20s@100 30s@260 5m@100")
+    == "+++-+++++ 10:00-10:30 - 12:00-12:30 13:00-13:30 fade none"
+}
+
+test "a rider who is still warming up hasn't cooled down" {
+  expect so_far(repeats, "12m@110") == "+?????? - - - fade unknown"
+  findings = review_of(repeats, ride("12m@110"), has_ended: false).findings
+  expect findings[1..].all(finding => finding.span is none)
+}
+
+test "under way, an effort that was cut short is still shortened" {
+  expect so_far(repeats, "10m@110 90s@220 2m@100 3m@220 1m@100")
+    == "+<++??? 10:00-11:30 13:30-16:30 - fade unknown"
+}
+
+test "under way, an interval that was passed over for an unlike effort is still skipped" {
+  plan = "easy:5m@55 hard:1m@150 easy:2m@50 hard:10m@95 easy:5m@50"
+  expect so_far(plan, "8m@110 10m@190 1m@100") == "+-++? - 8:00-18:00 fade none"
+}
+
 // ## Generated rides
 
 // Returns a warm-up and some sets of repeats, and a ride that follows them exactly.
