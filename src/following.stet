@@ -11,7 +11,7 @@ spec fn may_count(target: Target, reading: Watts?) -> Bool {
 }
 
 // The rider only rode the interval or paused.
-spec fn keeps_to(target: Target, readings: [Watts?], from: Int, to: Int) -> Bool {
+pub spec fn keeps_to(target: Target, readings: [Watts?], from: Int, to: Int) -> Bool {
   0 <= from <= to <= readings.size
     and every second in from..to { readings[second] == 0 or may_count(target, readings[second]) }
 }
@@ -21,7 +21,7 @@ spec fn time_in(target: Target, readings: [Watts?], from: Int, to: Int) -> Int {
   readings[from..to].count(reading => may_count(target, reading))
 }
 
-spec fn is_in_full(target: Target, readings: [Watts?], from: Int, to: Int) -> Bool {
+pub spec fn is_in_full(target: Target, readings: [Watts?], from: Int, to: Int) -> Bool {
   keeps_to(target, readings, from, to)
     and time_in(target, readings, from, to) >= target.interval.seconds
 }

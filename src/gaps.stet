@@ -4,7 +4,7 @@
 import ./alignment { Move }
 import ./scoring
 import ./stretches { Effort, Span }
-import ./targets { Target }
+import ./targets { Target, like_leeway }
 import ./workouts { max_intervals }
 
 // Each of these outweighs any number of the one before, and the first outweighs all the points that
@@ -13,9 +13,6 @@ import ./workouts { max_intervals }
 const same_number_points = 1_000_000_000
 const hidden_points = same_number_points * (max_intervals + 1)
 const seen_points = hidden_points * (max_intervals + 1)
-
-// An effort can't move to an interval whose target it misses by this many more percentage points.
-const like_leeway = 5
 
 // An effort that was seen, and the hard interval that it was first matched with.
 data Seen { at: Size, span: Span }

@@ -5,6 +5,7 @@ import ./alignment
 import ./fitness { Setting }
 import ./following
 import ./gaps
+import ./progress
 import ./rejection { Rejection }
 import ./rides { Recording, Watts }
 import ./stretches { Effort, Span }
@@ -76,6 +77,17 @@ spec fn is_fair(
   }
 }
 
+// The first effort after this interval is still to come, and so is all that follows it.
+spec fn awaits_the_rest(findings: [Finding], at: Int) -> Bool {
+  every effort, to_come in findings {
+    if effort > at and to_come.target.interval.kind is :hard {
+      every later in effort..findings.size {
+        findings[later].span is none and findings[later].outcome is :unknown
+      }
+    }
+  }
+}
+
 pub fn review(workout: Workout, history: [Setting], day: Date, recording: Recording) -> Review {
   // **Targets.** Each comes from the plan and from the setting that was in force on the day.
   claim succeeds == (fitness.on_day(history, day) is not none)
@@ -132,6 +144,18 @@ pub fn review(workout: Workout, history: [Setting], day: Date, recording: Record
     plan = targets.for_rider(workout, result.setting.threshold)
     if following.follows(plan, plan.size, recording.readings, recording.readings.size) {
       every finding in result.findings { finding.outcome is :completed | :unknown }
+    }
+  }
+
+  // **Under way.** A rider who has kept to the plan so far is never blamed, however much longer
+  // they warmed up, rested or paused, and is given nothing that they haven't come to.
+  claim if succeeds and not recording.has_ended {
+    plan = targets.told_apart(targets.for_rider(workout, result.setting.threshold))
+    every at in 0..plan.size {
+      if progress.is_riding(plan, at, recording.readings) {
+        awaits_the_rest(result.findings, at)
+          and every finding in result.findings { finding.outcome is :completed | :unknown }
+      }
     }
   }
 

@@ -1,7 +1,10 @@
 import random
 import ./fade
 import ./rides { Watts }
-import ./riding { lose_some, random_plan, review_of, ride, ride_at_leisure, roughen, today }
+import ./riding {
+  any_plan, lose_some, pause_some, random_plan, review_of, ride, ride_at_leisure, roughen,
+  starts_of, today,
+}
 import ./units
 
 // Writes + for completed, < for shortened, - for skipped and ? for unknown.
@@ -282,13 +285,10 @@ test "whatever is lost, a rider who did it all isn't said to have skipped or sho
 test "whatever is lost, a rider who did it all in their own time isn't blamed or said to fade" (
   seed: u64,
 ) {
-  var rng = random.new(seed), whole = List<Watts?>()
+  var rng = random.new(seed)
   plan = random_plan(edit rng, 1 + rng.below(2))
-  for part in ride_at_leisure(edit rng, plan) {
-    pause = List<Watts?>.filled(if rng.below(4) == 0 { rng.below(300) } else { 0 }, 0)
-    second = rng.below(part.size)
-    whole.append(part[..second] + pause + part[second..])
-  }
+  parts = ride_at_leisure(edit rng, plan)
+  var whole = pause_some(edit rng, parts).flat_map(part => part)
 
   // If the ride's end is lost too, it stays open.
   has_ended = rng.below(4) > 0
@@ -319,7 +319,7 @@ test "the efforts around a gap keep their true numbers, even if one of them was 
     parts[short].truncate(parts[short].size * (5 + rng.below(6)) / 10)
   }
 
-  starts = List.filled_by(parts.size + 1, at => parts[..at].sum(part => part.size))
+  starts = starts_of(parts)
   from = starts[hidden] - rng.below(parts[hidden - 1].size + 1)
   to = starts[hidden + 1] + rng.below(parts[hidden + 1].size + 1)
   var readings = parts.flat_map(part => part)
@@ -334,6 +334,56 @@ test "the efforts around a gap keep their true numbers, even if one of them was 
     if at == short and findings[at].span is none and findings[at].outcome is :unknown { continue }
     middle = (starts[at] + starts[at + 1]) / 2
     expect findings[at].span is some(span) and span.from <= middle < span.to
+  }
+}
+
+// Expects nothing to be known of the first effort that begins after the ride, or of what follows
+// it.
+fn expect_rest_to_come(found: Review, starts: [Size]) {
+  var is_to_come = false
+  for at, Finding { target, span, outcome, .. } in found.findings {
+    if target.interval.kind is :hard and starts[at] >= found.efforts.size { is_to_come = true }
+    if is_to_come { expect span is none and outcome is :unknown }
+  }
+}
+
+test "under way, a rider who keeps to the plan isn't blamed or given what's still to come" (
+  seed: u64,
+) {
+  var rng = random.new(seed)
+  plan = any_plan(edit rng)
+  unbroken = ride_at_leisure(edit rng, plan)
+  parts = pause_some(edit rng, unbroken)
+  whole = parts.flat_map(part => part)
+  heard = whole[..1 + rng.below(whole.size)]
+  readings = if rng.below(3) == 0 { lose_some(edit rng, heard) } else { copy heard }
+
+  found = review_of(plan, readings, has_ended: false)
+  expect found.findings.all(finding => finding.outcome is :completed | :unknown)
+  expect fade.find(found) is :steady | :unknown
+  expect_rest_to_come(found, starts_of(parts))
+}
+
+test "under way, the efforts so far have their true numbers, even if one was short" (seed: u64) {
+  var rng = random.new(seed)
+  plan = random_plan(edit rng, 1)
+  var parts = ride_at_leisure(edit rng, plan)
+
+  // The hard intervals are the odd ones.
+  short = if rng.below(2) == 0 { some(1 + 2 * rng.below(parts.size / 2)) } else { none }
+  if short is some(at) { parts[at].truncate(parts[at].size * (4 + rng.below(3)) / 10) }
+  starts = starts_of(parts)
+  seconds = 1 + rng.below(starts[parts.size])
+
+  found = review_of(plan, parts.flat_map(part => part)[..seconds], has_ended: false)
+  expect_rest_to_come(found, starts)
+  for at, finding in found.findings {
+    // An interval is plainly over once the rider is ten seconds into the next.
+    if starts[at + 1] + 10 > seconds { break }
+    expect finding.outcome == if at == short { :shortened } else { :completed }
+    if at % 2 == 1 {
+      expect finding.span == Span { from: starts[at], to: starts[at + 1] }
+    }
   }
 }
 

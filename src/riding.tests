@@ -61,6 +61,21 @@ pub fn random_plan(edit rng: random.Rng, sets: Size) -> Text {
   words.join(" ")
 }
 
+// Returns a warm-up, efforts that alternate between two levels with no rest, and a cool-down.
+pub fn random_over_unders(edit rng: random.Rng) -> Text {
+  (over, under) = (30 + 30 * rng.below(4), 30 + 30 * rng.below(4))
+  "easy:4m@55 {"hard:{over}s@105 hard:{under}s@90 ".repeat(2 + rng.below(7))}easy:4m@50"
+}
+
+// Returns one or two sets of like efforts, or over-unders.
+pub fn any_plan(edit rng: random.Rng) -> Text {
+  if rng.below(3) == 0 {
+    random_over_unders(edit rng)
+  } else {
+    random_plan(edit rng, 1 + rng.below(2))
+  }
+}
+
 // Rides each interval in full and on target, and some easy ones for longer. Returns the readings of
 // each.
 pub fn ride_at_leisure(edit rng: random.Rng, plan: Str) -> List<List<Watts?>> {
@@ -71,6 +86,23 @@ pub fn ride_at_leisure(edit rng: random.Rng, plan: Str) -> List<List<Watts?>> {
   }
 
   parts
+}
+
+// Stops for up to five minutes in some of the parts.
+pub fn pause_some(edit rng: random.Rng, parts: [List<Watts?>]) -> List<List<Watts?>> {
+  var paused = List<List<Watts?>>()
+  for part in parts {
+    pause = List<Watts?>.filled(if rng.below(4) == 0 { rng.below(300) } else { 0 }, 0)
+    second = rng.below(part.size)
+    paused.push(part[..second] + pause + part[second..])
+  }
+
+  paused
+}
+
+// Returns the second at which each part begins, and then the one at which the last ends.
+pub fn starts_of(parts: [List<Watts?>]) -> List<Size> {
+  List<Size>.filled_by(parts.size + 1, at => parts[..at].sum(part => part.size))
 }
 
 // Loses at least one reading, in gaps of any length.

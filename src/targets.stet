@@ -13,6 +13,9 @@ pub const hard_floor = 70
 // This many seconds are an attempt at any interval, however long.
 pub const longest_attempt = 20
 
+// Efforts are unlike if their power differs by more than this many percentage points.
+pub const like_leeway = 5
+
 // Watts, including both ends.
 pub data Band { low: Int, high: Int }
 
@@ -82,4 +85,30 @@ fn band(intervals: [Interval], at: Size, threshold: Threshold) -> Band {
   }
 
   found
+}
+
+// Narrows each hard interval's band, so that it stops halfway to every unlike effort that could be
+// mistaken for it. Those are the later ones, and one that comes just before.
+pub fn told_apart(plan: [Target]) -> List<Target> {
+  claim result.size == plan.size
+  claim every at, target in result {
+    target.interval == plan[at].interval
+      and target.band.has(plan[at].watts) == plan[at].band.has(plan[at].watts)
+  }
+
+  List.filled_by(plan.size, at => apart_from(plan[at], plan[max(at - 1, 0)..]))
+}
+
+fn apart_from(target: Target, others: [Target]) -> Target {
+  if target.interval.kind is :easy { return target }
+  var band = target.band
+  for other in others {
+    is_like = 100 * (other.watts - target.watts).abs() <= like_leeway * target.watts
+    if other.interval.kind is :easy or is_like { continue }
+    halfway = (target.watts + other.watts) / 2
+    if other.watts < target.watts { band.low = max(band.low, halfway + 1) }
+    if other.watts > target.watts { band.high = min(band.high, halfway) }
+  }
+
+  Target { ..target, band }
 }

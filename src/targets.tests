@@ -14,6 +14,12 @@ expect bands("easy:5m@50 hard:20s@200") == [(40, 160), (280, no_ceiling)]
 // Over-unders leave little room between the two kinds.
 expect bands("easy:5m@50 hard:1m@105 easy:1m@90") == [(40, 155), (196, no_ceiling), (120, 195)]
 
+test "an effort is told apart from unlike ones that come later or just before" {
+  plan = told_apart(targets_of("hard:1m@100 hard:1m@104 hard:1m@130 easy:1m@20 hard:1m@90"))
+  expect plan.map(target => (target.band.low, target.band.high))
+    == [(191, 230), (195, 234), (235, no_ceiling), (-20, 100), (126, no_ceiling)]
+}
+
 test "stopping counts as an easy interval only if its target is zero" {
   [spin, rest] = targets_of("easy:1m@20 easy:1m@0") else panic("there are two")
   expect spin.fit(:paused) == :paused and rest.fit(:paused) == :on_target
