@@ -1,6 +1,6 @@
-// Puts missing hard intervals in the gaps that could hide them. The first alignment goes by timing,
-// which can't settle what happened in a gap. So it only says which efforts were seen, and a second
-// search numbers them.
+// Puts missing hard intervals in the gaps that could hide them, or in the unheard rest of an open
+// ride. The first alignment goes by timing, which can't settle what happens in either. So it only
+// says which efforts were seen, and a second search numbers them.
 import ./alignment { Move }
 import ./scoring
 import ./stretches { Effort, Span }
@@ -20,7 +20,8 @@ data Seen { at: Size, span: Span }
 // Somewhere that a hard interval could have been ridden.
 data Place { span: Span, points: Int }
 
-// Returns the spans as they were, unless renumbering the efforts lets more intervals be in gaps.
+// An ended ride keeps its spans, unless renumbering the efforts lets more intervals be in gaps. In
+// an open one, nothing is matched after an effort that's still to come.
 pub fn place_missing(
   plan: [Target],
   efforts: [Effort],
@@ -29,8 +30,8 @@ pub fn place_missing(
 ) -> List<Span?> {
   claim if alignment.in_order(old spans) { alignment.in_order(result) }
 
-  // A ride with nothing lost is left alone.
-  claim if not efforts.has(:unknown) { result == old spans }
+  // An ended ride with nothing lost is left alone.
+  claim if has_ended and not efforts.has(:unknown) { result == old spans }
 
   var seen = List<Seen>()
   for at, found in spans {
@@ -38,7 +39,7 @@ pub fn place_missing(
   }
 
   missing = plan.count(target => target.interval.kind is :hard) - seen.size
-  if missing == 0 or not efforts.has(:unknown) { return spans }
+  if has_ended and (missing == 0 or not efforts.has(:unknown)) { return spans }
 
   // Nothing else can hide in an effort that was seen.
   var unclaimed = copy efforts
@@ -51,7 +52,8 @@ pub fn place_missing(
       return alignment.add_interval(edit scores, plan, at, efforts)
     }
 
-    var places = seen_places(plan, at, efforts, seen) + hiding_places(plan, at, unclaimed)
+    var places =
+      seen_places(plan, at, efforts, seen, has_ended) + hiding_places(plan, at, unclaimed)
 
     // The unheard rest of an open ride has room for anything.
     if not has_ended {
@@ -64,15 +66,21 @@ pub fn place_missing(
     add_places(edit scores, places)
   })
 
-  if seen.all(effort => placed[effort.at] == effort.span) { spans } else { placed }
+  if has_ended and seen.all(effort => placed[effort.at] == effort.span) { spans } else { placed }
 }
 
-fn seen_places(plan: [Target], at: Size, efforts: [Effort], seen: [Seen]) -> List<Place> {
+fn seen_places(
+  plan: [Target],
+  at: Size,
+  efforts: [Effort],
+  seen: [Seen],
+  has_ended: Bool,
+) -> List<Place> {
   var places = List<Place>()
   for effort in seen {
     if effort.at == at {
       places.push(Place { span: effort.span, points: seen_points + same_number_points })
-    } else if suits_as_well(plan[at], plan[effort.at], efforts, effort.span) {
+    } else if suits_as_well(plan[at], plan[effort.at], efforts, effort.span, has_ended) {
       places.push(Place { span: effort.span, points: seen_points })
     }
   }
@@ -81,7 +89,13 @@ fn seen_places(plan: [Target], at: Size, efforts: [Effort], seen: [Seen]) -> Lis
 }
 
 // Says whether an effort is about as much like `target` as like the one that it was matched with.
-fn suits_as_well(target: Target, matched: Target, efforts: [Effort], span: Span) -> Bool {
+fn suits_as_well(
+  target: Target,
+  matched: Target,
+  efforts: [Effort],
+  span: Span,
+  has_ended: Bool,
+) -> Bool {
   var ridden = 0, ridden_as_matched = 0, closeness_lost = 0
   for effort in efforts[span.from..span.to] {
     :steady(watts) = effort else continue
@@ -92,7 +106,9 @@ fn suits_as_well(target: Target, matched: Target, efforts: [Effort], span: Span)
   }
 
   lost = lost_in(efforts, with_gaps_at_ends(efforts, span))
-  would_fall_short = ridden + lost < target.seconds_to_complete()
+  may_go_on = not has_ended and efforts[span.to..].all(effort => effort is :unknown | :paused)
+  would_fall_short = not may_go_on
+    and ridden + lost < target.seconds_to_complete()
     and ridden_as_matched + lost >= matched.seconds_to_complete()
   would_run_over = ridden + lost_in(efforts, span) > target.interval.seconds
   is_like_in_power = 2 * ridden > ridden_as_matched and closeness_lost <= like_leeway * ridden

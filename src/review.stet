@@ -201,8 +201,9 @@ fn review_against(plan: [Target], setting: Setting, recording: Recording) -> Rev
   // An open ride goes on unheard, so an interval that has only just begun can still be matched.
   unheard =
     List<Effort>.filled(if recording.has_ended { 0 } else { targets.longest_attempt }, :unknown)
-  by_timing = alignment.align(plan, efforts + unheard)
-  spans = gaps.place_missing(plan, efforts, by_timing, recording.has_ended)
+  extended = efforts + unheard
+  by_timing = alignment.align(plan, extended)
+  spans = gaps.place_missing(plan, extended, by_timing, recording.has_ended)
   may_be_whole = recording.readings.has(none)
     and following.is_possible(plan, recording.readings, efforts, spans, recording.has_ended)
   aligned = Aligned { plan, spans, efforts, has_ended: recording.has_ended, may_be_whole }

@@ -87,7 +87,7 @@ test "until a ride has ended, what's still to come is unknown" {
   expect outcomes("5m@110 3m@220 75s@100 25s@? 20s@100 17s@220", has_ended: false) == "++?????"
 
   // This long rest would pass for the cool-down, if the ride had ended.
-  expect outcomes("5m@110 3m@220 7m@100", has_ended: false)[..6] == "+++???"
+  expect outcomes("5m@110 3m@220 7m@100", has_ended: false) == "+++????"
 }
 
 test "a rest isn't called shortened when a gap may have hidden the effort that ended it" {
@@ -194,7 +194,7 @@ test "only like efforts take later numbers" {
 
 test "in an open ride, an effort that's still to come isn't put in a gap" {
   expect summary(repeats, "1m@110 3m@? 6m@110 3m@220 2m@100", has_ended: false)
-    == "++????? 10:00-13:00 - - fade unknown"
+    == "+++???? 10:00-13:00 - - fade unknown"
   expect summary(sprints, "11m@110 30s@260 90s@? 30s@260 30s@100 30s@260", has_ended: false)
     == "++???+++? 11:00-11:30 - 13:00-13:30 14:00-14:30 fade none"
 }
@@ -238,6 +238,12 @@ test "a rider who is still warming up hasn't cooled down" {
 test "under way, an effort that was cut short is still shortened" {
   expect so_far(repeats, "10m@110 90s@220 2m@100 3m@220 1m@100")
     == "+<++??? 10:00-11:30 13:30-16:30 - fade unknown"
+}
+
+test "an effort that's still going on may turn out to be an earlier, longer one" {
+  plan = "easy:5m@55 hard:3m@110 easy:2m@50 hard:1m@110 easy:5m@50"
+  expect so_far(plan, "10m@110 1m@220") == "+???? 10:00-11:00 - fade unknown"
+  expect so_far(plan, "10m@110 1m@220 30s@0") == "+???? 10:00-11:00 - fade unknown"
 }
 
 test "under way, an interval that was passed over for an unlike effort is still skipped" {
