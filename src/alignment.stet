@@ -31,6 +31,28 @@ pub fn align(plan: [Target], efforts: [Effort]) -> List<Span?> {
   search(plan, efforts, (scores, at) => add_interval(edit scores, plan, at, efforts))
 }
 
+// Does the same for an open ride, to find its efforts. A long rest could pass there for later rests
+// or the cool-down, and be worth more than the efforts that this would displace. So an easy
+// interval only counts for long enough to part two efforts, unless it could itself be taken for
+// one.
+pub fn align_efforts(plan: [Target], efforts: [Effort]) -> List<Span?> {
+  hard = plan.filter(target => target.interval.kind is :hard)
+  var brief = copy plan
+  for edit target in brief {
+    if hard.any(other => other.band.has(target.watts)) { continue }
+    target.interval.seconds = min(target.interval.seconds, targets.longest_attempt)
+  }
+
+  search(plan, efforts, (scores, at) => {
+    add_interval(
+      edit scores,
+      if plan[at].interval.kind is :easy { brief[..] } else { plan },
+      at,
+      efforts,
+    )
+  })
+}
+
 // Finds the best alignment. `add` takes each interval in turn, as `add_interval` does.
 pub fn search(
   plan: [Target],

@@ -61,6 +61,11 @@ test "a weak effort isn't a fade if a gap may hide a later one" {
   expect find(review_of(repeats, ride("{script} 3m@?"))).text()
     == "fade possible interval=7 at=15:00"
   expect find(review_of(repeats, ride(script), has_ended: false)).text()
+    == "fade possible interval=5 at=15:00"
+
+  // These efforts can't take earlier numbers, so the first is in the gap.
+  plan = "hard:3m@150 easy:2m@50 {"hard:3m@100 easy:2m@50 ".repeat(3)}"
+  expect find(review_of(plan, ride(script), has_ended: false)).text()
     == "fade possible interval=7 at=15:00"
 }
 

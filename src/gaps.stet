@@ -9,10 +9,12 @@ import ./workouts { max_intervals }
 
 // Each of these outweighs any number of the one before, and the first outweighs all the points that
 // easy intervals can earn. So every effort that was seen stays matched, as many intervals as
-// possible are put in gaps, and as few efforts as possible change their numbers.
+// possible are still to come, as many of the others as possible are put in gaps, and as few efforts
+// as possible change their numbers.
 const same_number_points = 1_000_000_000
 const hidden_points = same_number_points * (max_intervals + 1)
-const seen_points = hidden_points * (max_intervals + 1)
+const to_come_points = hidden_points * (max_intervals + 1)
+const seen_points = to_come_points * (max_intervals + 1)
 
 // An effort that was seen, and the hard interval that it was first matched with.
 data Seen { at: Size, span: Span }
@@ -47,23 +49,23 @@ pub fn place_missing(
     for second in span.from..span.to { unclaimed[second] = :paused }
   }
 
+  end = efforts.size
   placed = alignment.search(plan, efforts, (scores, at) => {
-    if plan[at].interval.kind is :easy {
-      return alignment.add_interval(edit scores, plan, at, efforts)
+    is_hard = plan[at].interval.kind is :hard
+    if_to_come = scores[end] + if is_hard { to_come_points } else { 0 }
+    var moves = if is_hard {
+      places = seen_places(plan, at, efforts, seen, has_ended) + hiding_places(plan, at, unclaimed)
+      add_places(edit scores, places)
+    } else {
+      alignment.add_interval(edit scores, plan, at, efforts)
     }
-
-    var places =
-      seen_places(plan, at, efforts, seen, has_ended) + hiding_places(plan, at, unclaimed)
 
     // The unheard rest of an open ride has room for anything.
-    if not has_ended {
-      places.push(Place {
-        span: Span { from: efforts.size, to: efforts.size },
-        points: hidden_points,
-      })
+    if not has_ended and if_to_come > scores[end] {
+      (scores[end], moves[end]) = (if_to_come, :skip_interval)
     }
 
-    add_places(edit scores, places)
+    moves
   })
 
   if has_ended and seen.all(effort => placed[effort.at] == effort.span) { spans } else { placed }

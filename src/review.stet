@@ -202,8 +202,13 @@ fn review_against(plan: [Target], setting: Setting, recording: Recording) -> Rev
   unheard =
     List<Effort>.filled(if recording.has_ended { 0 } else { targets.longest_attempt }, :unknown)
   extended = efforts + unheard
-  by_timing = alignment.align(plan, extended)
-  spans = gaps.place_missing(plan, extended, by_timing, recording.has_ended)
+  first = if recording.has_ended {
+    alignment.align(plan, extended)
+  } else {
+    alignment.align_efforts(plan, extended)
+  }
+
+  spans = gaps.place_missing(plan, extended, first, recording.has_ended)
   may_be_whole = recording.readings.has(none)
     and following.is_possible(plan, recording.readings, efforts, spans, recording.has_ended)
   aligned = Aligned { plan, spans, efforts, has_ended: recording.has_ended, may_be_whole }

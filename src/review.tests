@@ -196,7 +196,13 @@ test "in an open ride, an effort that's still to come isn't put in a gap" {
   expect summary(repeats, "1m@110 3m@? 6m@110 3m@220 2m@100", has_ended: false)
     == "+++???? 10:00-13:00 - - fade unknown"
   expect summary(sprints, "11m@110 30s@260 90s@? 30s@260 30s@100 30s@260", has_ended: false)
-    == "++???+++? 11:00-11:30 - 13:00-13:30 14:00-14:30 fade none"
+    == "++?+++??? 11:00-11:30 13:00-13:30 14:00-14:30 - fade unknown"
+}
+
+test "in an open ride, a gap still hides an effort that can't be still to come" {
+  plan = "easy:5m@55 hard:1m@150 easy:2m@50 hard:10m@95 easy:5m@50"
+  expect summary(plan, "5m@110 1m@? 2m@100 10m@190 1m@100", has_ended: false)
+    == "+?++? - 8:00-18:00 fade none"
 }
 
 test "a rider who may have done it all isn't blamed for their timing" {
@@ -244,6 +250,22 @@ test "an effort that's still going on may turn out to be an earlier, longer one"
   plan = "easy:5m@55 hard:3m@110 easy:2m@50 hard:1m@110 easy:5m@50"
   expect so_far(plan, "10m@110 1m@220") == "+???? 10:00-11:00 - fade unknown"
   expect so_far(plan, "10m@110 1m@220 30s@0") == "+???? 10:00-11:00 - fade unknown"
+}
+
+test "under way, a long rest doesn't outweigh the efforts around it" {
+  plan = "easy:4m@55 {"hard:2m@120 easy:1m@50 ".repeat(3)}hard:2m@120 easy:10m@50"
+  expect so_far(plan, "4m@110 1m@240 10m@100 2m@240 10s@100")
+    == "+<++????? 4:00-5:00 15:00-17:00 - - fade unknown"
+}
+
+test "under way, a brisk warm-up isn't taken for an effort" {
+  expect so_far("easy:10m@75 easy:2m@50 hard:10m@90 easy:5m@50", "10m@150") == "+??? - fade unknown"
+  expect so_far("easy:2m@50 easy:10m@75 easy:2m@50 hard:10m@90", "1m@100 10m@150 1m@100")
+    == "<+?? - fade unknown"
+}
+
+test "under way, a lull of a few seconds doesn't end an effort" {
+  expect so_far(repeats, "2m@110 1m@220 5s@100") == "<?????? 2:00-3:00 - - fade unknown"
 }
 
 test "under way, an interval that was passed over for an unlike effort is still skipped" {
@@ -384,8 +406,8 @@ test "under way, the efforts so far have their true numbers, even if one was sho
   found = review_of(plan, parts.flat_map(part => part)[..seconds], has_ended: false)
   expect_rest_to_come(found, starts)
   for at, finding in found.findings {
-    // An interval is plainly over once the rider is ten seconds into the next.
-    if starts[at + 1] + 10 > seconds { break }
+    // An interval is plainly over once the rider has made an attempt at the next.
+    if starts[at + 1] + targets.longest_attempt > seconds { break }
     expect finding.outcome == if at == short { :shortened } else { :completed }
     if at % 2 == 1 {
       expect finding.span == Span { from: starts[at], to: starts[at + 1] }
