@@ -31,11 +31,21 @@ pub fn align(plan: [Target], efforts: [Effort]) -> List<Span?> {
   search(plan, efforts, (scores, at) => add_interval(edit scores, plan, at, efforts))
 }
 
-// Does the same for an open ride, to find its efforts. A long rest could pass there for later rests
-// or the cool-down, and be worth more than the efforts that this would displace. So an easy
-// interval only counts for long enough to part two efforts, unless it could itself be taken for
-// one.
+// Does the same for an open ride. A long rest could pass there for later rests or the cool-down,
+// and be worth more than the efforts that this displaces. So timing gives way if it leaves any out.
 pub fn align_efforts(plan: [Target], efforts: [Effort]) -> List<Span?> {
+  timed = align(plan, efforts)
+  untimed = align_untimed(plan, efforts)
+  if hard_seconds(plan, efforts, untimed) > hard_seconds(plan, efforts, timed) {
+    untimed
+  } else {
+    timed
+  }
+}
+
+// An easy interval only counts for long enough to part two efforts, unless it could be taken for
+// one.
+fn align_untimed(plan: [Target], efforts: [Effort]) -> List<Span?> {
   hard = plan.filter(target => target.interval.kind is :hard)
   var brief = copy plan
   for edit target in brief {
@@ -44,13 +54,20 @@ pub fn align_efforts(plan: [Target], efforts: [Effort]) -> List<Span?> {
   }
 
   search(plan, efforts, (scores, at) => {
-    add_interval(
-      edit scores,
-      if plan[at].interval.kind is :easy { brief[..] } else { plan },
-      at,
-      efforts,
-    )
+    scored = if plan[at].interval.kind is :easy { brief[..] } else { plan }
+    add_interval(edit scores, scored, at, efforts)
   })
+}
+
+fn hard_seconds(plan: [Target], efforts: [Effort], spans: [Span?]) -> Size {
+  var seconds = 0
+  for at, target in plan {
+    if target.interval.kind is :hard and spans[at] is some(span) {
+      seconds += efforts[span.from..span.to].count(effort => target.fit(effort) is :on_target)
+    }
+  }
+
+  seconds
 }
 
 // Finds the best alignment. `add` takes each interval in turn, as `add_interval` does.

@@ -235,6 +235,16 @@ test "a real skip among like efforts only shows once the ride has ended" {
     == "+++-+++++ 10:00-10:30 - 12:00-12:30 13:00-13:30 fade none"
 }
 
+test "under way, timing still shows what was passed over before an unlike effort" {
+  plan = "easy:4m@55 {"hard:40s@150 easy:2m@40 ".repeat(3)}hard:2m@100 easy:5m@50"
+  expect so_far(plan, "4m@110 40s@300 2m@80 40s@300 280s@80 2m@200 1m@100")
+    == "+++++-++? 4:00-4:40 6:40-7:20 - 12:00-14:00 fade none"
+  expect so_far(
+    "easy:5m@55 {"hard:2m@130 easy:1m@50 ".repeat(2)}hard:50s@130 easy:5m@50",
+    "5m@110 2m@260 4m@100 50s@260 1m@100",
+  ) == "+++-++? 5:00-7:00 - 11:00-11:50 fade none"
+}
+
 test "a rider who is still warming up hasn't cooled down" {
   expect so_far(repeats, "12m@110") == "+?????? - - - fade unknown"
   findings = review_of(repeats, ride("12m@110"), has_ended: false).findings
