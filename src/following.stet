@@ -16,7 +16,7 @@ pub spec fn keeps_to(target: Target, readings: [Watts?], from: Int, to: Int) -> 
     and every second in from..to { readings[second] == 0 or may_count(target, readings[second]) }
 }
 
-spec fn time_in(target: Target, readings: [Watts?], from: Int, to: Int) -> Int {
+pub spec fn time_in(target: Target, readings: [Watts?], from: Int, to: Int) -> Int {
   if not (0 <= from <= to <= readings.size) { return 0 }
   readings[from..to].count(reading => may_count(target, reading))
 }
@@ -116,7 +116,7 @@ fn add_interval(
 
 // A reading may be noisy, and a gap can leave too few readings to find their true level. So either
 // will do.
-fn best_fit(target: Target, reading: Watts?, effort: Effort) -> Fit {
+pub fn best_fit(target: Target, reading: Watts?, effort: Effort) -> Fit {
   watts = reading else return :unknown
   if watts == 0 { return target.fit(:paused) }
   if target.band.has(watts) { :on_target } else { target.fit(effort) }

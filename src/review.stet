@@ -198,19 +198,21 @@ pub fn Review.with_gaps_filled(self) -> Review {
 fn review_against(plan: [Target], setting: Setting, recording: Recording) -> Review {
   efforts = stretches.efforts(recording.readings)
 
-  // An open ride goes on unheard, so an interval that has only just begun can still be matched.
-  unheard =
-    List<Effort>.filled(if recording.has_ended { 0 } else { targets.longest_attempt }, :unknown)
-  extended = efforts + unheard
-  first = if recording.has_ended {
-    alignment.align(plan, extended)
+  begun = if recording.has_ended {
+    none
   } else {
-    alignment.align_efforts(plan, extended)
+    progress.intervals_begun(plan, recording.readings, efforts)
   }
 
-  spans = gaps.place_missing(plan, extended, first, recording.has_ended)
-  may_be_whole = recording.readings.has(none)
-    and following.is_possible(plan, recording.readings, efforts, spans, recording.has_ended)
+  spans = if recording.has_ended {
+    gaps.place_missing(plan, efforts, alignment.align(plan, efforts), has_ended: true)
+  } else {
+    align_so_far(plan, begun else plan.size, efforts)
+  }
+
+  may_be_whole = begun is not none
+    or (recording.readings.has(none)
+      and following.is_possible(plan, recording.readings, efforts, spans, recording.has_ended))
   aligned = Aligned { plan, spans, efforts, has_ended: recording.has_ended, may_be_whole }
   findings = List.filled_by(plan.size, at => aligned.assess(at))
 
@@ -219,13 +221,31 @@ fn review_against(plan: [Target], setting: Setting, recording: Recording) -> Rev
   Review { setting, recording, findings, efforts }
 }
 
+// Aligns an open ride, leaving out all from the first effort that isn't among the `begun`
+// intervals.
+fn align_so_far(plan: [Target], begun: Size, efforts: [Effort]) -> List<Span?> {
+  to_come = plan[begun..].find_where(target => target.interval.kind is :hard)
+  reached = plan[..if to_come is some(offset) { begun + offset } else { plan.size }]
+
+  // The ride goes on unheard, so an interval that has only just begun can still be matched.
+  extended = efforts + List<Effort>.filled(targets.longest_attempt, :unknown)
+  var spans = gaps.place_missing(
+    reached,
+    extended,
+    alignment.align_efforts(reached, extended),
+    has_ended: false,
+  )
+  spans.grow_to(plan.size, none)
+  spans
+}
+
 // A ride that has been aligned with its plan, which has a span for each interval.
 type Aligned {
   plan: [Target],
   spans: [Span?],
   efforts: [Effort],
   has_ended: Bool,
-  may_be_whole: Bool,  // Readings were lost, and the rider could have done the whole plan.
+  may_be_whole: Bool,  // The ride is open or has lost readings, and could be all that was asked.
 }
 
 fn Aligned.assess(self, at: Size) -> Finding {

@@ -283,6 +283,50 @@ test "under way, an interval that was passed over for an unlike effort is still 
   expect so_far(plan, "8m@110 10m@190 1m@100") == "+-++? - 8:00-18:00 fade none"
 }
 
+test "an effort is unlike if it's much longer, weaker or stronger, though it would count for both" {
+  first = each("3m@110", "4m@125", "4m@95")
+  plan = "easy:5m@55 hard:{first} easy:2m@50 hard:4m@110 easy:5m@50"
+  expect so_far(plan, "11m@110 4m@220 1m@100") == "+-++? - 11:00-15:00 fade none"
+}
+
+test "a gentle effort isn't taken for a long rest" {
+  plan = "easy:5m@60 hard:30s@150 easy:1m@50 hard:2m@90 easy:5m@50"
+  expect so_far(plan, "7m@120 2m@180 1m@100") == "+-++? - 7:00-9:00 fade none"
+}
+
+test "under way, a short effort is shortened even if the next follows with no rest" {
+  plan = "easy:5m@55 {"hard:2m@105 hard:2m@90 ".repeat(3)}easy:5m@50"
+  expect so_far(plan, "5m@110 2m@210 2m@180 2m@210 2m@180 2m@210 1m@180 2m@100")
+    == "++++++<? 5:00-7:00 7:00-9:00 9:00-11:00 11:00-13:00 13:00-15:00 15:00-16:00"
+      + " fade began interval=7 at=16:00"
+  expect so_far(plan, "5m@110 1m@210 2m@180 30s@210")
+    == "+<+????? 5:00-6:00 6:00-8:00 8:00-8:30 - - - fade unknown"
+}
+
+test "under way, a pause never makes an interval short" {
+  plan = "hard:1m@150 easy:1m@50 hard:1m@150 easy:2m@50"
+  first = each("1m@300", "80s@300", "2m@100 1m@300")
+  expect marks(review_of(plan, ride("{first} 7s@100 2m@0 53s@100 1m@300"), has_ended: false))
+    == "+?+?"
+
+  // This would be two short efforts with a stop for a rest, if the ride had ended.
+  expect so_far(repeats, "5m@110 1m@220 2m@0 1m@220") == "+?????? 5:00-9:00 - - fade unknown"
+}
+
+test "under way, a sprint after a stop isn't the end of the effort before" {
+  plan = "hard:3m@110 easy:1m@0 hard:20s@110 easy:1m@0 hard:20s@110"
+  expect so_far(plan, "178s@220 1m@0 20s@220 30s@0") == "+++?? 0:00-2:58 3:58-4:18 - fade unknown"
+}
+
+test "under way, noise doesn't get a rider blamed" {
+  script = "11m@110 30s@260 90s@100 20s@260 3m@0 10s@260 7s@100 2m@0 23s@100 30s@260 10s@100"
+  for seed in 0..10 {
+    found = review_of(sprints, roughen(ride(script), u64(seed)), has_ended: false)
+    expect found.findings.all(finding => finding.outcome is :completed | :unknown)
+    expect found.findings[5].outcome is :completed and found.findings[7].span is none
+  }
+}
+
 // ## Generated rides
 
 // Returns a warm-up and some sets of repeats, and a ride that follows them exactly.

@@ -87,7 +87,7 @@ fn band(intervals: [Interval], at: Size, threshold: Threshold) -> Band {
   found
 }
 
-// Narrows each hard interval's band, so that it stops halfway to every unlike effort that could be
+// Narrows each interval's band, so that it stops halfway to every unlike effort that could be
 // mistaken for it. Those are the later ones, and one that comes just before.
 pub fn told_apart(plan: [Target]) -> List<Target> {
   claim result.size == plan.size
@@ -100,7 +100,6 @@ pub fn told_apart(plan: [Target]) -> List<Target> {
 }
 
 fn apart_from(target: Target, others: [Target]) -> Target {
-  if target.interval.kind is :easy { return target }
   var band = target.band
   for other in others {
     is_like = 100 * (other.watts - target.watts).abs() <= like_leeway * target.watts
