@@ -218,6 +218,20 @@ test "a gap elsewhere doesn't excuse an effort that was seen to be short" {
   expect outcomes("5m@110 90s@220 2m@100 3m@220 2m@100 3m@220 2m@100 5m@? 5m@100") == "+<+++++"
 }
 
+const over_unders = "easy:5m@55 {"hard:2m@105 hard:2m@90 ".repeat(3)}easy:5m@50"
+const five_efforts = "2m@210 2m@180 2m@210 2m@180 2m@210"
+const six_times = "5:00-7:00 7:00-9:00 9:00-11:00 11:00-13:00 13:00-15:00 15:00-16:00"
+
+test "a reading lost in the warm-up doesn't hide a short effort" {
+  script = "1m@110 1s@? 239s@110 {five_efforts} 1m@180 5m@100"
+  expect summary(over_unders, script) == "++++++<+ {six_times} fade began interval=7 at=16:00"
+}
+
+test "a gap that could be the rest of a short effort leaves it unknown" {
+  expect summary(over_unders, "5m@110 {five_efforts} 1m@180 1m@? 5m@100")
+    == "++++++?+ {six_times} fade unknown"
+}
+
 // ## Rides under way
 
 fn so_far(plan: Str, script: Str) -> Text { summary(plan, script, has_ended: false) }
@@ -295,11 +309,9 @@ test "a gentle effort isn't taken for a long rest" {
 }
 
 test "under way, a short effort is shortened even if the next follows with no rest" {
-  plan = "easy:5m@55 {"hard:2m@105 hard:2m@90 ".repeat(3)}easy:5m@50"
-  expect so_far(plan, "5m@110 2m@210 2m@180 2m@210 2m@180 2m@210 1m@180 2m@100")
-    == "++++++<? 5:00-7:00 7:00-9:00 9:00-11:00 11:00-13:00 13:00-15:00 15:00-16:00"
-      + " fade began interval=7 at=16:00"
-  expect so_far(plan, "5m@110 1m@210 2m@180 30s@210")
+  expect so_far(over_unders, "5m@110 {five_efforts} 1m@180 2m@100")
+    == "++++++<? {six_times} fade began interval=7 at=16:00"
+  expect so_far(over_unders, "5m@110 1m@210 2m@180 30s@210")
     == "+<+????? 5:00-6:00 6:00-8:00 8:00-8:30 - - - fade unknown"
 }
 
