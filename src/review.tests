@@ -431,6 +431,36 @@ test "the efforts around a gap keep their true numbers, even if one of them was 
   }
 }
 
+test "a few readings lost in the warm-up never hide a short effort, or its fade" (seed: u64) {
+  var rng = random.new(seed)
+  plan = any_plan(edit rng)
+  var parts = ride_at_leisure(edit rng, plan)
+  intervals = workouts.parse(plan.words().list()).intervals
+  hard = List.filled_by(parts.size, at => at).filter(at => intervals[at].kind is :hard)
+  short = hard[rng.below(hard.size)]
+  parts[short].truncate(parts[short].size * rng.below(8) / 10)
+
+  var whole = parts.flat_map(part => part)
+  has_ended = rng.below(3) > 0
+  if not has_ended {
+    whole.truncate(whole.size - rng.below(whole.size - starts_of(parts)[short]))
+  }
+
+  heard = review_of(plan, whole, has_ended)
+
+  // Three readings could be an attempt at a sprint, so more are only lost if every effort was seen.
+  is_all_seen = hard.all(at => heard.findings[at].span is not none)
+  var readings = copy whole
+  for _ in 0..=rng.below(if is_all_seen { 10 } else { 2 }) { readings[rng.below(200)] = none }
+
+  found = review_of(plan, readings, has_ended)
+  for at in hard {
+    expect found.findings[at].outcome == heard.findings[at].outcome
+  }
+
+  expect fade.find(found) == fade.find(heard)
+}
+
 // Expects nothing to be known of the first effort that begins after the ride, or of what follows
 // it.
 fn expect_rest_to_come(found: Review, starts: [Size]) {
