@@ -34,13 +34,40 @@ pub spec fn follows(plan: [Target], count: Int, readings: [Watts?], to: Int) -> 
   }
 }
 
-// Other riding may come between intervals, but not an effort that `spans` gives to a hard one.
-pub fn is_possible(
+// How much room a ride has for the plan, counting its lost readings.
+pub type Room =
+  | too_little
+  | to_complete  // Each interval could have been completed, or be still to come.
+  | in_full      // Each could have been ridden for its whole time.
+
+pub fn room(
   plan: [Target],
   readings: [Watts?],
   efforts: [Effort],
   spans: [Span?],
   has_ended: Bool,
+) -> Room {
+  claim if follows(plan, plan.size, readings, readings.size) { result is :in_full }
+
+  if not is_possible(plan, readings, efforts, spans, has_ended, in_full: false) {
+    return :too_little
+  }
+
+  if is_possible(plan, readings, efforts, spans, has_ended: true, in_full: true) {
+    :in_full
+  } else {
+    :to_complete
+  }
+}
+
+// Other riding may come between intervals, but not an effort that `spans` gives to a hard one.
+fn is_possible(
+  plan: [Target],
+  readings: [Watts?],
+  efforts: [Effort],
+  spans: [Span?],
+  has_ended: Bool,
+  in_full: Bool,
 ) -> Bool {
   claim if follows(plan, plan.size, readings, readings.size) { result }
 
@@ -59,7 +86,9 @@ pub fn is_possible(
       if follows(plan, at, readings, to) { is_done[to] }
     }
 
-    (is_next_done, is_under_way) = add_interval(target, is_done, readings, efforts, is_spare)
+    needed = if in_full { target.interval.seconds } else { target.seconds_to_complete() }
+    (is_next_done, is_under_way) =
+      add_interval(target, needed, is_done, readings, efforts, is_spare)
     if not has_ended and is_under_way { return true }
     is_done = is_next_done
   }
@@ -70,12 +99,13 @@ pub fn is_possible(
 // Returns when the interval could have been done by, and whether it could be under way at the end.
 fn add_interval(
   target: Target,
+  needed: Size,
   can_start: [Bool],
   readings: [Watts?],
   efforts: [Effort],
   is_spare: [Bool],
 ) -> (List<Bool>, Bool) {
-  require can_start.size == readings.size + 1
+  require can_start.size == readings.size + 1, needed <= target.interval.seconds
   claim result.0.size == can_start.size
   claim every to in 0..=readings.size {
     every from in 0..=to {
@@ -107,8 +137,8 @@ fn add_interval(
       :off_target => ridden = none
     }
 
-    is_done[second + 1] = (ridden is some(seconds) and seconds >= target.seconds_to_complete())
-      or (is_done[second] and is_spare[second])
+    is_done[second + 1] =
+      (ridden is some(seconds) and seconds >= needed) or (is_done[second] and is_spare[second])
   }
 
   (is_done, ridden is not none or can_start[readings.size])

@@ -3,7 +3,7 @@
 import time { Date }
 import ./alignment
 import ./fitness { Setting }
-import ./following
+import ./following { Room }
 import ./gaps
 import ./progress
 import ./rejection { Rejection }
@@ -210,10 +210,15 @@ fn review_against(plan: [Target], setting: Setting, recording: Recording) -> Rev
     align_so_far(plan, begun else plan.size, efforts)
   }
 
-  may_be_whole = begun is not none
-    or (recording.readings.has(none)
-      and following.is_possible(plan, recording.readings, efforts, spans, recording.has_ended))
-  aligned = Aligned { plan, spans, efforts, has_ended: recording.has_ended, may_be_whole }
+  room: Room = if begun is not none {
+    :in_full
+  } else if recording.readings.has(none) {
+    following.room(plan, recording.readings, efforts, spans, recording.has_ended)
+  } else {
+    :too_little
+  }
+
+  aligned = Aligned { plan, spans, efforts, has_ended: recording.has_ended, room }
   findings = List.filled_by(plan.size, at => aligned.assess(at))
 
   // The claims on `review` see the spans through the findings. Saying so keeps their proofs quick.
@@ -245,7 +250,8 @@ type Aligned {
   spans: [Span?],
   efforts: [Effort],
   has_ended: Bool,
-  may_be_whole: Bool,  // The ride is open or has lost readings, and could be all that was asked.
+  // An ended ride with nothing lost is judged just as it was aligned, so has too little.
+  room: Room,
 }
 
 fn Aligned.assess(self, at: Size) -> Finding {
@@ -258,11 +264,40 @@ fn Aligned.assess(self, at: Size) -> Finding {
     Tally {}
   }
 
+  lost = if @is_in_doubt(at) { none } else { @lost_around(at) }
+  Finding { target, span: @spans[at], tally, outcome: judge(target, tally.ridden, lost) }
+}
+
+// Says whether the interval may have had more than the alignment gives it, besides what's lost
+// there.
+fn Aligned.is_in_doubt(self, at: Size) -> Bool {
+  if @room is :in_full { return true }
+
+  // Room to complete every interval is a weaker excuse, since the tenth that's let off each of
+  // several efforts in a row can make up another.
+  if @is_plain_effort(at) { return false }
+
   // If a gap hides the interval next to this one, nothing shows where this one really ended or
   // began.
-  is_beside_hidden = @is_hidden(at - 1) or @is_hidden(at + 1)
-  lost = if @may_be_whole or is_beside_hidden { none } else { @lost_around(at) }
-  Finding { target, span: @spans[at], tally, outcome: judge(target, tally.ridden, lost) }
+  @room is :to_complete or @is_hidden(at - 1) or @is_hidden(at + 1)
+}
+
+// An effort that was seen is plain if no reading is lost between the efforts on either side, apart
+// from in the warm-up. One that's missing is plain if too few are lost in all for an attempt at it.
+fn Aligned.is_plain_effort(self, at: Size) -> Bool {
+  if @plan[at].interval.kind is :easy { return false }
+  span = @spans[at]
+    else return @efforts.count(effort => effort is :unknown) < @plan[at].seconds_to_attempt()
+
+  var from = span.from, to = @efforts.size
+  for other, found in @spans {
+    if @plan[other].interval.kind is :hard and found is some(effort) {
+      if other < at { from = effort.to }
+      if other > at { to = min(to, effort.from) }
+    }
+  }
+
+  not @efforts[from..to].has(:unknown)
 }
 
 fn Aligned.is_hidden(self, at: Int) -> Bool {

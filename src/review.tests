@@ -227,6 +227,24 @@ test "a reading lost in the warm-up doesn't hide a short effort" {
   expect summary(over_unders, script) == "++++++<+ {six_times} fade began interval=7 at=16:00"
 }
 
+test "nor does it hide the first effort, one that was barely begun, or one in an open ride" {
+  warm_up = "1m@110 5s@? 235s@110"
+  expect marks(
+    review_of(over_unders, ride("{warm_up} 1m@210 2m@180 2m@210 2m@180 2m@210 2m@180 5m@100"))
+  ) == "+<++++++"
+  expect marks(
+    review_of(over_unders, ride("{warm_up} {five_efforts} 1m@180 5m@100"), has_ended: false)
+  ) == "++++++<+"
+
+  plan = "easy:5m@55 {"hard:2m@105 hard:2m@90 ".repeat(6)}easy:5m@50"
+  script = "{warm_up} {"2m@210 2m@180 ".repeat(5)}2m@210 5m@100"
+  expect marks(review_of(plan, ride(script))) == "++++++++++++-+"
+}
+
+test "a gap beyond the efforts on either side doesn't hide a short one" {
+  expect outcomes("5m@110 1m@? 1m@220 2m@0 1m@220 2m@100 3m@220 5m@100") == "+<?<+++"
+}
+
 test "a gap that could be the rest of a short effort leaves it unknown" {
   expect summary(over_unders, "5m@110 {five_efforts} 1m@180 1m@? 5m@100")
     == "++++++?+ {six_times} fade unknown"
@@ -431,6 +449,12 @@ test "the efforts around a gap keep their true numbers, even if one of them was 
   }
 }
 
+fn blamed_efforts(found: Review) -> Size {
+  found.findings.count(
+    finding => finding.target.interval.kind is :hard and finding.outcome is :shortened | :skipped
+  )
+}
+
 test "a few readings lost in the warm-up never hide a short effort, or its fade" (seed: u64) {
   var rng = random.new(seed)
   plan = any_plan(edit rng)
@@ -454,6 +478,14 @@ test "a few readings lost in the warm-up never hide a short effort, or its fade"
   for _ in 0..=rng.below(if is_all_seen { 10 } else { 2 }) { readings[rng.below(200)] = none }
 
   found = review_of(plan, readings, has_ended)
+
+  // If the effort was under an attempt, a lost reading can make it one, or break a tie over which
+  // of several like efforts was skipped.
+  if parts[short].size < heard.findings[short].target.seconds_to_attempt() {
+    expect blamed_efforts(found) >= blamed_efforts(heard)
+    return
+  }
+
   for at in hard {
     expect found.findings[at].outcome == heard.findings[at].outcome
   }
