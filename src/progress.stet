@@ -3,17 +3,19 @@
 import ./following { best_fit, is_in_full, keeps_to, time_in }
 import ./rides { Watts }
 import ./stretches { Effort }
-import ./targets { Fit, Target }
+import ./targets { Target }
 
 // For this many seconds between two intervals, the power may fit neither.
 const gear_change = 2
 
+spec fn time_pedaled(readings: [Watts?], from: Int, to: Int) -> Int {
+  if not (0 <= from <= to <= readings.size) { return 0 }
+  readings[from..to].count(reading => reading is some(watts) and watts > 0)
+}
+
 // An easy interval may go on for any time, but an effort that's much longer is some other effort.
 spec fn is_within_time(target: Target, readings: [Watts?], from: Int, to: Int) -> Bool {
-  if target.interval.kind is :easy { return true }
-  0 <= from <= to <= readings.size
-    and readings[from..to].count(reading => reading is not none and reading != 0)
-      <= target.interval.seconds
+  target.interval.kind is :easy or time_pedaled(readings, from, to) <= target.interval.seconds
 }
 
 // The ride's first `to` seconds could be the plan's first `count` intervals, in full and in order.
@@ -59,13 +61,11 @@ pub fn intervals_begun(plan: [Target], readings: [Watts?], efforts: [Effort]) ->
     // Time that's let off one interval, or added to it, mustn't come out of the next.
     runs_into_next = plan.get(at + 1) is some(next) and target.band.has(next.watts)
     needed = if runs_into_next { target.interval.seconds } else { target.seconds_to_complete() }
-    fits =
-      List.filled_by(readings.size, second => best_fit(target, readings[second], efforts[second]))
-    (is_done, is_under_way) = add_interval(target, needed, can_start, readings, fits)
+    (is_done, is_under_way) = add_interval(target, needed, can_start, readings, efforts)
     can_start = if runs_into_next {
       is_done
     } else {
-      with_overrun(is_done, fits, longest(plan[at..]) - needed)
+      with_overrun(is_done, target, efforts, longest(plan[at..]) - needed)
     }
 
     if is_under_way or can_start[readings.size] { return at + 1 }
@@ -101,35 +101,98 @@ fn add_interval(
   needed: Size,
   can_start: [Bool],
   readings: [Watts?],
-  fits: [Fit],
+  efforts: [Effort],
 ) -> (List<Bool>, Bool) {
-  require 0 < needed <= target.interval.seconds
+  require can_start.size == readings.size + 1, 0 < needed <= target.interval.seconds
+  claim result.0.size == can_start.size
+  claim every to in 0..=readings.size {
+    every from in 0..=to {
+      if can_start[from]
+          and is_in_full(target, readings, from, to)
+          and is_within_time(target, readings, from, to) {
+        result.0[to]
+      }
+    }
+  }
 
-  counted = running_count(readings.size, second => fits[second] is :on_target | :unknown)
-  pedaled = running_count(readings.size, second => readings[second] is some(watts) and watts > 0)
-  limit = if target.interval.kind is :hard { target.interval.seconds } else { readings.size }
+  claim every from in 0..=readings.size {
+    if can_start[from]
+        and keeps_to(target, readings, from, readings.size)
+        and is_within_time(target, readings, from, readings.size) {
+      result.1
+    }
+  }
 
-  // An attempt can't begin before `earliest`. Of those that are long enough, `latest` is the
-  // shortest.
-  var is_done = List.filled(can_start.size, false), earliest = 0, latest = -1, from = 0
+  fits =
+    List.filled_by(readings.size, second => best_fit(target, readings[second], efforts[second]))
+  counted = running_count(fits.map(fit => fit is :on_target | :unknown))
+  pedaled = running_count(readings.map(reading => reading is some(watts) and watts > 0))
+  is_easy = target.interval.kind is :easy
+
+  // No attempt can begin before `earliest`, and `latest` begins the shortest that's long enough.
+  var is_done = List.filled(can_start.size, false), earliest = 0, latest = -1, next = 0
   for second, fit in fits {
-    to = second + 1
-    if fit is :off_target { earliest = to }
-    while counted[to] - counted[from] >= needed {
-      if can_start[from] { latest = from }
-      from += 1
+    invariant 0 <= next <= second and -1 <= latest < next and earliest >= 0
+    invariant every from in 0..next {
+      if can_start[from] { from <= latest }
     }
 
-    is_done[to] = latest >= earliest and pedaled[to] - pedaled[latest] <= limit
+    invariant every from in 0..=second {
+      counted[second] - counted[from] >= time_in(target, readings, from, second)
+    }
+
+    invariant every from in 0..=second {
+      pedaled[second] - pedaled[from] == time_pedaled(readings, from, second)
+    }
+
+    invariant every from in 0..=second {
+      if keeps_to(target, readings, from, second) { earliest <= from }
+    }
+
+    invariant every to in 0..=second {
+      every from in 0..=to {
+        if can_start[from]
+            and is_in_full(target, readings, from, to)
+            and is_within_time(target, readings, from, to) {
+          is_done[to]
+        }
+      }
+    }
+
+    end = second + 1
+    if fit is :off_target { earliest = end }
+    while counted[end] - counted[next] >= needed {
+      invariant 0 <= next <= end and -1 <= latest < next
+      invariant every from in 0..next {
+        if can_start[from] { from <= latest }
+      }
+
+      if can_start[next] { latest = next }
+      next += 1
+    }
+
+    is_done[end] =
+      latest >= earliest and (is_easy or pedaled[end] - pedaled[latest] <= target.interval.seconds)
   }
 
   last = can_start.find_last_where(can => can) else -1
-  (is_done, last >= earliest and pedaled[readings.size] - pedaled[last] <= limit)
+  (
+    is_done,
+    last >= earliest
+      and (is_easy or pedaled[readings.size] - pedaled[last] <= target.interval.seconds),
+  )
 }
 
-fn running_count(seconds: Size, counts: fn(Size) -> Bool) -> List<Int> {
-  var totals: List<Int> = [0]
-  for second in 0..seconds { totals.push(totals[second] + Int(counts(second))) }
+// Returns how many of the first n are true, for each n.
+fn running_count(flags: [Bool]) -> List<Size> {
+  claim result.size == flags.size + 1
+  claim every at, flag in flags { result[at + 1] == result[at] + Int(flag) }
+  claim every to in 0..result.size {
+    every from in 0..to { result[from] <= result[to] }
+  }
+
+  var totals: List<Size> = [0]
+  for at, flag in flags { totals.push(totals[at] + Int(flag)) }
   totals
 }
 
@@ -147,15 +210,15 @@ fn longest(left: [Target]) -> Size {
 }
 
 // Lets the rider carry on, without a break, for `overrun` seconds after the interval is first done.
-fn with_overrun(is_done: [Bool], fits: [Fit], overrun: Size) -> List<Bool> {
+fn with_overrun(is_done: [Bool], target: Target, efforts: [Effort], overrun: Size) -> List<Bool> {
   claim result.size == is_done.size
   claim every second, was in is_done {
     if was { result[second] }
   }
 
   var is_over = copy is_done, left = 0
-  for second, fit in fits {
-    if fit is :off_target | :paused { left = min(left, gear_change) }
+  for second, effort in efforts {
+    if target.fit(effort) is :off_target | :paused { left = min(left, gear_change) }
     if is_done[second] { left = max(left, gear_change) }
     if left > 0 { (is_over[second + 1], left) = (true, left - 1) }
     if is_done[second + 1] and not is_done[second] { left = overrun }

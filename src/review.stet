@@ -226,20 +226,22 @@ fn review_against(plan: [Target], setting: Setting, recording: Recording) -> Rev
   Review { setting, recording, findings, efforts }
 }
 
-// Aligns an open ride, leaving out all from the first effort that isn't among the `begun`
-// intervals.
+// Aligns an open ride, up to the first effort that isn't among the first `begun` intervals.
 fn align_so_far(plan: [Target], begun: Size, efforts: [Effort]) -> List<Span?> {
+  claim result.size == plan.size and alignment.in_order(result)
+  claim every effort in begun..plan.size {
+    if plan[effort].interval.kind is :hard {
+      every later in effort..plan.size { result[later] is none }
+    }
+  }
+
   to_come = plan[begun..].find_where(target => target.interval.kind is :hard)
   reached = plan[..if to_come is some(offset) { begun + offset } else { plan.size }]
 
   // The ride goes on unheard, so an interval that has only just begun can still be matched.
   extended = efforts + List<Effort>.filled(targets.longest_attempt, :unknown)
-  var spans = gaps.place_missing(
-    reached,
-    extended,
-    alignment.align_efforts(reached, extended),
-    has_ended: false,
-  )
+  seen = alignment.align_efforts(reached, extended)
+  var spans = gaps.place_missing(reached, extended, seen, has_ended: false)
   spans.grow_to(plan.size, none)
   spans
 }
