@@ -575,3 +575,27 @@ test "any ride can be reviewed against any workout" (workout: Workout, parts: Li
     end = span.to
   }
 }
+
+test "in any open ride, nothing follows an effort that's still to come" (
+  workout: Workout,
+  parts: List<(u8, Watts?)>,
+) {
+  var readings = List<Watts?>()
+  for (seconds, reading) in parts.first_items(units.max_ride_seconds / 255) {
+    readings.grow_by(seconds, reading)
+  }
+
+  history = [Setting { day: today, threshold: 200 }]
+  found = review(workout, history, today, Recording { readings, has_ended: false })
+  last_seen = found.findings.find_last_where(finding => {
+    finding.target.interval.kind is :hard and finding.span is not none
+  })
+
+  var is_to_come = false
+  for Finding { target, span, outcome, .. } in found.findings[(last_seen else -1) + 1..] {
+    if target.interval.kind is :hard { is_to_come = true }
+    if is_to_come { expect span is none and outcome is :unknown }
+  }
+
+  _ = fade.find(found)
+}
