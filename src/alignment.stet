@@ -35,6 +35,7 @@ pub fn align(plan: [Target], efforts: [Effort]) -> List<Span?> {
 // and be worth more than the efforts that this displaces. So timing gives way if it leaves any out.
 pub fn align_efforts(plan: [Target], efforts: [Effort]) -> List<Span?> {
   timed = align(plan, efforts)
+  if not timed.has(none) { return timed }
   untimed = align_untimed(plan, efforts)
   if hard_seconds(plan, efforts, untimed) > hard_seconds(plan, efforts, timed) {
     untimed

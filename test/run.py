@@ -49,10 +49,12 @@ class Coach:
 
 
 def send_ride(rider, key, batches, seconds):
-    """Sends each (first second, readings), and then the end, until each one is confirmed."""
+    """Sends each (first second, readings), and then any end, until each one is confirmed."""
     messages = [f"POWER {first} {' '.join(map(str, watts))}" for first, watts in batches]
+    if seconds is not None:
+        messages.append(f"END {seconds}")
     waiting = {}
-    for message in messages + [f"END {seconds}"]:
+    for message in messages:
         body = f"{rider} {START} {message}".encode()
         mac = hmac.new(key.encode(), body, "sha256").hexdigest().encode()
         waiting[mac] = mac + b" " + body
@@ -115,6 +117,18 @@ def longest_rides(coach):
     report = timed("report with a gap and a fade", lambda: coach.ask(f"REPORT cy {START}"))
     assert outcomes(report)[20] == "unknown" and outcomes(report)[198] == "skipped", report
     assert report[-1] == "fade began interval=197 at=470:24", report
+
+    # An open ride is aligned more often, and more again if it has both a gap and a fade.
+    send_ride("di", coach.add_rider("di", "long"), in_batches(readings[:-432], 240), None)
+    report = timed("longest open report", lambda: coach.ask(f"REPORT di {START}"))
+    assert outcomes(report) == ["completed"] * 197 + ["unknown"] * 3, report
+
+    tiring = ([220] * 144 + [100] * 144) * 99 + [220] * 72 + [100] * 216
+    heard = [(second, tiring[second:second + 48]) for second in range(0, LONGEST_RIDE, 48) if second != 192]
+    send_ride("ed", coach.add_rider("ed", "long"), heard, None)
+    report = timed("open report with a gap and a fade", lambda: coach.ask(f"REPORT ed {START}"))
+    assert outcomes(report)[198] == "shortened", report
+    assert report[-1] == "fade began interval=199 at=476:24", report
 
 
 def many_bikes(coach):
