@@ -48,7 +48,6 @@ pub fn intervals_begun(plan: [Target], readings: [Watts?], efforts: [Effort]) ->
   distinct = targets.told_apart(plan)
   var can_start = List.filled_by(readings.size + 1, second => second == 0)
   for at, target in distinct {
-    invariant can_start.size == readings.size + 1
     invariant every to in 0..=readings.size {
       if has_done(distinct, at, readings, to) { can_start[to] }
     }
