@@ -44,8 +44,7 @@ pub fn align_efforts(plan: [Target], efforts: [Effort]) -> List<Span?> {
   }
 }
 
-// An easy interval only counts for long enough to part two efforts, unless it could be taken for
-// one.
+// A rest only counts for long enough to part two efforts, unless it could be taken for one.
 fn align_untimed(plan: [Target], efforts: [Effort]) -> List<Span?> {
   hard = plan.filter(target => target.interval.kind is :hard)
   var brief = copy plan

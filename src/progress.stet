@@ -73,8 +73,7 @@ pub fn intervals_begun(plan: [Target], readings: [Watts?], efforts: [Effort]) ->
   if can_start.has(true) { plan.size } else { none }
 }
 
-// A rider may stop before any interval, and before an effort may ride too gently for any that's
-// left.
+// A rider may stop before any interval, and may ride gently before an effort.
 fn allow_extra_rest(edit can_start: List<Bool>, left: [Target], efforts: [Effort]) {
   claim can_start.size == (old can_start).size
   claim every second, could in old can_start {

@@ -252,8 +252,7 @@ type Aligned {
   spans: [Span?],
   efforts: [Effort],
   has_ended: Bool,
-  // An ended ride with nothing lost is judged just as it was aligned, so has too little.
-  room: Room,
+  room: Room,  // Only lost readings, or keeping to the plan while under way, give a ride any.
 }
 
 fn Aligned.assess(self, at: Size) -> Finding {
@@ -270,8 +269,7 @@ fn Aligned.assess(self, at: Size) -> Finding {
   Finding { target, span: @spans[at], tally, outcome: judge(target, tally.ridden, lost) }
 }
 
-// Says whether the interval may have had more than the alignment gives it, besides what's lost
-// there.
+// Says whether the alignment may have given the interval less than its due.
 fn Aligned.is_in_doubt(self, at: Size) -> Bool {
   if @room is :in_full { return true }
 

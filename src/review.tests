@@ -339,6 +339,10 @@ test "under way, a pause never makes an interval short" {
   expect marks(review_of(plan, ride("{first} 7s@100 2m@0 53s@100 1m@300"), has_ended: false))
     == "+?+?"
 
+  // The same goes for efforts with no rest planned between them, and one that's taken anyway.
+  script = "5m@110 2m@210 3m@100 105s@180 4m@0 15s@180 30s@210"
+  expect not marks(review_of(over_unders, ride(script), has_ended: false)).contains("<")
+
   // This would be two short efforts with a stop for a rest, if the ride had ended.
   expect so_far(repeats, "5m@110 1m@220 2m@0 1m@220") == "+?????? 5:00-9:00 - - fade unknown"
 }
