@@ -1,8 +1,8 @@
 # Notes
 
 ## Open questions
-- **Should rule 7 also cover a ride with no lost readings?** Such rides were to keep their reports, so it doesn't, though a few of them break it. The alignment drops a few seconds of riding that a pause cuts off from the rest of an interval, so `7s@100 2m@0 53s@100` for a one-minute rest is `shortened`. And until a ride has ended, a long warm-up or rest can read as a skipped effort.
-- **Should a gap that's too short to complete an effort put a fade in doubt?** Assumed not. But it could hide a short attempt, or the timing of an effort that really was skipped. The report can then call the last effort skipped and say `fade began`, of a rider who fell short earlier and recovered.
+- **Does a ride have room for the plan if one effort ran over by as much as another was short?** Assumed so, where they're back to back and each one's power counts for the other. The ride could then be the whole plan, so rule 7 wins over rule 11, and a reading lost in the warm-up makes the short effort `unknown`.
+- **Under way, is an effort shortened if the rider eases off when the next effort should follow with no rest?** Assumed not yet, since they may go on with it. It's `unknown` until a later interval is matched or the ride ends.
 
 ## Rules that must always hold
 1. My intervals are matched in the order that the coach planned them.
@@ -11,9 +11,11 @@
 4. My targets come from my fitness setting on the day of the ride. A setting for a later day never changes them.
 5. A reading that the server has confirmed is never lost or changed, however datagrams are repeated or reordered.
 6. Only my bike can add to my rides, and only the coach can read them.
-7. If I rode every interval in full and in order, I'm never said to have skipped or shortened one, whatever readings were lost, and however much longer I warmed up, rested, paused or cooled down.
+7. If I rode every interval in full and in order, or every one so far of a ride that's under way, I'm never said to have skipped or shortened one, whatever readings were lost, and however much longer I warmed up, rested, paused or cooled down. README.md gives the one limit that the owner has allowed, for a pause in an ended ride.
 8. Lost readings alone never make the report say `fade began`.
 9. Lost readings never count toward completing an interval.
+10. I'm never said to have completed an interval that follows an effort that's still to come.
+11. A few readings lost in my warm-up never hide an effort that I plainly cut short.
 
 ## Other rules
 - There's one coach. Every token opens the same catalog and the same riders.
@@ -27,10 +29,12 @@
 - A hard interval counts from 70% of its target up, and an easy one within 30% of the fitness setting either side of its target. Neither reaches past halfway to the neighboring intervals of the other kind.
 - An attempt is a quarter of the interval, but at least 3 seconds, and 20 seconds always does. Anything less leaves it skipped.
 - Time beyond an interval's planned length is extra. Under 10 seconds between intervals gets no line, unless a reading in it is lost.
-- Where identical efforts can't be told apart by timing, and no gap could hide them, the missing ones are taken to be the last. A rest that's about long enough to hold the next effort and the rest after it is taken as skipping that effort.
+- In an ended ride, where identical efforts can't be told apart by timing, and no gap could hide them, the missing ones are taken to be the last. A rest that's about long enough to hold the next effort and the rest after it is taken as skipping that effort.
 - A gap holds as many missing efforts as could be completed in it end to end, with no time allowed for rests. Glimpses of an effort in the gap count toward its length. Where there's a choice, as few efforts as possible are renumbered.
 - An effort is like an interval if it fits that one's length as well as its own, and its power is at most 5 percentage points further from the target.
-- If any reading is lost and the ride could be the whole plan, an interval that would be skipped or shortened is unknown.
-- If a ride with lost readings hasn't ended, its unheard rest counts as a gap too. So a missing effort is taken to be still to come, if the efforts that were seen can take earlier numbers.
+- A gap that's too short to complete an effort doesn't put a fade in doubt, though it could hide a short attempt, or the timing of an effort that really was skipped.
+- If any reading is lost and the ride has room for every interval's whole time, an interval that would be skipped or shortened is unknown. So it is if there's only room to complete them all, or if a gap may hide the interval beside it. In those two cases an effort keeps its verdict if README.md's rule for short efforts applies, or if it's missing and too few readings are lost in all for an attempt at it.
+- Under way, a missing effort that could be either in a gap or still to come is still to come. An effort that's still going on, or paused, may yet be as long as any other.
+- A ride under way has kept to the plan if each interval so far could have been completed, at a power that's nearer to its target than to any unlike effort's that comes later or just before. An effort may run on for half as long again, or halfway to the length of a longer one. Then an interval that would be skipped or shortened is unknown.
 - A hard interval isn't held if it's skipped or shortened, or ends under 95% of the rider's best one that ride (or of the target, if that's less). Low power alone is a fade only if it lasts a minute in all, or falls under 90%.
 - A fade is only `possible` if it isn't found again with each gap filled as the plan asked, or if an effort is unknown and there was room to ride it unheard after the last one.

@@ -57,6 +57,12 @@ For real use, make the token from 16 random bytes. Neither protocol is encrypted
 
 When a hard interval is missing, and a run of lost readings is long enough to complete it with the efforts that were seen still in the plan's order, it's taken to be in that gap, however far that is from its planned time. It's `unknown`, and like efforts after the gap take the later numbers. Readings can't settle what happened in a gap, so a rider who really skipped an effort gets the benefit of the doubt.
 
+Lost readings elsewhere don't hide a short effort. If the ride has no room for every interval at its whole planned time, even counting them, an effort that was seen to be cut short is `shortened` and counts toward a fade. That needs every reading between the efforts seen on either side of it, or up to the ride's end after the last. Before the first, readings may be lost so long as they couldn't make up its time.
+
+Until a ride ends, readings can't tell a skipped effort from a long rest. So a missing hard interval is taken to be still to come, if the efforts that were seen can take earlier numbers. It's `unknown`, and so is every interval after it, and none of them is matched with any riding. An effort that was cut short is still `shortened`, and an interval that was passed over for an unlike effort is still `skipped`. But a real skip among like efforts only shows once the ride has ended.
+
+The few seconds that a pause cuts off from an interval may be dropped. In an ended ride with nothing lost, that can make the interval `shortened`, as when a one-minute rest is ridden for 7 seconds and then, after a long pause, for 53. Under way, it's `unknown` instead. Among back-to-back efforts, the seconds may go to the next one, which can look like a fade.
+
 The last line is `fade none`, `fade began …`, or if lost readings leave it in doubt, `fade possible …` or `fade unknown`. A fade is the point from which no hard interval was held again. NOTES.md has the thresholds.
 
 ## The coach's protocol
@@ -87,7 +93,7 @@ A datagram is text, of up to 1,400 bytes:
 - The reply is `MAC OK` once the datagram is on disk, or `MAC ERR word`. A wrong MAC gets no reply. After silence or `ERR down`, send it again. Order, repeats and delays don't matter.
 
 ## Limits
-A name is up to 32 lower-case letters, digits and hyphens. A ride lasts up to 8 hours, with readings up to 4,000 W. A workout has up to 200 intervals, each of at least 5 seconds and up to 500%. A fitness setting is 20 to 1,000 W. There's room for 10,000 workouts, 10,000 riders and 20,000 rides each. The largest report takes about 0.2 s and 40 MB, or 0.5 s if it has both a gap and a fade.
+A name is up to 32 lower-case letters, digits and hyphens. A ride lasts up to 8 hours, with readings up to 4,000 W. A workout has up to 200 intervals, each of at least 5 seconds and up to 500%. A fitness setting is 20 to 1,000 W. There's room for 10,000 workouts, 10,000 riders and 20,000 rides each. The largest report takes about 0.2 s and 40 MB, or 0.5 s if it has both a gap and a fade. For an open ride, those times are 0.5 s and 0.7 s.
 
 ## What's proved
 These hold for every review of a ride that the server finishes:
@@ -96,9 +102,10 @@ These hold for every review of a ride that the server finishes:
 - A second is unknown exactly when its reading is lost, and paused exactly when the bike read zero. The stretches cover the whole ride, and none mixes those kinds.
 - Within an interval, the unknown time is exactly the lost readings, and they aren't counted as anything else.
 - An interval is only completed by riding that was seen, and never by lost readings.
-- If any reading is lost, and the ride could be every interval in order, each on target for its whole time or longer, with pauses anywhere, then none is called skipped or shortened. That this also holds when the ride's end was never heard is only tested.
+- If any reading is lost, and the ride could be every interval in order, each on target for its whole time or longer, with pauses anywhere, then none is called skipped or shortened.
+- If an open ride could be every interval so far in full and in order, with longer easy intervals and pauses anywhere, then none is called skipped or shortened, whatever is lost. The next effort and all after it are unknown, and matched with nothing. That's for efforts of just their planned length, with every reading on target and nearer to it than to an unlike effort's. Noisy readings, efforts that run over and extra rests between back-to-back efforts are only tested, and noise still brings a rare false verdict.
 - An interval isn't called skipped or shortened if the rest of it would fit in the readings lost between its matched neighbors, or if the ride is open and nothing later was matched.
 
 **Checked on every write:** a saved reading is never changed or removed.
 
-**Only tested:** that the alignment is the one that a coach would pick, which gap a missing effort is put in and how the others are numbered, which power is on target, the levels of the stretches, the fade and that lost readings don't cause one, the report's text and its lines between intervals, both protocols and their sign-in, and that confirmed writes survive a crash. The tests' rides are made up, so the thresholds haven't met a real bike.
+**Only tested:** that the alignment is the one that a coach would pick, which gap a missing effort is put in and how the others are numbered, what's still to come for a rider who has left the plan, that lost readings don't hide a short effort, which power is on target, the levels of the stretches, the fade and that lost readings don't cause one, the report's text and its lines between intervals, both protocols and their sign-in, and that confirmed writes survive a crash. The tests' rides are made up, so the thresholds haven't met a real bike.
