@@ -524,9 +524,8 @@ test "under way, a rider who keeps to the plan isn't blamed or given what's stil
 
   // Among over-unders, a pause can shift where efforts are taken to meet, which looks like a slump.
   may_shift = found.findings[2].target.interval.kind is :hard and readings.has(0)
-  if not may_shift and fade.find(found) is :began(onset) {
-    expect readings.has(none) and not onset.is_certain
-  }
+  if may_shift { return }
+  expect fade.find(found) is not :began(onset) or (readings.has(none) and not onset.is_certain)
 }
 
 test "under way, the efforts so far have their true numbers, even if one was short" (seed: u64) {
