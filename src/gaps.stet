@@ -112,7 +112,9 @@ fn suits_as_well(
   would_fall_short = not may_go_on
     and ridden + lost < target.seconds_to_complete()
     and ridden_as_matched + lost >= matched.seconds_to_complete()
-  would_run_over = ridden + lost_in(efforts, span) > target.interval.seconds
+  time_taken =
+    efforts[span.from..span.to].count(effort => target.fit(effort) is :on_target | :unknown)
+  would_run_over = time_taken > target.interval.seconds
   is_like_in_power = 2 * ridden > ridden_as_matched and closeness_lost <= like_leeway * ridden
   is_like_in_power and not would_fall_short and not would_run_over
 }

@@ -192,6 +192,13 @@ test "only like efforts take later numbers" {
   expect summary(plan, "1m@110 3m@? 6m@110 3m@220 10m@100") == expected
 }
 
+test "an effort doesn't move to an interval that's too short for it, even if stopping counts" {
+  intervals = [6, 5].map(seconds => workouts.Interval { kind: :hard, seconds, percent: 0 })
+  recording = Recording { readings: ride("3s@? 1s@1 5s@0"), has_ended: true }
+  found = review(Workout { intervals }, [Setting { day: today, threshold: 200 }], today, recording)
+  expect found.findings.map(finding => finding.tally.ridden) == [6, 0]
+}
+
 test "in an open ride, an effort that's still to come isn't put in a gap" {
   expect summary(repeats, "1m@110 3m@? 6m@110 3m@220 2m@100", has_ended: false)
     == "+++???? 10:00-13:00 - - fade unknown"
