@@ -10,6 +10,7 @@ import ./rejection { Rejection }
 import ./rides { Recording, Watts }
 import ./stretches { Effort, Span }
 import ./targets { Target }
+import ./whole_plan
 import ./workouts { Workout }
 
 pub type Outcome = completed | shortened | skipped | unknown
@@ -159,7 +160,8 @@ pub fn review(workout: Workout, history: [Setting], day: Date, recording: Record
     }
   }
 
-  claim if succeeds { result.efforts == stretches.efforts(recording.readings) }
+  // The efforts that these claims speak of are unknown and paused just where the readings are.
+  claim if succeeds { stretches.are_true_to(result.efforts, recording.readings) }
 
   setting = fitness.on_day(history, day) else fail Rejection.no_fitness
   review_against(targets.for_rider(workout, setting.threshold), setting, recording)
@@ -196,6 +198,20 @@ pub fn Review.with_gaps_filled(self) -> Review {
 }
 
 fn review_against(plan: [Target], setting: Setting, recording: Recording) -> Review {
+  found = review_by_levels(plan, setting, recording)
+  is_heard_whole = recording.has_ended and not recording.readings.has(none)
+  if not is_heard_whole or found.findings.all(finding => finding.outcome is :completed) {
+    return found
+  }
+
+  // Nobody is blamed whose readings show the whole plan, whatever the levels made of them.
+  spans = whole_plan.find(plan, recording.readings) else return found
+  efforts = recording.readings.map(reading => stretches.as_read(reading))
+  aligned = Aligned { plan, spans, efforts, has_ended: true, room: :too_little }
+  Review { setting, recording, findings: aligned.findings(), efforts }
+}
+
+fn review_by_levels(plan: [Target], setting: Setting, recording: Recording) -> Review {
   efforts = stretches.efforts(recording.readings)
 
   begun = if recording.has_ended {
@@ -219,11 +235,7 @@ fn review_against(plan: [Target], setting: Setting, recording: Recording) -> Rev
   }
 
   aligned = Aligned { plan, spans, efforts, has_ended: recording.has_ended, room }
-  findings = List.filled_by(plan.size, at => aligned.assess(at))
-
-  // The claims on `review` see the spans through the findings. Saying so keeps their proofs quick.
-  prove findings.map(finding => finding.span) == spans
-  Review { setting, recording, findings, efforts }
+  Review { setting, recording, findings: aligned.findings(), efforts }
 }
 
 // Aligns an open ride, up to the first effort that isn't among the first `begun` intervals.
@@ -253,6 +265,12 @@ type Aligned {
   efforts: [Effort],
   has_ended: Bool,
   room: Room,  // Only lost readings, or keeping to the plan while under way, give a ride any.
+}
+
+fn Aligned.findings(self) -> List<Finding> {
+  claim if @spans.size == @plan.size { result.map(finding => finding.span) == @spans }
+
+  List.filled_by(@plan.size, at => @assess(at))
 }
 
 fn Aligned.assess(self, at: Size) -> Finding {

@@ -2,8 +2,8 @@ import random
 import ./fade
 import ./rides { Watts }
 import ./riding {
-  any_plan, lose_some, pause_some, random_plan, review_of, ride, ride_at_leisure, roughen,
-  starts_of, today,
+  any_plan, jumbled_plan, lose_some, pause_some, random_plan, review_of, ride, ride_at_leisure,
+  roughen, starts_of, today,
 }
 import ./units
 
@@ -47,6 +47,16 @@ test "a rider can pause anywhere, for any time, and still complete everything" {
   for second in 0..whole.size by 20 {
     expect marks(review_of(repeats, whole[..second] + pause + whole[second..])) == "+++++++"
   }
+}
+
+test "an interval that's ridden in full is completed, even if it's brief and like its neighbor" {
+  expect marks(review_of("easy:8s@70 hard:90s@80", ride("8s@140 90s@160"))) == "++"
+  expect marks(review_of("easy:15s@88 hard:20s@100", ride("15s@176 20s@200"))) == "++"
+}
+
+test "a pause cuts nothing off a rider who did it all" {
+  plan = "hard:1m@150 easy:1m@50 hard:1m@150 easy:2m@50"
+  expect marks(review_of(plan, ride("1m@300 7s@100 2m@0 53s@100 1m@300 2m@100"))) == "++++"
 }
 
 test "sprints and over-unders are found through noise" {
@@ -428,6 +438,19 @@ test "whatever is lost, a rider who did it all in their own time isn't blamed or
     }
 
     expect outcome is :unknown or heard >= target.seconds_to_complete()
+  }
+}
+
+test "with nothing lost, a rider who did it all in their own time has completed it all" (
+  seed: u64,
+) {
+  var rng = random.new(seed)
+  for plan in [any_plan(edit rng), jumbled_plan(edit rng)] {
+    unbroken = ride_at_leisure(edit rng, plan)
+    for parts in [pause_some(edit rng, unbroken), unbroken] {
+      found = review_of(plan, parts.flat_map(part => part))
+      expect found.findings.all(finding => finding.outcome is :completed)
+    }
   }
 }
 

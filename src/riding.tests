@@ -76,6 +76,18 @@ pub fn any_plan(edit rng: random.Rng) -> Text {
   }
 }
 
+// Returns intervals of any kind in any order, which may be brief and close to each other in power.
+pub fn jumbled_plan(edit rng: random.Rng) -> Text {
+  var words = List<Text>()
+  for _ in 0..=rng.below(9) {
+    seconds = [5, 8, 10, 15, 20, 30, 45, 60, 90, 120, 180, 300][rng.below(12)]
+    (hard, easy) = (80 + 5 * rng.below(16), if rng.below(10) == 0 { 0 } else { 40 + rng.below(50) })
+    words.push(if rng.below(2) == 0 { "hard:{seconds}s@{hard}" } else { "easy:{seconds}s@{easy}" })
+  }
+
+  words.join(" ")
+}
+
 // Rides each interval in full and on target, and some easy ones for longer. Returns the readings of
 // each.
 pub fn ride_at_leisure(edit rng: random.Rng, plan: Str) -> List<List<Watts?>> {

@@ -23,14 +23,17 @@ pub fn Stretch.text(self) -> Text {
   }
 }
 
+// A second is unknown exactly if its reading is lost, and paused exactly if the bike read zero.
+pub spec fn are_true_to(efforts: [Effort], readings: [Watts?]) -> Bool {
+  efforts.size == readings.size and every second in 0..readings.size {
+    (efforts[second] is :unknown) == (readings[second] is none)
+      and (efforts[second] is :paused) == (readings[second] == some(0))
+  }
+}
+
 // Returns the effort in each second.
 pub fn efforts(readings: [Watts?]) -> List<Effort> {
-  // A second is unknown exactly if its reading is lost, and paused exactly if the bike read zero.
-  claim result.size == readings.size
-  claim every second in 0..readings.size {
-    (result[second] is :unknown) == (readings[second] is none)
-      and (result[second] is :paused) == (readings[second] == some(0))
-  }
+  claim are_true_to(result, readings)
 
   smoothed = smooth_pedaling(readings)
   List<Effort>.filled_by(readings.size, second => match readings[second] {
@@ -38,6 +41,13 @@ pub fn efforts(readings: [Watts?]) -> List<Effort> {
     some(0) => :paused
     some(_) => :steady(smoothed[second])
   })
+}
+
+// Takes one reading at its face value.
+pub table as_read(reading: Watts?) -> Effort {
+  none        => :unknown
+  some(0)     => :paused
+  some(watts) => :steady(watts)
 }
 
 // Returns the level of each second in which the rider pedaled. The other items mean nothing.
