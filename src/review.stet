@@ -21,12 +21,22 @@ pub data Tally { ridden: Size = 0, off_target: Size = 0, paused: Size = 0, unkno
 pub data Finding { target: Target, span: Span?, tally: Tally, outcome: Outcome }
 
 // There's a finding for each interval, and an effort for each second.
-pub data Review {
-  setting: Setting,
-  recording: Recording,
-  findings: List<Finding>,
-  efforts: List<Effort>,
+pub type Review {
+  pub readonly setting: Setting,
+  pub readonly recording: Recording,
+  pub readonly findings: List<Finding>,
+  pub readonly efforts: List<Effort>,
 }
+  // **Order.** Each interval ends before any later one begins, so no second is in two.
+  claim alignment.in_order(@findings.map(finding => finding.span))
+  // **Lost readings.** They're counted as unknown, and as nothing else.
+  claim stretches.are_true_to(@efforts, @recording.readings)
+  claim every finding in @findings { is_true_count(finding, @recording.readings) }
+  // An interval isn't called skipped or shortened if the rest of it would fit in lost readings at
+  // its place in the ride.
+  claim every at, finding in @findings {
+    is_fair(finding, @findings.map(each => each.span), at, @efforts, @recording.has_ended)
+  }
 
 spec fn is_true_count(finding: Finding, readings: [Watts?]) -> Bool {
   tally = finding.tally
@@ -105,37 +115,13 @@ pub fn review(workout: Workout, history: [Setting], day: Date, recording: Record
     }
   }
 
-  // **Order.** Each interval ends before any later one begins, so no second is in two.
-  claim if succeeds {
-    alignment.in_order(result.findings.map(finding => finding.span))
-  }
-
-  // **Lost readings.** They're counted as unknown, and as nothing else.
-  claim if succeeds {
-    every finding in result.findings { is_true_count(finding, recording.readings) }
-  }
-
-  // They never help to complete an interval.
+  // **Lost readings.** They never help to complete an interval.
   claim if succeeds {
     every finding in result.findings {
       planned = finding.target.interval.seconds
       if finding.outcome is :completed {
         10 * finding.tally.ridden >= 9 * planned or finding.tally.ridden >= planned - 3
       }
-    }
-  }
-
-  // An interval isn't called skipped or shortened if the rest of it would fit in lost readings at
-  // its place in the ride.
-  claim if succeeds {
-    every at in 0..result.findings.size {
-      is_fair(
-        result.findings[at],
-        result.findings.map(finding => finding.span),
-        at,
-        result.efforts,
-        recording.has_ended,
-      )
     }
   }
 
@@ -160,8 +146,16 @@ pub fn review(workout: Workout, history: [Setting], day: Date, recording: Record
     }
   }
 
-  // The efforts that these claims speak of are unknown and paused just where the readings are.
-  claim if succeeds { stretches.are_true_to(result.efforts, recording.readings) }
+  // **Credit.** If an ended ride with nothing lost has every interval in full and in order, then
+  // they're all completed, whatever else the rider did between them.
+  claim if succeeds and recording.has_ended and not recording.readings.has(none) {
+    plan = targets.told_apart(targets.for_rider(workout, result.setting.threshold))
+    if whole_plan.is_in(plan, plan.size, recording.readings, recording.readings.size) {
+      every finding in result.findings { finding.outcome is :completed }
+    }
+  }
+
+  claim if succeeds { result.recording == recording }
 
   setting = fitness.on_day(history, day) else fail Rejection.no_fitness
   review_against(targets.for_rider(workout, setting.threshold), setting, recording)
@@ -198,6 +192,17 @@ pub fn Review.with_gaps_filled(self) -> Review {
 }
 
 fn review_against(plan: [Target], setting: Setting, recording: Recording) -> Review {
+  claim if recording.has_ended
+      and not recording.readings.has(none)
+      and whole_plan.is_in(
+        targets.told_apart(plan),
+        plan.size,
+        recording.readings,
+        recording.readings.size,
+      ) {
+    every finding in result.findings { finding.outcome is :completed }
+  }
+
   found = review_by_levels(plan, setting, recording)
   is_heard_whole = recording.has_ended and not recording.readings.has(none)
   if not is_heard_whole or found.findings.all(finding => finding.outcome is :completed) {
@@ -207,8 +212,15 @@ fn review_against(plan: [Target], setting: Setting, recording: Recording) -> Rev
   // Nobody is blamed whose readings show the whole plan, whatever the levels made of them.
   spans = whole_plan.find(plan, recording.readings) else return found
   efforts = recording.readings.map(reading => stretches.as_read(reading))
-  aligned = Aligned { plan, spans, efforts, has_ended: true, room: :too_little }
-  Review { setting, recording, findings: aligned.findings(), efforts }
+  prove every at, place in spans {
+    place is some(span)
+      and efforts[span.from..span.to].count(effort => plan[at].fit(effort) is :on_target)
+        == recording.readings[span.from..span.to].count(
+          reading => whole_plan.counts_for(plan[at], reading)
+        )
+  }
+
+  Aligned { plan, spans, efforts, has_ended: true, room: :too_little }.review(setting, recording)
 }
 
 fn review_by_levels(plan: [Target], setting: Setting, recording: Recording) -> Review {
@@ -234,8 +246,7 @@ fn review_by_levels(plan: [Target], setting: Setting, recording: Recording) -> R
     :too_little
   }
 
-  aligned = Aligned { plan, spans, efforts, has_ended: recording.has_ended, room }
-  Review { setting, recording, findings: aligned.findings(), efforts }
+  Aligned { plan, spans, efforts, has_ended: recording.has_ended, room }.review(setting, recording)
 }
 
 // Aligns an open ride, up to the first effort that isn't among the first `begun` intervals.
@@ -267,10 +278,18 @@ type Aligned {
   room: Room,  // Only lost readings, or keeping to the plan while under way, give a ride any.
 }
 
-fn Aligned.findings(self) -> List<Finding> {
-  claim if @spans.size == @plan.size { result.map(finding => finding.span) == @spans }
+fn Aligned.review(self, setting: Setting, recording: Recording) -> Review {
+  proved require @spans.size == @plan.size and alignment.in_order(@spans)
+  proved require stretches.are_true_to(@efforts, recording.readings)
+  proved require @has_ended == recording.has_ended
+  claim result.findings.map(finding => finding.span) == @spans
 
-  List.filled_by(@plan.size, at => @assess(at))
+  Review {
+    setting,
+    recording,
+    findings: List.filled_by(@plan.size, at => @assess(at)),
+    efforts: @efforts,
+  }
 }
 
 fn Aligned.assess(self, at: Size) -> Finding {
@@ -324,6 +343,7 @@ fn Aligned.is_hidden(self, at: Int) -> Bool {
 }
 
 fn tally_of(target: Target, efforts: [Effort]) -> Tally {
+  claim result.ridden == efforts.count(effort => target.fit(effort) is :on_target)
   claim result.unknown == efforts.count(effort => effort is :unknown)
   claim result.ridden + result.off_target + result.paused + result.unknown == efforts.size
 

@@ -96,6 +96,10 @@ pub fn told_apart(plan: [Target]) -> List<Target> {
       and target.band.has(plan[at].watts) == plan[at].band.has(plan[at].watts)
   }
 
+  claim every at, target in result {
+    plan[at].band.low <= target.band.low and target.band.high <= plan[at].band.high
+  }
+
   List.filled_by(plan.size, at => apart_from(plan[at], plan[max(at - 1, 0)..]))
 }
 
