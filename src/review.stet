@@ -37,6 +37,13 @@ pub type Review {
   claim every at, finding in @findings {
     is_fair(finding, @findings.map(each => each.span), at, @efforts, @recording.has_ended)
   }
+  // **Verdicts.** Each follows from the seconds of the interval's span that were on target, so lost
+  // readings never help to complete one.
+  claim every finding in @findings { is_earned(finding, @efforts) }
+  // An ended ride with nothing lost leaves nothing unknown.
+  claim if @recording.has_ended and not @recording.readings.has(none) {
+    every finding in @findings { finding.outcome is not :unknown }
+  }
 
 spec fn is_true_count(finding: Finding, readings: [Watts?]) -> Bool {
   tally = finding.tally
@@ -44,6 +51,22 @@ spec fn is_true_count(finding: Finding, readings: [Watts?]) -> Bool {
   span.to <= readings.size
     and tally.unknown == readings[span.from..span.to].count(reading => reading is none)
     and tally.ridden + tally.off_target + tally.paused + tally.unknown == span.to - span.from
+}
+
+// Nine tenths of the interval's time, or all but three seconds, and never under three.
+spec fn is_enough(target: Target, seconds: Int) -> Bool {
+  planned = target.interval.seconds
+  seconds >= 3 and (10 * seconds >= 9 * planned or seconds >= planned - 3)
+}
+
+spec fn is_earned(finding: Finding, efforts: [Effort]) -> Bool {
+  Finding { target, span: found, tally, outcome } = finding
+  span = found else return outcome is :skipped | :unknown
+  span.to <= efforts.size
+    and tally.ridden
+      == efforts[span.from..span.to].count(effort => target.fit(effort) is :on_target)
+    and (outcome is :completed) == is_enough(target, tally.ridden)
+    and (outcome is :unknown or (outcome is :skipped) == (tally.ridden == 0))
 }
 
 // The seconds `from..to` come after every earlier interval, and before every later one.
@@ -100,6 +123,8 @@ spec fn awaits_the_rest(findings: [Finding], at: Int) -> Bool {
 }
 
 pub fn review(workout: Workout, history: [Setting], day: Date, recording: Recording) -> Review {
+  claim if succeeds { result.recording == recording }
+
   // **Targets.** Each comes from the plan and from the setting that was in force on the day.
   claim succeeds == (fitness.on_day(history, day) is not none)
   claim if succeeds {
@@ -115,18 +140,8 @@ pub fn review(workout: Workout, history: [Setting], day: Date, recording: Record
     }
   }
 
-  // **Lost readings.** They never help to complete an interval.
-  claim if succeeds {
-    every finding in result.findings {
-      planned = finding.target.interval.seconds
-      if finding.outcome is :completed {
-        10 * finding.tally.ridden >= 9 * planned or finding.tally.ridden >= planned - 3
-      }
-    }
-  }
-
-  // Whatever is lost, a rider who rode every interval in full and in order is never blamed, however
-  // much longer they rode or paused.
+  // **Blame.** Whatever is lost, a rider who rode every interval in full and in order is never
+  // blamed, however much longer they rode or paused.
   claim if succeeds and recording.readings.has(none) {
     plan = targets.for_rider(workout, result.setting.threshold)
     if following.follows(plan, plan.size, recording.readings, recording.readings.size) {
@@ -154,8 +169,6 @@ pub fn review(workout: Workout, history: [Setting], day: Date, recording: Record
       every finding in result.findings { finding.outcome is :completed }
     }
   }
-
-  claim if succeeds { result.recording == recording }
 
   setting = fitness.on_day(history, day) else fail Rejection.no_fitness
   review_against(targets.for_rider(workout, setting.threshold), setting, recording)
@@ -282,6 +295,7 @@ fn Aligned.review(self, setting: Setting, recording: Recording) -> Review {
   proved require @spans.size == @plan.size and alignment.in_order(@spans)
   proved require stretches.are_true_to(@efforts, recording.readings)
   proved require @has_ended == recording.has_ended
+  proved require if @has_ended and not recording.readings.has(none) { @room is :too_little }
   claim result.findings.map(finding => finding.span) == @spans
 
   Review {
@@ -293,7 +307,10 @@ fn Aligned.review(self, setting: Setting, recording: Recording) -> Review {
 }
 
 fn Aligned.assess(self, at: Size) -> Finding {
-  claim is_fair(result, @spans, at, @efforts, @has_ended)
+  claim is_fair(result, @spans, at, @efforts, @has_ended) and is_earned(result, @efforts)
+  claim if @has_ended and @room is :too_little and not @efforts.has(:unknown) {
+    result.outcome is not :unknown
+  }
 
   target = @plan[at]
   tally = if @spans[at] is some(span) {
@@ -364,6 +381,9 @@ fn tally_of(target: Target, efforts: [Effort]) -> Tally {
 // intervals on either side. Returns none if it could be in the unheard rest of an open ride.
 fn Aligned.lost_around(self, at: Size) -> Size? {
   claim if result is some(lost) { loses_at_most(lost, @spans, at, @efforts, @has_ended) }
+  claim if @has_ended {
+    result is some(lost) and lost <= @efforts.count(effort => effort is :unknown)
+  }
 
   var from = 0, to: Size? = none
   for other, found in @spans {

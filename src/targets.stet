@@ -33,6 +33,15 @@ pub type Fit = on_target | off_target | paused | unknown
 pub fn Target.fit(self, effort: Effort) -> Fit {
   claim (result is :unknown) == (effort is :unknown)
 
+  // Stopping only counts for a target of zero, and riding only within the band.
+  claim if effort is :paused {
+    result == if @interval.percent == 0 { :on_target } else { :paused }
+  }
+
+  claim if effort is :steady(watts) {
+    result == if @band.low <= watts <= @band.high { :on_target } else { :off_target }
+  }
+
   match effort {
     :unknown => :unknown
     :paused => if @interval.percent == 0 { :on_target } else { :paused }
@@ -54,6 +63,9 @@ pub fn for_rider(workout: Workout, threshold: Threshold) -> List<Target> {
     target.interval == workout.intervals[at]
       and target.watts == target_watts(threshold, target.interval.percent)
   }
+
+  // Riding at just the target always counts, even where unlike efforts are told apart.
+  claim every target in result { target.band.low <= target.watts <= target.band.high }
 
   List.filled_by(workout.intervals.size, at => Target {
     interval: workout.intervals[at],
