@@ -34,6 +34,48 @@ pub spec fn follows(plan: [Target], count: Int, readings: [Watts?], to: Int) -> 
   }
 }
 
+// The second's reading could count for the interval, or else its level does.
+spec fn may_be(target: Target, reading: Watts?, effort: Effort) -> Bool {
+  may_count(target, reading) or (reading != 0 and target.fit(effort) is :on_target)
+}
+
+// The seconds `from..to` could be one attempt at the interval, of at least this many seconds.
+spec fn may_hold(
+  target: Target,
+  seconds: Int,
+  readings: [Watts?],
+  efforts: [Effort],
+  from: Int,
+  to: Int,
+) -> Bool {
+  0 <= from <= to <= readings.size
+    and readings.size == efforts.size
+    and range_list(from, to).count(second => may_be(target, readings[second], efforts[second]))
+      >= seconds
+    and every second in from..to {
+      readings[second] == 0 or may_be(target, readings[second], efforts[second])
+    }
+}
+
+// The ride's first `to` seconds have room for the whole time of the plan's first `count` intervals,
+// in order, counting every lost reading and allowing anything between them.
+pub spec fn has_room(
+  plan: [Target],
+  count: Int,
+  readings: [Watts?],
+  efforts: [Effort],
+  to: Int,
+) -> Bool {
+  if count <= 0 or count > plan.size { return true }
+  target = plan[count - 1]
+  any end in 0..=to {
+    any from in 0..=end {
+      has_room(plan, count - 1, readings, efforts, from)
+        and may_hold(target, target.interval.seconds, readings, efforts, from, end)
+    }
+  }
+}
+
 // How much room a ride has for the plan, counting its lost readings.
 pub type Room =
   | too_little
@@ -48,6 +90,9 @@ pub fn room(
   has_ended: Bool,
 ) -> Room {
   claim if follows(plan, plan.size, readings, readings.size) { result is :in_full }
+  claim if result is :in_full and stretches.are_true_to(efforts, readings) {
+    has_room(plan, plan.size, readings, efforts, readings.size)
+  }
 
   if not is_possible(plan, readings, efforts, spans, has_ended, in_full: false) {
     return :too_little
@@ -70,6 +115,9 @@ fn is_possible(
   in_full: Bool,
 ) -> Bool {
   claim if follows(plan, plan.size, readings, readings.size) { result }
+  claim if result and has_ended and in_full and stretches.are_true_to(efforts, readings) {
+    has_room(plan, plan.size, readings, efforts, readings.size)
+  }
 
   var is_spare = List.filled(readings.size, true)
   for at, found in spans {
@@ -84,6 +132,13 @@ fn is_possible(
   for at, target in plan {
     invariant every to in 0..=readings.size {
       if follows(plan, at, readings, to) { is_done[to] }
+    }
+
+    invariant is_done.size == readings.size + 1
+    invariant every to in 0..=readings.size {
+      if in_full and stretches.are_true_to(efforts, readings) and is_done[to] {
+        has_room(plan, at, readings, efforts, to)
+      }
     }
 
     needed = if in_full { target.interval.seconds } else { target.seconds_to_complete() }
@@ -113,8 +168,19 @@ fn add_interval(
     }
   }
 
+  claim every to in 0..=readings.size {
+    if stretches.are_true_to(efforts, readings) and result.0[to] {
+      any end in 0..=to {
+        any from in 0..=end {
+          can_start[from] and may_hold(target, needed, readings, efforts, from, end)
+        }
+      }
+    }
+  }
+
   // `ridden` is the most that an unbroken attempt could have come to.
   var is_done = List.filled(can_start.size, false), ridden: Int? = none
+  spec var began = 0
   for second, reading in readings {
     invariant every from in 0..second {
       if can_start[from] and keeps_to(target, readings, from, second) {
@@ -129,12 +195,37 @@ fn add_interval(
     }
 
     invariant if ridden is some(seconds) { seconds >= 0 }
+    invariant if ridden is some(seconds) and stretches.are_true_to(efforts, readings) {
+      0 <= began <= second
+        and can_start[began]
+        and may_hold(target, seconds, readings, efforts, began, second)
+    }
 
-    if can_start[second] and ridden is none { ridden = 0 }
+    invariant every to in 0..=readings.size {
+      if stretches.are_true_to(efforts, readings) and is_done[to] {
+        any end in 0..=to {
+          any from in 0..=end {
+            can_start[from] and may_hold(target, needed, readings, efforts, from, end)
+          }
+        }
+      }
+    }
+
+    if can_start[second] and ridden is none {
+      ridden = 0
+      spec began = second
+    }
+
     match best_fit(target, reading, efforts[second]) {
       :on_target | :unknown => if ridden is some(seconds) { ridden = seconds + 1 }
       :paused => {}
       :off_target => ridden = none
+    }
+
+    prove if ridden is some(seconds)
+        and seconds >= needed
+        and stretches.are_true_to(efforts, readings) {
+      can_start[began] and may_hold(target, needed, readings, efforts, began, second + 1)
     }
 
     is_done[second + 1] =

@@ -122,6 +122,27 @@ spec fn awaits_the_rest(findings: [Finding], at: Int) -> Bool {
   }
 }
 
+// Every lost reading comes before the first effort that was seen.
+spec fn loses_only_warm_up(findings: [Finding], efforts: [Effort]) -> Bool {
+  every finding in findings {
+    if finding.target.interval.kind is :hard and finding.span is some(span) {
+      every second in span.from..efforts.size { efforts[second] is not :unknown }
+    }
+  }
+}
+
+// All the lost readings together couldn't complete the effort, or be an attempt at a missing one.
+spec fn is_plainly_short(finding: Finding, efforts: [Effort]) -> Bool {
+  Finding { target, tally, .. } = finding
+  lost = efforts.count(effort => effort is :unknown)
+  target.interval.kind is :hard
+    and if tally.ridden > 0 {
+      not is_enough(target, tally.ridden + lost)
+    } else {
+      lost < (target.interval.seconds / 4).clamp(3, 20)
+    }
+}
+
 pub fn review(workout: Workout, history: [Setting], day: Date, recording: Recording) -> Review {
   claim if succeeds { result.recording == recording }
 
@@ -167,6 +188,21 @@ pub fn review(workout: Workout, history: [Setting], day: Date, recording: Record
     plan = targets.told_apart(targets.for_rider(workout, result.setting.threshold))
     if whole_plan.is_in(plan, plan.size, recording.readings, recording.readings.size) {
       every finding in result.findings { finding.outcome is :completed }
+    }
+  }
+
+  // **Short efforts.** Readings that are lost in the warm-up don't hide one, unless the ride has
+  // room for the whole plan.
+  claim if succeeds
+      and recording.has_ended
+      and loses_only_warm_up(result.findings, result.efforts) {
+    plan = targets.for_rider(workout, result.setting.threshold)
+    if not following.has_room(
+      plan, plan.size, recording.readings, result.efforts, recording.readings.size,
+    ) {
+      every finding in result.findings {
+        if is_plainly_short(finding, result.efforts) { finding.outcome is :shortened | :skipped }
+      }
     }
   }
 
@@ -291,12 +327,25 @@ type Aligned {
   room: Room,  // Only lost readings, or keeping to the plan while under way, give a ride any.
 }
 
+spec fn Aligned.loses_only_warm_up(self) -> Bool {
+  @spans.size == @plan.size and every at, found in @spans {
+    if @plan[at].interval.kind is :hard and found is some(span) {
+      every second in span.from..@efforts.size { @efforts[second] is not :unknown }
+    }
+  }
+}
+
 fn Aligned.review(self, setting: Setting, recording: Recording) -> Review {
   proved require @spans.size == @plan.size and alignment.in_order(@spans)
   proved require stretches.are_true_to(@efforts, recording.readings)
   proved require @has_ended == recording.has_ended
   proved require if @has_ended and not recording.readings.has(none) { @room is :too_little }
   claim result.findings.map(finding => finding.span) == @spans
+  claim if @has_ended and @room is not :in_full and loses_only_warm_up(result.findings, @efforts) {
+    every finding in result.findings {
+      if is_plainly_short(finding, @efforts) { finding.outcome is :shortened | :skipped }
+    }
+  }
 
   Review {
     setting,
@@ -310,6 +359,13 @@ fn Aligned.assess(self, at: Size) -> Finding {
   claim is_fair(result, @spans, at, @efforts, @has_ended) and is_earned(result, @efforts)
   claim if @has_ended and @room is :too_little and not @efforts.has(:unknown) {
     result.outcome is not :unknown
+  }
+
+  claim if @has_ended
+      and @room is not :in_full
+      and is_plainly_short(result, @efforts)
+      and @loses_only_warm_up() {
+    result.outcome is :shortened | :skipped
   }
 
   target = @plan[at]
@@ -339,12 +395,20 @@ fn Aligned.is_in_doubt(self, at: Size) -> Bool {
 // An effort that was seen is plain if no reading is lost between the efforts on either side, apart
 // from in the warm-up. One that's missing is plain if too few are lost in all for an attempt at it.
 fn Aligned.is_plain_effort(self, at: Size) -> Bool {
+  claim if @plan[at].interval.kind is :hard and @spans[at] is not none and @loses_only_warm_up() {
+    result
+  }
+
   if @plan[at].interval.kind is :easy { return false }
   span = @spans[at]
     else return @efforts.count(effort => effort is :unknown) < @plan[at].seconds_to_attempt()
 
   var from = span.from, to = @efforts.size
   for other, found in @spans {
+    invariant if @loses_only_warm_up() {
+      every second in from..@efforts.size { @efforts[second] is not :unknown }
+    }
+
     if @plan[other].interval.kind is :hard and found is some(effort) {
       if other < at { from = effort.to }
       if other > at { to = min(to, effort.from) }

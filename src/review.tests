@@ -489,6 +489,24 @@ fn blamed_efforts(found: Review) -> Size {
   )
 }
 
+test "an effort that's cut short is the only one at fault, even with a few readings lost" (
+  seed: u64,
+) {
+  var rng = random.new(seed)
+  plan = random_plan(edit rng, 1)
+  var parts = ride_at_leisure(edit rng, plan)
+
+  // The hard intervals are the odd ones.
+  short = 1 + 2 * rng.below(parts.size / 2)
+  parts[short].truncate(parts[short].size * (40 + rng.below(10)) / 100)
+  var readings = parts.flat_map(part => part)
+  for _ in 0..rng.below(3) { readings[rng.below(200)] = none }
+
+  for at, finding in review_of(plan, readings).findings {
+    expect finding.outcome == if at == short { :shortened } else { :completed }
+  }
+}
+
 test "a few readings lost in the warm-up never hide a short effort, or its fade" (seed: u64) {
   var rng = random.new(seed)
   plan = any_plan(edit rng)
