@@ -122,6 +122,15 @@ spec fn awaits_the_rest(findings: [Finding], at: Int) -> Bool {
   }
 }
 
+// This is an effort, and neither it nor any later one has been seen.
+spec fn is_still_to_come(findings: [Finding], at: Int) -> Bool {
+  0 <= at < findings.size
+    and findings[at].target.interval.kind is :hard
+    and every later in at..findings.size {
+      findings[later].target.interval.kind is :easy or findings[later].span is none
+    }
+}
+
 // Every lost reading comes before the first effort that was seen.
 spec fn loses_only_warm_up(findings: [Finding], efforts: [Effort]) -> Bool {
   every finding in findings {
@@ -141,6 +150,12 @@ spec fn is_plainly_short(finding: Finding, efforts: [Effort]) -> Bool {
     } else {
       lost < (target.interval.seconds / 4).clamp(3, 20)
     }
+}
+
+spec fn reports_short_efforts(findings: [Finding], efforts: [Effort]) -> Bool {
+  every finding in findings {
+    if is_plainly_short(finding, efforts) { finding.outcome is :shortened | :skipped }
+  }
 }
 
 pub fn review(workout: Workout, history: [Setting], day: Date, recording: Recording) -> Review {
@@ -182,6 +197,14 @@ pub fn review(workout: Workout, history: [Setting], day: Date, recording: Record
     }
   }
 
+  // Whatever the rider has done, nothing is known of an effort that's still to come, or of any
+  // interval after it.
+  claim if succeeds and not recording.has_ended {
+    every at in 0..result.findings.size {
+      if is_still_to_come(result.findings, at) { awaits_the_rest(result.findings, at - 1) }
+    }
+  }
+
   // **Credit.** If an ended ride with nothing lost has every interval in full and in order, then
   // they're all completed, whatever else the rider did between them.
   claim if succeeds and recording.has_ended and not recording.readings.has(none) {
@@ -200,9 +223,7 @@ pub fn review(workout: Workout, history: [Setting], day: Date, recording: Record
     if not following.has_room(
       plan, plan.size, recording.readings, result.efforts, recording.readings.size,
     ) {
-      every finding in result.findings {
-        if is_plainly_short(finding, result.efforts) { finding.outcome is :shortened | :skipped }
-      }
+      reports_short_efforts(result.findings, result.efforts)
     }
   }
 
@@ -250,6 +271,14 @@ fn review_against(plan: [Target], setting: Setting, recording: Recording) -> Rev
         recording.readings.size,
       ) {
     every finding in result.findings { finding.outcome is :completed }
+  }
+
+  claim if recording.has_ended
+      and loses_only_warm_up(result.findings, result.efforts)
+      and not following.has_room(
+        plan, plan.size, recording.readings, result.efforts, recording.readings.size,
+      ) {
+    reports_short_efforts(result.findings, result.efforts)
   }
 
   found = review_by_levels(plan, setting, recording)
@@ -307,15 +336,41 @@ fn align_so_far(plan: [Target], begun: Size, efforts: [Effort]) -> List<Span?> {
     }
   }
 
-  to_come = plan[begun..].find_where(target => target.interval.kind is :hard)
-  reached = plan[..if to_come is some(offset) { begun + offset } else { plan.size }]
+  claim every at in 0..plan.size {
+    if plan[at].interval.kind is :hard and every later in at..plan.size {
+      plan[later].interval.kind is :easy or result[later] is none
+    } {
+      every later in at..plan.size { result[later] is none }
+    }
+  }
+
+  reached = plan[..next_effort(plan, begun)]
 
   // The ride goes on unheard, so an interval that has only just begun can still be matched.
   extended = efforts + List<Effort>.filled(targets.longest_attempt, :unknown)
   seen = alignment.align_efforts(reached, extended)
   var spans = gaps.place_missing(reached, extended, seen, has_ended: false)
+
+  // The search's points already favor ending before the first unseen effort. This makes it certain.
+  var seen_up_to = 0
+  for at, span in spans {
+    invariant seen_up_to == 0
+      or (0 < seen_up_to <= at
+        and plan[seen_up_to - 1].interval.kind is :hard
+        and spans[seen_up_to - 1] is not none)
+
+    if plan[at].interval.kind is :hard and span is not none { seen_up_to = at + 1 }
+  }
+
+  spans.truncate(next_effort(plan, seen_up_to))
   spans.grow_to(plan.size, none)
   spans
+}
+
+// Returns the position of the first hard interval at or after `from`, or else the plan's size.
+fn next_effort(plan: [Target], from: Size) -> Size {
+  offset = plan[from..].find_where(target => target.interval.kind is :hard) else return plan.size
+  from + offset
 }
 
 // A ride that has been aligned with its plan, which has a span for each interval.
@@ -342,9 +397,7 @@ fn Aligned.review(self, setting: Setting, recording: Recording) -> Review {
   proved require if @has_ended and not recording.readings.has(none) { @room is :too_little }
   claim result.findings.map(finding => finding.span) == @spans
   claim if @has_ended and @room is not :in_full and loses_only_warm_up(result.findings, @efforts) {
-    every finding in result.findings {
-      if is_plainly_short(finding, @efforts) { finding.outcome is :shortened | :skipped }
-    }
+    reports_short_efforts(result.findings, @efforts)
   }
 
   Review {

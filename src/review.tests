@@ -609,6 +609,33 @@ test "under way, the efforts so far have their true numbers, even if one was sho
   }
 }
 
+test "under way, a rider who has left the plan still completes nothing that's to come" (seed: u64) {
+  var rng = random.new(seed)
+  plan = random_plan(edit rng, 1)
+  var parts = ride_at_leisure(edit rng, plan)
+  for edit part in parts {
+    if rng.below(3) == 0 { part.truncate(1 + rng.below(part.size)) }
+  }
+
+  parts = pause_some(edit rng, parts)
+  starts = starts_of(parts)
+  heard = parts.flat_map(part => part)[..1 + rng.below(starts[parts.size])]
+  readings = if rng.below(3) == 0 { lose_some(edit rng, heard) } else { copy heard }
+
+  // The hard intervals are the odd ones. One with a stop in it has the same readings as two short
+  // ones with a stop for their rest, so it may take two numbers.
+  var efforts = 0
+  for at in 1..parts.size by 2 {
+    if starts[at] < readings.size {
+      efforts += if parts[at].has(0) { 2 } else { 1 }
+    }
+  }
+
+  findings = review_of(plan, readings, has_ended: false).findings
+  to_come = findings[min(2 * efforts + 1, findings.size)..]
+  expect to_come.all(finding => finding.outcome is not :completed)
+}
+
 test "any ride can be reviewed against any workout" (workout: Workout, parts: List<(u8, Watts?)>) {
   var readings = List<Watts?>()
   for (seconds, reading) in parts.first_items(units.max_ride_seconds / 255) {
