@@ -1,64 +1,76 @@
-// Writes a review for the coach, with a line for each interval and for whatever came between them.
+// Writes a review for the coach.
 import ./fade
-import ./review { Finding, Review }
+import ./review { Finding, Review, Tally }
 import ./rides { Ride, Watts }
-import ./stretches { Effort, Span }
+import ./stretches { Effort }
+import ./timeline { Line }
 import ./units { Name, clock_text }
 
-// A rider takes a moment to change gear, so less than this between intervals isn't worth a line.
-const min_extra_seconds = 10
-
 pub fn lines(workout: Name, found: Review) -> List<Text> {
+  // The whole timeline follows the heading.
+  claim result.size >= timeline.of(found).size + 2
+  claim every at, line in timeline.of(found) { result[at + 1] == line_text(line, found) }
+
   recording = found.recording
   ride = Ride { seconds: recording.readings.size, has_ended: recording.has_ended }
   var out: List<Text> = ["workout {workout} fitness={found.setting.threshold}W ride={ride.text()}"]
-  var end = 0
-  for at, finding in found.findings {
-    if finding.span is some(span) {
-      add_extra(edit out, Span { from: end, to: span.from }, recording.readings)
-      end = span.to
-    }
-
-    out.push("{at + 1} {finding_text(finding, recording.readings, found.efforts)}")
-  }
-
-  add_extra(edit out, Span { from: end, to: ride.seconds }, recording.readings)
+  out.append(timeline.of(found).map(line => line_text(line, found)))
   if not ride.has_ended { out.push("unknown at={clock_text(ride.seconds)}-?") }
   out.push(fade.find(found).text())
   out
 }
 
-fn finding_text(finding: Finding, readings: [Watts?], efforts: [Effort]) -> Text {
-  Finding { target, span: found, tally, outcome } = finding
-  plan = "{clock_text(target.interval.seconds)}@{target.watts}W"
-  verdict = "{target.interval.kind.name} {outcome.name} plan={plan}"
-  span = found else return verdict
+fn line_text(line: Line, found: Review) -> Text {
+  // Lost readings are a line's whole subject, or else its last field.
+  claim if line.span is some(span) and line.tally.unknown > 0 {
+    match line.topic {
+      :unknown => result == "unknown at={span.text()}"
+      :interval(_) | :extra => result.ends_with(" unknown={clock_text(line.tally.unknown)}")
+      :pause => true  // The timeline puts none in a pause.
+    }
+  }
 
+  readings = found.recording.readings
+  at = if line.span is some(span) { " at={span.text()}" } else { "" }
+  match line.topic {
+    :unknown => "unknown{at}"
+    :pause => "pause{at}"
+    :extra => {
+      span = line.span else panic("only an interval can lack a span")
+      total = readings[span.from..span.to].filter_map(reading => reading).sum()
+      "extra{at}{tally_text(line.tally, total)}"
+    }
+    :interval(position) => {
+      finding = found.findings[position]
+      total = watts_on_target(finding, readings, found.efforts)
+      "{position + 1} {verdict_text(finding)}{at}{tally_text(line.tally, total)}"
+    }
+  }
+}
+
+fn verdict_text(finding: Finding) -> Text {
+  Finding { target, outcome, .. } = finding
+  plan = "{clock_text(target.interval.seconds)}@{target.watts}W"
+  "{target.interval.kind.name} {outcome.name} plan={plan}"
+}
+
+// Adds up the readings that counted toward the interval.
+fn watts_on_target(finding: Finding, readings: [Watts?], efforts: [Effort]) -> Int {
+  span = finding.span else return 0
   var total = 0
   for second in span.from..span.to {
-    if target.fit(efforts[second]) is not :on_target { continue }
+    if finding.target.fit(efforts[second]) is not :on_target { continue }
     total += readings[second] else panic("a lost reading is never on target")
   }
 
-  "{verdict} at={span.text()}"
-    + riding_field(tally.ridden, total)
+  total
+}
+
+fn tally_text(tally: Tally, total_watts: Int) -> Text {
+  riding_field(tally.ridden, total_watts)
     + field("off-target", tally.off_target)
     + field("paused", tally.paused)
     + field("unknown", tally.unknown)
-}
-
-// Describes time that belongs to no interval. Lost readings always get a line, however few.
-fn add_extra(edit out: List<Text>, span: Span, readings: [Watts?]) {
-  covered = readings[span.from..span.to]
-  unknown = covered.count(reading => reading is none)
-  paused = covered.count(reading => reading == 0)
-  if unknown == 0 and covered.size < min_extra_seconds { return }
-
-  if unknown == covered.size { return out.push("unknown at={span.text()}") }
-  if paused == covered.size { return out.push("pause at={span.text()}") }
-  total = covered.filter_map(reading => reading).sum()
-  riding = riding_field(covered.size - unknown - paused, total)
-  out.push("extra at={span.text()}{riding}{field("paused", paused)}{field("unknown", unknown)}")
 }
 
 fn riding_field(seconds: Size, total_watts: Int) -> Text {

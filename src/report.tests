@@ -1,4 +1,5 @@
-import ./riding { review_of, ride }
+import random
+import ./riding { any_plan, jumbled_plan, review_of, ride, ride_anyhow }
 
 fn report(plan: Str, script: Str, has_ended: Bool = true) -> Text {
   lines("hills", review_of(plan, ride(script), has_ended)).join("\n")
@@ -35,4 +36,55 @@ test "lost readings are always shown, and don't lower the average or count as a 
       unknown at=2:20-?
       fade none
       """
+}
+
+// Returns what follows `name=` in a line.
+fn value_of(line: Str, name: Str) -> Str? { (try line.cut_text(" {name}=").1).cut(' ').0 }
+
+fn seconds_in(clock: Str) -> Int {
+  (minutes, some(seconds)) = clock.cut(':') else panic("a time has no colon")
+  60 * units.parse_number(minutes) + units.parse_number(seconds)
+}
+
+fn duration_of(line: Str, name: Str) -> Int {
+  seconds_in((value_of(line, name) else "0:00").cut('@').0)
+}
+
+test "read back from its text, any report is in order and accounts for every reading" (seed: u64) {
+  var rng = random.new(seed)
+  plan = if rng.below(2) == 0 { any_plan(edit rng) } else { jumbled_plan(edit rng) }
+  readings = ride_anyhow(edit rng, plan)
+  has_ended = rng.below(2) == 0
+  text = lines("hills", review_of(plan, readings, has_ended))
+  expect text.filter_map(line => line.cut(' ').0.to_int())
+    == List.filled_by(plan.words().count(), at => at + 1)
+
+  var end = 0, shown_as_unknown = 0, has_open_end = false
+  for line in text[1..text.size - 1] {
+    (first, some(last)) = (value_of(line, "at") else continue).cut('-') else panic("no dash")
+    from = seconds_in(first)
+    expect end <= from < end + 10 and not has_open_end
+    if last == "?" {
+      expect line.starts_with("unknown ") and from == readings.size
+      has_open_end = true
+      continue
+    }
+
+    end = seconds_in(last)
+    covered = readings[from..end]
+    unknown = if line.starts_with("unknown ") { covered.size } else { duration_of(line, "unknown") }
+    paused = if line.starts_with("pause ") { covered.size } else { duration_of(line, "paused") }
+    riding = duration_of(line, "ridden") + duration_of(line, "off-target")
+    expect unknown == covered.count(reading => reading is none)
+    expect unknown + paused + riding == covered.size
+
+    // Stopping counts as riding an interval whose target is 0.
+    stops = covered.count(reading => reading == 0)
+    is_stop = value_of(line, "plan") is some(target) and target.ends_with("@0W")
+    expect paused == if is_stop { 0 } else { stops }
+    shown_as_unknown += unknown
+  }
+
+  expect shown_as_unknown == readings.count(reading => reading is none)
+  expect readings.size < end + 10 and has_open_end == not has_ended
 }

@@ -128,3 +128,16 @@ pub fn lose_some(edit rng: random.Rng, take readings: List<Watts?>) -> List<Watt
 
   left
 }
+
+// Returns a ride that may cut intervals short, stop, be noisy, lose readings and end anywhere.
+pub fn ride_anyhow(edit rng: random.Rng, plan: Str) -> List<Watts?> {
+  var parts = ride_at_leisure(edit rng, plan)
+  for edit part in parts {
+    if rng.below(5) == 0 { part.truncate(1 + rng.below(part.size)) }
+  }
+
+  var readings = pause_some(edit rng, parts).flat_map(part => part)
+  if rng.below(3) == 0 { readings = roughen(readings, u64(rng.below(1_000_000))) }
+  if rng.below(3) == 0 { readings.truncate(1 + rng.below(readings.size)) }
+  if rng.below(4) == 0 { readings } else { lose_some(edit rng, readings) }
+}
