@@ -5,3 +5,4 @@ limits src/main.stet
   may listen on $--coach, $--bikes
   may read $BACKUP_SENT
   may edit $--data, data
+  nobody may use saved_state.Tx.skip_proof

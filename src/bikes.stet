@@ -7,9 +7,10 @@ import error
 import net
 import tasks
 import server/rules
+import server/saved_state
 import ./datagrams { Envelope }
 import ./rejection { Rejection }
-import ./state { database }
+import ./state { database, State }
 
 // While this many are waiting for the disk, others are dropped, and their bikes send them again.
 const max_unsaved_datagrams = 2_000
@@ -22,12 +23,19 @@ pub fn serve(socket: net.Socket) {
     max_tasks: max_unsaved_datagrams,
     limits: tasks.request_limits,
     () => next_signed_datagram(socket),
-    arrival => {
-      status = save(arrival.envelope)
-      _ = Udp.reply(socket, arrival.sender, "{codec.hex(arrival.envelope.mac)} {status}\n")
-    },
+    arrival => answer(socket, arrival),
   )
 }
+
+fn answer(socket: net.Socket, arrival: Arrival) {
+  claim before Udp.reply(_, _, reply) {
+    any save(envelope) returned status { reply == reply_to(envelope, status).bytes }
+  }
+
+  _ = Udp.reply(socket, arrival.sender, reply_to(arrival.envelope, save(arrival.envelope)))
+}
+
+fn reply_to(envelope: Envelope, status: Str) -> Text { "{codec.hex(envelope.mac)} {status}\n" }
 
 // The signature is checked here as well as in the change, so that a stranger can't hold up writes.
 fn next_signed_datagram(socket: net.Socket) -> tasks.Next<Arrival> {
@@ -47,6 +55,10 @@ fn next_signed_datagram(socket: net.Socket) -> tasks.Next<Arrival> {
 }
 
 fn save(envelope: Envelope) -> Text {
+  // A datagram is only confirmed once the store has committed the change that received it.
+  claim (result == "OK") == saved_state.Database.change returned _
+  claim if result == "OK" { State.receive(_, envelope) returned _ }
+
   database.change(rules.no_caller(), (state, _) => state.receive(envelope)) catch e {
     match e {
       Rejection(reason) => return "ERR {reason.name}"

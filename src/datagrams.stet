@@ -22,6 +22,12 @@ pub type Message =
   | power(start: Start, first: Seconds, readings: List<Watts>)
   | end(start: Start, seconds: Seconds)
 
+pub spec fn Message.start(self) -> Start {
+  match self {
+    :power(start, _, _) | :end(start, _) => start
+  }
+}
+
 pub fn parse_envelope(datagram: [u8]) -> Envelope? {
   (mac, rest) = (try datagram.utf8()).cut(' ')
   body = try rest

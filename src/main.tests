@@ -1,8 +1,10 @@
 // These tests run the real main on a simulated network, disk and clock.
 import codec
+import random
 import sha256
 import tasks
 import server/scenarios { power_loss, set_disk_fault, start, udp_connect_to, write_bytes }
+import ./units
 
 with scenarios
 
@@ -243,6 +245,61 @@ test "whatever fails, a confirmed datagram is kept, even if only its repeat was 
     listing = coach("RIDES ann")
     expect listing == "OK 1\n{evening} 1:01 open" or (listing == "OK 0" and not replies.has("OK"))
   })
+}
+
+test "every confirmed reading stays as it was, through conflicts, repeats and power failures" (
+  seed: u64,
+) {
+  with_server(() => {
+    var rng = random.new(seed), confirmed = List<Int?>(), has_ended = false
+    key = key_from("RIDER ann")
+    for _ in 0..12 {
+      if rng.below(10) == 0 { cut_power_and_restart() }
+
+      // The readings straddle the rows of the first two minutes.
+      (first, count) = (50 + rng.below(20), 1 + rng.below(6))
+      if rng.below(8) == 0 {
+        is_valid = if has_ended { first == confirmed.size } else { first >= confirmed.size }
+        expect bike(key, "END {first}") == if is_valid { "OK" } else { "ERR conflict" }
+        if is_valid { confirmed.grow_to(first, none) }
+        has_ended = has_ended or is_valid
+        continue
+      }
+
+      watts = 100 * rng.below(2)
+      is_valid = (first + count <= confirmed.size or not has_ended)
+        and List
+          .filled_by(count, at => confirmed.get(first + at) else none)
+          .all(saved => (saved else watts) == watts)
+      expect bike(key, "POWER {first}{" {watts}".repeat(count)}")
+        == if is_valid { "OK" } else { "ERR conflict" }
+      if not is_valid { continue }
+      confirmed.grow_to(first + count, none)
+      for second in first..first + count { confirmed[second] = watts }
+    }
+
+    cut_power_and_restart()
+    expect shown_readings() == confirmed
+  })
+}
+
+// Reads Ann's evening ride back from its stretches, which is exact if she kept to one power.
+fn shown_readings() -> List<Int?> {
+  var readings = List<Int?>()
+  for line in coach("STRETCHES ann {evening}").lines()[1..] {
+    words = line.words().list()
+    (minutes, some(seconds)) = (words[0].cut('-').1 else "").cut(':') else continue
+    watts: Int? = match words[1..] {
+      ["unknown"] => none
+      ["paused"] => 0
+      ["steady", level] => units.parse_number(level.trim_suffix("W"))
+      else => panic("that's no stretch")
+    }
+
+    readings.grow_to(60 * units.parse_number(minutes) + units.parse_number(seconds), watts)
+  }
+
+  readings
 }
 
 // ## Reading a ride

@@ -48,16 +48,57 @@ pub fn Ride.end(edit self, seconds: Seconds) {
 // Readings are saved a minute to a row, so that a datagram doesn't rewrite the whole ride.
 pub data Minute { readings: [Watts?; 60] = [none; 60] }
 
-pub fn Minute.record(edit self, second: Size, watts: Watts) {
-  require second < 60
+// Records those of `readings` that fall in this minute. The first is for its second `first`, which
+// is negative if they began in an earlier minute.
+pub fn Minute.record(edit self, first: Int, readings: [Watts]) {
+  claim succeeds == (old self).agrees_with(first, readings)
+  claim if succeeds { @is_after_recording(old self, first, readings) }
 
-  if @readings[second] is some(saved) and saved != watts { fail Rejection.conflict }
-  @readings[second] = watts
+  for second in max(first, 0)..min(first + readings.size, 60) {
+    watts = readings[second - first]
+    if @readings[second] is some(saved) and saved != watts { fail Rejection.conflict }
+    @readings[second] = watts
+  }
+}
+
+pub spec fn Minute.agrees_with(self, first: Int, readings: [Watts]) -> Bool {
+  every second in 0..60 {
+    if @readings[second] is some(saved) and readings.get(second - first) is some(watts) {
+      saved == watts
+    }
+  }
+}
+
+pub spec fn Minute.is_after_recording(
+  self,
+  earlier: Minute,
+  first: Int,
+  readings: [Watts],
+) -> Bool {
+  every second in 0..60 {
+    @readings[second] == (readings.get(second - first) else earlier.readings[second])
+  }
 }
 
 pub fn Minute.keeps_readings_of(self, earlier: Minute) -> Bool {
+  claim result == every second in 0..60 {
+    earlier.readings[second] is none or @readings[second] == earlier.readings[second]
+  }
+
   for second, reading in earlier.readings {
     if reading is not none and @readings[second] != reading { return false }
+  }
+
+  true
+}
+
+pub fn Minute.adds_only_before(self, end: Int, earlier: Minute) -> Bool {
+  claim result == every second in 0..60 {
+    second < end or @readings[second] == earlier.readings[second]
+  }
+
+  for second, reading in @readings {
+    if second >= end and reading != earlier.readings[second] { return false }
   }
 
   true

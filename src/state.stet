@@ -2,7 +2,7 @@
 import time { Date }
 import server/saved_state
 import server/store
-import ./datagrams { BikeKey, Envelope }
+import ./datagrams { BikeKey, Envelope, Message }
 import ./fitness { Setting, Threshold }
 import ./rejection { Rejection }
 import ./rides { Minute, Recording, Ride, Start, Watts }
@@ -33,13 +33,40 @@ pub const database = saved_state.Database<State>.new()
 
 pub State is saved_state.Stored {
   fn rules(before: State, after: State, edit tx: saved_state.Tx) {
-    tx.guard_rule("a saved reading is never changed or removed", after.keeps_readings_of(before))
+    kept_readings =
+      tx.keeps_rule("a saved reading is never changed or removed", after.keeps_readings_of(before))
+    proved require kept_readings
+
+    // A reading can only be read as part of its ride, so these two keep it from being hidden.
+    kept_rides = tx.keeps_rule(
+      "a ride never shrinks or goes, and an ended one never changes",
+      after.keeps_rides_of(before),
+    )
+    proved require kept_rides
+    kept_in_rides =
+      tx.keeps_rule("a new reading is within its ride", after.adds_within_rides_to(before))
+    proved require kept_in_rides
   }
 }
 
 fn State.keeps_readings_of(self, before: State) -> Bool {
   @minutes.all_changes(before.minutes, (_, old_minute, new_minute) => {
     (new_minute else Minute {}).keeps_readings_of(old_minute else Minute {})
+  })
+}
+
+fn State.keeps_rides_of(self, before: State) -> Bool {
+  @rides.all_changes(before.rides, (_, old_ride, new_ride) => match (old_ride, new_ride) {
+    (none, _) => true
+    (some(_), none) => false
+    (some(was), some(now)) => if was.has_ended { now == was } else { now.seconds >= was.seconds }
+  })
+}
+
+fn State.adds_within_rides_to(self, before: State) -> Bool {
+  @minutes.all_changes(before.minutes, ((rider, start, number), old_minute, new_minute) => {
+    seconds = (@rides.get((rider, start))?.seconds else 0) - 60 * number
+    (new_minute else Minute {}).adds_only_before(seconds, old_minute else Minute {})
   })
 }
 
@@ -126,10 +153,30 @@ pub fn State.latest_rides(self, rider: Name, through: Date?, limit: Size) -> Lis
   rows.reversed().limit(limit).map(row => (row.key().1, row.value()))
 }
 
+pub spec fn State.ride(self, rider: Name, start: Start) -> Ride? { @rides.row((rider, start)) }
+
+spec fn State.minute(self, rider: Name, start: Start, number: Int) -> Minute {
+  @minutes.row((rider, start, number)) else Minute {}
+}
+
+pub spec fn State.reading(self, rider: Name, start: Start, second: Seconds) -> Watts? {
+  @minute(rider, start, second / 60).readings[second % 60]
+}
+
 pub fn State.recording(self, rider: Name, start: Start) -> Recording {
+  // It's just what was saved for that ride.
+  claim succeeds == (@ride(rider, start) is not none)
+  claim if succeeds {
+    @ride(rider, start) == Ride { seconds: result.readings.size, has_ended: result.has_ended }
+      and every second, reading in result.readings { reading == @reading(rider, start, second) }
+  }
+
   ride = @rides.get((rider, start)) else fail Rejection.missing
   var readings = List<Watts?>()
   for number in 0..ride.seconds.ceil_div(60) {
+    invariant readings.size == 60 * number
+    invariant every second, reading in readings { reading == @reading(rider, start, second) }
+
     minute = @minutes.get((rider, start, number)) else Minute {}
     readings.extend(minute.readings)
   }
@@ -141,6 +188,13 @@ pub fn State.recording(self, rider: Name, start: Start) -> Recording {
 // This is the only way to add to a ride. If it fails, discard the state, since some of the readings
 // may have been added.
 pub fn State.receive(edit self, envelope: Envelope) {
+  claim if envelope.message() returns message {
+    succeeds
+      == ((old self).is_from_riders_bike(envelope) and (old self).can_take(envelope.rider, message))
+  }
+
+  claim if succeeds and envelope.message() returns message { @has_saved(envelope.rider, message) }
+
   if not @is_from_riders_bike(envelope) { fail Rejection.denied }
   match envelope.message() {
     :power(start, first, readings) => @add_readings(envelope.rider, start, first, readings)
@@ -148,16 +202,51 @@ pub fn State.receive(edit self, envelope: Envelope) {
   }
 }
 
+spec fn State.has_saved(self, rider: Name, message: Message) -> Bool {
+  match message {
+    :power(start, first, readings) => @ride(rider, start) is some(ride)
+      and first + readings.size <= ride.seconds
+      and every at, watts in readings { @reading(rider, start, first + at) == watts }
+    :end(start, seconds) => @ride(rider, start) == Ride { seconds, has_ended: true }
+  }
+}
+
+// The message fits within the limits, and contradicts nothing that's saved.
+spec fn State.can_take(self, rider: Name, message: Message) -> Bool {
+  start = message.start()
+  ride = @ride(rider, start) else Ride {}
+  (@ride(rider, start) is not none or @rides.count_in(:under(rider)) < max_rides_per_rider)
+    and match message {
+      :power(_, first, readings) => first + readings.size
+          <= if ride.has_ended { ride.seconds } else { units.max_ride_seconds }
+        and every at, watts in readings { (@reading(rider, start, first + at) else watts) == watts }
+      :end(_, seconds) => if ride.has_ended {
+        seconds == ride.seconds
+      } else {
+        seconds >= ride.seconds
+      }
+    }
+}
+
 fn State.add_readings(edit self, rider: Name, start: Start, first: Seconds, readings: [Watts]) {
   end = Seconds.of(first + readings.size) else fail Rejection.bad
   @update_ride(rider, start, ride => ride.reach(end))
+  spec before = self
   for number in first / 60..end.ceil_div(60) {
-    saved = @minutes.get((rider, start, number)) else Minute {}
-    var minute = saved
-    for second in max(first, number * 60)..min(end, (number + 1) * 60) {
-      minute.record(second % 60, readings[second - first])
+    invariant every key: (Name, Start, Int) {
+      (key.0 == rider and key.1 == start and first / 60 <= key.2 < number)
+        or @minutes.row(key) == before.minutes.row(key)
     }
 
+    invariant every done in first / 60..number {
+      (was, offset) = (before.minute(rider, start, done), first - 60 * done)
+      was.agrees_with(offset, readings)
+        and @minute(rider, start, done).is_after_recording(was, offset, readings)
+    }
+
+    saved = @minutes.get((rider, start, number)) else Minute {}
+    var minute = saved
+    minute.record(first - 60 * number, readings)
     if minute != saved { @minutes.put((rider, start, number), minute) }
   }
 }

@@ -57,9 +57,38 @@ test "the store's rule notices a reading that's changed or removed" {
 
   var added = copy before, changed = copy before, removed = copy before, other = Minute {}
   added.add_readings("ann", start, 1, [210])
-  other.record(0, 201)
+  other.record(0, [201])
   changed.minutes.put(("ann", start, 0), other)
   removed.minutes.remove(("ann", start, 0))
   expect added.keeps_readings_of(before)
   expect not changed.keeps_readings_of(before) and not removed.keeps_readings_of(before)
+}
+
+test "the store's rule notices a ride that shrinks, goes, or changes after its end" {
+  (was, now, is_allowed): (Ride, Ride?, Bool) = each(
+    (Ride { seconds: 9 }, some(Ride { seconds: 10 }), true),
+    (Ride { seconds: 9 }, some(Ride { seconds: 9, has_ended: true }), true),
+    (Ride { seconds: 9 }, some(Ride { seconds: 8 }), false),
+    (Ride { seconds: 9 }, some(Ride { seconds: 8, has_ended: true }), false),
+    (Ride { seconds: 9 }, none, false),
+    (Ride { seconds: 9, has_ended: true }, some(Ride { seconds: 9 }), false),
+    (Ride { seconds: 9, has_ended: true }, some(Ride { seconds: 10, has_ended: true }), false),
+  )
+  var before = state_with_ann()
+  before.rides.put(("ann", start), was)
+  var after = copy before
+  after.rides.remove(("ann", start))
+  if now is some(ride) { after.rides.put(("ann", start), ride) }
+  expect after.keeps_rides_of(before) == is_allowed
+}
+
+test "the store's rule notices a reading that's past its ride's end, or has no ride" {
+  (rider, second, is_allowed): (Name, Int, Bool) =
+    each(("ann", 69, true), ("ann", 70, false), ("ann", 120, false), ("bo", 0, false))
+  var before = state_with_ann(), minute = Minute {}
+  before.end_ride("ann", start, 70)
+  var after = copy before
+  minute.record(second % 60, [200])
+  after.minutes.put((rider, start, second / 60), minute)
+  expect after.adds_within_rides_to(before) == is_allowed
 }
