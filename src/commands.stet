@@ -164,6 +164,27 @@ fn list_stretches(arguments: [Str]) -> List<Text> {
 
 // A report is never saved, so it always reflects late readings and the coach's corrections.
 fn show_report(arguments: [Str]) -> List<Text> {
+  // The review is of the ride that was asked for, on its own day, with its rider's plan and
+  // settings.
+  claim before review.review(workout, history, day, recording) {
+    arguments is [rider_word, start_word]
+      and units.parse_name(rider_word) returns rider
+      and rides.parse_start(start_word) returns start
+      and day == start.day
+      and State.fitness_history(_, rider) returned history
+      and State.recording(_, rider, start) returned recording
+      and any State.assignment(_, whose, when) returned assigned {
+        whose == rider and when == day and assigned?.workout == workout
+      }
+  }
+
+  // The reply is the report of that review.
+  claim before report.lines(_, found) {
+    any review.review returned made { identical(made, found) }
+  }
+
+  claim if succeeds { report.lines returned result }
+
   [rider_word, start_word] = arguments else fail Rejection.bad
   rider = parse_name(rider_word)
   start = rides.parse_start(start_word)

@@ -359,3 +359,35 @@ test "a report uses the plan and the fitness setting from the day that the ride 
     expect coach("REPORT ann {late}").contains("2 hard completed plan=1:00@210W")
   })
 }
+
+test "each rider's targets come from their own latest setting, whatever anyone else's is" (
+  seed: u64,
+) {
+  with_server(() => {
+    var rng = random.new(seed), settings = Map<(Text, Int), Int>()
+    riders: List<Text> = ["an", "ann", "ann-2"]
+    keys = riders.map(rider => key_from("RIDER {rider}"))
+    expect coach("WORKOUT half easy:1m@50") == "OK 0"
+    for _ in 0..8 {
+      (rider, day, watts) = (riders[rng.below(3)], 1 + rng.below(5), 100 + 2 * rng.below(200))
+      expect coach("FITNESS {rider} 2027-01-0{day} {watts}") == "OK 0"
+      settings[(rider, day)] = watts
+    }
+
+    // The server's own date is months later, and the ride passes midnight.
+    for at, rider in riders {
+      day = 1 + rng.below(5)
+      began = "2027-01-0{day}T23:59:59"
+      expect coach("ASSIGN {rider} 2027-01-0{day} half") == "OK 0"
+      expect send_datagram("bike", signed(keys[at], "{rider} {began} END 60")) == "OK"
+
+      in_force = List.filled_by(day, n => settings.get((rider, n + 1))).filter_map(it => it).last()
+      reply = coach("REPORT {rider} {began}")
+      expect if in_force is some(watts) {
+        reply.contains("fitness={watts}W") and reply.contains("plan=1:00@{watts / 2}W")
+      } else {
+        reply == "ERR no_fitness"
+      }
+    }
+  })
+}

@@ -111,10 +111,23 @@ pub fn State.is_from_riders_bike(self, envelope: Envelope) -> Bool {
 
 // ## Fitness
 
+// These are all of the rider's settings, and nobody else's.
+pub spec fn State.is_history_of(self, rider: Name, history: [Setting]) -> Bool {
+  (every setting in history { @thresholds.row((rider, setting.day)) == setting.threshold })
+    and every day: Date {
+      if @thresholds.row((rider, day)) is some(threshold) {
+        history.has(Setting { day, threshold })
+      }
+    }
+}
+
 // Oldest first.
 pub fn State.fitness_history(self, rider: Name) -> List<Setting> {
+  claim if succeeds { @is_history_of(rider, result) }
+
   @check_rider(rider)
-  @thresholds.all().under(rider).map(row => Setting { day: row.key().1, threshold: row.value() })
+  rows = @thresholds.all().under(rider).to_list()
+  rows.map((((_, day), threshold)) => Setting { day, threshold })
 }
 
 pub fn State.set_fitness(edit self, rider: Name, setting: Setting) {
@@ -130,6 +143,8 @@ pub fn State.unset_fitness(edit self, rider: Name, day: Date) {
 // ## Assignments
 
 pub fn State.assignment(self, rider: Name, day: Date) -> Assignment? {
+  claim result == @assignments.row((rider, day))
+
   @assignments.get((rider, day))
 }
 
