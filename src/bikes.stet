@@ -39,6 +39,8 @@ fn reply_to(envelope: Envelope, status: Str) -> Text { "{codec.hex(envelope.mac)
 
 // The signature is checked here as well as in the change, so that a stranger can't hold up writes.
 fn next_signed_datagram(socket: net.Socket) -> tasks.Next<Arrival> {
+  claim if result is :ok(arrival) { State.is_from_riders_bike(_, arrival.envelope) returned true }
+
   var bytes = List<u8>()
   match Udp.receive(socket, edit bytes, datagrams.max_size) {
     :ok(_, sender) => {
@@ -58,6 +60,9 @@ fn save(envelope: Envelope) -> Text {
   // A datagram is only confirmed once the store has committed the change that received it.
   claim (result == "OK") == saved_state.Database.change returned _
   claim if result == "OK" { State.receive(_, envelope) returned _ }
+
+  // The status is one of a few fixed words.
+  claim result == "OK" or any reason in Rejection.all { result == "ERR {reason.name}" }
 
   database.change(rules.no_caller(), (state, _) => state.receive(envelope)) catch e {
     match e {

@@ -40,7 +40,12 @@ pub fn run(command: Str, arguments: [Str]) -> List<Text> {
 }
 
 fn change(apply: pure fn(edit State) fails Rejection allowing marks.Rows) {
-  database.change(rules.no_caller(), (state, _) => apply(edit state))
+  database.change(rules.no_caller(), (state, _) => {
+    // No command adds to a ride, or changes one.
+    claim if succeeds { state.has_rides_of(old state, apart_from: none) }
+
+    apply(edit state)
+  })
 }
 
 // ## The catalog

@@ -10,6 +10,7 @@ import server/listener
 import server/saved_state
 import server/saved_state_disk
 import ./bikes
+import ./commands
 import ./state { database }
 import ./talk
 
@@ -19,7 +20,18 @@ data Options is cli.Cli {
   data: cli.File?,     // the folder that holds everything saved (data by default)
 }
 
+// Commands only run for a coach who has signed in, and a bike only gets its datagram's status.
+claim never uses commands.run except [talk.handle_connection]
+claim never uses Udp.reply except [bikes.answer]
+claim never uses Udp.send
+
+// There are two kinds of change, and only a signed datagram's touches a ride.
+claim never uses saved_state.Database.change except [commands.change, bikes.save]
+
 fn serve(options: Options, tokens: config.Tokens) {
+  // Nothing else looks at what's saved, so nothing that a stranger is sent over TCP depends on it.
+  claim never uses saved_state.Store except [commands.run, bikes.next_signed_datagram, bikes.save]
+
   socket = net.listen_udp(options.bikes.host, options.bikes.port)
   has_listened = listener.serve(
     options.coach.host,

@@ -198,6 +198,44 @@ test "only a rider's own bike can add to their rides" {
   })
 }
 
+test "a signed datagram with any one byte changed, added or removed is ignored" (seed: u64) {
+  with_server(() => {
+    var rng = random.new(seed)
+    key = key_from("RIDER ann")
+    _ = key_from("RIDER an")
+    datagram = signed(key, "ann {evening} {["POWER 10 200 210", "END 600"][rng.below(2)]}")
+    for _ in 0..10 {
+      at = rng.below(datagram.size)
+      put_in = if rng.below(3) == 0 { "" } else { "{Char(u8(rng.below(128)))}" }
+      forged = "{datagram[..at]}{put_in}{datagram[at + rng.below(2)..]}"
+
+      // A MAC in capitals is the same MAC.
+      if "{forged[..64].lower_ascii()}{forged[64..]}" == datagram { continue }
+      expect send_datagram("stranger", forged) == ""
+    }
+
+    expect coach("RIDES ann") == "OK 0" and coach("RIDES an") == "OK 0"
+    expect send_datagram("bike", datagram) == "OK"
+  })
+}
+
+test "a bike's key or a near miss of the token reads nothing, even while the coach is signed in" {
+  with_server(() => {
+    since = scenarios.checkpoint()
+    key = key_from("RIDER ann")
+    expect bike(key, "POWER 0 200") == "OK"
+    guess = each(key, "coach", "coach:{token}", token[1..], token[..31], "{token}0", "x {token}")
+    rider = each("ann", "nobody")
+    reply = write_bytes("stranger", "AUTH {guess}\nSTRETCHES {rider} {evening}\n", 1s)
+    expect reply.bytes() == "ERR denied\n" and reply.is_closed()
+
+    // Nor is the coach's token a bike's key.
+    expect bike(token, "POWER 1 200") == ""
+    expect coach("RIDES ann") == "OK 1\n{evening} 0:01 open"
+    expect since.places_reached(key).is_empty() and since.places_reached(token).is_empty()
+  })
+}
+
 test "a datagram that's rejected changes nothing" {
   with_server(() => {
     key = key_from("RIDER ann")

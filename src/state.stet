@@ -1,4 +1,5 @@
 // The stored data, and the rules that every change to it has to follow.
+import sha256
 import time { Date }
 import server/saved_state
 import server/store
@@ -106,6 +107,10 @@ pub fn State.replace_key(edit self, rider: Name, key: BikeKey) {
 }
 
 pub fn State.is_from_riders_bike(self, envelope: Envelope) -> Bool {
+  claim result
+    == (@riders.row(envelope.rider) is some(rider)
+      and sha256.hmac(rider.key, envelope.body).matches(envelope.mac))
+
   @riders.get(envelope.rider) is some(rider) and envelope.is_signed_by(rider.key)
 }
 
@@ -178,6 +183,15 @@ pub spec fn State.reading(self, rider: Name, start: Start, second: Seconds) -> W
   @minute(rider, start, second / 60).readings[second % 60]
 }
 
+pub spec fn State.has_rides_of(self, other: State, apart_from: Name?) -> Bool {
+  (every key: (Name, Start) {
+    key.0 == apart_from or @rides.row(key) == other.rides.row(key)
+  })
+    and every key: (Name, Start, Int) {
+      key.0 == apart_from or @minutes.row(key) == other.minutes.row(key)
+    }
+}
+
 pub fn State.recording(self, rider: Name, start: Start) -> Recording {
   // It's just what was saved for that ride.
   claim succeeds == (@ride(rider, start) is not none)
@@ -203,12 +217,27 @@ pub fn State.recording(self, rider: Name, start: Start) -> Recording {
 // This is the only way to add to a ride. If it fails, discard the state, since some of the readings
 // may have been added.
 pub fn State.receive(edit self, envelope: Envelope) {
-  claim if envelope.message() returns message {
-    succeeds
-      == ((old self).is_from_riders_bike(envelope) and (old self).can_take(envelope.rider, message))
+  // It's refused for just these reasons, none of which depends on any other rider.
+  claim if not (old self).is_from_riders_bike(envelope) {
+    fails Rejection.denied
+  } else if envelope.message() returns message {
+    if (old self).objection(envelope.rider, message) is some(reason) {
+      fails reason
+    } else {
+      succeeds
+    }
+  } else {
+    fails Rejection.bad
   }
 
   claim if succeeds and envelope.message() returns message { @has_saved(envelope.rider, message) }
+
+  // A bike can only touch its own rider's rides.
+  claim if succeeds {
+    (old self).is_from_riders_bike(envelope)
+      and @has_rides_of(old self, apart_from: envelope.rider)
+      and identical(self, State { ..old self, rides: @rides, minutes: @minutes })
+  }
 
   if not @is_from_riders_bike(envelope) { fail Rejection.denied }
   match envelope.message() {
@@ -226,21 +255,27 @@ spec fn State.has_saved(self, rider: Name, message: Message) -> Bool {
   }
 }
 
-// The message fits within the limits, and contradicts nothing that's saved.
-spec fn State.can_take(self, rider: Name, message: Message) -> Bool {
-  start = message.start()
-  ride = @ride(rider, start) else Ride {}
-  (@ride(rider, start) is not none or @rides.count_in(:under(rider)) < max_rides_per_rider)
-    and match message {
-      :power(_, first, readings) => first + readings.size
-          <= if ride.has_ended { ride.seconds } else { units.max_ride_seconds }
-        and every at, watts in readings { (@reading(rider, start, first + at) else watts) == watts }
-      :end(_, seconds) => if ride.has_ended {
-        seconds == ride.seconds
-      } else {
-        seconds >= ride.seconds
-      }
+spec fn State.objection(self, rider: Name, message: Message) -> Rejection? {
+  if message is :power(_, first, readings) and first + readings.size > units.max_ride_seconds {
+    return :bad
+  }
+
+  is_new = @ride(rider, message.start()) is none
+  if is_new and @rides.count_in(:under(rider)) >= max_rides_per_rider { return :full }
+  if @agrees_with(rider, message) { none } else { :conflict }
+}
+
+spec fn State.agrees_with(self, rider: Name, message: Message) -> Bool {
+  ride = @ride(rider, message.start()) else Ride {}
+  match message {
+    :power(start, first, readings) => (not ride.has_ended or first + readings.size <= ride.seconds)
+      and every at, watts in readings { (@reading(rider, start, first + at) else watts) == watts }
+    :end(_, seconds) => if ride.has_ended {
+      seconds == ride.seconds
+    } else {
+      seconds >= ride.seconds
     }
+  }
 }
 
 fn State.add_readings(edit self, rider: Name, start: Start, first: Seconds, readings: [Watts]) {
@@ -277,4 +312,39 @@ fn State.update_ride(edit self, rider: Name, start: Start, update: fn(edit Ride)
   var ride = saved else Ride {}
   update(edit ride)
   if saved != ride { @rides.put((rider, start), ride) }
+}
+
+// ## What a bike can learn
+
+// Whatever the datagram, its answer is the same if another rider's readings, ride and key change.
+// Nothing calls this, which is only here to be proved.
+pub fn State.hides_other_riders(
+  self,
+  envelope: Envelope,
+  row: (Name, Start, Int),
+  minute: Minute,
+  ride: Ride,
+  key: BikeKey,
+) -> Bool fails nothing {
+  claim result
+
+  (other, start, _) = row
+  if other == envelope.rider { return true }
+  var changed = copy self
+  changed.minutes.put(row, minute)
+  changed.rides.put((other, start), ride)
+  changed.riders.put(other, Rider { key })
+  prove changed.is_from_riders_bike(envelope) == @is_from_riders_bike(envelope)
+  prove changed.rides.count_in(:under(envelope.rider)) == @rides.count_in(:under(envelope.rider))
+  prove every message: Message {
+    changed.objection(envelope.rider, message) == @objection(envelope.rider, message)
+  }
+
+  refusal(copy self, envelope) == refusal(changed, envelope)
+}
+
+fn refusal(take state: State, envelope: Envelope) -> Rejection? {
+  // allow(lost-edit): It's only a trial.
+  state.receive(envelope) catch reason { return reason }
+  none
 }

@@ -16,6 +16,8 @@ pub const options: listener.Options = listener.Options {
 }
 
 pub fn handle_connection(edit connection: listener.Connection, tokens: config.Tokens) {
+  claim before commands.run(_, _) { sign_in(_, tokens) returned true }
+
   if not sign_in(edit connection, tokens) { return }
   loop {
     line = next_line(edit connection)
@@ -40,6 +42,10 @@ pub fn handle_connection(edit connection: listener.Connection, tokens: config.To
 }
 
 fn sign_in(edit connection: listener.Connection, tokens: config.Tokens) -> Bool {
+  claim if succeeds {
+    result == auth_throttle.verify_token_text(_, _, tokens) returned :valid(_)
+  }
+
   line = next_line(edit connection)
   outcome: auth_throttle.Outcome<Text> = match line.words().list() {
     ["AUTH", token] => auth_throttle.verify_token_text(connection.socket, token, tokens)
