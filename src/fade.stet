@@ -1,13 +1,17 @@
 // Finds where a rider began to fade, which is the point from which no hard interval was held again.
 // Power is measured as a percentage of each interval's target, so unlike intervals can be compared.
+import ./following
+import ./progress
 import ./review { Finding, Review }
+import ./rides { Recording, Watts }
 import ./stretches { Effort }
-import ./targets
+import ./targets { Band, Target }
 import ./units
 
 // Riding slumps when it's under this share of the rider's par, which is their best hard interval of
 // the ride, or the target if that's less. So someone who is a little low all day hasn't faded.
-const slump_share = 0.95
+const slump_percent = 95
+const slump_share = F64(slump_percent) / 100.0
 
 // Slumps could be chance, unless they add up to this long or one is as deep as this.
 const telling_seconds = 60
@@ -30,10 +34,73 @@ data Sample { second: Size, percent: F64 }
 // The weak end of an interval.
 data Slump { from: Size, seconds: Size, percent: F64 }
 
+// No effort is blamed, and the readings could be the whole plan, or all of it so far, with every
+// effort at 95% of its target or more.
+spec fn could_be_held(found: Review) -> Bool {
+  plan = found.findings.map(finding => finding.target)
+  readings = found.recording.readings
+  (every finding in found.findings { not is_blamed_effort(finding) })
+    and if found.recording.has_ended {
+      following.follows(held(plan), plan.size, readings, readings.size)
+    } else {
+      any at in 0..plan.size {
+        progress.is_riding(held(targets.told_apart(plan)), at, readings)
+      }
+    }
+}
+
 pub fn find(found: Review) -> Fade {
+  // A rider who held every effort is never said to have faded, whatever is lost.
+  claim if could_be_held(found) {
+    result is not :began(onset) or (found.recording.readings.has(none) and not onset.is_certain)
+  }
+
   fade = find_against(found, par(work(found)))
   :began(onset) = fade else return fade
-  :began(Onset { ..onset, is_certain: onset.is_certain and not may_be_due_to_loss(found) })
+  is_held = may_have_held_all(found)
+  if is_held and not found.efforts.has(:unknown) {
+    last = found.findings.last_where(finding => finding.target.interval.kind is :hard)
+    return if last?.outcome == :completed { :steady } else { :unknown }
+  }
+
+  is_certain = onset.is_certain and not is_held and not may_be_due_to_loss(found)
+  :began(Onset { ..onset, is_certain })
+}
+
+fn is_blamed_effort(finding: Finding) -> Bool {
+  finding.target.interval.kind is :hard and finding.outcome is :shortened | :skipped
+}
+
+// A pause or a gap can shift where two efforts are taken to meet, and the weaker one's seconds then
+// look like a slump in the stronger. So this asks the readings, and not the alignment.
+fn may_have_held_all(found: Review) -> Bool {
+  if found.findings.any(is_blamed_effort) { return false }
+  plan = found.findings.map(finding => finding.target)
+  Recording { readings, has_ended } = found.recording
+  if has_ended {
+    spans = found.findings.map(finding => finding.span)
+    following.room(held(plan), readings, found.efforts, spans, has_ended) is :in_full
+  } else {
+    progress.begun_within(plan, held(targets.told_apart(plan)), readings, found.efforts) is not none
+  }
+}
+
+// Narrows each effort's band to the levels that are no slump, whatever the rider's par.
+fn held(plan: [Target]) -> List<Target> {
+  claim result.size == plan.size
+  claim every at, target in result {
+    target.interval == plan[at].interval and every watts: Watts {
+      target.band.has(watts)
+        == (plan[at].band.has(watts)
+          and (target.interval.kind is :easy or 100 * watts >= 95 * plan[at].watts))
+    }
+  }
+
+  plan.map(target => {
+    if target.interval.kind is :easy { return target }
+    low = max(target.band.low, (target.watts * slump_percent).ceil_div(100))
+    Target { ..target, band: Band { ..target.band, low } }
+  })
 }
 
 // A gap can hide a strong finish, flatter the rider's best interval, or upset the timing that shows

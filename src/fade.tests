@@ -1,5 +1,8 @@
 import random
-import ./riding { lose_some, random_plan, review_of, ride, ride_at_leisure, roughen }
+import ./riding {
+  any_plan, jumbled_plan, lose_some, pause_some, random_plan, review_of, ride, ride_at_leisure,
+  roughen,
+}
 
 const repeats = "hard:3m@100 easy:2m@50 ".repeat(4)
 
@@ -81,6 +84,42 @@ test "a fade is still certain when lost readings have no bearing on it" {
   expect fade_of(["1m@200 30s@? 90s@200", "3m@200", "3m@?", "3m@200"]) == "fade none"
   expect fade_of(["1m@200 30s@? 90s@200", "3m@?", "3m@200", "1m@170 5s@? 115s@170"])
     == "fade began interval=7 at=15:00"
+}
+
+const over_unders = "easy:4m@55 {"hard:2m@105 hard:30s@90 ".repeat(7)}easy:4m@50"
+
+fn fade_so_far(script: Str) -> Text {
+  find(review_of(over_unders, ride(script), has_ended: false)).text()
+}
+
+test "a pause among over-unders isn't a fade, and doesn't hide one" {
+  expect fade_so_far("267s@110 86s@210 151s@0 34s@210 30s@180 42s@210 54s@0") == "fade unknown"
+  expect fade_so_far("267s@110 86s@210 151s@0 34s@210 30s@180 120s@186")
+    == "fade possible interval=4 at=9:28"
+}
+
+test "a brief effort that's blended with the one before isn't a fade" {
+  expect find(review_of("hard:30s@95 hard:5s@110", ride("30s@190 5s@220"))) == :steady
+}
+
+test "a reading lost in a pause doesn't make a fade begin for a rider who held everything" {
+  plan = "hard:8s@80 easy:60s@77 hard:45s@115 hard:5s@130"
+  script = "2s@160 40s@0 6s@160 230s@154 32s@0 5s@? 157s@0 58s@154 45s@230 5s@260"
+  expect find(review_of(plan, ride(script))) is not :began(Onset { is_certain: true, .. })
+}
+
+test "a rider who holds every effort doesn't fade, whatever the plan, the pauses and the losses" (
+  seed: u64,
+) {
+  var rng = random.new(seed)
+  plan = if rng.below(2) == 0 { any_plan(edit rng) } else { jumbled_plan(edit rng) }
+  parts = ride_at_leisure(edit rng, plan)
+  var whole = pause_some(edit rng, parts).flat_map(part => part)
+  has_ended = rng.below(2) == 0
+  if not has_ended { whole.truncate(1 + rng.below(whole.size)) }
+  expect find(review_of(plan, whole, has_ended)) is not :began(_)
+  expect find(review_of(plan, lose_some(edit rng, whole), has_ended))
+    is not :began(Onset { is_certain: true, .. })
 }
 
 test "noise isn't a fade, and doesn't hide one" {

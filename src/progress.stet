@@ -45,7 +45,22 @@ pub fn intervals_begun(plan: [Target], readings: [Watts?], efforts: [Effort]) ->
     }
   }
 
-  distinct = targets.told_apart(plan)
+  begun_within(plan, targets.told_apart(plan), readings, efforts)
+}
+
+// Does the same with each interval's band taken from `distinct`. What counts as a rest between them
+// still comes from `plan`.
+pub fn begun_within(
+  plan: [Target],
+  distinct: [Target],
+  readings: [Watts?],
+  efforts: [Effort],
+) -> Size? {
+  require distinct.size == plan.size
+  claim every at in 0..plan.size {
+    if is_riding(distinct, at, readings) { result is some(begun) and begun <= at + 1 }
+  }
+
   var can_start = List.filled_by(readings.size + 1, second => second == 0)
   for at, target in distinct {
     invariant every to in 0..=readings.size {

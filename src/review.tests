@@ -569,10 +569,6 @@ test "under way, a rider who keeps to the plan isn't blamed or given what's stil
   found = review_of(plan, readings, has_ended: false)
   expect found.findings.all(finding => finding.outcome is :completed | :unknown)
   expect_rest_to_come(found, starts_of(parts))
-
-  // Among over-unders, a pause can shift where efforts are taken to meet, which looks like a slump.
-  may_shift = found.findings[2].target.interval.kind is :hard and readings.has(0)
-  if may_shift { return }
   expect fade.find(found) is not :began(onset) or (readings.has(none) and not onset.is_certain)
 }
 
