@@ -3,6 +3,7 @@
 ## Open questions
 - **Does a ride have room for the plan if one effort ran over by as much as another was short?** Assumed so, where they're back to back and each one's power counts for the other. The ride could then be the whole plan, so rule 7 wins over rule 11, and a reading lost in the warm-up makes the short effort `unknown`.
 - **Under way, is an effort shortened if the rider eases off when the next effort should follow with no rest?** Assumed not yet, since they may go on with it. It's `unknown` until a later interval is matched or the ride ends.
+- **How far does rule 8 go for a rider who really cut an effort short?** A gap can change which effort is taken to be the short one, and so whether the rider recovered. The fade is looked for again with the gaps filled in two ways, but not in every way. So about 1 in 500 made-up rides that lose readings and say `fade began` wouldn't have said so whole. One is `hard:45s@130 hard:8s@85 hard:20s@140`, ridden for 9 seconds, then in full, with 10 seconds lost from the 11th. The only sure cure that I know is to call every fade `possible` once anything is lost, which would undo the reports that rule 11 asks for.
 
 ## Rules that must always hold
 1. My intervals are matched in the order that the coach planned them.
@@ -37,4 +38,5 @@
 - Under way, a missing effort that could be either in a gap or still to come is still to come. An effort that's still going on, or paused, may yet be as long as any other.
 - A ride under way has kept to the plan if each interval so far could have been completed, at a power that's nearer to its target than to any unlike effort's that comes later or just before. An effort may run on for half as long again, or halfway to the length of a longer one. Then an interval that would be skipped or shortened is unknown.
 - A hard interval isn't held if it's skipped or shortened, or ends under 95% of the rider's best one that ride (or of the target, if that's less). Low power alone is a fade only if it lasts a minute in all, or falls under 90%.
-- A fade is only `possible` if it isn't found again with each gap filled as the plan asked, or if an effort is unknown and there was room to ride it unheard after the last one.
+- A fade is only `possible` if it isn't found again with each gap filled as the plan asked, and again with each filled at the next level that was seen. So it is if an effort is unknown and there was room to ride it unheard after the last one.
+- If no effort is skipped or shortened, and the ride could be the plan so far with every effort at 95% of its target or more, there's no fade. If any reading is lost, there may be a `possible` one.

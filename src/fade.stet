@@ -104,11 +104,27 @@ fn held(plan: [Target]) -> List<Target> {
 }
 
 // A gap can hide a strong finish, flatter the rider's best interval, or upset the timing that shows
-// which effort was skipped. So a fade has to be found again with the gaps filled in their favor.
+// which effort was skipped. So a fade has to be found again with the gaps filled as the plan
+// asked, and again with them filled as the rider was next seen to ride.
 fn may_be_due_to_loss(found: Review) -> Bool {
   if not found.efforts.has(:unknown) { return false }
-  may_have_ended_unseen(found)
-    or find_against(found.with_gaps_filled(), lowest_par(found)) is not :began(_)
+  if may_have_ended_unseen(found) { return true }
+  filled = found.with_gaps_filled()
+  if find_against(filled, lowest_par(found)) is not :began(_) { return true }
+
+  // A review takes a while, and most gaps are filled alike both ways.
+  bridged = found.bridged_readings()
+  not are_alike(bridged, filled.recording.readings)
+    and find_against(found.with_readings(bridged), lowest_par(found)) is not :began(_)
+}
+
+fn are_alike(readings: [Watts?], others: [Watts?]) -> Bool {
+  for second, reading in readings {
+    (watts, other) = (reading else 0, others[second] else 0)
+    if 100 * (watts - other).abs() > targets.like_leeway * other { return false }
+  }
+
+  true
 }
 
 // If an effort is unaccounted for, it may have come after the one that's taken to be the last.

@@ -80,6 +80,26 @@ test "a gap that upsets which effort was skipped isn't a fade" {
     == "fade possible interval=4"
 }
 
+test "a gap that upsets which of several efforts was short isn't a fade" {
+  (plan, before, lost, after) = each(
+    (
+      "easy:4m@55 {"hard:60s@105 hard:120s@90 ".repeat(2)}easy:4m@50",
+      "530s@110 12s@210 13s@0 48s@210 120s@180 19s@210 202s@0 10s@210 38s@180 75s@0",
+      "3s@0",
+      "152s@0 66s@180 240s@100",
+    ),
+    (
+      "easy:4m@55 {"hard:90s@105 hard:60s@90 ".repeat(2)}easy:4m@50",
+      "403s@110 90s@210 60s@180 9s@210 34s@180",
+      "9s@180",
+      "17s@180 203s@100",
+    ),
+  )
+  expect find(review_of(plan, ride("{before} {lost} {after}"))) == :steady
+  expect find(review_of(plan, ride("{before} {ride(lost).size}s@? {after}")))
+    is not :began(Onset { is_certain: true, .. })
+}
+
 test "a fade is still certain when lost readings have no bearing on it" {
   expect fade_of(["1m@200 30s@? 90s@200", "3m@200", "3m@?", "3m@200"]) == "fade none"
   expect fade_of(["1m@200 30s@? 90s@200", "3m@?", "3m@200", "1m@170 5s@? 115s@170"])

@@ -261,6 +261,28 @@ pub fn Review.with_gaps_filled(self) -> Review {
   review_against(plan, @setting, Recording { readings, has_ended: @recording.has_ended })
 }
 
+// Returns the readings as if the rider were already at their next level throughout each gap. A gap
+// at the end carries on from before it.
+pub fn Review.bridged_readings(self) -> List<Watts?> {
+  var readings = copy @recording.readings
+  var next = @efforts.last_where(effort => effort is not :unknown) else :paused
+  for second, effort in reverse @efforts {
+    if effort is :unknown {
+      readings[second] = if next is :steady(watts) { watts } else { 0 }
+    } else {
+      next = effort
+    }
+  }
+
+  readings
+}
+
+// Reviews other readings against the same plan. This too is only for testing a conclusion.
+pub fn Review.with_readings(self, take readings: List<Watts?>) -> Review {
+  plan = @findings.map(finding => finding.target)
+  review_against(plan, @setting, Recording { readings, has_ended: @recording.has_ended })
+}
+
 fn review_against(plan: [Target], setting: Setting, recording: Recording) -> Review {
   claim if recording.has_ended
       and not recording.readings.has(none)
