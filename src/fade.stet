@@ -49,18 +49,56 @@ spec fn could_be_held(found: Review) -> Bool {
     }
 }
 
+spec fn is_sound(onset: Onset, findings: [Finding]) -> Bool {
+  onset.interval < findings.size
+    and findings[onset.interval].target.interval.kind is :hard
+    and every finding in findings[onset.interval..] {
+      if onset.is_certain and finding.target.interval.kind is :hard {
+        finding.outcome is not :unknown
+      }
+    }
+}
+
+fn last_effort(findings: [Finding]) -> Finding? {
+  findings.last_where(finding => finding.target.interval.kind is :hard)
+}
+
+spec fn ends_short(findings: [Finding]) -> Bool {
+  last_effort(findings) is some(last) and last.outcome is :shortened | :skipped
+}
+
+spec fn is_all_known(found: Review) -> Bool {
+  found.recording.has_ended and not found.recording.readings.has(none)
+}
+
 pub fn find(found: Review) -> Fade {
   // A rider who held every effort is never said to have faded, whatever is lost.
   claim if could_be_held(found) {
     result is not :began(onset) or (found.recording.readings.has(none) and not onset.is_certain)
   }
 
+  // A fade begins at an effort, and is only certain if no effort from there on is unknown.
+  claim if result is :began(onset) { is_sound(onset, found.findings) }
+
+  // A rider whose last effort was skipped or shortened has faded, and with nothing lost it's
+  // certain.
+  claim if ends_short(found.findings) {
+    result is :began(onset) and (onset.is_certain or not is_all_known(found))
+  }
+
+  // `fade none` needs the last effort to have been completed.
+  claim if result is :steady and last_effort(found.findings) is some(last) {
+    last.outcome is :completed
+  }
+
+  // An ended ride with nothing lost leaves no doubt.
+  claim if is_all_known(found) { result is :steady | :began(Onset { is_certain: true, .. }) }
+
   fade = find_against(found, par(work(found)))
   :began(onset) = fade else return fade
   is_held = may_have_held_all(found)
   if is_held and not found.efforts.has(:unknown) {
-    last = found.findings.last_where(finding => finding.target.interval.kind is :hard)
-    return if last?.outcome == :completed { :steady } else { :unknown }
+    return if last_effort(found.findings)?.outcome == :completed { :steady } else { :unknown }
   }
 
   is_certain = onset.is_certain and not is_held and not may_be_due_to_loss(found)
@@ -138,9 +176,17 @@ fn may_have_ended_unseen(found: Review) -> Bool {
 }
 
 fn find_against(found: Review, par: F64) -> Fade {
+  claim if result is :began(onset) { is_sound(onset, found.findings) }
+
   work = work(found)
   var onset: (Size, Size?)? = none, slumped_seconds = 0, is_telling = false, is_certain = true
   for at, finding in reverse found.findings {
+    invariant onset is not some((first, _))
+      or (at <= first < found.findings.size and found.findings[first].target.interval.kind is :hard)
+    invariant every later in found.findings[at..] {
+      if is_certain and later.target.interval.kind is :hard { later.outcome is not :unknown }
+    }
+
     if finding.target.interval.kind is :easy { continue }
     slump = slump(work[at], finding.target.interval.seconds, par * slump_share)
     match finding.outcome {
