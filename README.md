@@ -61,7 +61,7 @@ Lost readings elsewhere don't hide a short effort. If the ride has no room for e
 
 Until a ride ends, readings can't tell a skipped effort from a long rest. So a missing hard interval is taken to be still to come, if the efforts that were seen can take earlier numbers. It's `unknown`, and so is every interval after it, and none of them is matched with any riding. An effort that was cut short is still `shortened`, and an interval that was passed over for an unlike effort is still `skipped`. But a real skip among like efforts only shows once the ride has ended.
 
-The few seconds that a pause cuts off from an interval may be dropped. In an ended ride with nothing lost, that can make the interval `shortened`, as when a one-minute rest is ridden for 7 seconds and then, after a long pause, for 53. Under way, it's `unknown` instead. Among back-to-back efforts, the seconds may go to the next one, which can look like a fade.
+The few seconds that a pause cuts off from an interval may be dropped. In an ended ride with nothing lost, that can make the interval `shortened`, as when a one-minute rest is ridden for 7 seconds and then, after a long pause, for 53. Under way, it's `unknown` instead. Among back-to-back efforts, the seconds may go to the next one, which can look like a fade. None of this happens to a rider whose readings show every interval in full and on target.
 
 The last line is `fade none`, `fade began …`, or if lost readings leave it in doubt, `fade possible …` or `fade unknown`. A fade is the point from which no hard interval was held again. NOTES.md has the thresholds.
 
@@ -93,19 +93,43 @@ A datagram is text, of up to 1,400 bytes:
 - The reply is `MAC OK` once the datagram is on disk, or `MAC ERR word`. A wrong MAC gets no reply. After silence or `ERR down`, send it again. Order, repeats and delays don't matter.
 
 ## Limits
-A name is up to 32 lower-case letters, digits and hyphens. A ride lasts up to 8 hours, with readings up to 4,000 W. A workout has up to 200 intervals, each of at least 5 seconds and up to 500%. A fitness setting is 20 to 1,000 W. There's room for 10,000 workouts, 10,000 riders and 20,000 rides each. The largest report takes about 0.2 s and 40 MB, or 0.5 s if it has both a gap and a fade. For an open ride, those times are 0.5 s and 0.7 s.
+A name is up to 32 lower-case letters, digits and hyphens. A ride lasts up to 8 hours, with readings up to 4,000 W. A workout has up to 200 intervals, each of at least 5 seconds and up to 500%. A fitness setting is 20 to 1,000 W. There's room for 10,000 workouts, 10,000 riders and 20,000 rides each. The largest report takes about 0.2 s and 40 MB, or 0.5 s if it has both a gap and a fade. For an open ride, those times are 0.5 s and 0.8 s. With a fade, a gap that ends away from its planned power takes up to half as long again.
 
 ## What's proved
-These hold for every review of a ride that the server finishes:
+Each proof is about calls that finish, so none rules out a panic. An *effort* is a hard interval. A reading is *clearly on target* if it counts for its interval, and is nearer to that target than to an unlike effort's.
+
+**The review**
 - Matched intervals are in the plan's order, and no second belongs to two of them.
-- Each target is the planned share of the latest fitness setting that isn't after the given day. Passing in the ride's own day and the rider's own settings is only tested.
+- Each target is the planned share of the rider's own latest fitness setting that isn't after the ride's day. `REPORT` reviews the saved readings of the ride that was asked for, against that rider's plan for that day.
 - A second is unknown exactly when its reading is lost, and paused exactly when the bike read zero. The stretches cover the whole ride, and none mixes those kinds.
-- Within an interval, the unknown time is exactly the lost readings, and they aren't counted as anything else.
-- An interval is only completed by riding that was seen, and never by lost readings.
+- An interval is completed exactly when enough of its seconds were seen to be on target, so never by lost readings. It's only skipped if none were. An ended ride with nothing lost leaves no interval unknown.
+- If an ended ride with nothing lost has every interval in full and in order, with each reading clearly on target, then all are completed. Pauses may come anywhere, and any riding between the intervals.
 - If any reading is lost, and the ride could be every interval in order, each on target for its whole time or longer, with pauses anywhere, then none is called skipped or shortened.
-- If an open ride could be every interval so far in full and in order, with longer easy intervals and pauses anywhere, then none is called skipped or shortened, whatever is lost. The next effort and all after it are unknown, and matched with nothing. That's for efforts of just their planned length, with every reading on target and nearer to it than to an unlike effort's. Noisy readings, efforts that run over and extra rests between back-to-back efforts are only tested, and noise still brings a rare false verdict.
+- If an open ride could be every interval so far in full and in order, with longer easy intervals and pauses anywhere, then none is called skipped or shortened, whatever is lost. The next effort and all after it are unknown, and matched with nothing. That's for efforts of just their planned length, with every reading clearly on target.
+- In any open ride, the effort after the last one that was matched is unknown and matched with nothing, and so is every interval after it. For a rider who has left the plan, which efforts get matched is only tested.
 - An interval isn't called skipped or shortened if the rest of it would fit in the readings lost between its matched neighbors, or if the ride is open and nothing later was matched.
+- If an ended ride has no room for the whole plan, and loses readings only before its first matched effort, then an effort is called short or skipped if those readings couldn't complete it, or be an attempt at a missing one. That the right riding is matched with it is only tested, as is the same rule for an open ride.
 
-**Checked on every write:** a saved reading is never changed or removed.
+**The report**
+- Every interval has one line, in the plan's order, and no line's time overlaps or comes before an earlier line's.
+- Every lost reading is in some line. A line's unknown time is exactly its lost readings, and isn't counted as anything else. A `pause` line is nothing but zeros, and an `unknown` line nothing but lost readings.
+- The reply has each of those lines, and the text of each gives its unknown time. The rest of the wording, the averages and the last line of an open ride's times are only tested.
 
-**Only tested:** that the alignment is the one that a coach would pick, which gap a missing effort is put in and how the others are numbered, what's still to come for a rider who has left the plan, that lost readings don't hide a short effort, which power is on target, the levels of the stretches, the fade and that lost readings don't cause one, the report's text and its lines between intervals, both protocols and their sign-in, and that confirmed writes survive a crash. The tests' rides are made up, so the thresholds haven't met a real bike.
+**The fade**
+- If no effort is called short or skipped, and the ride could be the plan, or all of it so far, with each effort's readings at 95% of its target or more, the report never says `fade began`, whatever is lost. With nothing lost, it doesn't say `fade possible` either. "Could be" is as above.
+- It never says `fade began` if an effort from that point on is unknown, or `fade none` unless the last effort was completed.
+- If the last effort is skipped or shortened, there's a fade. An ended ride with nothing lost always gets `fade none` or `fade began`.
+- Which low power is a fade, and where it begins, are only tested. So is the rule that lost readings don't cause a fade for a rider who was short or weak somewhere, and NOTES.md gives a rare case where they still do.
+
+**Saved readings**
+- No change to the store alters or removes a reading, removes or shrinks a ride, changes an ended ride's length or reopens it, or saves a reading outside its ride. These are also checked at each write.
+- A signed, well-formed datagram is taken unless it passes a limit or contradicts what's saved. Its readings are then in its ride, and a ride reads back just as it's saved.
+- A bike is only told `OK` once the store has committed that change. That the store keeps it through a crash is the library's promise, which is only tested here.
+
+**Who may do what**
+- No command runs until the library has accepted a token on that connection, and nothing else on the coach's port can look at saved data.
+- No command adds to a ride or changes one. A datagram changes nothing but its own rider's rides, and only if its MAC matches that rider's current key.
+- A bike is only sent its own MAC and a fixed word, which doesn't depend on another rider's readings, rides or key. Whoever holds a rider's key can still test guesses at that rider's readings, by whether they get `ERR conflict`.
+- The proofs take the library's word for tokens, HMAC and the store, and say nothing of timing. That a wrong MAC gets no reply is only tested.
+
+**Only tested,** besides what's named above: that the alignment is the one that a coach would pick, which gap a missing effort is put in and how the others are numbered, how wide the range of power that's on target is, the levels of the stretches, and the parsing of both protocols. So are noisy readings, efforts that run over under way, and extra rests between back-to-back efforts. Noise still brings a rare false verdict, and more often where brief intervals are close to each other in power. The tests' rides are made up, so the thresholds haven't met a real bike.
