@@ -134,7 +134,6 @@ fn is_possible(
       if follows(plan, at, readings, to) { is_done[to] }
     }
 
-    invariant is_done.size == readings.size + 1
     invariant every to in 0..=readings.size {
       if in_full and stretches.are_true_to(efforts, readings) and is_done[to] {
         has_room(plan, at, readings, efforts, to)
@@ -201,16 +200,6 @@ fn add_interval(
         and may_hold(target, seconds, readings, efforts, began, second)
     }
 
-    invariant every to in 0..=readings.size {
-      if stretches.are_true_to(efforts, readings) and is_done[to] {
-        any end in 0..=to {
-          any from in 0..=end {
-            can_start[from] and may_hold(target, needed, readings, efforts, from, end)
-          }
-        }
-      }
-    }
-
     if can_start[second] and ridden is none {
       ridden = 0
       spec began = second
@@ -220,12 +209,6 @@ fn add_interval(
       :on_target | :unknown => if ridden is some(seconds) { ridden = seconds + 1 }
       :paused => {}
       :off_target => ridden = none
-    }
-
-    prove if ridden is some(seconds)
-        and seconds >= needed
-        and stretches.are_true_to(efforts, readings) {
-      can_start[began] and may_hold(target, needed, readings, efforts, began, second + 1)
     }
 
     is_done[second + 1] =

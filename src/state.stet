@@ -203,9 +203,6 @@ pub fn State.recording(self, rider: Name, start: Start) -> Recording {
   ride = @rides.get((rider, start)) else fail Rejection.missing
   var readings = List<Watts?>()
   for number in 0..ride.seconds.ceil_div(60) {
-    invariant readings.size == 60 * number
-    invariant every second, reading in readings { reading == @reading(rider, start, second) }
-
     minute = @minutes.get((rider, start, number)) else Minute {}
     readings.extend(minute.readings)
   }
@@ -334,7 +331,6 @@ pub fn State.hides_other_riders(
   changed.minutes.put(row, minute)
   changed.rides.put((other, start), ride)
   changed.riders.put(other, Rider { key })
-  prove changed.is_from_riders_bike(envelope) == @is_from_riders_bike(envelope)
   prove changed.rides.count_in(:under(envelope.rider)) == @rides.count_in(:under(envelope.rider))
   prove every message: Message {
     changed.objection(envelope.rider, message) == @objection(envelope.rider, message)

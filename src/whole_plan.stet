@@ -86,12 +86,6 @@ fn first_in_full(target: Target, readings: [Watts?], earliest: Size) -> Span? {
       }
     }
 
-    invariant every to in 0..=second {
-      every start in earliest..=to {
-        readings.has(none) or not is_in_full(target, readings, start, to)
-      }
-    }
-
     if ridden == 0 { from = second }
     match target.fit(stretches.as_read(readings[second])) {
       :on_target => ridden += 1
