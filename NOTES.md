@@ -4,7 +4,7 @@
 - **Does a ride have room for the plan if one effort ran over by as much as another was short?** Assumed so, where they're back to back and each one's power counts for the other. The ride could then be the whole plan, so rule 7 wins over rule 11, and a reading lost in the warm-up makes the short effort `unknown`.
 - **Under way, is an effort shortened if the rider eases off when the next effort should follow with no rest?** Assumed not yet, since they may go on with it. It's `unknown` until a later interval is matched or the ride ends.
 - **How far does rule 8 go for a rider who really cut an effort short?** A gap can change which effort is taken to be the short one, and so whether the rider recovered. The fade is looked for again with the gaps filled in two ways, but not in every way. So about 1 in 500 made-up rides that lose readings and say `fade began` wouldn't have said so whole. One is `hard:45s@130 hard:8s@85 hard:20s@140`, ridden for 9 seconds, then in full, with 10 seconds lost from the 11th. The only sure cure that I know is to call every fade `possible` once anything is lost, which would undo the reports that rule 11 asks for.
-- **Under way, is an effort with a long stop in it one effort or two?** If the stop is about as long as the planned rest, the readings are the same as two short efforts with a stop between them. For a rider who has kept to the plan it's one. For a rider who has left it, it's assumed to be two, so that a short effort is still reported. If it was really one, an interval that follows the next effort can be called completed early, against rule 10. One is `easy:4m@55 hard:30s@160 easy:70s@55 hard:30s@160 easy:4m@50`, with a warm-up of 165 seconds and a stop of 102 after 22 seconds of the first effort.
+- **Under way, is an effort with a long stop in it one effort or two?** If the stop is about as long as the planned rest, the readings are the same as two short efforts with a stop between them. For a rider who has kept to the plan it's one. For a rider who has left it, it's assumed to be two, so that a short effort is still reported. If it was really one, an interval that follows the next effort can be called completed early, against rule 10. One is `easy:4m@55 hard:30s@160 easy:70s@55 hard:30s@160 easy:4m@50`, with a warm-up of 165 seconds, a stop of 102 after 22 seconds of the first effort, and then a rest of four minutes, which is taken for the cool-down.
 - **May a bike learn that it contradicts a saved reading?** Assumed so, since it needs to know that a datagram wasn't taken. But whoever holds the key can then test guesses at that rider's readings, which bends rule 6.
 
 ## Rules that must always hold

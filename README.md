@@ -61,7 +61,7 @@ Lost readings elsewhere don't hide a short effort. If the ride has no room for e
 
 Until a ride ends, readings can't tell a skipped effort from a long rest. So a missing hard interval is taken to be still to come, if the efforts that were seen can take earlier numbers. It's `unknown`, and so is every interval after it, and none of them is matched with any riding. An effort that was cut short is still `shortened`, and an interval that was passed over for an unlike effort is still `skipped`. But a real skip among like efforts only shows once the ride has ended.
 
-The few seconds that a pause cuts off from an interval may be dropped. In an ended ride with nothing lost, that can make the interval `shortened`, as when a one-minute rest is ridden for 7 seconds and then, after a long pause, for 53. Under way, it's `unknown` instead. Among back-to-back efforts, the seconds may go to the next one, which can look like a fade. None of this happens to a rider whose readings show every interval in full and on target.
+The few seconds that a pause cuts off from an interval may be dropped. In an ended ride with nothing lost, that can make the interval `shortened`, as when a one-minute rest is ridden for 7 seconds and then, after a long pause, for 53. Under way, it's `unknown` instead. Among back-to-back efforts, the seconds may go to the next one, which can look like a fade. Neither the false verdict nor the false fade happens if the readings show every interval in full and at its target.
 
 The last line is `fade none`, `fade began …`, or if lost readings leave it in doubt, `fade possible …` or `fade unknown`. A fade is the point from which no hard interval was held again. NOTES.md has the thresholds.
 
@@ -113,7 +113,7 @@ Each proof is about calls that finish, so none rules out a panic. An *effort* is
 **The report**
 - Every interval has one line, in the plan's order, and no line's time overlaps or comes before an earlier line's.
 - Every lost reading is in some line. A line's unknown time is exactly its lost readings, and isn't counted as anything else. A `pause` line is nothing but zeros, and an `unknown` line nothing but lost readings.
-- The reply has each of those lines, and the text of each gives its unknown time. The rest of the wording, the averages and the last line of an open ride's times are only tested.
+- The reply has each of those lines, and the text of each gives its unknown time. The rest of the wording, the averages and the line for an open ride's unheard end are only tested.
 
 **The fade**
 - If no effort is called short or skipped, and the ride could be the plan, or all of it so far, with each effort's readings at 95% of its target or more, the report never says `fade began`, whatever is lost. With nothing lost, it doesn't say `fade possible` either. "Could be" is as above.
@@ -129,7 +129,7 @@ Each proof is about calls that finish, so none rules out a panic. An *effort* is
 **Who may do what**
 - No command runs until the library has accepted a token on that connection, and nothing else on the coach's port can look at saved data.
 - No command adds to a ride or changes one. A datagram changes nothing but its own rider's rides, and only if its MAC matches that rider's current key.
-- A bike is only sent its own MAC and a fixed word, which doesn't depend on another rider's readings, rides or key. Whoever holds a rider's key can still test guesses at that rider's readings, by whether they get `ERR conflict`.
+- A bike is only sent its own MAC and a fixed word. Whether its datagram is refused, and why, doesn't depend on another rider's readings, rides or key, unless the store itself fails. Whoever holds a rider's key can still test guesses at that rider's readings, by whether they get `ERR conflict`.
 - The proofs take the library's word for tokens, HMAC and the store, and say nothing of timing. That a wrong MAC gets no reply is only tested.
 
 **Only tested,** besides what's named above: that the alignment is the one that a coach would pick, which gap a missing effort is put in and how the others are numbered, how wide the range of power that's on target is, the levels of the stretches, and the parsing of both protocols. So are noisy readings, efforts that run over under way, and extra rests between back-to-back efforts. Noise still brings a rare false verdict, and more often where brief intervals are close to each other in power. The tests' rides are made up, so the thresholds haven't met a real bike.
