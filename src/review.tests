@@ -72,6 +72,13 @@ test "sprints and over-unders are found through noise" {
   }
 }
 
+test "brief efforts that are close to their rests are found, even if the cool-down is cut short" {
+  plan = "easy:10m@55 {"hard:30s@105 easy:30s@95 ".repeat(4)}easy:5m@50"
+  script = "10m@110 {"30s@210 30s@190 ".repeat(4)}299s@100"
+  expect summary(plan, script)
+    == "++++++++++ 10:00-10:30 11:00-11:30 12:00-12:30 13:00-13:30 fade none"
+}
+
 test "an interval is completed at nine tenths of its time" {
   expect marks(review_of("hard:100s@100", ride("90s@200"))) == "+"
   expect marks(review_of("hard:100s@100", ride("89s@200"))) == "<"
