@@ -461,6 +461,30 @@ test "with nothing lost, a rider who did it all in their own time has completed 
   }
 }
 
+// The cool-down is short, so only the alignment can give the rider their due.
+test "each effort is found where it was ridden, however brief and close to its neighbors it is" (
+  seed: u64,
+) {
+  var rng = random.new(seed)
+  threshold = 100 + rng.below(300)
+  (low, step) = (70 + rng.below(30), 8 + rng.below(20))
+  (work, rest) = (5 + rng.below(90), 5 + rng.below(90))
+  pair = "hard:{work}s@{low + step} {["easy", "hard"][rng.below(2)]}:{rest}s@{low} "
+  plan = "easy:4m@45 {pair.repeat(1 + rng.below(6))}hard:{work}s@{low + step} easy:4m@40"
+
+  var parts = targets.for_rider(workouts.parse(plan.words().list()), threshold)
+    .map(target => List<Watts?>.filled(target.interval.seconds, target.watts))
+  parts[parts.size - 1].truncate(rng.below(240))
+  starts = starts_of(parts)
+  found = review_of(plan, parts.flat_map(part => part), threshold: threshold)
+  for at in 1..parts.size - 1 {
+    expect found.findings[at].outcome is :completed
+    expect found.findings[at].span == Span { from: starts[at], to: starts[at + 1] }
+  }
+
+  expect fade.find(found) is :steady
+}
+
 test "the efforts around a gap keep their true numbers, even if one of them was short" (seed: u64) {
   var rng = random.new(seed)
   plan = random_plan(edit rng, 1)

@@ -1,7 +1,7 @@
 // Makes up rides for the tests.
 import random
 import time { Date }
-import ./fitness { Setting }
+import ./fitness { Setting, Threshold }
 import ./review { Review }
 import ./rides { Recording, Watts }
 import ./workouts
@@ -39,9 +39,14 @@ pub fn roughen(readings: [Watts?], seed: u64) -> List<Watts?> {
 
 pub const today = Date { year: 2027, month: 1, day: 7 }
 
-// With a threshold of 200 W, the watts are twice the percentage.
-pub fn review_of(plan: Str, readings: List<Watts?>, has_ended: Bool = true) -> Review {
-  history = [Setting { day: today, threshold: 200 }]
+// With the usual threshold, the watts are twice the percentage.
+pub fn review_of(
+  plan: Str,
+  readings: List<Watts?>,
+  has_ended: Bool = true,
+  threshold: Threshold = 200,
+) -> Review {
+  history = [Setting { day: today, threshold }]
   review.review(workouts.parse(plan.words().list()), history, today, Recording {
     readings,
     has_ended,
