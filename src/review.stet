@@ -324,7 +324,7 @@ fn review_against(plan: [Target], setting: Setting, recording: Recording) -> Rev
 }
 
 fn review_by_levels(plan: [Target], setting: Setting, recording: Recording) -> Review {
-  efforts = stretches.efforts(recording.readings)
+  efforts = stretches.efforts(recording.readings, targets.steps(plan))
 
   begun = if recording.has_ended {
     none

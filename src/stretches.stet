@@ -1,5 +1,5 @@
 // Divides a ride into stretches of steady effort, pauses and lost readings.
-import ./levels
+import ./levels { Step }
 import ./rides { Watts }
 import ./units { clock_text }
 
@@ -31,11 +31,11 @@ pub spec fn are_true_to(efforts: [Effort], readings: [Watts?]) -> Bool {
   }
 }
 
-// Returns the effort in each second.
-pub fn efforts(readings: [Watts?]) -> List<Effort> {
+// Returns the effort in each second. `expected` has the changes of level that a plan asks for.
+pub fn efforts(readings: [Watts?], expected: [Step] = []) -> List<Effort> {
   claim are_true_to(result, readings)
 
-  smoothed = smooth_pedaling(readings)
+  smoothed = smooth_pedaling(readings, expected)
   List<Effort>.filled_by(readings.size, second => match readings[second] {
     none => :unknown
     some(0) => :paused
@@ -51,10 +51,10 @@ pub table as_read(reading: Watts?) -> Effort {
 }
 
 // Returns the level of each second in which the rider pedaled. The other items mean nothing.
-fn smooth_pedaling(readings: [Watts?]) -> List<Watts> {
+fn smooth_pedaling(readings: [Watts?], expected: [Step]) -> List<Watts> {
   var smoothed = List<Watts>.filled(readings.size, 0)
   for spell in spells_of_pedaling(readings) {
-    means = levels.smooth(spell.map(((_, watts)) => watts))
+    means = levels.smooth(spell.map(((_, watts)) => watts), expected)
     for at, (second, _) in spell { smoothed[second] = means[at] }
   }
 

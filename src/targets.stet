@@ -1,5 +1,6 @@
 // Turns a workout into watts for one rider, and says which efforts count toward each interval.
 import ./fitness { Threshold, target_watts }
+import ./levels { Level, Step }
 import ./stretches { Effort }
 import ./workouts { Interval, Workout }
 
@@ -73,6 +74,19 @@ pub fn for_rider(workout: Workout, threshold: Threshold) -> List<Target> {
     band: band(workout.intervals, at, threshold),
   })
 }
+
+// Returns the change of level at the start and end of each effort.
+pub fn steps(plan: [Target]) -> List<Step> {
+  var found = List<Step>()
+  for at in 1..plan.size {
+    if plan[at - 1].interval.kind is :easy and plan[at].interval.kind is :easy { continue }
+    found.push(Step { before: plan[at - 1].level(), after: plan[at].level() })
+  }
+
+  found
+}
+
+fn Target.level(self) -> Level { Level { watts: @watts, seconds: @interval.seconds } }
 
 // A band stops halfway to the neighboring intervals of the other kind. So even in a workout whose
 // rests are nearly as hard as its efforts, riding one doesn't count as the other.
