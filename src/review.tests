@@ -79,6 +79,28 @@ test "brief efforts that are close to their rests are found, even if the cool-do
     == "++++++++++ 10:00-10:30 11:00-11:30 12:00-12:30 13:00-13:30 fade none"
 }
 
+test "of two efforts at one power, it's the second that a rider who gives up has cut short" {
+  plan = "easy:10m@55 hard:10m@95 hard:10m@95 easy:5m@50"
+  expect summary(plan, "10m@110 14m@190 5m@100")
+    == "++<+ 10:00-20:00 20:00-24:00 fade began interval=3 at=24:00"
+
+  // The second could be taken for all of this, but it still has to wait its turn.
+  expect summary("easy:10m@55 hard:5m@100 hard:10m@100", "10m@110 8m@200")
+    == "++< 10:00-15:00 15:00-18:00 fade began interval=3 at=18:00"
+}
+
+test "a short cool-down doesn't take the time of the rest before it" {
+  (rest, script, expected) = each(
+    ("3m@50", "460s@100", "++++"),
+    ("3m@50", "6m@100", "+++<"),
+    ("3m@50", "4m@100", "+++<"),
+    ("10s@40", "10s@80 280s@100", "++++"),
+    ("2m@40", "6m@100", "+++<"),
+  )
+  plan = "easy:5m@55 hard:1m@150 easy:{rest} easy:5m@50"
+  expect marks(review_of(plan, ride("5m@110 1m@300 {script}"))) == expected
+}
+
 test "an interval is completed at nine tenths of its time" {
   expect marks(review_of("hard:100s@100", ride("90s@200"))) == "+"
   expect marks(review_of("hard:100s@100", ride("89s@200"))) == "<"
