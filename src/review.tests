@@ -2,8 +2,8 @@ import random
 import ./fade
 import ./rides { Watts }
 import ./riding {
-  any_plan, jumbled_plan, lose_some, pause_some, random_plan, review_of, ride, ride_at_leisure,
-  roughen, starts_of, today,
+  any_plan, jumbled_plan, lose_some, pause_some, random_blocks, random_plan, review_of, ride,
+  ride_at_leisure, roughen, starts_of, today,
 }
 import ./units
 
@@ -505,6 +505,25 @@ test "each effort is found where it was ridden, however brief and close to its n
   }
 
   expect fade.find(found) is :steady
+}
+
+test "a rider who keeps to the plan and then gives up has completed just what they rode" (
+  seed: u64,
+) {
+  var rng = random.new(seed)
+  for plan in [any_plan(edit rng), random_blocks(edit rng)] {
+    intervals = workouts.parse(plan.words().list()).intervals
+    parts = intervals.map(interval => List<Watts?>.filled(interval.seconds, 2 * interval.percent))
+    starts = starts_of(parts)
+    seconds = rng.below(starts[parts.size])
+    found = review_of(plan, parts.flat_map(part => part)[..seconds])
+    for at, finding in found.findings {
+      if starts[at + 1] <= seconds { expect finding.outcome is :completed }
+      if starts[at] >= seconds and finding.target.interval.kind is :hard {
+        expect finding.outcome is not :completed
+      }
+    }
+  }
 }
 
 test "the efforts around a gap keep their true numbers, even if one of them was short" (seed: u64) {

@@ -72,6 +72,21 @@ pub fn random_over_unders(edit rng: random.Rng) -> Text {
   "easy:4m@55 {"hard:{over}s@105 hard:{under}s@90 ".repeat(2 + rng.below(7))}easy:4m@50"
 }
 
+// Returns a warm-up, blocks of efforts with no rest between them, a rest after each block, and a
+// cool-down. Neighbors often have the same target.
+pub fn random_blocks(edit rng: random.Rng) -> Text {
+  var words: List<Text> = ["easy:4m@55"]
+  for _ in 0..=rng.below(2) {
+    for _ in 0..=rng.below(3) {
+      words.push("hard:{30 + 30 * rng.below(8)}s@{[95, 110][rng.below(2)]}")
+    }
+
+    words.push("easy:{10 + 10 * rng.below(18)}s@{[40, 50][rng.below(2)]}")
+  }
+
+  "{words.join(" ")} easy:5m@50"
+}
+
 // Returns one or two sets of like efforts, or over-unders.
 pub fn any_plan(edit rng: random.Rng) -> Text {
   if rng.below(3) == 0 {
