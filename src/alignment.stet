@@ -161,7 +161,7 @@ pub fn add_interval(
 }
 
 // Lost readings help to place an interval, but at its ends nothing shows that they belong to it.
-fn trim(span: Span, target: Target, efforts: [Effort]) -> Span? {
+pub fn trim(span: Span, target: Target, efforts: [Effort]) -> Span? {
   covered = efforts[span.from..span.to]
   first = try covered.find_where(effort => target.fit(effort) is :on_target)
   last = try covered.find_last_where(effort => target.fit(effort) is :on_target)
