@@ -101,6 +101,16 @@ test "a short cool-down doesn't take the time of the rest before it" {
   expect marks(review_of(plan, ride("5m@110 1m@300 {script}"))) == expected
 }
 
+test "a sprint isn't skipped because the easy riding around it was longer or shorter" {
+  last = "easy:10m@55 hard:20m@95 easy:5m@55 hard:30s@150 easy:10m@50"
+  expect summary(last, "10m@110 20m@190 8m@110 30s@300")
+    == "++++- 10:00-30:00 38:00-38:30 fade none"
+
+  first = "easy:10m@55 hard:30s@150 easy:5m@55 hard:20m@95 easy:5m@50"
+  expect summary(first, "13m@110 30s@300 3m@110 20m@190 5m@100")
+    == "++<++ 13:00-13:30 16:30-36:30 fade none"
+}
+
 test "an interval is completed at nine tenths of its time" {
   expect marks(review_of("hard:100s@100", ride("90s@200"))) == "+"
   expect marks(review_of("hard:100s@100", ride("89s@200"))) == "<"
