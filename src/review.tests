@@ -536,6 +536,34 @@ test "a rider who keeps to the plan and then gives up has completed just what th
   }
 }
 
+test "every effort that's ridden in full is completed, however long or short the easy riding is" (
+  seed: u64,
+) {
+  var rng = random.new(seed), words: List<Text> = ["easy:10m@55"]
+  for _ in 0..=rng.below(5) {
+    effort = ["8s@200", "30s@150", "2m@120", "10m@95"][rng.below(4)]
+    words.extend(["hard:{effort}", "easy:{1 + rng.below(8)}m@50"])
+  }
+
+  // Each rest is still long enough to part two efforts, and the cool-down may be left out.
+  plan = words.join(" ")
+  var parts = List<List<Watts?>>()
+  for interval in workouts.parse(plan.words().list()).intervals {
+    seconds = if interval.kind is :hard { interval.seconds } else { 30 + rng.below(900) }
+    parts.push(List<Watts?>.filled(seconds, 2 * interval.percent))
+  }
+
+  if rng.below(2) == 0 { _ = parts.pop() }
+  starts = starts_of(parts)
+  found = review_of(plan, parts.flat_map(part => part))
+  for at in 1..parts.size by 2 {
+    expect found.findings[at].outcome is :completed
+    expect found.findings[at].span == Span { from: starts[at], to: starts[at + 1] }
+  }
+
+  expect fade.find(found) is :steady
+}
+
 test "the efforts around a gap keep their true numbers, even if one of them was short" (seed: u64) {
   var rng = random.new(seed)
   plan = random_plan(edit rng, 1)
