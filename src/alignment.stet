@@ -5,6 +5,12 @@ import ./scoring
 import ./stretches { Effort, Span }
 import ./targets { Target }
 
+// This outweighs all the points that easy intervals can earn.
+pub const kept_points = 1_000_000_000
+
+// When timing is ignored, this many seconds of cool-down count. Any sprint is worth more.
+const untimed_cool_down = 5
+
 // The last step of the best way to align some intervals with some seconds.
 pub type Move =
   | skip_interval
@@ -31,9 +37,58 @@ pub fn align(plan: [Target], efforts: [Effort]) -> List<Span?> {
   search(plan, efforts, (scores, at) => add_interval(edit scores, plan, at, efforts))
 }
 
+// Does the same for an ended ride. Easy riding that's out of place could be worth more than a
+// sprint that's in its way. So timing gives way if more efforts are then found and completed.
+pub fn align_ended(plan: [Target], efforts: [Effort]) -> List<Span?> {
+  claim result.size == plan.size and in_order(result)
+
+  timed = align(plan, efforts)
+  with_timing = count_efforts(plan, efforts, timed)
+  if with_timing.found == plan.count(target => target.interval.kind is :hard) { return timed }
+  untimed = align_untimed(plan, efforts)
+  without = count_efforts(plan, efforts, untimed)
+  if without.found > with_timing.found and without.completed > with_timing.completed {
+    fit_rests(plan, efforts, untimed)
+  } else {
+    timed
+  }
+}
+
+data EffortCount { found: Size = 0, completed: Size = 0 }
+
+// An effort that runs on through a planned rest isn't counted again.
+fn count_efforts(plan: [Target], efforts: [Effort], spans: [Span?]) -> EffortCount {
+  var count = EffortCount {}, last_end: Size? = none
+  for at, target in plan {
+    if target.interval.kind is :easy { continue }
+    span = spans[at] else continue
+    runs_on = last_end is some(end)
+      and spans[at - 1] is none
+      and efforts[end..span.from].all(effort => target.fit(effort) is :on_target)
+    last_end = span.to
+    if runs_on { continue }
+    count.found += 1
+    if time_on_target(target, efforts, span) >= target.seconds_to_complete() {
+      count.completed += 1
+    }
+  }
+
+  count
+}
+
+// Keeps each effort where it is, and aligns the easy intervals around them.
+fn fit_rests(plan: [Target], efforts: [Effort], spans: [Span?]) -> List<Span?> {
+  search(plan, efforts, (scores, at) => {
+    if plan[at].interval.kind is :easy { return add_interval(edit scores, plan, at, efforts) }
+    var places = List<Place>()
+    if spans[at] is some(span) { places.push(Place { span, points: kept_points }) }
+    add_places(edit scores, places)
+  })
+}
+
 // Does the same for an open ride. A long rest could pass there for later rests or the cool-down,
 // and be worth more than the efforts that this displaces. So timing gives way if it leaves any out.
-pub fn align_efforts(plan: [Target], efforts: [Effort]) -> List<Span?> {
+pub fn align_open(plan: [Target], efforts: [Effort]) -> List<Span?> {
   timed = align(plan, efforts)
   if not timed.has(none) { return timed }
   untimed = align_untimed(plan, efforts)
@@ -47,10 +102,12 @@ pub fn align_efforts(plan: [Target], efforts: [Effort]) -> List<Span?> {
 // A rest only counts for long enough to part two efforts, unless it could be taken for one.
 fn align_untimed(plan: [Target], efforts: [Effort]) -> List<Span?> {
   hard = plan.filter(target => target.interval.kind is :hard)
+  cool_down = scoring.cool_down_start(plan)
   var brief = copy plan
-  for edit target in brief {
+  for at, target in plan {
     if hard.any(other => other.band.has(target.watts)) { continue }
-    target.interval.seconds = min(target.interval.seconds, targets.longest_attempt)
+    longest = if at < cool_down { targets.longest_attempt } else { untimed_cool_down }
+    brief[at].interval.seconds = min(target.interval.seconds, longest)
   }
 
   search(plan, efforts, (scores, at) => {
@@ -63,11 +120,15 @@ fn hard_seconds(plan: [Target], efforts: [Effort], spans: [Span?]) -> Size {
   var seconds = 0
   for at, target in plan {
     if target.interval.kind is :hard and spans[at] is some(span) {
-      seconds += efforts[span.from..span.to].count(effort => target.fit(effort) is :on_target)
+      seconds += time_on_target(target, efforts, span)
     }
   }
 
   seconds
+}
+
+fn time_on_target(target: Target, efforts: [Effort], span: Span) -> Size {
+  efforts[span.from..span.to].count(effort => target.fit(effort) is :on_target)
 }
 
 // Finds the best alignment. `add` takes each interval in turn, as `add_interval` does.
@@ -155,6 +216,27 @@ pub fn add_interval(
     if score > scores[to] {
       (scores[to], moves[to]) = (score, :ride(u16(to - best.from)))
     }
+  }
+
+  moves
+}
+
+// Somewhere that a hard interval could have been ridden.
+pub data Place { span: Span, points: Int }
+
+// Does what `add_interval` does, for an interval that can only be in one of `places`.
+pub fn add_places(edit scores: List<Int>, places: [Place]) -> List<Move> {
+  without = copy scores
+  var moves = List<Move>.filled(scores.size, :skip_interval)
+  for Place { span, points } in places {
+    score = without[span.from] + points
+    if score > scores[span.to] {
+      (scores[span.to], moves[span.to]) = (score, :ride(u16(span.to - span.from)))
+    }
+  }
+
+  for to in 1..scores.size {
+    if scores[to - 1] > scores[to] { (scores[to], moves[to]) = (scores[to - 1], :skip_second) }
   }
 
   moves

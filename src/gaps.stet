@@ -1,7 +1,7 @@
 // Puts missing hard intervals in the gaps that could hide them, or in the unheard rest of an open
 // ride. The first alignment goes by timing, which can't settle what happens in either. So it only
 // says which efforts were seen, and a second search numbers them.
-import ./alignment { Move }
+import ./alignment { Place }
 import ./scoring
 import ./stretches { Effort, Span }
 import ./targets { Target, like_leeway }
@@ -11,16 +11,13 @@ import ./workouts { max_intervals }
 // easy intervals can earn. So every effort that was seen stays matched, as many intervals as
 // possible are still to come, as many of the others as possible are put in gaps, and as few efforts
 // as possible change their numbers.
-const same_number_points = 1_000_000_000
+const same_number_points = alignment.kept_points
 const hidden_points = same_number_points * (max_intervals + 1)
 const to_come_points = hidden_points * (max_intervals + 1)
 const seen_points = to_come_points * (max_intervals + 1)
 
 // An effort that was seen, and the hard interval that it was first matched with.
 data Seen { at: Size, span: Span }
-
-// Somewhere that a hard interval could have been ridden.
-data Place { span: Span, points: Int }
 
 // An ended ride keeps its spans, unless renumbering the efforts lets more intervals be in gaps. In
 // an open one, nothing is matched after an effort that's still to come.
@@ -55,7 +52,7 @@ pub fn place_missing(
     if_to_come = scores[end] + if is_hard { to_come_points } else { 0 }
     var moves = if is_hard {
       places = seen_places(plan, at, efforts, seen, has_ended) + hiding_places(plan, at, unclaimed)
-      add_places(edit scores, places)
+      alignment.add_places(edit scores, places)
     } else {
       alignment.add_interval(edit scores, plan, at, efforts)
     }
@@ -150,22 +147,4 @@ fn hiding_places(plan: [Target], at: Size, efforts: [Effort]) -> List<Place> {
   }
 
   places
-}
-
-// Does what `alignment.add_interval` does, for an interval that can only be in one of `places`.
-fn add_places(edit scores: List<Int>, places: [Place]) -> List<Move> {
-  without = copy scores
-  var moves = List<Move>.filled(scores.size, :skip_interval)
-  for Place { span, points } in places {
-    score = without[span.from] + points
-    if score > scores[span.to] {
-      (scores[span.to], moves[span.to]) = (score, :ride(u16(span.to - span.from)))
-    }
-  }
-
-  for to in 1..scores.size {
-    if scores[to - 1] > scores[to] { (scores[to], moves[to]) = (scores[to - 1], :skip_second) }
-  }
-
-  moves
 }

@@ -334,7 +334,8 @@ fn review_by_levels(plan: [Target], setting: Setting, recording: Recording) -> R
   }
 
   spans = if recording.has_ended {
-    placed = gaps.place_missing(plan, efforts, alignment.align(plan, efforts), has_ended: true)
+    placed =
+      gaps.place_missing(plan, efforts, alignment.align_ended(plan, efforts), has_ended: true)
     turns.share_out(plan, efforts, placed)
   } else {
     align_so_far(plan, begun else plan.size, efforts)
@@ -372,7 +373,7 @@ fn align_so_far(plan: [Target], begun: Size, efforts: [Effort]) -> List<Span?> {
 
   // The ride goes on unheard, so an interval that has only just begun can still be matched.
   extended = efforts + List<Effort>.filled(targets.longest_attempt, :unknown)
-  seen = alignment.align_efforts(reached, extended)
+  seen = alignment.align_open(reached, extended)
   placed = gaps.place_missing(reached, extended, seen, has_ended: false)
   var spans = turns.share_out(reached, extended, placed)
 

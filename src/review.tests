@@ -111,6 +111,14 @@ test "a sprint isn't skipped because the easy riding around it was longer or sho
     == "++<++ 13:00-13:30 16:30-36:30 fade none"
 }
 
+test "an effort that runs over isn't split, nor are two short ones joined, to complete one more" {
+  plan = "easy:10m@55 hard:8m@110 easy:3m@50 {"hard:3m@100 easy:1m@50 ".repeat(2)}easy:5m@50"
+  expect marks(review_of(plan, ride("10m@110 675s@220 3m@100 3m@200 10m@100"))) == "+++++-++"
+
+  pair = "easy:10m@55 {"hard:3m@110 easy:30s@50 ".repeat(2)}easy:5m@50"
+  expect marks(review_of(pair, ride("10m@110 95s@220 30s@100 81s@220 330s@100"))) == "+<+<++"
+}
+
 test "an interval is completed at nine tenths of its time" {
   expect marks(review_of("hard:100s@100", ride("90s@200"))) == "+"
   expect marks(review_of("hard:100s@100", ride("89s@200"))) == "<"
