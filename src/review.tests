@@ -119,6 +119,15 @@ test "an effort that runs over isn't split, nor are two short ones joined, to co
   expect marks(review_of(pair, ride("10m@110 95s@220 30s@100 81s@220 330s@100"))) == "+<+<++"
 }
 
+test "a gap that's inside a short effort can still hide the next one" {
+  expect summary(
+    "easy:4m@55 hard:1m@105 hard:30s@90 easy:4m@50",
+    "4m@110 17s@210 30s@? 1s@180 4m@100",
+  ) == "+<?+ 4:00-4:48 - fade possible interval=2 at=4:48"
+  expect summary("hard:45s@130 hard:8s@85 hard:20s@140", "9s@260 1s@170 10s@? 17s@280")
+    == "<?? 0:00-0:37 - - fade possible interval=1 at=0:37"
+}
+
 test "an interval is completed at nine tenths of its time" {
   expect marks(review_of("hard:100s@100", ride("90s@200"))) == "+"
   expect marks(review_of("hard:100s@100", ride("89s@200"))) == "<"
