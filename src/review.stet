@@ -38,6 +38,10 @@ pub type Review {
   claim every at, finding in @findings {
     is_fair(finding, @findings.map(each => each.span), at, @efforts, @recording.has_ended)
   }
+  // Nor is it called skipped if it could be in the readings lost from a short effort beside it.
+  claim every at, finding in @findings {
+    if finding.outcome is :skipped { is_in_no_short_effort(@findings, at) }
+  }
   // **Verdicts.** Each follows from the seconds of the interval's span that were on target, so lost
   // readings never help to complete one.
   claim every finding in @findings { is_earned(finding, @efforts) }
@@ -109,6 +113,27 @@ spec fn is_fair(
     loses_at_most(still_to_ride - 1, spans, at, efforts, has_ended)
   } else {
     true
+  }
+}
+
+// No effort was matched between these two intervals.
+spec fn are_neighbors(findings: [Finding], first: Int, second: Int) -> Bool {
+  every at, finding in findings {
+    if min(first, second) < at < max(first, second) {
+      finding.target.interval.kind is :easy or finding.span is none
+    }
+  }
+}
+
+// An effort that wasn't completed may have ended anywhere in its span, or begun anywhere.
+spec fn is_in_no_short_effort(findings: [Finding], at: Int) -> Bool {
+  0 <= at < findings.size and every other, effort in findings {
+    if other != at
+        and effort.target.interval.kind is :hard
+        and effort.outcome is not :completed
+        and are_neighbors(findings, at, other) {
+      not is_enough(findings[at].target, effort.tally.unknown)
+    }
   }
 }
 
