@@ -40,7 +40,7 @@ pub type Review {
   }
   // Nor is it called skipped if it could be in the readings lost from a short effort beside it.
   claim every at, finding in @findings {
-    if finding.outcome is :skipped { is_in_no_short_effort(@findings, at) }
+    if finding.span is none and finding.outcome is :skipped { is_in_no_short_effort(@findings, at) }
   }
   // **Verdicts.** Each follows from the seconds of the interval's span that were on target, so lost
   // readings never help to complete one.
@@ -473,23 +473,22 @@ fn Aligned.assess(self, at: Size) -> Finding {
   }
 
   target = @plan[at]
-  tally = if @spans[at] is some(span) {
-    tally_of(target, @efforts[span.from..span.to])
-  } else {
-    Tally {}
-  }
-
+  tally = @tally(at)
   lost = if @is_in_doubt(at) { none } else { @lost_around(at) }
   Finding { target, span: @spans[at], tally, outcome: judge(target, tally.ridden, lost) }
 }
 
 // Says whether the alignment may have given the interval less than its due.
 fn Aligned.is_in_doubt(self, at: Size) -> Bool {
-  if @room is :in_full { return true }
+  if @room is :in_full or @may_be_in_short_effort(at) { return true }
 
   // Room to complete every interval is a weaker excuse, since the tenth that's let off each of
   // several efforts in a row can make up another.
   if @is_plain_effort(at) { return false }
+
+  // A short effort that took in the next interval's gap may have taken in this one's riding too.
+  is_beside = @may_be_in_short_effort(at - 1) or @may_be_in_short_effort(at + 1)
+  if @spans[at] is none and is_beside { return true }
 
   // If a gap hides the interval next to this one, nothing shows where this one really ended or
   // began.
@@ -525,6 +524,31 @@ fn Aligned.is_plain_effort(self, at: Size) -> Bool {
 fn Aligned.is_hidden(self, at: Int) -> Bool {
   target = @plan.get(at) else return false
   @spans[at] is none and judge(target, 0, @lost_around(at)) is :unknown
+}
+
+// The alignment stretches a short effort over a gap, to take in any like riding beyond it. So a
+// missing interval may be in the readings that are lost from the effort on either side.
+fn Aligned.may_be_in_short_effort(self, at: Int) -> Bool {
+  target = @plan.get(at) else return false
+  if @spans[at] is not none { return false }
+  var before: Size? = none, after: Size? = none
+  for other, found in @spans {
+    if @plan[other].interval.kind is :easy or found is none { continue }
+    if other < at { before = other } else if after is none { after = other }
+  }
+
+  needed = target.seconds_to_complete()
+  [before, after].any(effort => effort is some(other) and @is_short_with_losses(other, needed))
+}
+
+fn Aligned.is_short_with_losses(self, at: Size, lost: Size) -> Bool {
+  tally = @tally(at)
+  tally.ridden < @plan[at].seconds_to_complete() and tally.unknown >= lost
+}
+
+fn Aligned.tally(self, at: Size) -> Tally {
+  span = @spans[at] else return Tally {}
+  tally_of(@plan[at], @efforts[span.from..span.to])
 }
 
 fn tally_of(target: Target, efforts: [Effort]) -> Tally {
