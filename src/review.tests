@@ -379,6 +379,18 @@ test "under way, a brisk warm-up isn't taken for an effort" {
     == "<+?? - fade unknown"
 }
 
+test "under way, the warm-up's steps and openers aren't taken for the main efforts" {
+  main_set = "{"hard:8m@100 easy:4m@50 ".repeat(2)}easy:5m@50"
+  expect so_far(
+    "easy:10m@55 easy:3m@70 easy:2m@80 easy:2m@50 {main_set}",
+    "552s@110 166s@140 113s@160 2m@100 334s@200",
+  ) == "++++????? 15:51-21:25 - fade unknown"
+  expect so_far(
+    "easy:10m@55 {"hard:30s@110 easy:30s@55 ".repeat(2)}easy:3m@55 {main_set}",
+    "14m@110 30s@220 40s@110 30s@220 2m@110 8m@200 1m@100",
+  ) == "+++++<+???? 14:00-14:30 15:10-15:40 17:40-25:40 - fade unknown"
+}
+
 test "under way, a lull of a few seconds doesn't end an effort" {
   expect so_far(repeats, "2m@110 1m@220 5s@100") == "<?????? 2:00-3:00 - - fade unknown"
 }
