@@ -744,6 +744,33 @@ test "under way, the efforts so far have their true numbers, even if one was sho
   }
 }
 
+test "under way, each effort has its true number, whatever the warm-up is like" (seed: u64) {
+  var rng = random.new(seed)
+  has_steps = rng.below(2) == 0
+  steps = if has_steps { "easy:3m@70 easy:2m@{75 + rng.below(11)} easy:2m@50" } else { "" }
+  openers = "hard:30s@110 easy:1m@50 ".repeat(rng.below(4))
+  main_set = "hard:{2 + rng.below(7)}m@100 easy:3m@50 ".repeat(1 + rng.below(3))
+  plan = "easy:10m@55 {steps} {openers}{main_set}"
+
+  // Steps are each completed, though not in full. Without them, easy riding is of any length.
+  var parts = List<List<Watts?>>()
+  for interval in workouts.parse(plan.words().list()).intervals {
+    easy_percent = if has_steps { 91 + rng.below(10) } else { 50 + rng.below(150) }
+    percent = if interval.kind is :hard { 100 } else { easy_percent }
+    parts.push(List<Watts?>.filled(interval.seconds * percent / 100, 2 * interval.percent))
+  }
+
+  starts = starts_of(parts)
+  seconds = 1 + rng.below(starts[parts.size])
+  found = review_of(plan, parts.flat_map(part => part)[..seconds], has_ended: false)
+  expect_rest_to_come(found, starts)
+  for at, finding in found.findings {
+    if finding.target.interval.kind is :easy or starts[at + 1] > seconds { continue }
+    expect finding.outcome is :completed
+    expect finding.span == Span { from: starts[at], to: starts[at + 1] }
+  }
+}
+
 test "under way, a rider who has left the plan still completes nothing that's to come" (seed: u64) {
   var rng = random.new(seed)
   plan = random_plan(edit rng, 1)
