@@ -92,11 +92,23 @@ pub fn align_open(plan: [Target], efforts: [Effort]) -> List<Span?> {
   timed = align(plan, efforts)
   if not timed.has(none) { return timed }
   untimed = align_untimed(plan, efforts)
-  if hard_seconds(plan, efforts, untimed) > hard_seconds(plan, efforts, timed) {
-    untimed
-  } else {
-    timed
+  if merit(plan, efforts, untimed) > merit(plan, efforts, timed) { untimed } else { timed }
+}
+
+// Ranks an alignment by the seconds of hard work that it matches, then by how little it borrows of
+// riding that's nearer to an easy target, such as a brisk warm-up, and then by completed efforts.
+fn merit(plan: [Target], efforts: [Effort], spans: [Span?]) -> (Int, Int, Int) {
+  var work = 0, borrowed = 0
+  for at, target in plan {
+    if target.interval.kind is :hard and spans[at] is some(span) {
+      distinctive = Target { ..target, band: scoring.distinctive_band(plan, at) }
+      seconds = time_on_target(distinctive, efforts, span)
+      work += seconds
+      borrowed += time_on_target(target, efforts, span) - seconds
+    }
   }
+
+  (work, -borrowed, count_efforts(plan, efforts, spans).completed)
 }
 
 // A rest only counts for long enough to part two efforts, unless it could be taken for one.
@@ -114,17 +126,6 @@ fn align_untimed(plan: [Target], efforts: [Effort]) -> List<Span?> {
     scored = if plan[at].interval.kind is :easy { brief[..] } else { plan }
     add_interval(edit scores, scored, at, efforts)
   })
-}
-
-fn hard_seconds(plan: [Target], efforts: [Effort], spans: [Span?]) -> Size {
-  var seconds = 0
-  for at, target in plan {
-    if target.interval.kind is :hard and spans[at] is some(span) {
-      seconds += time_on_target(target, efforts, span)
-    }
-  }
-
-  seconds
 }
 
 fn time_on_target(target: Target, efforts: [Effort], span: Span) -> Size {
