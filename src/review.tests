@@ -89,6 +89,20 @@ test "of two efforts at one power, it's the second that a rider who gives up has
     == "++< 10:00-15:00 15:00-18:00 fade began interval=3 at=18:00"
 }
 
+test "each of several efforts at one power gets its time in turn" {
+  expect marks(review_of("hard:2m@110 hard:1m@110 hard:4m@110", ride("257s@220"))) == "++<"
+  expect marks(review_of("hard:90s@110 hard:30s@110 hard:150s@110", ride("181s@220"))) == "++<"
+}
+
+test "a rider who gives up soon after starting an effort keeps what they did before" {
+  (plan, script, expected) = each(
+    ("hard:1m@95 easy:20s@40 hard:3m@110 easy:8m@50", "1m@190 20s@80 16s@220", "+++--"),
+    ("hard:80s@110 easy:90s@55 hard:10s@90 easy:4m@50", "7s@220", "+----"),
+    ("hard:3m@95 easy:100s@40 hard:30s@95 hard:1m@95 easy:7m@50", "75s@190", "+<----"),
+  )
+  expect marks(review_of("easy:4m@55 {plan}", ride("4m@110 {script}"))) == expected
+}
+
 test "a short cool-down doesn't take the time of the rest before it" {
   (rest, script, expected) = each(
     ("3m@50", "460s@100", "++++"),
