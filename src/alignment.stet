@@ -37,39 +37,69 @@ pub fn align(plan: [Target], efforts: [Effort]) -> List<Span?> {
   search(plan, efforts, (scores, at) => add_interval(edit scores, plan, at, efforts))
 }
 
-// Does the same for an ended ride. Easy riding that's out of place could be worth more than a
-// sprint that's in its way. So timing gives way if more efforts are then found and completed.
+// Does the same for an ended ride. Points can be won at the cost of an effort that was ridden in
+// full. So if one is missing, two other alignments get the chance to complete more.
 pub fn align_ended(plan: [Target], efforts: [Effort]) -> List<Span?> {
   claim result.size == plan.size and in_order(result)
 
-  timed = align(plan, efforts)
-  with_timing = count_efforts(plan, efforts, timed)
-  if with_timing.found == plan.count(target => target.interval.kind is :hard) { return timed }
-  untimed = align_untimed(plan, efforts)
-  without = count_efforts(plan, efforts, untimed)
-  if without.found > with_timing.found and without.completed > with_timing.completed {
-    fit_rests(plan, efforts, untimed)
-  } else {
-    timed
+  var best = align(plan, efforts)
+  if missing(plan, best, plan.size) == 0 { return best }
+
+  // An effort that was given up at once is no attempt, but its seconds can draw the others on.
+  last = stretches.divide(efforts).last()?.span else return best
+  may_be_false_start = last.to - last.from < targets.longest_attempt
+  if may_be_false_start {
+    without = align(plan, efforts[..last.from])
+    if (completed(plan, efforts, without), -passed_over(plan, without))
+        > (completed(plan, efforts, best), -passed_over(plan, best)) {
+      best = without
+    }
   }
+
+  // Easy riding that's out of place can be worth more than a sprint in its way. But timing mustn't
+  // give way just to split an effort that ran over, or to find a sprint in a false start.
+  untimed = align_untimed(plan, efforts)
+  is_better = completed(plan, efforts, untimed) > completed(plan, efforts, best)
+    and bouts(plan, efforts, untimed) > bouts(plan, efforts, best)
+    and not (may_be_false_start and passed_over(plan, untimed) > passed_over(plan, best))
+  if is_better { fit_rests(plan, efforts, untimed) } else { best }
 }
 
-data EffortCount { found: Size = 0, completed: Size = 0 }
+// Counts the efforts among the first `count` intervals that weren't matched.
+fn missing(plan: [Target], spans: [Span?], count: Size) -> Size {
+  List.filled_by(count, at => plan[at].interval.kind is :hard and spans[at] is none).count(it => it)
+}
 
-// An effort that runs on through a planned rest isn't counted again.
-fn count_efforts(plan: [Target], efforts: [Effort], spans: [Span?]) -> EffortCount {
-  var count = EffortCount {}, last_end: Size? = none
+// Counts the efforts that are missing before the last one that was matched.
+fn passed_over(plan: [Target], spans: [Span?]) -> Size {
+  var reached = 0
+  for at, target in plan {
+    if target.interval.kind is :hard and spans[at] is not none { reached = at }
+  }
+
+  missing(plan, spans, reached)
+}
+
+// Counts the efforts that were matched, apart from those that run on from the one before.
+fn bouts(plan: [Target], efforts: [Effort], spans: [Span?]) -> Size {
+  var count = 0, last_end: Size? = none
   for at, target in plan {
     if target.interval.kind is :easy { continue }
     span = spans[at] else continue
     runs_on = last_end is some(end)
-      and spans[at - 1] is none
       and efforts[end..span.from].all(effort => target.fit(effort) is :on_target)
+    if not runs_on { count += 1 }
     last_end = span.to
-    if runs_on { continue }
-    count.found += 1
-    if time_on_target(target, efforts, span) >= target.seconds_to_complete() {
-      count.completed += 1
+  }
+
+  count
+}
+
+fn completed(plan: [Target], efforts: [Effort], spans: [Span?]) -> Size {
+  var count = 0
+  for at, target in plan {
+    if target.interval.kind is :hard and spans[at] is some(span) {
+      if time_on_target(target, efforts, span) >= target.seconds_to_complete() { count += 1 }
     }
   }
 
@@ -108,7 +138,7 @@ fn merit(plan: [Target], efforts: [Effort], spans: [Span?]) -> (Int, Int, Int) {
     }
   }
 
-  (work, -borrowed, count_efforts(plan, efforts, spans).completed)
+  (work, -borrowed, completed(plan, efforts, spans))
 }
 
 // A rest only counts for long enough to part two efforts, unless it could be taken for one.

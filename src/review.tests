@@ -97,7 +97,7 @@ test "each of several efforts at one power gets its time in turn" {
 test "a rider who gives up soon after starting an effort keeps what they did before" {
   (plan, script, expected) = each(
     ("hard:1m@95 easy:20s@40 hard:3m@110 easy:8m@50", "1m@190 20s@80 16s@220", "+++--"),
-    ("hard:80s@110 easy:90s@55 hard:10s@90 easy:4m@50", "7s@220", "+----"),
+    ("{"hard:80s@110 easy:90s@55 ".repeat(2)}hard:10s@90 easy:4m@50", "7s@220", "+------"),
     ("hard:3m@95 easy:100s@40 hard:30s@95 hard:1m@95 easy:7m@50", "75s@190", "+<----"),
   )
   expect marks(review_of("easy:4m@55 {plan}", ride("4m@110 {script}"))) == expected
@@ -570,8 +570,12 @@ test "a rider who keeps to the plan and then gives up has completed just what th
     starts = starts_of(parts)
     seconds = rng.below(starts[parts.size])
     found = review_of(plan, parts.flat_map(part => part)[..seconds])
+
+    // The first seconds of a long effort can be just the readings of a later sprint.
+    last_part = seconds - (starts.last_where(start => start <= seconds) else 0)
     for at, finding in found.findings {
       if starts[at + 1] <= seconds { expect finding.outcome is :completed }
+      if finding.target.seconds_to_complete() <= last_part < targets.longest_attempt { continue }
       if starts[at] >= seconds and finding.target.interval.kind is :hard {
         expect finding.outcome is not :completed
       }

@@ -5,36 +5,55 @@ import ./scoring { closeness }
 import ./stretches { Effort, Span }
 import ./targets { Target }
 
-// Lets each interval that's short of time take it from the start of the next one that was matched.
-pub fn share_out(plan: [Target], efforts: [Effort], take spans: List<Span?>) -> List<Span?> {
-  claim result.size == (old spans).size
-  claim if alignment.in_order(old spans) { alignment.in_order(result) }
+// Lets each interval that's short of time take it from the start of those that follow.
+pub fn share_out(plan: [Target], efforts: [Effort], aligned: [Span?]) -> List<Span?> {
+  claim result.size == aligned.size
+  claim if alignment.in_order(aligned) { alignment.in_order(result) }
 
+  var spans = copy aligned
   for at, target in plan {
-    next = at + 1 + (spans[at + 1..].find_where(span => span is not none) else break)
-    later = spans[next] else panic("it was just found")
-    if not may_share(plan, spans, at, next) { continue }
-
-    // Anything between the two shows where the first one ended, or may be another interval.
-    own = spans[at] else Span { from: later.from, to: later.from }
-    if own.to != later.from { continue }
-
-    // Readings that were lost just before it may be its own.
-    since = if at == 0 { 0 } else { spans[at - 1]?.to else own.from }
-    lost = efforts[since..own.from].count(effort => effort is :unknown)
-    had = lost + time_in(target, efforts[own.from..later.from])
-    if had >= target.seconds_to_complete() { continue }
-
-    // A rest comes before any other easy riding, whatever its power.
-    is_rest = at > 0 and target.interval.kind is :easy and plan[at - 1].interval.kind is :hard
-    rival = if is_rest { target } else { plan[next] }
-    taken = seconds_for(target, rival, target.interval.seconds - had, efforts[later.from..later.to])
-    to = later.from + taken
-    spans[at] = attempt_in(Span { from: own.from, to }, target, efforts) else continue
-    spans[next] = attempt_in(Span { from: to, to: later.to }, plan[next], efforts)
+    var shared = copy spans
+    var may_take = time_so_far(plan, efforts, spans, at) < target.seconds_to_complete()
+    while may_take { may_take = take_from_next(edit shared, plan, efforts, at) }
+    if is_attempt(shared[at], target, efforts) {
+      spans = shared
+    } else if spans[at] != aligned[at] {
+      spans[at] = none  // An earlier interval has left it too little.
+    }
   }
 
   spans
+}
+
+// Returns true if it took all of the next span, and so may go on to the one after.
+fn take_from_next(edit spans: List<Span?>, plan: [Target], efforts: [Effort], at: Size) -> Bool {
+  claim spans.size == (old spans).size
+  claim if alignment.in_order(old spans) { alignment.in_order(spans) }
+
+  next = at + 1 + (spans[at + 1..].find_where(span => span is not none) else return false)
+  later = spans[next] else panic("it was just found")
+  if not may_share(plan, spans, at, next) { return false }
+
+  // Anything between the two shows where the first one ended, or may be another interval.
+  own = spans[at] else Span { from: later.from, to: later.from }
+  if own.to != later.from { return false }
+
+  // A rest comes before any other easy riding, whatever its power.
+  target = plan[at]
+  is_rest = at > 0 and target.interval.kind is :easy and plan[at - 1].interval.kind is :hard
+  rival = if is_rest { target } else { plan[next] }
+  needed = target.interval.seconds - time_so_far(plan, efforts, spans, at)
+  to = later.from + seconds_for(target, rival, needed, efforts[later.from..later.to])
+  spans[at] = alignment.trim(Span { from: own.from, to }, target, efforts)
+  spans[next] = alignment.trim(Span { from: to, to: later.to }, plan[next], efforts)
+  to == later.to
+}
+
+// Counts the interval's own time, and the readings that were lost between it and the one before.
+fn time_so_far(plan: [Target], efforts: [Effort], spans: [Span?], at: Size) -> Size {
+  from = spans[at..].filter_map(span => span).first()?.from else efforts.size
+  since = if at == 0 { 0 } else { spans[at - 1]?.to else from }
+  efforts[since..from].count(effort => effort is :unknown) + time_in(spans[at], plan[at], efforts)
 }
 
 // The two have to be of one kind. If the first is missing, the rider has to have come to it, and
@@ -47,28 +66,25 @@ fn may_share(plan: [Target], spans: [Span?], at: Size, next: Size) -> Bool {
 }
 
 // Counts the first seconds that suit `target` at least as well as `rival`, up to the time it needs.
-fn seconds_for(target: Target, rival: Target, needed: Size, efforts: [Effort]) -> Size {
+fn seconds_for(target: Target, rival: Target, needed: Int, efforts: [Effort]) -> Size {
   claim result <= efforts.size
 
   var time = 0
   for second, effort in efforts {
     fit = target.fit(effort)
     suits_rival = effort is :steady(watts) and closeness(rival, watts) > closeness(target, watts)
-    if time == needed or fit is :off_target or suits_rival { return second }
+    if time >= needed or fit is :off_target or suits_rival { return second }
     if fit is not :paused { time += 1 }
   }
 
   efforts.size
 }
 
-// Returns the part of the span that's the interval's, or none if there's too little for an attempt.
-fn attempt_in(span: Span, target: Target, efforts: [Effort]) -> Span? {
-  claim if result is some(part) { span.from <= part.from and part.to <= span.to }
-
-  if time_in(target, efforts[span.from..span.to]) < target.seconds_to_attempt() { return none }
-  alignment.trim(span, target, efforts)
+fn is_attempt(span: Span?, target: Target, efforts: [Effort]) -> Bool {
+  time_in(span, target, efforts) >= target.seconds_to_attempt()
 }
 
-fn time_in(target: Target, efforts: [Effort]) -> Size {
-  efforts.count(effort => target.fit(effort) is :on_target | :unknown)
+fn time_in(found: Span?, target: Target, efforts: [Effort]) -> Size {
+  span = found else return 0
+  efforts[span.from..span.to].count(effort => target.fit(effort) is :on_target | :unknown)
 }
