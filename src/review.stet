@@ -441,6 +441,17 @@ spec fn Aligned.loses_only_warm_up(self) -> Bool {
   }
 }
 
+spec fn Aligned.is_in_no_short_effort(self, at: Int) -> Bool {
+  require 0 <= at < @plan.size and @spans.size == @plan.size
+
+  every other in 0..@plan.size {
+    if @is_seen_effort(other)
+        and every between in min(at, other) + 1..max(at, other) { not @is_seen_effort(between) } {
+      not @is_short_with_losses(other, @plan[at].seconds_to_complete())
+    }
+  }
+}
+
 fn Aligned.review(self, setting: Setting, recording: Recording) -> Review {
   proved require @spans.size == @plan.size and alignment.in_order(@spans)
   proved require stretches.are_true_to(@efforts, recording.readings)
@@ -460,7 +471,10 @@ fn Aligned.review(self, setting: Setting, recording: Recording) -> Review {
 }
 
 fn Aligned.assess(self, at: Size) -> Finding {
+  require @spans.size == @plan.size
   claim is_fair(result, @spans, at, @efforts, @has_ended) and is_earned(result, @efforts)
+  claim if result.span is none and result.outcome is :skipped { @is_in_no_short_effort(at) }
+  claim result.tally == @tally(at)
   claim if @has_ended and @room is :too_little and not @efforts.has(:unknown) {
     result.outcome is not :unknown
   }
@@ -529,16 +543,34 @@ fn Aligned.is_hidden(self, at: Int) -> Bool {
 // The alignment stretches a short effort over a gap, to take in any like riding beyond it. So a
 // missing interval may be in the readings that are lost from the effort on either side.
 fn Aligned.may_be_in_short_effort(self, at: Int) -> Bool {
+  require @spans.size == @plan.size
+  claim if 0 <= at < @plan.size and @spans[at] is none and not result { @is_in_no_short_effort(at) }
+
   target = @plan.get(at) else return false
   if @spans[at] is not none { return false }
   var before: Size? = none, after: Size? = none
-  for other, found in @spans {
-    if @plan[other].interval.kind is :easy or found is none { continue }
+  for other in 0..@plan.size {
+    invariant every earlier in 0..min(at, other) {
+      if @is_seen_effort(earlier) { before is some(last) and earlier <= last }
+    }
+
+    invariant every later in at + 1..other {
+      if @is_seen_effort(later) { after is some(first) and first <= later }
+    }
+
+    invariant before is not some(last) or (last < min(at, other) and @is_seen_effort(last))
+    invariant after is not some(first) or (at < first < other and @is_seen_effort(first))
+
+    if not @is_seen_effort(other) { continue }
     if other < at { before = other } else if after is none { after = other }
   }
 
   needed = target.seconds_to_complete()
   [before, after].any(effort => effort is some(other) and @is_short_with_losses(other, needed))
+}
+
+fn Aligned.is_seen_effort(self, at: Size) -> Bool {
+  @plan[at].interval.kind is :hard and @spans[at] is not none
 }
 
 fn Aligned.is_short_with_losses(self, at: Size, lost: Size) -> Bool {
