@@ -122,12 +122,20 @@ pub fn align_open(plan: [Target], efforts: [Effort]) -> List<Span?> {
   timed = align(plan, efforts)
   if not timed.has(none) { return timed }
   untimed = align_untimed(plan, efforts)
-  if merit(plan, efforts, untimed) > merit(plan, efforts, timed) { untimed } else { timed }
+  (without_timing, with_timing) = (merit(plan, efforts, untimed), merit(plan, efforts, timed))
+  is_better = if without_timing == with_timing {
+    completed(plan, efforts, untimed) > completed(plan, efforts, timed)
+      and passed_over(plan, untimed) <= passed_over(plan, timed)
+  } else {
+    without_timing > with_timing
+  }
+
+  if is_better { untimed } else { timed }
 }
 
-// Ranks an alignment by the seconds of hard work that it matches, then by how little it borrows of
-// riding that's nearer to an easy target, such as a brisk warm-up, and then by completed efforts.
-fn merit(plan: [Target], efforts: [Effort], spans: [Span?]) -> (Int, Int, Int) {
+// Ranks an alignment by the seconds of hard work that it matches, and then by how little it borrows
+// of riding that's nearer to an easy target, such as a brisk warm-up.
+fn merit(plan: [Target], efforts: [Effort], spans: [Span?]) -> (Int, Int) {
   var work = 0, borrowed = 0
   for at, target in plan {
     if target.interval.kind is :hard and spans[at] is some(span) {
@@ -138,7 +146,7 @@ fn merit(plan: [Target], efforts: [Effort], spans: [Span?]) -> (Int, Int, Int) {
     }
   }
 
-  (work, -borrowed, completed(plan, efforts, spans))
+  (work, -borrowed)
 }
 
 // A rest only counts for long enough to part two efforts, unless it could be taken for one.

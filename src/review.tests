@@ -405,6 +405,12 @@ test "under way, the warm-up's steps and openers aren't taken for the main effor
   ) == "+++++<+???? 14:00-14:30 15:10-15:40 17:40-25:40 - fade unknown"
 }
 
+test "under way, a short effort doesn't jump ahead to a later one that it would complete" {
+  plan = "easy:10m@55 hard:3m@100 easy:1m@50 hard:3m@110 easy:3m@50 hard:1m@100 easy:1m@50"
+  expect so_far("{plan} hard:1m@100 easy:5m@50", "10m@110 56s@200 1m@100 2s@220")
+    == "+<+?????? 10:00-10:56 - - - fade possible interval=2 at=10:56"
+}
+
 test "under way, a lull of a few seconds doesn't end an effort" {
   expect so_far(repeats, "2m@110 1m@220 5s@100") == "<?????? 2:00-3:00 - - fade unknown"
 }
