@@ -3,9 +3,12 @@
 ## Open questions
 - **Does a ride have room for the plan if one effort ran over by as much as another was short?** Assumed so, where they're back to back and each one's power counts for the other. The ride could then be the whole plan, so rule 7 wins over rule 11, and a reading lost in the warm-up makes the short effort `unknown`.
 - **Under way, is an effort shortened if the rider eases off when the next effort should follow with no rest?** Assumed not yet, since they may go on with it. It's `unknown` until a later interval is matched or the ride ends.
-- **How far does rule 8 go for a rider who really cut an effort short?** A gap can change which effort is taken to be the short one, and so whether the rider recovered. The fade is looked for again with the gaps filled in two ways, but not in every way. So about 1 in 500 made-up rides that lose readings and say `fade began` wouldn't have said so whole. One is `hard:45s@130 hard:8s@85 hard:20s@140`, ridden for 9 seconds, then in full, with 10 seconds lost from the 11th. The only sure cure that I know is to call every fade `possible` once anything is lost, which would undo the reports that rule 11 asks for.
+- **How far do rules 3 and 8 go for a rider who really cut an effort short?** A gap that's too short to complete an effort can still hide a short attempt, or change which effort is taken to be the short one. Of made-up rides with one short effort and one gap, about 1 in 700 then blame an interval that was ridden in full, and 1 in 6,000 say `fade began` only because of the gap. One is `easy:4m@55 hard:1m@95 easy:10s@50 hard:1m@95 easy:4m@50`, with the first effort ridden for 30 seconds, all of them lost. The second is then taken for the first, and called skipped. The alternative is to doubt a missing effort whenever a gap could hide an attempt at it, which would make many true fades `possible`.
 - **Under way, is an effort with a long stop in it one effort or two?** If the stop is about as long as the planned rest, the readings are the same as two short efforts with a stop between them. For a rider who has kept to the plan it's one. For a rider who has left it, it's assumed to be two, so that a short effort is still reported. If it was really one, an interval that follows the next effort can be called completed early, against rule 10. One is `easy:4m@55 hard:30s@160 easy:70s@55 hard:30s@160 easy:4m@50`, with a warm-up of 165 seconds, a stop of 102 after 22 seconds of the first effort, and then a rest of four minutes, which is taken for the cool-down.
-- **May a bike learn that it contradicts a saved reading?** Assumed so, since it needs to know that a datagram wasn't taken. But whoever holds the key can then test guesses at that rider's readings, which bends rule 6.
+- **May a bike learn that it contradicts a saved reading?** Assumed so, since it needs to know that a datagram wasn't taken. But whoever holds the key can then read that rider's rides by guessing, at a few hundred datagrams a reading, which breaks rule 6. The alternative is to answer `OK` to a datagram that wasn't saved.
+- **Should the coach be able to remove a ride?** Assumed not, by rule 5. But a faulty bike or a stolen key can use up a rider's 20,000 rides in seconds. That rider's new rides then get `ERR full` for good, even after `REKEY`.
+- **Should an easy interval that's close to its efforts allow for noise?** Assumed not, since its riding mustn't count as theirs. With the tests' noise, one-minute over-unders at 105% and 95% get a false verdict in about half of all rides if the unders are `easy`, and in none if they're `hard`.
+- **Under way, how far can a rider stray and still have the right numbers?** Once they've left the plan, the efforts are numbered by what fits best. An effort of a ladder that runs 40% over can be taken for the next, longer one. So can a warm-up's step at 80% or more be taken for the first effort, if the steps were far from their planned lengths. Either blames an effort falsely, and can complete an interval early, against rule 10. The alternative is to give such a rider no verdicts until the ride ends.
 
 ## Rules that must always hold
 1. My intervals are matched in the order that the coach planned them.
@@ -32,6 +35,9 @@
 - A hard interval counts from 70% of its target up, and an easy one within 30% of the fitness setting either side of its target. Neither reaches past halfway to the neighboring intervals of the other kind.
 - An attempt is a quarter of the interval, but at least 3 seconds, and 20 seconds always does. Anything less leaves it skipped.
 - If an ended ride with nothing lost would be blamed for an interval, but its readings have every interval in full and in order, each is completed at the earliest place where it fits.
+- An ended ride's timing gives way if that lets more efforts be found and completed, but not to split an effort that ran over, or to join two short ones. If a ride ends a few seconds into a long effort, those seconds may be taken for a later sprint that they'd complete.
+- An interval that's too short to be completed takes time from the start of the next one of its kind, if nothing comes between them and the riding is at least as near to its own target. The rest after an effort takes any such riding that counts for it.
+- A missing interval is unknown if it could be completed in the readings lost from a short effort next to it. So is a missing one beside it.
 - Time beyond an interval's planned length is extra. Under 10 seconds between intervals gets no line, unless a reading in it is lost.
 - In an ended ride, where identical efforts can't be told apart by timing, and no gap could hide them, the missing ones are taken to be the last. A rest that's about long enough to hold the next effort and the rest after it is taken as skipping that effort.
 - A gap holds as many missing efforts as could be completed in it end to end, with no time allowed for rests. Glimpses of an effort in the gap count toward its length. Where there's a choice, as few efforts as possible are renumbered.

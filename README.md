@@ -63,6 +63,10 @@ Until a ride ends, readings can't tell a skipped effort from a long rest. So a m
 
 The few seconds that a pause cuts off from an interval may be dropped. In an ended ride with nothing lost, that can make the interval `shortened`, as when a one-minute rest is ridden for 7 seconds and then, after a long pause, for 53. Under way, it's `unknown` instead. Among back-to-back efforts, the seconds may go to the next one, which can look like a fade. Neither the false verdict nor the false fade happens if the readings show every interval in full and at its target.
 
+Where one spell of riding could be either of two intervals in a row, the earlier one gets its time first. So a rider who gives up has cut the later one short, and the rest after the last effort comes before the cool-down.
+
+Noise rarely brings a false verdict if the rests are well under the efforts. It often does if an `easy` interval is within about 15 percentage points of the `hard` one beside it, unless the bike holds the power steady. So plan both halves of an over-under as `hard`. Noise can also show a false fade after sprints of a few seconds.
+
 The last line is `fade none`, `fade began …`, or if lost readings leave it in doubt, `fade possible …` or `fade unknown`. A fade is the point from which no hard interval was held again. NOTES.md has the thresholds.
 
 ## The coach's protocol
@@ -93,7 +97,7 @@ A datagram is text, of up to 1,400 bytes:
 - The reply is `MAC OK` once the datagram is on disk, or `MAC ERR word`. A wrong MAC gets no reply. After silence or `ERR down`, send it again. Order, repeats and delays don't matter.
 
 ## Limits
-A name is up to 32 lower-case letters, digits and hyphens. A ride lasts up to 8 hours, with readings up to 4,000 W. A workout has up to 200 intervals, each of at least 5 seconds and up to 500%. A fitness setting is 20 to 1,000 W. There's room for 10,000 workouts, 10,000 riders and 20,000 rides each. The largest report takes about 0.2 s and 40 MB, or 0.5 s if it has both a gap and a fade. For an open ride, those times are 0.5 s and 0.8 s. With a fade, a gap that ends away from its planned power takes up to half as long again.
+A name is up to 32 lower-case letters, digits and hyphens. A ride lasts up to 8 hours, with readings up to 4,000 W. A workout has up to 200 intervals, each of at least 5 seconds and up to 500%. A fitness setting is 20 to 1,000 W. There's room for 10,000 workouts, 10,000 riders and 20,000 rides each. The largest report takes about 0.2 s and 40 MB, or 0.4 s if the ride is open or an effort is missing. With both a gap and a fade, it takes up to about a second.
 
 ## What's proved
 Each proof is about calls that finish, so none rules out a panic. An *effort* is a hard interval. A reading is *clearly on target* if it counts for its interval, and is nearer to that target than to an unlike effort's.
@@ -102,12 +106,12 @@ Each proof is about calls that finish, so none rules out a panic. An *effort* is
 - Matched intervals are in the plan's order, and no second belongs to two of them.
 - Each target is the planned share of the rider's own latest fitness setting that isn't after the ride's day. `REPORT` reviews the saved readings of the ride that was asked for, against that rider's plan for that day.
 - A second is unknown exactly when its reading is lost, and paused exactly when the bike read zero. The stretches cover the whole ride, and none mixes those kinds.
-- An interval is completed exactly when enough of its seconds were seen to be on target, so never by lost readings. It's only skipped if none were. An ended ride with nothing lost leaves no interval unknown.
-- If an ended ride with nothing lost has every interval in full and in order, with each reading clearly on target, then all are completed. Pauses may come anywhere, and any riding between the intervals.
+- An interval is completed exactly when enough of the riding that's matched with it is on target, so never by lost readings. It's only skipped if none is. That goes by the stretches' levels, which are only tested, as is which riding gets matched. An ended ride with nothing lost leaves no interval unknown.
+- If an ended ride with nothing lost has every interval in full and in order, with each reading clearly on target, then all are completed. Pauses may come anywhere, and any riding between the intervals. If even the cool-down is a second short, credit for the rest is only tested.
 - If any reading is lost, and the ride could be every interval in order, each on target for its whole time or longer, with pauses anywhere, then none is called skipped or shortened.
 - If an open ride could be every interval so far in full and in order, with longer easy intervals and pauses anywhere, then none is called skipped or shortened, whatever is lost. The next effort and all after it are unknown, and matched with nothing. That's for efforts of just their planned length, with every reading clearly on target.
 - In any open ride, the effort after the last one that was matched is unknown and matched with nothing, and so is every interval after it. For a rider who has left the plan, which efforts get matched is only tested.
-- An interval isn't called skipped or shortened if the rest of it would fit in the readings lost between its matched neighbors, or if the ride is open and nothing later was matched.
+- An interval isn't called skipped or shortened if the rest of it would fit in the readings lost between its matched neighbors, or if the ride is open and nothing later was matched. Nor is a missing one called skipped if it could be completed in the readings lost from the effort seen before or after it, unless that effort was completed.
 - If an ended ride has no room for the whole plan, and loses readings only before its first matched effort, then an effort is called short or skipped if those readings couldn't complete it, or be an attempt at a missing one. That the right riding is matched with it is only tested, as is the same rule for an open ride.
 
 **The report**
@@ -132,4 +136,4 @@ Each proof is about calls that finish, so none rules out a panic. An *effort* is
 - A bike is only sent its own MAC and a fixed word. Whether its datagram is refused, and why, doesn't depend on another rider's readings, rides or key, unless the store itself fails. Whoever holds a rider's key can still test guesses at that rider's readings, by whether they get `ERR conflict`.
 - The proofs take the library's word for tokens, HMAC and the store, and say nothing of timing. That a wrong MAC gets no reply is only tested.
 
-**Only tested,** besides what's named above: that the alignment is the one that a coach would pick, which gap a missing effort is put in and how the others are numbered, how wide the range of power that's on target is, the levels of the stretches, and the parsing of both protocols. So are noisy readings, efforts that run over under way, and extra rests between back-to-back efforts. Noise still brings a rare false verdict, and more often where brief intervals are close to each other in power. The tests' rides are made up, so the thresholds haven't met a real bike.
+**Only tested,** besides what's named above: that the alignment is the one that a coach would pick, which gap a missing effort is put in and how the others are numbered, how wide the range of power that's on target is, the levels of the stretches, and the parsing of both protocols. So are noisy readings, efforts that run over under way, and extra rests between back-to-back efforts. The tests' rides are made up, so the thresholds haven't met a real bike.
