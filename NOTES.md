@@ -3,7 +3,7 @@
 ## Open questions
 - **Does a ride have room for the plan if one effort ran over by as much as another was short?** Assumed so, where they're back to back and each one's power counts for the other. The ride could then be the whole plan, so rule 7 wins over rule 11, and a reading lost in the warm-up makes the short effort `unknown`.
 - **Under way, is an effort shortened if the rider eases off when the next effort should follow with no rest?** Assumed not yet, since they may go on with it. It's `unknown` until a later interval is matched or the ride ends.
-- **How far do rules 3 and 8 go for a rider who really cut an effort short?** A gap that's too short to complete an effort can still hide a short attempt, or change which effort is taken to be the short one. Of made-up rides with one short effort and one gap, about 1 in 700 then blame an interval that was ridden in full, and 1 in 6,000 say `fade began` only because of the gap. One is `easy:4m@55 hard:1m@95 easy:10s@50 hard:1m@95 easy:4m@50`, with the first effort ridden for 30 seconds, all of them lost. The second is then taken for the first, and called skipped. The alternative is to doubt a missing effort whenever a gap could hide an attempt at it, which would make many true fades `possible`.
+- **How far do rules 3 and 8 go for a rider who really cut an effort short?** A gap that's too short to complete an effort can still hide a short attempt, or change which effort is taken to be the short one. Of made-up rides with one short effort and one gap, about 1 in 700 then blame an interval that was ridden in full, and 1 in 6,000 say `fade began` only because of the gap. One is `easy:4m@55 hard:1m@95 easy:10s@50 hard:1m@95 easy:4m@50`, with the first effort ridden for 30 seconds, all of them lost. The second effort then takes the first one's number, and the last is called skipped. The alternative is to doubt a missing effort whenever a gap could hide an attempt at it, which would make many true fades `possible`.
 - **Under way, is an effort with a long stop in it one effort or two?** If the stop is about as long as the planned rest, the readings are the same as two short efforts with a stop between them. For a rider who has kept to the plan it's one. For a rider who has left it, it's assumed to be two, so that a short effort is still reported. If it was really one, an interval that follows the next effort can be called completed early, against rule 10. One is `easy:4m@55 hard:30s@160 easy:70s@55 hard:30s@160 easy:4m@50`, with a warm-up of 165 seconds, a stop of 102 after 22 seconds of the first effort, and then a rest of four minutes, which is taken for the cool-down.
 - **May a bike learn that it contradicts a saved reading?** Assumed so, since it needs to know that a datagram wasn't taken. But whoever holds the key can then read that rider's rides by guessing, at a few hundred datagrams a reading, which breaks rule 6. The alternative is to answer `OK` to a datagram that wasn't saved.
 - **Should the coach be able to remove a ride?** Assumed not, by rule 5. But a faulty bike or a stolen key can use up a rider's 20,000 rides in seconds. That rider's new rides then get `ERR full` for good, even after `REKEY`.
