@@ -105,6 +105,7 @@ Each proof is about calls that finish, so none rules out a panic. An *effort* is
 **The review**
 - Matched intervals are in the plan's order, and no second belongs to two of them.
 - Each target is the planned share of the rider's own latest fitness setting that isn't after the ride's day. `REPORT` reviews the saved readings of the ride that was asked for, against that rider's plan for that day.
+- The power that a review goes by in each second is that second's own reading, or its level when the ride's readings are smoothed. That a level is the average of its readings is only tested.
 - A second is unknown exactly when its reading is lost, and paused exactly when the bike read zero. The stretches cover the whole ride, and none mixes those kinds.
 - An interval is completed exactly when enough of the riding that's matched with it is on target, so never by lost readings. It's only skipped if none is. That goes by the stretches' levels, which are only tested, as is which riding gets matched. An ended ride with nothing lost leaves no interval unknown.
 - If an ended ride with nothing lost has every interval in full and in order, with each reading clearly on target, then all are completed. Pauses may come anywhere, and any riding between the intervals. If even the cool-down is a second short, credit for the rest is only tested.

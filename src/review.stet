@@ -202,6 +202,15 @@ pub fn review(workout: Workout, history: [Setting], day: Date, recording: Record
     }
   }
 
+  // **Power.** Only what the rider rode can count for an interval.
+  claim if succeeds {
+    plan = targets.for_rider(workout, result.setting.threshold)
+    smoothed = stretches.efforts(recording.readings, targets.steps(plan))
+    every second, effort in result.efforts {
+      effort == smoothed[second] or effort == stretches.as_read(recording.readings[second])
+    }
+  }
+
   // **Blame.** Whatever is lost, a rider who rode every interval in full and in order is never
   // blamed, however much longer they rode or paused.
   claim if succeeds and recording.readings.has(none) {

@@ -142,6 +142,11 @@ test "a gap that's inside a short effort can still hide the next one" {
     == "<?? 0:00-0:37 - - fade possible interval=1 at=0:37"
 }
 
+test "barely turning the pedals isn't an effort" {
+  expect summary("easy:5m@55 hard:3m@110 easy:5m@50", "5m@110 3m@1 5m@100")
+    == "+-+ - fade began interval=2"
+}
+
 test "an interval is completed at nine tenths of its time" {
   expect marks(review_of("hard:100s@100", ride("90s@200"))) == "+"
   expect marks(review_of("hard:100s@100", ride("89s@200"))) == "<"

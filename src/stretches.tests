@@ -1,4 +1,10 @@
+import ./levels { Level }
 import ./riding { ride, roughen }
+
+const close_step = Step {
+  before: Level { watts: 210, seconds: 30 },
+  after: Level { watts: 190, seconds: 30 },
+}
 
 fn describe(script: Str) -> Text {
   divide(efforts(ride(script))).map(stretch => stretch.text()).join(", ")
@@ -46,4 +52,26 @@ test "stretches cover each second once, and say what its reading was" (readings:
   }
 
   expect end == readings.size
+}
+
+// The claim on `review` takes the smoothing's word for the levels, so these tie them to the
+// readings.
+test "a steady reading of any power is its own level" {
+  expected: List<Step> = each([], [close_step])
+  for watts in 1..=4_000 {
+    expect efforts([watts, watts], expected) == [:steady(watts), :steady(watts)]
+  }
+}
+
+test "each level is the average of the readings that it stands for" (parts: List<(u8, Watts?)>) {
+  var readings = List<Watts?>()
+  for (seconds, reading) in parts.first_items(20) { readings.grow_by(1 + seconds % 16, reading) }
+  smoothed = efforts(readings, each([], [close_step]))
+  for level in smoothed {
+    :steady(watts) = level else continue
+    covered = List
+      .filled_by(readings.size, at => if smoothed[at] == level { readings[at] } else { none })
+      .filter_map(reading => reading)
+    expect 2 * (covered.sum() - watts * covered.size).abs() <= covered.size
+  }
 }
