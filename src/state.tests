@@ -51,6 +51,32 @@ test "batches in any order, repeated or overlapping, give the same ride" (batche
   expect state.recording("ann", start).readings == expected
 }
 
+// Begins the rider's nth ride, with one reading.
+fn State.begin_ride(edit self, rider: Name, n: Int) {
+  @add_readings(rider, Start { ..start, second: n }, 0, [100])
+}
+
+test "each new key has room for 20,000 rides, and the earlier ones stay" {
+  var state = state_with_ann()
+  state.add_rider("bo", "b".repeat(32))
+  for first in [0, 20_000] {
+    for n in first..first + 20_000 { state.begin_ride("ann", n) }
+    expect state.begin_ride("ann", first + 20_000) fails Rejection.full
+
+    // Adding to a saved ride never counts, and nor does what happens to another rider.
+    state.add_readings("ann", Start { ..start, second: first / 20_000 }, 1, [110])
+    state.begin_ride("bo", first)
+    state.replace_key("bo", "c".repeat(32))
+    expect state.end_ride("ann", Start { ..start, second: 86_399 }, 0) fails Rejection.full
+    state.replace_key("ann", "{first}".pad_start(32))
+  }
+
+  state.begin_ride("ann", 40_000)
+  for n in 0..=40_000 {
+    expect state.recording("ann", Start { ..start, second: n }).readings[0] == 100
+  }
+}
+
 test "the store's rule notices a reading that's changed or removed" {
   var before = state_with_ann()
   before.add_readings("ann", start, 0, [200])

@@ -17,6 +17,7 @@ TOKEN = os.urandom(16).hex()
 DAY = "2027-01-07"
 START = f"{DAY}T18:00:00"
 LONGEST_RIDE = 8 * 3600
+MOST_RIDES = 20_000
 
 
 def start_server():
@@ -53,9 +54,13 @@ def send_ride(rider, key, batches, seconds):
     messages = [f"POWER {first} {' '.join(map(str, watts))}" for first, watts in batches]
     if seconds is not None:
         messages.append(f"END {seconds}")
+    send_all(key, [f"{rider} {START} {message}" for message in messages])
+
+
+def send_all(key, bodies, expected=b"OK\n"):
+    """Signs each body, and sends it until it's answered."""
     waiting = {}
-    for message in messages:
-        body = f"{rider} {START} {message}".encode()
+    for body in map(str.encode, bodies):
         mac = hmac.new(key.encode(), body, "sha256").hexdigest().encode()
         waiting[mac] = mac + b" " + body
 
@@ -71,7 +76,7 @@ def send_ride(rider, key, batches, seconds):
             try:
                 for _ in window:
                     mac, status = bike.recv(200).split(maxsplit=1)
-                    assert status == b"OK\n", status
+                    assert status == expected, status
                     waiting.pop(mac, None)
             except socket.timeout:
                 pass
@@ -141,6 +146,24 @@ def many_bikes(coach):
     return list(keys)
 
 
+def nth_start(n):
+    return f"{DAY}T{n // 3600:02}:{n // 60 % 60:02}:{n % 60:02}"
+
+
+def begin_rides(key, numbers, expected=b"OK\n"):
+    send_all(key, [f"flo {nth_start(n)} POWER 0 100" for n in numbers], expected)
+
+
+def full_rider(coach):
+    """Uses up a rider's rides, and returns the key that replaces the bike's."""
+    [key] = coach.ask("RIDER flo")
+    timed("20,000 rides", lambda: begin_rides(key, range(MOST_RIDES)))
+    begin_rides(key, [MOST_RIDES], b"ERR full\n")
+    [key] = coach.ask("REKEY flo")
+    begin_rides(key, [MOST_RIDES])
+    return key
+
+
 def main():
     random.seed(1)
     server = start_server()
@@ -148,6 +171,7 @@ def main():
         coach = Coach()
         longest_rides(coach)
         riders = many_bikes(coach)
+        new_key = full_rider(coach)
 
         server.kill()
         server.wait()
@@ -156,6 +180,9 @@ def main():
         for rider in riders:
             stretches = coach.ask(f"STRETCHES {rider} {START}")
             assert stretches == ["0:00-5:00 steady 100W", "5:00-10:00 steady 220W"], stretches
+
+        begin_rides(new_key, [MOST_RIDES + 1])
+        assert coach.ask(f"STRETCHES flo {nth_start(0)}")[0] == "0:00-0:01 steady 100W"
 
         server.terminate()
         assert server.wait(15) == 0
