@@ -95,13 +95,24 @@ fn State.check_rider(self, rider: Name) {
   if not @riders.has(rider) { fail Rejection.missing }
 }
 
+// Nothing that the rider's bike could send would be refused for want of room.
+spec fn State.has_room_for(self, rider: Name) -> Bool {
+  every message: Message { @objection(rider, message) is not some(:full) }
+}
+
 pub fn State.add_rider(edit self, rider: Name, key: BikeKey) {
+  claim if succeeds { @has_room_for(rider) }
+
   if @riders.has(rider) { fail Rejection.exists }
   if @riders.size() >= max_riders { fail Rejection.full }
   @riders.insert(rider, Rider { key })
 }
 
 pub fn State.replace_key(edit self, rider: Name, key: BikeKey) {
+  // A new key always lets the bike start a ride, whatever was sent with the old one.
+  claim succeeds == ((old @riders).row(rider) is not none)
+  claim if succeeds { @has_room_for(rider) and @riders.row(rider)?.key == key }
+
   edit saved = @riders.get_to_edit(rider) else fail Rejection.missing
   saved.key = key
 }
