@@ -6,7 +6,6 @@
 - **How far do rules 3 and 8 go for a rider who really cut an effort short?** A gap that's too short to complete an effort can still hide a short attempt, or change which effort is taken to be the short one. Of made-up rides with one short effort and one gap, about 1 in 700 then blame an interval that was ridden in full, and 1 in 6,000 say `fade began` only because of the gap. One is `easy:4m@55 hard:1m@95 easy:10s@50 hard:1m@95 easy:4m@50`, with the first effort ridden for 30 seconds, all of them lost. The second effort then takes the first one's number, and the last is called skipped. The alternative is to doubt a missing effort whenever a gap could hide an attempt at it, which would make many true fades `possible`.
 - **Under way, is an effort with a long stop in it one effort or two?** If the stop is about as long as the planned rest, the readings are the same as two short efforts with a stop between them. For a rider who has kept to the plan it's one. For a rider who has left it, it's assumed to be two, so that a short effort is still reported. If it was really one, an interval that follows the next effort can be called completed early, against rule 10. One is `easy:4m@55 hard:30s@160 easy:70s@55 hard:30s@160 easy:4m@50`, with a warm-up of 165 seconds, a stop of 102 after 22 seconds of the first effort, and then a rest of four minutes, which is taken for the cool-down.
 - **May a bike learn that it contradicts a saved reading?** Assumed so, since it needs to know that a datagram wasn't taken. But whoever holds the key can then read that rider's rides by guessing, at a few hundred datagrams a reading, which breaks rule 6. The alternative is to answer `OK` to a datagram that wasn't saved.
-- **Should the coach be able to remove a ride?** Assumed not, by rule 5. But a faulty bike or a stolen key can use up a rider's 20,000 rides in seconds. That rider's new rides then get `ERR full` for good, even after `REKEY`.
 - **Should an easy interval that's close to its efforts allow for noise?** Assumed not, since its riding mustn't count as theirs. With the tests' noise, one-minute over-unders at 105% and 95% get a false verdict in about half of all rides if the unders are `easy`, and in none if they're `hard`.
 - **Under way, how far can a rider stray and still have the right numbers?** Once they've left the plan, the efforts are numbered by what fits best. An effort of a ladder that runs 40% over can be taken for the next, longer one. So can a warm-up's step at 80% or more be taken for the first effort, if the steps were far from their planned lengths. Either blames an effort falsely, and can complete an interval early, against rule 10. The alternative is to give such a rider no verdicts until the ride ends.
 
@@ -22,6 +21,7 @@
 9. Lost readings never count toward completing an interval.
 10. I'm never said to have completed an interval that follows an effort that's still to come.
 11. A few readings lost in my warm-up never hide an effort that I plainly cut short.
+12. A new key always lets my bike start a ride, and every confirmed reading is still there.
 
 ## Other rules
 - There's one coach. Every token opens the same catalog and the same riders.
@@ -30,6 +30,7 @@
 - A backdated fitness setting is a correction, so it changes the targets of rides from that day on.
 - An assignment keeps the workout as it was when it was assigned. To pass on an edit, assign it again.
 - A ride is whatever the bike sends under one start time. Each ride on a day is aligned with that day's plan by itself, and one that passes midnight belongs to the day that it began.
+- In data from a release that didn't count rides by key, all of a rider's rides count toward their present key.
 - The bike's clock is trusted. A ride with a wrong date is saved under that date.
 - Not pedaling is a pause, even during an easy interval. To let the rider stop, give that interval a target of 0.
 - A hard interval counts from 70% of its target up, and an easy one within 30% of the fitness setting either side of its target. Neither reaches past halfway to the neighboring intervals of the other kind.

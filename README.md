@@ -97,7 +97,7 @@ A datagram is text, of up to 1,400 bytes:
 - The reply is `MAC OK` once the datagram is on disk, or `MAC ERR word`. A wrong MAC gets no reply. After silence or `ERR down`, send it again. Order, repeats and delays don't matter.
 
 ## Limits
-A name is up to 32 lower-case letters, digits and hyphens. A ride lasts up to 8 hours, with readings up to 4,000 W. A workout has up to 200 intervals, each of at least 5 seconds and up to 500%. A fitness setting is 20 to 1,000 W. There's room for 10,000 workouts, 10,000 riders and 20,000 rides each. The largest report takes about 0.2 s and 40 MB, or 0.4 s if the ride is open or an effort is missing. With both a gap and a fade, it takes up to about a second.
+A name is up to 32 lower-case letters, digits and hyphens. A ride lasts up to 8 hours, with readings up to 4,000 W. A workout has up to 200 intervals, each of at least 5 seconds and up to 500%. A fitness setting is 20 to 1,000 W. There's room for 10,000 workouts, 10,000 riders, and 20,000 rides for each since their latest `RIDER` or `REKEY`. After that a new ride gets `ERR full`, until `REKEY`. Adding to a saved ride never counts, and no ride is removed. The largest report takes about 0.2 s and 40 MB, or 0.4 s if the ride is open or an effort is missing. With both a gap and a fade, it takes up to about a second.
 
 ## What's proved
 Each proof is about calls that finish, so none rules out a panic. An *effort* is a hard interval. A reading is *clearly on target* if it counts for its interval, and is nearer to that target than to an unlike effort's.
@@ -129,6 +129,7 @@ Each proof is about calls that finish, so none rules out a panic. An *effort* is
 **Saved readings**
 - No change to the store alters or removes a reading, removes or shrinks a ride, changes an ended ride's length or reopens it, or saves a reading outside its ride. These are also checked at each write.
 - A signed, well-formed datagram is taken unless it passes a limit or contradicts what's saved. Its readings are then in its ride, and a ride reads back just as it's saved.
+- Right after `RIDER` or `REKEY`, no datagram is refused as `full`. That each key gets just 20,000 rides is only tested.
 - A bike is only told `OK` once the store has committed that change. That the store keeps it through a crash is the library's promise, which is only tested here.
 
 **Who may do what**

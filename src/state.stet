@@ -12,9 +12,12 @@ import ./workouts { Workout }
 
 const max_workouts = 10_000
 const max_riders = 10_000
-const max_rides_per_rider = 20_000
+const max_rides_per_key = 20_000
 
-data Rider { key: BikeKey }
+data Rider {
+  key: BikeKey,
+  earlier_rides: Size = 0,  // How many they had when they got this key. No ride is ever removed.
+}
 
 // This holds a copy of the workout, so that editing the catalog never rewrites an old report.
 pub data Assignment { name: Name, workout: Workout }
@@ -105,7 +108,7 @@ pub fn State.add_rider(edit self, rider: Name, key: BikeKey) {
 
   if @riders.has(rider) { fail Rejection.exists }
   if @riders.size() >= max_riders { fail Rejection.full }
-  @riders.insert(rider, Rider { key })
+  @riders.insert(rider, Rider { key, earlier_rides: @rides.count_under(rider) })
 }
 
 pub fn State.replace_key(edit self, rider: Name, key: BikeKey) {
@@ -115,6 +118,7 @@ pub fn State.replace_key(edit self, rider: Name, key: BikeKey) {
 
   edit saved = @riders.get_to_edit(rider) else fail Rejection.missing
   saved.key = key
+  saved.earlier_rides = @rides.count_under(rider)
 }
 
 pub fn State.is_from_riders_bike(self, envelope: Envelope) -> Bool {
@@ -269,7 +273,8 @@ spec fn State.objection(self, rider: Name, message: Message) -> Rejection? {
   }
 
   is_new = @ride(rider, message.start()) is none
-  if is_new and @rides.count_in(:under(rider)) >= max_rides_per_rider { return :full }
+  begun_with_key = @rides.count_in(:under(rider)) - (@riders.row(rider)?.earlier_rides else 0)
+  if is_new and begun_with_key >= max_rides_per_key { return :full }
   if @agrees_with(rider, message) { none } else { :conflict }
 }
 
@@ -316,10 +321,16 @@ fn State.end_ride(edit self, rider: Name, start: Start, seconds: Seconds) {
 // Any datagram may be the first to arrive, so this begins the ride if it has to.
 fn State.update_ride(edit self, rider: Name, start: Start, update: fn(edit Ride) fails Rejection) {
   saved = @rides.get((rider, start))
-  if saved is none and @rides.count_under(rider) >= max_rides_per_rider { fail Rejection.full }
+  if saved is none and @rides_with_key(rider) >= max_rides_per_key { fail Rejection.full }
   var ride = saved else Ride {}
   update(edit ride)
   if saved != ride { @rides.put((rider, start), ride) }
+}
+
+// Counts the rides that were begun since the rider got their present key.
+fn State.rides_with_key(self, rider: Name) -> Int {
+  saved = @riders.get(rider) else panic("only a rider's bike begins a ride")
+  @rides.count_under(rider) - saved.earlier_rides
 }
 
 // ## What a bike can learn
