@@ -38,6 +38,23 @@ test "lost readings are always shown, and don't lower the average or count as a 
       """
 }
 
+test "an under is printed as easy, and wandering around its target brings no blame" {
+  plan = "easy:5m@55 {"hard:1m@105 easy:1m@95 ".repeat(3)}easy:5m@50"
+  pair = "10s@222 10s@198 ".repeat(3) + "10s@202 10s@178 ".repeat(3)
+  expect report(plan, "5m@110 {pair.repeat(3)}5m@100") == """
+    workout hills fitness=200W ride=16:00 ended
+    1 easy completed plan=5:00@110W at=0:00-5:00 ridden=5:00@110W
+    2 hard completed plan=1:00@210W at=5:00-6:00 ridden=1:00@210W
+    3 easy completed plan=1:00@190W at=6:00-7:00 ridden=1:00@190W
+    4 hard completed plan=1:00@210W at=7:00-8:00 ridden=1:00@210W
+    5 easy completed plan=1:00@190W at=8:00-9:00 ridden=1:00@190W
+    6 hard completed plan=1:00@210W at=9:00-10:00 ridden=1:00@210W
+    7 easy completed plan=1:00@190W at=10:00-11:00 ridden=1:00@190W
+    8 easy completed plan=5:00@100W at=11:00-16:00 ridden=5:00@100W
+    fade none
+    """
+}
+
 // Returns what follows `name=` in a line.
 fn value_of(line: Str, name: Str) -> Str? { (try line.cut_text(" {name}=").1).cut(' ').0 }
 

@@ -342,6 +342,16 @@ test "a gap that could be the rest of a short effort leaves it unknown" {
     == "++++++?+ {six_times} fade unknown"
 }
 
+// ## Unders
+
+const easy_unders = "easy:5m@55 {"hard:1m@105 easy:1m@95 ".repeat(3)}easy:5m@50"
+
+test "a rider who gives up among over-unders fades from the first over that they left out" {
+  expect summary(easy_unders, "5m@110 1m@210 1m@190 1m@210 5m@100")
+    .ends_with("fade began interval=6")
+  expect marks(review_of(easy_unders, ride("5m@110 1m@210 1m@190 1m@210 5m@100"))) == "++++---+"
+}
+
 // ## Rides under way
 
 fn so_far(plan: Str, script: Str) -> Text { summary(plan, script, has_ended: false) }
