@@ -118,6 +118,21 @@ test "a pause among over-unders isn't a fade, and doesn't hide one" {
     == "fade possible interval=4 at=9:28"
 }
 
+test "an under neither starts nor ends a fade" {
+  plan = "easy:5m@55 {"hard:2m@120 easy:2m@105 ".repeat(2)}easy:5m@50"
+  (ending, expected) = each(
+    ("2m@240 2m@170", "fade none"),
+    ("2m@240 1m@210", "fade none"),
+    ("2m@240", "fade none"),
+    ("90s@240 2m@210", "fade began interval=4 at=10:30"),
+    ("2m@210 2m@210", "fade began interval=4 at=9:00"),
+  )
+  expect find(review_of(plan, ride("5m@110 2m@240 2m@210 {ending} 5m@100"))).text() == expected
+
+  // Nor is it the rider's best effort, which the others would be held to.
+  expect find(review_of(plan, ride("5m@110 {"2m@220 2m@210 ".repeat(2)}5m@100"))) == :steady
+}
+
 test "a brief effort that's blended with the one before isn't a fade" {
   expect find(review_of("hard:30s@95 hard:5s@110", ride("30s@190 5s@220"))) == :steady
 }
