@@ -6,7 +6,6 @@
 - **How far do rules 3 and 8 go for a rider who really cut an effort short?** A gap that's too short to complete an effort can still hide a short attempt, or change which effort is taken to be the short one. Of made-up rides with one short effort and one gap, about 1 in 700 then blame an interval that was ridden in full, and 1 in 6,000 say `fade began` only because of the gap. One is `easy:4m@55 hard:1m@95 easy:10s@50 hard:1m@95 easy:4m@50`, with the first effort ridden for 30 seconds, all of them lost. The second effort then takes the first one's number, and the last is called skipped. The alternative is to doubt a missing effort whenever a gap could hide an attempt at it, which would make many true fades `possible`.
 - **Under way, is an effort with a long stop in it one effort or two?** If the stop is about as long as the planned rest, the readings are the same as two short efforts with a stop between them. For a rider who has kept to the plan it's one. For a rider who has left it, it's assumed to be two, so that a short effort is still reported. If it was really one, an interval that follows the next effort can be called completed early, against rule 10. One is `easy:4m@55 hard:30s@160 easy:70s@55 hard:30s@160 easy:4m@50`, with a warm-up of 165 seconds, a stop of 102 after 22 seconds of the first effort, and then a rest of four minutes, which is taken for the cool-down.
 - **May a bike learn that it contradicts a saved reading?** Assumed so, since it needs to know that a datagram wasn't taken. But whoever holds the key can then read that rider's rides by guessing, at a few hundred datagrams a reading, which breaks rule 6. The alternative is to answer `OK` to a datagram that wasn't saved.
-- **Should an easy interval that's close to its efforts allow for noise?** Assumed not, since its riding mustn't count as theirs. With the tests' noise, one-minute over-unders at 105% and 95% get a false verdict in about half of all rides if the unders are `easy`, and in none if they're `hard`.
 - **Under way, how far can a rider stray and still have the right numbers?** Once they've left the plan, the efforts are numbered by what fits best. An effort of a ladder that runs 40% over can be taken for the next, longer one. So can a warm-up's step at 80% or more be taken for the first effort, if the steps were far from their planned lengths. Either blames an effort falsely, and can complete an interval early, against rule 10. The alternative is to give such a rider no verdicts until the ride ends.
 
 ## Rules that must always hold
@@ -34,6 +33,7 @@
 - The bike's clock is trusted. A ride with a wrong date is saved under that date.
 - Not pedaling is a pause, even during an easy interval. To let the rider stop, give that interval a target of 0.
 - A hard interval counts from 70% of its target up, and an easy one within 30% of the fitness setting either side of its target. Neither reaches past halfway to the neighboring intervals of the other kind.
+- An easy interval whose target is above that of the effort just before it is an under too. So is one that follows an under as closely, since it would be if that under were planned hard. An under counts as an effort in every rule here, except those of the fade.
 - An attempt is a quarter of the interval, but at least 3 seconds, and 20 seconds always does. Anything less leaves it skipped.
 - If an ended ride with nothing lost would be blamed for an interval, but its readings have every interval in full and in order, each is completed at the earliest place where it fits.
 - An ended ride's timing gives way if that lets more efforts be found and completed, but not to split an effort that ran over, or to join two short ones. If a ride ends a few seconds into a long effort, those seconds may be taken for a later sprint that they'd complete.
@@ -48,5 +48,6 @@
 - Under way, a missing effort that could be either in a gap or still to come is still to come. An effort that's still going on, or paused, may yet be as long as any other.
 - A ride under way has kept to the plan if each interval so far could have been completed, at a power that's nearer to its target than to any unlike effort's that comes later or just before. An effort may run on for half as long again, or halfway to the length of a longer one. Then an interval that would be skipped or shortened is unknown.
 - A hard interval isn't held if it's skipped or shortened, or ends under 95% of the rider's best one that ride (or of the target, if that's less). Low power alone is a fade only if it lasts a minute in all, or falls under 90%.
+- For a fade, an effort next to an under goes by its own readings, and not by a level that it may share with the under.
 - A fade is only `possible` if it isn't found again with each gap filled as the plan asked, and again with each filled at the next level that was seen. So it is if an effort is unknown and there was room to ride it unheard after the last one.
 - If no effort is skipped or shortened, and the ride could be the plan so far with every effort at 95% of its target or more, there's no fade. If any reading is lost, there may be a `possible` one.

@@ -65,7 +65,9 @@ The few seconds that a pause cuts off from an interval may be dropped. In an end
 
 Where one spell of riding could be either of two intervals in a row, the earlier one gets its time first. So a rider who gives up has cut the later one short, and the rest after the last effort comes before the cool-down.
 
-Noise rarely brings a false verdict if the rests are well under the efforts. It often does if an `easy` interval is within about 15 percentage points of the `hard` one beside it, unless the bike holds the power steady. So plan both halves of an over-under as `hard`. Noise can also show a false fade after sprints of a few seconds.
+An `easy` interval that directly follows an effort, with a target at most 15 percentage points below that effort's, is an *under*. Every interval gets the verdict that it would get if the unders were planned `hard`. An under still prints as `easy`, and neither starts nor ends a fade. The limit is that an over that's ridden at the under's power may be `completed`, with its low average shown.
+
+Noise rarely brings a false verdict. It can if an `easy` interval that isn't an under is close to the effort after it, unless the bike holds the power steady. Noise can also show a false fade after sprints of a few seconds.
 
 The last line is `fade none`, `fade began …`, or if lost readings leave it in doubt, `fade possible …` or `fade unknown`. A fade is the point from which no hard interval was held again. NOTES.md has the thresholds.
 
@@ -100,11 +102,12 @@ A datagram is text, of up to 1,400 bytes:
 A name is up to 32 lower-case letters, digits and hyphens. A ride lasts up to 8 hours, with readings up to 4,000 W. A workout has up to 200 intervals, each of at least 5 seconds and up to 500%. A fitness setting is 20 to 1,000 W. There's room for 10,000 workouts, 10,000 riders, and 20,000 rides for each since their latest `RIDER` or `REKEY`. After that a new ride gets `ERR full`, until `REKEY`. Adding to a saved ride never counts, and no ride is removed. The largest report takes about 0.2 s and 40 MB, or 0.4 s if the ride is open or an effort is missing. With both a gap and a fade, it takes up to about a second.
 
 ## What's proved
-Each proof is about calls that finish, so none rules out a panic. An *effort* is a hard interval. A reading is *clearly on target* if it counts for its interval, and is nearer to that target than to an unlike effort's.
+Each proof is about calls that finish, so none rules out a panic. An *effort* is a hard interval. That includes an under, except in what's said of the fade. A reading is *clearly on target* if it counts for its interval, and is nearer to that target than to an unlike effort's.
 
 **The review**
 - Matched intervals are in the plan's order, and no second belongs to two of them.
 - Each target is the planned share of the rider's own latest fitness setting that isn't after the ride's day. `REPORT` reviews the saved readings of the ride that was asked for, against that rider's plan for that day.
+- An interval is matched and judged as hard exactly if it's planned so, or is an under. That the verdicts are then just those of a plan with hard unders is only tested.
 - The power that a review goes by in each second is that second's own reading, or its level when the ride's readings are smoothed. That a level is the average of its readings is only tested.
 - A second is unknown exactly when its reading is lost, and paused exactly when the bike read zero. The stretches cover the whole ride, and none mixes those kinds.
 - An interval is completed exactly when enough of the riding that's matched with it is on target, so never by lost readings. It's only skipped if none is. That goes by the stretches' levels, which are only tested, as is which riding gets matched. An ended ride with nothing lost leaves no interval unknown.

@@ -1,5 +1,6 @@
 // Finds where a rider began to fade, which is the point from which no hard interval was held again.
 // Power is measured as a percentage of each interval's target, so unlike intervals can be compared.
+// Only the intervals that were planned hard have a part in this, so an under has none.
 import ./following
 import ./progress
 import ./review { Finding, Review }
@@ -51,16 +52,16 @@ spec fn could_be_held(found: Review) -> Bool {
 
 spec fn is_sound(onset: Onset, findings: [Finding]) -> Bool {
   onset.interval < findings.size
-    and findings[onset.interval].target.interval.kind is :hard
+    and findings[onset.interval].target.planned_kind is :hard
     and every finding in findings[onset.interval..] {
-      if onset.is_certain and finding.target.interval.kind is :hard {
+      if onset.is_certain and finding.target.planned_kind is :hard {
         finding.outcome is not :unknown
       }
     }
 }
 
 fn last_effort(findings: [Finding]) -> Finding? {
-  findings.last_where(finding => finding.target.interval.kind is :hard)
+  findings.last_where(finding => finding.target.planned_kind is :hard)
 }
 
 spec fn ends_short(findings: [Finding]) -> Bool {
@@ -106,7 +107,7 @@ pub fn find(found: Review) -> Fade {
 }
 
 fn is_blamed_effort(finding: Finding) -> Bool {
-  finding.target.interval.kind is :hard and finding.outcome is :shortened | :skipped
+  finding.target.planned_kind is :hard and finding.outcome is :shortened | :skipped
 }
 
 // A pause or a gap can shift where two efforts are taken to meet, and the weaker one's seconds then
@@ -130,12 +131,12 @@ fn held(plan: [Target]) -> List<Target> {
     target.interval == plan[at].interval and every watts: Watts {
       target.band.has(watts)
         == (plan[at].band.has(watts)
-          and (target.interval.kind is :easy or 100 * watts >= 95 * plan[at].watts))
+          and (target.planned_kind is :easy or 100 * watts >= 95 * plan[at].watts))
     }
   }
 
   plan.map(target => {
-    if target.interval.kind is :easy { return target }
+    if target.planned_kind is :easy { return target }
     low = max(target.band.low, (target.watts * slump_percent).ceil_div(100))
     Target { ..target, band: Band { ..target.band, low } }
   })
@@ -167,7 +168,7 @@ fn are_alike(readings: [Watts?], others: [Watts?]) -> Bool {
 
 // If an effort is unaccounted for, it may have come after the one that's taken to be the last.
 fn may_have_ended_unseen(found: Review) -> Bool {
-  hard = found.findings.filter(finding => finding.target.interval.kind is :hard)
+  hard = found.findings.filter(finding => finding.target.planned_kind is :hard)
   last = hard.last() else return false
   span = last.span else return false
   lost_after = found.efforts[span.to..].count(effort => effort is :unknown)
@@ -182,12 +183,12 @@ fn find_against(found: Review, par: F64) -> Fade {
   var onset: (Size, Size?)? = none, slumped_seconds = 0, is_telling = false, is_certain = true
   for at, finding in reverse found.findings {
     invariant onset is not some((first, _))
-      or (at <= first < found.findings.size and found.findings[first].target.interval.kind is :hard)
+      or (at <= first < found.findings.size and found.findings[first].target.planned_kind is :hard)
     invariant every later in found.findings[at..] {
-      if is_certain and later.target.interval.kind is :hard { later.outcome is not :unknown }
+      if is_certain and later.target.planned_kind is :hard { later.outcome is not :unknown }
     }
 
-    if finding.target.interval.kind is :easy { continue }
+    if finding.target.planned_kind is :easy { continue }
     slump = slump(work[at], finding.target.interval.seconds, par * slump_share)
     match finding.outcome {
       :completed => if slump is none { break }
@@ -210,14 +211,20 @@ fn find_against(found: Review, par: F64) -> Fade {
 }
 
 fn work(found: Review) -> List<List<Sample>> {
-  found.findings.map(finding => samples(finding, found.efforts))
+  // Noise can blend an effort and an under into one level, and that mustn't start a fade.
+  as_read = found.recording.readings.map(reading => stretches.as_read(reading))
+  List.filled_by(found.findings.size, at => {
+    is_by_under =
+      [at - 1, at + 1].any(other => found.findings.get(other)?.target.is_under() else false)
+    samples(found.findings[at], if is_by_under { as_read[..] } else { found.efforts })
+  })
 }
 
 // Returns nothing for an easy interval, or for a hard one that was mostly lost.
 fn samples(finding: Finding, efforts: [Effort]) -> List<Sample> {
   target = finding.target
   span = finding.span else return []
-  if target.interval.kind is :easy { return [] }
+  if target.planned_kind is :easy { return [] }
   if finding.outcome is :unknown and 2 * finding.tally.ridden < target.interval.seconds {
     return []
   }

@@ -133,6 +133,25 @@ test "an under neither starts nor ends a fade" {
   expect find(review_of(plan, ride("5m@110 {"2m@220 2m@210 ".repeat(2)}5m@100"))) == :steady
 }
 
+test "noise that blends the overs with their unders isn't a fade, and doesn't hide one" {
+  plan = "easy:5m@55 {"hard:1m@105 easy:1m@95 ".repeat(3)}easy:5m@50"
+
+  // These readings jump so much that all after the first over is one level, under 95% of an over's.
+  (over, under) = ("1s@230 1s@190 ".repeat(30), "1s@210 1s@170 ".repeat(30))
+  easy = "1s@115 1s@95 ".repeat(150)
+  script = "{easy}1m@260 {under}{"{over}{under}".repeat(2)}{easy}"
+  expect find(review_of(plan, ride(script))) == :steady
+
+  for seed in 0..20 {
+    held = roughen(ride("5m@110 {"1m@210 1m@190 ".repeat(3)}5m@100"), u64(seed))
+    found = review_of(plan, held)
+    expect found.findings.all(finding => finding.outcome is :completed) and find(found) == :steady
+
+    tiring = roughen(ride("5m@110 {"1m@210 1m@190 ".repeat(2)}2m@175 5m@100"), u64(seed))
+    expect find(review_of(plan, tiring)) is :began(Onset { interval: 5, .. })
+  }
+}
+
 test "a brief effort that's blended with the one before isn't a fade" {
   expect find(review_of("hard:30s@95 hard:5s@110", ride("30s@190 5s@220"))) == :steady
 }

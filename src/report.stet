@@ -51,7 +51,7 @@ fn line_text(line: Line, found: Review) -> Text {
 fn verdict_text(finding: Finding) -> Text {
   Finding { target, outcome, .. } = finding
   plan = "{clock_text(target.interval.seconds)}@{target.watts}W"
-  "{target.interval.kind.name} {outcome.name} plan={plan}"
+  "{target.planned_kind.name} {outcome.name} plan={plan}"
 }
 
 // Adds up the readings that counted toward the interval.

@@ -196,7 +196,7 @@ pub fn review(workout: Workout, history: [Setting], day: Date, recording: Record
 
   claim if succeeds {
     every at, finding in result.findings {
-      finding.target.interval == workout.intervals[at]
+      finding.target.is_for(workout, at)
         and finding.target.watts
           == fitness.target_watts(result.setting.threshold, workout.intervals[at].percent)
     }

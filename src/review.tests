@@ -211,7 +211,7 @@ const sprints = "easy:10m@55 {"hard:30s@130 easy:30s@50 ".repeat(3)}hard:30s@130
 // Gives the outcomes, when each hard interval was ridden, and the fade.
 fn summary(plan: Str, script: Str, has_ended: Bool = true) -> Text {
   found = review_of(plan, ride(script), has_ended)
-  hard = found.findings.filter(finding => finding.target.interval.kind is :hard)
+  hard = found.findings.filter(finding => finding.target.planned_kind is :hard)
   times = hard.map(finding => finding.span?.text() else "-").join(" ")
   "{marks(found)} {times} {fade.find(found).text()}"
 }
@@ -361,7 +361,7 @@ test "every interval gets the verdict that it would get if the unders were plann
     effort = "hard:{10 + rng.below(110)}s@{over}"
     after = "{10 + rng.below(110)}s@{over - drop}"
 
-    // What follows an under is never one itself, however close it is.
+    // Planning an under as hard can make an under of what follows it.
     rest = if rng.below(3) == 0 { "easy:30s@{over - drop - 5}" } else { "" }
     as_easy.add("{effort} easy:{after} {rest} ")
     as_hard.add("{effort} {if drop <= 15 { "hard" } else { "easy" }}:{after} {rest} ")

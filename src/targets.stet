@@ -2,7 +2,7 @@
 import ./fitness { Threshold, target_watts }
 import ./levels { Level, Step }
 import ./stretches { Effort }
-import ./workouts { Interval, Workout }
+import ./workouts { Interval, Kind, Workout }
 
 // An easy interval may be ridden this far from its target, as a percentage of the rider's
 // threshold.
@@ -10,6 +10,10 @@ const easy_leeway = 30
 
 // Under this percentage of its target, an effort isn't an attempt at a hard interval.
 pub const hard_floor = 70
+
+// An easy interval is an under if it directly follows an effort, and is at most this many
+// percentage points below it.
+const under_leeway = 15
 
 // This many seconds are an attempt at any interval, however long.
 pub const longest_attempt = 20
@@ -23,10 +27,13 @@ pub data Band { low: Int, high: Int }
 pub fn Band.has(self, watts: Int) -> Bool { @low <= watts <= @high }
 
 pub data Target {
-  interval: Interval,
+  interval: Interval,  // As it's matched and judged, so an under is hard here.
+  planned_kind: Kind,  // As the coach wrote it, which is what the report and the fade go by.
   watts: Size,
   band: Band,  // The levels that count as riding this interval.
 }
+
+pub fn Target.is_under(self) -> Bool { @interval.kind != @planned_kind }
 
 // What one second is to an interval.
 pub type Fit = on_target | off_target | paused | unknown
@@ -58,21 +65,58 @@ pub fn Target.seconds_to_complete(self) -> Size {
   max(@interval.seconds - max(@interval.seconds / 10, 3), @seconds_to_attempt())
 }
 
+// The interval is hard, or is an under once the unders before it are taken to be hard.
+spec fn is_judged_hard(planned: [Interval], at: Int) -> Bool {
+  if not (0 <= at < planned.size) { return false }
+  planned[at].kind is :hard
+    or (at > 0
+      and planned[at].percent >= planned[at - 1].percent - 15
+      and is_judged_hard(planned, at - 1))
+}
+
+spec fn is_judged_as(judged: Interval, planned: [Interval], at: Int) -> Bool {
+  0 <= at < planned.size
+    and judged == Interval { ..planned[at], kind: judged.kind }
+    and (judged.kind is :hard) == is_judged_hard(planned, at)
+}
+
+pub spec fn Target.is_for(self, workout: Workout, at: Int) -> Bool {
+  is_judged_as(@interval, workout.intervals, at) and @planned_kind == workout.intervals[at].kind
+}
+
 pub fn for_rider(workout: Workout, threshold: Threshold) -> List<Target> {
   claim result.size == workout.intervals.size
   claim every at, target in result {
-    target.interval == workout.intervals[at]
-      and target.watts == target_watts(threshold, target.interval.percent)
+    target.is_for(workout, at) and target.watts == target_watts(threshold, target.interval.percent)
   }
 
   // Riding at just the target always counts, even where unlike efforts are told apart.
   claim every target in result { target.band.low <= target.watts <= target.band.high }
 
-  List.filled_by(workout.intervals.size, at => Target {
-    interval: workout.intervals[at],
-    watts: target_watts(threshold, workout.intervals[at].percent),
-    band: band(workout.intervals, at, threshold),
+  intervals = with_hard_unders(workout.intervals)
+  List.filled_by(intervals.size, at => Target {
+    interval: intervals[at],
+    planned_kind: workout.intervals[at].kind,
+    watts: target_watts(threshold, intervals[at].percent),
+    band: band(intervals, at, threshold),
   })
+}
+
+// An under is so close to its effort that noise would cross any line that was drawn between them.
+// The verdicts have to be those of a plan in which it's hard, so it may have an under of its own.
+fn with_hard_unders(planned: [Interval]) -> List<Interval> {
+  claim result.size == planned.size
+  claim every at, interval in result { is_judged_as(interval, planned, at) }
+
+  var judged = List<Interval>()
+  for interval in planned {
+    is_under = judged.last() is some(before)
+      and before.kind is :hard
+      and before.percent - interval.percent <= under_leeway
+    judged.push(if is_under { Interval { ..interval, kind: :hard } } else { interval })
+  }
+
+  judged
 }
 
 // Returns the change of level at the start and end of each effort.
@@ -88,8 +132,8 @@ pub fn steps(plan: [Target]) -> List<Step> {
 
 fn Target.level(self) -> Level { Level { watts: @watts, seconds: @interval.seconds } }
 
-// A band stops halfway to the neighboring intervals of the other kind. So even in a workout whose
-// rests are nearly as hard as its efforts, riding one doesn't count as the other.
+// A band stops halfway to the neighboring intervals of the other kind. So even if an easy interval
+// is nearly as hard as an effort, riding one doesn't count as the other.
 fn band(intervals: [Interval], at: Size, threshold: Threshold) -> Band {
   interval = intervals[at]
   watts = target_watts(threshold, interval.percent)

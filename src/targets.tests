@@ -11,8 +11,11 @@ fn bands(plan: Str) -> List<(Int, Int)> {
 expect bands("easy:5m@70") == [(80, 200)]
 expect bands("easy:5m@50 hard:20s@200") == [(40, 160), (280, no_ceiling)]
 
-// Over-unders leave little room between the two kinds.
-expect bands("easy:5m@50 hard:1m@105 easy:1m@90") == [(40, 155), (196, no_ceiling), (120, 195)]
+// A close rest leaves little room between the two kinds. One point closer, it's an under.
+expect bands("easy:5m@50 hard:1m@105 easy:1m@89") == [(40, 155), (195, no_ceiling), (118, 194)]
+
+expect bands("easy:5m@50 hard:1m@105 easy:1m@90")
+  == [(40, 155), (156, no_ceiling), (141, no_ceiling)]
 
 test "an effort is told apart from unlike ones that come later or just before" {
   plan = told_apart(targets_of("hard:1m@100 hard:1m@104 hard:1m@130 easy:1m@20 hard:1m@90"))
