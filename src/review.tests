@@ -505,6 +505,35 @@ test "under way, noise doesn't get a rider blamed" {
   }
 }
 
+// ## Running over
+
+const ladder = "easy:10m@55 hard:1m@110 easy:2m@50 hard:2m@110 easy:2m@50 hard:3m@110 easy:5m@50"
+
+test "under way, an effort that runs over isn't taken for the next, longer one" {
+  script = "10m@110 1m@220 2m@100 168s@220 1m@100"
+  expect so_far(ladder, script) == "++++??? 10:00-11:00 13:00-15:00 - fade unknown"
+  expect review_of(ladder, ride(script), has_ended: false).findings[6].span is none
+}
+
+test "under way, a step of the warm-up that runs over isn't taken for the first effort" {
+  plan = "easy:5m@50 easy:2m@80 easy:2m@50 hard:10m@95 easy:5m@50"
+  script = "5m@100 6m@160 2m@100 3m@190"
+  expect so_far(plan, script) == "+++?? 13:00-16:00 fade unknown"
+  expect review_of(plan, ride(script), has_ended: false).findings[3].tally == Tally { ridden: 180 }
+}
+
+test "a ladder's short step that was really skipped only shows once the ride has ended" {
+  script = "13m@110 2m@220 1m@100"
+  expect so_far(ladder, script) == "++????? 13:00-14:00 - - fade unknown"
+  expect summary(ladder, "{script} 1m@100 3m@220 5m@100")
+    == "+-+++++ - 13:00-15:00 17:00-20:00 fade none"
+}
+
+test "under way, a step of a ladder that was cut short is still shortened" {
+  script = "10m@110 1m@220 2m@100 1m@220 2m@100 30s@220"
+  expect so_far(ladder, script).starts_with("+++<+?? 10:00-11:00 13:00-14:00 16:00-16:30 ")
+}
+
 // ## Generated rides
 
 // Returns a warm-up and some sets of repeats, and a ride that follows them exactly.
