@@ -13,9 +13,14 @@ spec fn time_pedaled(readings: [Watts?], from: Int, to: Int) -> Int {
   readings[from..to].count(reading => reading is some(watts) and watts > 0)
 }
 
-// An easy interval may go on for any time, but an effort that's much longer is some other effort.
-spec fn is_within_time(target: Target, readings: [Watts?], from: Int, to: Int) -> Bool {
-  target.interval.kind is :easy or time_pedaled(readings, from, to) <= target.interval.seconds
+// An interval may go on for any time, with pauses anywhere. But if the plan has a stop after an
+// effort, then stopping and going on past the effort's time could be that stop and the next effort.
+spec fn is_one_interval(plan: [Target], at: Int, readings: [Watts?], from: Int, to: Int) -> Bool {
+  plan.get(at) is some(target)
+    and (target.interval.kind is :easy
+      or plan.get(at + 1)?.interval.percent != 0
+      or time_pedaled(readings, from, to) <= target.interval.seconds
+      or every second in from..to { readings.get(second) != some(some(0)) })
 }
 
 // The ride's first `to` seconds could be the plan's first `count` intervals, in full and in order.
@@ -24,7 +29,7 @@ spec fn has_done(plan: [Target], count: Int, readings: [Watts?], to: Int) -> Boo
   any from in 0..=to {
     has_done(plan, count - 1, readings, from)
       and is_in_full(plan[count - 1], readings, from, to)
-      and is_within_time(plan[count - 1], readings, from, to)
+      and is_one_interval(plan, count - 1, readings, from, to)
   }
 }
 
@@ -33,8 +38,12 @@ pub spec fn is_riding(plan: [Target], at: Int, readings: [Watts?]) -> Bool {
   0 <= at < plan.size and any from in 0..=readings.size {
     has_done(plan, at, readings, from)
       and keeps_to(plan[at], readings, from, readings.size)
-      and is_within_time(plan[at], readings, from, readings.size)
+      and is_one_interval(plan, at, readings, from, readings.size)
   }
+}
+
+spec fn is_within_time(target: Target, readings: [Watts?], from: Int, to: Int) -> Bool {
+  target.interval.kind is :easy or time_pedaled(readings, from, to) <= target.interval.seconds
 }
 
 // Returns the fewest intervals that account for the ride, or none if it hasn't kept to the plan.

@@ -220,8 +220,8 @@ pub fn review(workout: Workout, history: [Setting], day: Date, recording: Record
     }
   }
 
-  // **Under way.** A rider who has kept to the plan so far is never blamed, however much longer
-  // they warmed up, rested or paused, and is given nothing that they haven't come to.
+  // **Under way.** A rider who has kept to the plan so far is never blamed, however long any
+  // interval or pause went on, and is given nothing that they haven't come to.
   claim if succeeds and not recording.has_ended {
     plan = targets.told_apart(targets.for_rider(workout, result.setting.threshold))
     every at in 0..plan.size {

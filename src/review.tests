@@ -2,8 +2,8 @@ import random
 import ./fade
 import ./rides { Watts }
 import ./riding {
-  any_plan, jumbled_plan, lose_some, pause_some, random_blocks, random_plan, review_of, ride,
-  ride_anyhow, ride_at_leisure, roughen, starts_of, today,
+  any_plan, jumbled_plan, lose_some, pause_some, random_blocks, random_ladder, ride_overlong,
+  random_plan, review_of, ride, ride_anyhow, ride_at_leisure, roughen, starts_of, today,
 }
 import ./units
 
@@ -801,6 +801,59 @@ test "under way, a rider who keeps to the plan isn't blamed or given what's stil
   expect found.findings.all(finding => finding.outcome is :completed | :unknown)
   expect_rest_to_come(found, starts_of(parts))
   expect fade.find(found) is not :began(onset) or (readings.has(none) and not onset.is_certain)
+}
+
+test "under way, running over never brings blame, or credit for an interval that isn't begun" (
+  seed: u64,
+) {
+  var rng = random.new(seed)
+  for plan in [
+    any_plan(edit rng),
+    random_blocks(edit rng),
+    random_ladder(edit rng),
+    jumbled_plan(edit rng),
+  ] {
+    // Where the plan has stops of its own, a pause could be one of those.
+    var parts = ride_overlong(edit rng, plan)
+    if not "{plan} ".contains("@0 ") { parts = pause_some(edit rng, parts) }
+    starts = starts_of(parts)
+    heard = parts.flat_map(part => part)[..1 + rng.below(starts[parts.size])]
+    readings = if rng.below(3) == 0 { lose_some(edit rng, heard) } else { copy heard }
+
+    found = review_of(plan, readings, has_ended: false)
+    for at, finding in found.findings {
+      expect finding.outcome is :completed | :unknown
+      if starts[at] >= readings.size { expect finding.span is none and finding.outcome is :unknown }
+    }
+
+    expect fade.find(found) is not :began(onset) or (readings.has(none) and not onset.is_certain)
+  }
+}
+
+test "under way, each interval is found where it was ridden, however long any of them ran on" (
+  seed: u64,
+) {
+  var rng = random.new(seed)
+  plan = random_ladder(edit rng)
+  var parts = ride_overlong(edit rng, plan)
+  if not plan.contains("@0 ") { parts = pause_some(edit rng, parts) }
+  starts = starts_of(parts)
+  readings = parts.flat_map(part => part)[..1 + rng.below(starts[parts.size])]
+
+  for at, Finding { target, span, tally, outcome } in review_of(
+    plan,
+    readings,
+    has_ended: false,
+  ).findings {
+    part = readings[min(starts[at], readings.size)..min(starts[at + 1], readings.size)]
+    ridden = min(part.count(reading => reading == target.watts), target.interval.seconds)
+
+    // The first two seconds could be a change of gear.
+    if ridden <= 2 { continue }
+    expect (outcome is :completed) == (ridden >= target.seconds_to_complete())
+    expect span is some(place) and starts[at] <= place.from and place.to <= starts[at + 1]
+    expect tally.off_target == 0
+  }
 }
 
 test "under way, the efforts so far have their true numbers, even if one was short" (seed: u64) {

@@ -87,6 +87,24 @@ pub fn random_blocks(edit rng: random.Rng) -> Text {
   "{words.join(" ")} easy:5m@50"
 }
 
+// Returns a warm-up that may have steps, efforts that differ in length and may differ in power, and
+// a cool-down. No interval is like the next, and a rest may be a stop.
+pub fn random_ladder(edit rng: random.Rng) -> Text {
+  var words: List<Text> = ["easy:4m@55"]
+  if rng.below(2) == 0 {
+    words.extend(["easy:1m@68", "easy:2m@{75 + rng.below(11)}", "easy:1m@50"])
+  }
+
+  for _ in 0..=rng.below(4) {
+    percent = [95, 110, 110, 150][rng.below(4)]
+    words.push("hard:{10 + 10 * rng.below(30)}s@{percent}")
+    if rng.below(4) == 0 { words.push("easy:{10 + 10 * rng.below(12)}s@{percent - 15}") }
+    words.push("easy:{10 + 10 * rng.below(12)}s@{[0, 40, 50, 50][rng.below(4)]}")
+  }
+
+  "{words.join(" ")} easy:3m@60"
+}
+
 // Returns one or two sets of like efforts, or over-unders.
 pub fn any_plan(edit rng: random.Rng) -> Text {
   if rng.below(3) == 0 {
@@ -114,6 +132,17 @@ pub fn ride_at_leisure(edit rng: random.Rng, plan: Str) -> List<List<Watts?>> {
   var parts = List<List<Watts?>>()
   for interval in workouts.parse(plan.words().list()).intervals {
     extra = if interval.kind is :easy and rng.below(2) == 0 { rng.below(300) } else { 0 }
+    parts.push(List<Watts?>.filled(interval.seconds + extra, 2 * interval.percent))
+  }
+
+  parts
+}
+
+// Does the same, but any interval may run on, for a moment or for several times its length.
+pub fn ride_overlong(edit rng: random.Rng, plan: Str) -> List<List<Watts?>> {
+  var parts = List<List<Watts?>>()
+  for interval in workouts.parse(plan.words().list()).intervals {
+    extra = rng.below([1, 10, interval.seconds, 900][rng.below(4)])
     parts.push(List<Watts?>.filled(interval.seconds + extra, 2 * interval.percent))
   }
 
