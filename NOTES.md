@@ -6,7 +6,6 @@
 - **How far do rules 3 and 8 go for a rider who really cut an effort short?** A gap that's too short to complete an effort can still hide a short attempt, or change which effort is taken to be the short one. Of made-up rides with one short effort and one gap, about 1 in 700 then blame an interval that was ridden in full, and 1 in 6,000 say `fade began` only because of the gap. One is `easy:4m@55 hard:1m@95 easy:10s@50 hard:1m@95 easy:4m@50`, with the first effort ridden for 30 seconds, all of them lost. The second effort then takes the first one's number, and the last is called skipped. The alternative is to doubt a missing effort whenever a gap could hide an attempt at it, which would make many true fades `possible`.
 - **Under way, is an effort with a long stop in it one effort or two?** If the stop is about as long as the planned rest, the readings are the same as two short efforts with a stop between them. For a rider who has kept to the plan it's one. For a rider who has left it, it's assumed to be two, so that a short effort is still reported. If it was really one, an interval that follows the next effort can be called completed early, against rule 10. One is `easy:4m@55 hard:30s@160 easy:70s@55 hard:30s@160 easy:4m@50`, with a warm-up of 165 seconds, a stop of 102 after 22 seconds of the first effort, and then a rest of four minutes, which is taken for the cool-down.
 - **May a bike learn that it contradicts a saved reading?** Assumed so, since it needs to know that a datagram wasn't taken. But whoever holds the key can then read that rider's rides by guessing, at a few hundred datagrams a reading, which breaks rule 6. The alternative is to answer `OK` to a datagram that wasn't saved.
-- **Under way, how far can a rider stray and still have the right numbers?** Once they've left the plan, the efforts are numbered by what fits best. An effort of a ladder that runs 40% over can be taken for the next, longer one. So can a warm-up's step at 80% or more be taken for the first effort, if the steps were far from their planned lengths. Either blames an effort falsely, and can complete an interval early, against rule 10. The alternative is to give such a rider no verdicts until the ride ends.
 
 ## Rules that must always hold
 1. My intervals are matched in the order that the coach planned them.
@@ -21,6 +20,7 @@
 10. I'm never said to have completed an interval that follows an effort that's still to come.
 11. A few readings lost in my warm-up never hide an effort that I plainly cut short.
 12. A new key always lets my bike start a ride, and every confirmed reading is still there.
+13. Under way, if I've ridden every interval so far in full, in order and at its power, running over never gets me blamed, or credited with one that I haven't begun. If the plan has a stop next and I stop for that long after completing an effort, that's the stop, and not a pause in running over.
 
 ## Other rules
 - There's one coach. Every token opens the same catalog and the same riders.
@@ -46,7 +46,8 @@
 - A gap that's too short to complete an effort doesn't put a fade in doubt, though it could hide a short attempt, or the timing of an effort that really was skipped.
 - If any reading is lost and the ride has room for every interval's whole time, an interval that would be skipped or shortened is unknown. So it is if there's only room to complete them all, or if a gap may hide the interval beside it. In those two cases an effort keeps its verdict if README.md's rule for short efforts applies, or if it's missing and too few readings are lost in all for an attempt at it.
 - Under way, a missing effort that could be either in a gap or still to come is still to come. An effort that's still going on, or paused, may yet be as long as any other.
-- A ride under way has kept to the plan if each interval so far could have been completed, at a power that's nearer to its target than to any unlike effort's that comes later or just before. An effort may run on for half as long again, or halfway to the length of a longer one. Then an interval that would be skipped or shortened is unknown.
+- A ride under way has kept to the plan if each interval so far could have been completed, at a power that's nearer to its target than to any unlike effort's that comes later or just before. Any of them may run on for any time, through pauses and gaps. Then an interval that would be skipped or shortened is unknown.
+- An interval's own power is also nearer to its target than to that of an unlike interval next to it, or next but for planned stops. Targets within 5% of each other are alike. If a ride under way has kept to those powers, no interval is matched with riding from another one's turn.
 - A hard interval isn't held if it's skipped or shortened, or ends under 95% of the rider's best one that ride (or of the target, if that's less). Low power alone is a fade only if it lasts a minute in all, or falls under 90%.
 - For a fade, an effort next to an under goes by its own readings, and not by a level that it may share with the under.
 - A fade is only `possible` if it isn't found again with each gap filled as the plan asked, and again with each filled at the next level that was seen. So it is if an effort is unknown and there was room to ride it unheard after the last one.

@@ -59,9 +59,11 @@ When a hard interval is missing, and a run of lost readings is long enough to co
 
 Lost readings elsewhere don't hide a short effort. If the ride has no room for every interval at its whole planned time, even counting them, an effort that was seen to be cut short is `shortened` and counts toward a fade. That needs every reading between the efforts seen on either side of it, or up to the ride's end after the last. Before the first, readings may be lost so long as they couldn't make up its time.
 
+If an open ride can be read as every interval so far, in order, each in full and at its own power, it's read that way, however long any of them ran on. Where there's a choice, it's read as the fewest intervals. So of two in a row at one power, the second is `unknown` until the rider moves on from both. There are two limits. A rider who really skipped a ladder's short step gets the benefit of the doubt until the ride ends. For anyone else who has left the plan, the numbers stay a best guess until then.
+
 Until a ride ends, readings can't tell a skipped effort from a long rest. So a missing hard interval is taken to be still to come, if the efforts that were seen can take earlier numbers. It's `unknown`, and so is every interval after it, and none of them is matched with any riding. An effort that was cut short is still `shortened`, and an interval that was passed over for an unlike effort is still `skipped`. But a real skip among like efforts only shows once the ride has ended.
 
-The few seconds that a pause cuts off from an interval may be dropped. In an ended ride with nothing lost, that can make the interval `shortened`, as when a one-minute rest is ridden for 7 seconds and then, after a long pause, for 53. Under way, it's `unknown` instead. Among back-to-back efforts, the seconds may go to the next one, which can look like a fade. Neither the false verdict nor the false fade happens if the readings show every interval in full and at its target.
+The few seconds that a pause cuts off from an interval may be dropped. In an ended ride with nothing lost, that can make the interval `shortened`, as when a one-minute rest is ridden for 7 seconds and then, after a long pause, for 53. Under way, a rider who has kept to the plan isn't blamed for it. Among back-to-back efforts, the seconds may go to the next one, which can look like a fade. Neither the false verdict nor the false fade happens if the readings show every interval in full and at its target.
 
 Where one spell of riding could be either of two intervals in a row, the earlier one gets its time first. So a rider who gives up has cut the later one short, and the rest after the last effort comes before the cool-down.
 
@@ -113,7 +115,8 @@ Each proof is about calls that finish, so none rules out a panic. An *effort* is
 - An interval is completed exactly when enough of the riding that's matched with it is on target, so never by lost readings. It's only skipped if none is. That goes by the stretches' levels, which are only tested, as is which riding gets matched. An ended ride with nothing lost leaves no interval unknown.
 - If an ended ride with nothing lost has every interval in full and in order, with each reading clearly on target, then all are completed. Pauses may come anywhere, and any riding between the intervals. If even the cool-down is a second short, credit for the rest is only tested.
 - If any reading is lost, and the ride could be every interval in order, each on target for its whole time or longer, with pauses anywhere, then none is called skipped or shortened.
-- If an open ride could be every interval so far in full and in order, with longer easy intervals and pauses anywhere, then none is called skipped or shortened, whatever is lost. The next effort and all after it are unknown, and matched with nothing. That's for efforts of just their planned length, with every reading clearly on target.
+- If an open ride could be every interval so far in full and in order, each going on for any time, with pauses anywhere and every reading clearly on target, then none is called skipped or shortened, whatever is lost. The next effort and all after it are unknown, and matched with nothing. So are the easy intervals before it, apart from a planned stop, if each reading is also nearer to its own target than to an unlike neighbor's.
+- That leaves out an effort that both pauses and runs over, if a stop is planned right after it. That case is only tested, and so is that the intervals so far are completed where they were ridden.
 - In any open ride, the effort after the last one that was matched is unknown and matched with nothing, and so is every interval after it. For a rider who has left the plan, which efforts get matched is only tested.
 - An interval isn't called skipped or shortened if the rest of it would fit in the readings lost between its matched neighbors, or if the ride is open and nothing later was matched. Nor is a missing one called skipped if it could be completed in the readings lost from the effort seen before or after it, unless that effort was completed.
 - If an ended ride has no room for the whole plan, and loses readings only before its first matched effort, then an effort is called short or skipped if those readings couldn't complete it, or be an attempt at a missing one. That the right riding is matched with it is only tested, as is the same rule for an open ride.
@@ -141,4 +144,4 @@ Each proof is about calls that finish, so none rules out a panic. An *effort* is
 - A bike is only sent its own MAC and a fixed word. Whether its datagram is refused, and why, doesn't depend on another rider's readings, rides or key, unless the store itself fails. Whoever holds a rider's key can still test guesses at that rider's readings, by whether they get `ERR conflict`.
 - The proofs take the library's word for tokens, HMAC and the store, and say nothing of timing. That a wrong MAC gets no reply is only tested.
 
-**Only tested,** besides what's named above: that the alignment is the one that a coach would pick, which gap a missing effort is put in and how the others are numbered, how wide the range of power that's on target is, the levels of the stretches, and the parsing of both protocols. So are noisy readings, efforts that run over under way, and extra rests between back-to-back efforts. The tests' rides are made up, so the thresholds haven't met a real bike.
+**Only tested,** besides what's named above: that the alignment is the one that a coach would pick, which gap a missing effort is put in and how the others are numbered, how wide the range of power that's on target is, the levels of the stretches, and the parsing of both protocols. So are noisy readings, and extra rests between back-to-back efforts. The tests' rides are made up, so the thresholds haven't met a real bike.

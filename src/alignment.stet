@@ -166,7 +166,7 @@ fn align_untimed(plan: [Target], efforts: [Effort]) -> List<Span?> {
   })
 }
 
-fn time_on_target(target: Target, efforts: [Effort], span: Span) -> Size {
+pub fn time_on_target(target: Target, efforts: [Effort], span: Span) -> Size {
   efforts[span.from..span.to].count(effort => target.fit(effort) is :on_target)
 }
 

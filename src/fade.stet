@@ -120,7 +120,7 @@ fn may_have_held_all(found: Review) -> Bool {
     spans = found.findings.map(finding => finding.span)
     following.room(held(plan), readings, found.efforts, spans, has_ended) is :in_full
   } else {
-    progress.begun_within(plan, held(targets.told_apart(plan)), readings, found.efforts) is not none
+    progress.starts(plan, held(targets.told_apart(plan)), readings, found.efforts) is not none
   }
 }
 

@@ -114,8 +114,11 @@ fn fade_so_far(script: Str) -> Text {
 
 test "a pause among over-unders isn't a fade, and doesn't hide one" {
   expect fade_so_far("267s@110 86s@210 151s@0 34s@210 30s@180 42s@210 54s@0") == "fade unknown"
-  expect fade_so_far("267s@110 86s@210 151s@0 34s@210 30s@180 120s@186")
+  expect fade_so_far("267s@110 86s@210 151s@0 34s@210 30s@180 120s@196")
     == "fade possible interval=4 at=9:28"
+
+  // This is nearer to the second effort's power, which may be running over.
+  expect fade_so_far("267s@110 86s@210 151s@0 34s@210 30s@180 120s@186") == "fade unknown"
 }
 
 test "an under neither starts nor ends a fade" {

@@ -2,7 +2,7 @@
 // nothing, so no accident of timing can count against a rider who has done everything so far.
 import ./following { best_fit, is_in_full, keeps_to, time_in }
 import ./rides { Watts }
-import ./stretches { Effort }
+import ./stretches { Effort, Span }
 import ./targets { Target }
 
 // For this many seconds between two intervals, the power may fit neither.
@@ -13,6 +13,10 @@ spec fn time_pedaled(readings: [Watts?], from: Int, to: Int) -> Int {
   readings[from..to].count(reading => reading is some(watts) and watts > 0)
 }
 
+spec fn has_pause(readings: [Watts?], from: Int, to: Int) -> Bool {
+  any second in max(from, 0)..min(to, readings.size) { readings[second] == 0 }
+}
+
 // An interval may go on for any time, with pauses anywhere. But if the plan has a stop after an
 // effort, then stopping and going on past the effort's time could be that stop and the next effort.
 spec fn is_one_interval(plan: [Target], at: Int, readings: [Watts?], from: Int, to: Int) -> Bool {
@@ -20,7 +24,7 @@ spec fn is_one_interval(plan: [Target], at: Int, readings: [Watts?], from: Int, 
     and (target.interval.kind is :easy
       or plan.get(at + 1)?.interval.percent != 0
       or time_pedaled(readings, from, to) <= target.interval.seconds
-      or every second in from..to { readings.get(second) != some(some(0)) })
+      or not has_pause(readings, from, to))
 }
 
 // The ride's first `to` seconds could be the plan's first `count` intervals, in full and in order.
@@ -42,70 +46,94 @@ pub spec fn is_riding(plan: [Target], at: Int, readings: [Watts?]) -> Bool {
   }
 }
 
-spec fn is_within_time(target: Target, readings: [Watts?], from: Int, to: Int) -> Bool {
-  target.interval.kind is :easy or time_pedaled(readings, from, to) <= target.interval.seconds
-}
-
-// Returns the fewest intervals that account for the ride, or none if it hasn't kept to the plan.
-pub fn intervals_begun(plan: [Target], readings: [Watts?], efforts: [Effort]) -> Size? {
-  claim every at in 0..plan.size {
-    if is_riding(targets.told_apart(plan), at, readings) {
-      result is some(begun) and begun <= at + 1
-    }
-  }
-
-  begun_within(plan, targets.told_apart(plan), readings, efforts)
-}
-
-// Does the same with each interval's band taken from `distinct`. What counts as a rest between them
-// still comes from `plan`.
-pub fn begun_within(
+// Reads the ride as the fewest intervals that account for it, and returns the earliest second at
+// which each could have begun. Returns none if the ride hasn't kept to the plan. Each interval's
+// band is taken from `distinct`, but what counts as a rest between them comes from `plan`.
+pub fn starts(
   plan: [Target],
   distinct: [Target],
   readings: [Watts?],
   efforts: [Effort],
-) -> Size? {
+) -> List<Size>? {
   require distinct.size == plan.size
   claim every at in 0..plan.size {
-    if is_riding(distinct, at, readings) { result is some(begun) and begun <= at + 1 }
+    if is_riding(distinct, at, readings) { result is some(begun) and begun.size <= at + 1 }
+  }
+
+  // A brief step can be blended into the level beside it, so the levels only get a say if the
+  // readings won't do by themselves. An extra rest between like efforts is the last resort, or the
+  // rest that's planned after them could always be taken for one.
+  as_read = readings.map(reading => stretches.as_read(reading))
+  starts_by(plan, distinct, readings, as_read, may_rest: false)
+    else starts_by(plan, distinct, readings, efforts, may_rest: false)
+    else starts_by(plan, distinct, readings, efforts, may_rest: true)
+}
+
+fn starts_by(
+  plan: [Target],
+  distinct: [Target],
+  readings: [Watts?],
+  efforts: [Effort],
+  may_rest: Bool,  // Even between like efforts that are back to back.
+) -> List<Size>? {
+  require distinct.size == plan.size
+  claim every at in 0..plan.size {
+    if is_riding(distinct, at, readings) { result is some(begun) and begun.size <= at + 1 }
   }
 
   var can_start = List.filled_by(readings.size + 1, second => second == 0)
-  for at, target in distinct {
+  var attempts = List<List<Span>>()
+  for at in 0..distinct.size {
+    invariant attempts.size == at
     invariant every to in 0..=readings.size {
       if has_done(distinct, at, readings, to) { can_start[to] }
     }
 
     invariant every earlier in 0..at { not is_riding(distinct, earlier, readings) }
 
-    allow_extra_rest(edit can_start, plan[at..], efforts)
-    if can_start[readings.size] { return at }
+    may_ride = may_rest or at == 0 or not runs_into_next(distinct, at - 1)
+    allow_extra_rest(edit can_start, plan[at..], efforts, may_ride)
+    if can_start[readings.size] { return trace_back(attempts, readings.size) }
 
-    // Time that's let off one interval, or added to it, mustn't come out of the next.
-    runs_into_next = plan.get(at + 1) is some(next) and target.band.has(next.watts)
-    needed = if runs_into_next { target.interval.seconds } else { target.seconds_to_complete() }
-    (is_done, is_under_way) = add_interval(target, needed, can_start, readings, efforts)
-    can_start = if runs_into_next {
-      is_done
-    } else {
-      with_overrun(is_done, target, efforts, longest(plan[at..]) - needed)
-    }
-
-    if is_under_way or can_start[readings.size] { return at + 1 }
+    Attempts { is_done, completed, latest } =
+      attempts_at(distinct, at, can_start, readings, efforts)
+    if latest is some(from) { return trace_back(attempts, from) + [from] }
+    attempts.push(completed)
+    can_start = if runs_into_next(distinct, at) { is_done } else { with_gear_change(is_done) }
+    if can_start[readings.size] { return trace_back(attempts, readings.size) }
   }
 
-  if can_start.has(true) { plan.size } else { none }
+  if can_start.has(true) { trace_back(attempts, readings.size) } else { none }
+}
+
+// Returns when each interval began, given that they were all done by `end`.
+fn trace_back(attempts: [List<Span>], end: Size) -> List<Size> {
+  claim result.size == attempts.size
+
+  var found = List<Size>.filled(attempts.size, 0), to = end
+  for at, completed in reverse attempts {
+    to = completed.last_where(attempt => attempt.to <= to)?.from
+      else panic("an interval only begins once the one before is done")
+    found[at] = to
+  }
+
+  found
+}
+
+// Time that's let off such an interval, or added to it, mustn't come out of the next.
+fn runs_into_next(plan: [Target], at: Size) -> Bool {
+  plan.get(at + 1) is some(next) and plan[at].band.has(next.watts)
 }
 
 // A rider may stop before any interval, and may ride gently before an effort.
-fn allow_extra_rest(edit can_start: List<Bool>, left: [Target], efforts: [Effort]) {
+fn allow_extra_rest(edit can_start: List<Bool>, left: [Target], efforts: [Effort], may_ride: Bool) {
   claim can_start.size == (old can_start).size
   claim every second, could in old can_start {
     if could { can_start[second] }
   }
 
   hard = left.filter(target => target.interval.kind is :hard)
-  floor = if left[0].interval.kind is :hard {
+  floor = if may_ride and left[0].interval.kind is :hard {
     hard.min_by(target => target.band.low)?.band.low
   } else {
     none
@@ -117,133 +145,124 @@ fn allow_extra_rest(edit can_start: List<Bool>, left: [Target], efforts: [Effort
   }
 }
 
-// Returns when the interval could have been done by, and whether it could be under way at the end.
-fn add_interval(
-  target: Target,
-  needed: Size,
+// The ways in which one interval could have been ridden.
+data Attempts {
+  is_done: List<Bool>,    // Whether it could have been left, completed, at each second.
+  completed: List<Span>,  // Each attempt that completed it, up to where it did.
+  latest: Size?,          // When an attempt began, if one could still be going on.
+}
+
+fn attempts_at(
+  plan: [Target],
+  at: Size,
   can_start: [Bool],
   readings: [Watts?],
   efforts: [Effort],
-) -> (List<Bool>, Bool) {
-  require can_start.size == readings.size + 1, 0 < needed <= target.interval.seconds
-  claim result.0.size == can_start.size
+) -> Attempts {
+  require at < plan.size, can_start.size == readings.size + 1
+  claim result.is_done.size == can_start.size
   claim every to in 0..=readings.size {
     every from in 0..=to {
       if can_start[from]
-          and is_in_full(target, readings, from, to)
-          and is_within_time(target, readings, from, to) {
-        result.0[to]
+          and is_in_full(plan[at], readings, from, to)
+          and is_one_interval(plan, at, readings, from, to) {
+        result.is_done[to]
       }
     }
   }
 
-  claim every from in 0..=readings.size {
+  claim every from in 0..readings.size {
     if can_start[from]
-        and keeps_to(target, readings, from, readings.size)
-        and is_within_time(target, readings, from, readings.size) {
-      result.1
+        and keeps_to(plan[at], readings, from, readings.size)
+        and is_one_interval(plan, at, readings, from, readings.size) {
+      result.latest is not none
     }
   }
 
-  fits =
-    List.filled_by(readings.size, second => best_fit(target, readings[second], efforts[second]))
-  counted = running_count(fits.map(fit => fit is :on_target | :unknown))
-  pedaled = running_count(readings.map(reading => reading is some(watts) and watts > 0))
-  is_easy = target.interval.kind is :easy
+  target = plan[at]
+  needed = if runs_into_next(plan, at) {
+    target.interval.seconds
+  } else {
+    target.seconds_to_complete()
+  }
 
-  // No attempt can begin before `earliest`, and `latest` begins the shortest that's long enough.
-  var is_done = List.filled(can_start.size, false), earliest = 0, latest = -1, next = 0
-  for second, fit in fits {
-    invariant 0 <= next <= second and -1 <= latest < next and earliest >= 0
-    invariant every from in 0..next {
-      if can_start[from] { from <= latest }
+  stop = if target.interval.kind is :hard {
+    stop_at(plan, at + 1)?.seconds_to_complete()
+  } else {
+    none
+  }
+
+  var is_done = List.filled(can_start.size, false), completed = List<Span>()
+
+  // The longest attempt that's unbroken has `ridden` seconds, and the shortest has `pedaled`.
+  var began: Size? = none, ridden = 0, pedaled = 0, zeros = 0, has_rested = false
+  for second, reading in readings {
+    invariant is_done.size == can_start.size and ridden >= 0 and pedaled >= 0
+    invariant every from in 0..second {
+      if can_start[from]
+          and keeps_to(target, readings, from, second)
+          and is_one_interval(plan, at, readings, from, second) {
+        began is not none and ridden >= time_in(target, readings, from, second)
+      }
     }
 
-    invariant every from in 0..=second {
-      counted[second] - counted[from] >= time_in(target, readings, from, second)
-    }
-
-    invariant every from in 0..=second {
-      pedaled[second] - pedaled[from] == time_pedaled(readings, from, second)
-    }
-
-    invariant every from in 0..=second {
-      if keeps_to(target, readings, from, second) { earliest <= from }
+    invariant every from in 0..second {
+      if can_start[from] and began is not none {
+        pedaled <= time_pedaled(readings, from, second)
+          and (not has_rested or (stop is not none and has_pause(readings, from, second)))
+      }
     }
 
     invariant every to in 0..=second {
       every from in 0..=to {
         if can_start[from]
             and is_in_full(target, readings, from, to)
-            and is_within_time(target, readings, from, to) {
+            and is_one_interval(plan, at, readings, from, to) {
           is_done[to]
         }
       }
     }
 
-    end = second + 1
-    if fit is :off_target { earliest = end }
-    while counted[end] - counted[next] >= needed {
-      invariant 0 <= next <= end and -1 <= latest < next
-      invariant every from in 0..next {
-        if can_start[from] { from <= latest }
-      }
-
-      if can_start[next] { latest = next }
-      next += 1
+    if can_start[second] {
+      if began is none { (began, ridden) = (some(second), 0) }
+      (pedaled, has_rested) = (0, false)
     }
 
-    is_done[end] =
-      latest >= earliest and (is_easy or pedaled[end] - pedaled[latest] <= target.interval.seconds)
-  }
+    start = began else continue
+    fit = best_fit(target, reading, efforts[second])
+    if fit is :on_target | :unknown { ridden += 1 }
+    if reading is some(watts) and watts > 0 { pedaled += 1 }
+    zeros = if reading == 0 { zeros + 1 } else { 0 }
 
-  last = can_start.find_last_where(can => can) else -1
-  (
-    is_done,
-    last >= earliest
-      and (is_easy or pedaled[readings.size] - pedaled[last] <= target.interval.seconds),
-  )
-}
-
-// Returns how many of the first n are true, for each n.
-fn running_count(flags: [Bool]) -> List<Size> {
-  claim result.size == flags.size + 1
-  claim every at, flag in flags { result[at + 1] == result[at] + Int(flag) }
-  claim every to in 0..result.size {
-    every from in 0..to { result[from] <= result[to] }
-  }
-
-  var totals: List<Size> = [0]
-  for at, flag in flags { totals.push(totals[at] + Int(flag)) }
-  totals
-}
-
-// The first of these intervals may run on for half as long again, or halfway to a longer effort.
-fn longest(left: [Target]) -> Size {
-  planned = left[0].interval.seconds
-  var seconds = planned * 3 / 2
-  for Target { interval, .. } in left {
-    if interval.kind is :hard and interval.seconds > planned {
-      seconds = min(seconds, (planned + interval.seconds) / 2)
+    // An effort that's completed doesn't run on past the stop that's planned after it.
+    if zeros == stop and ridden >= needed { has_rested = true }
+    if fit is :off_target or (has_rested and pedaled > target.interval.seconds) {
+      began = none
+    } else if ridden >= needed {
+      if completed.last()?.from != start { completed.push(Span { from: start, to: second + 1 }) }
+      is_done[second + 1] = true
     }
   }
 
-  seconds
+  Attempts { is_done, completed, latest: began }
 }
 
-// Lets the rider carry on, without a break, for `overrun` seconds after the interval is first done.
-fn with_overrun(is_done: [Bool], target: Target, efforts: [Effort], overrun: Size) -> List<Bool> {
+// Returns the interval at that position, if its target is to stop pedaling.
+pub fn stop_at(plan: [Target], at: Size) -> Target? {
+  target = try plan.get(at)
+  if target.interval.percent == 0 { target } else { none }
+}
+
+// Lets the next interval begin a moment after this one is done.
+fn with_gear_change(is_done: [Bool]) -> List<Bool> {
   claim result.size == is_done.size
   claim every second, was in is_done {
     if was { result[second] }
   }
 
   var is_over = copy is_done, left = 0
-  for second, effort in efforts {
-    if target.fit(effort) is :off_target | :paused { left = min(left, gear_change) }
-    if is_done[second] { left = max(left, gear_change) }
-    if left > 0 { (is_over[second + 1], left) = (true, left - 1) }
-    if is_done[second + 1] and not is_done[second] { left = overrun }
+  for second, was in is_done {
+    if was { left = gear_change } else if left > 0 { (is_over[second], left) = (true, left - 1) }
   }
 
   is_over

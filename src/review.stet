@@ -148,6 +148,15 @@ spec fn awaits_the_rest(findings: [Finding], at: Int) -> Bool {
   }
 }
 
+// Nothing is known of any interval after this one, unless it's a planned stop.
+spec fn awaits_later_intervals(findings: [Finding], at: Int) -> Bool {
+  every later, finding in findings {
+    if later > at and finding.target.interval.percent > 0 {
+      finding.span is none and finding.outcome is :unknown
+    }
+  }
+}
+
 // This is an effort, and neither it nor any later one has been seen.
 spec fn is_still_to_come(findings: [Finding], at: Int) -> Bool {
   0 <= at < findings.size
@@ -227,6 +236,19 @@ pub fn review(workout: Workout, history: [Setting], day: Date, recording: Record
     every at in 0..plan.size {
       if progress.is_riding(plan, at, recording.readings) {
         awaits_the_rest(result.findings, at)
+          and every finding in result.findings { finding.outcome is :completed | :unknown }
+      }
+    }
+  }
+
+  // **Running over.** If each interval so far was at its own power, they aren't given a later one
+  // of either kind, however long any ran on. A planned stop is the exception, as any pause begins
+  // it.
+  claim if succeeds and not recording.has_ended {
+    plan = targets.at_own_power(targets.for_rider(workout, result.setting.threshold))
+    every at in 0..plan.size {
+      if progress.is_riding(plan, at, recording.readings) {
+        awaits_later_intervals(result.findings, at)
           and every finding in result.findings { finding.outcome is :completed | :unknown }
       }
     }
@@ -361,21 +383,19 @@ fn review_against(plan: [Target], setting: Setting, recording: Recording) -> Rev
 fn review_by_levels(plan: [Target], setting: Setting, recording: Recording) -> Review {
   efforts = stretches.efforts(recording.readings, targets.steps(plan))
 
-  begun = if recording.has_ended {
-    none
-  } else {
-    progress.intervals_begun(plan, recording.readings, efforts)
-  }
-
-  spans = if recording.has_ended {
+  (spans, has_kept_to_plan) = if recording.has_ended {
     placed =
       gaps.place_missing(plan, efforts, alignment.align_ended(plan, efforts), has_ended: true)
-    turns.share_out(plan, efforts, placed)
+    (turns.share_out(plan, efforts, placed), false)
   } else {
-    align_so_far(plan, begun else plan.size, efforts)
+    // The wider bands say how far the efforts can have got, even if the easy riding is loose.
+    begun = progress.starts(plan, targets.told_apart(plan), recording.readings, efforts)?.size
+    starts = progress.starts(plan, targets.at_own_power(plan), recording.readings, efforts)
+    so_far = align_so_far(plan, begun else plan.size, starts, efforts)
+    (so_far, begun is not none or starts is not none)
   }
 
-  room: Room = if begun is not none {
+  room: Room = if has_kept_to_plan {
     :in_full
   } else if recording.readings.has(none) {
     following.room(plan, recording.readings, efforts, spans, recording.has_ended)
@@ -386,12 +406,24 @@ fn review_by_levels(plan: [Target], setting: Setting, recording: Recording) -> R
   Aligned { plan, spans, efforts, has_ended: recording.has_ended, room }.review(setting, recording)
 }
 
-// Aligns an open ride, up to the first effort that isn't among the first `begun` intervals.
-fn align_so_far(plan: [Target], begun: Size, efforts: [Effort]) -> List<Span?> {
+// Aligns an open ride, up to the first effort that isn't among the first `begun` intervals. If each
+// interval so far was ridden at its own power, `starts` says when.
+fn align_so_far(
+  plan: [Target],
+  begun: Size,
+  starts: List<Size>?,
+  efforts: [Effort],
+) -> List<Span?> {
   claim result.size == plan.size and alignment.in_order(result)
   claim every effort in begun..plan.size {
     if plan[effort].interval.kind is :hard {
       every later in effort..plan.size { result[later] is none }
+    }
+  }
+
+  claim if starts is some(seconds) {
+    every later in seconds.size..plan.size {
+      result[later] is none or plan[later].interval.percent == 0
     }
   }
 
@@ -410,6 +442,9 @@ fn align_so_far(plan: [Target], begun: Size, efforts: [Effort]) -> List<Span?> {
   seen = alignment.align_open(reached, extended)
   placed = gaps.place_missing(reached, extended, seen, has_ended: false)
   var spans = turns.share_out(reached, extended, placed)
+  if starts is some(seconds) {
+    spans = turns.keep_to(reached, efforts, seconds.first_items(reached.size), spans)
+  }
 
   // The search's points already favor ending before the first unseen effort. This makes it certain.
   var seen_up_to = 0

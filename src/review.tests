@@ -287,8 +287,12 @@ test "an effort doesn't move to an interval that's too short for it, even if sto
 test "in an open ride, an effort that's still to come isn't put in a gap" {
   expect summary(repeats, "1m@110 3m@? 6m@110 3m@220 2m@100", has_ended: false)
     == "+++???? 10:00-13:00 - - fade unknown"
-  expect summary(sprints, "11m@110 30s@260 90s@? 30s@260 30s@100 30s@260", has_ended: false)
+  expect summary(sprints, "11m@110 30s@260 85s@? 5s@100 30s@260 30s@100 30s@260", has_ended: false)
     == "++?+++??? 11:00-11:30 13:00-13:30 14:00-14:30 - fade unknown"
+
+  // With no rest seen, the first effort may have run on through the gap.
+  expect summary(sprints, "11m@110 30s@260 90s@? 30s@260 30s@100 30s@260", has_ended: false)
+    == "++++????? 11:00-11:30 14:00-14:30 - - fade unknown"
 }
 
 test "in an open ride, a gap still hides an effort that can't be still to come" {
@@ -459,10 +463,14 @@ test "under way, an interval that was passed over for an unlike effort is still 
   expect so_far(plan, "8m@110 10m@190 1m@100") == "+-++? - 8:00-18:00 fade none"
 }
 
-test "an effort is unlike if it's much longer, weaker or stronger, though it would count for both" {
-  first = each("3m@110", "4m@125", "4m@95")
+test "an effort is unlike if it's much weaker or stronger, and isn't just for being longer" {
+  (first, expected) = each(
+    ("4m@125", "+-++? - 11:00-15:00 fade none"),
+    ("4m@95", "+-++? - 11:00-15:00 fade none"),
+    ("3m@110", "++??? 11:00-14:00 - fade unknown"),
+  )
   plan = "easy:5m@55 hard:{first} easy:2m@50 hard:4m@110 easy:5m@50"
-  expect so_far(plan, "11m@110 4m@220 1m@100") == "+-++? - 11:00-15:00 fade none"
+  expect so_far(plan, "11m@110 4m@220 1m@100") == expected
 }
 
 test "a gentle effort isn't taken for a long rest" {
@@ -481,7 +489,7 @@ test "under way, a pause never makes an interval short" {
   plan = "hard:1m@150 easy:1m@50 hard:1m@150 easy:2m@50"
   first = each("1m@300", "80s@300", "2m@100 1m@300")
   expect marks(review_of(plan, ride("{first} 7s@100 2m@0 53s@100 1m@300"), has_ended: false))
-    == "+?+?"
+    == "+++?"
 
   // The same goes for efforts with no rest planned between them, and one that's taken anyway.
   script = "5m@110 2m@210 3m@100 105s@180 4m@0 15s@180 30s@210"
@@ -532,6 +540,36 @@ test "a ladder's short step that was really skipped only shows once the ride has
 test "under way, a step of a ladder that was cut short is still shortened" {
   script = "10m@110 1m@220 2m@100 1m@220 2m@100 30s@220"
   expect so_far(ladder, script).starts_with("+++<+?? 10:00-11:00 13:00-14:00 16:00-16:30 ")
+}
+
+test "under way, an interval that runs over isn't the next one at the same power" {
+  plan = "easy:5m@55 hard:5m@95 hard:5m@95 easy:2m@50 easy:5m@50"
+  expect so_far(plan, "5m@110 11m@190") == "++??? 5:00-10:00 - fade unknown"
+  expect so_far(plan, "5m@110 11m@190 9m@100") == "++++? 5:00-10:00 11:00-16:00 fade none"
+}
+
+test "under way, an effort runs on through a pause, unless that's the stop that's planned after it" {
+  plan = "easy:5m@55 {"hard:3m@110 easy:1m@0 ".repeat(3)}"
+  (script, expected) = each(
+    ("90s@220 1m@0 5m@220", "++?????"),
+    ("200s@220 20s@0 3m@220", "++?????"),
+    ("200s@220 1m@0", "+++????"),
+    ("200s@220 1m@0 3m@220", "++++???"),
+    ("1m@220 1m@? 1m@220 1m@0 3m@220", "+?++???"),
+  )
+  expect marks(review_of(plan, ride("5m@110 {script}"), has_ended: false)) == expected
+}
+
+test "under way, noise and lost readings don't undo the order" {
+  plan = "easy:5m@50 easy:2m@80 easy:2m@50 hard:10m@95 easy:5m@50"
+  expect so_far(plan, "5m@100 3m@160 20s@? 3m@160 2m@100 3m@190")
+    == "+++?? 13:20-16:20 fade unknown"
+  for seed in 0..10 {
+    steps = roughen(ride("5m@100 6m@160 2m@100 3m@190"), u64(seed))
+    expect marks(review_of(plan, steps, has_ended: false)) == "+++??"
+    efforts = roughen(ride("10m@110 1m@220 2m@100 168s@220 1m@100"), u64(seed))
+    expect marks(review_of(ladder, efforts, has_ended: false)) == "++++???"
+  }
 }
 
 // ## Generated rides
@@ -848,10 +886,13 @@ test "under way, each interval is found where it was ridden, however long any of
     part = readings[min(starts[at], readings.size)..min(starts[at + 1], readings.size)]
     ridden = min(part.count(reading => reading == target.watts), target.interval.seconds)
 
-    // The first two seconds could be a change of gear.
+    // The first two seconds of the latest interval could be a change of gear from the one before.
     if ridden <= 2 { continue }
+    is_changing = readings[min(starts[at + 1], readings.size)..].count(reading => reading != 0) <= 2
     expect (outcome is :completed) == (ridden >= target.seconds_to_complete())
-    expect span is some(place) and starts[at] <= place.from and place.to <= starts[at + 1]
+    expect span is some(place)
+      and starts[at] <= place.from
+      and (place.to <= starts[at + 1] or is_changing)
     expect tally.off_target == 0
   }
 }

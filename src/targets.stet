@@ -170,14 +170,28 @@ pub fn told_apart(plan: [Target]) -> List<Target> {
     plan[at].band.low <= target.band.low and target.band.high <= plan[at].band.high
   }
 
-  List.filled_by(plan.size, at => apart_from(plan[at], plan[max(at - 1, 0)..]))
+  List.filled_by(plan.size, at => {
+    apart_from(plan[at], plan[max(at - 1, 0)..].filter(other => other.interval.kind is :hard))
+  })
+}
+
+// Narrows each band further, so that it stops halfway to an unlike interval of either kind that's
+// next to it, or has only planned stops before it. That leaves the interval's own power.
+pub fn at_own_power(plan: [Target]) -> List<Target> {
+  claim result.size == plan.size
+
+  distinct = told_apart(plan)
+  List.filled_by(plan.size, at => {
+    stops = plan[at + 1..].find_where(next => next.interval.percent > 0) else 0
+    apart_from(distinct[at], plan[max(at - 1, 0)..min(at + stops + 2, plan.size)])
+  })
 }
 
 fn apart_from(target: Target, others: [Target]) -> Target {
   var band = target.band
   for other in others {
     is_like = 100 * (other.watts - target.watts).abs() <= like_leeway * target.watts
-    if other.interval.kind is :easy or is_like { continue }
+    if is_like { continue }
     halfway = (target.watts + other.watts) / 2
     if other.watts < target.watts { band.low = max(band.low, halfway + 1) }
     if other.watts > target.watts { band.high = min(band.high, halfway) }

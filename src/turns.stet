@@ -1,6 +1,7 @@
 // Shares out riding that could be for either of two intervals in a row. The alignment's points
 // favor whichever can take the most of it, but a rider comes to the earlier one first.
 import ./alignment
+import ./progress
 import ./scoring { closeness }
 import ./stretches { Effort, Span }
 import ./targets { Target }
@@ -87,4 +88,61 @@ fn is_attempt(span: Span?, target: Target, efforts: [Effort]) -> Bool {
 fn time_in(found: Span?, target: Target, efforts: [Effort]) -> Size {
   span = found else return 0
   efforts[span.from..span.to].count(effort => target.fit(effort) is :on_target | :unknown)
+}
+
+// Holds each interval of an open ride to its own turn, given the second at which each turn starts.
+// Where the alignment has completed it in that turn, it stays. Nothing later is matched, apart from
+// a planned stop, which a rider begins just by stopping.
+pub fn keep_to(plan: [Target], efforts: [Effort], starts: [Size], aligned: [Span?]) -> List<Span?> {
+  require starts.is_sorted()
+  claim result.size == plan.size and alignment.in_order(result)
+  claim every later in starts.size..plan.size {
+    result[later] is none or (later == starts.size and plan[later].interval.percent == 0)
+  }
+
+  var spans = List<Span?>.filled(plan.size, none), end = efforts.size
+  for at, from in reverse starts {
+    invariant spans.size == plan.size and alignment.in_order(spans)
+    invariant at == starts.size or starts[at] <= end
+    invariant every other, found in spans {
+      if found is some(span) { at <= other < starts.size and end <= span.from }
+    }
+
+    first = first_seconds(plan[at], efforts, from, end)
+    began = first?.from else from
+    is_in_turn = aligned[at] is some(span)
+      and began <= span.from
+      and span.to <= end
+      and completes(span, plan[at], efforts)
+    spans[at] = if is_in_turn { aligned[at] } else { first }
+    end = began
+  }
+
+  stop = progress.stop_at(plan, starts.size) else return spans
+  var done_at = 0
+  if starts.size > 0 {
+    last = spans[starts.size - 1] else return spans
+    if not completes(last, plan[starts.size - 1], efforts) { return spans }
+    done_at = last.to
+  }
+
+  spans[starts.size] = first_seconds(stop, efforts, done_at, efforts.size)
+  spans
+}
+
+fn completes(span: Span, target: Target, efforts: [Effort]) -> Bool {
+  alignment.time_on_target(target, efforts, span) >= target.seconds_to_complete()
+}
+
+// Returns the first of the seconds `from..end` that are on target, up to the interval's time.
+fn first_seconds(target: Target, efforts: [Effort], from: Size, end: Size) -> Span? {
+  claim if result is some(span) { from <= span.from and span.to <= end }
+
+  var to = from, ridden = 0
+  while to < end and ridden < target.interval.seconds {
+    if target.fit(efforts[to]) is :on_target { ridden += 1 }
+    to += 1
+  }
+
+  alignment.trim(Span { from, to }, target, efforts)
 }
