@@ -1,24 +1,17 @@
 # Notes
 
-## Open questions
-- **Does a ride have room for the plan if one effort ran over by as much as another was short?** Assumed so, where they're back to back and each one's power counts for the other. The ride could then be the whole plan, so rule 7 wins over rule 11, and a reading lost in the warm-up makes the short effort `unknown`.
-- **Under way, is an effort shortened if the rider eases off when the next effort should follow with no rest?** Assumed not yet, since they may go on with it. It's `unknown` until a later interval is matched or the ride ends.
-- **How far do rules 3 and 8 go for a rider who really cut an effort short?** A gap that's too short to complete an effort can still hide a short attempt, or change which effort is taken to be the short one. Of made-up rides with one short effort and one gap, about 1 in 700 then blame an interval that was ridden in full, and 1 in 6,000 say `fade began` only because of the gap. One is `easy:4m@55 hard:1m@95 easy:10s@50 hard:1m@95 easy:4m@50`, with the first effort ridden for 30 seconds, all of them lost. The second effort then takes the first one's number, and the last is called skipped. The alternative is to doubt a missing effort whenever a gap could hide an attempt at it, which would make many true fades `possible`.
-- **Under way, is an effort with a long stop in it one effort or two?** If the stop is about as long as the planned rest, the readings are the same as two short efforts with a stop between them. For a rider who has kept to the plan it's one. For a rider who has left it, it's assumed to be two, so that a short effort is still reported. If it was really one, an interval that follows the next effort can be called completed early, against rule 10. One is `easy:4m@55 hard:30s@160 easy:70s@55 hard:30s@160 easy:4m@50`, with a warm-up of 165 seconds, a stop of 102 after 22 seconds of the first effort, and then a rest of four minutes, which is taken for the cool-down.
-- **May a bike learn that it contradicts a saved reading?** Assumed so, since it needs to know that a datagram wasn't taken. But whoever holds the key can then read that rider's rides by guessing, at a few hundred datagrams a reading, which breaks rule 6. The alternative is to answer `OK` to a datagram that wasn't saved.
-
 ## Rules that must always hold
 1. My intervals are matched in the order that the coach planned them.
 2. No second of my ride counts toward two intervals.
-3. A lost reading is shown as unknown. It never counts as resting or as riding, and I'm not said to have skipped or shortened an interval if enough readings were lost at its place in the ride for me to have done it.
+3. A lost reading is shown as unknown. It never counts as resting or as riding, and I'm not said to have skipped or shortened an interval if enough readings were lost at its place in the ride for me to have done it. If I really cut an effort short, a gap that's too short to complete an effort may still leave me falsely blamed for another interval.
 4. My targets come from my fitness setting on the day of the ride. A setting for a later day never changes them.
 5. A reading that the server has confirmed is never lost or changed, however datagrams are repeated or reordered.
-6. Only my bike can add to my rides, and only the coach can read them.
-7. If I rode every interval in full and in order, or every one so far of a ride that's under way, I'm never said to have skipped or shortened one, whatever readings were lost, and however much longer I warmed up, rested, paused or cooled down. README.md gives the one limit that the owner has allowed, for a pause in an ended ride.
-8. Lost readings alone never make the report say `fade began`.
+6. Only my bike can add to my rides, and only the coach can read them. Whoever holds my key may still learn, by `ERR conflict`, that a datagram contradicts what's saved, and so can find my readings by guessing.
+7. If I rode every interval in full and in order, or every one so far of a ride that's under way, I'm never said to have skipped or shortened one, whatever readings were lost, and however much longer I warmed up, rested, paused or cooled down. README.md gives the one limit that the owner has allowed, for a pause in an ended ride. Among back-to-back efforts, this rule wins over rule 11.
+8. Lost readings alone never make the report say `fade began`. If I really cut an effort short, a gap that's too short to complete an effort may still bring a false fade.
 9. Lost readings never count toward completing an interval.
-10. I'm never said to have completed an interval that follows an effort that's still to come.
-11. A few readings lost in my warm-up never hide an effort that I plainly cut short.
+10. I'm never said to have completed an interval that follows an effort that's still to come. If I've left the plan, the numbers are a best guess until the ride ends, and an effort with a long stop in it may be taken for two.
+11. A few readings lost in my warm-up never hide an effort that I plainly cut short. But if the effort back to back with it ran over by as much, and each one's power counts for the other, the ride could be the whole plan. Rule 7 then wins, and the short effort is `unknown`.
 12. A new key always lets my bike start a ride, and every confirmed reading is still there.
 13. Under way, if I've ridden every interval so far in full, in order and at its power, running over never gets me blamed, or credited with one that I haven't begun. If the plan has a stop next and I stop for that long after completing an effort, that's the stop, and not a pause in running over.
 
@@ -45,7 +38,7 @@
 - An effort is like an interval if it fits that one's length as well as its own, and its power is at most 5 percentage points further from the target.
 - A gap that's too short to complete an effort doesn't put a fade in doubt, though it could hide a short attempt, or the timing of an effort that really was skipped.
 - If any reading is lost and the ride has room for every interval's whole time, an interval that would be skipped or shortened is unknown. So it is if there's only room to complete them all, or if a gap may hide the interval beside it. In those two cases an effort keeps its verdict if README.md's rule for short efforts applies, or if it's missing and too few readings are lost in all for an attempt at it.
-- Under way, a missing effort that could be either in a gap or still to come is still to come. An effort that's still going on, or paused, may yet be as long as any other.
+- Under way, a missing effort that could be either in a gap or still to come is still to come. An effort that's still going on, or paused, may yet be as long as any other. If the rider eases off where the next effort should follow with no rest, the effort is `unknown` until a later interval is matched or the ride ends.
 - A ride under way has kept to the plan if each interval so far could have been completed, at a power that's nearer to its target than to any unlike effort's that comes later or just before. Any of them may run on for any time, through pauses and gaps. Then an interval that would be skipped or shortened is unknown.
 - An interval's own power is also nearer to its target than to that of an unlike interval next to it, or next but for planned stops. Targets within 5% of each other are alike. If a ride under way has kept to those powers, no interval is matched with riding from another one's turn.
 - A hard interval isn't held if it's skipped or shortened, or ends under 95% of the rider's best one that ride (or of the target, if that's less). Low power alone is a fade only if it lasts a minute in all, or falls under 90%.

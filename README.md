@@ -130,7 +130,7 @@ Each proof is about calls that finish, so none rules out a panic. An *effort* is
 - If no effort is called short or skipped, and the ride could be the plan, or all of it so far, with each effort's readings at 95% of its target or more, the report never says `fade began`, whatever is lost. With nothing lost, it doesn't say `fade possible` either. "Could be" is as above.
 - It never says `fade began` if an effort from that point on is unknown, or `fade none` unless the last effort was completed.
 - If the last effort is skipped or shortened, there's a fade. An ended ride with nothing lost always gets `fade none` or `fade began`.
-- Which low power is a fade, and where it begins, are only tested. So is the rule that lost readings don't cause a fade for a rider who was short or weak somewhere, and NOTES.md gives a rare case where they still do.
+- Which low power is a fade, and where it begins, are only tested. So is the rule that lost readings don't cause a fade for a rider who was short or weak somewhere, and rule 8 in NOTES.md gives a rare case where they still do.
 
 **Saved readings**
 - No change to the store alters or removes a reading, removes or shrinks a ride, changes an ended ride's length or reopens it, or saves a reading outside its ride. These are also checked at each write.
