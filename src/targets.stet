@@ -188,6 +188,10 @@ pub fn at_own_power(plan: [Target]) -> List<Target> {
 }
 
 fn apart_from(target: Target, others: [Target]) -> Target {
+  claim result == Target { ..target, band: result.band }
+  claim result.band.has(target.watts) == target.band.has(target.watts)
+  claim target.band.low <= result.band.low and result.band.high <= target.band.high
+
   var band = target.band
   for other in others {
     is_like = 100 * (other.watts - target.watts).abs() <= like_leeway * target.watts
