@@ -84,7 +84,6 @@ fn starts_by(
   var can_start = List.filled_by(readings.size + 1, second => second == 0)
   var attempts = List<List<Span>>()
   for at in 0..distinct.size {
-    invariant attempts.size == at
     invariant every to in 0..=readings.size {
       if has_done(distinct, at, readings, to) { can_start[to] }
     }

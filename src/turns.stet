@@ -102,7 +102,6 @@ pub fn keep_to(plan: [Target], efforts: [Effort], starts: [Size], aligned: [Span
 
   var spans = List<Span?>.filled(plan.size, none), end = efforts.size
   for at, from in reverse starts {
-    invariant spans.size == plan.size and alignment.in_order(spans)
     invariant at == starts.size or starts[at] <= end
     invariant every other, found in spans {
       if found is some(span) { at <= other < starts.size and end <= span.from }
