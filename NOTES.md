@@ -40,7 +40,7 @@
 - If any reading is lost and the ride has room for every interval's whole time, an interval that would be skipped or shortened is unknown. So it is if there's only room to complete them all, or if a gap may hide the interval beside it. In those two cases an effort keeps its verdict if README.md's rule for short efforts applies, or if it's missing and too few readings are lost in all for an attempt at it.
 - Under way, a missing effort that could be either in a gap or still to come is still to come. An effort that's still going on, or paused, may yet be as long as any other. If the rider eases off where the next effort should follow with no rest, the effort is `unknown` until a later interval is matched or the ride ends.
 - A ride under way has kept to the plan if each interval so far could have been completed, at a power that's nearer to its target than to any unlike effort's that comes later or just before. Any of them may run on for any time, through pauses and gaps. Then an interval that would be skipped or shortened is unknown.
-- An interval's own power is also nearer to its target than to that of an unlike interval next to it, or next but for planned stops. Targets within 5% of each other are alike. If a ride under way has kept to those powers, no interval is matched with riding from another one's turn.
+- An interval's own power is also nearer to its target than to that of an unlike interval next to it, or next but for planned stops. Targets within 5% of each other are alike. If a ride under way has kept to those powers, no interval is matched with riding from another one's turn, apart from two seconds for a change of gear.
 - A hard interval isn't held if it's skipped or shortened, or ends under 95% of the rider's best one that ride (or of the target, if that's less). Low power alone is a fade only if it lasts a minute in all, or falls under 90%.
 - For a fade, an effort next to an under goes by its own readings, and not by a level that it may share with the under.
 - A fade is only `possible` if it isn't found again with each gap filled as the plan asked, and again with each filled at the next level that was seen. So it is if an effort is unknown and there was room to ride it unheard after the last one.
