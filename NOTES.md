@@ -14,6 +14,10 @@
 11. A few readings lost in my warm-up never hide an effort that I plainly cut short. But if the effort back to back with it ran over by as much, and each one's power counts for the other, the ride could be the whole plan. Rule 7 then wins, and the short effort is `unknown`.
 12. A new key always lets my bike start a ride, and every confirmed reading is still there.
 13. Under way, if I've ridden every interval so far in full, in order and at its power, running over never gets me blamed, or credited with one that I haven't begun. If the plan has a stop next and I stop for that long after completing an effort, that's the stop, and not a pause in running over.
+14. My log never disagrees with my reports, and the squad's line for me depends on nobody else's data.
+15. Every planned day counts exactly once in a log's total, so `done`, `partial`, `unknown` and `no_ride` add up to `planned`.
+16. Bikes are still answered while a long log is being worked out.
+17. Asking for a log, or for the squad's, changes no data.
 
 ## Other rules
 - There's one coach. Every token opens the same catalog and the same riders.
@@ -45,3 +49,4 @@
 - For a fade, an effort next to an under goes by its own readings, and not by a level that it may share with the under.
 - A fade is only `possible` if it isn't found again with each gap filled as the plan asked, and again with each filled at the next level that was seen. So it is if an effort is unknown and there was room to ride it unheard after the last one.
 - If no effort is skipped or shortened, and the ride could be the plan so far with every effort at 95% of its target or more, there's no fade. If any reading is lost, there may be a `possible` one.
+- A log, or the squad's, is of the data as it stood when the command began. Readings and corrections that arrive while it's being worked out show in the next one.
