@@ -281,13 +281,16 @@ fn slump(work: [Sample], planned_seconds: Size, bar: F64) -> Slump? {
   worst
 }
 
-pub fn Fade.text(self) -> Text {
+pub fn Fade.word(self) -> Text {
   match self {
-    :steady => "fade none"
-    :unknown => "fade unknown"
-    :began(onset) => {
-      at = if onset.second is some(second) { " at={units.clock_text(second)}" } else { "" }
-      "fade {if onset.is_certain { "began" } else { "possible" }} interval={onset.interval + 1}{at}"
-    }
+    :steady => "none"
+    :unknown => "unknown"
+    :began(onset) => if onset.is_certain { "began" } else { "possible" }
   }
+}
+
+pub fn Fade.text(self) -> Text {
+  :began(onset) = self else return "fade {@word()}"
+  at = if onset.second is some(second) { " at={units.clock_text(second)}" } else { "" }
+  "fade {@word()} interval={onset.interval + 1}{at}"
 }

@@ -54,6 +54,11 @@ fn verdict_text(finding: Finding) -> Text {
   "{target.planned_kind.name} {outcome.name} plan={plan}"
 }
 
+// Returns the average that the interval's line gives, or none if it has no `ridden` time.
+pub fn average_watts(finding: Finding, found: Review) -> Int? {
+  average(watts_on_target(finding, found.recording.readings, found.efforts), finding.tally.ridden)
+}
+
 // Adds up the readings that counted toward the interval.
 fn watts_on_target(finding: Finding, readings: [Watts?], efforts: [Effort]) -> Int {
   span = finding.span else return 0
@@ -74,10 +79,15 @@ fn tally_text(tally: Tally, total_watts: Int) -> Text {
 }
 
 fn riding_field(seconds: Size, total_watts: Int) -> Text {
-  if seconds == 0 { return "" }
-  " ridden={clock_text(seconds)}@{(total_watts + seconds / 2) / seconds}W"
+  watts = average(total_watts, seconds) else return ""
+  " ridden={clock_text(seconds)}@{watts}W"
 }
 
-fn field(name: Str, seconds: Size) -> Text {
+fn average(total_watts: Int, seconds: Size) -> Int? {
+  if seconds == 0 { none } else { (total_watts + seconds / 2) / seconds }
+}
+
+// Writes a time, unless it's zero.
+pub fn field(name: Str, seconds: Size) -> Text {
   if seconds == 0 { "" } else { " {name}={clock_text(seconds)}" }
 }
