@@ -73,6 +73,30 @@ Noise rarely brings a false verdict. It can if an `easy` interval that isn't an 
 
 The last line is `fade none`, `fade began …`, or if lost readings leave it in doubt, `fade possible …` or `fade unknown`. A fade is the point from which no hard interval was held again. NOTES.md has the thresholds.
 
+## Reading a log
+`LOG rider first last` has a line for each ride that began on those days, and for each planned day with no ride, oldest first. A total always follows.
+
+```text
+2027-01-04T18:00:00 partial two completed=1/2 power=98% fade=began ride=16:00 ended work=126kJ
+2027-01-05T18:00:00 unknown two completed=1/2 power=100% fade=unknown ride=18:00 ended work=114kJ lost=3:00
+2027-01-06T18:00:00 no_plan ride=10:00 ended work=90kJ
+2027-01-07 no_ride two
+total planned=3 done=0 partial=1 unknown=1 no_ride=1 rides=3 faded=1 power=99% work=330kJ lost=3:00
+```
+
+A ride's line goes by its report. It says `no_plan`, or `no_fitness` and the workout, where `REPORT` gives that error. The *key* intervals are those that print as `hard`, or all of them if none does.
+
+| In a ride's line | Means |
+|-|-|
+| `done`, `partial`, `unknown` | Every key interval is completed, or one is shortened or skipped, or neither |
+| `completed` | How many of the key intervals are completed |
+| `power` | Their printed averages as a share of their targets, each weighted by its `ridden` time. It's left out if that would divide by 0 |
+| `fade` | The word after `fade` in the report |
+| `work` | The sum of the ride's readings, rounded down to whole kilojoules |
+| `lost` | The time of the lost readings within `ride`, if there are any |
+
+In the total, each planned day counts once. It's `no_ride` if it has no ride, even if it's still to come, `done` if any of its rides is, `partial` if its only ride is, and otherwise `unknown`. The limit is that rides are never joined. So a workout that's split between two rides, as when a bike restarts, is `unknown`. `faded` counts the rides with `fade=began`, and `power` is over the key intervals of all the rides together.
+
 ## The coach's protocol
 Send a line of words over TCP, beginning with `AUTH token`. The reply is `OK n` and n more lines, or `ERR word` (src/rejection.stet explains the words). The connection closes after a failed sign-in, an unknown command or a disk failure. After `ERR down`, a write may or may not have been saved.
 
@@ -88,6 +112,7 @@ Send a line of words over TCP, beginning with `AUTH token`. The reply is `OK n` 
 | `RIDES rider [day]` | Lists their latest 100 rides, or the latest 100 through that day |
 | `STRETCHES rider start` | Lists a ride's steady stretches, pauses and gaps. It needs no plan |
 | `REPORT rider start` | Aligns a ride with its plan, even while it's under way |
+| `LOG rider first last` | Gives their training log for those days |
 
 ## The bikes' protocol
 A datagram is text, of up to 1,400 bytes:

@@ -1,7 +1,9 @@
 // The coach's commands. A write gets its reply only once it's safely on disk.
 import cores
+import time { Date }
 import server/marks
 import server/rules
+import server/saved_state
 import server/store
 import ./datagrams
 import ./fitness { Setting, Threshold }
@@ -11,10 +13,13 @@ import ./review
 import ./rides
 import ./state { database, State }
 import ./stretches
-import ./units { parse_day, parse_name, parse_number }
+import ./training_log { Day }
+import ./units { Name, parse_day, parse_name, parse_number }
 import ./workouts
 
 const rides_per_page = 100
+const max_log_days = 92
+const max_log_rides = 500
 
 // Returns the lines of the reply.
 pub fn run(command: Str, arguments: [Str]) -> List<Text> {
@@ -35,6 +40,7 @@ pub fn run(command: Str, arguments: [Str]) -> List<Text> {
     "RIDES" => list_rides(arguments)
     "STRETCHES" => list_stretches(arguments)
     "REPORT" => show_report(arguments)
+    "LOG" => show_log(arguments)
     else => fail Rejection.unknown
   }
 }
@@ -206,4 +212,50 @@ fn show_report(arguments: [Str]) -> List<Text> {
     found = review.review(assignment.workout, history, start.day, recording)
     report.lines(assignment.name, found)
   }) else fail Rejection.down
+}
+
+// ## Training logs
+
+fn show_log(arguments: [Str]) -> List<Text> {
+  claim never uses saved_state.Database.change
+
+  [rider, first, last] = arguments else fail Rejection.bad
+  days = read_log(database.state(), parse_name(rider), parse_period(first, last))
+  training_log.lines(days)
+}
+
+data Period { first: Date, last: Date }
+
+fn parse_period(first_word: Str, last_word: Str) -> Period {
+  (first, last) = (parse_day(first_word), parse_day(last_word))
+  days = last.day_number() - first.day_number() + 1
+  if not (1 <= days <= max_log_days) { fail Rejection.bad }
+  Period { first, last }
+}
+
+// Every read is of the same version of the state, so that a correction can't split a log in two.
+fn read_log(saved: Frozen<State>, rider: Name, period: Period) -> List<Day> {
+  Period { first, last } = period
+  (history, starts, plans) = store.read_state(copy saved, state => {
+    (
+      state.fitness_history(rider),
+      state.starts_between(rider, first, last, max_log_rides + 1),
+      first.through(last).map(date => (date, state.assignment(rider, date))),
+    )
+  })
+
+  if starts.size > max_log_rides { fail Rejection.full }
+  var days = List<Day>()
+  for (date, assigned) in plans {
+    // Only one ride is in memory at a time, and datagrams are received while it's reviewed.
+    entries = starts.filter(start => start.day == date).map(start => {
+      recording = store.read_state(copy saved, state => state.recording(rider, start))
+      cores.compute(() => training_log.entry(start, recording, assigned, history))
+        else fail Rejection.down
+    })
+
+    days.push(Day { date, workout: assigned?.name, entries })
+  }
+
+  days
 }

@@ -4,6 +4,7 @@ import random
 import sha256
 import tasks
 import server/scenarios { power_loss, set_disk_fault, start, udp_connect_to, write_bytes }
+import ./riding
 import ./units
 
 with scenarios
@@ -427,5 +428,205 @@ test "each rider's targets come from their own latest setting, whatever anyone e
         reply == "ERR no_fitness"
       }
     }
+  })
+}
+
+// ## Training logs
+
+const week = "2027-01-04 2027-01-10"
+const full_ride = "5m@110 3m@220 2m@100 3m@220 5m@100"
+
+data Client { name: Text, key: Text }
+
+fn add_workouts() {
+  two = "easy:5m@55 hard:3m@110 easy:2m@50 hard:3m@110 easy:5m@50"
+  overs = "easy:5m@55 {"hard:1m@105 easy:1m@95 ".repeat(3)}easy:5m@50"
+  for workout in ["two {two}", "overs {overs}", "spin easy:30m@55"] {
+    expect coach("WORKOUT {workout}") == "OK 0"
+  }
+}
+
+// Each plan is a day in January and a workout, as in "04 two".
+fn add_client(name: Str, plans: [Str]) -> Client {
+  key = key_from("RIDER {name}")
+  expect coach("FITNESS {name} 2027-01-04 200") == "OK 0"
+  for plan in plans { expect coach("ASSIGN {name} 2027-01-{plan}") == "OK 0" }
+  Client { name, key }
+}
+
+fn Client.sends(self, message: Str) {
+  expect send_datagram("bike", signed(@key, "{@name} {message}")) == "OK"
+}
+
+// `began` is a time in January, as in "04T18:00:00".
+fn Client.rides(self, began: Str, script: Str, has_ended: Bool = true) {
+  var second = 0
+  for run in riding.ride(script).chunks_by(reading => reading is none) {
+    for batch in run.chunks(300) {
+      watts = batch.filter_map(reading => reading).map(reading => " {reading}").join("")
+      if not watts.is_empty() { @sends("2027-01-{began} POWER {second}{watts}") }
+      second += batch.size
+    }
+  }
+
+  if has_ended { @sends("2027-01-{began} END {second}") }
+}
+
+fn add_ann() -> Client {
+  ann = add_client("ann", ["04 two", "05 two", "07 two"])
+  expect coach("FITNESS ann 2027-01-07 250") == "OK 0"
+  ann.rides("04T18:00:00", full_ride)
+  ann.rides("07T18:00:00", full_ride)
+  ann.rides("06T18:00:00", "10m@150")
+  ann
+}
+
+fn add_bob() -> Client {
+  bob = add_client("bob", ["04 two", "05 two"])
+  bob.rides("04T18:00:00", "5m@110 3m@220 2m@100 1m@200 5m@100")
+  bob.rides("05T18:00:00", "5m@110 3m@220 2m@100 3m@? 5m@100")
+  bob
+}
+
+fn add_cat() {
+  cat = add_client("cat", ["04 two", "05 two"])
+  cat.rides("04T18:00:00", "5m@110 3m@220 1m@100", has_ended: false)
+  cat.rides("04T18:10:00", "3m@220 5m@100")
+  cat.rides("05T07:00:00", full_ride)
+  cat.rides("05T18:00:00", full_ride)
+}
+
+fn add_dan() {
+  dan = add_client("dan", ["03 spin", "04 overs", "05 spin"])
+  dan.rides("03T23:50:00", "30m@110")
+  dan.rides("04T18:00:00", "5m@110 {"1m@210 1m@180 ".repeat(3)}5m@100")
+  dan.rides("05T18:00:00", "30m@121")
+}
+
+test "a log shows missed days and unplanned rides, and uses each day's targets" {
+  with_server(() => {
+    add_workouts()
+    _ = add_ann()
+    expect coach("LOG ann {week}") == """
+      OK 5
+      2027-01-04T18:00:00 done two completed=2/2 power=100% fade=none ride=18:00 ended work=154kJ
+      2027-01-05 no_ride two
+      2027-01-06T18:00:00 no_plan ride=10:00 ended work=90kJ
+      2027-01-07T18:00:00 done two completed=2/2 power=80% fade=none ride=18:00 ended work=154kJ
+      total planned=3 done=2 partial=0 unknown=0 no_ride=1 rides=3 faded=0 power=89% work=398kJ
+      """
+  })
+}
+
+test "a log tells a short effort from a lost one" {
+  with_server(() => {
+    add_workouts()
+    _ = add_bob()
+    expect coach("LOG bob {week}") == """
+      OK 3
+      2027-01-04T18:00:00 partial two completed=1/2 power=98% fade=began ride=16:00 ended work=126kJ
+      2027-01-05T18:00:00 unknown two completed=1/2 power=100% fade=unknown ride=18:00 ended work=114kJ lost=3:00
+      total planned=2 done=0 partial=1 unknown=1 no_ride=0 rides=2 faded=1 power=99% work=240kJ lost=3:00
+      """
+  })
+}
+
+test "a workout that's split between rides is unknown, and one that's ridden twice counts once" {
+  with_server(() => {
+    add_workouts()
+    add_cat()
+    expect coach("LOG cat {week}") == """
+      OK 5
+      2027-01-04T18:00:00 unknown two completed=1/2 power=100% fade=unknown ride=9:00 open work=78kJ
+      2027-01-04T18:10:00 partial two completed=1/2 power=100% fade=began ride=8:00 ended work=69kJ
+      2027-01-05T07:00:00 done two completed=2/2 power=100% fade=none ride=18:00 ended work=154kJ
+      2027-01-05T18:00:00 done two completed=2/2 power=100% fade=none ride=18:00 ended work=154kJ
+      total planned=2 done=1 partial=0 unknown=1 no_ride=0 rides=4 faded=1 power=100% work=455kJ
+      """
+  })
+}
+
+test "a log covers a ride with no fitness setting, over-unders and an easy spin" {
+  with_server(() => {
+    add_workouts()
+    add_dan()
+    expect coach("LOG dan 2027-01-03 2027-01-10") == """
+      OK 4
+      2027-01-03T23:50:00 no_fitness spin ride=30:00 ended work=198kJ
+      2027-01-04T18:00:00 done overs completed=3/3 power=100% fade=none ride=16:00 ended work=133kJ
+      2027-01-05T18:00:00 done spin completed=1/1 power=110% fade=none ride=30:00 ended work=217kJ
+      total planned=3 done=2 partial=0 unknown=1 no_ride=0 rides=3 faded=0 power=108% work=548kJ
+      """
+  })
+}
+
+test "late readings and a corrected setting show in the next log" {
+  with_server(() => {
+    add_workouts()
+    _ = add_ann()
+    bob = add_bob()
+    expect coach("LOG ann {week}").contains("power=80%")
+      and coach("LOG bob {week}").contains("lost=")
+    bob.sends("2027-01-05T18:00:00 POWER 600{" 220".repeat(180)}")
+    expect coach("UNSET ann 2027-01-07") == "OK 0"
+    for (rider, day) in [("bob", "2027-01-05"), ("ann", "2027-01-07")] {
+      expect coach("LOG {rider} {day} {day}") == """
+        OK 2
+        {day}T18:00:00 done two completed=2/2 power=100% fade=none ride=18:00 ended work=154kJ
+        total planned=1 done=1 partial=0 unknown=0 no_ride=0 rides=1 faded=0 power=100% work=154kJ
+        """
+    }
+  })
+}
+
+test "a log is of 1 to 92 days, and its arguments are checked before its rider" {
+  with_server(() => {
+    add_workouts()
+    _ = add_ann()
+    expect coach("LOG ann 2027-01-01 2027-04-02") == coach("LOG ann {week}")
+    for arguments in [
+      "ann 2027-01-01 2027-04-03",
+      "ann 2027-01-05 2027-01-04",
+      "zed 2027-01-05 2027-01-04",
+      "zed 2027-01-04 2027-02-30",
+      "ann 0001-01-01 9999-12-31",
+      "Ann {week}",
+      "ann 2027-01-04",
+      "ann {week} 2027-01-11",
+    ] {
+      expect coach("LOG {arguments}") == "ERR bad"
+    }
+
+    expect coach("LOG zed {week}") == "ERR missing"
+  })
+}
+
+test "a log has just its rider's rides, from the first second of its days to the last" {
+  with_server(() => {
+    (before, first, last, after) = each(
+      ("2027-01-03", "2027-01-04", "2027-01-10", "2027-01-11"),
+      ("1969-12-30", "1969-12-31", "1970-01-01", "1970-01-02"),
+      ("9999-12-28", "9999-12-29", "9999-12-30", "9999-12-31"),
+    )
+    for name in ["an", "ann", "ann-2"] {
+      client = add_client(name, [])
+      for began in [
+        "{after}T00:00:00",
+        "{last}T23:59:59",
+        "{first}T00:00:00",
+        "{before}T23:59:59",
+      ] {
+        client.sends("{began} END 0")
+      }
+    }
+
+    expect coach("WORKOUT spin easy:30m@55") == "OK 0" and coach("ASSIGN ann {last} spin") == "OK 0"
+    expect coach("FITNESS ann {last} 200") == "OK 0"
+    expect coach("LOG ann {first} {last}") == """
+      OK 3
+      {first}T00:00:00 no_plan ride=0:00 ended work=0kJ
+      {last}T23:59:59 partial spin completed=0/1 fade=none ride=0:00 ended work=0kJ
+      total planned=1 done=0 partial=1 unknown=0 no_ride=0 rides=2 faded=0 work=0kJ
+      """
   })
 }

@@ -188,6 +188,30 @@ pub fn State.latest_rides(self, rider: Name, through: Date?, limit: Size) -> Lis
   rows.reversed().limit(limit).map(row => (row.key().1, row.value()))
 }
 
+// Lists the rides that began on the days from `first` through `last`, oldest first.
+pub fn State.starts_between(
+  self,
+  rider: Name,
+  first: Date,
+  last: Date,
+  limit: Size,
+) -> List<Start> {
+  // They're this rider's, and none is left out unless the limit is reached.
+  claim every start in result {
+    first <= start.day <= last and @ride(rider, start) is not none
+  }
+
+  claim result.size == limit or every start: Start {
+    if first <= start.day <= last and @ride(rider, start) is not none { result.has(start) }
+  }
+
+  rows = @rides.all()
+    .under(rider)
+    .from((rider, Start { day: first, second: 0 }))
+    .through((rider, Start { day: last, second: 86_399 }))
+  rows.limit(limit).keys().map(key => key.1)
+}
+
 pub spec fn State.ride(self, rider: Name, start: Start) -> Ride? { @rides.row((rider, start)) }
 
 spec fn State.minute(self, rider: Name, start: Start, number: Int) -> Minute {
