@@ -97,6 +97,8 @@ A ride's line goes by its report. It says `no_plan`, or `no_fitness` and the wor
 
 In the total, each planned day counts once. It's `no_ride` if it has no ride, even if it's still to come, `done` if any of its rides is, `partial` if its only ride is, and otherwise `unknown`. The limit is that rides are never joined. So a workout that's split between two rides, as when a bike restarts, is `unknown`. `faded` counts the rides with `fade=began`, and `power` is over the key intervals of all the rides together.
 
+`SQUAD first last` gives each rider's total, with their name in place of `total`.
+
 ## The coach's protocol
 Send a line of words over TCP, beginning with `AUTH token`. The reply is `OK n` and n more lines, or `ERR word` (src/rejection.stet explains the words). The connection closes after a failed sign-in, an unknown command or a disk failure. After `ERR down`, a write may or may not have been saved.
 
@@ -113,6 +115,7 @@ Send a line of words over TCP, beginning with `AUTH token`. The reply is `OK n` 
 | `STRETCHES rider start` | Lists a ride's steady stretches, pauses and gaps. It needs no plan |
 | `REPORT rider start` | Aligns a ride with its plan, even while it's under way |
 | `LOG rider first last` | Gives their training log for those days |
+| `SQUAD first last` | Gives every rider's total for those days, in the order of `RIDERS` |
 
 ## The bikes' protocol
 A datagram is text, of up to 1,400 bytes:

@@ -41,6 +41,7 @@ pub fn run(command: Str, arguments: [Str]) -> List<Text> {
     "STRETCHES" => list_stretches(arguments)
     "REPORT" => show_report(arguments)
     "LOG" => show_log(arguments)
+    "SQUAD" => show_squad(arguments)
     else => fail Rejection.unknown
   }
 }
@@ -222,6 +223,20 @@ fn show_log(arguments: [Str]) -> List<Text> {
   [rider, first, last] = arguments else fail Rejection.bad
   days = read_log(database.state(), parse_name(rider), parse_period(first, last))
   training_log.lines(days)
+}
+
+fn show_squad(arguments: [Str]) -> List<Text> {
+  claim never uses saved_state.Database.change
+
+  [first, last] = arguments else fail Rejection.bad
+  period = parse_period(first, last)
+  saved = database.state()
+  saved.rider_names().map(rider => squad_line(saved, rider, period))
+}
+
+fn squad_line(saved: Frozen<State>, rider: Name, period: Period) -> Text {
+  days = read_log(saved, rider, period) catch Rejection.full { return "{rider} full" }
+  "{rider} {training_log.total(days).text()}"
 }
 
 data Period { first: Date, last: Date }

@@ -630,3 +630,80 @@ test "a log has just its rider's rides, from the first second of its days to the
       """
   })
 }
+
+// ## The squad
+
+const squad_lines = """
+  ann planned=3 done=2 partial=0 unknown=0 no_ride=1 rides=3 faded=0 power=89% work=398kJ
+  bob planned=2 done=0 partial=1 unknown=1 no_ride=0 rides=2 faded=1 power=99% work=240kJ lost=3:00
+  cat planned=2 done=1 partial=0 unknown=1 no_ride=0 rides=4 faded=1 power=100% work=455kJ
+  dan planned=2 done=2 partial=0 unknown=0 no_ride=0 rides=2 faded=0 power=108% work=350kJ
+  """
+
+test "the squad has each rider's total, and one with over 500 rides spoils nobody else's" {
+  with_server(() => {
+    expect coach("SQUAD {week}") == "OK 0"
+    add_workouts()
+    eve = add_client("eve", [])
+    add_dan()
+    _ = add_ann()
+    _ = add_bob()
+    add_cat()
+    unplanned = "planned=0 done=0 partial=0 unknown=0 no_ride=0"
+    expect coach("SQUAD {week}") == "OK 5\n{squad_lines}\neve {unplanned} rides=0 faded=0 work=0kJ"
+
+    for n in 0..500 {
+      eve.sends("2027-01-04T18:{(n / 60).zero_pad(2)}:{(n % 60).zero_pad(2)} POWER 0 100")
+    }
+
+    // A ride on another day doesn't count toward the 500.
+    eve.sends("2027-01-11T00:00:00 POWER 0 100")
+    log = coach("LOG eve {week}").lines()
+    expect log[0] == "OK 501" and log[501] == "total {unplanned} rides=500 faded=0 work=0kJ"
+
+    eve.sends("2027-01-04T19:00:00 POWER 0 100")
+    expect coach("LOG eve {week}") == "ERR full"
+    expect coach("SQUAD {week}") == "OK 5\n{squad_lines}\neve full"
+
+    // Nor does it spoil the line of a rider who comes after it.
+    _ = add_client("fay", [])
+    expect coach("SQUAD {week}").ends_with("\neve full\nfay {unplanned} rides=0 faded=0 work=0kJ")
+  })
+}
+
+test "the squad's days are checked as a log's are, even with no riders" {
+  with_server(() => {
+    for days in ["2027-01-04", "2027-01-05 2027-01-04", "2027-01-01 2027-04-03", "ann {week}", ""] {
+      expect coach("SQUAD {days}") == "ERR bad"
+    }
+
+    expect coach("SQUAD 2027-01-01 2027-04-02") == "OK 0"
+  })
+}
+
+test "a log that races a correction and a late reading is wholly from before or after each" {
+  with_server(() => {
+    add_workouts()
+    bob = add_bob()
+    expect send("other", "AUTH {token}") == "OK 0"
+    command = each("LOG bob {week}", "SQUAD {week}")
+    before = coach(command)
+    expect coach("FITNESS bob 2027-01-04 210") == "OK 0"
+    corrected = coach(command)
+    expect coach("FITNESS bob 2027-01-04 200") == "OK 0"
+
+    (during, _) = simulate(
+      only: [],
+      () => tasks.all(
+        () => coach(command),
+        () => {
+          expect send("other", "FITNESS bob 2027-01-04 210") == "OK 0"
+          bob.sends("2027-01-05T18:00:00 POWER 600{" 220".repeat(180)}")
+        },
+      ),
+    )
+    after = coach(command)
+    expect before != corrected and corrected != after
+    expect during == before or during == corrected or during == after
+  })
+}
