@@ -49,4 +49,4 @@
 - For a fade, an effort next to an under goes by its own readings, and not by a level that it may share with the under.
 - A fade is only `possible` if it isn't found again with each gap filled as the plan asked, and again with each filled at the next level that was seen. So it is if an effort is unknown and there was room to ride it unheard after the last one.
 - If no effort is skipped or shortened, and the ride could be the plan so far with every effort at 95% of its target or more, there's no fade. If any reading is lost, there may be a `possible` one.
-- A log, or the squad's, is of the data as it stood when the command began. Readings and corrections that arrive while it's being worked out show in the next one.
+- A rider's log is of their data as it stood when work on it began, so readings and corrections that arrive meanwhile show in the next one. `SQUAD` works out one rider's at a time.

@@ -10,10 +10,10 @@ import ./fitness { Setting, Threshold }
 import ./rejection { Rejection }
 import ./report
 import ./review
-import ./rides
-import ./state { database, State }
+import ./rides { Packed, Start }
+import ./state { Assignment, database, State }
 import ./stretches
-import ./training_log { Day }
+import ./training_log { Day, Entry }
 import ./units { Name, parse_day, parse_name, parse_number }
 import ./workouts
 
@@ -221,8 +221,7 @@ fn show_log(arguments: [Str]) -> List<Text> {
   claim never uses saved_state.Database.change
 
   [rider, first, last] = arguments else fail Rejection.bad
-  days = read_log(database.state(), parse_name(rider), parse_period(first, last))
-  training_log.lines(days)
+  training_log.lines(work_out_log(parse_name(rider), parse_period(first, last)))
 }
 
 fn show_squad(arguments: [Str]) -> List<Text> {
@@ -230,12 +229,12 @@ fn show_squad(arguments: [Str]) -> List<Text> {
 
   [first, last] = arguments else fail Rejection.bad
   period = parse_period(first, last)
-  saved = database.state()
-  saved.rider_names().map(rider => squad_line(saved, rider, period))
+  riders = database.state().rider_names()
+  riders.map(rider => squad_line(rider, period))
 }
 
-fn squad_line(saved: Frozen<State>, rider: Name, period: Period) -> Text {
-  days = read_log(saved, rider, period) catch Rejection.full { return "{rider} full" }
+fn squad_line(rider: Name, period: Period) -> Text {
+  days = work_out_log(rider, period) catch Rejection.full { return "{rider} full" }
   "{rider} {training_log.total(days).text()}"
 }
 
@@ -248,29 +247,55 @@ fn parse_period(first_word: Str, last_word: Str) -> Period {
   Period { first, last }
 }
 
-// Every read is of the same version of the state, so that a correction can't split a log in two.
-fn read_log(saved: Frozen<State>, rider: Name, period: Period) -> List<Day> {
-  Period { first, last } = period
-  (history, starts, plans) = store.read_state(copy saved, state => {
-    (
-      state.fitness_history(rider),
-      state.starts_between(rider, first, last, max_log_rides + 1),
-      first.through(last).map(date => (date, state.assignment(rider, date))),
-    )
-  })
-
-  if starts.size > max_log_rides { fail Rejection.full }
+fn work_out_log(rider: Name, period: Period) -> List<Day> {
+  records = read_records(database.state(), rider, period)
   var days = List<Day>()
-  for (date, assigned) in plans {
-    // Only one ride is in memory at a time, and datagrams are received while it's reviewed.
-    entries = starts.filter(start => start.day == date).map(start => {
-      recording = store.read_state(copy saved, state => state.recording(rider, start))
-      cores.compute(() => training_log.entry(start, recording, assigned, history))
-        else fail Rejection.down
-    })
+  for (date, assigned) in records.plans {
+    var entries = List<Entry>()
+    for (start, packed) in records.rides {
+      if start.day != date { continue }
+
+      // Datagrams have to be received meanwhile.
+      entry = cores.compute(() => {
+        training_log.entry(start, packed.unpacked(), assigned, records.history)
+      }) else fail Rejection.down
+
+      entries.push(entry)
+    }
 
     days.push(Day { date, workout: assigned?.name, entries })
   }
 
   days
+}
+
+// All that one rider's log depends on.
+data Records {
+  history: List<Setting>,
+  plans: List<(Date, Assignment?)>,
+  rides: List<(Start, Packed)>,
+}
+
+// A log has to be of one version of the state. The store only lets a version be read for a minute,
+// and the reviews can take longer, so everything is read before the first of them.
+fn read_records(saved: Frozen<State>, rider: Name, period: Period) -> Records {
+  Period { first, last } = period
+  (history, plans, starts) = store.read_state(copy saved, state => {
+    (
+      state.fitness_history(rider),
+      first.through(last).map(date => (date, state.assignment(rider, date))),
+      state.starts_between(rider, first, last, max_log_rides + 1),
+    )
+  })
+
+  if starts.size > max_log_rides { fail Rejection.full }
+
+  // Other tasks run between these reads.
+  var recorded = List<(Start, Packed)>()
+  for start in starts {
+    packed = store.read_state(copy saved, state => state.recording(rider, start).packed())
+    recorded.push((start, packed))
+  }
+
+  Records { history, plans, rides: recorded }
 }

@@ -108,6 +108,22 @@ pub fn Minute.adds_only_before(self, end: Int, earlier: Minute) -> Bool {
 pub data Recording { readings: List<Watts?>, has_ended: Bool }
   where readings.size <= units.max_ride_seconds
 
+// A recording in two bytes a second, for holding many at once.
+pub data Packed { readings: List<u16>, has_ended: Bool }
+  where readings.size <= units.max_ride_seconds
+
+const lost_mark = 0xffff  // No reading is this high.
+
+pub fn Recording.packed(self) -> Packed {
+  claim result.unpacked() == self
+
+  Packed { readings: @readings.map(reading => u16(reading else lost_mark)), has_ended: @has_ended }
+}
+
+pub fn Packed.unpacked(self) -> Recording {
+  Recording { readings: @readings.map(watts => Watts.of(watts)), has_ended: @has_ended }
+}
+
 test "a start's text reads back the same" (start: Start) {
   expect parse_start(start.text()) == start
 }

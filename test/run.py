@@ -18,6 +18,9 @@ DAY = "2027-01-07"
 START = f"{DAY}T18:00:00"
 LONGEST_RIDE = 8 * 3600
 MOST_RIDES = 20_000
+MOST_RIDERS = 10_000
+MOST_LOGGED_RIDES = 500
+SEASON = "2027-01-01 2027-04-02"  # 92 days.
 
 
 def start_server():
@@ -31,8 +34,8 @@ def start_server():
 
 
 class Coach:
-    def __init__(self):
-        self.stream = socket.create_connection(COACH, timeout=60).makefile("rw")
+    def __init__(self, timeout=60):
+        self.stream = socket.create_connection(COACH, timeout=timeout).makefile("rw")
         self.ask(f"AUTH {TOKEN}")
 
     def ask(self, line):
@@ -49,12 +52,12 @@ class Coach:
         return key
 
 
-def send_ride(rider, key, batches, seconds):
+def send_ride(rider, key, batches, seconds, start=START):
     """Sends each (first second, readings), and then any end, until each one is confirmed."""
     messages = [f"POWER {first} {' '.join(map(str, watts))}" for first, watts in batches]
     if seconds is not None:
         messages.append(f"END {seconds}")
-    send_all(key, [f"{rider} {START} {message}" for message in messages])
+    send_all(key, [f"{rider} {start} {message}" for message in messages])
 
 
 def send_all(key, bodies, expected=b"OK\n"):
@@ -164,6 +167,61 @@ def full_rider(coach):
     return key
 
 
+def ask_while_riding(coach, line, key):
+    """Asks, and checks that Gus's bike is answered all the while."""
+    waits = []
+    with ThreadPoolExecutor(1) as pool:
+        reply = pool.submit(timed, line, lambda: coach.ask(line))
+        while not reply.done():
+            began = time.monotonic()
+            start, second = nth_start(len(waits) // LONGEST_RIDE), len(waits) % LONGEST_RIDE
+            send_all(key, [f"gus {start.replace('2027', '2028')} POWER {second} 100"])
+            waits.append(time.monotonic() - began)
+    lines = reply.result()
+    assert max(waits) < sum(waits) / 2, (max(waits), sum(waits))
+    return lines
+
+
+def long_log(coach, long_rides):
+    """Gives Gus 500 rides, of which the first few take longest to review. Returns his key and total."""
+    key = coach.add_rider("gus", "long")
+    tiring = ([220] * 144 + [100] * 144) * 99 + [220] * 72 + [100] * 216
+
+    # The gap takes a third of each of two efforts, and the last effort is short.
+    heard = [batch for batch in in_batches(tiring, 240) if batch[0] != 2400]
+    for n in range(long_rides):
+        send_ride("gus", key, heard, LONGEST_RIDE, nth_start(n))
+    send_all(key, [f"gus {nth_start(n)} POWER 0 100" for n in range(long_rides, MOST_LOGGED_RIDES)])
+
+    *rides, total = ask_while_riding(coach, f"LOG gus {SEASON}", key)
+    assert [line.split()[0] for line in rides] == list(map(nth_start, range(MOST_LOGGED_RIDES)))
+    work = sum(sum(watts) for _, watts in heard) // 1000
+    ending = f" partial long completed=97/100 power=100% fade=began ride=480:00 ended work={work}kJ lost=4:00"
+    assert all(line.endswith(ending) for line in rides[:long_rides]), rides[0]
+    assert total == (
+        f"total planned=1 done=0 partial=0 unknown=1 no_ride=0 rides=500 faded={long_rides}"
+        f" power=100% work={work * long_rides}kJ lost={4 * long_rides}:00"
+    ), total
+    return key, total
+
+
+def whole_squad(coach):
+    key, total = long_log(coach, 8)
+    names = [f"new-{n}" for n in range(MOST_RIDERS - len(coach.ask("RIDERS")))]
+    with ThreadPoolExecutor(20) as pool:
+        list(pool.map(add_riders, [names[n::20] for n in range(20)]))
+
+    squad = ask_while_riding(coach, f"SQUAD {SEASON}", key)
+    assert [line.split()[0] for line in squad] == coach.ask("RIDERS") and len(squad) == MOST_RIDERS
+    assert "flo full" in squad and total.replace("total", "gus") in squad
+
+
+def add_riders(names):
+    coach = Coach()
+    for name in names:
+        coach.ask(f"RIDER {name}")
+
+
 def main():
     random.seed(1)
     server = start_server()
@@ -183,6 +241,7 @@ def main():
 
         begin_rides(new_key, [MOST_RIDES + 1])
         assert coach.ask(f"STRETCHES flo {nth_start(0)}")[0] == "0:00-0:01 steady 100W"
+        whole_squad(coach)
 
         server.terminate()
         assert server.wait(15) == 0
@@ -190,4 +249,5 @@ def main():
         server.kill()
 
 
-main()
+if __name__ == "__main__":
+    main()
