@@ -220,6 +220,19 @@ fn show_report(arguments: [Str]) -> List<Text> {
 fn show_log(arguments: [Str]) -> List<Text> {
   claim never uses saved_state.Database.change
 
+  // The reply is the log that was asked for.
+  claim before work_out_log(rider, period) {
+    arguments is [rider_word, first, last]
+      and units.parse_name(rider_word) returns rider
+      and parse_period(first, last) returns period
+  }
+
+  claim before training_log.lines(days) {
+    any work_out_log returned made { identical(made, days) }
+  }
+
+  claim if succeeds { training_log.lines returned result }
+
   [rider, first, last] = arguments else fail Rejection.bad
   training_log.lines(work_out_log(parse_name(rider), parse_period(first, last)))
 }
@@ -234,6 +247,13 @@ fn show_squad(arguments: [Str]) -> List<Text> {
 }
 
 fn squad_line(rider: Name, period: Period) -> Text {
+  // It's the total of the rider's own log, and nothing else is read for it.
+  claim never uses saved_state.Store except [work_out_log]
+  claim before work_out_log(whose, when) { whose == rider and when == period }
+  claim before training_log.total(days) {
+    any work_out_log returned made { identical(made, days) }
+  }
+
   days = work_out_log(rider, period) catch Rejection.full { return "{rider} full" }
   "{rider} {training_log.total(days).text()}"
 }
@@ -248,11 +268,35 @@ fn parse_period(first_word: Str, last_word: Str) -> Period {
 }
 
 fn work_out_log(rider: Name, period: Period) -> List<Day> {
+  claim before read_records(_, whose, when) { whose == rider and when == period }
+
+  // Each ride is reviewed with its own readings, its own day's plan and the rider's settings.
+  claim before training_log.entry(start, recording, assigned, history) {
+    any read_records returned records {
+      history == records.history
+        and records.plans.has((start.day, assigned))
+        and any (began, packed) in records.rides {
+          began == start and packed.unpacked() == recording
+        }
+    }
+  }
+
+  // The log has each day once, with its workout and each of its rides.
+  claim if succeeds {
+    any read_records returned records {
+      result.size == records.plans.size and every at, day in result { records.has_day(at, day) }
+    }
+  }
+
   records = read_records(database.state(), rider, period)
   var days = List<Day>()
-  for (date, assigned) in records.plans {
+  for done, (date, assigned) in records.plans {
+    invariant days.size == done and every at, day in days { records.has_day(at, day) }
+
     var entries = List<Entry>()
-    for (start, packed) in records.rides {
+    for seen, (start, packed) in records.rides {
+      invariant entries.map(entry => entry.start) == starts_on(date, records.rides[..seen])
+
       if start.day != date { continue }
 
       // Datagrams have to be received meanwhile.
@@ -260,6 +304,9 @@ fn work_out_log(rider: Name, period: Period) -> List<Day> {
         training_log.entry(start, packed.unpacked(), assigned, records.history)
       }) else fail Rejection.down
 
+      prove entry.start == start
+      prove starts_on(date, records.rides[..seen + 1])
+        == starts_on(date, records.rides[..seen]) + [start]
       entries.push(entry)
     }
 
@@ -276,14 +323,35 @@ data Records {
   rides: List<(Start, Packed)>,
 }
 
+spec fn Records.has_day(self, at: Int, day: Day) -> Bool {
+  (date, assigned) = @plans.get(at) else return false
+  day.date == date
+    and day.workout == assigned?.name
+    and day.entries.map(entry => entry.start) == starts_on(date, @rides)
+}
+
+spec fn starts_on(date: Date, recorded: [(Start, Packed)]) -> [Start] {
+  recorded.filter(ride => ride.0.day == date).map(ride => ride.0)
+}
+
 // A log has to be of one version of the state. The store only lets a version be read for a minute,
 // and the reviews can take longer, so everything is read before the first of them.
 fn read_records(saved: Frozen<State>, rider: Name, period: Period) -> Records {
+  // They're this rider's own settings, plans and readings.
+  claim if succeeds {
+    saved.is_history_of(rider, result.history)
+      and saved.are_plans_of(rider, period.first.through(period.last), result.plans)
+  }
+
+  claim if succeeds {
+    every (start, packed) in result.rides { saved.is_recording_of(rider, start, packed.unpacked()) }
+  }
+
   Period { first, last } = period
   (history, plans, starts) = store.read_state(copy saved, state => {
     (
       state.fitness_history(rider),
-      first.through(last).map(date => (date, state.assignment(rider, date))),
+      state.plans(rider, first.through(last)),
       state.starts_between(rider, first, last, max_log_rides + 1),
     )
   })
@@ -292,10 +360,12 @@ fn read_records(saved: Frozen<State>, rider: Name, period: Period) -> Records {
 
   // Other tasks run between these reads.
   var recorded = List<(Start, Packed)>()
-  for start in starts {
-    packed = store.read_state(copy saved, state => state.recording(rider, start).packed())
-    recorded.push((start, packed))
-  }
-
+  for start in starts { recorded.push((start, read_ride(saved, rider, start))) }
   Records { history, plans, rides: recorded }
+}
+
+fn read_ride(saved: Frozen<State>, rider: Name, start: Start) -> Packed {
+  claim if succeeds { saved.is_recording_of(rider, start, result.unpacked()) }
+
+  store.read_state(copy saved, state => state.recording(rider, start)).packed()
 }

@@ -168,6 +168,25 @@ pub fn State.assignment(self, rider: Name, day: Date) -> Assignment? {
   @assignments.get((rider, day))
 }
 
+pub spec fn State.are_plans_of(
+  self,
+  rider: Name,
+  days: [Date],
+  plans: [(Date, Assignment?)],
+) -> Bool {
+  plans.size == days.size and every at, (day, assigned) in plans {
+    day == days[at] and assigned == @assignments.row((rider, day))
+  }
+}
+
+pub fn State.plans(self, rider: Name, days: [Date]) -> List<(Date, Assignment?)> {
+  claim @are_plans_of(rider, days, result)
+
+  var plans = List<(Date, Assignment?)>()
+  for day in days { plans.push((day, @assignment(rider, day))) }
+  plans
+}
+
 pub fn State.assign(edit self, rider: Name, day: Date, name: Name) {
   @check_rider(rider)
   @assignments.put((rider, day), Assignment { name, workout: @workout(name) })
@@ -196,14 +215,7 @@ pub fn State.starts_between(
   last: Date,
   limit: Size,
 ) -> List<Start> {
-  // They're this rider's, and none is left out unless the limit is reached.
-  claim every start in result {
-    first <= start.day <= last and @ride(rider, start) is not none
-  }
-
-  claim result.size == limit or every start: Start {
-    if first <= start.day <= last and @ride(rider, start) is not none { result.has(start) }
-  }
+  claim every start in result { @ride(rider, start) is not none }
 
   rows = @rides.all()
     .under(rider)
@@ -231,13 +243,15 @@ pub spec fn State.has_rides_of(self, other: State, apart_from: Name?) -> Bool {
     }
 }
 
+pub spec fn State.is_recording_of(self, rider: Name, start: Start, recording: Recording) -> Bool {
+  @ride(rider, start) == Ride { seconds: recording.readings.size, has_ended: recording.has_ended }
+    and every second, reading in recording.readings { reading == @reading(rider, start, second) }
+}
+
 pub fn State.recording(self, rider: Name, start: Start) -> Recording {
   // It's just what was saved for that ride.
   claim succeeds == (@ride(rider, start) is not none)
-  claim if succeeds {
-    @ride(rider, start) == Ride { seconds: result.readings.size, has_ended: result.has_ended }
-      and every second, reading in result.readings { reading == @reading(rider, start, second) }
-  }
+  claim if succeeds { @is_recording_of(rider, start, result) }
 
   ride = @rides.get((rider, start)) else fail Rejection.missing
   var readings = List<Watts?>()

@@ -124,6 +124,12 @@ pub fn total(days: [Day]) -> Total {
     day.workout is not none and day.entries.size == 1 and has_verdict(day.entries[0], :partial)
   })
 
+  // Every ride is in the sums, whether or not its day has a plan.
+  spec all = days.flat_map(day => day.entries)
+  claim result.rides == all.size
+    and result.kilojoules == all.sum(entry => entry.kilojoules)
+    and result.lost == all.sum(entry => entry.lost)
+
   entries = days.flat_map(day => day.entries)
   scored = entries.filter_map(entry => entry.score())
   Total {
