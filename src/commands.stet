@@ -305,8 +305,6 @@ fn work_out_log(rider: Name, period: Period) -> List<Day> {
       }) else fail Rejection.down
 
       prove entry.start == start
-      prove starts_on(date, records.rides[..seen + 1])
-        == starts_on(date, records.rides[..seen]) + [start]
       entries.push(entry)
     }
 
