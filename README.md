@@ -131,6 +131,8 @@ A datagram is text, of up to 1,400 bytes:
 ## Limits
 A name is up to 32 lower-case letters, digits and hyphens. A ride lasts up to 8 hours, with readings up to 4,000 W. A workout has up to 200 intervals, each of at least 5 seconds and up to 500%. A fitness setting is 20 to 1,000 W. There's room for 10,000 workouts, 10,000 riders, and 20,000 rides for each since their latest `RIDER` or `REKEY`. After that a new ride gets `ERR full`, until `REKEY`. Adding to a saved ride never counts, and no ride is removed. The largest report takes about 0.2 s and 40 MB, or 0.4 s if the ride is open or an effort is missing. With both a gap and a fade, it takes up to about a second.
 
+A log covers up to 92 days. If a rider has more than 500 rides in them, `LOG` gets `ERR full`, and their line in `SQUAD` is `NAME full`. A log takes as long as its rides' reports together, and bikes are answered meanwhile. The largest, of 500 eight-hour rides with gaps and fades, takes about five minutes and 125 MB. slow/longest_log.py tries it.
+
 ## What's proved
 Each proof is about calls that finish, so none rules out a panic. An *effort* is a hard interval. That includes an under, except in what's said of the fade. A reading is *clearly on target* if it counts for its interval, and is nearer to that target than to an unlike effort's.
 
@@ -159,6 +161,14 @@ Each proof is about calls that finish, so none rules out a panic. An *effort* is
 - It never says `fade began` if an effort from that point on is unknown, or `fade none` unless the last effort was completed.
 - If the last effort is skipped or shortened, there's a fade. An ended ride with nothing lost always gets `fade none` or `fade began`.
 - Which low power is a fade, and where it begins, are only tested. So is the rule that lost readings don't cause a fade for a rider who was short or weak somewhere, and rule 8 in NOTES.md gives a rare case where they still do.
+
+**The log**
+- A log is worked out from its rider's own settings, plans and saved readings, all from one version of the data. A squad's line is the total of that rider's log, and nothing else is read for it. Finding the rides that began on those days is only tested, as are the limits of 92 days and 500 rides.
+- Each ride that was found is listed once, under its own day. It's reviewed as `REPORT` would review it, or is `no_plan` or `no_fitness` just when that can't be done.
+- Its result and its `completed` counts follow from that review's key intervals, its fade is that review's, and its work and lost time are those of its readings. An ended ride with nothing lost is never `unknown`.
+- Every planned day counts exactly once, under the first heading that fits. The total's rides, work and lost time add up those of all the rides.
+- Neither command changes any data.
+- A percentage is the nearest whole one, with halves rounded up. The sums that go into `power` are only tested, against the text of reports. `faded`, the lines' wording and order, and that bikes are answered meanwhile are only tested too.
 
 **Saved readings**
 - No change to the store alters or removes a reading, removes or shrinks a ride, changes an ended ride's length or reopens it, or saves a reading outside its ride. These are also checked at each write.
