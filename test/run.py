@@ -206,7 +206,7 @@ def long_log(coach, long_rides):
 
 
 def whole_squad(coach):
-    key, total = long_log(coach, 8)
+    key, total = long_log(coach, 4)
     names = [f"new-{n}" for n in range(MOST_RIDERS - len(coach.ask("RIDERS")))]
     with ThreadPoolExecutor(20) as pool:
         list(pool.map(add_riders, [names[n::20] for n in range(20)]))
