@@ -1,5 +1,9 @@
 # Notes
 
+## Open questions
+- **Should lost readings be part of a rest's `rested` time?** The ticket that added it only takes off riding that's too hard, but rules 3 and 9 outrank it, so lost readings are taken off too. A rest is `unknown` if they could change its verdict by the clock.
+- **Is an easy interval between an under and an effort a rest?** Assumed so, though it's the second in a row to print as `easy`, since an under counts as an effort.
+
 ## Rules that must always hold
 1. My intervals are matched in the order that the coach planned them.
 2. No second of my ride counts toward two intervals.
@@ -18,6 +22,8 @@
 15. Every planned day counts exactly once in a log's total, so `done`, `partial`, `unknown` and `no_ride` add up to `planned`.
 16. Bikes are still answered while a long log is being worked out.
 17. Asking for a log, or for the squad's, changes no data.
+18. If my report shows a rest's whole time between its two efforts, and I spent it stopped or pedaling gently, that rest is `completed`. By rule 9, the readings have to show that I did.
+19. Going by the clock never changes what's said of my efforts, my fade or my log.
 
 ## Other rules
 - There's one coach. Every token opens the same catalog and the same riders.
@@ -28,7 +34,8 @@
 - A ride is whatever the bike sends under one start time. Each ride on a day is aligned with that day's plan by itself, and one that passes midnight belongs to the day that it began.
 - In data from a release that didn't count rides by key, all of a rider's rides count toward their present key.
 - The bike's clock is trusted. A ride with a wrong date is saved under that date.
-- Not pedaling is a pause, even during an easy interval. To let the rider stop, give that interval a target of 0.
+- Not pedaling is a pause, even during an easy interval, though it counts toward a rest's `rested` time. To let the rider stop in any other easy interval, give it a target of 0.
+- Riding is too hard for a rest if its stretch is above the range that counts for that interval, even a planned stop. Where a spell of such riding between the efforts begins or ends with readings that aren't above that range, those are still rested.
 - A hard interval counts from 70% of its target up, and an easy one within 30% of the fitness setting either side of its target. Neither reaches past halfway to the neighboring intervals of the other kind.
 - An easy interval whose target is above that of the effort just before it is an under too. So is one that follows an under as closely, since it would be if that under were planned hard. An under counts as an effort in every rule here, except those of the fade.
 - An attempt is a quarter of the interval, but at least 3 seconds, and 20 seconds always does. Anything less leaves it skipped.
