@@ -560,6 +560,17 @@ test "a log covers a ride with no fitness setting, over-unders and an easy spin"
   })
 }
 
+test "a rest that's spent standing still is completed, and the log and the stretches don't change" {
+  with_server(() => {
+    add_workouts()
+    add_client("ann", ["07 two"]).rides("07T18:00:00", "5m@110 3m@220 2m@0 3m@220 5m@100")
+    expect coach("REPORT ann {evening}").contains("3 easy completed plan=2:00@100W rested=2:00\n")
+    expect coach("STRETCHES ann {evening}").contains("\n8:00-10:00 paused\n")
+    expect coach("LOG ann {week}").lines()[1]
+      == "{evening} done two completed=2/2 power=100% fade=none ride=18:00 ended work=142kJ"
+  })
+}
+
 test "late readings and a corrected setting show in the next log" {
   with_server(() => {
     add_workouts()

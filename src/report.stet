@@ -1,8 +1,10 @@
 // Writes a review for the coach.
 import ./fade
-import ./review { Finding, Review, Tally }
+import ./rests { Judgment }
+import ./review { Finding, Outcome, Review, Tally }
 import ./rides { Ride, Watts }
 import ./stretches { Effort }
+import ./targets { Target }
 import ./timeline { Line }
 import ./units { Name, clock_text }
 
@@ -21,11 +23,15 @@ pub fn lines(workout: Name, found: Review) -> List<Text> {
 }
 
 fn line_text(line: Line, found: Review) -> Text {
-  // Lost readings are a line's whole subject, or else its last field.
+  // Lost readings are a line's whole subject, or else its last field but for a rested time.
   claim if line.span is some(span) and line.tally.unknown > 0 {
     match line.topic {
       :unknown => result == "unknown at={span.text()}"
-      :interval(_) | :extra => result.ends_with(" unknown={clock_text(line.tally.unknown)}")
+      :extra => result.ends_with(" unknown={clock_text(line.tally.unknown)}")
+      :interval(position) => {
+        rested = field("rested", rests.judge(found, position).rested)
+        result.ends_with(" unknown={clock_text(line.tally.unknown)}{rested}")
+      }
       :pause => true  // The timeline puts none in a pause.
     }
   }
@@ -43,13 +49,14 @@ fn line_text(line: Line, found: Review) -> Text {
     :interval(position) => {
       finding = found.findings[position]
       total = watts_on_target(finding, readings, found.efforts)
-      "{position + 1} {verdict_text(finding)}{at}{tally_text(line.tally, total)}"
+      Judgment { outcome, rested } = rests.judge(found, position)
+      verdict = verdict_text(finding.target, outcome)
+      "{position + 1} {verdict}{at}{tally_text(line.tally, total)}{field("rested", rested)}"
     }
   }
 }
 
-fn verdict_text(finding: Finding) -> Text {
-  Finding { target, outcome, .. } = finding
+fn verdict_text(target: Target, outcome: Outcome) -> Text {
   plan = "{clock_text(target.interval.seconds)}@{target.watts}W"
   "{target.planned_kind.name} {outcome.name} plan={plan}"
 }

@@ -1,0 +1,119 @@
+import ./report
+import ./riding { review_of, ride }
+
+const two = "easy:5m@55 hard:3m@110 easy:2m@50 hard:3m@110 easy:5m@50"
+
+fn report_of(plan: Str, script: Str, has_ended: Bool = true) -> Text {
+  report.lines("two", review_of(plan, ride(script), has_ended)).join("\n")
+}
+
+fn line_for(number: Int, text: Str) -> Text {
+  text.lines().first_where(line => line.starts_with("{number} ")) else panic("no such interval")
+}
+
+// Reports on a ride that keeps to `two`, apart from its rest.
+fn resting(script: Str) -> Text { report_of(two, "5m@110 3m@220 {script} 3m@220 5m@100") }
+
+test "a rider who stands still for her whole rest has completed it" {
+  expect resting("2m@0") == """
+    workout two fitness=200W ride=18:00 ended
+    1 easy completed plan=5:00@110W at=0:00-5:00 ridden=5:00@110W
+    2 hard completed plan=3:00@220W at=5:00-8:00 ridden=3:00@220W
+    3 easy completed plan=2:00@100W rested=2:00
+    pause at=8:00-10:00
+    4 hard completed plan=3:00@220W at=10:00-13:00 ridden=3:00@220W
+    5 easy completed plan=5:00@100W at=13:00-18:00 ridden=5:00@100W
+    fade none
+    """
+  expect resting("2m@20").contains(" rested=2:00\nextra at=8:00-10:00 ridden=2:00@20W\n")
+}
+
+fn rest_line(script: Str) -> Text { line_for(3, resting(script)) }
+
+test rest_line {
+  // Other ways to take the whole rest.
+  "2m@20"       => "3 easy completed plan=2:00@100W rested=2:00"
+  "6m@0"        => "3 easy completed plan=2:00@100W rested=6:00"
+  "2m@100 1m@0" => "3 easy completed plan=2:00@100W at=8:00-10:00 ridden=2:00@100W"
+
+  // The edges.
+  "108s@0"      => "3 easy completed plan=2:00@100W rested=1:48"
+  "107s@0"      => "3 easy shortened plan=2:00@100W rested=1:47"
+  "20s@0"       => "3 easy shortened plan=2:00@100W rested=0:20"
+  "19s@0"       => "3 easy skipped plan=2:00@100W rested=0:19"
+
+  // Rests that really were short.
+  "1m@220 1m@0" => "3 easy shortened plan=2:00@100W rested=1:00"
+  "1m@161 1m@0" => "3 easy shortened plan=2:00@100W rested=1:00"
+  "1m@100"      => "3 easy shortened plan=2:00@100W at=8:00-9:00 ridden=1:00@100W"
+  ""            => "3 easy skipped plan=2:00@100W"
+}
+
+test "a stop in the middle of a rest is both paused and rested" {
+  expect rest_line("45s@100 30s@0 45s@100")
+    == "3 easy completed plan=2:00@100W at=8:00-10:00 ridden=1:30@100W paused=0:30 rested=2:00"
+}
+
+test "coasting doesn't shorten a brief rest" {
+  text = report_of(
+    "easy:5m@55 {"hard:30s@130 easy:30s@50 ".repeat(2)}hard:30s@130 easy:5m@50",
+    "5m@110 30s@260 10s@0 20s@100 30s@260 30s@20 30s@260 5m@100",
+  )
+  expect text.count(" completed ") == 7
+  expect line_for(3, text)
+    == "3 easy completed plan=0:30@100W at=5:40-6:00 ridden=0:20@100W rested=0:30"
+  expect line_for(5, text) == "5 easy completed plan=0:30@100W rested=0:30"
+}
+
+test "under way, a rest goes by the clock once the next effort has begun" {
+  text = report_of(two, "5m@110 3m@220 30s@0 90s@100 1m@220", has_ended: false)
+  expect line_for(3, text)
+    == "3 easy completed plan=2:00@100W at=8:30-10:00 ridden=1:30@100W rested=2:00"
+  expect text.contains("4 hard unknown ") and text.contains("5 easy unknown ")
+}
+
+test "a rest doesn't go by the clock unless both its efforts were matched" {
+  script = "5m@110 3m@220 2m@0"
+  expect line_for(3, report_of(two, script, has_ended: false)) == "3 easy unknown plan=2:00@100W"
+  expect line_for(3, report_of(two, script)) == "3 easy skipped plan=2:00@100W"
+  expect line_for(2, report_of("hard:30s@200 easy:2m@50 hard:3m@100", "2m@0 3m@200"))
+    == "2 easy skipped plan=2:00@100W"
+}
+
+test "warm-ups, cool-downs, unders and two easy intervals in a row aren't rests" {
+  ends = report_of(two, "3m@110 2m@0 3m@220 2m@100 3m@220 1m@100 4m@0")
+  expect ends.contains("1 easy shortened ") and ends.contains("5 easy shortened ")
+
+  unders = report_of(
+    "easy:5m@55 {"hard:1m@105 easy:1m@95 ".repeat(3)}easy:5m@50",
+    "5m@110 1m@210 1m@0 1m@210 1m@190 1m@210 1m@190 5m@100",
+  )
+  expect line_for(3, unders) == "3 easy skipped plan=1:00@190W"
+
+  pair = report_of("hard:3m@110 easy:1m@50 easy:1m@40 hard:3m@110", "3m@220 2m@0 3m@220")
+  expect pair.count(" easy skipped ") == 2
+  expect not (ends + unders + pair).contains("rested")
+}
+
+test "an under is an effort, so a rest may follow one" {
+  plan = "hard:1m@105 easy:1m@95 easy:2m@50 hard:1m@105"
+  expect line_for(3, report_of(plan, "1m@210 1m@190 2m@0 1m@210"))
+    == "3 easy completed plan=2:00@100W rested=2:00"
+}
+
+test "lost readings aren't rested, and leave a rest unknown if they could change its verdict" {
+  (script, expected) = each(
+    ("2m@?", "unknown plan=2:00@100W"),
+    ("1m@0 1m@?", "unknown plan=2:00@100W rested=1:00"),
+    ("54s@0 12s@? 54s@0", "completed plan=2:00@100W rested=1:48"),
+    ("54s@0 1s@? 53s@0", "unknown plan=2:00@100W rested=1:47"),
+    ("53s@0 1s@? 53s@0", "shortened plan=2:00@100W rested=1:46"),
+    ("10s@0 1s@? 9s@0", "unknown plan=2:00@100W rested=0:19"),
+    ("9s@0 1s@? 9s@0", "skipped plan=2:00@100W rested=0:18"),
+    (
+      "30s@100 20s@? 30s@100 40s@0",
+      "unknown plan=2:00@100W at=8:00-9:20 ridden=1:00@100W unknown=0:20 rested=1:40",
+    ),
+  )
+  expect rest_line(script) == "3 easy {expected}"
+}
