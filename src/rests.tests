@@ -117,3 +117,17 @@ test "lost readings aren't rested, and leave a rest unknown if they could change
   )
   expect rest_line(script) == "3 easy {expected}"
 }
+
+test "easing off is rested, even if those seconds are taken for part of the effort's stretch" {
+  expect rest_line("1s@150 107s@0") == "3 easy completed plan=2:00@100W rested=1:48"
+
+  plan = "easy:5m@55 hard:30s@100 easy:10s@80 hard:30s@100"
+  text = report_of(plan, "5m@110 {each(30, 35)}s@200 4s@178 6s@0 30s@200")
+  expect line_for(3, text) == "3 easy completed plan=0:10@160W rested=0:10"
+}
+
+test "unsteady riding is too hard or not as a whole, and not reading by reading" {
+  expect rest_line("1s@180 {"1s@150 1s@180 ".repeat(60)}") == "3 easy skipped plan=2:00@100W"
+  expect rest_line("30s@0 {"1s@130 1s@170 ".repeat(45)}")
+    == "3 easy completed plan=2:00@100W at=8:30-10:00 ridden=1:30@150W rested=2:00"
+}
