@@ -1,5 +1,7 @@
+import random
 import ./report
 import ./riding { review_of, ride }
+import ./units
 
 const two = "easy:5m@55 hard:3m@110 easy:2m@50 hard:3m@110 easy:5m@50"
 
@@ -130,4 +132,64 @@ test "unsteady riding is too hard or not as a whole, and not reading by reading"
   expect rest_line("1s@180 {"1s@150 1s@180 ".repeat(60)}") == "3 easy skipped plan=2:00@100W"
   expect rest_line("30s@0 {"1s@130 1s@170 ".repeat(45)}")
     == "3 easy completed plan=2:00@100W at=8:30-10:00 ridden=1:30@150W rested=2:00"
+}
+
+// The second's level is over `limit`, with a reading that is too on each side of it in that spell.
+fn is_in_hard_spell(found: Review, limit: Int, between: Span, second: Size) -> Bool {
+  var from = second, to = second
+  while to < between.to and found.efforts[to] is :steady(watts) and watts > limit { to += 1 }
+  while from > between.from and found.efforts[from - 1] is :steady(watts) and watts > limit {
+    from -= 1
+  }
+
+  readings = found.recording.readings
+  readings[from..second + 1].any(reading => (reading else 0) > limit)
+    and readings[second..to].any(reading => (reading else 0) > limit)
+}
+
+// A slow model, which returns an interval's verdict and any `rested` time in its line.
+fn by_hand(found: Review, at: Size) -> (Outcome, Text?) {
+  finding = found.findings[at]
+  around = found.findings[max(at - 1, 0)..].first_items(3)
+  [some(first), _, some(next)] = around.map(each => each.span) else return (finding.outcome, none)
+  is_rest = around.map(each => each.target.interval.kind) == [:hard, :easy, :hard]
+  if not is_rest or finding.outcome is :completed { return (finding.outcome, none) }
+
+  between = Span { from: first.to, to: next.from }
+  lost = found.recording.readings[first.to..next.from].count(reading => reading is none)
+  var rested = next.from - first.to - lost
+  for second in first.to..next.from {
+    if is_in_hard_spell(found, finding.target.band.high, between, second) { rested -= 1 }
+  }
+
+  planned = finding.target.interval.seconds
+  attempt = (planned / 4).clamp(3, 20)
+  enough = max(min((9 * planned).ceil_div(10), planned - 3), 3)
+  outcome: Outcome = if rested + lost >= enough {
+    if rested >= enough { :completed } else { :unknown }
+  } else if finding.outcome is :skipped and rested + lost >= attempt {
+    if rested >= attempt { :shortened } else { :unknown }
+  } else {
+    finding.outcome
+  }
+
+  (outcome, if rested > finding.tally.ridden { units.clock_text(rested) } else { none })
+}
+
+test "any report's verdicts and rested times are those of a slow model" (seed: u64) {
+  var rng = random.new(seed)
+  plan = if rng.below(2) == 0 {
+    riding.random_plan(edit rng, 1)
+  } else {
+    riding.jumbled_plan(edit rng)
+  }
+
+  found = review_of(plan, riding.rest_anyhow(edit rng, plan), has_ended: rng.below(2) == 0)
+  text = report.lines("any", found).join("\n")
+  for at in 0..found.findings.size {
+    (outcome, rested) = by_hand(found, at)
+    line = line_for(at + 1, text)
+    expect line.words().get(2) == outcome.name
+    expect line.cut_text(" rested=").1 == rested
+  }
 }

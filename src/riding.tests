@@ -190,3 +190,23 @@ pub fn ride_anyhow(edit rng: random.Rng, plan: Str) -> List<Watts?> {
   if rng.below(3) == 0 { readings.truncate(1 + rng.below(readings.size)) }
   if rng.below(4) == 0 { readings } else { lose_some(edit rng, readings) }
 }
+
+// Rides each effort in full. Each easy interval is a mixture of stopping, riding at any power and
+// lost readings, and lasts for about its time.
+pub fn rest_anyhow(edit rng: random.Rng, plan: Str) -> List<Watts?> {
+  var readings = List<Watts?>()
+  for interval in workouts.parse(plan.words().list()).intervals {
+    watts = 2 * interval.percent
+    if interval.kind is :hard {
+      readings.grow_by(interval.seconds, watts)
+      continue
+    }
+
+    for _ in 0..4 {
+      ways: List<Watts?> = [0, 0, 20, watts, rng.below(250), none]
+      readings.grow_by(1 + rng.below(interval.seconds / 2), ways[rng.below(ways.size)])
+    }
+  }
+
+  if rng.below(3) == 0 { roughen(readings, u64(rng.below(1_000_000))) } else { readings }
+}

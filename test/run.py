@@ -138,6 +138,13 @@ def longest_rides(coach):
     assert outcomes(report)[198] == "shortened", report
     assert report[-1] == "fade began interval=199 at=476:24", report
 
+    # Every rest goes by the clock. The last easy interval is the cool-down, which doesn't.
+    stopping = ([220] * 144 + [0] * 144) * 100
+    send_ride("eve", coach.add_rider("eve", "long"), in_batches(stopping, 240), LONGEST_RIDE)
+    report = timed("report with every rest a stop", lambda: coach.ask(f"REPORT eve {START}"))
+    assert outcomes(report) == ["completed"] * 199 + ["skipped"], report
+    assert sum(line.endswith(" rested=2:24") for line in report) == 99, report
+
 
 def many_bikes(coach):
     coach.ask("WORKOUT short easy:5m@50 hard:5m@110")
