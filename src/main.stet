@@ -11,6 +11,8 @@ import server/saved_state
 import server/saved_state_disk
 import ./bikes
 import ./commands
+import ./report
+import ./rests
 import ./state { database }
 import ./talk
 
@@ -27,6 +29,9 @@ claim never uses Udp.send
 
 // There are two kinds of change, and only a signed datagram's touches a ride.
 claim never uses saved_state.Database.change except [commands.change, bikes.save]
+
+// Only an interval's line in a report goes by the clock, so no fade or log does.
+claim never uses rests.judge except [report.line_text]
 
 fn serve(options: Options, tokens: config.Tokens) {
   // Nothing else looks at what's saved, so nothing that a stranger is sent over TCP depends on it.

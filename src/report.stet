@@ -36,6 +36,14 @@ fn line_text(line: Line, found: Review) -> Text {
     }
   }
 
+  // An interval's line gives its verdict by the clock, and ends with any rested time.
+  claim if line.topic is :interval(position) {
+    judgment = rests.judge(found, position)
+    said = verdict_text(found.findings[position].target, judgment.outcome)
+    result.starts_with("{position + 1} {said}")
+      and result.ends_with(field("rested", judgment.rested))
+  }
+
   readings = found.recording.readings
   at = if line.span is some(span) { " at={span.text()}" } else { "" }
   match line.topic {

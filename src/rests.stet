@@ -1,6 +1,6 @@
 // Judges a rest between two efforts by how long it lasted, where the review found too little riding
 // for it. This comes after the review and doesn't change it, so a fade or a log never sees it.
-import ./review { Outcome, Review }
+import ./review { Finding, Outcome, Review }
 import ./rides { Watts }
 import ./stretches { Effort, Span }
 import ./targets { Target }
@@ -8,7 +8,85 @@ import ./targets { Target }
 // What the report says of an interval. `rested` is 0 unless its line gives that time.
 pub data Judgment { outcome: Outcome, rested: Size = 0 }
 
+// The interval is easy, and `between` runs from the effort just before it to the one just after.
+spec fn is_rest_in(findings: [Finding], at: Int, between: Span) -> Bool {
+  0 < at < findings.size - 1
+    and findings[at].target.interval.kind is :easy
+    and findings[at - 1].target.interval.kind is :hard
+    and findings[at + 1].target.interval.kind is :hard
+    and findings[at - 1].span?.to == between.from
+    and findings[at + 1].span?.from == between.to
+}
+
+spec fn is_gentle(rest: Target, effort: Effort) -> Bool {
+  effort is :paused or (effort is :steady(watts) and watts <= rest.band.high)
+}
+
+spec fn are_all_gentle(rest: Target, readings: [Watts?]) -> Bool {
+  every reading in readings { reading is some(watts) and watts <= rest.band.high }
+}
+
+// It has every second whose level is gentle, and no other unless its own reading is.
+spec fn is_rested_time(rested: Int, rest: Target, efforts: [Effort], readings: [Watts?]) -> Bool {
+  efforts.size == readings.size
+    and rested >= efforts.count(effort => is_gentle(rest, effort))
+    and rested <= range_list(0, efforts.size).count(second => {
+      (efforts.get(second) is some(effort) and is_gentle(rest, effort))
+        or (readings.get(second) is some(some(watts)) and watts <= rest.band.high)
+    })
+}
+
+spec fn follows_from(judgment: Judgment, finding: Finding, rested: Int, lost: Int) -> Bool {
+  attempt = (finding.target.interval.seconds / 4).clamp(3, 20)
+  outcome: Outcome = if review.is_enough(finding.target, rested + lost) {
+    if review.is_enough(finding.target, rested) { :completed } else { :unknown }
+  } else if finding.outcome is :skipped and rested + lost >= attempt {
+    if rested >= attempt { :shortened } else { :unknown }
+  } else {
+    finding.outcome
+  }
+
+  judgment.outcome == outcome
+    and judgment.rested == if rested > finding.tally.ridden { rested } else { 0 }
+}
+
 pub fn judge(found: Review, at: Size) -> Judgment {
+  require at < found.findings.size
+  spec reviewed = found.findings[at]
+
+  // Nothing changes but a rest that wasn't completed, between two efforts that were matched.
+  claim if reviewed.outcome is :completed
+      or every between: Span { not is_rest_in(found.findings, at, between) } {
+    result == Judgment { outcome: reviewed.outcome }
+  }
+
+  // Its verdict follows from the time that was seen to be rested, and the time that was lost.
+  claim every between: Span {
+    if is_rest_in(found.findings, at, between) and reviewed.outcome is not :completed {
+      levels = found.efforts[between.from..between.to]
+      heard = found.recording.readings[between.from..between.to]
+      time = rested_time(reviewed.target, levels, heard)
+      is_rested_time(time, reviewed.target, levels, heard)
+        and follows_from(result, reviewed, time, levels.count(level => level is :unknown))
+    }
+  }
+
+  // A rider who stopped or pedaled gently for the rest's whole time has completed it.
+  claim every between: Span {
+    if is_rest_in(found.findings, at, between)
+        and between.to - between.from >= reviewed.target.interval.seconds
+        and are_all_gentle(reviewed.target, found.recording.readings[between.from..between.to]) {
+      result.outcome is :completed
+    }
+  }
+
+  // The clock never makes a verdict worse, and only lost readings leave one in doubt.
+  claim if result.outcome is :skipped { reviewed.outcome is :skipped }
+  claim if result.outcome is :shortened { reviewed.outcome is :shortened | :skipped }
+  claim if result.outcome is :unknown {
+    reviewed.outcome is :unknown or found.recording.readings.has(none)
+  }
+
   finding = found.findings[at]
   if finding.outcome is :completed { return Judgment { outcome: :completed } }
   span = between_efforts(found, at) else return Judgment { outcome: finding.outcome }
@@ -26,6 +104,15 @@ pub fn judge(found: Review, at: Size) -> Judgment {
 
 // Returns none unless the interval is a rest, and the efforts on both sides of it were matched.
 fn between_efforts(found: Review, at: Size) -> Span? {
+  // None of that time belongs to another interval.
+  claim if result is some(between) {
+    every other, finding in found.findings {
+      if other != at and finding.span is some(span) {
+        span.to <= between.from or between.to <= span.from
+      }
+    }
+  }
+
   (before, after) = (try found.findings.get(at - 1), try found.findings.get(at + 1))
   is_rest = before.target.interval.kind is :hard
     and found.findings[at].target.interval.kind is :easy
@@ -36,8 +123,16 @@ fn between_efforts(found: Review, at: Size) -> Span? {
 // A lost reading never counts as resting. An effort's level can take in the first few seconds of
 // easing off, so a spell of hard riding only runs from its first hard reading to its last.
 fn rested_time(rest: Target, efforts: [Effort], readings: [Watts?]) -> Size {
+  proved require stretches.are_true_to(efforts, readings)
+  claim is_rested_time(result, rest, efforts, readings)
+  claim if are_all_gentle(rest, readings) { result == efforts.size }
+
   var rested = 0, before_spell: Size? = none
   for second, effort in efforts {
+    invariant efforts[..second].count(each => is_gentle(rest, each))
+      <= (before_spell else rested)
+      <= rested
+
     if not is_too_hard(rest, effort) {
       before_spell = none
       if effort is not :unknown { rested += 1 }

@@ -59,7 +59,7 @@ spec fn is_true_count(finding: Finding, readings: [Watts?]) -> Bool {
 }
 
 // Nine tenths of the interval's time, or all but three seconds, and never under three.
-spec fn is_enough(target: Target, seconds: Int) -> Bool {
+pub spec fn is_enough(target: Target, seconds: Int) -> Bool {
   planned = target.interval.seconds
   seconds >= 3 and (10 * seconds >= 9 * planned or seconds >= planned - 3)
 }
