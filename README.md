@@ -55,6 +55,17 @@ For real use, make the token from 16 random bytes. Neither protocol is encrypted
 
 `ridden` is the time that counted, and its average power. Interruptions are given as `off-target`, `paused` and `unknown`. Time between intervals gets a line of its own, which is `pause`, `unknown`, or `extra` for riding or a mixture.
 
+A *rest between efforts* is an easy interval, other than an under, with a hard interval or an under directly before it and a hard one directly after it. If its riding doesn't complete it, and both those efforts have an `at`, it goes by the clock, whether the ride is open or ended:
+
+```text
+3 easy completed plan=2:00@100W rested=2:00
+pause at=8:00-10:00
+```
+
+`rested` is the time between those two efforts, less any riding that's too hard to count for the rest, and less any lost readings. The rest is `completed` if that's long enough by the table above. Otherwise `skipped` becomes `shortened` if it's long enough for an attempt. If the lost readings could change that answer, the rest is `unknown`. The line ends with `rested` if that's more than `ridden`, even where it's longer than planned. Its other fields stay as they are, and so do the `pause` and `extra` lines.
+
+Warm-ups, cool-downs, unders and other easy intervals that come two in a row never get `rested`. In an open ride, a stop followed by more of the same power can be one effort running over. The next effort then has no `at`, so a rest that was spent wholly stopped may stay `unknown` until the ride ends.
+
 When a hard interval is missing, and a run of lost readings is long enough to complete it with the efforts that were seen still in the plan's order, it's taken to be in that gap, however far that is from its planned time. It's `unknown`, and like efforts after the gap take the later numbers. Readings can't settle what happened in a gap, so a rider who really skipped an effort gets the benefit of the doubt.
 
 Lost readings elsewhere don't hide a short effort. If the ride has no room for every interval at its whole planned time, even counting them, an effort that was seen to be cut short is `shortened` and counts toward a fade. That needs every reading between the efforts seen on either side of it, or up to the ride's end after the last. Before the first, readings may be lost so long as they couldn't make up its time.
@@ -63,7 +74,7 @@ If an open ride can be read as every interval so far, in order, each in full and
 
 Until a ride ends, readings can't tell a skipped effort from a long rest. So a missing hard interval is taken to be still to come, if the efforts that were seen can take earlier numbers. It's `unknown`, and so is every interval after it, and none of them is matched with any riding. An effort that was cut short is still `shortened`, and an interval that was passed over for an unlike effort is still `skipped`. But a real skip among like efforts only shows once the ride has ended.
 
-The few seconds that a pause cuts off from an interval may be dropped. In an ended ride with nothing lost, that can make the interval `shortened`, as when a one-minute rest is ridden for 7 seconds and then, after a long pause, for 53. Under way, a rider who has kept to the plan isn't blamed for it. Among back-to-back efforts, the seconds may go to the next one, which can look like a fade. Neither the false verdict nor the false fade happens if the readings show every interval in full and at its target.
+The few seconds that a pause cuts off from an interval may be dropped. In an ended ride with nothing lost, that can make the interval `shortened`, as when an easy minute is ridden for 7 seconds and then, after a long pause, for 53. A rest that goes by the clock gets those seconds back. Under way, a rider who has kept to the plan isn't blamed for it. Among back-to-back efforts, the seconds may go to the next one, which can look like a fade. Neither the false verdict nor the false fade happens if the readings show every interval in full and at its target.
 
 Where one spell of riding could be either of two intervals in a row, the earlier one gets its time first. So a rider who gives up has cut the later one short, and the rest after the last effort comes before the cool-down.
 
@@ -142,7 +153,7 @@ Each proof is about calls that finish, so none rules out a panic. An *effort* is
 - An interval is matched and judged as hard exactly if it's planned so, or is an under. That the verdicts are then just those of a plan with hard unders is only tested.
 - The power that a review goes by in each second is that second's own reading, or its level when the ride's readings are smoothed. That a level is the average of its readings is only tested.
 - A second is unknown exactly when its reading is lost, and paused exactly when the bike read zero. The stretches cover the whole ride, and none mixes those kinds.
-- An interval is completed exactly when enough of the riding that's matched with it is on target, so never by lost readings. It's only skipped if none is. That goes by the stretches' levels, which are only tested, as is which riding gets matched. An ended ride with nothing lost leaves no interval unknown.
+- Unless it's a rest that goes by the clock, an interval is completed exactly when enough of the riding that's matched with it is on target, so never by lost readings. It's only skipped if none is. That goes by the stretches' levels, which are only tested, as is which riding gets matched. An ended ride with nothing lost leaves no interval unknown.
 - If an ended ride with nothing lost has every interval in full and in order, with each reading clearly on target, then all are completed. Pauses may come anywhere, and any riding between the intervals. If even the cool-down is a second short, credit for the rest is only tested.
 - If any reading is lost, and the ride could be every interval in order, each on target for its whole time or longer, with pauses anywhere, then none is called skipped or shortened.
 - If an open ride could be every interval so far in full and in order, each going on for any time, with pauses anywhere and every reading clearly on target, then none is called skipped or shortened, whatever is lost. The next effort and all after it are unknown, and matched with nothing. So are the easy intervals before it, apart from a planned stop, if each reading is also nearer to its own target than to an unlike neighbor's.
@@ -151,10 +162,15 @@ Each proof is about calls that finish, so none rules out a panic. An *effort* is
 - An interval isn't called skipped or shortened if the rest of it would fit in the readings lost between its matched neighbors, or if the ride is open and nothing later was matched. Nor is a missing one called skipped if it could be completed in the readings lost from the effort seen before or after it, unless that effort was completed.
 - If an ended ride has no room for the whole plan, and loses readings only before its first matched effort, then an effort is called short or skipped if those readings couldn't complete it, or be an attempt at a missing one. That the right riding is matched with it is only tested, as is the same rule for an open ride.
 
+**Rests between efforts**
+- If both efforts were matched, with the rest's whole time between them, and every reading there arrived and is no harder than counts for the rest, it's completed. How hard that is, is only tested.
+- A rest that goes by the clock gets the verdict and the `rested` field that its rested time and lost readings call for. That time has every second between the efforts that's stopped or whose level isn't too hard. It has no lost reading, no second whose level and reading are both too hard, and none of another interval's. Which gentle readings in a hard stretch it has is only tested.
+- The clock changes no other interval's verdict, and no fade or log is worked out from it. It never blames a rest that the review didn't, or turns `shortened` into `skipped`.
+
 **The report**
 - Every interval has one line, in the plan's order, and no line's time overlaps or comes before an earlier line's.
 - Every lost reading is in some line. A line's unknown time is exactly its lost readings, and isn't counted as anything else. A `pause` line is nothing but zeros, and an `unknown` line nothing but lost readings.
-- The reply has each of those lines, and the text of each gives its unknown time. The rest of the wording, the averages and the line for an open ride's unheard end are only tested.
+- The reply has each of those lines, and the text of each gives its unknown time. An interval's line is written from its verdict after going by the clock, and ends with any `rested` time. The rest of the wording, the averages and the line for an open ride's unheard end are only tested.
 
 **The fade**
 - If no effort is called short or skipped, and the ride could be the plan, or all of it so far, with each effort's readings at 95% of its target or more, the report never says `fade began`, whatever is lost. With nothing lost, it doesn't say `fade possible` either. "Could be" is as above.
