@@ -145,46 +145,71 @@ A name is up to 32 lower-case letters, digits and hyphens. A ride lasts up to 8 
 A log covers up to 92 days. If a rider has more than 500 rides in them, `LOG` gets `ERR full`, and their line in `SQUAD` is `NAME full`. A log takes as long as its rides' reports together, and bikes are answered meanwhile. The largest, of 500 eight-hour rides with gaps and fades, takes about five minutes and 125 MB. slow/longest_log.py tries it.
 
 ## What's proved
-Each proof is about calls that finish, so none rules out a panic. An *effort* is a hard interval. That includes an under, except in what's said of the fade. A reading is *clearly on target* if it counts for its interval, and is nearer to that target than to an unlike effort's.
+An *effort* is a hard interval. That includes an under, except in what's said of the fade. Riding is *on target* if its power counts for its interval. It's *clearly on target* if it's also nearer to that target than to an unlike effort's.
 
-**The review**
+These gaps are shared by the rules below:
+- **Which riding is matched with which interval is only tested,** except as said under "A rider who keeps to the plan". A wrong match can give a wrong verdict, fade or log without breaking any proof.
+- **Keeping to the plan means riding the easy intervals on target too.** So those proofs don't cover a rider who stops or barely pedals through a rest, even if the clock completes it. REVIEWS.md has such rides whose reports are wrong.
+- Riding at exactly the target is always on target. How far from it still counts, or counts clearly, is only tested. So is how hard a rest may be ridden.
+- Verdicts go by each second's reading, or by its smoothed power. That the smoothed power is the average of the readings is only tested, as is the effect of noise.
+- The wording of replies is only tested, except as said under "The report". So is the parsing of both protocols.
+- No proof rules out a panic, or says how long anything takes.
+- The tests' rides are made up, so the thresholds haven't met a real bike.
+
+**Any ride**
 - Matched intervals are in the plan's order, and no second belongs to two of them.
-- Each target is the planned share of the rider's own latest fitness setting that isn't after the ride's day. `REPORT` reviews the saved readings of the ride that was asked for, against that rider's plan for that day.
-- An interval is matched and judged as hard exactly if it's planned so, or is an under. That the verdicts are then just those of a plan with hard unders is only tested.
-- The power that a review goes by in each second is that second's own reading, or its level when the ride's readings are smoothed. That a level is the average of its readings is only tested.
-- A second is unknown exactly when its reading is lost, and paused exactly when the bike read zero. The stretches cover the whole ride, and none mixes those kinds.
-- Unless it's a rest that goes by the clock, an interval is completed exactly when enough of the riding that's matched with it is on target, so never by lost readings. It's only skipped if none is. That goes by the stretches' levels, which are only tested, as is which riding gets matched. An ended ride with nothing lost leaves no interval unknown.
-- If an ended ride with nothing lost has every interval in full and in order, with each reading clearly on target, then all are completed. Pauses may come anywhere, and any riding between the intervals. If even the cool-down is a second short, credit for the rest is only tested.
-- If any reading is lost, and the ride could be every interval in order, each on target for its whole time or longer, with pauses anywhere, then none is called skipped or shortened.
-- If an open ride could be every interval so far in full and in order, each going on for any time, with pauses anywhere and every reading clearly on target, then none is called skipped or shortened, whatever is lost. The next effort and all after it are unknown, and matched with nothing. So are the easy intervals before it, apart from a planned stop, if each reading is also nearer to its own target than to an unlike neighbor's.
-- That leaves out an effort that both pauses and runs over, if a stop is planned right after it. That case is only tested, and so is that the intervals so far are completed where they were ridden.
-- In any open ride, the effort after the last one that was matched is unknown and matched with nothing, and so is every interval after it. For a rider who has left the plan, which efforts get matched is only tested.
-- An interval isn't called skipped or shortened if the rest of it would fit in the readings lost between its matched neighbors, or if the ride is open and nothing later was matched. Nor is a missing one called skipped if it could be completed in the readings lost from the effort seen before or after it, unless that effort was completed.
-- If an ended ride has no room for the whole plan, and loses readings only before its first matched effort, then an effort is called short or skipped if those readings couldn't complete it, or be an attempt at a missing one. That the right riding is matched with it is only tested, as is the same rule for an open ride.
+- `REPORT` uses the saved readings of the ride that was asked for, and that rider's plan for that day.
+- Each target is the planned share of the rider's latest fitness setting on or before the ride's day.
+- Hard intervals and unders are judged as hard, and no others are. That the verdicts are the same as if the unders were planned hard is only tested.
+- A second is unknown exactly when its reading is lost, and paused exactly when the bike read zero. The stretches cover the whole ride, and none mixes riding, pauses and lost readings.
+- An interval is completed exactly when enough of its matched riding is on target, and is only skipped if none is. Lost readings never count toward it. Rests that go by the clock have their own rules, below.
+- An ended ride with nothing lost leaves no interval unknown.
+- In an open ride, the effort after the last one that was matched is unknown and has no `at`. So is everything after it.
+
+**A rider who keeps to the plan**
+
+That means riding each interval on target, in order, for its whole time or longer, with pauses anywhere. A lost reading is assumed to fit.
+- In an ended ride with nothing lost and every reading clearly on target, every interval is completed. Any other riding may come between the intervals. If even the cool-down is a second short, credit for the others is only tested.
+- If the whole plan was ridden and any reading is lost, no interval is called skipped or shortened.
+- In an open ride with every reading so far clearly on target, no interval is called skipped or shortened. The next effort and everything after it are unknown, and have no `at`.
+- The easy intervals before that effort that haven't begun are unknown too, apart from a planned stop. That needs each reading to be nearer to its own target than to an unlike neighbor's.
+- Extra rests between back-to-back efforts are only tested, unless the ride has ended with nothing lost.
+- For open rides, two things are only tested. One is that the intervals so far are completed where they were ridden. The other is an effort that both pauses and runs over, just before a planned stop.
+
+**Lost readings**
+- An interval isn't called skipped or shortened if its missing time would fit in the readings lost between its matched neighbors. In an open ride, it's never called either before a later interval has been matched.
+- A missing interval isn't called skipped if it could be completed in the readings lost from an uncompleted effort that was seen just before or after it.
+- Readings lost before the first matched effort don't hide a short effort, if they're too few to complete it. Nor do they hide a skipped one, if they're too few for an attempt. That's proved for an ended ride that loses no others, and has no room for the whole plan even counting them. For an open ride it's only tested.
+- Which gap a missing effort is put in, and how the others are then numbered, are only tested.
 
 **Rests between efforts**
-- If both efforts were matched, with the rest's whole time between them, and every reading there arrived and is no harder than counts for the rest, it's completed. How hard that is, is only tested.
-- A rest that goes by the clock gets the verdict and the `rested` field that its rested time and lost readings call for. That time has every second between the efforts that's stopped or whose level isn't too hard. It has no lost reading, no second whose level and reading are both too hard, and none of another interval's. Which gentle readings in a hard stretch it has is only tested.
-- The clock changes no other interval's verdict, and no fade or log is worked out from it. It never blames a rest that the review didn't, or turns `shortened` into `skipped`.
+
+These only apply once the efforts on both sides have been matched.
+- A rest is completed if its whole time lies between them, and every reading there arrived and isn't too hard for it.
+- By the clock, a rest's verdict and `rested` field follow from its rested time and lost readings, as "Reading a report" says.
+- The rested time has every second between the efforts that's stopped, or whose smoothed power is gentle enough. It has no lost reading, and no second of another interval. Of the other seconds, only those with a gentle reading can count, and which of them do is only tested.
+- The clock changes no other interval's verdict, no fade and no log. It never adds blame, or turns `shortened` into `skipped`.
 
 **The report**
-- Every interval has one line, in the plan's order, and no line's time overlaps or comes before an earlier line's.
-- Every lost reading is in some line. A line's unknown time is exactly its lost readings, and isn't counted as anything else. A `pause` line is nothing but zeros, and an `unknown` line nothing but lost readings.
-- The reply has each of those lines, and the text of each gives its unknown time. An interval's line is written from its verdict after going by the clock, and ends with any `rested` time. The rest of the wording, the averages and the line for an open ride's unheard end are only tested.
+- Every interval has one line, in the plan's order. The lines' times are in order, and don't overlap.
+- Every lost reading is in some line, which shows it as unknown time and counts it as nothing else. A `pause` line is nothing but zeros, and an `unknown` line nothing but lost readings.
+- An interval's line is written from its verdict after going by the clock, and ends with any `rested` time.
+- The averages, and the line for an open ride's unheard end, are only tested.
 
 **The fade**
-- If no effort is called short or skipped, and the ride could be the plan, or all of it so far, with each effort's readings at 95% of its target or more, the report never says `fade began`, whatever is lost. With nothing lost, it doesn't say `fade possible` either. "Could be" is as above.
-- It never says `fade began` if an effort from that point on is unknown, or `fade none` unless the last effort was completed.
-- If the last effort is skipped or shortened, there's a fade. An ended ride with nothing lost always gets `fade none` or `fade began`.
-- Which low power is a fade, and where it begins, are only tested. So is the rule that lost readings don't cause a fade for a rider who was short or weak somewhere, and rule 8 in NOTES.md gives a rare case where they still do.
+- A rider who keeps to the plan, with every effort at 95% of its target or more and none called skipped or shortened, never gets `fade began`, whatever is lost. With nothing lost, they don't get `fade possible` either. In an open ride, the readings must be clearly on target.
+- It's never `fade began` if an effort from that point on is unknown, or `fade none` unless the last effort is called completed.
+- If the last effort is called skipped or shortened, it's `fade began` or `fade possible`.
+- An ended ride with nothing lost always gets `fade none` or `fade began`.
+- Which low power is a fade, and where it begins, are only tested. So is the rule that lost readings don't cause a fade for a rider who was short or weak somewhere. Rule 8 in NOTES.md gives a rare case where they still do.
 
 **The log**
-- A log is worked out from its rider's own settings, plans and saved readings, all from one version of the data. A squad's line is the total of that rider's log, and nothing else is read for it. Finding the rides that began on those days is only tested, as are the limits of 92 days and 500 rides.
-- Each ride that was found is listed once, under its own day. It's reviewed as `REPORT` would review it, or is `no_plan` or `no_fitness` just when that can't be done.
-- Its result and its `completed` counts follow from that review's key intervals, its fade is that review's, and its work and lost time are those of its readings. An ended ride with nothing lost is never `unknown`.
-- Every planned day counts exactly once, under the first heading that fits. The total's rides, work and lost time add up those of all the rides.
-- Neither command changes any data.
-- A percentage is the nearest whole one, with halves rounded up. The sums that go into `power` are only tested, against the text of reports. `faded`, the lines' wording and order, and that bikes are answered meanwhile are only tested too.
+- A log is worked out from its rider's own settings, plans and saved readings, as they all stood at one moment. A rider's line in `SQUAD` comes from their log alone. Neither command changes any data.
+- Each ride that was found is listed once, under its own day. It's reviewed as `REPORT` would review it, or is `no_plan` or `no_fitness` just when that can't be done. Finding the rides that began on those days is only tested.
+- A ride's result, `completed` counts and fade follow from that review, and its work and lost time from its readings. An ended ride with nothing lost is never `unknown`.
+- Every planned day counts exactly once, as "Reading a log" says. The total's rides, work and lost time add up those of all the rides.
+- `power` is rounded to the nearest whole percentage, with halves rounded up. The sums that go into it are only tested.
+- Also only tested are `faded`, the order of the lines, that `SQUAD` lists every rider, the limits of 92 days and 500 rides, and that bikes are answered meanwhile.
 
 **Saved readings**
 - No change to the store alters or removes a reading, removes or shrinks a ride, changes an ended ride's length or reopens it, or saves a reading outside its ride. These are also checked at each write.
@@ -196,6 +221,4 @@ Each proof is about calls that finish, so none rules out a panic. An *effort* is
 - No command runs until the library has accepted a token on that connection, and nothing else on the coach's port can look at saved data.
 - No command adds to a ride or changes one. A datagram changes nothing but its own rider's rides, and only if its MAC matches that rider's current key.
 - A bike is only sent its own MAC and a fixed word. Whether its datagram is refused, and why, doesn't depend on another rider's readings, rides or key, unless the store itself fails. Whoever holds a rider's key can still test guesses at that rider's readings, by whether they get `ERR conflict`.
-- The proofs take the library's word for tokens, HMAC and the store, and say nothing of timing. That a wrong MAC gets no reply is only tested.
-
-**Only tested,** besides what's named above: that the alignment is the one that a coach would pick, which gap a missing effort is put in and how the others are numbered, how wide the range of power that's on target is, the levels of the stretches, and the parsing of both protocols. So are noisy readings, and extra rests between back-to-back efforts. The tests' rides are made up, so the thresholds haven't met a real bike.
+- The proofs take the library's word for tokens, HMAC and the store, and say nothing of what a reply's timing gives away. That a wrong MAC gets no reply is only tested.
