@@ -25,6 +25,24 @@ test "a report tells the ride in order" {
     """
 }
 
+test "a rider who halves her last two efforts, and stands still for each rest, has faded" {
+  plan = "easy:5m@55 {"hard:3m@110 easy:2m@50 ".repeat(2)}hard:3m@110 easy:5m@50"
+  script = "5m@110 3m@220 2m@0 90s@220 2m@0 90s@220 5m@100"
+  expect report(plan, script) == """
+    workout hills fitness=200W ride=20:00 ended
+    1 easy completed plan=5:00@110W at=0:00-5:00 ridden=5:00@110W
+    2 hard completed plan=3:00@220W at=5:00-8:00 ridden=3:00@220W
+    3 easy completed plan=2:00@100W rested=2:00
+    pause at=8:00-10:00
+    4 hard shortened plan=3:00@220W at=10:00-11:30 ridden=1:30@220W
+    5 easy completed plan=2:00@100W rested=2:00
+    pause at=11:30-13:30
+    6 hard shortened plan=3:00@220W at=13:30-15:00 ridden=1:30@220W
+    7 easy completed plan=5:00@100W at=15:00-20:00 ridden=5:00@100W
+    fade began interval=4 at=11:30
+    """
+}
+
 test "lost readings are always shown, and don't lower the average or count as a rest" {
   expect report("hard:1m@100 easy:1m@0", "1s@? 30s@200 2s@? 27s@200 20s@0 1m@?", has_ended: false)
     == """

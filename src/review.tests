@@ -346,6 +346,49 @@ test "a gap that could be the rest of a short effort leaves it unknown" {
     == "++++++?+ {six_times} fade unknown"
 }
 
+// ## Stopping for rests
+
+test "a stop parts two efforts if it would complete their rest, and is at most twice as long" {
+  (stop, expected) = each(
+    ("108s@0", "++-<-<+ 5:00-8:00 9:48-11:18 13:06-14:36 fade began interval=4 at=11:18"),
+    ("4m@0", "++-<-<+ 5:00-8:00 12:00-13:30 17:30-19:00 fade began interval=4 at=13:30"),
+    ("241s@0", "++-+--+ 5:00-8:00 12:01-19:02 - fade began interval=6"),
+  )
+  expect summary(repeats, "5m@110 3m@220 {stop} 90s@220 {stop} 90s@220 5m@100") == expected
+}
+
+const long_then_short = "easy:5m@55 hard:4m@110 easy:1m@50 hard:1m@110 easy:5m@50"
+
+test "so does pedaling that's too gentle to count" {
+  expect summary(long_then_short, "5m@110 2m@220 1m@20 1m@220 5m@100")
+    == "+<-++ 5:00-7:00 8:00-9:00 fade none"
+}
+
+test "a stop is a pause if it's too short for the rest, or leaves a later spell no effort" {
+  expect summary(repeats, "5m@110 3m@220 2m@100 90s@220 30s@0 90s@220 5m@100")
+    == "++++--+ 5:00-8:00 10:00-13:30 - fade began interval=6"
+  expect summary(repeats, "5m@110 3m@220 2m@100 90s@220 2m@0 90s@220 2m@100 3m@220 1m@100")
+    == "++++++< 5:00-8:00 10:00-15:00 17:00-20:00 fade none"
+}
+
+test "it's a pause too if a later spell would overrun its effort" {
+  expect summary(long_then_short, "5m@110 2m@220 1m@0 2m@220 5m@100")
+    == "++--+ 5:00-10:00 - fade began interval=4"
+  expect summary(long_then_short, "5m@110 2m@220 90s@0 70s@220 5m@100")
+    == "+<--+ 5:00-9:40 - fade began interval=2 at=9:40"
+}
+
+test "a brief effort before a stop isn't lost to the long one after it" {
+  plan = "easy:10m@60 {"hard:15s@110 easy:15s@50 ".repeat(2)}hard:5m@110 easy:5m@50"
+  expect summary(plan, "10m@120 15s@220 15s@0 15s@220 15s@0 210s@220 5m@100")
+    == "++-+-<+ 10:00-10:15 10:30-10:45 11:00-14:30 fade began interval=6 at=14:30"
+}
+
+test "a reading lost in the warm-up doesn't hide the short efforts of a rider who stops" {
+  expect summary(repeats, "1m@110 1s@? 239s@110 3m@220 2m@0 90s@220 2m@0 90s@220 5m@100")
+    == "++-<-<+ 5:00-8:00 10:00-11:30 13:30-15:00 fade began interval=4 at=11:30"
+}
+
 // ## Unders
 
 const easy_unders = "easy:5m@55 {"hard:1m@105 easy:1m@95 ".repeat(3)}easy:5m@50"

@@ -29,6 +29,12 @@ test "a short effort makes a ride partial, even if another is unknown" {
   expect scored(plan, script) == "partial completed=1/4 power=98% fade=possible"
 }
 
+test "two short efforts with a stop for their rest aren't scored as one that's completed" {
+  plan = "easy:5m@55 {"hard:3m@110 easy:2m@50 ".repeat(2)}hard:3m@110 easy:5m@50"
+  expect scored(plan, "5m@110 3m@220 2m@0 90s@220 2m@0 90s@220 5m@100")
+    == "partial completed=1/3 power=100% fade=began"
+}
+
 test "power goes by the printed average, and a half is rounded up" {
   // The true average is 200.5 W, which is only 100.25%.
   expect scored("hard:1m@100", "30s@200 30s@201") == "done completed=1/1 power=101% fade=none"
