@@ -857,6 +857,76 @@ test "a few readings lost in the warm-up never hide a short effort, or its fade"
   expect fade.find(found) == fade.find(heard)
 }
 
+// Returns the readings with some rests stopped, or barely pedaled. `parts` has those of each
+// interval.
+fn stop_for_rests(edit rng: random.Rng, plan: Str, parts: [List<Watts?>]) -> List<Watts?> {
+  intervals = targets.for_rider(workouts.parse(plan.words().list()), 200).map(each => each.interval)
+  var readings = List<Watts?>()
+  for at, part in parts {
+    is_rest = intervals[at].kind is :easy
+      and intervals[..at].any(other => other.kind is :hard)
+      and intervals[at..].any(other => other.kind is :hard)
+    if is_rest and rng.below(4) > 0 {
+      readings.grow_by(part.size, [0, 0, 15][rng.below(3)])
+    } else {
+      readings.extend(part)
+    }
+  }
+
+  readings
+}
+
+// Rides each easy interval as planned, and each effort for anything from half its time to `most`
+// percent of it, at a power that may be a little off.
+fn attempt_each(edit rng: random.Rng, plan: Str, most: Int) -> List<List<Watts?>> {
+  var parts = List<List<Watts?>>()
+  for Target { interval, watts, .. } in targets.for_rider(
+    workouts.parse(plan.words().list()),
+    200,
+  ) {
+    (time, power) = if interval.kind is :easy {
+      (100, 100)
+    } else {
+      (50 + rng.below(most - 49), 95 + rng.below(9))
+    }
+
+    parts.push(List<Watts?>.filled(interval.seconds * time / 100, watts * power / 100))
+  }
+
+  parts
+}
+
+fn efforts_and_fade(found: Review) -> (List<(Outcome, Span?)>, fade.Fade) {
+  hard = found.findings.filter(finding => finding.target.interval.kind is :hard)
+  (hard.map(finding => (finding.outcome, finding.span)), fade.find(found))
+}
+
+test "a rider who attempts every effort gets the same efforts and fade, pedaling her rests or not" (
+  seed: u64,
+) {
+  var rng = random.new(seed)
+  for plan in [random_plan(edit rng, 1 + rng.below(2)), random_ladder(edit rng)] {
+    parts = attempt_each(edit rng, plan, most: [100, 130][rng.below(2)])
+    expect efforts_and_fade(review_of(plan, stop_for_rests(edit rng, plan, parts)))
+      == efforts_and_fade(review_of(plan, parts.flat_map(part => part)))
+  }
+}
+
+test "each effort that's attempted in turn is found where it was ridden, however she rests" (
+  seed: u64,
+) {
+  var rng = random.new(seed)
+  plan = random_plan(edit rng, 1 + rng.below(2))
+  parts = attempt_each(edit rng, plan, most: 100)
+  starts = starts_of(parts)
+
+  // The hard intervals are the odd ones.
+  findings = review_of(plan, stop_for_rests(edit rng, plan, parts)).findings
+  for at in 1..parts.size by 2 {
+    expect findings[at].span == Span { from: starts[at], to: starts[at + 1] }
+  }
+}
+
 // Expects nothing to be known of the first effort that begins after the ride, or of what follows
 // it.
 fn expect_rest_to_come(found: Review, starts: [Size]) {
