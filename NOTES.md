@@ -1,8 +1,8 @@
 # Notes
 
 ## Open questions
-- **Should lost readings be part of a rest's `rested` time?** The ticket that added it only takes off riding that's too hard, but rules 3 and 9 outrank it, so lost readings are taken off too. A rest is `unknown` if they could change its verdict by the clock.
-- **Is an easy interval between an under and an effort a rest?** Assumed so, though it's the second in a row to print as `easy`, since an under counts as an effort.
+- **Does a stop part two efforts if a later one overruns?** The rule for stops says not, but rule 20 allows for no such exception. Assumed that rule 20 wins for a rider who attempts every effort with just its planned rest, so she gets what pedaling those rests would give.
+- **Does the rule for stops hold if a few readings are lost in the warm-up?** It's meant for rides with nothing lost, but rule 11 outranks that. So it holds if they're too few to complete any effort, and it shows an effort that was cut short.
 
 ## Rules that must always hold
 1. My intervals are matched in the order that the coach planned them.
@@ -24,6 +24,7 @@
 17. Asking for a log, or for the squad's, changes no data.
 18. If my report shows a rest's whole time between its two efforts, and I spent it stopped or pedaling gently, that rest is `completed`. By rule 9, the readings have to show that I did.
 19. Going by the clock never changes what's said of my efforts, my fade or my log.
+20. In an ended ride with nothing lost, if I attempt every effort in turn, with just its planned rest, my efforts and my fade are the same whether I pedaled those rests or stopped.
 
 ## Other rules
 - There's one coach. Every token opens the same catalog and the same riders.
@@ -35,6 +36,9 @@
 - In data from a release that didn't count rides by key, all of a rider's rides count toward their present key.
 - The bike's clock is trusted. A ride with a wrong date is saved under that date.
 - Not pedaling is a pause, even during an easy interval, though it counts toward a rest's `rested` time. To let the rider stop in any other easy interval, give it a target of 0.
+- Lost readings are never part of a rest's `rested` time. An easy interval between an under and an effort is a rest.
+- A rest that's partly pedaled has a stop in it if the stopped time would be an attempt at it, and its whole length then goes toward parting the efforts. Several easy intervals between two efforts are one rest for this, which is long enough once it would complete the first.
+- A spell doesn't overrun its effort by running two seconds over, and a surge that's no attempt at any effort isn't a spell.
 - Riding is too hard for a rest if its stretch is above the range that counts for that interval, even a planned stop. Where a spell of such riding between the efforts begins or ends with readings that aren't above that range, those are still rested.
 - A hard interval counts from 70% of its target up, and an easy one within 30% of the fitness setting either side of its target. Neither reaches past halfway to the neighboring intervals of the other kind.
 - An easy interval whose target is above that of the effort just before it is an under too. So is one that follows an under as closely, since it would be if that under were planned hard. An under counts as an effort in every rule here, except those of the fade.

@@ -1,7 +1,7 @@
 // Finds where each of the plan's intervals was ridden, by dynamic programming over the intervals
 // and the ride's seconds. A stretch may be shared out, since two easy intervals in a row look like
 // one.
-import ./scoring
+import ./scoring { Sheet }
 import ./stretches { Effort, Span }
 import ./targets { Target }
 
@@ -95,7 +95,7 @@ fn bouts(plan: [Target], efforts: [Effort], spans: [Span?]) -> Size {
   count
 }
 
-fn completed(plan: [Target], efforts: [Effort], spans: [Span?]) -> Size {
+pub fn completed(plan: [Target], efforts: [Effort], spans: [Span?]) -> Size {
   var count = 0
   for at, target in plan {
     if target.interval.kind is :hard and spans[at] is some(span) {
@@ -106,8 +106,22 @@ fn completed(plan: [Target], efforts: [Effort], spans: [Span?]) -> Size {
   count
 }
 
+// Counts the efforts that were matched, but not for long enough.
+pub fn cut_short(plan: [Target], efforts: [Effort], spans: [Span?]) -> Size {
+  effort_spans(plan, spans).count(span => span is not none) - completed(plan, efforts, spans)
+}
+
+// Returns the spans, with none for each easy interval.
+pub fn effort_spans(plan: [Target], spans: [Span?]) -> List<Span?> {
+  List<Span?>.filled_by(plan.size, at => if plan[at].interval.kind is :hard {
+    spans[at]
+  } else {
+    none
+  })
+}
+
 // Keeps each effort where it is, and aligns the easy intervals around them.
-fn fit_rests(plan: [Target], efforts: [Effort], spans: [Span?]) -> List<Span?> {
+pub fn fit_rests(plan: [Target], efforts: [Effort], spans: [Span?]) -> List<Span?> {
   search(plan, efforts, (scores, at) => {
     if plan[at].interval.kind is :easy { return add_interval(edit scores, plan, at, efforts) }
     var places = List<Place>()
@@ -227,8 +241,11 @@ pub fn add_interval(
   at: Size,
   efforts: [Effort],
 ) -> List<Move> {
-  target = plan[at]
-  sheet = scoring.sheet(plan, at, efforts)
+  add_sheet(edit scores, plan[at], scoring.sheet(plan, at, efforts))
+}
+
+// Does the same, given how the interval would score.
+pub fn add_sheet(edit scores: List<Int>, target: Target, sheet: Sheet) -> List<Move> {
   without = copy scores
   for second, cost in sheet.skip_cost { scores[second] -= cost }
   var moves = List<Move>.filled(scores.size, :skip_interval)

@@ -1,6 +1,5 @@
 import random
 import ./riding { ride }
-import ./scoring { Sheet }
 import ./workouts
 
 // With a threshold of 100 W, a percentage is also the watts.

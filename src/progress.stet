@@ -6,7 +6,7 @@ import ./stretches { Effort, Span }
 import ./targets { Target }
 
 // For this many seconds between two intervals, the power may fit neither.
-const gear_change = 2
+pub const gear_change = 2
 
 spec fn time_pedaled(readings: [Watts?], from: Int, to: Int) -> Int {
   if not (0 <= from <= to <= readings.size) { return 0 }

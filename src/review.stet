@@ -8,6 +8,7 @@ import ./gaps
 import ./progress
 import ./rejection { Rejection }
 import ./rides { Recording, Watts }
+import ./stops
 import ./stretches { Effort, Span }
 import ./targets { Target }
 import ./turns
@@ -384,9 +385,7 @@ fn review_by_levels(plan: [Target], setting: Setting, recording: Recording) -> R
   efforts = stretches.efforts(recording.readings, targets.steps(plan))
 
   (spans, has_kept_to_plan) = if recording.has_ended {
-    placed =
-      gaps.place_missing(plan, efforts, alignment.align_ended(plan, efforts), has_ended: true)
-    (turns.share_out(plan, efforts, placed), false)
+    (align_to_end(plan, efforts), false)
   } else {
     // The wider bands say how far the efforts can have got, even if the easy riding is loose.
     begun = progress.starts(plan, targets.told_apart(plan), recording.readings, efforts)?.size
@@ -404,6 +403,28 @@ fn review_by_levels(plan: [Target], setting: Setting, recording: Recording) -> R
   }
 
   Aligned { plan, spans, efforts, has_ended: recording.has_ended, room }.review(setting, recording)
+}
+
+// Aligns an ended ride. A stop only stands in for a rest if nothing is lost, or if a few readings
+// lost in the warm-up would otherwise hide an effort that was cut short.
+fn align_to_end(plan: [Target], efforts: [Effort]) -> List<Span?> {
+  claim result.size == plan.size and alignment.in_order(result)
+
+  placed = gaps.place_missing(plan, efforts, alignment.align_ended(plan, efforts), has_ended: true)
+  aligned = turns.share_out(plan, efforts, placed)
+  last_lost = efforts.find_last_where(effort => effort is :unknown)
+    else return stops.realign(plan, efforts, aligned)
+
+  lost = efforts.count(effort => effort is :unknown)
+  loses_few_in_warm_up = alignment.effort_spans(plan, aligned)
+      .all(found => found is not some(span) or last_lost < span.from)
+    and plan.all(target => target.interval.kind is :easy or lost < target.seconds_to_complete())
+  if not loses_few_in_warm_up { return aligned }
+
+  realigned = stops.realign(plan, efforts, aligned)
+  shows_more =
+    alignment.cut_short(plan, efforts, realigned) > alignment.cut_short(plan, efforts, aligned)
+  if shows_more { realigned } else { aligned }
 }
 
 // Aligns an open ride, up to the first effort that isn't among the first `begun` intervals. If each

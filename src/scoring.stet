@@ -129,6 +129,12 @@ fn pause_cost(plan: [Target], at: Size, pause: Size) -> Int {
   opening_cost(target) / 2 * min(pause, target.interval.seconds) / target.interval.seconds
 }
 
+// What it costs an effort to run through a stop that's expected to be a rest. That's what it would
+// cost if the rest were pedaled, and more than any effort saves by not beginning again.
+pub fn joining_cost(stop: [Effort]) -> Int {
+  2 * targets.longest_attempt * exact_points - off_target_points * stop.count(it => it is :paused)
+}
+
 // Beginning partway through an unbroken effort says that the interval before was left out. It's
 // likelier that the rider just went on too long, so that costs extra.
 fn start_costs(plan: [Target], at: Size, efforts: [Effort]) -> List<Int> {

@@ -11,6 +11,10 @@ pub type Effort = unknown | paused | steady(Watts)
 // The seconds `from..to` of a ride.
 pub data Span { from: Size, to: Size } where from <= to
 
+pub fn Span.size(self) -> Size { @to - @from }
+
+pub fn Span.overlaps(self, other: Span) -> Bool { @from < other.to and other.from < @to }
+
 pub fn Span.text(self) -> Text { "{clock_text(@from)}-{clock_text(@to)}" }
 
 pub data Stretch { span: Span, effort: Effort }

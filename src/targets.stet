@@ -61,8 +61,10 @@ pub fn Target.fit(self, effort: Effort) -> Fit {
 pub fn Target.seconds_to_attempt(self) -> Size { (@interval.seconds / 4).clamp(3, longest_attempt) }
 
 // A rider needs a few seconds to get up to power, however short the interval is.
+pub fn time_leeway(planned_seconds: Size) -> Size { max(planned_seconds / 10, 3) }
+
 pub fn Target.seconds_to_complete(self) -> Size {
-  max(@interval.seconds - max(@interval.seconds / 10, 3), @seconds_to_attempt())
+  max(@interval.seconds - time_leeway(@interval.seconds), @seconds_to_attempt())
 }
 
 // The interval is hard, or is an under once the unders before it are taken to be hard.

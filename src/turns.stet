@@ -26,6 +26,13 @@ pub fn share_out(plan: [Target], efforts: [Effort], aligned: [Span?]) -> List<Sp
   spans
 }
 
+// Keeps the efforts of `spans`, and matches the easy intervals with the riding around them.
+pub fn with_rests(plan: [Target], efforts: [Effort], spans: [Span?]) -> List<Span?> {
+  claim result.size == plan.size and alignment.in_order(result)
+
+  share_out(plan, efforts, alignment.fit_rests(plan, efforts, spans))
+}
+
 // Returns true if it took all of the next span, and so may go on to the one after.
 fn take_from_next(edit spans: List<Span?>, plan: [Target], efforts: [Effort], at: Size) -> Bool {
   claim spans.size == (old spans).size

@@ -1,0 +1,126 @@
+// Finds the breaks between a ride's efforts, and the rests that the plan has for them. A *stop* is
+// time in which the rider doesn't pedal, or pedals too gently to count for the rest.
+import ./alignment
+import ./rides { Watts }
+import ./stretches { Effort, Span }
+import ./targets { Target }
+
+// The easy intervals between two efforts. There's usually just one.
+pub type Rest { intervals: List<Target> }
+
+// Returns none unless the interval is an effort, with a rest and then another effort after it.
+pub fn rest_after(plan: [Target], at: Size) -> Rest? {
+  if plan[at].interval.kind is :easy { return none }
+  count = try plan[at + 1..].find_where(target => target.interval.kind is :hard)
+  if count == 0 { none } else { Rest { intervals: plan[at + 1..at + 1 + count] } }
+}
+
+pub fn rest_before(plan: [Target], at: Size) -> Rest? {
+  rest_after(plan, try plan[..at].find_last_where(target => target.interval.kind is :hard))
+}
+
+pub fn rests_in(plan: [Target]) -> List<Rest> {
+  List.filled_by(plan.size, at => rest_after(plan, at)).filter_map(rest => rest)
+}
+
+pub fn Rest.seconds(self) -> Size { @intervals.sum(target => target.interval.seconds) }
+
+pub fn Rest.is_completed_in(self, seconds: Size) -> Bool {
+  seconds >= @intervals[0].seconds_to_complete()
+}
+
+pub fn Rest.could_last(self, seconds: Size) -> Bool {
+  @is_completed_in(seconds) and seconds <= 2 * @seconds()
+}
+
+// A moment of coasting isn't enough.
+pub fn Rest.has_stop(self, efforts: [Effort]) -> Bool {
+  @intervals.any(target => {
+    efforts.count(effort => is_too_gentle(effort, target)) >= target.seconds_to_attempt()
+  })
+}
+
+// Each interval gets its time in turn, and the last gets whatever is left.
+pub fn Rest.pedal(self, edit efforts: [Effort]) {
+  var from = 0
+  for at, target in @intervals {
+    is_last = at + 1 == @intervals.size
+    to = if is_last { efforts.size } else { min(from + target.interval.seconds, efforts.size) }
+    pedal(edit efforts[from..to], target)
+    from = to
+  }
+}
+
+// Replaces the stops with riding at the target, unless no bike could report that.
+pub fn pedal(edit efforts: [Effort], target: Target) {
+  watts = Watts.of(target.watts) else return
+  for edit effort in efforts {
+    if is_too_gentle(effort, target) { effort = :steady(watts) }
+  }
+}
+
+fn is_too_gentle(effort: Effort, target: Target) -> Bool {
+  target.fit(effort) is :paused or (effort is :steady(watts) and watts < target.band.low)
+}
+
+// Says for each second whether it could count for some effort.
+fn hard_seconds(plan: [Target], efforts: [Effort]) -> List<Bool> {
+  floor = plan.filter(target => target.interval.kind is :hard).map(target => target.band.low).min()
+  efforts.map(effort => effort is :steady(watts) and floor is some(low) and watts >= low)
+}
+
+// Returns each unbroken run of riding that could count for some effort.
+pub fn spells_of_effort(plan: [Target], efforts: [Effort]) -> List<Span> {
+  is_hard = hard_seconds(plan, efforts)
+  var spells = List<Span>(), from = 0
+  for second, is_in_spell in is_hard {
+    if not is_in_spell {
+      from = second + 1
+    } else if is_hard.get(second + 1) != true {
+      spells.push(Span { from, to: second + 1 })
+    }
+  }
+
+  spells
+}
+
+pub fn breaks_between(spells: [Span]) -> List<Span> {
+  var breaks = List<Span>()
+  for at in 1..spells.size {
+    breaks.push(Span { from: spells[at - 1].to, to: spells[at].from })
+  }
+
+  breaks
+}
+
+// The time between two matched efforts. If several rests are planned there, `rest` is the first.
+pub data Recovery {
+  rest: Rest,
+  span: Span,
+  seconds: Size,  // This leaves out any riding that could count for an effort.
+  has_stop: Bool,
+}
+
+pub fn Recovery.is_as_planned(self) -> Bool {
+  (@seconds - @rest.seconds()).abs() <= targets.time_leeway(@rest.seconds())
+}
+
+pub fn find(plan: [Target], efforts: [Effort], spans: [Span?]) -> List<Recovery> {
+  is_hard = hard_seconds(plan, efforts)
+  matched = alignment.effort_spans(plan, spans)
+  var found = List<Recovery>()
+  for at, effort in matched {
+    from = effort?.to else continue
+    next = at + 1 + (matched[at + 1..].find_where(span => span is not none) else break)
+    to = matched[next]?.from else panic("it was just found")
+    rest = rests_in(plan[at..=next]).first() else continue
+    found.push(Recovery {
+      rest,
+      span: Span { from, to },
+      seconds: is_hard[from..to].count(is_in_spell => not is_in_spell),
+      has_stop: rest.has_stop(efforts[from..to]),
+    })
+  }
+
+  found
+}

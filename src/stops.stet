@@ -1,0 +1,163 @@
+// Lets a stop stand in for a rest in an ended ride. The alignment's points see a stop as a pause
+// that one effort can run through, where riding the rest would have shown two.
+import ./alignment
+import ./progress
+import ./recoveries { Recovery }
+import ./scoring
+import ./stretches { Effort, Span }
+import ./targets { Target }
+import ./turns
+
+// Aligns the ride as if its rests had been pedaled, if a stop calls for that. Otherwise it returns
+// `aligned`.
+pub fn realign(plan: [Target], efforts: [Effort], aligned: [Span?]) -> List<Span?> {
+  claim result == aligned or (result.size == plan.size and alignment.in_order(result))
+
+  spells = recoveries.spells_of_effort(plan, efforts)
+  if not may_hide_a_rest(plan, efforts, spells, aligned) { return aligned }
+
+  guess = guess_at(plan, efforts, spells, aligned) else return aligned
+  stops = guess.recoveries.filter(recovery => guess.is_parted_by_stop(recovery))
+  found = recoveries.find(plan, efforts, aligned).map(recovery => recovery.span)
+  if not guess.is_whole_plan and stops.all(stop => found.has(stop.span)) { return aligned }
+
+  var pedaled = copy efforts, best = copy aligned
+  for Recovery { rest, span, .. } in stops { rest.pedal(edit pedaled[span.from..span.to]) }
+  if not stops.is_empty() {
+    best = turns.share_out(plan, pedaled, alignment.align_ended(plan, pedaled))
+  }
+
+  // By points, two efforts can be joined even across a rest that's pedaled, if it's brief.
+  if guess.is_in_turn and runs_through(plan, best, guess.recoveries.map(each => each.span)) {
+    best = turns.with_rests(plan, pedaled, guess.spans)
+  }
+
+  is_same = alignment.effort_spans(plan, best) == alignment.effort_spans(plan, aligned)
+  if is_same { aligned } else { turns.with_rests(plan, efforts, best) }
+}
+
+// A break that's long enough for a rest was taken for part of an effort, or else it has a stop and
+// the efforts weren't all completed with their rests between them.
+fn may_hide_a_rest(plan: [Target], efforts: [Effort], spells: [Span], aligned: [Span?]) -> Bool {
+  rests = recoveries.rests_in(plan)
+  breaks = recoveries.breaks_between(spells)
+    .filter(span => rests.any(rest => rest.is_completed_in(span.size())))
+  if runs_through(plan, aligned, breaks) { return true }
+
+  planned = plan.count(target => target.interval.kind is :hard)
+  is_done = alignment.completed(plan, efforts, aligned) == planned
+    and recoveries.find(plan, efforts, aligned).all(each => each.rest.is_completed_in(each.seconds))
+  not is_done and breaks.any(span => rests.any(rest => rest.has_stop(efforts[span.from..span.to])))
+}
+
+fn runs_through(plan: [Target], spans: [Span?], breaks: [Span]) -> Bool {
+  matched = alignment.effort_spans(plan, spans).filter_map(span => span)
+  breaks.any(between => matched.any(span => span.from < between.from and between.to < span.to))
+}
+
+// A first guess at the efforts' numbers, which says what rest each stop could be.
+data Guess {
+  spans: List<Span?>,
+  recoveries: List<Recovery>,
+  left_over: Size?,     // The start of the last spell that has no interval, or overruns it.
+  is_in_turn: Bool,     // It accounts for every spell, with a rest's time for each rest so far.
+  is_whole_plan: Bool,  // Every effort was attempted, with just its planned rest.
+}
+
+// A rider who attempts the whole plan mustn't be told something else for having stopped, so for her
+// it doesn't matter if a later effort ran over.
+fn Guess.is_parted_by_stop(self, recovery: Recovery) -> Bool {
+  recovery.has_stop
+    and recovery.rest.could_last(recovery.seconds)
+    and (@is_whole_plan or @left_over is not some(second) or second < recovery.span.from)
+}
+
+// Returns none if it could only part the efforts by dropping a spell that `aligned` had matched.
+fn guess_at(plan: [Target], efforts: [Effort], spells: [Span], aligned: [Span?]) -> Guess? {
+  spans = align_parted(plan, efforts, recoveries.breaks_between(spells))
+  is_counted = counted_seconds(plan, efforts, spans)
+  matched = alignment.effort_spans(plan, aligned).filter_map(span => span)
+  var left_over: Size? = none, has_spare = false
+  for spell in spells {
+    counted = is_counted[spell.from..spell.to].count(it => it)
+    if counted > 0 {
+      if spell.size() - counted > progress.gear_change { left_over = spell.from }
+    } else if matched.any(span => span.overlaps(spell)) {
+      return none
+    } else if not is_surge(spell, plan) {
+      (left_over, has_spare) = (some(spell.from), true)
+    }
+  }
+
+  found = recoveries.find(plan, efforts, spans)
+  reached = alignment.effort_spans(plan, spans).find_last_where(span => span is not none) else 0
+  is_in_turn = left_over is none
+    and found.size == recoveries.rests_in(plan[..reached + 1]).size
+    and found.all(recovery => recovery.rest.could_last(recovery.seconds))
+  is_whole_plan = not has_spare
+    and found.size == recoveries.rests_in(plan).size
+    and found.all(recovery => recovery.is_as_planned())
+  Guess { spans, recoveries: found, left_over, is_in_turn, is_whole_plan }
+}
+
+// Says for each second whether it counts for the interval that it's in.
+fn counted_seconds(plan: [Target], efforts: [Effort], spans: [Span?]) -> List<Bool> {
+  var is_counted = List.filled(efforts.size, false)
+  for at, found in spans {
+    span = found else continue
+    for second in span.from..span.to {
+      is_counted[second] = plan[at].fit(efforts[second]) is :on_target
+    }
+  }
+
+  is_counted
+}
+
+fn is_surge(spell: Span, plan: [Target]) -> Bool {
+  plan.all(target => target.interval.kind is :easy or spell.size() < target.seconds_to_attempt())
+}
+
+// Aligns the ride as if every break that could be a rest were one. A rest gets its points whether
+// or not it was pedaled, and it's costly for an effort to run through one.
+fn align_parted(plan: [Target], efforts: [Effort], breaks: [Span]) -> List<Span?> {
+  first_effort = plan.find_where(target => target.interval.kind is :hard) else plan.size
+  cool_down = scoring.cool_down_start(plan)
+  alignment.search(plan, efforts, (scores, at) => {
+    target = plan[at]
+    if target.interval.kind is :hard {
+      return alignment.add_sheet(edit scores, target, parted_sheet(plan, at, efforts, breaks))
+    }
+
+    var pedaled = copy efforts
+    for span in breaks {
+      is_rest = first_effort < at < cool_down and span.size() >= target.seconds_to_complete()
+      if is_rest { recoveries.pedal(edit pedaled[span.from..span.to], target) }
+    }
+
+    alignment.add_interval(edit scores, plan, at, pedaled)
+  })
+}
+
+// Charges an effort for each break in it that could be the rest on either side. If one has to be a
+// pause, it's one with a stop.
+fn parted_sheet(plan: [Target], at: Size, efforts: [Effort], breaks: [Span]) -> scoring.Sheet {
+  beside = [recoveries.rest_before(plan, at), recoveries.rest_after(plan, at)].filter_map(it => it)
+  var costs = List.filled(efforts.size + 1, 0)
+  for span in breaks {
+    rest = beside.first_where(rest => rest.could_last(span.size())) else continue
+    between = efforts[span.from..span.to]
+    costs[span.to] = if rest.has_stop(between) {
+      scoring.joining_cost(between)
+    } else {
+      alignment.kept_points
+    }
+  }
+
+  var sheet = scoring.sheet(plan, at, efforts), total = 0
+  for second, cost in costs {
+    total += cost
+    sheet.points[second] -= total
+  }
+
+  sheet
+}
