@@ -82,6 +82,16 @@ test "a rest doesn't go by the clock unless both its efforts were matched" {
     == "2 easy skipped plan=2:00@100W"
 }
 
+test "the rests beside an effort that was sat out don't go by the clock" {
+  plan = "easy:5m@55 {"hard:3m@110 easy:2m@50 ".repeat(2)}hard:3m@110 easy:5m@50"
+  expect report_of(plan, "5m@110 3m@220 7m@0 3m@220 5m@100").contains("""
+    3 easy skipped plan=2:00@100W
+    4 hard skipped plan=3:00@220W
+    5 easy skipped plan=2:00@100W
+    pause at=8:00-15:00
+    """)
+}
+
 test "warm-ups, cool-downs, unders and two easy intervals in a row aren't rests" {
   ends = report_of(two, "3m@110 2m@0 3m@220 2m@100 3m@220 1m@100 4m@0")
   expect ends.contains("1 easy shortened ") and ends.contains("5 easy shortened ")

@@ -389,6 +389,19 @@ test "a reading lost in the warm-up doesn't hide the short efforts of a rider wh
     == "++-<-<+ 5:00-8:00 10:00-11:30 13:30-15:00 fade began interval=4 at=11:30"
 }
 
+test "a rider who stands still through one effort, and rides the next on time, hasn't faded" {
+  stop = each("7m@0", "7m@20", "2m@0 10s@220 290s@0")
+  expect summary(repeats, "5m@110 3m@220 {stop} 3m@220 5m@100")
+    == "++---++ 5:00-8:00 - 15:00-18:00 fade none"
+}
+
+test "a stop shows no skipped effort if it's too short for one, or they were all ridden" {
+  expect summary(repeats, "5m@110 3m@220 4m@0 3m@220 5m@100")
+    == "++-+--+ 5:00-8:00 12:00-15:00 - fade began interval=6"
+  expect summary(repeats, "5m@110 3m@220 7m@0 3m@220 2m@100 3m@220 5m@100")
+    == "++-++++ 5:00-8:00 15:00-18:00 20:00-23:00 fade none"
+}
+
 // ## Unders
 
 const easy_unders = "easy:5m@55 {"hard:1m@105 easy:1m@95 ".repeat(3)}easy:5m@50"
