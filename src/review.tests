@@ -940,6 +940,27 @@ test "each effort that's attempted in turn is found where it was ridden, however
   }
 }
 
+test "after a completed effort, a stop shows a skipped one just when pedaling that long would" (
+  seed: u64,
+) {
+  var rng = random.new(seed)
+  plan = random_plan(edit rng, 1 + rng.below(2))
+  intervals = workouts.parse(plan.words().list()).intervals
+  if intervals.count(each => each.kind is :hard) < 3 { return }
+  var parts = intervals.map(each => List<Watts?>.filled(each.seconds, 2 * each.percent))
+
+  // The hard intervals are the odd ones. One between two others is left out, with the rest after
+  // it. The rest before it takes their time exactly, or else any time up to twice that.
+  skipped = 3 + 2 * rng.below(parts.size / 2 - 2)
+  their_time = parts[skipped].size + parts[skipped + 1].size
+  longer = if rng.below(2) == 0 { their_time } else { rng.below(2 * their_time) }
+  parts[skipped - 1].grow_by(longer, 2 * intervals[skipped - 1].percent)
+  (parts[skipped], parts[skipped + 1]) = ([], [])
+
+  expect efforts_and_fade(review_of(plan, stop_for_rests(edit rng, plan, parts)))
+    == efforts_and_fade(review_of(plan, parts.flat_map(part => part)))
+}
+
 // Expects nothing to be known of the first effort that begins after the ride, or of what follows
 // it.
 fn expect_rest_to_come(found: Review, starts: [Size]) {
