@@ -69,6 +69,7 @@ Warm-ups, cool-downs, unders and other easy intervals that come two in a row nev
 A *stop* is time in which the rider doesn't pedal, or pedals too gently to count for the rest that's planned next. In an ended ride with nothing lost:
 
 - **A stop after an attempt at an effort parts it from the next, as the rest would.** It has to be long enough to complete that rest, and at most twice the rest's time. Each later spell of effort must still have a planned effort that it doesn't overrun, unless the rider attempted every effort with just its planned rest. The limit is that a pause of that length may split an effort, for a rider who also missed one.
+- **After a completed effort, a stop shows a skipped effort just when pedaling that long at the rest's target would.** The rests beside a skipped effort don't go by the clock. The limit is that a long rest can pass for a skipped effort, if the rider then gives up early. A stop in the warm-up, or after a short effort, shows no skip by its length.
 
 When a hard interval is missing, and a run of lost readings is long enough to complete it with the efforts that were seen still in the plan's order, it's taken to be in that gap, however far that is from its planned time. It's `unknown`, and like efforts after the gap take the later numbers. Readings can't settle what happened in a gap, so a rider who really skipped an effort gets the benefit of the doubt.
 
@@ -153,7 +154,7 @@ An *effort* is a hard interval. That includes an under, except in what's said of
 
 These gaps are shared by the rules below:
 - **Which riding is matched with which interval is only tested,** except as said under "A rider who keeps to the plan". A wrong match can give a wrong verdict, fade or log without breaking any proof.
-- **Keeping to the plan means riding the easy intervals on target too.** So those proofs don't cover a rider who stops or barely pedals through a rest, even if the clock completes it. That a stop parts efforts as the rest would is only tested.
+- **Keeping to the plan means riding the easy intervals on target too.** So those proofs don't cover a rider who stops or barely pedals through a rest, even if the clock completes it. That a stop parts efforts, or shows a skipped one, as the rest would is only tested.
 - Riding at exactly the target is always on target. How far from it still counts, or counts clearly, is only tested. So is how hard a rest may be ridden.
 - Verdicts go by each second's reading, or by its smoothed power. That the smoothed power is the average of the readings is only tested, as is the effect of noise.
 - The wording of replies is only tested, except as said under "The report". So is the parsing of both protocols.

@@ -1,9 +1,11 @@
 // Finds the breaks between a ride's efforts, and the rests that the plan has for them. A *stop* is
 // time in which the rider doesn't pedal, or pedals too gently to count for the rest.
 import ./alignment
+import ./progress
 import ./rides { Watts }
 import ./stretches { Effort, Span }
 import ./targets { Target }
+import ./turns
 
 // The easy intervals between two efforts. There's usually just one.
 pub type Rest { intervals: List<Target> }
@@ -99,10 +101,16 @@ pub data Recovery {
   span: Span,
   seconds: Size,  // This leaves out any riding that could count for an effort.
   has_stop: Bool,
+  follows_completed: Bool,  // The effort before it was completed.
 }
 
 pub fn Recovery.is_as_planned(self) -> Bool {
   (@seconds - @rest.seconds()).abs() <= targets.time_leeway(@rest.seconds())
+}
+
+// Whether the extra time does show a skipped effort is for the alignment to say.
+pub fn Recovery.may_be_sat_out(self) -> Bool {
+  @has_stop and @follows_completed and @seconds > @rest.seconds() + progress.gear_change
 }
 
 pub fn find(plan: [Target], efforts: [Effort], spans: [Span?]) -> List<Recovery> {
@@ -110,7 +118,8 @@ pub fn find(plan: [Target], efforts: [Effort], spans: [Span?]) -> List<Recovery>
   matched = alignment.effort_spans(plan, spans)
   var found = List<Recovery>()
   for at, effort in matched {
-    from = effort?.to else continue
+    before = effort else continue
+    from = before.to
     next = at + 1 + (matched[at + 1..].find_where(span => span is not none) else break)
     to = matched[next]?.from else panic("it was just found")
     rest = rests_in(plan[at..=next]).first() else continue
@@ -119,6 +128,7 @@ pub fn find(plan: [Target], efforts: [Effort], spans: [Span?]) -> List<Recovery>
       span: Span { from, to },
       seconds: is_hard[from..to].count(is_in_spell => not is_in_spell),
       has_stop: rest.has_stop(efforts[from..to]),
+      follows_completed: turns.completes(before, plan[at], efforts),
     })
   }
 

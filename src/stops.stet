@@ -1,5 +1,6 @@
 // Lets a stop stand in for a rest in an ended ride. The alignment's points see a stop as a pause
-// that one effort can run through, where riding the rest would have shown two.
+// that one effort can run through, where riding the rest would have shown two. Nor do they see how
+// long it lasted, which is what shows that an effort was skipped.
 import ./alignment
 import ./progress
 import ./recoveries { Recovery }
@@ -17,9 +18,10 @@ pub fn realign(plan: [Target], efforts: [Effort], aligned: [Span?]) -> List<Span
   if not may_hide_a_rest(plan, efforts, spells, aligned) { return aligned }
 
   guess = guess_at(plan, efforts, spells, aligned) else return aligned
-  stops = guess.recoveries.filter(recovery => guess.is_parted_by_stop(recovery))
+  stops = guess.recoveries.filter(each => each.may_be_sat_out() or guess.is_parted_by_stop(each))
   found = recoveries.find(plan, efforts, aligned).map(recovery => recovery.span)
-  if not guess.is_whole_plan and stops.all(stop => found.has(stop.span)) { return aligned }
+  is_called_for = stops.any(stop => stop.may_be_sat_out() or not found.has(stop.span))
+  if not is_called_for and not guess.is_whole_plan { return aligned }
 
   var pedaled = copy efforts, best = copy aligned
   for Recovery { rest, span, .. } in stops { rest.pedal(edit pedaled[span.from..span.to]) }

@@ -136,7 +136,7 @@ pub fn keep_to(plan: [Target], efforts: [Effort], starts: [Size], aligned: [Span
   spans
 }
 
-fn completes(span: Span, target: Target, efforts: [Effort]) -> Bool {
+pub fn completes(span: Span, target: Target, efforts: [Effort]) -> Bool {
   alignment.time_on_target(target, efforts, span) >= target.seconds_to_complete()
 }
 
