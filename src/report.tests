@@ -43,6 +43,21 @@ test "a rider who halves her last two efforts, and stands still for each rest, h
     """
 }
 
+test "a rider who starts a rising workout too hard, and gives up, has skipped its last effort" {
+  plan = "easy:10m@55 hard:10m@90 easy:5m@50 hard:10m@95 easy:5m@50 hard:10m@100 easy:5m@50"
+  expect report(plan, "10m@110 10m@189 5m@100 10m@199 5m@100") == """
+    workout hills fitness=200W ride=40:00 ended
+    1 easy completed plan=10:00@110W at=0:00-10:00 ridden=10:00@110W
+    2 hard completed plan=10:00@180W at=10:00-20:00 ridden=10:00@189W
+    3 easy completed plan=5:00@100W at=20:00-25:00 ridden=5:00@100W
+    4 hard completed plan=10:00@190W at=25:00-35:00 ridden=10:00@199W
+    5 easy completed plan=5:00@100W at=35:00-40:00 ridden=5:00@100W
+    6 hard skipped plan=10:00@200W
+    7 easy skipped plan=5:00@100W
+    fade began interval=6
+    """
+}
+
 test "lost readings are always shown, and don't lower the average or count as a rest" {
   expect report("hard:1m@100 easy:1m@0", "1s@? 30s@200 2s@? 27s@200 20s@0 1m@?", has_ended: false)
     == """

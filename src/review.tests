@@ -402,6 +402,67 @@ test "a stop shows no skipped effort if it's too short for one, or they were all
     == "++-++++ 5:00-8:00 15:00-18:00 20:00-23:00 fade none"
 }
 
+// ## Giving up
+
+const rising = "easy:10m@55 hard:10m@90 easy:5m@50 hard:10m@95 easy:5m@50 hard:10m@100 easy:5m@50"
+
+test "a rider who gives up keeps her numbers, unless her warm-up had room for the first effort" {
+  (script, expected) = each(
+    ("12m@110 10m@189 5m@100 10m@199", "+++++-- 12:00-22:00 27:00-37:00 - fade began interval=6"),
+    ("10m@110 10m@189 5m@0 10m@199", "++-++-- 10:00-20:00 25:00-35:00 - fade began interval=6"),
+    ("1199s@110 10m@190 5m@100 10m@200", "+++++-- 19:59-29:59 34:59-44:59 - fade began interval=6"),
+    ("20m@110 10m@190 5m@100 10m@200", "+-<++++ - 20:00-30:00 35:00-45:00 fade none"),
+    ("25m@110 10m@190 5m@100 10m@200", "+-+++++ - 25:00-35:00 40:00-50:00 fade none"),
+  )
+  expect summary(rising, "{script} 5m@100") == expected
+}
+
+const ramp =
+  "easy:5m@50 {[100, 106, 112, 118, 124, 130].map(step => "hard:1m@{step} ").join("")}easy:5m@50"
+
+// Gives the outcomes and the fade, for a ride of these steps between a warm-up and a cool-down.
+fn on_ramp(steps: Str) -> Text {
+  found = review_of(ramp, ride("5m@100 {steps} 5m@100"))
+  "{marks(found)} {fade.find(found).text()}"
+}
+
+test on_ramp {
+  // She's 4% over on each step, and never reaches the last.
+  "1m@208 1m@220 1m@232 1m@244 1m@256"          => "++++++-+ fade began interval=7"
+  "54s@208 66s@220 54s@232 66s@244 54s@256"     => "++++++-+ fade began interval=7"
+  "66s@200 66s@212 66s@224 66s@236 66s@248"     => "++++++-+ fade began interval=7"
+
+  // These last as long as five steps, but aren't five.
+  "1m@200 30s@212 1m@224 1m@236 1m@248 1m@260"  => "++<+++++ fade none"
+  "1m@200 30s@212 30s@224 1m@236 1m@248 1m@260" => "++<<++++ fade none"
+
+  // Jumping over a close step looks just like giving up.
+  "1m@200 1m@224 1m@236 1m@248 1m@260"          => "++++++-+ fade began interval=7"
+}
+
+test "an effort keeps its number if it's within 10% of its target, and not if it's further" {
+  falling = "easy:10m@60 hard:4m@115 easy:3m@50 hard:4m@108 easy:5m@50"
+  expect summary(falling, "10m@120 4m@214 5m@100") == "+++-< 10:00-14:00 - fade began interval=4"
+
+  steps = "easy:5m@50 hard:1m@100 hard:1m@115 hard:1m@130 easy:5m@50"
+  expect marks(review_of(steps, ride("5m@100 1m@200 1m@253 5m@100"))) == "+++-+"
+  expect marks(review_of(steps, ride("5m@100 1m@200 1m@{each(254, 260)} 5m@100"))) == "++-++"
+}
+
+test "a brisk step of the warm-up isn't the first effort of a rider who gives up" {
+  plan = "easy:5m@50 easy:3m@80 easy:2m@50 hard:8m@90 easy:3m@50 hard:8m@90 easy:5m@50"
+  expect summary(plan, "5m@100 3m@171 2m@100 8m@180 5m@100")
+    == "+-+++-< 10:00-18:00 - fade began interval=6"
+}
+
+test "a rider who is weak in one effort, and then gives up, keeps what she did before" {
+  openers = "easy:10m@60 hard:1m@100 easy:1m@50 hard:1m@100 easy:4m@50"
+  expect summary(
+    "{openers} hard:5m@110 easy:10m@50 hard:20m@100 easy:10m@50",
+    "10m@120 1m@200 1m@100 1m@200 4m@100 5m@200 10m@100",
+  ) == "+++++++-- 10:00-11:00 12:00-13:00 17:00-22:00 - fade began interval=6 at=17:00"
+}
+
 // ## Unders
 
 const easy_unders = "easy:5m@55 {"hard:1m@105 easy:1m@95 ".repeat(3)}easy:5m@50"
