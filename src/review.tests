@@ -2,8 +2,9 @@ import random
 import ./fade
 import ./rides { Watts }
 import ./riding {
-  any_plan, jumbled_plan, lose_some, pause_some, random_blocks, random_ladder, ride_overlong,
-  random_plan, review_of, ride, ride_anyhow, ride_at_leisure, roughen, starts_of, today,
+  any_plan, jumbled_plan, lose_some, pause_some, random_blocks, random_ladder, random_ramp,
+  ride_overlong, random_plan, review_of, ride, ride_anyhow, ride_at_leisure, roughen, starts_of,
+  today,
 }
 import ./units
 
@@ -807,6 +808,39 @@ test "a rider who keeps to the plan and then gives up has completed just what th
       if finding.target.seconds_to_complete() <= last_part < targets.longest_attempt { continue }
       if starts[at] >= seconds and finding.target.interval.kind is :hard {
         expect finding.outcome is not :completed
+      }
+    }
+  }
+}
+
+test "a rider who keeps near the plan and then gives up is credited with just the efforts she rode" (
+  seed: u64,
+) {
+  var rng = random.new(seed)
+  for plan in [random_ramp(edit rng), random_plan(edit rng, 2), random_ladder(edit rng)] {
+    planned = targets.for_rider(workouts.parse(plan.words().list()), 200)
+    (count, power) = (1 + rng.below(planned.size - 1), 91 + rng.below(19))
+    var parts = List<List<Watts?>>()
+    for Target { interval, watts, band, .. } in planned[..count] {
+      leeway = max(interval.seconds / 10, 3)
+      seconds = interval.seconds - leeway + rng.below(2 * leeway + 1)
+      is_effort = interval.kind is :hard
+      parts.push(
+        List<Watts?>.filled(
+          seconds,
+          if is_effort { max(watts * power / 100, band.low) } else { watts },
+        )
+      )
+    }
+
+    starts = starts_of(parts)
+    cool_down = List<Watts?>.filled(rng.below(2) * rng.below(900), 100)
+    for at, finding in review_of(plan, parts.flat_map(part => part) + cool_down).findings {
+      if finding.target.interval.kind is :easy { continue }
+      expect finding.outcome == if at < count { :completed } else { :skipped }
+      if at < count {
+        expect finding.span is some(span)
+          and span.from <= (starts[at] + starts[at + 1]) / 2 < span.to
       }
     }
   }

@@ -105,6 +105,15 @@ pub fn random_ladder(edit rng: random.Rng) -> Text {
   "{words.join(" ")} easy:3m@60"
 }
 
+// Returns a warm-up, efforts whose targets rise or fall by a few percent each time, and a
+// cool-down. They may have rests between them.
+pub fn random_ramp(edit rng: random.Rng) -> Text {
+  (seconds, step) = (60 + 30 * rng.below(9), [-7, -5, 5, 6, 10][rng.below(5)])
+  rest = if rng.below(2) == 0 { "" } else { "easy:{30 + 30 * rng.below(6)}s@50" }
+  efforts = List.filled_by(2 + rng.below(5), at => "hard:{seconds}s@{115 + step * at}")
+  "easy:4m@55 {efforts.join(" {rest} ")} easy:4m@50"
+}
+
 // Returns one or two sets of like efforts, or over-unders.
 pub fn any_plan(edit rng: random.Rng) -> Text {
   if rng.below(3) == 0 {
