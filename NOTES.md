@@ -3,6 +3,7 @@
 ## Open questions
 - **Does a stop part two efforts if a later one overruns?** The rule for stops says not, but rule 20 allows for no such exception. Assumed that rule 20 wins for a rider who attempts every effort with just its planned rest, so she gets what pedaling those rests would give.
 - **Does the rule for stops hold if a few readings are lost in the warm-up?** It's meant for rides with nothing lost, but rule 11 outranks that. So it holds if they're too few to complete any effort, and it shows an effort that was cut short.
+- **Does rule 21 cover giving up partway through an effort?** Assumed not, since the rule for giving up needs each interval to have lasted its time. So a ramp that's ridden 4% over, and left in the middle of a step, can still have its first step `skipped`.
 
 ## Rules that must always hold
 1. My intervals are matched in the order that the coach planned them.
@@ -25,6 +26,7 @@
 18. If my report shows a rest's whole time between its two efforts, and I spent it stopped or pedaling gently, that rest is `completed`. By rule 9, the readings have to show that I did.
 19. Going by the clock never changes what's said of my efforts, my fade or my log.
 20. In an ended ride with nothing lost, if I attempt every effort in turn, with just its planned rest, my efforts and my fade are the same whether I pedaled those rests or stopped.
+21. In an ended ride with nothing lost, if I keep to the plan's times and near its targets, and then give up, I'm credited with just the efforts that I rode.
 
 ## Other rules
 - There's one coach. Every token opens the same catalog and the same riders.
@@ -39,6 +41,7 @@
 - Lost readings are never part of a rest's `rested` time. An easy interval between an under and an effort is a rest.
 - A rest that's partly pedaled has a stop in it if the stopped time would be an attempt at it, and its whole length then goes toward parting the efforts. Several easy intervals between two efforts are one rest for this, which is long enough once it would complete the first.
 - A spell doesn't overrun its effort by running two seconds over, and a surge that's no attempt at any effort isn't a spell.
+- For a rider who gives up, an interval's time runs between changes of power. Of efforts in a row at one power, the earlier gets its whole time first. Riding is easy if it counts for none of the efforts left, or is near a later easy target and over 10% under theirs.
 - Riding is too hard for a rest if its stretch is above the range that counts for that interval, even a planned stop. Where a spell of such riding between the efforts begins or ends with readings that aren't above that range, those are still rested.
 - A hard interval counts from 70% of its target up, and an easy one within 30% of the fitness setting either side of its target. Neither reaches past halfway to the neighboring intervals of the other kind.
 - An easy interval whose target is above that of the effort just before it is an under too. So is one that follows an under as closely, since it would be if that under were planned hard. An under counts as an effort in every rule here, except those of the fade.

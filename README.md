@@ -71,6 +71,13 @@ A *stop* is time in which the rider doesn't pedal, or pedals too gently to count
 - **A stop after an attempt at an effort parts it from the next, as the rest would.** It has to be long enough to complete that rest, and at most twice the rest's time. Each later spell of effort must still have a planned effort that it doesn't overrun, unless the rider attempted every effort with just its planned rest. The limit is that a pause of that length may split an effort, for a rider who also missed one.
 - **After a completed effort, a stop shows a skipped effort just when pedaling that long at the rest's target would.** The rests beside a skipped effort don't go by the clock. The limit is that a long rest can pass for a skipped effort, if the rider then gives up early. A stop in the warm-up, or after a short effort, shows no skip by its length.
 
+**A rider who gives up keeps her efforts' numbers.** Suppose that an ended ride with nothing lost has the plan's first intervals in turn, and then only easy riding or nothing.
+
+- Each lasted its planned time, give or take a tenth or three seconds. The warm-up may run long, by less than the first effort's time.
+- Each effort's power counts for it, and averages within 10% of its target. Each easy interval's counts for it, or is no more than 10% over its target.
+
+Then those efforts are `completed`, and the later ones are `skipped`. The limit is that a rider who jumps over one of several close steps may be taken to have missed the last. A rider who gives up partway through an effort isn't covered, and noise can hide where a ramp's steps meet. Then an effort may still go to the target that it's nearest.
+
 When a hard interval is missing, and a run of lost readings is long enough to complete it with the efforts that were seen still in the plan's order, it's taken to be in that gap, however far that is from its planned time. It's `unknown`, and like efforts after the gap take the later numbers. Readings can't settle what happened in a gap, so a rider who really skipped an effort gets the benefit of the doubt.
 
 Lost readings elsewhere don't hide a short effort. If the ride has no room for every interval at its whole planned time, even counting them, an effort that was seen to be cut short is `shortened` and counts toward a fade. That needs every reading between the efforts seen on either side of it, or up to the ride's end after the last. Before the first, readings may be lost so long as they couldn't make up its time.
@@ -178,6 +185,7 @@ That means riding each interval on target, in order, for its whole time or longe
 - If the whole plan was ridden and any reading is lost, no interval is called skipped or shortened.
 - In an open ride with every reading so far clearly on target, no interval is called skipped or shortened. The next effort and everything after it are unknown, and have no `at`.
 - The easy intervals before that effort that haven't begun are unknown too, apart from a planned stop. That needs each reading to be nearer to its own target than to an unlike neighbor's.
+- What a rider who gives up is credited with is only tested.
 - Extra rests between back-to-back efforts are only tested, unless the ride has ended with nothing lost.
 - For open rides, two things are only tested. One is that the intervals so far are completed where they were ridden. The other is an effort that both pauses and runs over, just before a planned stop.
 

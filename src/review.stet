@@ -5,6 +5,7 @@ import ./alignment
 import ./fitness { Setting }
 import ./following { Room }
 import ./gaps
+import ./giving_up
 import ./progress
 import ./rejection { Rejection }
 import ./rides { Recording, Watts }
@@ -362,13 +363,11 @@ fn review_against(plan: [Target], setting: Setting, recording: Recording) -> Rev
   }
 
   found = review_by_levels(plan, setting, recording)
-  is_heard_whole = recording.has_ended and not recording.readings.has(none)
-  if not is_heard_whole or found.findings.all(finding => finding.outcome is :completed) {
-    return found
-  }
+  if not recording.has_ended or recording.readings.has(none) { return found }
 
   // Nobody is blamed whose readings show the whole plan, whatever the levels made of them.
-  spans = whole_plan.find(plan, recording.readings) else return found
+  spans = whole_plan.find(plan, recording.readings) else return found.allow_for_giving_up(plan)
+  if found.findings.all(finding => finding.outcome is :completed) { return found }
   efforts = recording.readings.map(reading => stretches.as_read(reading))
   prove every at, place in spans {
     place is some(span)
@@ -379,6 +378,17 @@ fn review_against(plan: [Target], setting: Setting, recording: Recording) -> Rev
   }
 
   Aligned { plan, spans, efforts, has_ended: true, room: :too_little }.review(setting, recording)
+}
+
+// Gives each effort its own number, if the rider kept near the plan for as long as she rode.
+fn Review.allow_for_giving_up(take self, plan: [Target]) -> Review {
+  proved require @recording.has_ended
+
+  aligned = @findings.map(finding => finding.span)
+  spans = giving_up.realign(plan, @recording.readings, @efforts, aligned) else return self
+  Aligned { plan, spans, efforts: @efforts, has_ended: true, room: :too_little }.review(
+    @setting, @recording,
+  )
 }
 
 fn review_by_levels(plan: [Target], setting: Setting, recording: Recording) -> Review {

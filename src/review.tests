@@ -403,6 +403,13 @@ test "a stop shows no skipped effort if it's too short for one, or they were all
     == "++-++++ 5:00-8:00 15:00-18:00 20:00-23:00 fade none"
 }
 
+test "stopping for the other rests doesn't renumber the efforts after one that was left out" {
+  sets = "{"hard:90s@110 easy:20s@55 ".repeat(3)}{"hard:80s@120 easy:100s@45 ".repeat(2)}"
+  script = "4m@110 90s@220 20s@0 90s@220 38s@110 80s@240 100s@15 80s@240 100s@0 80s@240 4m@100"
+  expect summary("easy:4m@55 {sets}hard:80s@120 easy:4m@50", script)
+    .ends_with(" 4:00-5:30 5:50-7:20 - 7:58-9:18 10:58-12:18 13:58-15:18 fade none")
+}
+
 // ## Giving up
 
 const rising = "easy:10m@55 hard:10m@90 easy:5m@50 hard:10m@95 easy:5m@50 hard:10m@100 easy:5m@50"
@@ -429,31 +436,41 @@ fn on_ramp(steps: Str) -> Text {
 
 test on_ramp {
   // She's 4% over on each step, and never reaches the last.
-  "1m@208 1m@220 1m@232 1m@244 1m@256"          => "++++++-+ fade began interval=7"
-  "54s@208 66s@220 54s@232 66s@244 54s@256"     => "++++++-+ fade began interval=7"
-  "66s@200 66s@212 66s@224 66s@236 66s@248"     => "++++++-+ fade began interval=7"
+  "1m@208 1m@220 1m@232 1m@244 1m@256"              => "++++++-+ fade began interval=7"
+  "54s@208 66s@220 54s@232 66s@244 54s@256"         => "++++++-+ fade began interval=7"
+  "66s@200 66s@212 66s@224 66s@236 66s@248"         => "++++++-+ fade began interval=7"
 
   // These last as long as five steps, but aren't five.
-  "1m@200 30s@212 1m@224 1m@236 1m@248 1m@260"  => "++<+++++ fade none"
-  "1m@200 30s@212 30s@224 1m@236 1m@248 1m@260" => "++<<++++ fade none"
+  "1m@200 30s@212 1m@224 1m@236 1m@248 1m@260"      => "++<+++++ fade none"
+  "1m@200 30s@212 30s@224 1m@236 1m@248 1m@260"     => "+++-++++ fade none"
+  "50s@200 50s@212 50s@224 50s@236 50s@248 50s@260" => "+<<<<<<+ fade began interval=2 at=5:50"
 
   // Jumping over a close step looks just like giving up.
-  "1m@200 1m@224 1m@236 1m@248 1m@260"          => "++++++-+ fade began interval=7"
+  "1m@200 1m@224 1m@236 1m@248 1m@260"              => "++++++-+ fade began interval=7"
 }
 
 test "an effort keeps its number if it's within 10% of its target, and not if it's further" {
   falling = "easy:10m@60 hard:4m@115 easy:3m@50 hard:4m@108 easy:5m@50"
-  expect summary(falling, "10m@120 4m@214 5m@100") == "+++-< 10:00-14:00 - fade began interval=4"
+  expect summary(falling, "10m@120 4m@214 5m@100") == "++--+ 10:00-14:00 - fade began interval=4"
 
   steps = "easy:5m@50 hard:1m@100 hard:1m@115 hard:1m@130 easy:5m@50"
   expect marks(review_of(steps, ride("5m@100 1m@200 1m@253 5m@100"))) == "+++-+"
   expect marks(review_of(steps, ride("5m@100 1m@200 1m@{each(254, 260)} 5m@100"))) == "++-++"
 }
 
+test "noise doesn't undo the numbers of a rider who gives up, or lose her a brief last effort" {
+  seed = u64(each(0..10))
+  tiring = roughen(ride("10m@110 10m@189 5m@100 10m@199 5m@100"), seed)
+  expect fade.find(review_of(rising, tiring)).text() == "fade began interval=6"
+
+  kick = roughen(ride("5m@110 5m@210 13s@220 4m@100"), seed)
+  expect marks(review_of("easy:5m@55 hard:5m@105 hard:10s@110 easy:5m@50", kick)) == "+++<"
+}
+
 test "a brisk step of the warm-up isn't the first effort of a rider who gives up" {
   plan = "easy:5m@50 easy:3m@80 easy:2m@50 hard:8m@90 easy:3m@50 hard:8m@90 easy:5m@50"
   expect summary(plan, "5m@100 3m@171 2m@100 8m@180 5m@100")
-    == "+-+++-< 10:00-18:00 - fade began interval=6"
+    == "+<++--+ 10:00-18:00 - fade began interval=6"
 }
 
 test "a rider who is weak in one effort, and then gives up, keeps what she did before" {
@@ -1039,7 +1056,8 @@ test "after a completed effort, a stop shows a skipped one just when pedaling th
   seed: u64,
 ) {
   var rng = random.new(seed)
-  plan = random_plan(edit rng, 1 + rng.below(2))
+  sets = 1 + rng.below(2)
+  plan = random_plan(edit rng, sets)
   intervals = workouts.parse(plan.words().list()).intervals
   if intervals.count(each => each.kind is :hard) < 3 { return }
   var parts = intervals.map(each => List<Watts?>.filled(each.seconds, 2 * each.percent))
@@ -1051,9 +1069,19 @@ test "after a completed effort, a stop shows a skipped one just when pedaling th
   longer = if rng.below(2) == 0 { their_time } else { rng.below(2 * their_time) }
   parts[skipped - 1].grow_by(longer, 2 * intervals[skipped - 1].percent)
   (parts[skipped], parts[skipped + 1]) = ([], [])
+  (expected, expected_fade) = efforts_and_fade(review_of(plan, parts.flat_map(part => part)))
 
-  expect efforts_and_fade(review_of(plan, stop_for_rests(edit rng, plan, parts)))
-    == efforts_and_fade(review_of(plan, parts.flat_map(part => part)))
+  // Where rests differ, nothing says at what power another stop would have been pedaled.
+  parts[skipped - 1] = List<Watts?>.filled(parts[skipped - 1].size, [0, 15][rng.below(2)])
+  readings = if sets == 1 {
+    stop_for_rests(edit rng, plan, parts)
+  } else {
+    parts.flat_map(part => part)
+  }
+
+  (efforts, faded) = efforts_and_fade(review_of(plan, readings))
+  expect efforts.map(effort => effort.0) == expected.map(effort => effort.0)
+    and faded == expected_fade
 }
 
 // Expects nothing to be known of the first effort that begins after the ride, or of what follows

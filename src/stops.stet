@@ -17,10 +17,10 @@ pub fn realign(plan: [Target], efforts: [Effort], aligned: [Span?]) -> List<Span
   spells = recoveries.spells_of_effort(plan, efforts)
   if not may_hide_a_rest(plan, efforts, spells, aligned) { return aligned }
 
-  guess = guess_at(plan, efforts, spells, aligned) else return aligned
+  guess = guess_at(plan, efforts, spells, first_numbers(plan, efforts, spells, aligned))
   stops = guess.recoveries.filter(each => each.may_be_sat_out() or guess.is_parted_by_stop(each))
-  found = recoveries.find(plan, efforts, aligned).map(recovery => recovery.span)
-  is_called_for = stops.any(stop => stop.may_be_sat_out() or not found.has(stop.span))
+  is_called_for = stops.any(stop => stop.may_be_sat_out())
+    or not (stops.is_empty() or have_same_efforts(plan, guess.spans, aligned))
   if not is_called_for and not guess.is_whole_plan { return aligned }
 
   var pedaled = copy efforts, best = copy aligned
@@ -34,8 +34,15 @@ pub fn realign(plan: [Target], efforts: [Effort], aligned: [Span?]) -> List<Span
     best = turns.with_rests(plan, pedaled, guess.spans)
   }
 
-  is_same = alignment.effort_spans(plan, best) == alignment.effort_spans(plan, aligned)
-  if is_same { aligned } else { turns.with_rests(plan, efforts, best) }
+  if have_same_efforts(plan, best, aligned) {
+    aligned
+  } else {
+    turns.with_rests(plan, efforts, best)
+  }
+}
+
+fn have_same_efforts(plan: [Target], spans: [Span?], others: [Span?]) -> Bool {
+  alignment.effort_spans(plan, spans) == alignment.effort_spans(plan, others)
 }
 
 // A break that's long enough for a rest was taken for part of an effort, or else it has a stop and
@@ -74,18 +81,30 @@ fn Guess.is_parted_by_stop(self, recovery: Recovery) -> Bool {
     and (@is_whole_plan or @left_over is not some(second) or second < recovery.span.from)
 }
 
-// Returns none if it could only part the efforts by dropping a spell that `aligned` had matched.
-fn guess_at(plan: [Target], efforts: [Effort], spells: [Span], aligned: [Span?]) -> Guess? {
-  spans = align_parted(plan, efforts, recoveries.breaks_between(spells))
-  is_counted = counted_seconds(plan, efforts, spans)
+// Parts the efforts wherever a rest could be, unless that drops a spell that `aligned` had matched.
+fn first_numbers(
+  plan: [Target],
+  efforts: [Effort],
+  spells: [Span],
+  aligned: [Span?],
+) -> List<Span?> {
+  parted = align_parted(plan, efforts, recoveries.breaks_between(spells))
+  is_counted = counted_seconds(plan, efforts, parted)
   matched = alignment.effort_spans(plan, aligned).filter_map(span => span)
+  drops_one = spells.any(spell => {
+    not is_counted[spell.from..spell.to].has(true) and matched.any(span => span.overlaps(spell))
+  })
+
+  if drops_one { aligned } else { parted }
+}
+
+fn guess_at(plan: [Target], efforts: [Effort], spells: [Span], take spans: List<Span?>) -> Guess {
+  is_counted = counted_seconds(plan, efforts, spans)
   var left_over: Size? = none, has_spare = false
   for spell in spells {
     counted = is_counted[spell.from..spell.to].count(it => it)
     if counted > 0 {
       if spell.size() - counted > progress.gear_change { left_over = spell.from }
-    } else if matched.any(span => span.overlaps(spell)) {
-      return none
     } else if not is_surge(spell, plan) {
       (left_over, has_spare) = (some(spell.from), true)
     }

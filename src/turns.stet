@@ -141,7 +141,7 @@ pub fn completes(span: Span, target: Target, efforts: [Effort]) -> Bool {
 }
 
 // Returns the first of the seconds `from..end` that are on target, up to the interval's time.
-fn first_seconds(target: Target, efforts: [Effort], from: Size, end: Size) -> Span? {
+pub fn first_seconds(target: Target, efforts: [Effort], from: Size, end: Size) -> Span? {
   claim if result is some(span) { from <= span.from and span.to <= end }
 
   var to = from, ridden = 0

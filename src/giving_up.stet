@@ -1,0 +1,220 @@
+// Reads an ended ride as the plan's first intervals in turn, and then only easy riding. The
+// alignment gives each effort to the target that it's nearest, so it can credit a rider who was a
+// little off with a later effort that she never began.
+import ./alignment
+import ./progress { gear_change }
+import ./rides { Watts }
+import ./stretches { Effort, Span, Stretch }
+import ./targets { Target, time_leeway }
+import ./turns
+
+// An effort's power may be this many percent from its target, and an easy interval's this far over.
+const power_leeway = 10
+
+// Returns none if the ride can't be read that way, or if `aligned` already says the same.
+pub fn realign(
+  plan: [Target],
+  readings: [Watts?],
+  efforts: [Effort],
+  aligned: [Span?],
+) -> List<Span?>? {
+  claim if result is some(spans) { spans.size == plan.size and alignment.in_order(spans) }
+
+  ridden = try intervals_in_turn(plan, unblended(readings, efforts))
+  var spans = List<Span?>.filled(plan.size, none), is_same = true
+  for at, target in plan {
+    if target.interval.kind is :easy { continue }
+    if ridden.get(at) is some(turn) {
+      spans[at] = turns.first_seconds(target, efforts, turn.from, turn.to)
+      is_same = is_same
+        and aligned[at] is some(span)
+        and span.overlaps(turn)
+        and turns.completes(span, target, efforts)
+    } else {
+      is_same = is_same and aligned[at] is none
+    }
+  }
+
+  if is_same { none } else { turns.with_rests(plan, efforts, spans) }
+}
+
+// Close steps can be blended into one level. But where the bike held the power steady, the readings
+// themselves show each step.
+fn unblended(readings: [Watts?], efforts: [Effort]) -> List<Effort> {
+  var levels = copy efforts
+  for Stretch { span, effort } in stretches.divide(readings.map(each => stretches.as_read(each))) {
+    if span.size() < stretches.min_break { continue }
+    for second in span.from..span.to { levels[second] = effort }
+  }
+
+  levels
+}
+
+// Returns when each of the first intervals was ridden, for as many as will account for the ride.
+fn intervals_in_turn(plan: [Target], efforts: [Effort]) -> List<Span>? {
+  first_effort = try plan.find_where(target => target.interval.kind is :hard)
+  ride = Ride(efforts)
+
+  // For each interval, these have a way to have ridden it up to each second at which it could end.
+  var ways = List<List<Span>>(), starts: List<Size> = [0]
+  for at in 0..plan.size {
+    turn = Turn(plan, at, efforts, starts[0])
+    found = if at < first_effort {
+      turn.ways_to_warm_up(ride, starts, latest_end(plan[..=at], plan[first_effort]))
+    } else {
+      turn.ways(ride, starts)
+    }
+
+    if found.is_empty() { break }
+    starts = found.map(way => way.to)
+    ways.push(found)
+  }
+
+  for last in reverse 0..ways.size {
+    limit = easy_limit(plan, last)
+    last_hard = efforts.find_last_where(effort => level(effort) > limit) else 0
+    ending = ways[last].first_where(way => last_hard < way.to + gear_change) else continue
+    return trace_back(ways[..=last], ending.to)
+  }
+
+  none
+}
+
+fn trace_back(ways: [List<Span>], end: Size) -> List<Span> {
+  var found = List<Span>(), to = end
+  for choices in reverse ways {
+    way = choices.first_where(way => way.to == to) else panic("a turn starts where another ends")
+    found.push(way)
+    to = way.from
+  }
+
+  found.reversed()
+}
+
+// A warm-up that runs long by the first effort's time may have had that effort skipped in it.
+fn latest_end(warm_up: [Target], first_effort: Target) -> Size {
+  planned = warm_up.sum(target => target.interval.seconds)
+  planned + max(first_effort.interval.seconds - 1, time_leeway(planned))
+}
+
+// Returns the highest level that's easy riding, for a rider who gives up after this interval. It
+// counts for none of the efforts left, or else it's near an easy target and near none of theirs.
+fn easy_limit(plan: [Target], last: Size) -> Int {
+  from = plan[..=last].find_last_where(target => target.interval.kind is :hard) else last
+  hard = plan[from..].filter(target => target.interval.kind is :hard)
+  floor = hard.map(target => target.band.low).min() else panic("the plan has an effort")
+  weakest = hard.map(target => target.watts).min() else panic("the plan has an effort")
+  briskest =
+    plan[last + 1..].filter(target => target.interval.kind is :easy).map(it => it.watts).max()
+  near_easy = (briskest else 0) * (100 + power_leeway) / 100
+  max(floor - 1, min(near_easy, weakest * (100 - power_leeway) / 100 - 1))
+}
+
+fn level(effort: Effort) -> Int {
+  if effort is :steady(watts) { watts } else { 0 }
+}
+
+// `stretch` says which stretch each second is in.
+type Ride { efforts: [Effort], stretch: List<Size> }
+
+fn Ride.new(efforts: [Effort]) -> Ride {
+  var stretch = List<Size>()
+  for number, each in stretches.divide(efforts) { stretch.grow_to(each.span.to, number) }
+  Ride { efforts, stretch }
+}
+
+fn Ride.changes_at(self, second: Size) -> Bool { @stretch.get(second - 1) != @stretch.get(second) }
+
+fn Ride.is_steady(self, span: Span) -> Bool { @stretch[span.from] == @stretch[span.to - 1] }
+
+// One interval, with running totals for the part of the ride that it could be in.
+type Turn { target: Target, next: Target?, first: Size, fitting: List<Int>, watts: List<Int> }
+
+fn Turn.new(plan: [Target], at: Size, efforts: [Effort], earliest: Size) -> Turn {
+  target = plan[at]
+  var fitting: List<Int> = [0], watts: List<Int> = [0]
+  for second, effort in efforts[earliest..] {
+    fitting.push(fitting[second] + if fits(target, effort) { 1 } else { 0 })
+    watts.push(watts[second] + if fits(target, effort) { level(effort) } else { 0 })
+  }
+
+  Turn { target, next: plan.get(at + 1), first: earliest, fitting, watts }
+}
+
+// Any gentler riding will do for an easy interval, and so will a stop.
+fn fits(target: Target, effort: Effort) -> Bool {
+  if target.interval.kind is :hard { return target.fit(effort) is :on_target }
+  level(effort) <= max(target.band.high, target.watts * (100 + power_leeway) / 100)
+}
+
+// Each way begins at the earliest of `starts` that will do, so the interval before gets just its
+// time.
+fn Turn.ways(self, ride: Ride, starts: [Size]) -> List<Span> {
+  shortest = @target.seconds_to_complete()
+  longest = @target.interval.seconds + time_leeway(@target.interval.seconds)
+  var found = List<Span>()
+  for to in starts[0] + shortest..=min(starts[starts.size - 1] + longest, ride.efforts.size) {
+    within = starts[
+      starts.partition_point(from => from < to - longest)..starts.partition_point(
+        from => from <= to - shortest
+      )
+    ]
+    if within.first_where(from => @could_be(ride, Span { from, to })) is some(from) {
+      found.push(Span { from, to })
+    }
+  }
+
+  found
+}
+
+// A step of the warm-up may run long, so the latest start is as good as any.
+fn Turn.ways_to_warm_up(self, ride: Ride, starts: [Size], latest_end: Size) -> List<Span> {
+  shortest = @target.seconds_to_complete()
+  var found = List<Span>()
+  for to in starts[0] + shortest..=min(latest_end, ride.efforts.size) {
+    way = Span { from: starts[starts.partition_point(from => from <= to - shortest) - 1], to }
+    if @could_be(ride, way) { found.push(way) }
+  }
+
+  found
+}
+
+fn Turn.could_be(self, ride: Ride, span: Span) -> Bool {
+  (from, to) = (span.from - @first, span.to - @first)
+  fitting = @fitting[to] - @fitting[from]
+  strays = span.size() - fitting
+  if @target.interval.kind is :easy {
+    return strays <= gear_change
+      and (ride.changes_at(span.from) or fits(@target, ride.efforts[span.from]))
+      and (ride.changes_at(span.to) or fits(@target, ride.efforts[span.to - 1]))
+  }
+
+  asked = fitting * @target.watts
+  fitting >= @target.seconds_to_complete()
+    and strays < (@next?.seconds_to_attempt() else targets.longest_attempt)
+    and 100 * (@watts[to] - @watts[from] - asked).abs() <= power_leeway * asked
+    and @is_one_effort(ride, span)
+}
+
+// An effort begins and ends where the level changes, or close steps could pass for one fewer. It
+// only ends just because its time is up if the next shares its stretch, or is too brief to have
+// one.
+fn Turn.is_one_effort(self, ride: Ride, span: Span) -> Bool {
+  planned = @target.interval.seconds
+  ends_at_change = ride.changes_at(span.to)
+  if ride.is_steady(span) { return ends_at_change or span.size() >= planned }
+
+  is_next_brief = @next is some(next) and next.interval.seconds <= time_leeway(planned)
+  moves_on = @is_like_next(ride.efforts[span.to - 1 - gear_change])
+    and not @is_like_next(ride.efforts[span.from + gear_change])
+  ride.changes_at(span.from)
+    and (ends_at_change or (is_next_brief and span.size() == planned))
+    and not moves_on
+}
+
+// Another effort follows with no rest, and this level is nearer to that one's target.
+fn Turn.is_like_next(self, effort: Effort) -> Bool {
+  @next is some(next)
+    and next.interval.kind is :hard
+    and (level(effort) - next.watts).abs() < (level(effort) - @target.watts).abs()
+}
