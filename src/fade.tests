@@ -25,6 +25,34 @@ test "a fade begins with the first effort that the rider never recovers from" {
   expect fade_of(["3m@200", "3m@170", "1m@200", "3m@200"]) == "fade none"
 }
 
+const three = "easy:5m@55 {"hard:3m@110 easy:2m@50 ".repeat(2)}hard:3m@110 easy:5m@50"
+
+fn fade_of_three(first: Str, second: Str, third: Str) -> Text {
+  find(review_of(three, ride("5m@110 {first} 2m@100 {second} 2m@100 {third} 5m@100"))).text()
+}
+
+test "an effort is measured against the rider's best so far, and not against a later one" {
+  expect fade_of_three("3m@200", "3m@200", "90s@220") == "fade began interval=6 at=16:30"
+  expect fade_of_three("3m@200", "3m@205", "135s@250 45s@208") == "fade none"
+  expect fade_of_three("3m@200", "3m@220", "3m@200") == "fade began interval=6 at=15:00"
+  expect fade_of_three("3m@220", "3m@200", "3m@200") == "fade began interval=4 at=10:00"
+  expect fade_of_three("90s@220 90s@180", "3m@180", "3m@180") == "fade began interval=2 at=6:30"
+}
+
+test "that goes for an open ride too, and for one with a gap" {
+  script = "3m@200 2m@100 3m@200 2m@100 90s@220 2m@100"
+  expect find(review_of(three, ride("5m@110 {script}"), has_ended: false)).text()
+    == "fade began interval=6 at=16:30"
+  expect find(review_of(three, ride("1m@110 5s@? 235s@110 {script}"))).text()
+    == "fade began interval=6 at=16:30"
+}
+
+test "an effort isn't dragged down by a weaker one that follows with no rest" {
+  plan = "hard:3m@110 easy:2m@50 hard:3m@110 hard:3m@110 easy:2m@50"
+  expect find(review_of(plan, ride("3m@220 2m@100 3m@210 2m@205 2m@100"))).text()
+    == "fade began interval=4 at=8:00"
+}
+
 test "a fade can begin partway through an effort" {
   expect find(review_of("hard:20m@100", ride("12m@200 8m@170"))).text()
     == "fade began interval=1 at=12:00"
