@@ -218,6 +218,30 @@ test "noise isn't a fade, and doesn't hide one" {
   expect find(review_of(repeats, roughen(tiring, seed))) is :began(Onset { interval: 4, .. })
 }
 
+// The last effort is cut short, so the fade goes back to just after the latest one that was held.
+test "whether an effort was held never depends on the power of a later one" (seed: u64) {
+  var rng = random.new(seed), plan = "easy:4m@55 ", script = "4m@110 "
+  seconds = 60 + 30 * rng.below(8)
+  for _ in 0..=rng.below(4) {
+    plan.add("hard:{seconds}s@110 ")
+    script.add("{seconds}s@{200 + rng.below(25)} ")
+    if rng.below(2) == 0 {
+      plan.add("easy:2m@50 ")
+      script.add("2m@100 ")
+    }
+  }
+
+  plan.add("hard:{seconds}s@110 easy:4m@50")
+  before_last = ride(script).size
+  onsets = [180, 195, 205, 212, 220, 240].map(watts => {
+    found = review_of(plan, ride("{script}{seconds / 2}s@{watts} 4m@100"))
+    :began(Onset { second: some(second), .. }) = find(found) else panic("a short effort is a fade")
+    min(second, before_last)
+  })
+
+  expect onsets.all(onset => onset == onsets[0])
+}
+
 test "losing readings never makes a fade begin, however uneven the efforts were" (seed: u64) {
   var rng = random.new(seed)
   plan = random_plan(edit rng, 1)
