@@ -27,6 +27,7 @@
 19. Going by the clock never changes what's said of my efforts, my fade or my log.
 20. In an ended ride with nothing lost, if I attempt every effort in turn, with just its planned rest, my efforts and my fade are the same whether I pedaled those rests or stopped.
 21. In an ended ride with nothing lost, if I keep to the plan's times and near its targets, and then give up, I'm credited with just the efforts that I rode.
+22. Whether I held an effort never depends on my power in a later one. That power can still decide which riding is matched with which effort.
 
 ## Other rules
 - There's one coach. Every token opens the same catalog and the same riders.
@@ -59,8 +60,8 @@
 - Under way, a missing effort that could be either in a gap or still to come is still to come. An effort that's still going on, or paused, may yet be as long as any other. If the rider eases off where the next effort should follow with no rest, the effort is `unknown` until a later interval is matched or the ride ends.
 - A ride under way has kept to the plan if each interval so far could have been completed, at a power that's nearer to its target than to any unlike effort's that comes later or just before. Any of them may run on for any time, through pauses and gaps. Then an interval that would be skipped or shortened is unknown.
 - An interval's own power is also nearer to its target than to that of an unlike interval next to it, or next but for planned stops. Targets within 5% of each other are alike. If a ride under way has kept to those powers, no interval is matched with riding from another one's turn, apart from two seconds for a change of gear.
-- A hard interval isn't held if it's skipped or shortened, or ends under 95% of the rider's best one that ride (or of the target, if that's less). Low power alone is a fade only if it lasts a minute in all, or falls under 90%.
-- For a fade, an effort next to an under goes by its own readings, and not by a level that it may share with the under.
+- A hard interval isn't held if it's skipped or shortened, or ends under 95% of the rider's best one so far (or of the target, if that's less). Low power alone is a fade only if it lasts a minute in all, or falls under 90%.
+- For a fade, an effort next to an under goes by its own readings, and not by a level that it may share with the under. One that runs into the next effort is smoothed by itself.
 - A fade is only `possible` if it isn't found again with each gap filled as the plan asked, and again with each filled at the next level that was seen. So it is if an effort is unknown and there was room to ride it unheard after the last one.
 - If no effort is skipped or shortened, and the ride could be the plan so far with every effort at 95% of its target or more, there's no fade. If any reading is lost, there may be a `possible` one.
 - A rider's log is of their data as it stood when work on it began, so readings and corrections that arrive meanwhile show in the next one. `SQUAD` works out one rider's at a time.

@@ -94,7 +94,7 @@ An `easy` interval that directly follows an effort, with a target at most 15 per
 
 Noise rarely brings a false verdict. It can if an `easy` interval that isn't an under is close to the effort after it, unless the bike holds the power steady. Noise can also show a false fade after sprints of a few seconds.
 
-The last line is `fade none`, `fade began …`, or if lost readings leave it in doubt, `fade possible …` or `fade unknown`. A fade is the point from which no hard interval was held again. NOTES.md has the thresholds.
+The last line is `fade none`, `fade began …`, or if lost readings leave it in doubt, `fade possible …` or `fade unknown`. A fade is the point from which no hard interval was held again. NOTES.md has the thresholds. **An effort is measured against the rider's best one so far,** itself included, and never against a later one. The limit is that a first effort that's evenly weak is always held, if it's completed.
 
 ## Reading a log
 `LOG rider first last` has a line for each ride that began on those days, and for each planned day with no ride, oldest first. A total always follows.
@@ -214,7 +214,7 @@ These only apply once the efforts on both sides have been matched.
 - It's never `fade began` if an effort from that point on is unknown, or `fade none` unless the last effort is called completed.
 - If the last effort is called skipped or shortened, it's `fade began` or `fade possible`.
 - An ended ride with nothing lost always gets `fade none` or `fade began`.
-- Which low power is a fade, and where it begins, are only tested. So is the rule that lost readings don't cause a fade for a rider who was short or weak somewhere. Rule 8 in NOTES.md gives a rare case where they still do.
+- Which low power is a fade, where it begins, and that a later effort's power has no part in whether one was held, are only tested. So is the rule that lost readings don't cause a fade for a rider who was short or weak somewhere. Rule 8 in NOTES.md gives a rare case where they still do.
 
 **The log**
 - A log is worked out from its rider's own settings, plans and saved readings, as they all stood at one moment. A rider's line in `SQUAD` comes from their log alone. Neither command changes any data.

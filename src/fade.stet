@@ -2,6 +2,7 @@
 // Power is measured as a percentage of each interval's target, so unlike intervals can be compared.
 // Only the intervals that were planned hard have a part in this, so an under has none.
 import ./following
+import ./levels { Step }
 import ./progress
 import ./review { Finding, Review }
 import ./rides { Recording, Watts }
@@ -9,8 +10,8 @@ import ./stretches { Effort }
 import ./targets { Band, Target }
 import ./units
 
-// Riding slumps when it's under this share of the rider's par, which is their best hard interval of
-// the ride, or the target if that's less. So someone who is a little low all day hasn't faded.
+// Riding slumps when it's under this share of the rider's par, which is their best hard interval so
+// far, or the target if that's less. So someone who is a little low all day hasn't faded.
 const slump_percent = 95
 const slump_share = F64(slump_percent) / 100.0
 
@@ -31,6 +32,9 @@ pub data Onset {
 
 // One second that counted toward an interval.
 data Sample { second: Size, percent: F64 }
+
+// The rider's par from the start of one effort, until the next.
+data Par { from: Size, percent: F64 }
 
 // The weak end of an interval.
 data Slump { from: Size, seconds: Size, percent: F64 }
@@ -95,7 +99,7 @@ pub fn find(found: Review) -> Fade {
   // An ended ride with nothing lost leaves no doubt.
   claim if is_all_known(found) { result is :steady | :began(Onset { is_certain: true, .. }) }
 
-  fade = find_against(found, par(work(found)))
+  fade = find_against(found, pars(work(found)))
   :began(onset) = fade else return fade
   is_held = may_have_held_all(found)
   if is_held and not found.efforts.has(:unknown) {
@@ -149,12 +153,12 @@ fn may_be_due_to_loss(found: Review) -> Bool {
   if not found.efforts.has(:unknown) { return false }
   if may_have_ended_unseen(found) { return true }
   filled = found.with_gaps_filled()
-  if find_against(filled, lowest_par(found)) is not :began(_) { return true }
+  if find_against(filled, lowest_pars(found)) is not :began(_) { return true }
 
   // A review takes a while, and most gaps are filled alike both ways.
   bridged = found.bridged_readings()
   not are_alike(bridged, filled.recording.readings)
-    and find_against(found.with_readings(bridged), lowest_par(found)) is not :began(_)
+    and find_against(found.with_readings(bridged), lowest_pars(found)) is not :began(_)
 }
 
 fn are_alike(readings: [Watts?], others: [Watts?]) -> Bool {
@@ -176,7 +180,7 @@ fn may_have_ended_unseen(found: Review) -> Bool {
     and (not found.recording.has_ended or lost_after >= last.target.seconds_to_complete())
 }
 
-fn find_against(found: Review, par: F64) -> Fade {
+fn find_against(found: Review, pars: [Par]) -> Fade {
   claim if result is :began(onset) { is_sound(onset, found.findings) }
 
   work = work(found)
@@ -189,6 +193,7 @@ fn find_against(found: Review, par: F64) -> Fade {
     }
 
     if finding.target.planned_kind is :easy { continue }
+    par = par_for(work[at], pars)
     slump = slump(work[at], finding.target.interval.seconds, par * slump_share)
     match finding.outcome {
       :completed => if slump is none { break }
@@ -211,17 +216,39 @@ fn find_against(found: Review, par: F64) -> Fade {
 }
 
 fn work(found: Review) -> List<List<Sample>> {
+  steps = targets.steps(found.findings.map(finding => finding.target))
+  List.filled_by(
+    found.findings.size,
+    at => samples(found.findings[at], levels_in(found, at, steps)),
+  )
+}
+
+// Returns the level of each second in the interval's span.
+fn levels_in(found: Review, at: Size, steps: [Step]) -> List<Effort> {
+  span = found.findings[at].span else return []
+  readings = found.recording.readings[span.from..span.to]
+
   // Noise can blend an effort and an under into one level, and that mustn't start a fade.
-  as_read = found.recording.readings.map(reading => stretches.as_read(reading))
-  List.filled_by(found.findings.size, at => {
-    is_by_under =
-      [at - 1, at + 1].any(other => found.findings.get(other)?.target.is_under() else false)
-    samples(found.findings[at], if is_by_under { as_read[..] } else { found.efforts })
+  if [at - 1, at + 1].any(other => found.findings.get(other)?.target.is_under() else false) {
+    return readings.map(reading => stretches.as_read(reading))
+  }
+
+  // Nor may the next effort's power have a part in this one's level.
+  runs_into_next = found.findings[at + 1..].any(later => {
+    later.target.interval.kind is :hard
+      and later.span is some(next)
+      and next.from - span.to < stretches.min_break
   })
+
+  if runs_into_next {
+    stretches.efforts(readings, steps)
+  } else {
+    found.efforts[span.from..span.to]
+  }
 }
 
 // Returns nothing for an easy interval, or for a hard one that was mostly lost.
-fn samples(finding: Finding, efforts: [Effort]) -> List<Sample> {
+fn samples(finding: Finding, levels: [Effort]) -> List<Sample> {
   target = finding.target
   span = finding.span else return []
   if target.planned_kind is :easy { return [] }
@@ -231,7 +258,7 @@ fn samples(finding: Finding, efforts: [Effort]) -> List<Sample> {
 
   var found = List<Sample>()
   for second in span.from..span.to {
-    :steady(watts) = efforts[second] else continue
+    :steady(watts) = levels[second - span.from] else continue
     if not target.band.has(watts) { continue }
 
     // A tiny target can round to 0 W.
@@ -241,18 +268,26 @@ fn samples(finding: Finding, efforts: [Effort]) -> List<Sample> {
   found
 }
 
-fn par(work: [List<Sample>]) -> F64 {
-  var best = 0.0
+fn pars(work: [List<Sample>]) -> List<Par> {
+  var found = List<Par>(), best = 0.0
   for interval in work {
-    if interval.is_empty() { continue }
+    first = interval.first() else continue
     best = max(best, interval.sum(sample => sample.percent) / F64(interval.size))
+    found.push(Par { from: first.second, percent: min(best, 100.0) })
   }
 
-  min(best, 100.0)
+  found
 }
 
-// Returns the par if the lost parts of the intervals were as weak as they could be and still count.
-fn lowest_par(found: Review) -> F64 {
+// This goes by when the effort was ridden, since filling the gaps may change its number.
+fn par_for(work: [Sample], pars: [Par]) -> F64 {
+  middle = work.get(work.size / 2) else return 0.0
+  pars.last_where(par => par.from <= middle.second)?.percent else 0.0
+}
+
+// Returns the pars if the lost parts of the intervals were as weak as they could be and still
+// count.
+fn lowest_pars(found: Review) -> List<Par> {
   var padded = work(found)
   for at, Finding { target, tally, outcome, .. } in found.findings {
     last = padded[at].last() else continue
@@ -260,7 +295,7 @@ fn lowest_par(found: Review) -> F64 {
     padded[at].grow_by(lost, Sample { ..last, percent: F64(targets.hard_floor) })
   }
 
-  par(padded)
+  pars(padded)
 }
 
 // Returns the ending that falls furthest short of `bar` in total, if any falls short. Easing off in
