@@ -347,6 +347,31 @@ test "a gap that could be the rest of a short effort leaves it unknown" {
     == "++++++?+ {six_times} fade unknown"
 }
 
+const back_to_back = "easy:5m@50 hard:3m@110 hard:5m@105 easy:5m@50"
+
+fn two_efforts(script: Str) -> Text {
+  marks(review_of(back_to_back, ride("5m@100 {script} 4m@100")))
+}
+
+test two_efforts {
+  // All of the first was heard, and lost readings could complete the second.
+  "3m@210 2m@200 3m@?"                => "+???"
+  "3m@210 2m@200 150s@?"              => "+???"
+  "1m@210 10s@100 2m@210 2m@200 3m@?" => "+???"
+
+  // There's no room for both.
+  "3m@210 2m@200 149s@?"              => "+<??"
+  "2m@220 2m@210 5s@? 175s@210"       => "+<+<"
+
+  // A rest shows where the first one ended.
+  "2m@220 1m@100 2m@210 4m@?"         => "+<??"
+}
+
+test "a gap in the last of several efforts in a row doesn't shorten the first" {
+  plan = "easy:5m@50 hard:3m@115 hard:3m@110 hard:5m@105 easy:5m@50"
+  expect blamed_efforts(review_of(plan, ride("5m@100 3m@220 3m@210 2m@200 3m@? 4m@100"))) == 0
+}
+
 // ## Stopping for rests
 
 test "a stop parts two efforts if it would complete their rest, and is at most twice as long" {

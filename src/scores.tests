@@ -35,6 +35,11 @@ test "two short efforts with a stop for their rest aren't scored as one that's c
     == "partial completed=1/3 power=100% fade=began"
 }
 
+test "a gap in one effort doesn't make a ride partial for the one before" {
+  plan = "easy:5m@50 hard:3m@110 hard:5m@105 easy:5m@50"
+  expect scored(plan, "5m@100 3m@210 2m@200 3m@? 4m@100").starts_with("unknown ")
+}
+
 test "power goes by the printed average, and a half is rounded up" {
   // The true average is 200.5 W, which is only 100.25%.
   expect scored("hard:1m@100", "30s@200 30s@201") == "done completed=1/1 power=101% fade=none"
