@@ -2,6 +2,7 @@
 // ride. The first alignment goes by timing, which can't settle what happens in either. So it only
 // says which efforts were seen, and a second search numbers them.
 import ./alignment { Place }
+import ./review
 import ./scoring
 import ./stretches { Effort, Span }
 import ./targets { Target, like_leeway }
@@ -114,6 +115,22 @@ fn suits_as_well(
   would_run_over = time_taken > target.interval.seconds
   is_like_in_power = 2 * ridden > ridden_as_matched and closeness_lost <= like_leeway * ridden
   is_like_in_power and not would_fall_short and not would_run_over
+}
+
+// Two efforts are back to back. The first is on target for its whole time from where it began, and
+// lost readings could then complete the second before any later interval.
+pub spec fn has_room_for_both(plan: [Target], efforts: [Effort], spans: [Span?], at: Int) -> Bool {
+  if not (0 <= at < plan.size - 1 and spans.size == plan.size) { return false }
+  began = spans[at]?.from else return false
+  done = began + plan[at].interval.seconds
+  plan[at].interval.kind is :hard
+    and plan[at + 1].interval.kind is :hard
+    and any end in done..=efforts.size {
+      (every second in began..done { plan[at].fit(efforts[second]) is :on_target })
+        and (every later in at + 2..spans.size { spans[later] is not some(span) or end <= span.from })
+        and efforts[done..end].has(:unknown)
+        and review.is_enough(plan[at + 1], efforts[done..end].count(effort => plan[at + 1].fit(effort) is :on_target | :unknown))
+    }
 }
 
 fn lost_in(efforts: [Effort], span: Span) -> Size {

@@ -44,6 +44,18 @@ pub type Review {
   claim every at, finding in @findings {
     if finding.span is none and finding.outcome is :skipped { is_in_no_short_effort(@findings, at) }
   }
+  // Nor is an effort blamed if its whole time was heard, and lost readings could then complete the
+  // one that's back to back with it.
+  claim every at, finding in @findings {
+    if gaps.has_room_for_both(
+      @findings.map(each => each.target),
+      @efforts,
+      @findings.map(each => each.span),
+      at,
+    ) {
+      finding.outcome is :completed | :unknown
+    }
+  }
   // **Verdicts.** Each follows from the seconds of the interval's span that were on target, so lost
   // readings never help to complete one.
   claim every finding in @findings { is_earned(finding, @efforts) }

@@ -951,6 +951,28 @@ fn blamed_efforts(found: Review) -> Size {
   )
 }
 
+test "an effort that was heard in full isn't blamed for a gap in the next, whatever comes after" (
+  seed: u64,
+) {
+  var rng = random.new(seed), plan = "easy:4m@55 ", readings = ride("4m@110")
+  (count, step) = (2 + rng.below(2), [-8, -5, 0, 5][rng.below(4)])
+  power = 92 + rng.below(13)
+  var seconds = 0
+  for at in 0..count {
+    percent = 110 + step * at
+    seconds = 30 + 30 * rng.below(10)
+    plan.add("hard:{seconds}s@{percent} ")
+    readings.grow_by(seconds, 2 * percent * power / 100)
+  }
+
+  // The gap is anywhere in the last effort, and the cool-down is too short.
+  from = readings.size - 1 - rng.below(seconds)
+  for second in from..=from + rng.below(readings.size - from) { readings[second] = none }
+  readings.grow_by(30 + rng.below(180), 100)
+  found = review_of("{plan}easy:5m@50", readings, has_ended: rng.below(4) > 0)
+  expect found.findings[count - 1].outcome is :completed | :unknown
+}
+
 test "an effort that's cut short is the only one at fault, even with a few readings lost" (
   seed: u64,
 ) {
