@@ -53,6 +53,7 @@
 - A missing interval is unknown if it could be completed in the readings lost from a short effort next to it. So is a missing one beside it.
 - Time beyond an interval's planned length is extra. Under 10 seconds between intervals gets no line, unless a reading in it is lost.
 - In an ended ride, where identical efforts can't be told apart by timing, and no gap could hide them, the missing ones are taken to be the last. A rest that's about long enough to hold the next effort and the rest after it is taken as skipping that effort.
+- An effort's whole time isn't taken as heard, when the next one has a gap, if that needs riding from after 20 seconds of easing off.
 - A gap holds as many missing efforts as could be completed in it end to end, with no time allowed for rests. Glimpses of an effort in the gap count toward its length. Where there's a choice, as few efforts as possible are renumbered.
 - An effort is like an interval if it fits that one's length as well as its own, and its power is at most 5 percentage points further from the target.
 - A gap that's too short to complete an effort doesn't put a fade in doubt, though it could hide a short attempt, or the timing of an effort that really was skipped.

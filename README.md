@@ -82,6 +82,8 @@ When a hard interval is missing, and a run of lost readings is long enough to co
 
 Lost readings elsewhere don't hide a short effort. If the ride has no room for every interval at its whole planned time, even counting them, an effort that was seen to be cut short is `shortened` and counts toward a fade. That needs every reading between the efforts seen on either side of it, or up to the ride's end after the last. Before the first, readings may be lost so long as they couldn't make up its time.
 
+**Of two efforts back to back, the first isn't blamed for a gap in the second,** if its whole time was heard at a power that counts for it, and lost readings could then complete the second. It's `completed` or `unknown`. That also reaches back to earlier efforts in the block that were heard in full, where no change of power shows that they ended early. The limit is that a rider who really cut the first short, and went straight on to the second, gets the benefit of the doubt.
+
 If an open ride can be read as every interval so far, in order, each in full and at its own power, it's read that way, however long any of them ran on. Where there's a choice, it's read as the fewest intervals. So of two in a row at one power, the second is `unknown` until the rider moves on from both. There are two limits. A rider who really skipped a ladder's short step gets the benefit of the doubt until the ride ends. For anyone else who has left the plan, the numbers stay a best guess until then.
 
 Until a ride ends, readings can't tell a skipped effort from a long rest. So a missing hard interval is taken to be still to come, if the efforts that were seen can take earlier numbers. It's `unknown`, and so is every interval after it, and none of them is matched with any riding. An effort that was cut short is still `shortened`, and an interval that was passed over for an unlike effort is still `skipped`. But a real skip among like efforts only shows once the ride has ended.
@@ -192,6 +194,7 @@ That means riding each interval on target, in order, for its whole time or longe
 **Lost readings**
 - An interval isn't called skipped or shortened if its missing time would fit in the readings lost between its matched neighbors. In an open ride, it's never called either before a later interval has been matched.
 - A missing interval isn't called skipped if it could be completed in the readings lost from an uncompleted effort that was seen just before or after it.
+- Of two efforts back to back, the first isn't called skipped or shortened if it was on target for its whole time from the start of its `at`, and lost readings could then complete the second before any later interval. If it has a break in it or no `at`, or the gap is further along the block, that's only tested.
 - Readings lost before the first matched effort don't hide a short effort, if they're too few to complete it. Nor do they hide a skipped one, if they're too few for an attempt. That's proved for an ended ride that loses no others, and has no room for the whole plan even counting them. For an open ride it's only tested.
 - Which gap a missing effort is put in, and how the others are then numbered, are only tested.
 

@@ -127,10 +127,112 @@ pub spec fn has_room_for_both(plan: [Target], efforts: [Effort], spans: [Span?],
     and plan[at + 1].interval.kind is :hard
     and any end in done..=efforts.size {
       (every second in began..done { plan[at].fit(efforts[second]) is :on_target })
-        and (every later in at + 2..spans.size { spans[later] is not some(span) or end <= span.from })
-        and efforts[done..end].has(:unknown)
-        and review.is_enough(plan[at + 1], efforts[done..end].count(effort => plan[at + 1].fit(effort) is :on_target | :unknown))
+        and is_room_for(done, end, at + 1, plan, efforts, spans)
     }
+}
+
+spec fn is_room_for(
+  from: Int,
+  to: Int,
+  at: Int,
+  plan: [Target],
+  efforts: [Effort],
+  spans: [Span?],
+) -> Bool {
+  0 <= from <= to <= efforts.size
+    and 0 <= at < plan.size
+    and (every later in at + 1..spans.size { spans[later] is not some(span) or to <= span.from })
+    and efforts[from..to].has(:unknown)
+    and review.is_enough(
+      plan[at],
+      efforts[from..to].count(effort => plan[at].fit(effort) is :on_target | :unknown),
+    )
+}
+
+// The alignment may give an effort's seconds to the one that's back to back with it, in place of
+// readings that were lost from that one. That can pass along a block, if no level shows where each
+// effort ended.
+pub fn may_have_lent_time(plan: [Target], efforts: [Effort], spans: [Span?], at: Size) -> Bool {
+  require spans.size == plan.size
+  claim if has_room_for_both(plan, efforts, spans, at) { result }
+  claim if result {
+    any other, found in spans {
+      plan[other].interval.kind is :hard
+        and found is some(span)
+        and any second in span.from..efforts.size { efforts[second] is :unknown }
+    }
+  }
+
+  if not is_back_to_back(plan, at) { return false }
+  began = (spans[at] else spans[at + 1] else return false).from
+  var from = began, first = at
+  while is_back_to_back(plan, first) {
+    invariant began <= from and at <= first
+    invariant if has_room_for_both(plan, efforts, spans, at) { first == at and from == began }
+
+    from = whole_time_from(from, plan[first], efforts, spans[first]) else return false
+    if could_complete(from, first + 1, plan, efforts, spans) { return true }
+    end = spans[first]?.to else return false
+    if efforts.get(end - 1) != efforts.get(end) { return false }
+    first += 1
+  }
+
+  false
+}
+
+fn is_back_to_back(plan: [Target], at: Size) -> Bool {
+  at + 1 < plan.size and plan[at].interval.kind is :hard and plan[at + 1].interval.kind is :hard
+}
+
+// Returns the second by which the effort's whole time was heard. Beyond its own span, anything more
+// than a lull shows that it had ended.
+fn whole_time_from(from: Size, target: Target, efforts: [Effort], own: Span?) -> Size? {
+  claim if result is some(done) { from <= done <= efforts.size }
+  claim if from + target.interval.seconds <= efforts.size
+      and every second in from..from + target.interval.seconds {
+        target.fit(efforts[second]) is :on_target
+      } {
+    result == from + target.interval.seconds
+  }
+
+  var heard = 0, lull = 0
+  for second in from..efforts.size {
+    invariant heard < target.interval.seconds
+    invariant if every earlier in from..second { target.fit(efforts[earlier]) is :on_target } {
+      heard == second - from and lull == 0
+    }
+
+    match target.fit(efforts[second]) {
+      :on_target => heard += 1
+      :off_target => if second >= (own?.to else from) { lull += 1 }
+      :paused | :unknown => {}
+    }
+
+    if lull >= targets.longest_attempt { return none }
+    if heard == target.interval.seconds { return second + 1 }
+  }
+
+  none
+}
+
+// Readings were lost between `from` and any later interval, and with them this one could be
+// completed.
+fn could_complete(from: Size, at: Size, plan: [Target], efforts: [Effort], spans: [Span?]) -> Bool {
+  require at < plan.size and spans.size == plan.size
+  claim every end in from..=efforts.size {
+    if is_room_for(from, end, at, plan, efforts, spans) { result }
+  }
+
+  claim if result {
+    any second in from..efforts.size { efforts[second] is :unknown }
+  }
+
+  to = spans[at + 1..].filter_map(span => span).first()?.from else efforts.size
+  if to < from { return false }
+  left = efforts[from..to]
+  left.has(:unknown)
+    and left.count(effort => plan[at].fit(effort) is :on_target | :unknown)
+      >= plan[at].seconds_to_complete()
 }
 
 fn lost_in(efforts: [Effort], span: Span) -> Size {

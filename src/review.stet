@@ -561,6 +561,10 @@ fn Aligned.assess(self, at: Size) -> Finding {
   require @spans.size == @plan.size
   claim is_fair(result, @spans, at, @efforts, @has_ended) and is_earned(result, @efforts)
   claim if result.span is none and result.outcome is :skipped { @is_in_no_short_effort(at) }
+  claim if gaps.has_room_for_both(@plan, @efforts, @spans, at) {
+    result.outcome is :completed | :unknown
+  }
+
   claim result.tally == @tally(at)
   claim if @has_ended and @room is :too_little and not @efforts.has(:unknown) {
     result.outcome is not :unknown
@@ -582,6 +586,7 @@ fn Aligned.assess(self, at: Size) -> Finding {
 // Says whether the alignment may have given the interval less than its due.
 fn Aligned.is_in_doubt(self, at: Size) -> Bool {
   if @room is :in_full or @may_be_in_short_effort(at) { return true }
+  if gaps.may_have_lent_time(@plan, @efforts, @spans, at) { return true }
 
   // Room to complete every interval is a weaker excuse, since the tenth that's let off each of
   // several efforts in a row can make up another.

@@ -367,6 +367,11 @@ test two_efforts {
   "2m@220 1m@100 2m@210 4m@?"         => "+<??"
 }
 
+test "an effort isn't skipped if all that was heard of it could be given to the next" {
+  plan = "easy:5m@50 hard:1m@110 hard:10m@105 easy:5m@50"
+  expect blamed_efforts(review_of(plan, ride("5m@100 1m@210 7m@208 2m@? 1m@100"))) == 0
+}
+
 test "a gap in the last of several efforts in a row doesn't shorten the first" {
   plan = "easy:5m@50 hard:3m@115 hard:3m@110 hard:5m@105 easy:5m@50"
   expect blamed_efforts(review_of(plan, ride("5m@100 3m@220 3m@210 2m@200 3m@? 4m@100"))) == 0
