@@ -153,12 +153,19 @@ fn may_be_due_to_loss(found: Review) -> Bool {
   if not found.efforts.has(:unknown) { return false }
   if may_have_ended_unseen(found) { return true }
   filled = found.with_gaps_filled()
-  if find_against(filled, lowest_pars(found)) is not :began(_) { return true }
+  lowest = lowest_pars(found)
+  if not has_fade(filled, lowest) { return true }
 
   // A review takes a while, and most gaps are filled alike both ways.
   bridged = found.bridged_readings()
   not are_alike(bridged, filled.recording.readings)
-    and find_against(found.with_readings(bridged), lowest_pars(found)) is not :began(_)
+    and not has_fade(found.with_readings(bridged), lowest)
+}
+
+// A gap that upsets the efforts' numbers upsets the pars too, so the review's own have to agree.
+fn has_fade(filled: Review, lowest: [Par]) -> Bool {
+  find_against(filled, lowest) is :began(_)
+    and find_against(filled, pars(work(filled))) is :began(_)
 }
 
 fn are_alike(readings: [Watts?], others: [Watts?]) -> Bool {

@@ -108,6 +108,14 @@ test "a gap that upsets which effort was skipped isn't a fade" {
     == "fade possible interval=4"
 }
 
+test "a gap in the stop of a rider who sat out an effort isn't a fade" {
+  plan = "easy:5m@55 hard:5m@130 hard:5m@90 easy:3m@50 hard:3m@100 easy:5m@50"
+  (before, after) = ("5m@110 5m@244 319s@0", "131s@0 3m@188 1m@100")
+  expect find(review_of(plan, ride("{before} 30s@0 {after}"))) == :steady
+  expect find(review_of(plan, ride("{before} 30s@? {after}")))
+    is not :began(Onset { is_certain: true, .. })
+}
+
 test "a gap that upsets which of several efforts was short isn't a fade" {
   (plan, before, lost, after) = each(
     (
