@@ -38,12 +38,12 @@ pub fn realign(
   if is_same { none } else { turns.with_rests(plan, efforts, spans) }
 }
 
-// Close steps can be blended into one level. But where the bike held the power steady, the readings
-// themselves show each step.
+// Close steps can be blended into one level. But where the bike held the power steady for longer
+// than a wobble, the readings themselves show each step.
 fn unblended(readings: [Watts?], efforts: [Effort]) -> List<Effort> {
   var levels = copy efforts
   for Stretch { span, effort } in stretches.divide(readings.map(each => stretches.as_read(each))) {
-    if span.size() < stretches.min_break { continue }
+    if span.size() < targets.longest_attempt { continue }
     for second in span.from..span.to { levels[second] = effort }
   }
 

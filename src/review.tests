@@ -497,6 +497,14 @@ test "noise doesn't undo the numbers of a rider who gives up, or lose her a brie
   expect marks(review_of("easy:5m@55 hard:5m@105 hard:10s@110 easy:5m@50", kick)) == "+++<"
 }
 
+test "steps of 2% are told apart if they're held steady, and a wobble of a watt isn't a step" {
+  close = "easy:5m@50 hard:2m@100 hard:2m@102 hard:2m@104 hard:2m@106 easy:5m@50"
+  expect marks(review_of(close, ride("5m@100 110s@217 130s@221 110s@225 5m@100"))) == "++++-+"
+
+  pair = "easy:5m@50 hard:10m@95 hard:10m@95 easy:5m@50"
+  expect marks(review_of(pair, ride("5m@100 {"5s@190 5s@191 ".repeat(111)}5m@100"))) == "++<+"
+}
+
 test "a brisk step of the warm-up isn't the first effort of a rider who gives up" {
   plan = "easy:5m@50 easy:3m@80 easy:2m@50 hard:8m@90 easy:3m@50 hard:8m@90 easy:5m@50"
   expect summary(plan, "5m@100 3m@171 2m@100 8m@180 5m@100")
