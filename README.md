@@ -69,7 +69,9 @@ Warm-ups, cool-downs, unders and other easy intervals that come two in a row nev
 A *stop* is time in which the rider doesn't pedal, or pedals too gently to count for the rest that's planned next. In an ended ride with nothing lost:
 
 - **A stop after an attempt at an effort parts it from the next, as the rest would.** It has to be long enough to complete that rest, and at most twice the rest's time. Each later spell of effort must still have a planned effort that it doesn't overrun, unless the rider attempted every effort with just its planned rest. The limit is that a pause of that length may split an effort, for a rider who also missed one.
-- **After a completed effort, a stop shows a skipped effort just when pedaling that long at the rest's target would.** The rests beside a skipped effort don't go by the clock. The limit is that a long rest can pass for a skipped effort, if the rider then gives up early. A stop in the warm-up, or after a short effort, shows no skip by its length.
+- **After a completed effort, a stop shows a skipped effort just when pedaling that long at the rest's target would.** The rests beside a skipped effort don't go by the clock. The limits are those of pedaling. A long rest can pass for a skipped effort if the rider then gives up early, and a long cool-down can make the skipped one seem to be the last. A stop in the warm-up, or after a short effort, shows no skip by its length.
+
+So a rider who attempts every effort, with just its planned rest, gets the same efforts and fade whether she pedals or stops. That can still fail, rarely, where efforts of a few seconds are cut short in a block or beside two easy intervals in a row. These rules also apply if a few readings lost in the warm-up would otherwise hide a short effort.
 
 **A rider who gives up keeps her efforts' numbers.** Suppose that an ended ride with nothing lost has the plan's first intervals in turn, and then only easy riding or nothing.
 
@@ -154,7 +156,7 @@ A datagram is text, of up to 1,400 bytes:
 - The reply is `MAC OK` once the datagram is on disk, or `MAC ERR word`. A wrong MAC gets no reply. After silence or `ERR down`, send it again. Order, repeats and delays don't matter.
 
 ## Limits
-A name is up to 32 lower-case letters, digits and hyphens. A ride lasts up to 8 hours, with readings up to 4,000 W. A workout has up to 200 intervals, each of at least 5 seconds and up to 500%. A fitness setting is 20 to 1,000 W. There's room for 10,000 workouts, 10,000 riders, and 20,000 rides for each since their latest `RIDER` or `REKEY`. After that a new ride gets `ERR full`, until `REKEY`. Adding to a saved ride never counts, and no ride is removed. The largest report takes about 0.2 s and 40 MB, or 0.4 s if the ride is open or an effort is missing. With both a gap and a fade, it takes up to about a second.
+A name is up to 32 lower-case letters, digits and hyphens. A ride lasts up to 8 hours, with readings up to 4,000 W. A workout has up to 200 intervals, each of at least 5 seconds and up to 500%. A fitness setting is 20 to 1,000 W. There's room for 10,000 workouts, 10,000 riders, and 20,000 rides for each since their latest `RIDER` or `REKEY`. After that a new ride gets `ERR full`, until `REKEY`. Adding to a saved ride never counts, and no ride is removed. The largest report takes about 0.2 s and 40 MB, or 0.4 s if the ride is open or an effort is missing. With both a gap and a fade, or with stops and a short or missing effort, it takes up to about a second. With all of those, it takes up to two.
 
 A log covers up to 92 days. If a rider has more than 500 rides in them, `LOG` gets `ERR full`, and their line in `SQUAD` is `NAME full`. A log takes as long as its rides' reports together, and bikes are answered meanwhile. The largest, of 500 eight-hour rides with gaps and fades, takes about five minutes and 125 MB. slow/longest_log.py tries it.
 

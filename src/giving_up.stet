@@ -127,7 +127,8 @@ fn Ride.changes_at(self, second: Size) -> Bool { @stretch.get(second - 1) != @st
 
 fn Ride.is_steady(self, span: Span) -> Bool { @stretch[span.from] == @stretch[span.to - 1] }
 
-// One interval, with running totals for the part of the ride that it could be in.
+// One interval. From the second `first` on, it has running totals of the seconds that fit it, and
+// of their power.
 type Turn { target: Target, next: Target?, first: Size, fitting: List<Int>, watts: List<Int> }
 
 fn Turn.new(plan: [Target], at: Size, efforts: [Effort], earliest: Size) -> Turn {
@@ -147,19 +148,15 @@ fn fits(target: Target, effort: Effort) -> Bool {
   level(effort) <= max(target.band.high, target.watts * (100 + power_leeway) / 100)
 }
 
-// Each way begins at the earliest of `starts` that will do, so the interval before gets just its
-// time.
+// Each way has the earliest start that will do, so the interval before gets just its time.
 fn Turn.ways(self, ride: Ride, starts: [Size]) -> List<Span> {
   shortest = @target.seconds_to_complete()
   longest = @target.interval.seconds + time_leeway(@target.interval.seconds)
   var found = List<Span>()
   for to in starts[0] + shortest..=min(starts[starts.size - 1] + longest, ride.efforts.size) {
-    within = starts[
-      starts.partition_point(from => from < to - longest)..starts.partition_point(
-        from => from <= to - shortest
-      )
-    ]
-    if within.first_where(from => @could_be(ride, Span { from, to })) is some(from) {
+    first = starts.partition_point(from => from < to - longest)
+    last = starts.partition_point(from => from <= to - shortest)
+    if starts[first..last].first_where(from => @could_be(ride, Span { from, to })) is some(from) {
       found.push(Span { from, to })
     }
   }
@@ -197,8 +194,7 @@ fn Turn.could_be(self, ride: Ride, span: Span) -> Bool {
 }
 
 // An effort begins and ends where the level changes, or close steps could pass for one fewer. It
-// only ends just because its time is up if the next shares its stretch, or is too brief to have
-// one.
+// may end on time without a change if the next shares its stretch, or is too brief to have one.
 fn Turn.is_one_effort(self, ride: Ride, span: Span) -> Bool {
   planned = @target.interval.seconds
   ends_at_change = ride.changes_at(span.to)

@@ -145,6 +145,21 @@ def longest_rides(coach):
     assert outcomes(report) == ["completed"] * 199 + ["skipped"], report
     assert sum(line.endswith(" rested=2:24") for line in report) == 99, report
 
+    # Stops that part efforts, or that show a skipped one, make the server align the ride again.
+    halved = ([220] * 72 + [0] * 144) * 50 + [220] * 144 + [0] * 432 + ([220] * 72 + [0] * 144) * 48
+    halved += [0] * (LONGEST_RIDE - len(halved))
+    send_ride("fay", coach.add_rider("fay", "long"), in_batches(halved, 240), LONGEST_RIDE)
+    report = timed("report with stops and short efforts", lambda: coach.ask(f"REPORT fay {START}"))
+    expected = ["shortened"] * 50 + ["completed", "skipped"] + ["shortened"] * 48
+    assert outcomes(report)[::2] == expected and report[-1] == "fade began interval=103", report
+
+    # Each step is ridden at the next one's target, and the last is never begun.
+    coach.ask("WORKOUT ramp " + " ".join(f"hard:144s@{200 + step}" for step in range(200)))
+    climb = [402 + 2 * (second // 144) for second in range(199 * 144)] + [100] * 144
+    send_ride("gil", coach.add_rider("gil", "ramp"), in_batches(climb, 240), LONGEST_RIDE)
+    report = timed("report on the longest ramp", lambda: coach.ask(f"REPORT gil {START}"))
+    assert outcomes(report) == ["completed"] * 199 + ["skipped"], report
+
 
 def many_bikes(coach):
     coach.ask("WORKOUT short easy:5m@50 hard:5m@110")
