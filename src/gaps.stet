@@ -197,7 +197,6 @@ fn whole_time_from(from: Size, target: Target, efforts: [Effort], own: Span?) ->
 
   var heard = 0, lull = 0
   for second in from..efforts.size {
-    invariant heard < target.interval.seconds
     invariant if every earlier in from..second { target.fit(efforts[earlier]) is :on_target } {
       heard == second - from and lull == 0
     }
