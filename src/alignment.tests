@@ -1,56 +1,51 @@
 import random
+import ./plans { targets_of, three }
 import ./riding { ride }
-import ./workouts
 
 // With a threshold of 100 W, a percentage is also the watts.
 fn spans(plan: Str, script: Str) -> Text {
-  found = align(
-    targets.for_rider(workouts.parse(plan.words().list()), 100),
-    stretches.efforts(ride(script)),
-  )
+  found = align(targets_of(plan, 100), stretches.efforts(ride(script)))
   found.map(span => span?.text() else "-").join(" ")
 }
 
-const repeats = "easy:5m@55 hard:3m@110 easy:2m@50 hard:3m@110 easy:2m@50 hard:3m@110 easy:5m@50"
-
-expect spans(repeats, "") == "- - - - - - -"
+expect spans(three, "") == "- - - - - - -"
 
 test "a ride that follows the plan" {
-  expect spans(repeats, "5m@55 3m@110 2m@50 3m@110 2m@50 3m@110 5m@50")
+  expect spans(three, "5m@55 3m@110 2m@50 3m@110 2m@50 3m@110 5m@50")
     == "0:00-5:00 5:00-8:00 8:00-10:00 10:00-13:00 13:00-15:00 15:00-18:00 18:00-23:00"
 }
 
 test "an effort carries on through a long pause, or a short lull" {
-  expect spans(repeats, "5m@55 1m@110 10m@0 2m@110 2m@50 1m@110 20s@50 2m@110")
+  expect spans(three, "5m@55 1m@110 10m@0 2m@110 2m@50 1m@110 20s@50 2m@110")
     == "0:00-5:00 5:00-18:00 18:00-20:00 20:00-23:20 - - -"
 }
 
 test "the timing shows which of several identical efforts was skipped" {
-  expect spans(repeats, "5m@55 3m@110 7m@50 3m@110 5m@50")
+  expect spans(three, "5m@55 3m@110 7m@50 3m@110 5m@50")
     == "0:00-5:00 5:00-8:00 8:00-10:00 - 13:00-15:00 15:00-18:00 18:00-23:00"
-  expect spans(repeats, "10m@55 3m@110 2m@50 3m@110 5m@50")
+  expect spans(three, "10m@55 3m@110 2m@50 3m@110 5m@50")
     == "0:00-5:00 - 8:00-10:00 10:00-13:00 13:00-15:00 15:00-18:00 18:00-23:00"
 }
 
 test "an extra rest isn't a skipped effort, even if the rider gives up later" {
-  expect spans(repeats, "5m@55 3m@110 4m@50 3m@110 2m@50 3m@110 5m@50")
+  expect spans(three, "5m@55 3m@110 4m@50 3m@110 2m@50 3m@110 5m@50")
     == "0:00-5:00 5:00-8:00 8:00-10:00 12:00-15:00 15:00-17:00 17:00-20:00 20:00-25:00"
-  expect spans(repeats, "5m@55 3m@110 4m@50 3m@110 7m@50")
+  expect spans(three, "5m@55 3m@110 4m@50 3m@110 7m@50")
     == "0:00-5:00 5:00-8:00 8:00-10:00 12:00-15:00 15:00-17:00 - 17:00-22:00"
 }
 
 test "an effort that runs over isn't the next one, unless it covers most of that" {
-  expect spans(repeats, "5m@55 4m@110") == "0:00-5:00 5:00-8:00 - - - - -"
-  expect spans(repeats, "5m@55 6m@110") == "0:00-5:00 5:00-8:00 - 8:00-11:00 - - -"
+  expect spans(three, "5m@55 4m@110") == "0:00-5:00 5:00-8:00 - - - - -"
+  expect spans(three, "5m@55 6m@110") == "0:00-5:00 5:00-8:00 - 8:00-11:00 - - -"
 }
 
 test "short efforts with stops between them aren't joined into one" {
-  expect spans(repeats, "5m@55 1m@110 2m@0 1m@110") == "0:00-5:00 5:00-6:00 - 8:00-9:00 - - -"
+  expect spans(three, "5m@55 1m@110 2m@0 1m@110") == "0:00-5:00 5:00-6:00 - 8:00-9:00 - - -"
 }
 
 test "a gap takes up the intervals that fit in it" {
-  expect spans(repeats, "4m@55 6m@? 3m@110 1m@50") == "0:00-4:00 - - 10:00-13:00 13:00-14:00 - -"
-  expect spans(repeats, "5m@55 6m@? 3m@110 1m@50") == "0:00-5:00 - - 11:00-14:00 14:00-15:00 - -"
+  expect spans(three, "4m@55 6m@? 3m@110 1m@50") == "0:00-4:00 - - 10:00-13:00 13:00-14:00 - -"
+  expect spans(three, "5m@55 6m@? 3m@110 1m@50") == "0:00-5:00 - - 11:00-14:00 14:00-15:00 - -"
 }
 
 test "power shows which step of a ladder was left out" {
@@ -70,7 +65,7 @@ test "a brisk warm-up isn't taken for the hard effort that never came" {
 }
 
 test "a ride that stops in the warm-up isn't all cool-down" {
-  expect spans(repeats, "5m@50") == "0:00-5:00 - - - - - -"
+  expect spans(three, "5m@50") == "0:00-5:00 - - - - - -"
 }
 
 // ## A slow search
@@ -105,7 +100,7 @@ test "the search finds the best score" (seed: u64) {
   choices: [Effort; 5] = [:unknown, :paused, :steady(50), :steady(105), :steady(130)]
   for _ in 0..7 { efforts.grow_by(1 + rng.below(7), choices[rng.below(5)]) }
 
-  plan = targets.for_rider(workouts.parse(words.map(word => word[..])), 100)
+  plan = targets_of(words.join(" "), 100)
   sheets = List.filled_by(plan.size, at => scoring.sheet(plan, at, efforts))
   var scores = List.filled(efforts.size + 1, 0)
   for at in 0..plan.size { _ = add_interval(edit scores, plan, at, efforts) }

@@ -1,14 +1,15 @@
 import random
+import ./plans { easy_unders, three }
 import ./riding {
   any_plan, jumbled_plan, lose_some, pause_some, random_plan, review_of, ride, ride_at_leisure,
   roughen,
 }
 
-const repeats = "hard:3m@100 easy:2m@50 ".repeat(4)
+const at_threshold = "hard:3m@100 easy:2m@50 ".repeat(4)
 
 // Takes the four efforts, each of which is followed by its rest.
 fn fade_of(efforts: [Str]) -> Text {
-  find(review_of(repeats, ride(efforts.map(effort => "{effort} 2m@100 ").join("")))).text()
+  find(review_of(at_threshold, ride(efforts.map(effort => "{effort} 2m@100 ").join("")))).text()
 }
 
 test "a rider who holds their power hasn't faded, even if it's under the target" {
@@ -24,8 +25,6 @@ test "a fade begins with the first effort that the rider never recovers from" {
   expect fade_of(["3m@200", "3m@170", "3m@200", "3m@170"]) == "fade began interval=7 at=15:00"
   expect fade_of(["3m@200", "3m@170", "1m@200", "3m@200"]) == "fade none"
 }
-
-const three = "easy:5m@55 {"hard:3m@110 easy:2m@50 ".repeat(2)}hard:3m@110 easy:5m@50"
 
 fn fade_of_three(first: Str, second: Str, third: Str) -> Text {
   find(review_of(three, ride("5m@110 {first} 2m@100 {second} 2m@100 {third} 5m@100"))).text()
@@ -88,10 +87,10 @@ test "a gap that flatters the rider's best effort isn't a fade" {
 
 test "a weak effort isn't a fade if a gap may hide a later one" {
   script = "3m@? 2m@100 3m@200 2m@100 3m@200 2m@100 3m@170 2m@100"
-  expect find(review_of(repeats, ride(script))).text() == "fade began interval=7 at=15:00"
-  expect find(review_of(repeats, ride("{script} 3m@?"))).text()
+  expect find(review_of(at_threshold, ride(script))).text() == "fade began interval=7 at=15:00"
+  expect find(review_of(at_threshold, ride("{script} 3m@?"))).text()
     == "fade possible interval=7 at=15:00"
-  expect find(review_of(repeats, ride(script), has_ended: false)).text()
+  expect find(review_of(at_threshold, ride(script), has_ended: false)).text()
     == "fade possible interval=5 at=15:00"
 
   // These efforts can't take earlier numbers, so the first is in the gap.
@@ -173,21 +172,19 @@ test "an under neither starts nor ends a fade" {
 }
 
 test "noise that blends the overs with their unders isn't a fade, and doesn't hide one" {
-  plan = "easy:5m@55 {"hard:1m@105 easy:1m@95 ".repeat(3)}easy:5m@50"
-
   // These readings jump so much that all after the first over is one level, under 95% of an over's.
   (over, under) = ("1s@230 1s@190 ".repeat(30), "1s@210 1s@170 ".repeat(30))
   easy = "1s@115 1s@95 ".repeat(150)
   script = "{easy}1m@260 {under}{"{over}{under}".repeat(2)}{easy}"
-  expect find(review_of(plan, ride(script))) == :steady
+  expect find(review_of(easy_unders, ride(script))) == :steady
 
   for seed in 0..20 {
     held = roughen(ride("5m@110 {"1m@210 1m@190 ".repeat(3)}5m@100"), u64(seed))
-    found = review_of(plan, held)
+    found = review_of(easy_unders, held)
     expect found.findings.all(finding => finding.outcome is :completed) and find(found) == :steady
 
     tiring = roughen(ride("5m@110 {"1m@210 1m@190 ".repeat(2)}2m@175 5m@100"), u64(seed))
-    expect find(review_of(plan, tiring)) is :began(Onset { interval: 5, .. })
+    expect find(review_of(easy_unders, tiring)) is :began(Onset { interval: 5, .. })
   }
 }
 
@@ -217,13 +214,13 @@ test "a rider who holds every effort doesn't fade, whatever the plan, the pauses
 
 test "noise isn't a fade, and doesn't hide one" {
   seed = u64(each(0..20))
-  expect find(review_of(repeats, roughen(ride("3m@200 2m@100 ".repeat(4)), seed))) == :steady
+  expect find(review_of(at_threshold, roughen(ride("3m@200 2m@100 ".repeat(4)), seed))) == :steady
 
   sprints = roughen(ride("50s@100 10s@400 ".repeat(8)), seed)
   expect find(review_of("easy:50s@50 hard:10s@200 ".repeat(8), sprints)) == :steady
 
   tiring = ride("3m@200 2m@100 3m@200 2m@100 3m@180 2m@100 3m@170 2m@100")
-  expect find(review_of(repeats, roughen(tiring, seed))) is :began(Onset { interval: 4, .. })
+  expect find(review_of(at_threshold, roughen(tiring, seed))) is :began(Onset { interval: 4, .. })
 }
 
 // The last effort is cut short, so the fade goes back to just after the latest one that was held.

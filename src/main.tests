@@ -4,6 +4,7 @@ import random
 import sha256
 import tasks
 import server/scenarios { power_loss, set_disk_fault, start, udp_connect_to, write_bytes }
+import ./plans { easy_unders, two }
 import ./riding
 import ./units
 
@@ -439,9 +440,7 @@ const full_ride = "5m@110 3m@220 2m@100 3m@220 5m@100"
 data Client { name: Text, key: Text }
 
 fn add_workouts() {
-  two = "easy:5m@55 hard:3m@110 easy:2m@50 hard:3m@110 easy:5m@50"
-  overs = "easy:5m@55 {"hard:1m@105 easy:1m@95 ".repeat(3)}easy:5m@50"
-  for workout in ["two {two}", "overs {overs}", "spin easy:30m@55"] {
+  for workout in ["two {two}", "overs {easy_unders}", "spin easy:30m@55"] {
     expect coach("WORKOUT {workout}") == "OK 0"
   }
 }

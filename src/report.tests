@@ -1,4 +1,5 @@
 import random
+import ./plans { easy_unders, four, three }
 import ./riding { any_plan, jumbled_plan, review_of, ride, ride_anyhow }
 
 fn report(plan: Str, script: Str, has_ended: Bool = true) -> Text {
@@ -6,9 +7,8 @@ fn report(plan: Str, script: Str, has_ended: Bool = true) -> Text {
 }
 
 test "a report tells the ride in order" {
-  plan = "easy:5m@55 {"hard:3m@110 easy:2m@50 ".repeat(3)}hard:3m@110 easy:5m@50"
   script = "5m@110 1m@220 20s@0 10s@100 2m@222 3m@100 3m@? 2m@100 30s@0 2m@210 7m@100"
-  expect report(plan, script) == """
+  expect report(four, script) == """
     workout hills fitness=200W ride=26:00 ended
     1 easy completed plan=5:00@110W at=0:00-5:00 ridden=5:00@110W
     2 hard completed plan=3:00@220W at=5:00-8:30 ridden=3:00@221W off-target=0:10 paused=0:20
@@ -26,9 +26,8 @@ test "a report tells the ride in order" {
 }
 
 test "a rider who halves her last two efforts, and stands still for each rest, has faded" {
-  plan = "easy:5m@55 {"hard:3m@110 easy:2m@50 ".repeat(2)}hard:3m@110 easy:5m@50"
   script = "5m@110 3m@220 2m@0 90s@220 2m@0 90s@220 5m@100"
-  expect report(plan, script) == """
+  expect report(three, script) == """
     workout hills fitness=200W ride=20:00 ended
     1 easy completed plan=5:00@110W at=0:00-5:00 ridden=5:00@110W
     2 hard completed plan=3:00@220W at=5:00-8:00 ridden=3:00@220W
@@ -72,9 +71,8 @@ test "lost readings are always shown, and don't lower the average or count as a 
 }
 
 test "an under is printed as easy, and wandering around its target brings no blame" {
-  plan = "easy:5m@55 {"hard:1m@105 easy:1m@95 ".repeat(3)}easy:5m@50"
   pair = "10s@222 10s@198 ".repeat(3) + "10s@202 10s@178 ".repeat(3)
-  expect report(plan, "5m@110 {pair.repeat(3)}5m@100") == """
+  expect report(easy_unders, "5m@110 {pair.repeat(3)}5m@100") == """
     workout hills fitness=200W ride=16:00 ended
     1 easy completed plan=5:00@110W at=0:00-5:00 ridden=5:00@110W
     2 hard completed plan=1:00@210W at=5:00-6:00 ridden=1:00@210W

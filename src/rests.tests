@@ -1,9 +1,8 @@
 import random
+import ./plans { easy_unders, three, two }
 import ./report
 import ./riding { review_of, ride }
 import ./units
-
-const two = "easy:5m@55 hard:3m@110 easy:2m@50 hard:3m@110 easy:5m@50"
 
 fn report_of(plan: Str, script: Str, has_ended: Bool = true) -> Text {
   report.lines("two", review_of(plan, ride(script), has_ended)).join("\n")
@@ -83,8 +82,7 @@ test "a rest doesn't go by the clock unless both its efforts were matched" {
 }
 
 test "the rests beside an effort that was sat out don't go by the clock" {
-  plan = "easy:5m@55 {"hard:3m@110 easy:2m@50 ".repeat(2)}hard:3m@110 easy:5m@50"
-  expect report_of(plan, "5m@110 3m@220 7m@0 3m@220 5m@100").contains("""
+  expect report_of(three, "5m@110 3m@220 7m@0 3m@220 5m@100").contains("""
     3 easy skipped plan=2:00@100W
     4 hard skipped plan=3:00@220W
     5 easy skipped plan=2:00@100W
@@ -96,10 +94,7 @@ test "warm-ups, cool-downs, unders and two easy intervals in a row aren't rests"
   ends = report_of(two, "3m@110 2m@0 3m@220 2m@100 3m@220 1m@100 4m@0")
   expect ends.contains("1 easy shortened ") and ends.contains("5 easy shortened ")
 
-  unders = report_of(
-    "easy:5m@55 {"hard:1m@105 easy:1m@95 ".repeat(3)}easy:5m@50",
-    "5m@110 1m@210 1m@0 1m@210 1m@190 1m@210 1m@190 5m@100",
-  )
+  unders = report_of(easy_unders, "5m@110 1m@210 1m@0 1m@210 1m@190 1m@210 1m@190 5m@100")
   expect line_for(3, unders) == "3 easy skipped plan=1:00@190W"
 
   pair = report_of("hard:3m@110 easy:1m@50 easy:1m@40 hard:3m@110", "3m@220 2m@0 3m@220")

@@ -1,5 +1,6 @@
 import random
 import ./fade
+import ./plans { easy_unders, targets_of, three, workout_of }
 import ./rides { Watts }
 import ./riding {
   any_plan, jumbled_plan, lose_some, pause_some, random_blocks, random_ladder, random_ramp,
@@ -20,10 +21,8 @@ table mark(outcome: Outcome) -> Str {
   :unknown   => "?"
 }
 
-const repeats = "easy:5m@55 hard:3m@110 easy:2m@50 hard:3m@110 easy:2m@50 hard:3m@110 easy:5m@50"
-
 fn outcomes(script: Str, has_ended: Bool = true) -> Text {
-  marks(review_of(repeats, ride(script), has_ended))
+  marks(review_of(three, ride(script), has_ended))
 }
 
 test "completed, shortened and skipped, with or without noise" {
@@ -38,7 +37,7 @@ test "completed, shortened and skipped, with or without noise" {
   )
   expect outcomes(script) == expected
   for seed in 0..10 {
-    expect marks(review_of(repeats, roughen(ride(script), u64(seed)))) == expected
+    expect marks(review_of(three, roughen(ride(script), u64(seed)))) == expected
   }
 }
 
@@ -46,7 +45,7 @@ test "a rider can pause anywhere, for any time, and still complete everything" {
   whole = ride("5m@110 3m@220 2m@100 3m@220 2m@100 3m@220 5m@100")
   pause = ride(each("10s@0", "2m@0", "3m@0", "20m@0"))
   for second in 0..whole.size by 20 {
-    expect marks(review_of(repeats, whole[..second] + pause + whole[second..])) == "+++++++"
+    expect marks(review_of(three, whole[..second] + pause + whole[second..])) == "+++++++"
   }
 }
 
@@ -218,7 +217,7 @@ fn summary(plan: Str, script: Str, has_ended: Bool = true) -> Text {
 }
 
 test "a hidden effort is unknown, even if the rider cools down for longer" {
-  expect summary(repeats, "5m@110 3m@220 2m@100 5m@? 3m@220 10m@100")
+  expect summary(three, "5m@110 3m@220 2m@100 5m@? 3m@220 10m@100")
     == "+++??++ 5:00-8:00 - 15:00-18:00 fade none"
   expect summary(sprints, "10m@110 30s@260 90s@? 30s@260 30s@100 30s@260 6m@100")
     == "++???++++ 10:00-10:30 - 12:00-12:30 13:00-13:30 fade none"
@@ -236,12 +235,12 @@ test "a short gap can hide a sprint" {
 }
 
 test "a hidden effort is unknown, even if another really was short" {
-  expect summary(repeats, "5m@110 90s@220 2m@100 5m@? 3m@220 10m@100")
+  expect summary(three, "5m@110 90s@220 2m@100 5m@? 3m@220 10m@100")
     == "+<+??++ 5:00-6:30 - 13:30-16:30 fade none"
 }
 
 test "a gap that's too short, or comes too late, doesn't hide an effort" {
-  expect summary(repeats, "5m@110 3m@220 1m@100 10s@? 50s@100 3m@220 10m@100")
+  expect summary(three, "5m@110 3m@220 1m@100 10s@? 50s@100 3m@220 10m@100")
     == "+++++-+ 5:00-8:00 10:00-13:00 - fade began interval=6"
 
   plan = "easy:5m@55 hard:1m@150 easy:2m@50 hard:10m@95 easy:5m@50"
@@ -249,21 +248,21 @@ test "a gap that's too short, or comes too late, doesn't hide an effort" {
 }
 
 test "a gap hides an effort if it's long enough to complete it, however far from its time" {
-  expect summary(repeats, "1m@110 162s@? 20m@110 3m@220 2m@100 3m@220 10m@100")
+  expect summary(three, "1m@110 162s@? 20m@110 3m@220 2m@100 3m@220 10m@100")
     == "??+++++ - 23:42-26:42 28:42-31:42 fade none"
-  expect summary(repeats, "1m@110 161s@? 20m@110 3m@220 2m@100 3m@220 10m@100")
+  expect summary(three, "1m@110 161s@? 20m@110 3m@220 2m@100 3m@220 10m@100")
     == "+++++-+ 23:41-26:41 28:41-31:41 - fade began interval=6"
 }
 
 test "a gap hides as many efforts as it has room for" {
-  expect summary(repeats, "5m@110 324s@? 4m@100 3m@220 10m@100")
+  expect summary(three, "5m@110 324s@? 4m@100 3m@220 10m@100")
     == "+???+++ - - 14:24-17:24 fade none"
-  expect summary(repeats, "5m@110 323s@? 4m@100 3m@220 10m@100")
+  expect summary(three, "5m@110 323s@? 4m@100 3m@220 10m@100")
     == "+?+++-+ - 14:23-17:23 - fade began interval=6"
 }
 
 test "a glimpse of an effort doesn't stop a gap from hiding the rest of it" {
-  expect summary(repeats, "5m@110 90s@220 2m@100 100s@? 10s@220 190s@? 3m@220 10m@100")
+  expect summary(three, "5m@110 90s@220 2m@100 100s@? 10s@220 190s@? 3m@220 10m@100")
     == "+<+??++ 5:00-6:30 10:10-10:20 13:30-16:30 fade none"
 }
 
@@ -286,7 +285,7 @@ test "an effort doesn't move to an interval that's too short for it, even if sto
 }
 
 test "in an open ride, an effort that's still to come isn't put in a gap" {
-  expect summary(repeats, "1m@110 3m@? 6m@110 3m@220 2m@100", has_ended: false)
+  expect summary(three, "1m@110 3m@? 6m@110 3m@220 2m@100", has_ended: false)
     == "+++???? 10:00-13:00 - - fade unknown"
   expect summary(sprints, "11m@110 30s@260 85s@? 5s@100 30s@260 30s@100 30s@260", has_ended: false)
     == "++?+++??? 11:00-11:30 13:00-13:30 14:00-14:30 - fade unknown"
@@ -385,7 +384,7 @@ test "a stop parts two efforts if it would complete their rest, and is at most t
     ("4m@0", "++-<-<+ 5:00-8:00 12:00-13:30 17:30-19:00 fade began interval=4 at=13:30"),
     ("241s@0", "++-+--+ 5:00-8:00 12:01-19:02 - fade began interval=6"),
   )
-  expect summary(repeats, "5m@110 3m@220 {stop} 90s@220 {stop} 90s@220 5m@100") == expected
+  expect summary(three, "5m@110 3m@220 {stop} 90s@220 {stop} 90s@220 5m@100") == expected
 }
 
 const long_then_short = "easy:5m@55 hard:4m@110 easy:1m@50 hard:1m@110 easy:5m@50"
@@ -396,9 +395,9 @@ test "so does pedaling that's too gentle to count" {
 }
 
 test "a stop is a pause if it's too short for the rest, or leaves a later spell no effort" {
-  expect summary(repeats, "5m@110 3m@220 2m@100 90s@220 30s@0 90s@220 5m@100")
+  expect summary(three, "5m@110 3m@220 2m@100 90s@220 30s@0 90s@220 5m@100")
     == "++++--+ 5:00-8:00 10:00-13:30 - fade began interval=6"
-  expect summary(repeats, "5m@110 3m@220 2m@100 90s@220 2m@0 90s@220 2m@100 3m@220 1m@100")
+  expect summary(three, "5m@110 3m@220 2m@100 90s@220 2m@0 90s@220 2m@100 3m@220 1m@100")
     == "++++++< 5:00-8:00 10:00-15:00 17:00-20:00 fade none"
 }
 
@@ -416,20 +415,20 @@ test "a brief effort before a stop isn't lost to the long one after it" {
 }
 
 test "a reading lost in the warm-up doesn't hide the short efforts of a rider who stops" {
-  expect summary(repeats, "1m@110 1s@? 239s@110 3m@220 2m@0 90s@220 2m@0 90s@220 5m@100")
+  expect summary(three, "1m@110 1s@? 239s@110 3m@220 2m@0 90s@220 2m@0 90s@220 5m@100")
     == "++-<-<+ 5:00-8:00 10:00-11:30 13:30-15:00 fade began interval=4 at=11:30"
 }
 
 test "a rider who stands still through one effort, and rides the next on time, hasn't faded" {
   stop = each("7m@0", "7m@20", "2m@0 10s@220 290s@0")
-  expect summary(repeats, "5m@110 3m@220 {stop} 3m@220 5m@100")
+  expect summary(three, "5m@110 3m@220 {stop} 3m@220 5m@100")
     == "++---++ 5:00-8:00 - 15:00-18:00 fade none"
 }
 
 test "a stop shows no skipped effort if it's too short for one, or they were all ridden" {
-  expect summary(repeats, "5m@110 3m@220 4m@0 3m@220 5m@100")
+  expect summary(three, "5m@110 3m@220 4m@0 3m@220 5m@100")
     == "++-+--+ 5:00-8:00 12:00-15:00 - fade began interval=6"
-  expect summary(repeats, "5m@110 3m@220 7m@0 3m@220 2m@100 3m@220 5m@100")
+  expect summary(three, "5m@110 3m@220 7m@0 3m@220 2m@100 3m@220 5m@100")
     == "++-++++ 5:00-8:00 15:00-18:00 20:00-23:00 fade none"
 }
 
@@ -521,8 +520,6 @@ test "a rider who is weak in one effort, and then gives up, keeps what she did b
 
 // ## Unders
 
-const easy_unders = "easy:5m@55 {"hard:1m@105 easy:1m@95 ".repeat(3)}easy:5m@50"
-
 test "a rider who gives up among over-unders fades from the first over that they left out" {
   expect summary(easy_unders, "5m@110 1m@210 1m@190 1m@210 5m@100")
     .ends_with("fade began interval=6")
@@ -560,7 +557,7 @@ fn so_far(plan: Str, script: Str) -> Text { summary(plan, script, has_ended: fal
 test "under way, a long warm-up isn't a skipped effort" {
   expect so_far(sprints, "11m@110 30s@260 30s@100 30s@260 10s@100")
     == "++++????? 11:00-11:30 12:00-12:30 - - fade unknown"
-  expect so_far(repeats, "10m@110 3m@220 1m@100") == "++????? 10:00-13:00 - - fade unknown"
+  expect so_far(three, "10m@110 3m@220 1m@100") == "++????? 10:00-13:00 - - fade unknown"
 }
 
 test "a real skip among like efforts only shows once the ride has ended" {
@@ -581,13 +578,13 @@ test "under way, timing still shows what was passed over before an unlike effort
 }
 
 test "a rider who is still warming up hasn't cooled down" {
-  expect so_far(repeats, "12m@110") == "+?????? - - - fade unknown"
-  findings = review_of(repeats, ride("12m@110"), has_ended: false).findings
+  expect so_far(three, "12m@110") == "+?????? - - - fade unknown"
+  findings = review_of(three, ride("12m@110"), has_ended: false).findings
   expect findings[1..].all(finding => finding.span is none)
 }
 
 test "under way, an effort that was cut short is still shortened" {
-  expect so_far(repeats, "10m@110 90s@220 2m@100 3m@220 1m@100")
+  expect so_far(three, "10m@110 90s@220 2m@100 3m@220 1m@100")
     == "+<++??? 10:00-11:30 13:30-16:30 - fade unknown"
 }
 
@@ -628,7 +625,7 @@ test "under way, a short effort doesn't jump ahead to a later one that it would 
 }
 
 test "under way, a lull of a few seconds doesn't end an effort" {
-  expect so_far(repeats, "2m@110 1m@220 5s@100") == "<?????? 2:00-3:00 - - fade unknown"
+  expect so_far(three, "2m@110 1m@220 5s@100") == "<?????? 2:00-3:00 - - fade unknown"
 }
 
 test "under way, an interval that was passed over for an unlike effort is still skipped" {
@@ -669,7 +666,7 @@ test "under way, a pause never makes an interval short" {
   expect not marks(review_of(over_unders, ride(script), has_ended: false)).contains("<")
 
   // This would be two short efforts with a stop for a rest, if the ride had ended.
-  expect so_far(repeats, "5m@110 1m@220 2m@0 1m@220") == "+?????? 5:00-9:00 - - fade unknown"
+  expect so_far(three, "5m@110 1m@220 2m@0 1m@220") == "+?????? 5:00-9:00 - - fade unknown"
 }
 
 test "under way, a sprint after a stop isn't the end of the effort before" {
@@ -832,7 +829,7 @@ test "each effort is found where it was ridden, however brief and close to its n
   pair = "hard:{work}s@{low + step} {["easy", "hard"][rng.below(2)]}:{rest}s@{low} "
   plan = "easy:4m@45 {pair.repeat(1 + rng.below(6))}hard:{work}s@{low + step} easy:4m@40"
 
-  var parts = targets.for_rider(workouts.parse(plan.words().list()), threshold)
+  var parts = targets_of(plan, threshold)
     .map(target => List<Watts?>.filled(target.interval.seconds, target.watts))
   parts[parts.size - 1].truncate(rng.below(240))
   starts = starts_of(parts)
@@ -850,7 +847,7 @@ test "a rider who keeps to the plan and then gives up has completed just what th
 ) {
   var rng = random.new(seed)
   for plan in [any_plan(edit rng), random_blocks(edit rng)] {
-    intervals = workouts.parse(plan.words().list()).intervals
+    intervals = workout_of(plan).intervals
     parts = intervals.map(interval => List<Watts?>.filled(interval.seconds, 2 * interval.percent))
     starts = starts_of(parts)
     seconds = rng.below(starts[parts.size])
@@ -873,7 +870,7 @@ test "a rider who keeps near the plan and then gives up is credited with just th
 ) {
   var rng = random.new(seed)
   for plan in [random_ramp(edit rng), random_plan(edit rng, 2), random_ladder(edit rng)] {
-    planned = targets.for_rider(workouts.parse(plan.words().list()), 200)
+    planned = targets_of(plan)
     (count, power) = (1 + rng.below(planned.size - 1), 91 + rng.below(19))
     var parts = List<List<Watts?>>()
     for Target { interval, watts, band, .. } in planned[..count] {
@@ -913,7 +910,7 @@ test "every effort that's ridden in full is completed, however long or short the
   // Each rest is still long enough to part two efforts, and the cool-down may be left out.
   plan = words.join(" ")
   var parts = List<List<Watts?>>()
-  for interval in workouts.parse(plan.words().list()).intervals {
+  for interval in workout_of(plan).intervals {
     seconds = if interval.kind is :hard { interval.seconds } else { 30 + rng.below(900) }
     parts.push(List<Watts?>.filled(seconds, 2 * interval.percent))
   }
@@ -1008,7 +1005,7 @@ test "a few readings lost in the warm-up never hide a short effort, or its fade"
   var rng = random.new(seed)
   plan = any_plan(edit rng)
   var parts = ride_at_leisure(edit rng, plan)
-  intervals = workouts.parse(plan.words().list()).intervals
+  intervals = workout_of(plan).intervals
   hard = List.filled_by(parts.size, at => at).filter(at => intervals[at].kind is :hard)
   short = hard[rng.below(hard.size)]
   parts[short].truncate(parts[short].size * rng.below(8) / 10)
@@ -1045,7 +1042,7 @@ test "a few readings lost in the warm-up never hide a short effort, or its fade"
 // Returns the readings with some rests stopped, or barely pedaled. `parts` has those of each
 // interval.
 fn stop_for_rests(edit rng: random.Rng, plan: Str, parts: [List<Watts?>]) -> List<Watts?> {
-  intervals = targets.for_rider(workouts.parse(plan.words().list()), 200).map(each => each.interval)
+  intervals = targets_of(plan).map(each => each.interval)
   var readings = List<Watts?>()
   for at, part in parts {
     is_rest = intervals[at].kind is :easy
@@ -1065,10 +1062,7 @@ fn stop_for_rests(edit rng: random.Rng, plan: Str, parts: [List<Watts?>]) -> Lis
 // percent of it, at a power that may be a little off.
 fn attempt_each(edit rng: random.Rng, plan: Str, most: Int) -> List<List<Watts?>> {
   var parts = List<List<Watts?>>()
-  for Target { interval, watts, .. } in targets.for_rider(
-    workouts.parse(plan.words().list()),
-    200,
-  ) {
+  for Target { interval, watts, .. } in targets_of(plan) {
     (time, power) = if interval.kind is :easy {
       (100, 100)
     } else {
@@ -1118,7 +1112,7 @@ test "after a completed effort, a stop shows a skipped one just when pedaling th
   var rng = random.new(seed)
   sets = 1 + rng.below(2)
   plan = random_plan(edit rng, sets)
-  intervals = workouts.parse(plan.words().list()).intervals
+  intervals = workout_of(plan).intervals
   if intervals.count(each => each.kind is :hard) < 3 { return }
   var parts = intervals.map(each => List<Watts?>.filled(each.seconds, 2 * each.percent))
 
@@ -1270,7 +1264,7 @@ test "under way, each effort has its true number, whatever the warm-up is like" 
 
   // Steps are each completed, though not in full. Without them, easy riding is of any length.
   var parts = List<List<Watts?>>()
-  for interval in workouts.parse(plan.words().list()).intervals {
+  for interval in workout_of(plan).intervals {
     easy_percent = if has_steps { 91 + rng.below(10) } else { 50 + rng.below(150) }
     percent = if interval.kind is :hard { 100 } else { easy_percent }
     parts.push(List<Watts?>.filled(interval.seconds * percent / 100, 2 * interval.percent))

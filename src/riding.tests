@@ -2,9 +2,9 @@
 import random
 import time { Date }
 import ./fitness { Setting, Threshold }
+import ./plans { workout_of }
 import ./review { Review }
 import ./rides { Recording, Watts }
-import ./workouts
 
 // Reads a ride such as "2m@100 30s@0 10s@? 3m@220", where ? stands for lost readings.
 pub fn ride(script: Str) -> List<Watts?> {
@@ -47,10 +47,7 @@ pub fn review_of(
   threshold: Threshold = 200,
 ) -> Review {
   history = [Setting { day: today, threshold }]
-  review.review(workouts.parse(plan.words().list()), history, today, Recording {
-    readings,
-    has_ended,
-  })
+  review.review(workout_of(plan), history, today, Recording { readings, has_ended })
 }
 
 // Returns a warm-up, some sets of like efforts and a cool-down.
@@ -139,7 +136,7 @@ pub fn jumbled_plan(edit rng: random.Rng) -> Text {
 // each.
 pub fn ride_at_leisure(edit rng: random.Rng, plan: Str) -> List<List<Watts?>> {
   var parts = List<List<Watts?>>()
-  for interval in workouts.parse(plan.words().list()).intervals {
+  for interval in workout_of(plan).intervals {
     extra = if interval.kind is :easy and rng.below(2) == 0 { rng.below(300) } else { 0 }
     parts.push(List<Watts?>.filled(interval.seconds + extra, 2 * interval.percent))
   }
@@ -150,7 +147,7 @@ pub fn ride_at_leisure(edit rng: random.Rng, plan: Str) -> List<List<Watts?>> {
 // Does the same, but any interval may run on, for a moment or for several times its length.
 pub fn ride_overlong(edit rng: random.Rng, plan: Str) -> List<List<Watts?>> {
   var parts = List<List<Watts?>>()
-  for interval in workouts.parse(plan.words().list()).intervals {
+  for interval in workout_of(plan).intervals {
     extra = rng.below([1, 10, interval.seconds, 900][rng.below(4)])
     parts.push(List<Watts?>.filled(interval.seconds + extra, 2 * interval.percent))
   }
@@ -204,7 +201,7 @@ pub fn ride_anyhow(edit rng: random.Rng, plan: Str) -> List<Watts?> {
 // lost readings, and lasts for about its time.
 pub fn rest_anyhow(edit rng: random.Rng, plan: Str) -> List<Watts?> {
   var readings = List<Watts?>()
-  for interval in workouts.parse(plan.words().list()).intervals {
+  for interval in workout_of(plan).intervals {
     watts = 2 * interval.percent
     if interval.kind is :hard {
       readings.grow_by(interval.seconds, watts)

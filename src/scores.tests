@@ -1,4 +1,5 @@
 import random
+import ./plans { four, three, two }
 import ./riding { any_plan, jumbled_plan, random_ladder, review_of, ride, ride_anyhow }
 import ./units
 
@@ -8,8 +9,6 @@ fn text_of(found: Review) -> Text {
 }
 
 fn scored(plan: Str, script: Str) -> Text { text_of(review_of(plan, ride(script))) }
-
-const two = "easy:5m@55 hard:3m@110 easy:2m@50 hard:3m@110 easy:5m@50"
 
 test "only the hard intervals are key, so a short cool-down doesn't matter" {
   expect scored(two, "5m@110 3m@220 2m@100 3m@220 1m@100")
@@ -24,14 +23,12 @@ test "an under isn't key, and in a plan with no hard interval every one is" {
 }
 
 test "a short effort makes a ride partial, even if another is unknown" {
-  plan = "easy:5m@55 {"hard:3m@110 easy:2m@50 ".repeat(3)}hard:3m@110 easy:5m@50"
   script = "5m@110 1m@220 20s@0 10s@100 2m@222 3m@100 3m@? 2m@100 30s@0 2m@210 7m@100"
-  expect scored(plan, script) == "partial completed=1/4 power=98% fade=possible"
+  expect scored(four, script) == "partial completed=1/4 power=98% fade=possible"
 }
 
 test "two short efforts with a stop for their rest aren't scored as one that's completed" {
-  plan = "easy:5m@55 {"hard:3m@110 easy:2m@50 ".repeat(2)}hard:3m@110 easy:5m@50"
-  expect scored(plan, "5m@110 3m@220 2m@0 90s@220 2m@0 90s@220 5m@100")
+  expect scored(three, "5m@110 3m@220 2m@0 90s@220 2m@0 90s@220 5m@100")
     == "partial completed=1/3 power=100% fade=began"
 }
 

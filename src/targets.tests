@@ -1,8 +1,6 @@
-import ./workouts
+import ./plans { targets_of }
 
 const no_ceiling = Int.max_value()
-
-fn targets_of(plan: Str) -> List<Target> { for_rider(workouts.parse(plan.words().list()), 200) }
 
 fn bands(plan: Str) -> List<(Int, Int)> {
   targets_of(plan).map(target => (target.band.low, target.band.high))

@@ -1,10 +1,9 @@
+import ./plans { targets_of }
 import ./riding { ride }
-import ./workouts
 
 // With a threshold of 100 W, a percentage is also the watts.
 fn spans(plan: Str, script: Str) -> Text {
-  found = find(targets.for_rider(workouts.parse(plan.words().list()), 100), ride(script))
-    else return "none"
+  found = find(targets_of(plan, 100), ride(script)) else return "none"
   found.map(span => span?.text() else "-").join(" ")
 }
 
