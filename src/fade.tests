@@ -4,12 +4,13 @@ import ./riding {
   any_plan, jumbled_plan, lose_some, pause_some, random_plan, review_of, ride, ride_at_leisure,
   roughen,
 }
+import ./summaries { fade_line }
 
 const at_threshold = "hard:3m@100 easy:2m@50 ".repeat(4)
 
 // Takes the four efforts, each of which is followed by its rest.
 fn fade_of(efforts: [Str]) -> Text {
-  find(review_of(at_threshold, ride(efforts.map(effort => "{effort} 2m@100 ").join("")))).text()
+  fade_line(at_threshold, efforts.map(effort => "{effort} 2m@100 ").join(""))
 }
 
 test "a rider who holds their power hasn't faded, even if it's under the target" {
@@ -18,7 +19,7 @@ test "a rider who holds their power hasn't faded, even if it's under the target"
 }
 
 expect fade_of(["3m@240", "3m@220", "3m@210", "3m@200"]) == "fade none"  // It's all on target.
-expect find(review_of("easy:10m@60", ride("5m@120 2m@80"))).text() == "fade none"
+expect fade_line("easy:10m@60", "5m@120 2m@80") == "fade none"
 
 test "a fade begins with the first effort that the rider never recovers from" {
   expect fade_of(["3m@200", "3m@198", "3m@188", "3m@182"]) == "fade began interval=5 at=10:00"
@@ -27,7 +28,7 @@ test "a fade begins with the first effort that the rider never recovers from" {
 }
 
 fn fade_of_three(first: Str, second: Str, third: Str) -> Text {
-  find(review_of(three, ride("5m@110 {first} 2m@100 {second} 2m@100 {third} 5m@100"))).text()
+  fade_line(three, "5m@110 {first} 2m@100 {second} 2m@100 {third} 5m@100")
 }
 
 test "an effort is measured against the rider's best so far, and not against a later one" {
@@ -40,21 +41,17 @@ test "an effort is measured against the rider's best so far, and not against a l
 
 test "that goes for an open ride too, and for one with a gap" {
   script = "3m@200 2m@100 3m@200 2m@100 90s@220 2m@100"
-  expect find(review_of(three, ride("5m@110 {script}"), has_ended: false)).text()
-    == "fade began interval=6 at=16:30"
-  expect find(review_of(three, ride("1m@110 5s@? 235s@110 {script}"))).text()
-    == "fade began interval=6 at=16:30"
+  expect fade_line(three, "5m@110 {script}", has_ended: false) == "fade began interval=6 at=16:30"
+  expect fade_line(three, "1m@110 5s@? 235s@110 {script}") == "fade began interval=6 at=16:30"
 }
 
 test "an effort isn't dragged down by a weaker one that follows with no rest" {
   plan = "hard:3m@110 easy:2m@50 hard:3m@110 hard:3m@110 easy:2m@50"
-  expect find(review_of(plan, ride("3m@220 2m@100 3m@210 2m@205 2m@100"))).text()
-    == "fade began interval=4 at=8:00"
+  expect fade_line(plan, "3m@220 2m@100 3m@210 2m@205 2m@100") == "fade began interval=4 at=8:00"
 }
 
 test "a fade can begin partway through an effort" {
-  expect find(review_of("hard:20m@100", ride("12m@200 8m@170"))).text()
-    == "fade began interval=1 at=12:00"
+  expect fade_line("hard:20m@100", "12m@200 8m@170") == "fade began interval=1 at=12:00"
   expect fade_of(["3m@200", "3m@200", "3m@200", "175s@200 5s@160"]) == "fade none"
 }
 
@@ -87,24 +84,20 @@ test "a gap that flatters the rider's best effort isn't a fade" {
 
 test "a weak effort isn't a fade if a gap may hide a later one" {
   script = "3m@? 2m@100 3m@200 2m@100 3m@200 2m@100 3m@170 2m@100"
-  expect find(review_of(at_threshold, ride(script))).text() == "fade began interval=7 at=15:00"
-  expect find(review_of(at_threshold, ride("{script} 3m@?"))).text()
-    == "fade possible interval=7 at=15:00"
-  expect find(review_of(at_threshold, ride(script), has_ended: false)).text()
-    == "fade possible interval=5 at=15:00"
+  expect fade_line(at_threshold, script) == "fade began interval=7 at=15:00"
+  expect fade_line(at_threshold, "{script} 3m@?") == "fade possible interval=7 at=15:00"
+  expect fade_line(at_threshold, script, has_ended: false) == "fade possible interval=5 at=15:00"
 
   // These efforts can't take earlier numbers, so the first is in the gap.
   plan = "hard:3m@150 easy:2m@50 {"hard:3m@100 easy:2m@50 ".repeat(3)}"
-  expect find(review_of(plan, ride(script), has_ended: false)).text()
-    == "fade possible interval=7 at=15:00"
+  expect fade_line(plan, script, has_ended: false) == "fade possible interval=7 at=15:00"
 }
 
 test "a gap that upsets which effort was skipped isn't a fade" {
   plan = "easy:10m@55 hard:30s@150 easy:1m@60 hard:30s@150 easy:5m@50"
   rest_of_ride = "358s@110 76s@120 30s@300 5m@100"
-  expect find(review_of(plan, ride("272s@110 {rest_of_ride}"))).text() == "fade none"
-  expect find(review_of(plan, ride("254s@110 18s@? {rest_of_ride}"))).text()
-    == "fade possible interval=4"
+  expect fade_line(plan, "272s@110 {rest_of_ride}") == "fade none"
+  expect fade_line(plan, "254s@110 18s@? {rest_of_ride}") == "fade possible interval=4"
 }
 
 test "a gap in the stop of a rider who sat out an effort isn't a fade" {
@@ -143,9 +136,7 @@ test "a fade is still certain when lost readings have no bearing on it" {
 
 const over_unders = "easy:4m@55 {"hard:2m@105 hard:30s@90 ".repeat(7)}easy:4m@50"
 
-fn fade_so_far(script: Str) -> Text {
-  find(review_of(over_unders, ride(script), has_ended: false)).text()
-}
+fn fade_so_far(script: Str) -> Text { fade_line(over_unders, script, has_ended: false) }
 
 test "a pause among over-unders isn't a fade, and doesn't hide one" {
   expect fade_so_far("267s@110 86s@210 151s@0 34s@210 30s@180 42s@210 54s@0") == "fade unknown"
@@ -165,7 +156,7 @@ test "an under neither starts nor ends a fade" {
     ("90s@240 2m@210", "fade began interval=4 at=10:30"),
     ("2m@210 2m@210", "fade began interval=4 at=9:00"),
   )
-  expect find(review_of(plan, ride("5m@110 2m@240 2m@210 {ending} 5m@100"))).text() == expected
+  expect fade_line(plan, "5m@110 2m@240 2m@210 {ending} 5m@100") == expected
 
   // Nor is it the rider's best effort, which the others would be held to.
   expect find(review_of(plan, ride("5m@110 {"2m@220 2m@210 ".repeat(2)}5m@100"))) == :steady

@@ -7,23 +7,8 @@ import ./riding {
   ride_overlong, random_plan, review_of, ride, ride_anyhow, ride_at_leisure, roughen, starts_of,
   today,
 }
+import ./summaries { fade_line, marks, outcomes, summary }
 import ./units
-
-// Writes + for completed, < for shortened, - for skipped and ? for unknown.
-fn marks(found: Review) -> Text {
-  found.findings.map(finding => mark(finding.outcome)).join("")
-}
-
-table mark(outcome: Outcome) -> Str {
-  :completed => "+"
-  :shortened => "<"
-  :skipped   => "-"
-  :unknown   => "?"
-}
-
-fn outcomes(script: Str, has_ended: Bool = true) -> Text {
-  marks(review_of(three, ride(script), has_ended))
-}
 
 test "completed, shortened and skipped, with or without noise" {
   (script, expected) = each(
@@ -35,7 +20,7 @@ test "completed, shortened and skipped, with or without noise" {
     ("5m@110 3m@220 2m@0 3m@220 2m@0 3m@220", "++-+-+-"),
     ("5m@110 3m@220 2m@100 1m@220", "+++<---"),
   )
-  expect outcomes(script) == expected
+  expect outcomes(three, script) == expected
   for seed in 0..10 {
     expect marks(review_of(three, roughen(ride(script), u64(seed)))) == expected
   }
@@ -50,13 +35,13 @@ test "a rider can pause anywhere, for any time, and still complete everything" {
 }
 
 test "an interval that's ridden in full is completed, even if it's brief and like its neighbor" {
-  expect marks(review_of("easy:8s@70 hard:90s@80", ride("8s@140 90s@160"))) == "++"
-  expect marks(review_of("easy:15s@88 hard:20s@100", ride("15s@176 20s@200"))) == "++"
+  expect outcomes("easy:8s@70 hard:90s@80", "8s@140 90s@160") == "++"
+  expect outcomes("easy:15s@88 hard:20s@100", "15s@176 20s@200") == "++"
 }
 
 test "a pause cuts nothing off a rider who did it all" {
   plan = "hard:1m@150 easy:1m@50 hard:1m@150 easy:2m@50"
-  expect marks(review_of(plan, ride("1m@300 7s@100 2m@0 53s@100 1m@300 2m@100"))) == "++++"
+  expect outcomes(plan, "1m@300 7s@100 2m@0 53s@100 1m@300 2m@100") == "++++"
 }
 
 test "sprints and over-unders are found through noise" {
@@ -90,8 +75,8 @@ test "of two efforts at one power, it's the second that a rider who gives up has
 }
 
 test "each of several efforts at one power gets its time in turn" {
-  expect marks(review_of("hard:2m@110 hard:1m@110 hard:4m@110", ride("257s@220"))) == "++<"
-  expect marks(review_of("hard:90s@110 hard:30s@110 hard:150s@110", ride("181s@220"))) == "++<"
+  expect outcomes("hard:2m@110 hard:1m@110 hard:4m@110", "257s@220") == "++<"
+  expect outcomes("hard:90s@110 hard:30s@110 hard:150s@110", "181s@220") == "++<"
 }
 
 test "a rider who gives up soon after starting an effort keeps what they did before" {
@@ -100,7 +85,7 @@ test "a rider who gives up soon after starting an effort keeps what they did bef
     ("{"hard:80s@110 easy:90s@55 ".repeat(2)}hard:10s@90 easy:4m@50", "7s@220", "+------"),
     ("hard:3m@95 easy:100s@40 hard:30s@95 hard:1m@95 easy:7m@50", "75s@190", "+<----"),
   )
-  expect marks(review_of("easy:4m@55 {plan}", ride("4m@110 {script}"))) == expected
+  expect outcomes("easy:4m@55 {plan}", "4m@110 {script}") == expected
 }
 
 test "a short cool-down doesn't take the time of the rest before it" {
@@ -112,7 +97,7 @@ test "a short cool-down doesn't take the time of the rest before it" {
     ("2m@40", "6m@100", "+++<"),
   )
   plan = "easy:5m@55 hard:1m@150 easy:{rest} easy:5m@50"
-  expect marks(review_of(plan, ride("5m@110 1m@300 {script}"))) == expected
+  expect outcomes(plan, "5m@110 1m@300 {script}") == expected
 }
 
 test "a sprint isn't skipped because the easy riding around it was longer or shorter" {
@@ -127,10 +112,10 @@ test "a sprint isn't skipped because the easy riding around it was longer or sho
 
 test "an effort that runs over isn't split, nor are two short ones joined, to complete one more" {
   plan = "easy:10m@55 hard:8m@110 easy:3m@50 {"hard:3m@100 easy:1m@50 ".repeat(2)}easy:5m@50"
-  expect marks(review_of(plan, ride("10m@110 675s@220 3m@100 3m@200 10m@100"))) == "+++++-++"
+  expect outcomes(plan, "10m@110 675s@220 3m@100 3m@200 10m@100") == "+++++-++"
 
   pair = "easy:10m@55 {"hard:3m@110 easy:30s@50 ".repeat(2)}easy:5m@50"
-  expect marks(review_of(pair, ride("10m@110 95s@220 30s@100 81s@220 330s@100"))) == "+<+<++"
+  expect outcomes(pair, "10m@110 95s@220 30s@100 81s@220 330s@100") == "+<+<++"
 }
 
 test "a gap that's inside a short effort can still hide the next one" {
@@ -148,31 +133,32 @@ test "barely turning the pedals isn't an effort" {
 }
 
 test "an interval is completed at nine tenths of its time" {
-  expect marks(review_of("hard:100s@100", ride("90s@200"))) == "+"
-  expect marks(review_of("hard:100s@100", ride("89s@200"))) == "<"
-  expect marks(review_of("hard:100s@100", ride("89s@200 1s@?"))) == "?"
-  expect marks(review_of("hard:100s@100", ride("19s@?"))) == "-"
-  expect marks(review_of("hard:100s@100", ride("20s@?"))) == "?"
+  expect outcomes("hard:100s@100", "90s@200") == "+"
+  expect outcomes("hard:100s@100", "89s@200") == "<"
+  expect outcomes("hard:100s@100", "89s@200 1s@?") == "?"
+  expect outcomes("hard:100s@100", "19s@?") == "-"
+  expect outcomes("hard:100s@100", "20s@?") == "?"
 }
 
 test "an interval in a gap is unknown, whether it's an effort or a rest" {
-  expect outcomes("5m@110 3m@220 2m@100 3m@? 2m@100 3m@220 5m@100") == "+++?+++"
-  expect outcomes("5m@110 3m@220 2m@? 3m@220 2m@100 3m@220 5m@100") == "++?++++"
-  expect outcomes("9m@? 1m@100 3m@220 2m@100 1m@220 7m@?") == "???++??"
-  expect outcomes("23m@?") == "???????"
+  expect outcomes(three, "5m@110 3m@220 2m@100 3m@? 2m@100 3m@220 5m@100") == "+++?+++"
+  expect outcomes(three, "5m@110 3m@220 2m@? 3m@220 2m@100 3m@220 5m@100") == "++?++++"
+  expect outcomes(three, "9m@? 1m@100 3m@220 2m@100 1m@220 7m@?") == "???++??"
+  expect outcomes(three, "23m@?") == "???????"
 }
 
 test "a gap only casts doubt where it could matter" {
-  expect outcomes("2m@110 1m@? 2m@110 3m@220 2m@100 1m@220 2m@100") == "?++<+--"
-  expect outcomes("5m@110 1m@220 10s@? 110s@220 2m@100 1m@220 10s@? 7m@100") == "+++<+-+"
+  expect outcomes(three, "2m@110 1m@? 2m@110 3m@220 2m@100 1m@220 2m@100") == "?++<+--"
+  expect outcomes(three, "5m@110 1m@220 10s@? 110s@220 2m@100 1m@220 10s@? 7m@100") == "+++<+-+"
 }
 
 test "until a ride has ended, what's still to come is unknown" {
-  expect outcomes("5m@110 2m@220 2m@100 1m@220", has_ended: false) == "+<+????"
-  expect outcomes("5m@110 3m@220 75s@100 25s@? 20s@100 17s@220", has_ended: false) == "++?????"
+  expect outcomes(three, "5m@110 2m@220 2m@100 1m@220", has_ended: false) == "+<+????"
+  expect outcomes(three, "5m@110 3m@220 75s@100 25s@? 20s@100 17s@220", has_ended: false)
+    == "++?????"
 
   // This long rest would pass for the cool-down, if the ride had ended.
-  expect outcomes("5m@110 3m@220 7m@100", has_ended: false) == "+++????"
+  expect outcomes(three, "5m@110 3m@220 7m@100", has_ended: false) == "+++????"
 }
 
 test "a rest isn't called shortened when a gap may have hidden the effort that ended it" {
@@ -207,14 +193,6 @@ test "there's no review without a fitness setting from that day or earlier" {
 // ## Efforts that a gap hides
 
 const sprints = "easy:10m@55 {"hard:30s@130 easy:30s@50 ".repeat(3)}hard:30s@130 easy:5m@50"
-
-// Gives the outcomes, when each hard interval was ridden, and the fade.
-fn summary(plan: Str, script: Str, has_ended: Bool = true) -> Text {
-  found = review_of(plan, ride(script), has_ended)
-  hard = found.findings.filter(finding => finding.target.planned_kind is :hard)
-  times = hard.map(finding => finding.span?.text() else "-").join(" ")
-  "{marks(found)} {times} {fade.find(found).text()}"
-}
 
 test "a hidden effort is unknown, even if the rider cools down for longer" {
   expect summary(three, "5m@110 3m@220 2m@100 5m@? 3m@220 10m@100")
@@ -303,15 +281,16 @@ test "in an open ride, a gap still hides an effort that can't be still to come" 
 
 test "a rider who may have done it all isn't blamed for their timing" {
   // A long warm-up looks like a skipped effort, and the rest of the ride was never heard.
-  expect outcomes("4m@110 3s@? 6m@110 3m@220 2m@100", has_ended: false) == "+++????"
+  expect outcomes(three, "4m@110 3s@? 6m@110 3m@220 2m@100", has_ended: false) == "+++????"
 
   // The alignment drops the few seconds of a rest that come before a long pause.
   plan = "hard:1m@150 easy:1m@50 hard:1m@150 easy:2m@50"
-  expect marks(review_of(plan, ride("1m@300 7s@100 2m@0 53s@100 1m@300 1m@100 1m@?"))) == "+?+?"
+  expect outcomes(plan, "1m@300 7s@100 2m@0 53s@100 1m@300 1m@100 1m@?") == "+?+?"
 }
 
 test "a gap elsewhere doesn't excuse an effort that was seen to be short" {
-  expect outcomes("5m@110 90s@220 2m@100 3m@220 2m@100 3m@220 2m@100 5m@? 5m@100") == "+<+++++"
+  expect outcomes(three, "5m@110 90s@220 2m@100 3m@220 2m@100 3m@220 2m@100 5m@? 5m@100")
+    == "+<+++++"
 }
 
 const over_unders = "easy:5m@55 {"hard:2m@105 hard:2m@90 ".repeat(3)}easy:5m@50"
@@ -325,20 +304,18 @@ test "a reading lost in the warm-up doesn't hide a short effort" {
 
 test "nor does it hide the first effort, one that was barely begun, or one in an open ride" {
   warm_up = "1m@110 5s@? 235s@110"
-  expect marks(
-    review_of(over_unders, ride("{warm_up} 1m@210 2m@180 2m@210 2m@180 2m@210 2m@180 5m@100"))
-  ) == "+<++++++"
-  expect marks(
-    review_of(over_unders, ride("{warm_up} {five_efforts} 1m@180 5m@100"), has_ended: false)
-  ) == "++++++<+"
+  expect outcomes(over_unders, "{warm_up} 1m@210 2m@180 2m@210 2m@180 2m@210 2m@180 5m@100")
+    == "+<++++++"
+  expect outcomes(over_unders, "{warm_up} {five_efforts} 1m@180 5m@100", has_ended: false)
+    == "++++++<+"
 
   plan = "easy:5m@55 {"hard:2m@105 hard:2m@90 ".repeat(6)}easy:5m@50"
   script = "{warm_up} {"2m@210 2m@180 ".repeat(5)}2m@210 5m@100"
-  expect marks(review_of(plan, ride(script))) == "++++++++++++-+"
+  expect outcomes(plan, script) == "++++++++++++-+"
 }
 
 test "a gap beyond the efforts on either side doesn't hide a short one" {
-  expect outcomes("5m@110 1m@? 1m@220 2m@0 1m@220 2m@100 3m@220 5m@100") == "+<?<+++"
+  expect outcomes(three, "5m@110 1m@? 1m@220 2m@0 1m@220 2m@100 3m@220 5m@100") == "+<?<+++"
 }
 
 test "a gap that could be the rest of a short effort leaves it unknown" {
@@ -346,24 +323,22 @@ test "a gap that could be the rest of a short effort leaves it unknown" {
     == "++++++?+ {six_times} fade unknown"
 }
 
-const back_to_back = "easy:5m@50 hard:3m@110 hard:5m@105 easy:5m@50"
+test "of two efforts back to back, the first isn't blamed if a gap leaves room for both" {
+  (efforts, expected) = each(
+    // All of the first was heard, and lost readings could complete the second.
+    ("3m@210 2m@200 3m@?", "+???"),
+    ("3m@210 2m@200 150s@?", "+???"),
+    ("1m@210 10s@100 2m@210 2m@200 3m@?", "+???"),
 
-fn two_efforts(script: Str) -> Text {
-  marks(review_of(back_to_back, ride("5m@100 {script} 4m@100")))
-}
+    // There's no room for both.
+    ("3m@210 2m@200 149s@?", "+<??"),
+    ("2m@220 2m@210 5s@? 175s@210", "+<+<"),
 
-test two_efforts {
-  // All of the first was heard, and lost readings could complete the second.
-  "3m@210 2m@200 3m@?"                => "+???"
-  "3m@210 2m@200 150s@?"              => "+???"
-  "1m@210 10s@100 2m@210 2m@200 3m@?" => "+???"
-
-  // There's no room for both.
-  "3m@210 2m@200 149s@?"              => "+<??"
-  "2m@220 2m@210 5s@? 175s@210"       => "+<+<"
-
-  // A rest shows where the first one ended.
-  "2m@220 1m@100 2m@210 4m@?"         => "+<??"
+    // A rest shows where the first one ended.
+    ("2m@220 1m@100 2m@210 4m@?", "+<??"),
+  )
+  plan = "easy:5m@50 hard:3m@110 hard:5m@105 easy:5m@50"
+  expect outcomes(plan, "5m@100 {efforts} 4m@100") == expected
 }
 
 test "an effort isn't skipped if all that was heard of it could be given to the next" {
@@ -457,25 +432,24 @@ test "a rider who gives up keeps her numbers, unless her warm-up had room for th
 const ramp =
   "easy:5m@50 {[100, 106, 112, 118, 124, 130].map(step => "hard:1m@{step} ").join("")}easy:5m@50"
 
-// Gives the outcomes and the fade, for a ride of these steps between a warm-up and a cool-down.
-fn on_ramp(steps: Str) -> Text {
-  found = review_of(ramp, ride("5m@100 {steps} 5m@100"))
-  "{marks(found)} {fade.find(found).text()}"
-}
+test "a rider who leaves a ramp keeps her steps' numbers, if each lasted about its time" {
+  (steps, expected, expected_fade) = each(
+    // She's 4% over on each step, and never reaches the last.
+    ("1m@208 1m@220 1m@232 1m@244 1m@256", "++++++-+", "began interval=7"),
+    ("54s@208 66s@220 54s@232 66s@244 54s@256", "++++++-+", "began interval=7"),
+    ("66s@200 66s@212 66s@224 66s@236 66s@248", "++++++-+", "began interval=7"),
 
-test on_ramp {
-  // She's 4% over on each step, and never reaches the last.
-  "1m@208 1m@220 1m@232 1m@244 1m@256"              => "++++++-+ fade began interval=7"
-  "54s@208 66s@220 54s@232 66s@244 54s@256"         => "++++++-+ fade began interval=7"
-  "66s@200 66s@212 66s@224 66s@236 66s@248"         => "++++++-+ fade began interval=7"
+    // These last as long as five steps, but aren't five.
+    ("1m@200 30s@212 1m@224 1m@236 1m@248 1m@260", "++<+++++", "none"),
+    ("1m@200 30s@212 30s@224 1m@236 1m@248 1m@260", "+++-++++", "none"),
+    ("50s@200 50s@212 50s@224 50s@236 50s@248 50s@260", "+<<<<<<+", "began interval=2 at=5:50"),
 
-  // These last as long as five steps, but aren't five.
-  "1m@200 30s@212 1m@224 1m@236 1m@248 1m@260"      => "++<+++++ fade none"
-  "1m@200 30s@212 30s@224 1m@236 1m@248 1m@260"     => "+++-++++ fade none"
-  "50s@200 50s@212 50s@224 50s@236 50s@248 50s@260" => "+<<<<<<+ fade began interval=2 at=5:50"
-
-  // Jumping over a close step looks just like giving up.
-  "1m@200 1m@224 1m@236 1m@248 1m@260"              => "++++++-+ fade began interval=7"
+    // Jumping over a close step looks just like giving up.
+    ("1m@200 1m@224 1m@236 1m@248 1m@260", "++++++-+", "began interval=7"),
+  )
+  script = "5m@100 {steps} 5m@100"
+  expect outcomes(ramp, script) == expected
+  expect fade_line(ramp, script) == "fade {expected_fade}"
 }
 
 test "an effort keeps its number if it's within 10% of its target, and not if it's further" {
@@ -483,8 +457,8 @@ test "an effort keeps its number if it's within 10% of its target, and not if it
   expect summary(falling, "10m@120 4m@214 5m@100") == "++--+ 10:00-14:00 - fade began interval=4"
 
   steps = "easy:5m@50 hard:1m@100 hard:1m@115 hard:1m@130 easy:5m@50"
-  expect marks(review_of(steps, ride("5m@100 1m@200 1m@253 5m@100"))) == "+++-+"
-  expect marks(review_of(steps, ride("5m@100 1m@200 1m@{each(254, 260)} 5m@100"))) == "++-++"
+  expect outcomes(steps, "5m@100 1m@200 1m@253 5m@100") == "+++-+"
+  expect outcomes(steps, "5m@100 1m@200 1m@{each(254, 260)} 5m@100") == "++-++"
 }
 
 test "noise doesn't undo the numbers of a rider who gives up, or lose her a brief last effort" {
@@ -498,10 +472,10 @@ test "noise doesn't undo the numbers of a rider who gives up, or lose her a brie
 
 test "steps of 2% are told apart if they're held steady, and a wobble of a watt isn't a step" {
   close = "easy:5m@50 hard:2m@100 hard:2m@102 hard:2m@104 hard:2m@106 easy:5m@50"
-  expect marks(review_of(close, ride("5m@100 110s@217 130s@221 110s@225 5m@100"))) == "++++-+"
+  expect outcomes(close, "5m@100 110s@217 130s@221 110s@225 5m@100") == "++++-+"
 
   pair = "easy:5m@50 hard:10m@95 hard:10m@95 easy:5m@50"
-  expect marks(review_of(pair, ride("5m@100 {"5s@190 5s@191 ".repeat(111)}5m@100"))) == "++<+"
+  expect outcomes(pair, "5m@100 {"5s@190 5s@191 ".repeat(111)}5m@100") == "++<+"
 }
 
 test "a brisk step of the warm-up isn't the first effort of a rider who gives up" {
@@ -523,7 +497,7 @@ test "a rider who is weak in one effort, and then gives up, keeps what she did b
 test "a rider who gives up among over-unders fades from the first over that they left out" {
   expect summary(easy_unders, "5m@110 1m@210 1m@190 1m@210 5m@100")
     .ends_with("fade began interval=6")
-  expect marks(review_of(easy_unders, ride("5m@110 1m@210 1m@190 1m@210 5m@100"))) == "++++---+"
+  expect outcomes(easy_unders, "5m@110 1m@210 1m@190 1m@210 5m@100") == "++++---+"
 }
 
 test "every interval gets the verdict that it would get if the unders were planned hard" (
@@ -658,12 +632,11 @@ test "under way, a short effort is shortened even if the next follows with no re
 test "under way, a pause never makes an interval short" {
   plan = "hard:1m@150 easy:1m@50 hard:1m@150 easy:2m@50"
   first = each("1m@300", "80s@300", "2m@100 1m@300")
-  expect marks(review_of(plan, ride("{first} 7s@100 2m@0 53s@100 1m@300"), has_ended: false))
-    == "+++?"
+  expect outcomes(plan, "{first} 7s@100 2m@0 53s@100 1m@300", has_ended: false) == "+++?"
 
   // The same goes for efforts with no rest planned between them, and one that's taken anyway.
   script = "5m@110 2m@210 3m@100 105s@180 4m@0 15s@180 30s@210"
-  expect not marks(review_of(over_unders, ride(script), has_ended: false)).contains("<")
+  expect not outcomes(over_unders, script, has_ended: false).contains("<")
 
   // This would be two short efforts with a stop for a rest, if the ride had ended.
   expect so_far(three, "5m@110 1m@220 2m@0 1m@220") == "+?????? 5:00-9:00 - - fade unknown"
@@ -727,7 +700,7 @@ test "under way, an effort runs on through a pause, unless that's the stop that'
     ("200s@220 1m@0 3m@220", "++++???"),
     ("1m@220 1m@? 1m@220 1m@0 3m@220", "+?++???"),
   )
-  expect marks(review_of(plan, ride("5m@110 {script}"), has_ended: false)) == expected
+  expect outcomes(plan, "5m@110 {script}", has_ended: false) == expected
 }
 
 test "under way, noise and lost readings don't undo the order" {
