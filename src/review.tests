@@ -5,7 +5,7 @@ import ./rides { Watts }
 import ./riding {
   any_plan, jumbled_plan, lose_some, pause_some, random_blocks, random_ladder, random_ramp,
   ride_overlong, random_plan, review_of, ride, ride_anyhow, ride_at_leisure, roughen, starts_of,
-  today,
+  today, random_sets, ride_exactly, with_gaps,
 }
 import ./summaries { fade_line, marks, outcomes, summary }
 import ./units
@@ -717,34 +717,16 @@ test "under way, noise and lost readings don't undo the order" {
 
 // ## Generated rides
 
-// Returns a warm-up and some sets of repeats, and a ride that follows them exactly.
-fn random_session(edit rng: random.Rng) -> (Text, List<Watts?>) {
-  var plan = "easy:4m@55 ", script = "4m@110 "
-  for _ in 0..=rng.below(2) {
-    (work, rest) = (10 + 10 * rng.below(12), 10 + 10 * rng.below(12))
-    (hard, easy) = (90 + 10 * rng.below(8), 40 + 5 * rng.below(5))
-    count = 1 + rng.below(4)
-    plan.add("hard:{work}s@{hard} easy:{rest}s@{easy} ".repeat(count))
-    script.add("{work}s@{2 * hard} {rest}s@{2 * easy} ".repeat(count))
-  }
-
-  (plan, ride(script))
-}
-
 test "whatever is lost, a rider who did it all isn't said to have skipped or shortened anything" (
   seed: u64,
 ) {
   var rng = random.new(seed)
-  (plan, whole) = random_session(edit rng)
+  plan = random_sets(edit rng, 1 + rng.below(2), fewest: 1).join(" ")
+  whole = ride_exactly(plan).flat_map(part => part)
   expect review_of(plan, whole).findings.all(finding => finding.outcome is :completed)
 
-  var readings = whole
-  for _ in 0..rng.below(30) {
-    from = rng.below(readings.size)
-    length = 1 + rng.below([3, 20, 300][rng.below(3)])
-    for second in from..min(from + length, readings.size) { readings[second] = none }
-  }
-
+  gaps = rng.below(30)
+  var readings = with_gaps(edit rng, whole, gaps)
   has_ended = rng.below(2) == 0
   if not has_ended { readings.truncate(rng.below(readings.size + 1)) }
   for finding in review_of(plan, readings, has_ended).findings {
@@ -802,8 +784,7 @@ test "each effort is found where it was ridden, however brief and close to its n
   pair = "hard:{work}s@{low + step} {["easy", "hard"][rng.below(2)]}:{rest}s@{low} "
   plan = "easy:4m@45 {pair.repeat(1 + rng.below(6))}hard:{work}s@{low + step} easy:4m@40"
 
-  var parts = targets_of(plan, threshold)
-    .map(target => List<Watts?>.filled(target.interval.seconds, target.watts))
+  var parts = ride_exactly(plan, threshold)
   parts[parts.size - 1].truncate(rng.below(240))
   starts = starts_of(parts)
   found = review_of(plan, parts.flat_map(part => part), threshold: threshold)
@@ -820,8 +801,7 @@ test "a rider who keeps to the plan and then gives up has completed just what th
 ) {
   var rng = random.new(seed)
   for plan in [any_plan(edit rng), random_blocks(edit rng)] {
-    intervals = workout_of(plan).intervals
-    parts = intervals.map(interval => List<Watts?>.filled(interval.seconds, 2 * interval.percent))
+    parts = ride_exactly(plan)
     starts = starts_of(parts)
     seconds = rng.below(starts[parts.size])
     found = review_of(plan, parts.flat_map(part => part)[..seconds])
@@ -1087,7 +1067,7 @@ test "after a completed effort, a stop shows a skipped one just when pedaling th
   plan = random_plan(edit rng, sets)
   intervals = workout_of(plan).intervals
   if intervals.count(each => each.kind is :hard) < 3 { return }
-  var parts = intervals.map(each => List<Watts?>.filled(each.seconds, 2 * each.percent))
+  var parts = ride_exactly(plan)
 
   // The hard intervals are the odd ones. One between two others is left out, with the rest after
   // it. The rest before it takes their time exactly, or else any time up to twice that.

@@ -2,7 +2,7 @@
 import random
 import time { Date }
 import ./fitness { Setting, Threshold }
-import ./plans { workout_of }
+import ./plans { targets_of, workout_of }
 import ./review { Review }
 import ./rides { Recording, Watts }
 
@@ -50,15 +50,24 @@ pub fn review_of(
   review.review(workout_of(plan), history, today, Recording { readings, has_ended })
 }
 
-// Returns a warm-up, some sets of like efforts and a cool-down.
-pub fn random_plan(edit rng: random.Rng, sets: Size) -> Text {
+// Returns the words for a warm-up and some sets of like efforts, each with its rest. A set has from
+// `fewest` to four efforts.
+pub fn random_sets(edit rng: random.Rng, sets: Size, fewest: Size) -> List<Text> {
   var words: List<Text> = ["easy:4m@55"]
   for _ in 0..sets {
     (work, rest) = (10 + 10 * rng.below(18), 10 + 10 * rng.below(12))
     (hard, easy) = (90 + 10 * rng.below(8), 40 + 5 * rng.below(5))
-    for _ in 0..2 + rng.below(3) { words.extend(["hard:{work}s@{hard}", "easy:{rest}s@{easy}"]) }
+    for _ in 0..fewest + rng.below(5 - fewest) {
+      words.extend(["hard:{work}s@{hard}", "easy:{rest}s@{easy}"])
+    }
   }
 
+  words
+}
+
+// Returns a warm-up, some sets of at least two like efforts and a cool-down.
+pub fn random_plan(edit rng: random.Rng, sets: Size) -> Text {
+  var words = random_sets(edit rng, sets, fewest: 2)
   words[words.size - 1] = "easy:4m@50"
   words.join(" ")
 }
@@ -132,8 +141,13 @@ pub fn jumbled_plan(edit rng: random.Rng) -> Text {
   words.join(" ")
 }
 
-// Rides each interval in full and on target, and some easy ones for longer. Returns the readings of
-// each.
+// Rides each interval for just its time and at just its target. Returns the readings of each.
+pub fn ride_exactly(plan: Str, threshold: Threshold = 200) -> List<List<Watts?>> {
+  targets_of(plan, threshold)
+    .map(target => List<Watts?>.filled(target.interval.seconds, target.watts))
+}
+
+// Rides as `ride_exactly` does, but some easy intervals go on for longer.
 pub fn ride_at_leisure(edit rng: random.Rng, plan: Str) -> List<List<Watts?>> {
   var parts = List<List<Watts?>>()
   for interval in workout_of(plan).intervals {
@@ -144,7 +158,7 @@ pub fn ride_at_leisure(edit rng: random.Rng, plan: Str) -> List<List<Watts?>> {
   parts
 }
 
-// Does the same, but any interval may run on, for a moment or for several times its length.
+// Rides as `ride_exactly` does, but any interval may run on, for a moment or for many minutes.
 pub fn ride_overlong(edit rng: random.Rng, plan: Str) -> List<List<Watts?>> {
   var parts = List<List<Watts?>>()
   for interval in workout_of(plan).intervals {
@@ -174,8 +188,13 @@ pub fn starts_of(parts: [List<Watts?>]) -> List<Size> {
 
 // Loses at least one reading, in gaps of any length.
 pub fn lose_some(edit rng: random.Rng, take readings: List<Watts?>) -> List<Watts?> {
+  gaps = 1 + rng.below([1, 4, 30][rng.below(3)])
+  with_gaps(edit rng, readings, gaps)
+}
+
+pub fn with_gaps(edit rng: random.Rng, take readings: List<Watts?>, gaps: Size) -> List<Watts?> {
   var left = readings
-  for _ in 0..=rng.below([1, 4, 30][rng.below(3)]) {
+  for _ in 0..gaps {
     from = rng.below(left.size)
     length = 1 + rng.below([3, 20, 400, 400][rng.below(4)])
     for second in from..min(from + length, left.size) { left[second] = none }
