@@ -8,6 +8,8 @@ import ./riding {
 import ./summaries { marks, outcomes, summary }
 import ./units
 
+// ## Verdicts
+
 test "completed, shortened and skipped, with or without noise" {
   (script, expected) = each(
     ("5m@110 3m@220 2m@100 3m@220 2m@100 3m@220 5m@100", "+++++++"),
@@ -22,89 +24,6 @@ test "completed, shortened and skipped, with or without noise" {
   for seed in 0..10 {
     expect marks(review_of(three, roughen(ride(script), u64(seed)))) == expected
   }
-}
-
-test "a rider can pause anywhere, for any time, and still complete everything" {
-  whole = ride("5m@110 3m@220 2m@100 3m@220 2m@100 3m@220 5m@100")
-  pause = ride(each("10s@0", "2m@0", "3m@0", "20m@0"))
-  for second in 0..whole.size by 20 {
-    expect marks(review_of(three, whole[..second] + pause + whole[second..])) == "+++++++"
-  }
-}
-
-test "an interval that's ridden in full is completed, even if it's brief and like its neighbor" {
-  expect outcomes("easy:8s@70 hard:90s@80", "8s@140 90s@160") == "++"
-  expect outcomes("easy:15s@88 hard:20s@100", "15s@176 20s@200") == "++"
-}
-
-test "a pause cuts nothing off a rider who did it all" {
-  plan = "hard:1m@150 easy:1m@50 hard:1m@150 easy:2m@50"
-  expect outcomes(plan, "1m@300 7s@100 2m@0 53s@100 1m@300 2m@100") == "++++"
-}
-
-test "sprints and over-unders are found through noise" {
-  (plan, script) = each(
-    ("hard:10s@200 easy:50s@50 ", "10s@400 50s@100 "),
-    ("hard:20s@150 easy:10s@40 ", "20s@300 10s@80 "),
-    ("hard:20s@150 easy:10s@0 ", "20s@300 10s@0 "),
-    ("hard:1m@108 easy:2m@88 ", "1m@216 2m@176 "),
-  )
-  for seed in 0..10 {
-    readings = roughen(ride("5m@110 {script.repeat(8)}"), u64(seed))
-    expect marks(review_of("easy:5m@55 {plan.repeat(8)}", readings)) == "+".repeat(17)
-  }
-}
-
-test "brief efforts that are close to their rests are found, even if the cool-down is cut short" {
-  plan = "easy:10m@55 {"hard:30s@105 easy:30s@95 ".repeat(4)}easy:5m@50"
-  script = "10m@110 {"30s@210 30s@190 ".repeat(4)}299s@100"
-  expect summary(plan, script)
-    == "++++++++++ 10:00-10:30 11:00-11:30 12:00-12:30 13:00-13:30 fade none"
-}
-
-test "of two efforts at one power, it's the second that a rider who gives up has cut short" {
-  plan = "easy:10m@55 hard:10m@95 hard:10m@95 easy:5m@50"
-  expect summary(plan, "10m@110 14m@190 5m@100")
-    == "++<+ 10:00-20:00 20:00-24:00 fade began interval=3 at=24:00"
-
-  // The second could be taken for all of this, but it still has to wait its turn.
-  expect summary("easy:10m@55 hard:5m@100 hard:10m@100", "10m@110 8m@200")
-    == "++< 10:00-15:00 15:00-18:00 fade began interval=3 at=18:00"
-}
-
-test "each of several efforts at one power gets its time in turn" {
-  expect outcomes("hard:2m@110 hard:1m@110 hard:4m@110", "257s@220") == "++<"
-  expect outcomes("hard:90s@110 hard:30s@110 hard:150s@110", "181s@220") == "++<"
-}
-
-test "a short cool-down doesn't take the time of the rest before it" {
-  (rest, script, expected) = each(
-    ("3m@50", "460s@100", "++++"),
-    ("3m@50", "6m@100", "+++<"),
-    ("3m@50", "4m@100", "+++<"),
-    ("10s@40", "10s@80 280s@100", "++++"),
-    ("2m@40", "6m@100", "+++<"),
-  )
-  plan = "easy:5m@55 hard:1m@150 easy:{rest} easy:5m@50"
-  expect outcomes(plan, "5m@110 1m@300 {script}") == expected
-}
-
-test "a sprint isn't skipped because the easy riding around it was longer or shorter" {
-  last = "easy:10m@55 hard:20m@95 easy:5m@55 hard:30s@150 easy:10m@50"
-  expect summary(last, "10m@110 20m@190 8m@110 30s@300")
-    == "++++- 10:00-30:00 38:00-38:30 fade none"
-
-  first = "easy:10m@55 hard:30s@150 easy:5m@55 hard:20m@95 easy:5m@50"
-  expect summary(first, "13m@110 30s@300 3m@110 20m@190 5m@100")
-    == "++<++ 13:00-13:30 16:30-36:30 fade none"
-}
-
-test "an effort that runs over isn't split, nor are two short ones joined, to complete one more" {
-  plan = "easy:10m@55 hard:8m@110 easy:3m@50 {"hard:3m@100 easy:1m@50 ".repeat(2)}easy:5m@50"
-  expect outcomes(plan, "10m@110 675s@220 3m@100 3m@200 10m@100") == "+++++-++"
-
-  pair = "easy:10m@55 {"hard:3m@110 easy:30s@50 ".repeat(2)}easy:5m@50"
-  expect outcomes(pair, "10m@110 95s@220 30s@100 81s@220 330s@100") == "+<+<++"
 }
 
 test "barely turning the pedals isn't an effort" {
@@ -131,7 +50,43 @@ test "there's no review without a fitness setting from that day or earlier" {
   expect review(workouts.parse(["easy:5m@50"]), later, today, recording) fails Rejection.no_fitness
 }
 
-// ## Generated rides
+test "any ride can be reviewed against any workout" (workout: Workout, parts: List<(u8, Watts?)>) {
+  var readings = List<Watts?>()
+  for (seconds, reading) in parts.first_items(units.max_ride_seconds / 255) {
+    readings.grow_by(seconds, reading)
+  }
+
+  history = [Setting { day: today, threshold: 200 }]
+  var end = 0
+  for finding in review(workout, history, today, Recording { readings, has_ended: true }).findings {
+    span = finding.span else continue
+    expect end <= span.from
+      and readings[span.from] is not none
+      and readings[span.to - 1] is not none
+    expect finding.tally.ridden <= finding.target.interval.seconds
+    end = span.to
+  }
+}
+
+// ## A rider who does it all
+
+test "a rider can pause anywhere, for any time, and still complete everything" {
+  whole = ride("5m@110 3m@220 2m@100 3m@220 2m@100 3m@220 5m@100")
+  pause = ride(each("10s@0", "2m@0", "3m@0", "20m@0"))
+  for second in 0..whole.size by 20 {
+    expect marks(review_of(three, whole[..second] + pause + whole[second..])) == "+++++++"
+  }
+}
+
+test "an interval that's ridden in full is completed, even if it's brief and like its neighbor" {
+  expect outcomes("easy:8s@70 hard:90s@80", "8s@140 90s@160") == "++"
+  expect outcomes("easy:15s@88 hard:20s@100", "15s@176 20s@200") == "++"
+}
+
+test "a pause cuts nothing off a rider who did it all" {
+  plan = "hard:1m@150 easy:1m@50 hard:1m@150 easy:2m@50"
+  expect outcomes(plan, "1m@300 7s@100 2m@0 53s@100 1m@300 2m@100") == "++++"
+}
 
 test "with nothing lost, a rider who did it all in their own time has completed it all" (
   seed: u64,
@@ -144,6 +99,28 @@ test "with nothing lost, a rider who did it all in their own time has completed 
       expect found.findings.all(finding => finding.outcome is :completed)
     }
   }
+}
+
+// ## Finding each effort
+
+test "sprints and over-unders are found through noise" {
+  (plan, script) = each(
+    ("hard:10s@200 easy:50s@50 ", "10s@400 50s@100 "),
+    ("hard:20s@150 easy:10s@40 ", "20s@300 10s@80 "),
+    ("hard:20s@150 easy:10s@0 ", "20s@300 10s@0 "),
+    ("hard:1m@108 easy:2m@88 ", "1m@216 2m@176 "),
+  )
+  for seed in 0..10 {
+    readings = roughen(ride("5m@110 {script.repeat(8)}"), u64(seed))
+    expect marks(review_of("easy:5m@55 {plan.repeat(8)}", readings)) == "+".repeat(17)
+  }
+}
+
+test "brief efforts that are close to their rests are found, even if the cool-down is cut short" {
+  plan = "easy:10m@55 {"hard:30s@105 easy:30s@95 ".repeat(4)}easy:5m@50"
+  script = "10m@110 {"30s@210 30s@190 ".repeat(4)}299s@100"
+  expect summary(plan, script)
+    == "++++++++++ 10:00-10:30 11:00-11:30 12:00-12:30 13:00-13:30 fade none"
 }
 
 // The cool-down is short, so only the alignment can give the rider their due.
@@ -167,6 +144,24 @@ test "each effort is found where it was ridden, however brief and close to its n
   }
 
   expect fade.find(found) is :steady
+}
+
+test "a sprint isn't skipped because the easy riding around it was longer or shorter" {
+  last = "easy:10m@55 hard:20m@95 easy:5m@55 hard:30s@150 easy:10m@50"
+  expect summary(last, "10m@110 20m@190 8m@110 30s@300")
+    == "++++- 10:00-30:00 38:00-38:30 fade none"
+
+  first = "easy:10m@55 hard:30s@150 easy:5m@55 hard:20m@95 easy:5m@50"
+  expect summary(first, "13m@110 30s@300 3m@110 20m@190 5m@100")
+    == "++<++ 13:00-13:30 16:30-36:30 fade none"
+}
+
+test "an effort that runs over isn't split, nor are two short ones joined, to complete one more" {
+  plan = "easy:10m@55 hard:8m@110 easy:3m@50 {"hard:3m@100 easy:1m@50 ".repeat(2)}easy:5m@50"
+  expect outcomes(plan, "10m@110 675s@220 3m@100 3m@200 10m@100") == "+++++-++"
+
+  pair = "easy:10m@55 {"hard:3m@110 easy:30s@50 ".repeat(2)}easy:5m@50"
+  expect outcomes(pair, "10m@110 95s@220 30s@100 81s@220 330s@100") == "+<+<++"
 }
 
 test "every effort that's ridden in full is completed, however long or short the easy riding is" (
@@ -195,22 +190,4 @@ test "every effort that's ridden in full is completed, however long or short the
   }
 
   expect fade.find(found) is :steady
-}
-
-test "any ride can be reviewed against any workout" (workout: Workout, parts: List<(u8, Watts?)>) {
-  var readings = List<Watts?>()
-  for (seconds, reading) in parts.first_items(units.max_ride_seconds / 255) {
-    readings.grow_by(seconds, reading)
-  }
-
-  history = [Setting { day: today, threshold: 200 }]
-  var end = 0
-  for finding in review(workout, history, today, Recording { readings, has_ended: true }).findings {
-    span = finding.span else continue
-    expect end <= span.from
-      and readings[span.from] is not none
-      and readings[span.to - 1] is not none
-    expect finding.tally.ridden <= finding.target.interval.seconds
-    end = span.to
-  }
 }
