@@ -1,6 +1,6 @@
 import random
 import ./fade
-import ./plans { targets_of }
+import ./plans { ramp, targets_of }
 import ./riding {
   any_plan, random_blocks, random_ladder, random_plan, random_ramp, review_of, ride, ride_exactly,
   roughen, starts_of,
@@ -19,9 +19,6 @@ test "a rider who gives up keeps her numbers, unless her warm-up had room for th
   )
   expect summary(rising, "{script} 5m@100") == expected
 }
-
-const ramp =
-  "easy:5m@50 {[100, 106, 112, 118, 124, 130].map(step => "hard:1m@{step} ").join("")}easy:5m@50"
 
 test "a rider who leaves a ramp keeps her steps' numbers, if each lasted about its time" {
   (steps, expected, expected_fade) = each(

@@ -10,6 +10,9 @@ pub const four = "easy:5m@55 {"hard:3m@110 easy:2m@50 ".repeat(3)}hard:3m@110 ea
 
 pub const sprints = "easy:10m@55 {"hard:30s@130 easy:30s@50 ".repeat(3)}hard:30s@130 easy:5m@50"
 
+pub const ramp =
+  "easy:5m@50 {[100, 106, 112, 118, 124, 130].map(step => "hard:1m@{step} ").join("")}easy:5m@50"
+
 pub const easy_unders = "easy:5m@55 {"hard:1m@105 easy:1m@95 ".repeat(3)}easy:5m@50"
 
 pub const over_unders = "easy:5m@55 {"hard:2m@105 hard:2m@90 ".repeat(3)}easy:5m@50"

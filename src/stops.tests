@@ -3,8 +3,8 @@ import ./fade
 import ./plans { targets_of, three, workout_of }
 import ./review { Outcome, Review }
 import ./rides { Watts }
-import ./riding { random_ladder, random_plan, review_of, ride_exactly, starts_of }
-import ./summaries { summary }
+import ./riding { random_ladder, random_plan, review_of, ride, ride_exactly, starts_of }
+import ./summaries { printed_marks, summary }
 
 // ## Parting two efforts
 
@@ -36,6 +36,12 @@ test "it's a pause too if a later spell would overrun its effort" {
     == "++--+ 5:00-10:00 - fade began interval=4"
   expect summary(long_then_short, "5m@110 2m@220 90s@0 70s@220 5m@100")
     == "+<--+ 5:00-9:40 - fade began interval=2 at=9:40"
+}
+
+test "but an overrun doesn't matter if every effort was attempted with just its planned rest" {
+  rest = each("2m@0", "2m@100")
+  found = review_of(three, ride("5m@110 90s@220 {rest} 90s@220 {rest} 210s@220 5m@100"))
+  expect printed_marks(found) == "+<+<+++" and fade.find(found) == :steady
 }
 
 test "a brief effort before a stop isn't lost to the long one after it" {

@@ -1,11 +1,17 @@
 // Boils a review down to a short text that a test can compare.
 import ./fade
+import ./rests
 import ./review { Outcome, Review }
 import ./riding { review_of, ride }
 
 // Writes + for completed, < for shortened, - for skipped and ? for unknown.
 pub fn marks(found: Review) -> Text {
   found.findings.map(finding => mark(finding.outcome)).join("")
+}
+
+// These are the report's verdicts, in which a rest may go by the clock.
+pub fn printed_marks(found: Review) -> Text {
+  List.filled_by(found.findings.size, at => mark(rests.judge(found, at).outcome)).join("")
 }
 
 table mark(outcome: Outcome) -> Str {
