@@ -13,7 +13,6 @@ from run import MOST_LOGGED_RIDES, Coach, long_log, start_server
 server = start_server()
 try:
     coach = Coach(timeout=1800)
-    coach.ask("WORKOUT long " + "hard:144s@110 easy:144s@50 " * 100)
     long_log(coach, MOST_LOGGED_RIDES)
 finally:
     server.kill()

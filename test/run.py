@@ -21,6 +21,11 @@ MOST_RIDES = 20_000
 MOST_RIDERS = 10_000
 MOST_LOGGED_RIDES = 500
 SEASON = "2027-01-01 2027-04-02"  # 92 days.
+WORKOUTS = {
+    "short": "easy:5m@50 hard:5m@110",
+    "long": "hard:144s@110 easy:144s@50 " * 100,
+    "ramp": " ".join(f"hard:144s@{200 + step}" for step in range(200)),
+}
 
 
 def start_server():
@@ -46,6 +51,8 @@ class Coach:
         return [self.stream.readline().rstrip("\n") for _ in range(int(count))]
 
     def add_rider(self, name, workout):
+        """Saves one of WORKOUTS, and assigns it to a new rider. Returns their bike's key."""
+        self.ask(f"WORKOUT {workout} {WORKOUTS[workout]}")
         [key] = self.ask(f"RIDER {name}")
         self.ask(f"FITNESS {name} {DAY} 200")
         self.ask(f"ASSIGN {name} {DAY} {workout}")
@@ -85,7 +92,7 @@ def send_all(key, bodies, expected=b"OK\n"):
                 pass
 
 
-def in_batches(readings, size):
+def in_batches(readings, size=240):
     batches = [(first, readings[first:first + size]) for first in range(0, len(readings), size)]
     random.shuffle(batches)
     return batches
@@ -102,67 +109,102 @@ def timed(label, work):
     return result
 
 
-def longest_rides(coach):
-    coach.ask("WORKOUT long " + "hard:144s@110 easy:144s@50 " * 100)
+def lap(seconds=144, watts=220, rest=144, rest_watts=100):
+    """Returns the readings of one effort and its rest. The defaults keep to the workout `long`."""
+    return [watts] * seconds + [rest_watts] * rest
 
-    readings = [round(w * random.uniform(0.9, 1.1)) for w in ([220] * 144 + [100] * 144) * 100]
-    send_ride("ann", coach.add_rider("ann", "long"), in_batches(readings, 240), LONGEST_RIDE)
-    report = timed("longest report", lambda: coach.ask(f"REPORT ann {START}"))
+
+def with_noise(readings):
+    return [round(watts * random.uniform(0.9, 1.1)) for watts in readings]
+
+
+def with_last_effort_halved():
+    return lap() * 99 + lap(seconds=72, rest=216)
+
+
+def with_gap(readings, first, seconds):
+    """Returns batches that leave out these seconds. `first` has to be a multiple of `seconds`."""
+    return [batch for batch in in_batches(readings, seconds) if batch[0] != first]
+
+
+def report_on(coach, rider, batches, workout="long", has_ended=True):
+    """Adds a rider, sends their ride, and returns its report."""
+    send_ride(rider, coach.add_rider(rider, workout), batches, LONGEST_RIDE if has_ended else None)
+    return timed(f"REPORT {rider}", lambda: coach.ask(f"REPORT {rider} {START}"))
+
+
+def whole_ride(coach):
+    report = report_on(coach, "whole", in_batches(with_noise(lap() * 100)))
     assert outcomes(report) == ["completed"] * 200 and report[-1] == "fade none", report
 
-    # Losing every other reading makes as many stretches as there can be.
-    halves = [(second, [readings[second]]) for second in range(0, LONGEST_RIDE, 2)]
-    send_ride("bo", coach.add_rider("bo", "long"), halves, LONGEST_RIDE)
-    assert len(coach.ask(f"STRETCHES bo {START}")) == LONGEST_RIDE
-    report = timed("most broken report", lambda: coach.ask(f"REPORT bo {START}"))
-    assert outcomes(report) == ["unknown"] * 200 and report[-1] == "fade unknown", report
 
-    # A hidden effort, a skipped one and a fade make the server align the ride three times.
-    tiring = [220] * 144 + [100] * 144
-    tiring = tiring * 98 + [180] * 144 + [100] * 432
-    heard = [batch for batch in in_batches(tiring, 144) if batch[0] != 10 * 288]
-    send_ride("cy", coach.add_rider("cy", "long"), heard, LONGEST_RIDE)
-    report = timed("report with a gap and a fade", lambda: coach.ask(f"REPORT cy {START}"))
+def most_broken_ride(coach):
+    """Losing every other reading makes as many stretches as there can be."""
+    readings = with_noise(lap() * 100)
+    halves = [(second, [readings[second]]) for second in range(0, LONGEST_RIDE, 2)]
+    report = report_on(coach, "most-broken", halves)
+    assert outcomes(report) == ["unknown"] * 200 and report[-1] == "fade unknown", report
+    assert len(coach.ask(f"STRETCHES most-broken {START}")) == LONGEST_RIDE
+
+
+def ride_with_gap_and_fade(coach):
+    """A hidden effort, a skipped one and a fade make the server align the ride three times."""
+    readings = lap() * 98 + lap(watts=180, rest=432)
+    report = report_on(coach, "gap-and-fade", with_gap(readings, first=10 * 288, seconds=144))
     assert outcomes(report)[20] == "unknown" and outcomes(report)[198] == "skipped", report
     assert report[-1] == "fade began interval=197 at=470:24", report
 
-    # An open ride is aligned more often, and more again if it has both a gap and a fade.
-    send_ride("di", coach.add_rider("di", "long"), in_batches(readings[:-432], 240), None)
-    report = timed("longest open report", lambda: coach.ask(f"REPORT di {START}"))
+
+def open_ride(coach):
+    """An open ride is aligned more often than an ended one."""
+    readings = with_noise(lap() * 98 + lap(rest=0))
+    report = report_on(coach, "open", in_batches(readings), has_ended=False)
     assert outcomes(report) == ["completed"] * 197 + ["unknown"] * 3, report
 
-    tiring = ([220] * 144 + [100] * 144) * 99 + [220] * 72 + [100] * 216
-    heard = [(second, tiring[second:second + 48]) for second in range(0, LONGEST_RIDE, 48) if second != 192]
-    send_ride("ed", coach.add_rider("ed", "long"), heard, None)
-    report = timed("open report with a gap and a fade", lambda: coach.ask(f"REPORT ed {START}"))
+
+def open_ride_with_gap_and_fade(coach):
+    heard = with_gap(with_last_effort_halved(), first=192, seconds=48)
+    report = report_on(coach, "open-gap-and-fade", heard, has_ended=False)
     assert outcomes(report)[198] == "shortened", report
     assert report[-1] == "fade began interval=199 at=476:24", report
 
-    # Every rest goes by the clock. The last easy interval is the cool-down, which doesn't.
-    stopping = ([220] * 144 + [0] * 144) * 100
-    send_ride("eve", coach.add_rider("eve", "long"), in_batches(stopping, 240), LONGEST_RIDE)
-    report = timed("report with every rest a stop", lambda: coach.ask(f"REPORT eve {START}"))
+
+def ride_with_every_rest_a_stop(coach):
+    """Every rest goes by the clock. The last easy interval is the cool-down, which doesn't."""
+    report = report_on(coach, "every-rest-a-stop", in_batches(lap(rest_watts=0) * 100))
     assert outcomes(report) == ["completed"] * 199 + ["skipped"], report
     assert sum(line.endswith(" rested=2:24") for line in report) == 99, report
 
-    # Stops that part efforts, or that show a skipped one, make the server align the ride again.
-    halved = ([220] * 72 + [0] * 144) * 50 + [220] * 144 + [0] * 432 + ([220] * 72 + [0] * 144) * 48
-    halved += [0] * (LONGEST_RIDE - len(halved))
-    send_ride("fay", coach.add_rider("fay", "long"), in_batches(halved, 240), LONGEST_RIDE)
-    report = timed("report with stops and short efforts", lambda: coach.ask(f"REPORT fay {START}"))
+
+def ride_with_stops_and_short_efforts(coach):
+    """Stops that part efforts, or that show a skipped one, make the server align the ride again."""
+    halved = lap(seconds=72, rest_watts=0)
+    readings = halved * 50 + lap(rest=432, rest_watts=0) + halved * 48
+    readings += [0] * (LONGEST_RIDE - len(readings))
+    report = report_on(coach, "stops-and-short-efforts", in_batches(readings))
     expected = ["shortened"] * 50 + ["completed", "skipped"] + ["shortened"] * 48
     assert outcomes(report)[::2] == expected and report[-1] == "fade began interval=103", report
 
-    # Each step is ridden at the next one's target, and the last is never begun.
-    coach.ask("WORKOUT ramp " + " ".join(f"hard:144s@{200 + step}" for step in range(200)))
-    climb = [402 + 2 * (second // 144) for second in range(199 * 144)] + [100] * 144
-    send_ride("gil", coach.add_rider("gil", "ramp"), in_batches(climb, 240), LONGEST_RIDE)
-    report = timed("report on the longest ramp", lambda: coach.ask(f"REPORT gil {START}"))
+
+def ramp_given_up(coach):
+    """Each step is ridden at the next one's target, and the last is never begun."""
+    readings = [402 + 2 * (second // 144) for second in range(199 * 144)] + [100] * 144
+    report = report_on(coach, "ramp-given-up", in_batches(readings), workout="ramp")
     assert outcomes(report) == ["completed"] * 199 + ["skipped"], report
 
 
+def longest_rides(coach):
+    whole_ride(coach)
+    most_broken_ride(coach)
+    ride_with_gap_and_fade(coach)
+    open_ride(coach)
+    open_ride_with_gap_and_fade(coach)
+    ride_with_every_rest_a_stop(coach)
+    ride_with_stops_and_short_efforts(coach)
+    ramp_given_up(coach)
+
+
 def many_bikes(coach):
-    coach.ask("WORKOUT short easy:5m@50 hard:5m@110")
     keys = {f"rider-{n}": coach.add_rider(f"rider-{n}", "short") for n in range(100)}
     batches = in_batches([100] * 300 + [220] * 300, 5)
     with ThreadPoolExecutor(len(keys)) as pool:
@@ -207,10 +249,9 @@ def ask_while_riding(coach, line, key):
 def long_log(coach, long_rides):
     """Gives Gus 500 rides, of which the first few take longest to review. Returns his key and total."""
     key = coach.add_rider("gus", "long")
-    tiring = ([220] * 144 + [100] * 144) * 99 + [220] * 72 + [100] * 216
 
     # The gap takes a third of each of two efforts, and the last effort is short.
-    heard = [batch for batch in in_batches(tiring, 240) if batch[0] != 2400]
+    heard = with_gap(with_last_effort_halved(), first=2400, seconds=240)
     for n in range(long_rides):
         send_ride("gus", key, heard, LONGEST_RIDE, nth_start(n))
     send_all(key, [f"gus {nth_start(n)} POWER 0 100" for n in range(long_rides, MOST_LOGGED_RIDES)])
