@@ -1,5 +1,5 @@
 // Divides a ride into stretches of steady effort, pauses and lost readings.
-import ./levels { Step }
+import ./smoothing { Step }
 import ./rides { Watts }
 import ./units { clock_text }
 
@@ -58,7 +58,7 @@ pub table as_read(reading: Watts?) -> Effort {
 fn smooth_pedaling(readings: [Watts?], expected: [Step]) -> List<Watts> {
   var smoothed = List<Watts>.filled(readings.size, 0)
   for spell in spells_of_pedaling(readings) {
-    means = levels.smooth(spell.map(((_, watts)) => watts), expected)
+    means = smoothing.smooth(spell.map(((_, watts)) => watts), expected)
     for at, (second, _) in spell { smoothed[second] = means[at] }
   }
 

@@ -1,9 +1,9 @@
-import ./levels { Level }
+import ./smoothing { Plateau }
 import ./riding { ride, roughen }
 
 const close_step = Step {
-  before: Level { watts: 210, seconds: 30 },
-  after: Level { watts: 190, seconds: 30 },
+  before: Plateau { watts: 210, seconds: 30 },
+  after: Plateau { watts: 190, seconds: 30 },
 }
 
 fn describe(script: Str) -> Text {

@@ -1,6 +1,6 @@
 // Turns a workout into watts for one rider, and says which efforts count toward each interval.
 import ./fitness { Threshold, target_watts }
-import ./levels { Level, Step }
+import ./smoothing { Plateau, Step }
 import ./stretches { Effort }
 import ./workouts { Interval, Kind, Workout }
 
@@ -126,13 +126,13 @@ pub fn steps(plan: [Target]) -> List<Step> {
   var found = List<Step>()
   for at in 1..plan.size {
     if plan[at - 1].interval.kind is :easy and plan[at].interval.kind is :easy { continue }
-    found.push(Step { before: plan[at - 1].level(), after: plan[at].level() })
+    found.push(Step { before: plan[at - 1].plateau(), after: plan[at].plateau() })
   }
 
   found
 }
 
-fn Target.level(self) -> Level { Level { watts: @watts, seconds: @interval.seconds } }
+fn Target.plateau(self) -> Plateau { Plateau { watts: @watts, seconds: @interval.seconds } }
 
 // A band stops halfway to the neighboring intervals of the other kind. So even if an easy interval
 // is nearly as hard as an effort, riding one doesn't count as the other.

@@ -8,10 +8,11 @@ const max_piece = 300
 // At 150 W, that's about a step of 8 W that's held for a minute, or of 20 W for ten seconds.
 const usual_cut_cost = 0.1
 
-pub data Level { watts: Size, seconds: Size }
+// A level, and how long it's expected to be held.
+pub data Plateau { watts: Size, seconds: Size }
 
 // A change from one level to another, which the readings are expected to have.
-pub data Step { before: Level, after: Level }
+pub data Step { before: Plateau, after: Plateau }
 
 // Readings `from..to`, which add up to `total`.
 data Piece { from: Size, to: Size, total: Int }
