@@ -2,7 +2,7 @@
 // and the ride's seconds. A stretch may be shared out, since two easy intervals in a row look like
 // one.
 import ./scoring { Sheet }
-import ./stretches { Effort, Span }
+import ./stretches { Level, Span }
 import ./targets { Target }
 
 // This outweighs all the points that easy intervals can earn.
@@ -27,42 +27,42 @@ pub spec fn in_order(spans: [Span?]) -> Bool {
 }
 
 // Returns a span for each interval, or none if it wasn't seen. A span begins and ends with seconds
-// that were on target, and may have pauses, lost readings and other efforts between them.
-pub fn align(plan: [Target], efforts: [Effort]) -> List<Span?> {
+// that were on target, and may have pauses, lost readings and other riding between them.
+pub fn align(plan: [Target], levels: [Level]) -> List<Span?> {
   claim result.size == plan.size and in_order(result)
   claim every found in result {
-    if found is some(span) { span.to <= efforts.size }
+    if found is some(span) { span.to <= levels.size }
   }
 
-  search(plan, efforts, (scores, at) => add_interval(edit scores, plan, at, efforts))
+  search(plan, levels, (scores, at) => add_interval(edit scores, plan, at, levels))
 }
 
 // Does the same for an ended ride. Points can be won at the cost of an effort that was ridden in
 // full. So if one is missing, two other alignments get the chance to complete more.
-pub fn align_ended(plan: [Target], efforts: [Effort]) -> List<Span?> {
+pub fn align_ended(plan: [Target], levels: [Level]) -> List<Span?> {
   claim result.size == plan.size and in_order(result)
 
-  var best = align(plan, efforts)
+  var best = align(plan, levels)
   if missing(plan, best, plan.size) == 0 { return best }
 
   // An effort that was given up at once is no attempt, but its seconds can draw the others on.
-  last = stretches.divide(efforts).last()?.span else return best
+  last = stretches.divide(levels).last()?.span else return best
   may_be_false_start = last.to - last.from < targets.longest_attempt
   if may_be_false_start {
-    without = align(plan, efforts[..last.from])
-    if (completed(plan, efforts, without), -passed_over(plan, without))
-        > (completed(plan, efforts, best), -passed_over(plan, best)) {
+    without = align(plan, levels[..last.from])
+    if (completed(plan, levels, without), -passed_over(plan, without))
+        > (completed(plan, levels, best), -passed_over(plan, best)) {
       best = without
     }
   }
 
   // Easy riding that's out of place can be worth more than a sprint in its way. But timing mustn't
   // give way just to split an effort that ran over, or to find a sprint in a false start.
-  untimed = align_untimed(plan, efforts)
-  is_better = completed(plan, efforts, untimed) > completed(plan, efforts, best)
-    and bouts(plan, efforts, untimed) > bouts(plan, efforts, best)
+  untimed = align_untimed(plan, levels)
+  is_better = completed(plan, levels, untimed) > completed(plan, levels, best)
+    and bouts(plan, levels, untimed) > bouts(plan, levels, best)
     and not (may_be_false_start and passed_over(plan, untimed) > passed_over(plan, best))
-  if is_better { fit_rests(plan, efforts, untimed) } else { best }
+  if is_better { fit_rests(plan, levels, untimed) } else { best }
 }
 
 // Counts the efforts among the first `count` intervals that weren't matched.
@@ -81,13 +81,13 @@ fn passed_over(plan: [Target], spans: [Span?]) -> Size {
 }
 
 // Counts the efforts that were matched, apart from those that run on from the one before.
-fn bouts(plan: [Target], efforts: [Effort], spans: [Span?]) -> Size {
+fn bouts(plan: [Target], levels: [Level], spans: [Span?]) -> Size {
   var count = 0, last_end: Size? = none
   for at, target in plan {
     if target.interval.kind is :easy { continue }
     span = spans[at] else continue
-    runs_on = last_end is some(end)
-      and efforts[end..span.from].all(effort => target.fit(effort) is :on_target)
+    runs_on =
+      last_end is some(end) and levels[end..span.from].all(level => target.fit(level) is :on_target)
     if not runs_on { count += 1 }
     last_end = span.to
   }
@@ -95,11 +95,11 @@ fn bouts(plan: [Target], efforts: [Effort], spans: [Span?]) -> Size {
   count
 }
 
-pub fn completed(plan: [Target], efforts: [Effort], spans: [Span?]) -> Size {
+pub fn completed(plan: [Target], levels: [Level], spans: [Span?]) -> Size {
   var count = 0
   for at, target in plan {
     if target.interval.kind is :hard and spans[at] is some(span) {
-      if time_on_target(target, efforts, span) >= target.seconds_to_complete() { count += 1 }
+      if time_on_target(target, levels, span) >= target.seconds_to_complete() { count += 1 }
     }
   }
 
@@ -107,8 +107,8 @@ pub fn completed(plan: [Target], efforts: [Effort], spans: [Span?]) -> Size {
 }
 
 // Counts the efforts that were matched, but not for long enough.
-pub fn cut_short(plan: [Target], efforts: [Effort], spans: [Span?]) -> Size {
-  effort_spans(plan, spans).count(span => span is not none) - completed(plan, efforts, spans)
+pub fn cut_short(plan: [Target], levels: [Level], spans: [Span?]) -> Size {
+  effort_spans(plan, spans).count(span => span is not none) - completed(plan, levels, spans)
 }
 
 // Returns the spans, with none for each easy interval.
@@ -121,9 +121,9 @@ pub fn effort_spans(plan: [Target], spans: [Span?]) -> List<Span?> {
 }
 
 // Keeps each effort where it is, and aligns the easy intervals around them.
-pub fn fit_rests(plan: [Target], efforts: [Effort], spans: [Span?]) -> List<Span?> {
-  search(plan, efforts, (scores, at) => {
-    if plan[at].interval.kind is :easy { return add_interval(edit scores, plan, at, efforts) }
+pub fn fit_rests(plan: [Target], levels: [Level], spans: [Span?]) -> List<Span?> {
+  search(plan, levels, (scores, at) => {
+    if plan[at].interval.kind is :easy { return add_interval(edit scores, plan, at, levels) }
     var places = List<Place>()
     if spans[at] is some(span) { places.push(Place { span, points: kept_points }) }
     add_places(edit scores, places)
@@ -132,13 +132,13 @@ pub fn fit_rests(plan: [Target], efforts: [Effort], spans: [Span?]) -> List<Span
 
 // Does the same for an open ride. A long rest could pass there for later rests or the cool-down,
 // and be worth more than the efforts that this displaces. So timing gives way if it leaves any out.
-pub fn align_open(plan: [Target], efforts: [Effort]) -> List<Span?> {
-  timed = align(plan, efforts)
+pub fn align_open(plan: [Target], levels: [Level]) -> List<Span?> {
+  timed = align(plan, levels)
   if not timed.has(none) { return timed }
-  untimed = align_untimed(plan, efforts)
-  (without_timing, with_timing) = (merit(plan, efforts, untimed), merit(plan, efforts, timed))
+  untimed = align_untimed(plan, levels)
+  (without_timing, with_timing) = (merit(plan, levels, untimed), merit(plan, levels, timed))
   is_better = if without_timing == with_timing {
-    completed(plan, efforts, untimed) > completed(plan, efforts, timed)
+    completed(plan, levels, untimed) > completed(plan, levels, timed)
       and passed_over(plan, untimed) <= passed_over(plan, timed)
   } else {
     without_timing > with_timing
@@ -149,14 +149,14 @@ pub fn align_open(plan: [Target], efforts: [Effort]) -> List<Span?> {
 
 // Ranks an alignment by the seconds of hard work that it matches, and then by how little it borrows
 // of riding that's nearer to an easy target, such as a brisk warm-up.
-fn merit(plan: [Target], efforts: [Effort], spans: [Span?]) -> (Int, Int) {
+fn merit(plan: [Target], levels: [Level], spans: [Span?]) -> (Int, Int) {
   var work = 0, borrowed = 0
   for at, target in plan {
     if target.interval.kind is :hard and spans[at] is some(span) {
       distinctive = Target { ..target, band: scoring.distinctive_band(plan, at) }
-      seconds = time_on_target(distinctive, efforts, span)
+      seconds = time_on_target(distinctive, levels, span)
       work += seconds
-      borrowed += time_on_target(target, efforts, span) - seconds
+      borrowed += time_on_target(target, levels, span) - seconds
     }
   }
 
@@ -164,7 +164,7 @@ fn merit(plan: [Target], efforts: [Effort], spans: [Span?]) -> (Int, Int) {
 }
 
 // A rest only counts for long enough to part two efforts, unless it could be taken for one.
-fn align_untimed(plan: [Target], efforts: [Effort]) -> List<Span?> {
+fn align_untimed(plan: [Target], levels: [Level]) -> List<Span?> {
   hard = plan.filter(target => target.interval.kind is :hard)
   cool_down = scoring.cool_down_start(plan)
   var brief = copy plan
@@ -174,29 +174,29 @@ fn align_untimed(plan: [Target], efforts: [Effort]) -> List<Span?> {
     brief[at].interval.seconds = min(target.interval.seconds, longest)
   }
 
-  search(plan, efforts, (scores, at) => {
+  search(plan, levels, (scores, at) => {
     scored = if plan[at].interval.kind is :easy { brief[..] } else { plan }
-    add_interval(edit scores, scored, at, efforts)
+    add_interval(edit scores, scored, at, levels)
   })
 }
 
-pub fn time_on_target(target: Target, efforts: [Effort], span: Span) -> Size {
-  efforts[span.from..span.to].count(effort => target.fit(effort) is :on_target)
+pub fn time_on_target(target: Target, levels: [Level], span: Span) -> Size {
+  levels[span.from..span.to].count(level => target.fit(level) is :on_target)
 }
 
 // Finds the best alignment. `add` takes each interval in turn, as `add_interval` does.
 pub fn search(
   plan: [Target],
-  efforts: [Effort],
+  levels: [Level],
   add: fn(edit List<Int>, Size) -> List<Move>,
 ) -> List<Span?> {
   claim result.size == plan.size and in_order(result)
   claim every found in result {
-    if found is some(span) { span.to <= efforts.size }
+    if found is some(span) { span.to <= levels.size }
   }
 
   cool_down = scoring.cool_down_start(plan)
-  var scores = List.filled(efforts.size + 1, 0), moves = List<List<Move>>()
+  var scores = List.filled(levels.size + 1, 0), moves = List<List<Move>>()
 
   // A rider may give up on the efforts after the first interval, at no cost for all that's left
   // out. These have the best score for doing so by each second, and the number of intervals that
@@ -213,7 +213,7 @@ pub fn search(
 
   for at in cool_down..plan.size { moves.push(add(edit scores_on_leaving, at)) }
 
-  var spans = List<Span?>.filled(plan.size, none), end = efforts.size, reached = plan.size
+  var spans = List<Span?>.filled(plan.size, none), end = levels.size, reached = plan.size
   for at in reverse 0..plan.size {
     invariant every other, found in spans {
       if found is some(span) { other >= at and end <= span.from }
@@ -223,7 +223,7 @@ pub fn search(
     if at >= reached { continue }
     while moves[at][end] is :skip_second { end -= 1 }
     :ride(seconds) = moves[at][end] else continue
-    spans[at] = trim(Span { from: end - seconds, to: end }, plan[at], efforts)
+    spans[at] = trim(Span { from: end - seconds, to: end }, plan[at], levels)
     end -= seconds
   }
 
@@ -239,9 +239,9 @@ pub fn add_interval(
   edit scores: List<Int>,
   plan: [Target],
   at: Size,
-  efforts: [Effort],
+  levels: [Level],
 ) -> List<Move> {
-  add_sheet(edit scores, plan[at], scoring.sheet(plan, at, efforts))
+  add_sheet(edit scores, plan[at], scoring.sheet(plan, at, levels))
 }
 
 // Does the same, given how the interval would score.
@@ -299,9 +299,9 @@ pub fn add_places(edit scores: List<Int>, places: [Place]) -> List<Move> {
 }
 
 // Lost readings help to place an interval, but at its ends nothing shows that they belong to it.
-pub fn trim(span: Span, target: Target, efforts: [Effort]) -> Span? {
-  covered = efforts[span.from..span.to]
-  first = try covered.find_where(effort => target.fit(effort) is :on_target)
-  last = try covered.find_last_where(effort => target.fit(effort) is :on_target)
+pub fn trim(span: Span, target: Target, levels: [Level]) -> Span? {
+  covered = levels[span.from..span.to]
+  first = try covered.find_where(level => target.fit(level) is :on_target)
+  last = try covered.find_last_where(level => target.fit(level) is :on_target)
   Span { from: span.from + first, to: span.from + last + 1 }
 }

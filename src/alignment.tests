@@ -4,7 +4,7 @@ import ./riding { ride }
 
 // With a threshold of 100 W, a percentage is also the watts.
 fn spans(plan: Str, script: Str) -> Text {
-  found = align(targets_of(plan, 100), stretches.efforts(ride(script)))
+  found = align(targets_of(plan, 100), stretches.levels_of(ride(script)))
   found.map(span => span?.text() else "-").join(" ")
 }
 
@@ -92,17 +92,17 @@ fn best_score(plan: [Target], sheets: [Sheet], at: Size, start: Size) -> Int {
 }
 
 test "the search finds the best score" (seed: u64) {
-  var rng = random.new(seed), words = List<Text>(), efforts = List<Effort>()
+  var rng = random.new(seed), words = List<Text>(), levels = List<Level>()
   for _ in 0..3 {
     words.push(["easy:8s@50", "hard:5s@110", "hard:7s@130"][rng.below(3)])
   }
 
-  choices: [Effort; 5] = [:unknown, :paused, :steady(50), :steady(105), :steady(130)]
-  for _ in 0..7 { efforts.grow_by(1 + rng.below(7), choices[rng.below(5)]) }
+  choices: [Level; 5] = [:unknown, :paused, :steady(50), :steady(105), :steady(130)]
+  for _ in 0..7 { levels.grow_by(1 + rng.below(7), choices[rng.below(5)]) }
 
   plan = targets_of(words.join(" "), 100)
-  sheets = List.filled_by(plan.size, at => scoring.sheet(plan, at, efforts))
-  var scores = List.filled(efforts.size + 1, 0)
-  for at in 0..plan.size { _ = add_interval(edit scores, plan, at, efforts) }
-  expect scores[efforts.size] == best_score(plan, sheets, 0, 0)
+  sheets = List.filled_by(plan.size, at => scoring.sheet(plan, at, levels))
+  var scores = List.filled(levels.size + 1, 0)
+  for at in 0..plan.size { _ = add_interval(edit scores, plan, at, levels) }
+  expect scores[levels.size] == best_score(plan, sheets, 0, 0)
 }

@@ -164,7 +164,7 @@ fn list_stretches(arguments: [Str]) -> List<Text> {
   )
 
   // A long ride takes a while, and datagrams have to be received meanwhile.
-  found = cores.compute(() => stretches.divide(stretches.efforts(recording.readings)))
+  found = cores.compute(() => stretches.divide(stretches.levels_of(recording.readings)))
     else fail Rejection.down
   lines = found.map(stretch => stretch.text())
   if recording.has_ended {

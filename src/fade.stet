@@ -6,7 +6,7 @@ import ./smoothing { Step }
 import ./progress
 import ./review { Finding, Review }
 import ./rides { Recording, Watts }
-import ./stretches { Effort }
+import ./stretches { Level }
 import ./targets { Band, Target }
 import ./units
 
@@ -102,7 +102,7 @@ pub fn find(found: Review) -> Fade {
   fade = find_against(found, pars(work(found)))
   :began(onset) = fade else return fade
   is_held = may_have_held_all(found)
-  if is_held and not found.efforts.has(:unknown) {
+  if is_held and not found.levels.has(:unknown) {
     return if last_effort(found.findings)?.outcome == :completed { :steady } else { :unknown }
   }
 
@@ -122,9 +122,9 @@ fn may_have_held_all(found: Review) -> Bool {
   Recording { readings, has_ended } = found.recording
   if has_ended {
     spans = found.findings.map(finding => finding.span)
-    following.room(held(plan), readings, found.efforts, spans, has_ended) is :in_full
+    following.room(held(plan), readings, found.levels, spans, has_ended) is :in_full
   } else {
-    progress.starts(plan, held(targets.told_apart(plan)), readings, found.efforts) is not none
+    progress.starts(plan, held(targets.told_apart(plan)), readings, found.levels) is not none
   }
 }
 
@@ -150,7 +150,7 @@ fn held(plan: [Target]) -> List<Target> {
 // which effort was skipped. So a fade has to be found again with the gaps filled as the plan
 // asked, and again with them filled as the rider was next seen to ride.
 fn may_be_due_to_loss(found: Review) -> Bool {
-  if not found.efforts.has(:unknown) { return false }
+  if not found.levels.has(:unknown) { return false }
   if may_have_ended_unseen(found) { return true }
   filled = found.with_gaps_filled()
   lowest = lowest_pars(found)
@@ -182,7 +182,7 @@ fn may_have_ended_unseen(found: Review) -> Bool {
   hard = found.findings.filter(finding => finding.target.planned_kind is :hard)
   last = hard.last() else return false
   span = last.span else return false
-  lost_after = found.efforts[span.to..].count(effort => effort is :unknown)
+  lost_after = found.levels[span.to..].count(level => level is :unknown)
   hard.any(finding => finding.outcome is :unknown)
     and (not found.recording.has_ended or lost_after >= last.target.seconds_to_complete())
 }
@@ -231,7 +231,7 @@ fn work(found: Review) -> List<List<Sample>> {
 }
 
 // Returns the level of each second in the interval's span.
-fn levels_in(found: Review, at: Size, steps: [Step]) -> List<Effort> {
+fn levels_in(found: Review, at: Size, steps: [Step]) -> List<Level> {
   span = found.findings[at].span else return []
   readings = found.recording.readings[span.from..span.to]
 
@@ -248,14 +248,14 @@ fn levels_in(found: Review, at: Size, steps: [Step]) -> List<Effort> {
   })
 
   if runs_into_next {
-    stretches.efforts(readings, steps)
+    stretches.levels_of(readings, steps)
   } else {
-    found.efforts[span.from..span.to]
+    found.levels[span.from..span.to]
   }
 }
 
 // Returns nothing for an easy interval, or for a hard one that was mostly lost.
-fn samples(finding: Finding, levels: [Effort]) -> List<Sample> {
+fn samples(finding: Finding, levels: [Level]) -> List<Sample> {
   target = finding.target
   span = finding.span else return []
   if target.planned_kind is :easy { return [] }

@@ -1,7 +1,7 @@
 // Decides whether a ride could be the whole plan, with some readings lost. Unlike the alignment, it
 // weighs nothing, so no accident of timing can count against a rider who did everything.
 import ./rides { Watts }
-import ./stretches { Effort, Span }
+import ./stretches { Level, Span }
 import ./targets { Fit, Target }
 
 // The reading is on target, or is lost and so could have been.
@@ -35,8 +35,8 @@ pub spec fn follows(plan: [Target], count: Int, readings: [Watts?], to: Int) -> 
 }
 
 // The second's reading could count for the interval, or else its level does.
-spec fn may_be(target: Target, reading: Watts?, effort: Effort) -> Bool {
-  may_count(target, reading) or (reading != 0 and target.fit(effort) is :on_target)
+spec fn may_be(target: Target, reading: Watts?, level: Level) -> Bool {
+  may_count(target, reading) or (reading != 0 and target.fit(level) is :on_target)
 }
 
 // The seconds `from..to` could be one attempt at the interval, of at least this many seconds.
@@ -44,16 +44,16 @@ spec fn may_hold(
   target: Target,
   seconds: Int,
   readings: [Watts?],
-  efforts: [Effort],
+  levels: [Level],
   from: Int,
   to: Int,
 ) -> Bool {
   0 <= from <= to <= readings.size
-    and readings.size == efforts.size
-    and range_list(from, to).count(second => may_be(target, readings[second], efforts[second]))
+    and readings.size == levels.size
+    and range_list(from, to).count(second => may_be(target, readings[second], levels[second]))
       >= seconds
     and every second in from..to {
-      readings[second] == 0 or may_be(target, readings[second], efforts[second])
+      readings[second] == 0 or may_be(target, readings[second], levels[second])
     }
 }
 
@@ -63,15 +63,15 @@ pub spec fn has_room(
   plan: [Target],
   count: Int,
   readings: [Watts?],
-  efforts: [Effort],
+  levels: [Level],
   to: Int,
 ) -> Bool {
   if count <= 0 or count > plan.size { return true }
   target = plan[count - 1]
   any end in 0..=to {
     any from in 0..=end {
-      has_room(plan, count - 1, readings, efforts, from)
-        and may_hold(target, target.interval.seconds, readings, efforts, from, end)
+      has_room(plan, count - 1, readings, levels, from)
+        and may_hold(target, target.interval.seconds, readings, levels, from, end)
     }
   }
 }
@@ -85,20 +85,20 @@ pub type Room =
 pub fn room(
   plan: [Target],
   readings: [Watts?],
-  efforts: [Effort],
+  levels: [Level],
   spans: [Span?],
   has_ended: Bool,
 ) -> Room {
   claim if follows(plan, plan.size, readings, readings.size) { result is :in_full }
-  claim if result is :in_full and stretches.are_true_to(efforts, readings) {
-    has_room(plan, plan.size, readings, efforts, readings.size)
+  claim if result is :in_full and stretches.are_true_to(levels, readings) {
+    has_room(plan, plan.size, readings, levels, readings.size)
   }
 
-  if not is_possible(plan, readings, efforts, spans, has_ended, in_full: false) {
+  if not is_possible(plan, readings, levels, spans, has_ended, in_full: false) {
     return :too_little
   }
 
-  if is_possible(plan, readings, efforts, spans, has_ended: true, in_full: true) {
+  if is_possible(plan, readings, levels, spans, has_ended: true, in_full: true) {
     :in_full
   } else {
     :to_complete
@@ -109,14 +109,14 @@ pub fn room(
 fn is_possible(
   plan: [Target],
   readings: [Watts?],
-  efforts: [Effort],
+  levels: [Level],
   spans: [Span?],
   has_ended: Bool,
   in_full: Bool,
 ) -> Bool {
   claim if follows(plan, plan.size, readings, readings.size) { result }
-  claim if result and has_ended and in_full and stretches.are_true_to(efforts, readings) {
-    has_room(plan, plan.size, readings, efforts, readings.size)
+  claim if result and has_ended and in_full and stretches.are_true_to(levels, readings) {
+    has_room(plan, plan.size, readings, levels, readings.size)
   }
 
   var is_spare = List.filled(readings.size, true)
@@ -135,14 +135,13 @@ fn is_possible(
     }
 
     invariant every to in 0..=readings.size {
-      if in_full and stretches.are_true_to(efforts, readings) and is_done[to] {
-        has_room(plan, at, readings, efforts, to)
+      if in_full and stretches.are_true_to(levels, readings) and is_done[to] {
+        has_room(plan, at, readings, levels, to)
       }
     }
 
     needed = if in_full { target.interval.seconds } else { target.seconds_to_complete() }
-    (is_next_done, is_under_way) =
-      add_interval(target, needed, is_done, readings, efforts, is_spare)
+    (is_next_done, is_under_way) = add_interval(target, needed, is_done, readings, levels, is_spare)
     if not has_ended and is_under_way { return true }
     is_done = is_next_done
   }
@@ -156,7 +155,7 @@ fn add_interval(
   needed: Size,
   can_start: [Bool],
   readings: [Watts?],
-  efforts: [Effort],
+  levels: [Level],
   is_spare: [Bool],
 ) -> (List<Bool>, Bool) {
   require can_start.size == readings.size + 1, needed <= target.interval.seconds
@@ -168,10 +167,10 @@ fn add_interval(
   }
 
   claim every to in 0..=readings.size {
-    if stretches.are_true_to(efforts, readings) and result.0[to] {
+    if stretches.are_true_to(levels, readings) and result.0[to] {
       any end in 0..=to {
         any from in 0..=end {
-          can_start[from] and may_hold(target, needed, readings, efforts, from, end)
+          can_start[from] and may_hold(target, needed, readings, levels, from, end)
         }
       }
     }
@@ -194,10 +193,10 @@ fn add_interval(
     }
 
     invariant if ridden is some(seconds) { seconds >= 0 }
-    invariant if ridden is some(seconds) and stretches.are_true_to(efforts, readings) {
+    invariant if ridden is some(seconds) and stretches.are_true_to(levels, readings) {
       0 <= began <= second
         and can_start[began]
-        and may_hold(target, seconds, readings, efforts, began, second)
+        and may_hold(target, seconds, readings, levels, began, second)
     }
 
     if can_start[second] and ridden is none {
@@ -205,7 +204,7 @@ fn add_interval(
       spec began = second
     }
 
-    match best_fit(target, reading, efforts[second]) {
+    match best_fit(target, reading, levels[second]) {
       :on_target | :unknown => if ridden is some(seconds) { ridden = seconds + 1 }
       :paused => {}
       :off_target => ridden = none
@@ -220,8 +219,8 @@ fn add_interval(
 
 // A reading may be noisy, and a gap can leave too few readings to find their true level. So either
 // will do.
-pub fn best_fit(target: Target, reading: Watts?, effort: Effort) -> Fit {
+pub fn best_fit(target: Target, reading: Watts?, level: Level) -> Fit {
   watts = reading else return :unknown
   if watts == 0 { return target.fit(:paused) }
-  if target.band.has(watts) { :on_target } else { target.fit(effort) }
+  if target.band.has(watts) { :on_target } else { target.fit(level) }
 }

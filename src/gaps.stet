@@ -4,7 +4,7 @@
 import ./alignment { Place }
 import ./review
 import ./scoring
-import ./stretches { Effort, Span }
+import ./stretches { Level, Span }
 import ./targets { Target, like_leeway }
 import ./workouts { max_intervals }
 
@@ -24,14 +24,14 @@ data Seen { at: Size, span: Span }
 // an open one, nothing is matched after an effort that's still to come.
 pub fn place_missing(
   plan: [Target],
-  efforts: [Effort],
+  levels: [Level],
   take spans: List<Span?>,
   has_ended: Bool,
 ) -> List<Span?> {
   claim if alignment.in_order(old spans) { alignment.in_order(result) }
 
   // An ended ride with nothing lost is left alone.
-  claim if has_ended and not efforts.has(:unknown) { result == old spans }
+  claim if has_ended and not levels.has(:unknown) { result == old spans }
 
   var seen = List<Seen>()
   for at, found in spans {
@@ -39,23 +39,23 @@ pub fn place_missing(
   }
 
   missing = plan.count(target => target.interval.kind is :hard) - seen.size
-  if has_ended and (missing == 0 or not efforts.has(:unknown)) { return spans }
+  if has_ended and (missing == 0 or not levels.has(:unknown)) { return spans }
 
   // Nothing else can hide in an effort that was seen.
-  var unclaimed = copy efforts
+  var unclaimed = copy levels
   for Seen { span, .. } in seen {
     for second in span.from..span.to { unclaimed[second] = :paused }
   }
 
-  end = efforts.size
-  placed = alignment.search(plan, efforts, (scores, at) => {
+  end = levels.size
+  placed = alignment.search(plan, levels, (scores, at) => {
     is_hard = plan[at].interval.kind is :hard
     if_to_come = scores[end] + if is_hard { to_come_points } else { 0 }
     var moves = if is_hard {
-      places = seen_places(plan, at, efforts, seen, has_ended) + hiding_places(plan, at, unclaimed)
+      places = seen_places(plan, at, levels, seen, has_ended) + hiding_places(plan, at, unclaimed)
       alignment.add_places(edit scores, places)
     } else {
-      alignment.add_interval(edit scores, plan, at, efforts)
+      alignment.add_interval(edit scores, plan, at, levels)
     }
 
     // The unheard rest of an open ride has room for anything.
@@ -72,7 +72,7 @@ pub fn place_missing(
 fn seen_places(
   plan: [Target],
   at: Size,
-  efforts: [Effort],
+  levels: [Level],
   seen: [Seen],
   has_ended: Bool,
 ) -> List<Place> {
@@ -80,7 +80,7 @@ fn seen_places(
   for effort in seen {
     if effort.at == at {
       places.push(Place { span: effort.span, points: seen_points + same_number_points })
-    } else if suits_as_well(plan[at], plan[effort.at], efforts, effort.span, has_ended) {
+    } else if suits_as_well(plan[at], plan[effort.at], levels, effort.span, has_ended) {
       places.push(Place { span: effort.span, points: seen_points })
     }
   }
@@ -92,26 +92,25 @@ fn seen_places(
 fn suits_as_well(
   target: Target,
   matched: Target,
-  efforts: [Effort],
+  levels: [Level],
   span: Span,
   has_ended: Bool,
 ) -> Bool {
   var ridden = 0, ridden_as_matched = 0, closeness_lost = 0
-  for effort in efforts[span.from..span.to] {
-    :steady(watts) = effort else continue
+  for level in levels[span.from..span.to] {
+    :steady(watts) = level else continue
     if matched.band.has(watts) { ridden_as_matched += 1 }
     if not target.band.has(watts) { continue }
     ridden += 1
     closeness_lost += scoring.closeness(matched, watts) - scoring.closeness(target, watts)
   }
 
-  lost = lost_in(efforts, with_gaps_at_ends(efforts, span))
-  may_go_on = not has_ended and efforts[span.to..].all(effort => effort is :unknown | :paused)
+  lost = lost_in(levels, with_gaps_at_ends(levels, span))
+  may_go_on = not has_ended and levels[span.to..].all(level => level is :unknown | :paused)
   would_fall_short = not may_go_on
     and ridden + lost < target.seconds_to_complete()
     and ridden_as_matched + lost >= matched.seconds_to_complete()
-  time_taken =
-    efforts[span.from..span.to].count(effort => target.fit(effort) is :on_target | :unknown)
+  time_taken = levels[span.from..span.to].count(level => target.fit(level) is :on_target | :unknown)
   would_run_over = time_taken > target.interval.seconds
   is_like_in_power = 2 * ridden > ridden_as_matched and closeness_lost <= like_leeway * ridden
   is_like_in_power and not would_fall_short and not would_run_over
@@ -119,15 +118,15 @@ fn suits_as_well(
 
 // Two efforts are back to back. The first is on target for its whole time from where it began, and
 // lost readings could then complete the second before any later interval.
-pub spec fn has_room_for_both(plan: [Target], efforts: [Effort], spans: [Span?], at: Int) -> Bool {
+pub spec fn has_room_for_both(plan: [Target], levels: [Level], spans: [Span?], at: Int) -> Bool {
   if not (0 <= at < plan.size - 1 and spans.size == plan.size) { return false }
   began = spans[at]?.from else return false
   done = began + plan[at].interval.seconds
   plan[at].interval.kind is :hard
     and plan[at + 1].interval.kind is :hard
-    and any end in done..=efforts.size {
-      (every second in began..done { plan[at].fit(efforts[second]) is :on_target })
-        and is_room_for(done, end, at + 1, plan, efforts, spans)
+    and any end in done..=levels.size {
+      (every second in began..done { plan[at].fit(levels[second]) is :on_target })
+        and is_room_for(done, end, at + 1, plan, levels, spans)
     }
 }
 
@@ -136,30 +135,30 @@ spec fn is_room_for(
   to: Int,
   at: Int,
   plan: [Target],
-  efforts: [Effort],
+  levels: [Level],
   spans: [Span?],
 ) -> Bool {
-  0 <= from <= to <= efforts.size
+  0 <= from <= to <= levels.size
     and 0 <= at < plan.size
     and (every later in at + 1..spans.size { spans[later] is not some(span) or to <= span.from })
-    and efforts[from..to].has(:unknown)
+    and levels[from..to].has(:unknown)
     and review.is_enough(
       plan[at],
-      efforts[from..to].count(effort => plan[at].fit(effort) is :on_target | :unknown),
+      levels[from..to].count(level => plan[at].fit(level) is :on_target | :unknown),
     )
 }
 
 // The alignment may give an effort's seconds to the one that's back to back with it, in place of
 // readings that were lost from that one. That can pass along a block, if no level shows where each
 // effort ended.
-pub fn may_have_lent_time(plan: [Target], efforts: [Effort], spans: [Span?], at: Size) -> Bool {
+pub fn may_have_lent_time(plan: [Target], levels: [Level], spans: [Span?], at: Size) -> Bool {
   require spans.size == plan.size
-  claim if has_room_for_both(plan, efforts, spans, at) { result }
+  claim if has_room_for_both(plan, levels, spans, at) { result }
   claim if result {
     any other, found in spans {
       plan[other].interval.kind is :hard
         and found is some(span)
-        and any second in span.from..efforts.size { efforts[second] is :unknown }
+        and any second in span.from..levels.size { levels[second] is :unknown }
     }
   }
 
@@ -168,12 +167,12 @@ pub fn may_have_lent_time(plan: [Target], efforts: [Effort], spans: [Span?], at:
   var from = began, first = at
   while is_back_to_back(plan, first) {
     invariant began <= from and at <= first
-    invariant if has_room_for_both(plan, efforts, spans, at) { first == at and from == began }
+    invariant if has_room_for_both(plan, levels, spans, at) { first == at and from == began }
 
-    from = whole_time_from(from, plan[first], efforts, spans[first]) else return false
-    if could_complete(from, first + 1, plan, efforts, spans) { return true }
+    from = whole_time_from(from, plan[first], levels, spans[first]) else return false
+    if could_complete(from, first + 1, plan, levels, spans) { return true }
     end = spans[first]?.to else return false
-    if efforts.get(end - 1) != efforts.get(end) { return false }
+    if levels.get(end - 1) != levels.get(end) { return false }
     first += 1
   }
 
@@ -186,22 +185,22 @@ fn is_back_to_back(plan: [Target], at: Size) -> Bool {
 
 // Returns the second by which the effort's whole time was heard. Beyond its own span, anything more
 // than a lull shows that it had ended.
-fn whole_time_from(from: Size, target: Target, efforts: [Effort], own: Span?) -> Size? {
-  claim if result is some(done) { from <= done <= efforts.size }
-  claim if from + target.interval.seconds <= efforts.size
+fn whole_time_from(from: Size, target: Target, levels: [Level], own: Span?) -> Size? {
+  claim if result is some(done) { from <= done <= levels.size }
+  claim if from + target.interval.seconds <= levels.size
       and every second in from..from + target.interval.seconds {
-        target.fit(efforts[second]) is :on_target
+        target.fit(levels[second]) is :on_target
       } {
     result == from + target.interval.seconds
   }
 
   var heard = 0, lull = 0
-  for second in from..efforts.size {
-    invariant if every earlier in from..second { target.fit(efforts[earlier]) is :on_target } {
+  for second in from..levels.size {
+    invariant if every earlier in from..second { target.fit(levels[earlier]) is :on_target } {
       heard == second - from and lull == 0
     }
 
-    match target.fit(efforts[second]) {
+    match target.fit(levels[second]) {
       :on_target => heard += 1
       :off_target => if second >= (own?.to else from) { lull += 1 }
       :paused | :unknown => {}
@@ -216,43 +215,43 @@ fn whole_time_from(from: Size, target: Target, efforts: [Effort], own: Span?) ->
 
 // Readings were lost between `from` and any later interval, and with them this one could be
 // completed.
-fn could_complete(from: Size, at: Size, plan: [Target], efforts: [Effort], spans: [Span?]) -> Bool {
+fn could_complete(from: Size, at: Size, plan: [Target], levels: [Level], spans: [Span?]) -> Bool {
   require at < plan.size and spans.size == plan.size
-  claim every end in from..=efforts.size {
-    if is_room_for(from, end, at, plan, efforts, spans) { result }
+  claim every end in from..=levels.size {
+    if is_room_for(from, end, at, plan, levels, spans) { result }
   }
 
   claim if result {
-    any second in from..efforts.size { efforts[second] is :unknown }
+    any second in from..levels.size { levels[second] is :unknown }
   }
 
-  to = spans[at + 1..].filter_map(span => span).first()?.from else efforts.size
+  to = spans[at + 1..].filter_map(span => span).first()?.from else levels.size
   if to < from { return false }
-  left = efforts[from..to]
+  left = levels[from..to]
   left.has(:unknown)
-    and left.count(effort => plan[at].fit(effort) is :on_target | :unknown)
+    and left.count(level => plan[at].fit(level) is :on_target | :unknown)
       >= plan[at].seconds_to_complete()
 }
 
-fn lost_in(efforts: [Effort], span: Span) -> Size {
-  efforts[span.from..span.to].count(effort => effort is :unknown)
+fn lost_in(levels: [Level], span: Span) -> Size {
+  levels[span.from..span.to].count(level => level is :unknown)
 }
 
-pub fn with_gaps_at_ends(efforts: [Effort], span: Span) -> Span {
+pub fn with_gaps_at_ends(levels: [Level], span: Span) -> Span {
   var from = span.from, to = span.to
-  while efforts.get(from - 1) == :unknown { from -= 1 }
-  while efforts.get(to) == :unknown { to += 1 }
+  while levels.get(from - 1) == :unknown { from -= 1 }
+  while levels.get(to) == :unknown { to += 1 }
   Span { from, to }
 }
 
 // Returns each span that's just long enough to complete the interval, and is all lost readings but
 // for glimpses of its effort.
-fn hiding_places(plan: [Target], at: Size, efforts: [Effort]) -> List<Place> {
+fn hiding_places(plan: [Target], at: Size, levels: [Level]) -> List<Place> {
   band = scoring.distinctive_band(plan, at)
   needed = plan[at].seconds_to_complete()
   var places = List<Place>(), earliest = 0, last_lost = -1
-  for second, effort in efforts {
-    match effort {
+  for second, level in levels {
+    match level {
       :unknown => last_lost = second
       :steady(watts) if band.has(watts) => {}
       else => earliest = second + 1

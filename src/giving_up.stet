@@ -4,7 +4,7 @@
 import ./alignment
 import ./progress { gear_change }
 import ./rides { Watts }
-import ./stretches { Effort, Span, Stretch }
+import ./stretches { Level, Span, Stretch }
 import ./targets { Target, time_leeway }
 import ./turns
 
@@ -15,50 +15,50 @@ const power_leeway = 10
 pub fn realign(
   plan: [Target],
   readings: [Watts?],
-  efforts: [Effort],
+  levels: [Level],
   aligned: [Span?],
 ) -> List<Span?>? {
   claim if result is some(spans) { spans.size == plan.size and alignment.in_order(spans) }
 
-  ridden = try intervals_in_turn(plan, unblended(readings, efforts))
+  ridden = try intervals_in_turn(plan, unblended(readings, levels))
   var spans = List<Span?>.filled(plan.size, none), is_same = true
   for at, target in plan {
     if target.interval.kind is :easy { continue }
     if ridden.get(at) is some(turn) {
-      spans[at] = turns.first_seconds(target, efforts, turn.from, turn.to)
+      spans[at] = turns.first_seconds(target, levels, turn.from, turn.to)
       is_same = is_same
         and aligned[at] is some(span)
         and span.overlaps(turn)
-        and turns.completes(span, target, efforts)
+        and turns.completes(span, target, levels)
     } else {
       is_same = is_same and aligned[at] is none
     }
   }
 
-  if is_same { none } else { turns.with_rests(plan, efforts, spans) }
+  if is_same { none } else { turns.with_rests(plan, levels, spans) }
 }
 
 // Close steps can be blended into one level. But where the bike held the power steady for longer
 // than a wobble, the readings themselves show each step.
-fn unblended(readings: [Watts?], efforts: [Effort]) -> List<Effort> {
-  var levels = copy efforts
-  for Stretch { span, effort } in stretches.divide(readings.map(each => stretches.as_read(each))) {
+fn unblended(readings: [Watts?], levels: [Level]) -> List<Level> {
+  var found = copy levels
+  for Stretch { span, level } in stretches.divide(readings.map(each => stretches.as_read(each))) {
     if span.size() < targets.longest_attempt { continue }
-    for second in span.from..span.to { levels[second] = effort }
+    for second in span.from..span.to { found[second] = level }
   }
 
-  levels
+  found
 }
 
 // Returns when each of the first intervals was ridden, for as many as will account for the ride.
-fn intervals_in_turn(plan: [Target], efforts: [Effort]) -> List<Span>? {
+fn intervals_in_turn(plan: [Target], levels: [Level]) -> List<Span>? {
   first_effort = try plan.find_where(target => target.interval.kind is :hard)
-  ride = Ride(efforts)
+  ride = Ride(levels)
 
   // For each interval, these have a way to have ridden it up to each second at which it could end.
   var ways = List<List<Span>>(), starts: List<Size> = [0]
   for at in 0..plan.size {
-    turn = Turn(plan, at, efforts, starts[0])
+    turn = Turn(plan, at, levels, starts[0])
     found = if at < first_effort {
       turn.ways_to_warm_up(ride, starts, latest_end(plan[..=at], plan[first_effort]))
     } else {
@@ -72,7 +72,7 @@ fn intervals_in_turn(plan: [Target], efforts: [Effort]) -> List<Span>? {
 
   for last in reverse 0..ways.size {
     limit = easy_limit(plan, last)
-    last_hard = efforts.find_last_where(effort => level(effort) > limit) else 0
+    last_hard = levels.find_last_where(level => level.watts() > limit) else 0
     ending = ways[last].first_where(way => last_hard < way.to + gear_change) else continue
     return trace_back(ways[..=last], ending.to)
   }
@@ -110,17 +110,13 @@ fn easy_limit(plan: [Target], last: Size) -> Int {
   max(floor - 1, min(near_easy, weakest * (100 - power_leeway) / 100 - 1))
 }
 
-fn level(effort: Effort) -> Int {
-  if effort is :steady(watts) { watts } else { 0 }
-}
-
 // `stretch` says which stretch each second is in.
-type Ride { efforts: [Effort], stretch: List<Size> }
+type Ride { levels: [Level], stretch: List<Size> }
 
-fn Ride.new(efforts: [Effort]) -> Ride {
+fn Ride.new(levels: [Level]) -> Ride {
   var stretch = List<Size>()
-  for number, each in stretches.divide(efforts) { stretch.grow_to(each.span.to, number) }
-  Ride { efforts, stretch }
+  for number, each in stretches.divide(levels) { stretch.grow_to(each.span.to, number) }
+  Ride { levels, stretch }
 }
 
 fn Ride.changes_at(self, second: Size) -> Bool { @stretch.get(second - 1) != @stretch.get(second) }
@@ -131,21 +127,21 @@ fn Ride.is_steady(self, span: Span) -> Bool { @stretch[span.from] == @stretch[sp
 // of their power.
 type Turn { target: Target, next: Target?, first: Size, fitting: List<Int>, watts: List<Int> }
 
-fn Turn.new(plan: [Target], at: Size, efforts: [Effort], earliest: Size) -> Turn {
+fn Turn.new(plan: [Target], at: Size, levels: [Level], earliest: Size) -> Turn {
   target = plan[at]
   var fitting: List<Int> = [0], watts: List<Int> = [0]
-  for second, effort in efforts[earliest..] {
-    fitting.push(fitting[second] + if fits(target, effort) { 1 } else { 0 })
-    watts.push(watts[second] + if fits(target, effort) { level(effort) } else { 0 })
+  for second, level in levels[earliest..] {
+    fitting.push(fitting[second] + if fits(target, level) { 1 } else { 0 })
+    watts.push(watts[second] + if fits(target, level) { level.watts() } else { 0 })
   }
 
   Turn { target, next: plan.get(at + 1), first: earliest, fitting, watts }
 }
 
 // Any gentler riding will do for an easy interval, and so will a stop.
-fn fits(target: Target, effort: Effort) -> Bool {
-  if target.interval.kind is :hard { return target.fit(effort) is :on_target }
-  level(effort) <= max(target.band.high, target.watts * (100 + power_leeway) / 100)
+fn fits(target: Target, level: Level) -> Bool {
+  if target.interval.kind is :hard { return target.fit(level) is :on_target }
+  level.watts() <= max(target.band.high, target.watts * (100 + power_leeway) / 100)
 }
 
 // Each way has the earliest start that will do, so the interval before gets just its time.
@@ -153,7 +149,7 @@ fn Turn.ways(self, ride: Ride, starts: [Size]) -> List<Span> {
   shortest = @target.seconds_to_complete()
   longest = @target.interval.seconds + time_leeway(@target.interval.seconds)
   var found = List<Span>()
-  for to in starts[0] + shortest..=min(starts[starts.size - 1] + longest, ride.efforts.size) {
+  for to in starts[0] + shortest..=min(starts[starts.size - 1] + longest, ride.levels.size) {
     first = starts.partition_point(from => from < to - longest)
     last = starts.partition_point(from => from <= to - shortest)
     if starts[first..last].first_where(from => @could_be(ride, Span { from, to })) is some(from) {
@@ -168,7 +164,7 @@ fn Turn.ways(self, ride: Ride, starts: [Size]) -> List<Span> {
 fn Turn.ways_to_warm_up(self, ride: Ride, starts: [Size], latest_end: Size) -> List<Span> {
   shortest = @target.seconds_to_complete()
   var found = List<Span>()
-  for to in starts[0] + shortest..=min(latest_end, ride.efforts.size) {
+  for to in starts[0] + shortest..=min(latest_end, ride.levels.size) {
     way = Span { from: starts[starts.partition_point(from => from <= to - shortest) - 1], to }
     if @could_be(ride, way) { found.push(way) }
   }
@@ -182,8 +178,8 @@ fn Turn.could_be(self, ride: Ride, span: Span) -> Bool {
   strays = span.size() - fitting
   if @target.interval.kind is :easy {
     return strays <= gear_change
-      and (ride.changes_at(span.from) or fits(@target, ride.efforts[span.from]))
-      and (ride.changes_at(span.to) or fits(@target, ride.efforts[span.to - 1]))
+      and (ride.changes_at(span.from) or fits(@target, ride.levels[span.from]))
+      and (ride.changes_at(span.to) or fits(@target, ride.levels[span.to - 1]))
   }
 
   asked = fitting * @target.watts
@@ -201,16 +197,16 @@ fn Turn.is_one_effort(self, ride: Ride, span: Span) -> Bool {
   if ride.is_steady(span) { return ends_at_change or span.size() >= planned }
 
   is_next_brief = @next is some(next) and next.interval.seconds <= time_leeway(planned)
-  moves_on = @is_like_next(ride.efforts[span.to - 1 - gear_change])
-    and not @is_like_next(ride.efforts[span.from + gear_change])
+  moves_on = @is_like_next(ride.levels[span.to - 1 - gear_change])
+    and not @is_like_next(ride.levels[span.from + gear_change])
   ride.changes_at(span.from)
     and (ends_at_change or (is_next_brief and span.size() == planned))
     and not moves_on
 }
 
 // Another effort follows with no rest, and this level is nearer to that one's target.
-fn Turn.is_like_next(self, effort: Effort) -> Bool {
+fn Turn.is_like_next(self, level: Level) -> Bool {
   @next is some(next)
     and next.interval.kind is :hard
-    and (level(effort) - next.watts).abs() < (level(effort) - @target.watts).abs()
+    and (level.watts() - next.watts).abs() < (level.watts() - @target.watts).abs()
 }

@@ -22,7 +22,7 @@ fn so_far(plan: Str, script: Str) -> Text { summary(plan, script, has_ended: fal
 fn expect_rest_to_come(found: Review, starts: [Size]) {
   var is_to_come = false
   for at, Finding { target, span, outcome, .. } in found.findings {
-    if target.interval.kind is :hard and starts[at] >= found.efforts.size { is_to_come = true }
+    if target.interval.kind is :hard and starts[at] >= found.levels.size { is_to_come = true }
     if is_to_come { expect span is none and outcome is :unknown }
   }
 }

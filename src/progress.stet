@@ -2,7 +2,7 @@
 // nothing, so no accident of timing can count against a rider who has done everything so far.
 import ./following { best_fit, is_in_full, keeps_to, time_in }
 import ./rides { Watts }
-import ./stretches { Effort, Span }
+import ./stretches { Level, Span }
 import ./targets { Target }
 
 // For this many seconds between two intervals, the power may fit neither.
@@ -53,7 +53,7 @@ pub fn starts(
   plan: [Target],
   distinct: [Target],
   readings: [Watts?],
-  efforts: [Effort],
+  levels: [Level],
 ) -> List<Size>? {
   require distinct.size == plan.size
   claim every at in 0..plan.size {
@@ -65,15 +65,15 @@ pub fn starts(
   // rest that's planned after them could always be taken for one.
   as_read = readings.map(reading => stretches.as_read(reading))
   starts_by(plan, distinct, readings, as_read, may_rest: false)
-    else starts_by(plan, distinct, readings, efforts, may_rest: false)
-    else starts_by(plan, distinct, readings, efforts, may_rest: true)
+    else starts_by(plan, distinct, readings, levels, may_rest: false)
+    else starts_by(plan, distinct, readings, levels, may_rest: true)
 }
 
 fn starts_by(
   plan: [Target],
   distinct: [Target],
   readings: [Watts?],
-  efforts: [Effort],
+  levels: [Level],
   may_rest: Bool,  // Even between like efforts that are back to back.
 ) -> List<Size>? {
   require distinct.size == plan.size
@@ -91,11 +91,10 @@ fn starts_by(
     invariant every earlier in 0..at { not is_riding(distinct, earlier, readings) }
 
     may_ride = may_rest or at == 0 or not runs_into_next(distinct, at - 1)
-    allow_extra_rest(edit can_start, plan[at..], efforts, may_ride)
+    allow_extra_rest(edit can_start, plan[at..], levels, may_ride)
     if can_start[readings.size] { return trace_back(attempts, readings.size) }
 
-    Attempts { is_done, completed, latest } =
-      attempts_at(distinct, at, can_start, readings, efforts)
+    Attempts { is_done, completed, latest } = attempts_at(distinct, at, can_start, readings, levels)
     if latest is some(from) { return trace_back(attempts, from) + [from] }
     attempts.push(completed)
     can_start = if runs_into_next(distinct, at) { is_done } else { with_gear_change(is_done) }
@@ -125,7 +124,7 @@ fn runs_into_next(plan: [Target], at: Size) -> Bool {
 }
 
 // A rider may stop before any interval, and may ride gently before an effort.
-fn allow_extra_rest(edit can_start: List<Bool>, left: [Target], efforts: [Effort], may_ride: Bool) {
+fn allow_extra_rest(edit can_start: List<Bool>, left: [Target], levels: [Level], may_ride: Bool) {
   claim can_start.size == (old can_start).size
   claim every second, could in old can_start {
     if could { can_start[second] }
@@ -138,8 +137,8 @@ fn allow_extra_rest(edit can_start: List<Bool>, left: [Target], efforts: [Effort
     none
   }
 
-  for second, effort in efforts {
-    is_rest = effort is not :steady(watts) or (floor is some(low) and watts < low)
+  for second, level in levels {
+    is_rest = level is not :steady(watts) or (floor is some(low) and watts < low)
     if can_start[second] and is_rest { can_start[second + 1] = true }
   }
 }
@@ -156,7 +155,7 @@ fn attempts_at(
   at: Size,
   can_start: [Bool],
   readings: [Watts?],
-  efforts: [Effort],
+  levels: [Level],
 ) -> Attempts {
   require at < plan.size, can_start.size == readings.size + 1
   claim result.is_done.size == can_start.size
@@ -228,7 +227,7 @@ fn attempts_at(
     }
 
     start = began else continue
-    fit = best_fit(target, reading, efforts[second])
+    fit = best_fit(target, reading, levels[second])
     if fit is :on_target | :unknown { ridden += 1 }
     if reading is some(watts) and watts > 0 { pedaled += 1 }
     zeros = if reading == 0 { zeros + 1 } else { 0 }

@@ -3,7 +3,7 @@
 import ./alignment
 import ./progress
 import ./rides { Watts }
-import ./stretches { Effort, Span }
+import ./stretches { Level, Span }
 import ./targets { Target }
 import ./turns
 
@@ -36,44 +36,44 @@ pub fn Rest.could_last(self, seconds: Size) -> Bool {
 }
 
 // A moment of coasting isn't enough.
-pub fn Rest.has_stop(self, efforts: [Effort]) -> Bool {
+pub fn Rest.has_stop(self, levels: [Level]) -> Bool {
   @intervals.any(target => {
-    efforts.count(effort => is_too_gentle(effort, target)) >= target.seconds_to_attempt()
+    levels.count(level => is_too_gentle(level, target)) >= target.seconds_to_attempt()
   })
 }
 
 // Each interval gets its time in turn, and the last gets whatever is left.
-pub fn Rest.pedal(self, edit efforts: [Effort]) {
+pub fn Rest.pedal(self, edit levels: [Level]) {
   var from = 0
   for at, target in @intervals {
     is_last = at + 1 == @intervals.size
-    to = if is_last { efforts.size } else { min(from + target.interval.seconds, efforts.size) }
-    pedal(edit efforts[from..to], target)
+    to = if is_last { levels.size } else { min(from + target.interval.seconds, levels.size) }
+    pedal(edit levels[from..to], target)
     from = to
   }
 }
 
 // Replaces the stops with riding at the target, unless no bike could report that.
-pub fn pedal(edit efforts: [Effort], target: Target) {
+pub fn pedal(edit levels: [Level], target: Target) {
   watts = Watts.of(target.watts) else return
-  for edit effort in efforts {
-    if is_too_gentle(effort, target) { effort = :steady(watts) }
+  for edit level in levels {
+    if is_too_gentle(level, target) { level = :steady(watts) }
   }
 }
 
-fn is_too_gentle(effort: Effort, target: Target) -> Bool {
-  target.fit(effort) is :paused or (effort is :steady(watts) and watts < target.band.low)
+fn is_too_gentle(level: Level, target: Target) -> Bool {
+  target.fit(level) is :paused or (level is :steady(watts) and watts < target.band.low)
 }
 
 // Says for each second whether it could count for some effort.
-fn hard_seconds(plan: [Target], efforts: [Effort]) -> List<Bool> {
+fn hard_seconds(plan: [Target], levels: [Level]) -> List<Bool> {
   floor = plan.filter(target => target.interval.kind is :hard).map(target => target.band.low).min()
-  efforts.map(effort => effort is :steady(watts) and floor is some(low) and watts >= low)
+  levels.map(level => level is :steady(watts) and floor is some(low) and watts >= low)
 }
 
 // Returns each unbroken run of riding that could count for some effort.
-pub fn spells_of_effort(plan: [Target], efforts: [Effort]) -> List<Span> {
-  is_hard = hard_seconds(plan, efforts)
+pub fn spells_of_effort(plan: [Target], levels: [Level]) -> List<Span> {
+  is_hard = hard_seconds(plan, levels)
   var spells = List<Span>(), from = 0
   for second, is_in_spell in is_hard {
     if not is_in_spell {
@@ -113,8 +113,8 @@ pub fn Recovery.may_be_sat_out(self) -> Bool {
   @has_stop and @follows_completed and @seconds > @rest.seconds() + progress.gear_change
 }
 
-pub fn find(plan: [Target], efforts: [Effort], spans: [Span?]) -> List<Recovery> {
-  is_hard = hard_seconds(plan, efforts)
+pub fn find(plan: [Target], levels: [Level], spans: [Span?]) -> List<Recovery> {
+  is_hard = hard_seconds(plan, levels)
   matched = alignment.effort_spans(plan, spans)
   var found = List<Recovery>()
   for at, effort in matched {
@@ -127,8 +127,8 @@ pub fn find(plan: [Target], efforts: [Effort], spans: [Span?]) -> List<Recovery>
       rest,
       span: Span { from, to },
       seconds: is_hard[from..to].count(is_in_spell => not is_in_spell),
-      has_stop: rest.has_stop(efforts[from..to]),
-      follows_completed: turns.completes(before, plan[at], efforts),
+      has_stop: rest.has_stop(levels[from..to]),
+      follows_completed: turns.completes(before, plan[at], levels),
     })
   }
 

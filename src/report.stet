@@ -3,7 +3,7 @@ import ./fade
 import ./rests { Judgment }
 import ./review { Finding, Outcome, Review, Tally }
 import ./rides { Ride, Watts }
-import ./stretches { Effort }
+import ./stretches { Level }
 import ./targets { Target }
 import ./timeline { Line }
 import ./units { Name, clock_text }
@@ -56,7 +56,7 @@ fn line_text(line: Line, found: Review) -> Text {
     }
     :interval(position) => {
       finding = found.findings[position]
-      total = watts_on_target(finding, readings, found.efforts)
+      total = watts_on_target(finding, readings, found.levels)
       Judgment { outcome, rested } = rests.judge(found, position)
       verdict = verdict_text(finding.target, outcome)
       "{position + 1} {verdict}{at}{tally_text(line.tally, total)}{field("rested", rested)}"
@@ -71,15 +71,15 @@ fn verdict_text(target: Target, outcome: Outcome) -> Text {
 
 // Returns the average that the interval's line gives, or none if it has no `ridden` time.
 pub fn average_watts(finding: Finding, found: Review) -> Int? {
-  average(watts_on_target(finding, found.recording.readings, found.efforts), finding.tally.ridden)
+  average(watts_on_target(finding, found.recording.readings, found.levels), finding.tally.ridden)
 }
 
 // Adds up the readings that counted toward the interval.
-fn watts_on_target(finding: Finding, readings: [Watts?], efforts: [Effort]) -> Int {
+fn watts_on_target(finding: Finding, readings: [Watts?], levels: [Level]) -> Int {
   span = finding.span else return 0
   var total = 0
   for second in span.from..span.to {
-    if finding.target.fit(efforts[second]) is not :on_target { continue }
+    if finding.target.fit(levels[second]) is not :on_target { continue }
     total += readings[second] else panic("a lost reading is never on target")
   }
 

@@ -2,7 +2,7 @@
 // for it. This comes after the review and doesn't change it, so a fade or a log never sees it.
 import ./review { Finding, Outcome, Review }
 import ./rides { Watts }
-import ./stretches { Effort, Span }
+import ./stretches { Level, Span }
 import ./targets { Target }
 
 // What the report says of an interval. `rested` is 0 unless its line gives that time.
@@ -18,8 +18,8 @@ spec fn is_rest_in(findings: [Finding], at: Int, between: Span) -> Bool {
     and findings[at + 1].span?.from == between.to
 }
 
-spec fn is_gentle(rest: Target, effort: Effort) -> Bool {
-  effort is :paused or (effort is :steady(watts) and watts <= rest.band.high)
+spec fn is_gentle(rest: Target, level: Level) -> Bool {
+  level is :paused or (level is :steady(watts) and watts <= rest.band.high)
 }
 
 spec fn are_all_gentle(rest: Target, readings: [Watts?]) -> Bool {
@@ -27,11 +27,11 @@ spec fn are_all_gentle(rest: Target, readings: [Watts?]) -> Bool {
 }
 
 // It has every second whose level is gentle, and no other unless its own reading is.
-spec fn is_rested_time(rested: Int, rest: Target, efforts: [Effort], readings: [Watts?]) -> Bool {
-  efforts.size == readings.size
-    and rested >= efforts.count(effort => is_gentle(rest, effort))
-    and rested <= range_list(0, efforts.size).count(second => {
-      (efforts.get(second) is some(effort) and is_gentle(rest, effort))
+spec fn is_rested_time(rested: Int, rest: Target, levels: [Level], readings: [Watts?]) -> Bool {
+  levels.size == readings.size
+    and rested >= levels.count(level => is_gentle(rest, level))
+    and rested <= range_list(0, levels.size).count(second => {
+      (levels.get(second) is some(level) and is_gentle(rest, level))
         or (readings.get(second) is some(some(watts)) and watts <= rest.band.high)
     })
 }
@@ -63,7 +63,7 @@ pub fn judge(found: Review, at: Size) -> Judgment {
   // Its verdict follows from the time that was seen to be rested, and the time that was lost.
   claim every between: Span {
     if is_rest_in(found.findings, at, between) and reviewed.outcome is not :completed {
-      levels = found.efforts[between.from..between.to]
+      levels = found.levels[between.from..between.to]
       heard = found.recording.readings[between.from..between.to]
       time = rested_time(reviewed.target, levels, heard)
       is_rested_time(time, reviewed.target, levels, heard)
@@ -91,9 +91,9 @@ pub fn judge(found: Review, at: Size) -> Judgment {
   if finding.outcome is :completed { return Judgment { outcome: :completed } }
   span = between_efforts(found, at) else return Judgment { outcome: finding.outcome }
 
-  efforts = found.efforts[span.from..span.to]
-  rested = rested_time(finding.target, efforts, found.recording.readings[span.from..span.to])
-  lost = efforts.count(effort => effort is :unknown)
+  levels = found.levels[span.from..span.to]
+  rested = rested_time(finding.target, levels, found.recording.readings[span.from..span.to])
+  lost = levels.count(level => level is :unknown)
   seen = by_the_clock(finding.target, finding.outcome, rested)
   at_best = by_the_clock(finding.target, finding.outcome, rested + lost)
   Judgment {
@@ -122,20 +122,20 @@ fn between_efforts(found: Review, at: Size) -> Span? {
 
 // A lost reading never counts as resting. An effort's level can take in the first few seconds of
 // easing off, so a spell of hard riding only runs from its first hard reading to its last.
-fn rested_time(rest: Target, efforts: [Effort], readings: [Watts?]) -> Size {
-  proved require stretches.are_true_to(efforts, readings)
-  claim is_rested_time(result, rest, efforts, readings)
-  claim if are_all_gentle(rest, readings) { result == efforts.size }
+fn rested_time(rest: Target, levels: [Level], readings: [Watts?]) -> Size {
+  proved require stretches.are_true_to(levels, readings)
+  claim is_rested_time(result, rest, levels, readings)
+  claim if are_all_gentle(rest, readings) { result == levels.size }
 
   var rested = 0, before_spell: Size? = none
-  for second, effort in efforts {
-    invariant efforts[..second].count(each => is_gentle(rest, each))
+  for second, level in levels {
+    invariant levels[..second].count(each => is_gentle(rest, each))
       <= (before_spell else rested)
       <= rested
 
-    if not is_too_hard(rest, effort) {
+    if not is_too_hard(rest, level) {
       before_spell = none
-      if effort is not :unknown { rested += 1 }
+      if level is not :unknown { rested += 1 }
     } else if is_too_hard(rest, stretches.as_read(readings[second])) {
       rested = before_spell else rested
       before_spell = rested
@@ -147,8 +147,8 @@ fn rested_time(rest: Target, efforts: [Effort], readings: [Watts?]) -> Size {
   rested
 }
 
-fn is_too_hard(rest: Target, effort: Effort) -> Bool {
-  effort is :steady(watts) and watts > rest.band.high
+fn is_too_hard(rest: Target, level: Level) -> Bool {
+  level is :steady(watts) and watts > rest.band.high
 }
 
 fn by_the_clock(rest: Target, by_riding: Outcome, rested: Size) -> Outcome {

@@ -142,8 +142,8 @@ test "unsteady riding is too hard or not as a whole, and not reading by reading"
 // The second's level is over `limit`, with a reading that is too on each side of it in that spell.
 fn is_in_hard_spell(found: Review, limit: Int, between: Span, second: Size) -> Bool {
   var from = second, to = second
-  while to < between.to and found.efforts[to] is :steady(watts) and watts > limit { to += 1 }
-  while from > between.from and found.efforts[from - 1] is :steady(watts) and watts > limit {
+  while to < between.to and found.levels[to] is :steady(watts) and watts > limit { to += 1 }
+  while from > between.from and found.levels[from - 1] is :steady(watts) and watts > limit {
     from -= 1
   }
 

@@ -10,7 +10,7 @@ import ./progress
 import ./rejection { Rejection }
 import ./rides { Recording, Watts }
 import ./stops
-import ./stretches { Effort, Span }
+import ./stretches { Level, Span }
 import ./targets { Target }
 import ./turns
 import ./whole_plan
@@ -23,22 +23,22 @@ pub data Tally { ridden: Size = 0, off_target: Size = 0, paused: Size = 0, unkno
 
 pub data Finding { target: Target, span: Span?, tally: Tally, outcome: Outcome }
 
-// There's a finding for each interval, and an effort for each second.
+// There's a finding for each interval, and a level for each second.
 pub type Review {
   pub readonly setting: Setting,
   pub readonly recording: Recording,
   pub readonly findings: List<Finding>,
-  pub readonly efforts: List<Effort>,
+  pub readonly levels: List<Level>,
 }
   // **Order.** Each interval ends before any later one begins, so no second is in two.
   claim alignment.in_order(@findings.map(finding => finding.span))
   // **Lost readings.** They're counted as unknown, and as nothing else.
-  claim stretches.are_true_to(@efforts, @recording.readings)
+  claim stretches.are_true_to(@levels, @recording.readings)
   claim every finding in @findings { is_true_count(finding, @recording.readings) }
   // An interval isn't called skipped or shortened if the rest of it would fit in lost readings at
   // its place in the ride.
   claim every at, finding in @findings {
-    is_fair(finding, @findings.map(each => each.span), at, @efforts, @recording.has_ended)
+    is_fair(finding, @findings.map(each => each.span), at, @levels, @recording.has_ended)
   }
   // Nor is it called skipped if it could be in the readings lost from a short effort beside it.
   claim every at, finding in @findings {
@@ -49,7 +49,7 @@ pub type Review {
   claim every at, finding in @findings {
     if gaps.has_room_for_both(
       @findings.map(each => each.target),
-      @efforts,
+      @levels,
       @findings.map(each => each.span),
       at,
     ) {
@@ -58,7 +58,7 @@ pub type Review {
   }
   // **Verdicts.** Each follows from the seconds of the interval's span that were on target, so lost
   // readings never help to complete one.
-  claim every finding in @findings { is_earned(finding, @efforts) }
+  claim every finding in @findings { is_earned(finding, @levels) }
   // An ended ride with nothing lost leaves nothing unknown.
   claim if @recording.has_ended and not @recording.readings.has(none) {
     every finding in @findings { finding.outcome is not :unknown }
@@ -78,12 +78,11 @@ pub spec fn is_enough(target: Target, seconds: Int) -> Bool {
   seconds >= 3 and (10 * seconds >= 9 * planned or seconds >= planned - 3)
 }
 
-spec fn is_earned(finding: Finding, efforts: [Effort]) -> Bool {
+spec fn is_earned(finding: Finding, levels: [Level]) -> Bool {
   Finding { target, span: found, tally, outcome } = finding
   span = found else return outcome is :skipped | :unknown
-  span.to <= efforts.size
-    and tally.ridden
-      == efforts[span.from..span.to].count(effort => target.fit(effort) is :on_target)
+  span.to <= levels.size
+    and tally.ridden == levels[span.from..span.to].count(level => target.fit(level) is :on_target)
     and (outcome is :completed) == is_enough(target, tally.ridden)
     and (outcome is :unknown or (outcome is :skipped) == (tally.ridden == 0))
 }
@@ -102,14 +101,14 @@ spec fn loses_at_most(
   lost: Int,
   spans: [Span?],
   at: Int,
-  efforts: [Effort],
+  levels: [Level],
   has_ended: Bool,
 ) -> Bool {
   (has_ended or any other in 0..spans.size { other > at and spans[other] is not none })
-    and every from in 0..=efforts.size {
-      every to in from..=efforts.size {
+    and every from in 0..=levels.size {
+      every to in from..=levels.size {
         if is_place_for(spans, at, from, to) {
-          efforts[from..to].count(effort => effort is :unknown) <= lost
+          levels[from..to].count(level => level is :unknown) <= lost
         }
       }
     }
@@ -119,12 +118,12 @@ spec fn is_fair(
   finding: Finding,
   spans: [Span?],
   at: Int,
-  efforts: [Effort],
+  levels: [Level],
   has_ended: Bool,
 ) -> Bool {
   still_to_ride = finding.target.interval.seconds - finding.tally.ridden
   if finding.outcome is :shortened | :skipped {
-    loses_at_most(still_to_ride - 1, spans, at, efforts, has_ended)
+    loses_at_most(still_to_ride - 1, spans, at, levels, has_ended)
   } else {
     true
   }
@@ -181,18 +180,18 @@ spec fn is_still_to_come(findings: [Finding], at: Int) -> Bool {
 }
 
 // Every lost reading comes before the first effort that was seen.
-spec fn loses_only_warm_up(findings: [Finding], efforts: [Effort]) -> Bool {
+spec fn loses_only_warm_up(findings: [Finding], levels: [Level]) -> Bool {
   every finding in findings {
     if finding.target.interval.kind is :hard and finding.span is some(span) {
-      every second in span.from..efforts.size { efforts[second] is not :unknown }
+      every second in span.from..levels.size { levels[second] is not :unknown }
     }
   }
 }
 
 // All the lost readings together couldn't complete the effort, or be an attempt at a missing one.
-spec fn is_plainly_short(finding: Finding, efforts: [Effort]) -> Bool {
+spec fn is_plainly_short(finding: Finding, levels: [Level]) -> Bool {
   Finding { target, tally, .. } = finding
-  lost = efforts.count(effort => effort is :unknown)
+  lost = levels.count(level => level is :unknown)
   target.interval.kind is :hard
     and if tally.ridden > 0 {
       not is_enough(target, tally.ridden + lost)
@@ -201,9 +200,9 @@ spec fn is_plainly_short(finding: Finding, efforts: [Effort]) -> Bool {
     }
 }
 
-spec fn reports_short_efforts(findings: [Finding], efforts: [Effort]) -> Bool {
+spec fn reports_short_efforts(findings: [Finding], levels: [Level]) -> Bool {
   every finding in findings {
-    if is_plainly_short(finding, efforts) { finding.outcome is :shortened | :skipped }
+    if is_plainly_short(finding, levels) { finding.outcome is :shortened | :skipped }
   }
 }
 
@@ -228,9 +227,9 @@ pub fn review(workout: Workout, history: [Setting], day: Date, recording: Record
   // **Power.** Only what the rider rode can count for an interval.
   claim if succeeds {
     plan = targets.for_rider(workout, result.setting.threshold)
-    smoothed = stretches.efforts(recording.readings, targets.steps(plan))
-    every second, effort in result.efforts {
-      effort == smoothed[second] or effort == stretches.as_read(recording.readings[second])
+    smoothed = stretches.levels_of(recording.readings, targets.steps(plan))
+    every second, level in result.levels {
+      level == smoothed[second] or level == stretches.as_read(recording.readings[second])
     }
   }
 
@@ -287,14 +286,12 @@ pub fn review(workout: Workout, history: [Setting], day: Date, recording: Record
 
   // **Short efforts.** Readings that are lost in the warm-up don't hide one, unless the ride has
   // room for the whole plan.
-  claim if succeeds
-      and recording.has_ended
-      and loses_only_warm_up(result.findings, result.efforts) {
+  claim if succeeds and recording.has_ended and loses_only_warm_up(result.findings, result.levels) {
     plan = targets.for_rider(workout, result.setting.threshold)
     if not following.has_room(
-      plan, plan.size, recording.readings, result.efforts, recording.readings.size,
+      plan, plan.size, recording.readings, result.levels, recording.readings.size,
     ) {
-      reports_short_efforts(result.findings, result.efforts)
+      reports_short_efforts(result.findings, result.levels)
     }
   }
 
@@ -313,7 +310,7 @@ pub fn Review.with_gaps_filled(self) -> Review {
     span = found else continue
 
     // What's left of the interval goes in the gap after it, or else in the one before.
-    reach = gaps.with_gaps_at_ends(@efforts, span)
+    reach = gaps.with_gaps_at_ends(@levels, span)
     time_left = target.interval.seconds - tally.ridden - tally.unknown
     after = min(time_left, reach.to - span.to)
     from = max(reach.from, span.from - (time_left - after))
@@ -324,8 +321,8 @@ pub fn Review.with_gaps_filled(self) -> Review {
       @findings[at..].first_where(next => next.target.interval.kind is :easy)?.target.watts else 0
   }
 
-  planned.grow_to(@efforts.size, between)
-  readings = List<Watts?>.filled_by(@efforts.size, second => {
+  planned.grow_to(@levels.size, between)
+  readings = List<Watts?>.filled_by(@levels.size, second => {
     @recording.readings[second] else Watts.of(planned[second])
   })
 
@@ -336,13 +333,9 @@ pub fn Review.with_gaps_filled(self) -> Review {
 // at the end carries on from before it.
 pub fn Review.bridged_readings(self) -> List<Watts?> {
   var readings = copy @recording.readings
-  var next = @efforts.last_where(effort => effort is not :unknown) else :paused
-  for second, effort in reverse @efforts {
-    if effort is :unknown {
-      readings[second] = if next is :steady(watts) { watts } else { 0 }
-    } else {
-      next = effort
-    }
+  var next = @levels.last_where(level => level is not :unknown) else :paused
+  for second, level in reverse @levels {
+    if level is :unknown { readings[second] = next.watts() } else { next = level }
   }
 
   readings
@@ -367,11 +360,11 @@ fn review_against(plan: [Target], setting: Setting, recording: Recording) -> Rev
   }
 
   claim if recording.has_ended
-      and loses_only_warm_up(result.findings, result.efforts)
+      and loses_only_warm_up(result.findings, result.levels)
       and not following.has_room(
-        plan, plan.size, recording.readings, result.efforts, recording.readings.size,
+        plan, plan.size, recording.readings, result.levels, recording.readings.size,
       ) {
-    reports_short_efforts(result.findings, result.efforts)
+    reports_short_efforts(result.findings, result.levels)
   }
 
   found = review_by_levels(plan, setting, recording)
@@ -380,16 +373,16 @@ fn review_against(plan: [Target], setting: Setting, recording: Recording) -> Rev
   // Nobody is blamed whose readings show the whole plan, whatever the levels made of them.
   spans = whole_plan.find(plan, recording.readings) else return found.allow_for_giving_up(plan)
   if found.findings.all(finding => finding.outcome is :completed) { return found }
-  efforts = recording.readings.map(reading => stretches.as_read(reading))
+  levels = recording.readings.map(reading => stretches.as_read(reading))
   prove every at, place in spans {
     place is some(span)
-      and efforts[span.from..span.to].count(effort => plan[at].fit(effort) is :on_target)
+      and levels[span.from..span.to].count(level => plan[at].fit(level) is :on_target)
         == recording.readings[span.from..span.to].count(
           reading => whole_plan.counts_for(plan[at], reading)
         )
   }
 
-  Aligned { plan, spans, efforts, has_ended: true, room: :too_little }.review(setting, recording)
+  Aligned { plan, spans, levels, has_ended: true, room: :too_little }.review(setting, recording)
 }
 
 // Gives each effort its own number, if the rider kept near the plan for as long as she rode.
@@ -397,66 +390,61 @@ fn Review.allow_for_giving_up(take self, plan: [Target]) -> Review {
   proved require @recording.has_ended
 
   aligned = @findings.map(finding => finding.span)
-  spans = giving_up.realign(plan, @recording.readings, @efforts, aligned) else return self
-  Aligned { plan, spans, efforts: @efforts, has_ended: true, room: :too_little }.review(
+  spans = giving_up.realign(plan, @recording.readings, @levels, aligned) else return self
+  Aligned { plan, spans, levels: @levels, has_ended: true, room: :too_little }.review(
     @setting, @recording,
   )
 }
 
 fn review_by_levels(plan: [Target], setting: Setting, recording: Recording) -> Review {
-  efforts = stretches.efforts(recording.readings, targets.steps(plan))
+  levels = stretches.levels_of(recording.readings, targets.steps(plan))
 
   (spans, has_kept_to_plan) = if recording.has_ended {
-    (align_to_end(plan, efforts), false)
+    (align_to_end(plan, levels), false)
   } else {
     // The wider bands say how far the efforts can have got, even if the easy riding is loose.
-    begun = progress.starts(plan, targets.told_apart(plan), recording.readings, efforts)?.size
-    starts = progress.starts(plan, targets.at_own_power(plan), recording.readings, efforts)
-    so_far = align_so_far(plan, begun else plan.size, starts, efforts)
+    begun = progress.starts(plan, targets.told_apart(plan), recording.readings, levels)?.size
+    starts = progress.starts(plan, targets.at_own_power(plan), recording.readings, levels)
+    so_far = align_so_far(plan, begun else plan.size, starts, levels)
     (so_far, begun is not none or starts is not none)
   }
 
   room: Room = if has_kept_to_plan {
     :in_full
   } else if recording.readings.has(none) {
-    following.room(plan, recording.readings, efforts, spans, recording.has_ended)
+    following.room(plan, recording.readings, levels, spans, recording.has_ended)
   } else {
     :too_little
   }
 
-  Aligned { plan, spans, efforts, has_ended: recording.has_ended, room }.review(setting, recording)
+  Aligned { plan, spans, levels, has_ended: recording.has_ended, room }.review(setting, recording)
 }
 
 // Aligns an ended ride. A stop only stands in for a rest if nothing is lost, or if a few readings
 // lost in the warm-up would otherwise hide an effort that was cut short.
-fn align_to_end(plan: [Target], efforts: [Effort]) -> List<Span?> {
+fn align_to_end(plan: [Target], levels: [Level]) -> List<Span?> {
   claim result.size == plan.size and alignment.in_order(result)
 
-  placed = gaps.place_missing(plan, efforts, alignment.align_ended(plan, efforts), has_ended: true)
-  aligned = turns.share_out(plan, efforts, placed)
-  last_lost = efforts.find_last_where(effort => effort is :unknown)
-    else return stops.realign(plan, efforts, aligned)
+  placed = gaps.place_missing(plan, levels, alignment.align_ended(plan, levels), has_ended: true)
+  aligned = turns.share_out(plan, levels, placed)
+  last_lost = levels.find_last_where(level => level is :unknown)
+    else return stops.realign(plan, levels, aligned)
 
-  lost = efforts.count(effort => effort is :unknown)
+  lost = levels.count(level => level is :unknown)
   loses_few_in_warm_up = alignment.effort_spans(plan, aligned)
       .all(found => found is not some(span) or last_lost < span.from)
     and plan.all(target => target.interval.kind is :easy or lost < target.seconds_to_complete())
   if not loses_few_in_warm_up { return aligned }
 
-  realigned = stops.realign(plan, efforts, aligned)
+  realigned = stops.realign(plan, levels, aligned)
   shows_more =
-    alignment.cut_short(plan, efforts, realigned) > alignment.cut_short(plan, efforts, aligned)
+    alignment.cut_short(plan, levels, realigned) > alignment.cut_short(plan, levels, aligned)
   if shows_more { realigned } else { aligned }
 }
 
 // Aligns an open ride, up to the first effort that isn't among the first `begun` intervals. If each
 // interval so far was ridden at its own power, `starts` says when.
-fn align_so_far(
-  plan: [Target],
-  begun: Size,
-  starts: List<Size>?,
-  efforts: [Effort],
-) -> List<Span?> {
+fn align_so_far(plan: [Target], begun: Size, starts: List<Size>?, levels: [Level]) -> List<Span?> {
   claim result.size == plan.size and alignment.in_order(result)
   claim every effort in begun..plan.size {
     if plan[effort].interval.kind is :hard {
@@ -481,12 +469,12 @@ fn align_so_far(
   reached = plan[..next_effort(plan, begun)]
 
   // The ride goes on unheard, so an interval that has only just begun can still be matched.
-  extended = efforts + List<Effort>.filled(targets.longest_attempt, :unknown)
+  extended = levels + List<Level>.filled(targets.longest_attempt, :unknown)
   seen = alignment.align_open(reached, extended)
   placed = gaps.place_missing(reached, extended, seen, has_ended: false)
   var spans = turns.share_out(reached, extended, placed)
   if starts is some(seconds) {
-    spans = turns.keep_to(reached, efforts, seconds.first_items(reached.size), spans)
+    spans = turns.keep_to(reached, levels, seconds.first_items(reached.size), spans)
   }
 
   // The search's points already favor ending before the first unseen effort. This makes it certain.
@@ -515,7 +503,7 @@ fn next_effort(plan: [Target], from: Size) -> Size {
 type Aligned {
   plan: [Target],
   spans: [Span?],
-  efforts: [Effort],
+  levels: [Level],
   has_ended: Bool,
   room: Room,  // Only lost readings, or keeping to the plan while under way, give a ride any.
 }
@@ -523,7 +511,7 @@ type Aligned {
 spec fn Aligned.loses_only_warm_up(self) -> Bool {
   @spans.size == @plan.size and every at, found in @spans {
     if @plan[at].interval.kind is :hard and found is some(span) {
-      every second in span.from..@efforts.size { @efforts[second] is not :unknown }
+      every second in span.from..@levels.size { @levels[second] is not :unknown }
     }
   }
 }
@@ -541,38 +529,38 @@ spec fn Aligned.is_in_no_short_effort(self, at: Int) -> Bool {
 
 fn Aligned.review(self, setting: Setting, recording: Recording) -> Review {
   proved require @spans.size == @plan.size and alignment.in_order(@spans)
-  proved require stretches.are_true_to(@efforts, recording.readings)
+  proved require stretches.are_true_to(@levels, recording.readings)
   proved require @has_ended == recording.has_ended
   proved require if @has_ended and not recording.readings.has(none) { @room is :too_little }
   claim result.findings.map(finding => finding.span) == @spans
-  claim if @has_ended and @room is not :in_full and loses_only_warm_up(result.findings, @efforts) {
-    reports_short_efforts(result.findings, @efforts)
+  claim if @has_ended and @room is not :in_full and loses_only_warm_up(result.findings, @levels) {
+    reports_short_efforts(result.findings, @levels)
   }
 
   Review {
     setting,
     recording,
     findings: List.filled_by(@plan.size, at => @assess(at)),
-    efforts: @efforts,
+    levels: @levels,
   }
 }
 
 fn Aligned.assess(self, at: Size) -> Finding {
   require @spans.size == @plan.size
-  claim is_fair(result, @spans, at, @efforts, @has_ended) and is_earned(result, @efforts)
+  claim is_fair(result, @spans, at, @levels, @has_ended) and is_earned(result, @levels)
   claim if result.span is none and result.outcome is :skipped { @is_in_no_short_effort(at) }
-  claim if gaps.has_room_for_both(@plan, @efforts, @spans, at) {
+  claim if gaps.has_room_for_both(@plan, @levels, @spans, at) {
     result.outcome is :completed | :unknown
   }
 
   claim result.tally == @tally(at)
-  claim if @has_ended and @room is :too_little and not @efforts.has(:unknown) {
+  claim if @has_ended and @room is :too_little and not @levels.has(:unknown) {
     result.outcome is not :unknown
   }
 
   claim if @has_ended
       and @room is not :in_full
-      and is_plainly_short(result, @efforts)
+      and is_plainly_short(result, @levels)
       and @loses_only_warm_up() {
     result.outcome is :shortened | :skipped
   }
@@ -586,7 +574,7 @@ fn Aligned.assess(self, at: Size) -> Finding {
 // Says whether the alignment may have given the interval less than its due.
 fn Aligned.is_in_doubt(self, at: Size) -> Bool {
   if @room is :in_full or @may_be_in_short_effort(at) { return true }
-  if gaps.may_have_lent_time(@plan, @efforts, @spans, at) { return true }
+  if gaps.may_have_lent_time(@plan, @levels, @spans, at) { return true }
 
   // Room to complete every interval is a weaker excuse, since the tenth that's let off each of
   // several efforts in a row can make up another.
@@ -610,12 +598,12 @@ fn Aligned.is_plain_effort(self, at: Size) -> Bool {
 
   if @plan[at].interval.kind is :easy { return false }
   span = @spans[at]
-    else return @efforts.count(effort => effort is :unknown) < @plan[at].seconds_to_attempt()
+    else return @levels.count(level => level is :unknown) < @plan[at].seconds_to_attempt()
 
-  var from = span.from, to = @efforts.size
+  var from = span.from, to = @levels.size
   for other, found in @spans {
     invariant if @loses_only_warm_up() {
-      every second in from..@efforts.size { @efforts[second] is not :unknown }
+      every second in from..@levels.size { @levels[second] is not :unknown }
     }
 
     if @plan[other].interval.kind is :hard and found is some(effort) {
@@ -624,7 +612,7 @@ fn Aligned.is_plain_effort(self, at: Size) -> Bool {
     }
   }
 
-  not @efforts[from..to].has(:unknown)
+  not @levels[from..to].has(:unknown)
 }
 
 fn Aligned.is_hidden(self, at: Int) -> Bool {
@@ -672,17 +660,17 @@ fn Aligned.is_short_with_losses(self, at: Size, lost: Size) -> Bool {
 
 fn Aligned.tally(self, at: Size) -> Tally {
   span = @spans[at] else return Tally {}
-  tally_of(@plan[at], @efforts[span.from..span.to])
+  tally_of(@plan[at], @levels[span.from..span.to])
 }
 
-fn tally_of(target: Target, efforts: [Effort]) -> Tally {
-  claim result.ridden == efforts.count(effort => target.fit(effort) is :on_target)
-  claim result.unknown == efforts.count(effort => effort is :unknown)
-  claim result.ridden + result.off_target + result.paused + result.unknown == efforts.size
+fn tally_of(target: Target, levels: [Level]) -> Tally {
+  claim result.ridden == levels.count(level => target.fit(level) is :on_target)
+  claim result.unknown == levels.count(level => level is :unknown)
+  claim result.ridden + result.off_target + result.paused + result.unknown == levels.size
 
   var tally = Tally {}
-  for effort in efforts {
-    match target.fit(effort) {
+  for level in levels {
+    match target.fit(level) {
       :on_target => tally.ridden += 1
       :off_target => tally.off_target += 1
       :paused => tally.paused += 1
@@ -696,9 +684,9 @@ fn tally_of(target: Target, efforts: [Effort]) -> Tally {
 // Counts the lost seconds that the interval could have been ridden in, which are those between the
 // intervals on either side. Returns none if it could be in the unheard rest of an open ride.
 fn Aligned.lost_around(self, at: Size) -> Size? {
-  claim if result is some(lost) { loses_at_most(lost, @spans, at, @efforts, @has_ended) }
+  claim if result is some(lost) { loses_at_most(lost, @spans, at, @levels, @has_ended) }
   claim if @has_ended {
-    result is some(lost) and lost <= @efforts.count(effort => effort is :unknown)
+    result is some(lost) and lost <= @levels.count(level => level is :unknown)
   }
 
   var from = 0, to: Size? = none
@@ -714,14 +702,14 @@ fn Aligned.lost_around(self, at: Size) -> Size? {
   }
 
   if to is none and not @has_ended { return none }
-  @efforts[from..(to else @efforts.size)].count(effort => effort is :unknown)
+  @levels[from..(to else @levels.size)].count(level => level is :unknown)
 }
 
 // Only an effort that was seen whole shows where a missing interval belongs. One rest looks like
 // another, and an effort that a gap cuts off could be part of a different one.
 fn Aligned.is_landmark(self, target: Target, span: Span) -> Bool {
   if target.interval.kind is :easy { return false }
-  touches_gap = @efforts.get(span.from - 1) == :unknown or @efforts.get(span.to) == :unknown
+  touches_gap = @levels.get(span.from - 1) == :unknown or @levels.get(span.to) == :unknown
   not touches_gap or span.to - span.from >= target.seconds_to_complete()
 }
 

@@ -1,6 +1,6 @@
 // Says how well a part of a ride would serve as one of the plan's intervals. The alignment is the
 // one with the most points. Points never reach the coach, who sees only seconds and watts.
-import ./stretches { Effort, Stretch }
+import ./stretches { Level, Stretch }
 import ./targets { Band, Target }
 
 // Points for each second. A lost one earns less than any that's seen to be on target, so evidence
@@ -20,16 +20,16 @@ pub data Sheet {
   skip_cost: List<Int>,   // What it costs to leave it out here.
 }
 
-pub fn sheet(plan: [Target], at: Size, efforts: [Effort]) -> Sheet {
+pub fn sheet(plan: [Target], at: Size, levels: [Level]) -> Sheet {
   target = plan[at]
   weight = weight(plan, at)
   distinctive = distinctive_band(plan, at)
   var points: List<Int> = [0], progress: List<Int> = [0]
-  var end_bonus = List.filled(efforts.size + 1, 0)
-  var skip_cost = List.filled(efforts.size + 1, usual_skip_cost(plan, at))
-  for Stretch { span, effort } in stretches.divide(efforts) {
-    fit = target.fit(effort)
-    watts = level(effort)
+  var end_bonus = List.filled(levels.size + 1, 0)
+  var skip_cost = List.filled(levels.size + 1, usual_skip_cost(plan, at))
+  for Stretch { span, level } in stretches.divide(levels) {
+    fit = target.fit(level)
+    watts = level.watts()
     each_second = match fit {
       :on_target => closeness(target, watts) * if distinctive.has(watts) { weight } else { 1 }
       :unknown => unknown_points
@@ -48,12 +48,12 @@ pub fn sheet(plan: [Target], at: Size, efforts: [Effort]) -> Sheet {
       if stands_in_for_rest(plan, at, pause) { skip_cost[span.to] = 0 }
     }
 
-    // This only breaks ties, in favor of ending where the effort does.
-    ends_effort = efforts.get(span.to) is some(next) and target.fit(next) is not :on_target
-    if fit is :on_target and ends_effort { end_bonus[span.to] = 1 }
+    // This only breaks ties, in favor of ending where the riding on target does.
+    ends_riding = levels.get(span.to) is some(next) and target.fit(next) is not :on_target
+    if fit is :on_target and ends_riding { end_bonus[span.to] = 1 }
   }
 
-  Sheet { points, progress, start_cost: start_costs(plan, at, efforts), end_bonus, skip_cost }
+  Sheet { points, progress, start_cost: start_costs(plan, at, levels), end_bonus, skip_cost }
 }
 
 // This keeps a gap from being filled with whichever intervals happen to fit it best. Riders skip
@@ -73,10 +73,6 @@ pub fn cool_down_start(plan: [Target]) -> Size {
   } else {
     0
   }
-}
-
-fn level(effort: Effort) -> Int {
-  if effort is :steady(watts) { watts } else { 0 }
 }
 
 // This tells the steps of a ladder apart, whose bands overlap. Riders take easy targets loosely.
@@ -131,38 +127,38 @@ fn pause_cost(plan: [Target], at: Size, pause: Size) -> Int {
 
 // What it costs an effort to run through a stop that's expected to be a rest. That's what it would
 // cost if the rest were pedaled, and more than any effort saves by not beginning again.
-pub fn joining_cost(stop: [Effort]) -> Int {
+pub fn joining_cost(stop: [Level]) -> Int {
   2 * targets.longest_attempt * exact_points - off_target_points * stop.count(it => it is :paused)
 }
 
-// Beginning partway through an unbroken effort says that the interval before was left out. It's
+// Beginning partway through unbroken riding says that the interval before was left out. It's
 // likelier that the rider just went on too long, so that costs extra.
-fn start_costs(plan: [Target], at: Size, efforts: [Effort]) -> List<Int> {
+fn start_costs(plan: [Target], at: Size, levels: [Level]) -> List<Int> {
   target = plan[at]
-  var costs = List.filled(efforts.size + 1, opening_cost(target))
+  var costs = List.filled(levels.size + 1, opening_cost(target))
   if at == 0 { return costs }
 
   previous = plan[at - 1]
   (surcharge, waived_after) = omission_surcharge(plan, at)
-  var effort_began: Int? = none, break_length = 0
-  for second, effort in efforts {
-    match target.fit(effort) {
+  var riding_began: Int? = none, break_length = 0
+  for second, level in levels {
+    match target.fit(level) {
       :on_target => {
         break_length = 0
-        effort_began = if previous.fit(effort) is :on_target {
+        riding_began = if previous.fit(level) is :on_target {
           none
         } else {
-          effort_began else second
+          riding_began else second
         }
       }
-      :off_target => effort_began = none
+      :off_target => riding_began = none
       :paused | :unknown => {
         break_length += 1
-        if 2 * break_length >= previous.interval.seconds { effort_began = none }
+        if 2 * break_length >= previous.interval.seconds { riding_began = none }
       }
     }
 
-    if effort_began is some(began) and second + 1 - began < waived_after {
+    if riding_began is some(began) and second + 1 - began < waived_after {
       costs[second + 1] += surcharge
     }
   }
@@ -170,12 +166,12 @@ fn start_costs(plan: [Target], at: Size, efforts: [Effort]) -> List<Int> {
   costs
 }
 
-// Returns the extra cost, and how long the effort has to have lasted for it to be waived.
+// Returns the extra cost, and how long the riding has to have lasted for it to be waived.
 fn omission_surcharge(plan: [Target], at: Size) -> (Int, Int) {
   interval = plan[at].interval
   whole_worth = interval.seconds * exact_points * weight(plan, at)
 
-  // A hard effort that runs on has to cover half of the next one to count as that.
+  // An effort that runs on has to cover half of the next one to count as that.
   if interval.kind is :hard { return (whole_worth / 2, Int.max_value()) }
 
   if at >= cool_down_start(plan) { return (0, 0) }

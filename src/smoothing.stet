@@ -38,7 +38,7 @@ pub fn smooth(readings: [Watts], expected: [Step] = []) -> List<Watts> {
 fn relative(watts: Size) -> F64 { F64(watts + 50).ln() }
 
 // Noisier readings need stronger evidence for a cut. The median change from one reading to the next
-// is close to the noise's standard deviation, and real changes of effort are too rare to move it.
+// is close to the noise's standard deviation, and real changes of level are too rare to move it.
 fn cut_cost(values: [F64], expected: [Step]) -> F64 {
   least_cost = cost_to_find(expected)
   if values.size < 2 { return least_cost }

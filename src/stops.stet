@@ -5,25 +5,25 @@ import ./alignment
 import ./progress
 import ./recoveries { Recovery }
 import ./scoring
-import ./stretches { Effort, Span }
+import ./stretches { Level, Span }
 import ./targets { Target }
 import ./turns
 
 // Aligns the ride as if its rests had been pedaled, if a stop calls for that. Otherwise it returns
 // `aligned`.
-pub fn realign(plan: [Target], efforts: [Effort], aligned: [Span?]) -> List<Span?> {
+pub fn realign(plan: [Target], levels: [Level], aligned: [Span?]) -> List<Span?> {
   claim result == aligned or (result.size == plan.size and alignment.in_order(result))
 
-  spells = recoveries.spells_of_effort(plan, efforts)
-  if not may_hide_a_rest(plan, efforts, spells, aligned) { return aligned }
+  spells = recoveries.spells_of_effort(plan, levels)
+  if not may_hide_a_rest(plan, levels, spells, aligned) { return aligned }
 
-  guess = guess_at(plan, efforts, spells, first_numbers(plan, efforts, spells, aligned))
+  guess = guess_at(plan, levels, spells, first_numbers(plan, levels, spells, aligned))
   stops = guess.recoveries.filter(each => each.may_be_sat_out() or guess.is_parted_by_stop(each))
   is_called_for = stops.any(stop => stop.may_be_sat_out())
     or not (stops.is_empty() or have_same_efforts(plan, guess.spans, aligned))
   if not is_called_for and not guess.is_whole_plan { return aligned }
 
-  var pedaled = copy efforts, best = copy aligned
+  var pedaled = copy levels, best = copy aligned
   for Recovery { rest, span, .. } in stops { rest.pedal(edit pedaled[span.from..span.to]) }
   if not stops.is_empty() {
     best = turns.share_out(plan, pedaled, alignment.align_ended(plan, pedaled))
@@ -37,7 +37,7 @@ pub fn realign(plan: [Target], efforts: [Effort], aligned: [Span?]) -> List<Span
   if have_same_efforts(plan, best, aligned) {
     aligned
   } else {
-    turns.with_rests(plan, efforts, best)
+    turns.with_rests(plan, levels, best)
   }
 }
 
@@ -47,16 +47,16 @@ fn have_same_efforts(plan: [Target], spans: [Span?], others: [Span?]) -> Bool {
 
 // A break that's long enough for a rest was taken for part of an effort, or else it has a stop and
 // the efforts weren't all completed with their rests between them.
-fn may_hide_a_rest(plan: [Target], efforts: [Effort], spells: [Span], aligned: [Span?]) -> Bool {
+fn may_hide_a_rest(plan: [Target], levels: [Level], spells: [Span], aligned: [Span?]) -> Bool {
   rests = recoveries.rests_in(plan)
   breaks = recoveries.breaks_between(spells)
     .filter(span => rests.any(rest => rest.is_completed_in(span.size())))
   if runs_through(plan, aligned, breaks) { return true }
 
   planned = plan.count(target => target.interval.kind is :hard)
-  is_done = alignment.completed(plan, efforts, aligned) == planned
-    and recoveries.find(plan, efforts, aligned).all(each => each.rest.is_completed_in(each.seconds))
-  not is_done and breaks.any(span => rests.any(rest => rest.has_stop(efforts[span.from..span.to])))
+  is_done = alignment.completed(plan, levels, aligned) == planned
+    and recoveries.find(plan, levels, aligned).all(each => each.rest.is_completed_in(each.seconds))
+  not is_done and breaks.any(span => rests.any(rest => rest.has_stop(levels[span.from..span.to])))
 }
 
 fn runs_through(plan: [Target], spans: [Span?], breaks: [Span]) -> Bool {
@@ -82,14 +82,9 @@ fn Guess.is_parted_by_stop(self, recovery: Recovery) -> Bool {
 }
 
 // Parts the efforts wherever a rest could be, unless that drops a spell that `aligned` had matched.
-fn first_numbers(
-  plan: [Target],
-  efforts: [Effort],
-  spells: [Span],
-  aligned: [Span?],
-) -> List<Span?> {
-  parted = align_parted(plan, efforts, recoveries.breaks_between(spells))
-  is_counted = counted_seconds(plan, efforts, parted)
+fn first_numbers(plan: [Target], levels: [Level], spells: [Span], aligned: [Span?]) -> List<Span?> {
+  parted = align_parted(plan, levels, recoveries.breaks_between(spells))
+  is_counted = counted_seconds(plan, levels, parted)
   matched = alignment.effort_spans(plan, aligned).filter_map(span => span)
   drops_one = spells.any(spell => {
     not is_counted[spell.from..spell.to].has(true) and matched.any(span => span.overlaps(spell))
@@ -98,8 +93,8 @@ fn first_numbers(
   if drops_one { aligned } else { parted }
 }
 
-fn guess_at(plan: [Target], efforts: [Effort], spells: [Span], take spans: List<Span?>) -> Guess {
-  is_counted = counted_seconds(plan, efforts, spans)
+fn guess_at(plan: [Target], levels: [Level], spells: [Span], take spans: List<Span?>) -> Guess {
+  is_counted = counted_seconds(plan, levels, spans)
   var left_over: Size? = none, has_spare = false
   for spell in spells {
     counted = is_counted[spell.from..spell.to].count(it => it)
@@ -110,7 +105,7 @@ fn guess_at(plan: [Target], efforts: [Effort], spells: [Span], take spans: List<
     }
   }
 
-  found = recoveries.find(plan, efforts, spans)
+  found = recoveries.find(plan, levels, spans)
   reached = alignment.effort_spans(plan, spans).find_last_where(span => span is not none) else 0
   is_in_turn = left_over is none
     and found.size == recoveries.rests_in(plan[..reached + 1]).size
@@ -122,12 +117,12 @@ fn guess_at(plan: [Target], efforts: [Effort], spells: [Span], take spans: List<
 }
 
 // Says for each second whether it counts for the interval that it's in.
-fn counted_seconds(plan: [Target], efforts: [Effort], spans: [Span?]) -> List<Bool> {
-  var is_counted = List.filled(efforts.size, false)
+fn counted_seconds(plan: [Target], levels: [Level], spans: [Span?]) -> List<Bool> {
+  var is_counted = List.filled(levels.size, false)
   for at, found in spans {
     span = found else continue
     for second in span.from..span.to {
-      is_counted[second] = plan[at].fit(efforts[second]) is :on_target
+      is_counted[second] = plan[at].fit(levels[second]) is :on_target
     }
   }
 
@@ -140,16 +135,16 @@ fn is_surge(spell: Span, plan: [Target]) -> Bool {
 
 // Aligns the ride as if every break that could be a rest were one. A rest gets its points whether
 // or not it was pedaled, and it's costly for an effort to run through one.
-fn align_parted(plan: [Target], efforts: [Effort], breaks: [Span]) -> List<Span?> {
+fn align_parted(plan: [Target], levels: [Level], breaks: [Span]) -> List<Span?> {
   first_effort = plan.find_where(target => target.interval.kind is :hard) else plan.size
   cool_down = scoring.cool_down_start(plan)
-  alignment.search(plan, efforts, (scores, at) => {
+  alignment.search(plan, levels, (scores, at) => {
     target = plan[at]
     if target.interval.kind is :hard {
-      return alignment.add_sheet(edit scores, target, parted_sheet(plan, at, efforts, breaks))
+      return alignment.add_sheet(edit scores, target, parted_sheet(plan, at, levels, breaks))
     }
 
-    var pedaled = copy efforts
+    var pedaled = copy levels
     for span in breaks {
       is_rest = first_effort < at < cool_down and span.size() >= target.seconds_to_complete()
       if is_rest { recoveries.pedal(edit pedaled[span.from..span.to], target) }
@@ -161,12 +156,12 @@ fn align_parted(plan: [Target], efforts: [Effort], breaks: [Span]) -> List<Span?
 
 // Charges an effort for each break in it that could be the rest on either side. If one has to be a
 // pause, it's one with a stop.
-fn parted_sheet(plan: [Target], at: Size, efforts: [Effort], breaks: [Span]) -> scoring.Sheet {
+fn parted_sheet(plan: [Target], at: Size, levels: [Level], breaks: [Span]) -> scoring.Sheet {
   beside = [recoveries.rest_before(plan, at), recoveries.rest_after(plan, at)].filter_map(it => it)
-  var costs = List.filled(efforts.size + 1, 0)
+  var costs = List.filled(levels.size + 1, 0)
   for span in breaks {
     rest = beside.first_where(rest => rest.could_last(span.size())) else continue
-    between = efforts[span.from..span.to]
+    between = levels[span.from..span.to]
     costs[span.to] = if rest.has_stop(between) {
       scoring.joining_cost(between)
     } else {
@@ -174,7 +169,7 @@ fn parted_sheet(plan: [Target], at: Size, efforts: [Effort], breaks: [Span]) -> 
     }
   }
 
-  var sheet = scoring.sheet(plan, at, efforts), total = 0
+  var sheet = scoring.sheet(plan, at, levels), total = 0
   for second, cost in costs {
     total += cost
     sheet.points[second] -= total

@@ -1,12 +1,18 @@
-// Divides a ride into stretches of steady effort, pauses and lost readings.
+// Divides a ride into stretches of steady power, pauses and lost readings.
 import ./smoothing { Step }
 import ./rides { Watts }
 import ./units { clock_text }
 
-// A steady effort carries on across a break that's shorter than this many seconds.
+// A steady level carries on across a break that's shorter than this many seconds.
 pub const min_break = 5
 
-pub type Effort = unknown | paused | steady(Watts)
+// What one second of a ride was, with the noise smoothed out of its power.
+pub type Level = unknown | paused | steady(Watts)
+
+// Returns 0 unless the rider was seen to pedal.
+pub fn Level.watts(self) -> Watts {
+  if self is :steady(watts) { watts } else { 0 }
+}
 
 // The seconds `from..to` of a ride.
 pub data Span { from: Size, to: Size } where from <= to
@@ -17,10 +23,10 @@ pub fn Span.overlaps(self, other: Span) -> Bool { @from < other.to and other.fro
 
 pub fn Span.text(self) -> Text { "{clock_text(@from)}-{clock_text(@to)}" }
 
-pub data Stretch { span: Span, effort: Effort }
+pub data Stretch { span: Span, level: Level }
 
 pub fn Stretch.text(self) -> Text {
-  match @effort {
+  match @level {
     :unknown => "{@span.text()} unknown"
     :paused => "{@span.text()} paused"
     :steady(watts) => "{@span.text()} steady {watts}W"
@@ -28,19 +34,19 @@ pub fn Stretch.text(self) -> Text {
 }
 
 // A second is unknown exactly if its reading is lost, and paused exactly if the bike read zero.
-pub spec fn are_true_to(efforts: [Effort], readings: [Watts?]) -> Bool {
-  efforts.size == readings.size and every second in 0..readings.size {
-    (efforts[second] is :unknown) == (readings[second] is none)
-      and (efforts[second] is :paused) == (readings[second] == some(0))
+pub spec fn are_true_to(levels: [Level], readings: [Watts?]) -> Bool {
+  levels.size == readings.size and every second in 0..readings.size {
+    (levels[second] is :unknown) == (readings[second] is none)
+      and (levels[second] is :paused) == (readings[second] == some(0))
   }
 }
 
-// Returns the effort in each second. `expected` has the changes of level that a plan asks for.
-pub fn efforts(readings: [Watts?], expected: [Step] = []) -> List<Effort> {
+// Returns the level of each second. `expected` has the changes of level that a plan asks for.
+pub fn levels_of(readings: [Watts?], expected: [Step] = []) -> List<Level> {
   claim are_true_to(result, readings)
 
   smoothed = smooth_pedaling(readings, expected)
-  List<Effort>.filled_by(readings.size, second => match readings[second] {
+  List<Level>.filled_by(readings.size, second => match readings[second] {
     none => :unknown
     some(0) => :paused
     some(_) => :steady(smoothed[second])
@@ -48,7 +54,7 @@ pub fn efforts(readings: [Watts?], expected: [Step] = []) -> List<Effort> {
 }
 
 // Takes one reading at its face value.
-pub table as_read(reading: Watts?) -> Effort {
+pub table as_read(reading: Watts?) -> Level {
   none        => :unknown
   some(0)     => :paused
   some(watts) => :steady(watts)
@@ -81,12 +87,12 @@ fn spells_of_pedaling(readings: [Watts?]) -> List<List<(Size, Watts)>> {
 
 spec fn end_of(stretches: [Stretch]) -> Int { stretches.last()?.span.to else 0 }
 
-// Joins neighboring seconds that have the same effort.
-pub fn divide(seconds: [Effort]) -> List<Stretch> {
-  // No stretch covers a second that had some other effort.
+// Joins neighboring seconds that have the same level.
+pub fn divide(seconds: [Level]) -> List<Stretch> {
+  // No stretch covers a second that had some other level.
   claim every stretch in result {
     stretch.span.to <= seconds.size
-      and every second in stretch.span.from..stretch.span.to { seconds[second] == stretch.effort }
+      and every second in stretch.span.from..stretch.span.to { seconds[second] == stretch.level }
   }
 
   // They cover the whole ride, end to end.
@@ -94,11 +100,11 @@ pub fn divide(seconds: [Effort]) -> List<Stretch> {
   claim every at, stretch in result { stretch.span.from == end_of(result[..at]) }
 
   var stretches = List<Stretch>(), from = 0
-  for second, effort in seconds {
+  for second, level in seconds {
     invariant from == end_of(stretches) and (second < seconds.size or from == second)
 
-    if seconds.get(second + 1) == effort { continue }
-    stretches.push(Stretch { span: Span { from, to: second + 1 }, effort })
+    if seconds.get(second + 1) == level { continue }
+    stretches.push(Stretch { span: Span { from, to: second + 1 }, level })
     from = second + 1
   }
 

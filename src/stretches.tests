@@ -7,7 +7,7 @@ const close_step = Step {
 }
 
 fn describe(script: Str) -> Text {
-  divide(efforts(ride(script))).map(stretch => stretch.text()).join(", ")
+  divide(levels_of(ride(script))).map(stretch => stretch.text()).join(", ")
 }
 
 expect describe("") == ""
@@ -28,7 +28,7 @@ expect describe("10s@200 5s@0 10s@204")
 
 test "noise doesn't hide a change of effort, or break up a steady one" {
   readings = roughen(ride("10m@120 3m@260 2m@100 90s@260 90s@220 5m@100"), u64(each(0..20)))
-  seconds = efforts(readings)
+  seconds = levels_of(readings)
   for (second, watts) in [(300, 120), (606, 260), (774, 260), (786, 100), (930, 260), (1050, 220)] {
     :steady(level) = seconds[second] else panic("the rider was pedaling")
     expect (level - watts).abs() <= watts / 12
@@ -39,11 +39,11 @@ test "noise doesn't hide a change of effort, or break up a steady one" {
 
 test "stretches cover each second once, and say what its reading was" (readings: List<Watts?>) {
   var end = 0
-  for stretch in divide(efforts(readings)) {
+  for stretch in divide(levels_of(readings)) {
     expect stretch.span.from == end and stretch.span.to > end
     end = stretch.span.to
     for reading in readings[stretch.span.from..end] {
-      match stretch.effort {
+      match stretch.level {
         :unknown => expect reading is none
         :paused => expect reading == 0
         :steady(level) => expect level > 0 and reading is some(watts) and watts > 0
@@ -59,14 +59,14 @@ test "stretches cover each second once, and say what its reading was" (readings:
 test "a steady reading of any power is its own level" {
   expected: List<Step> = each([], [close_step])
   for watts in 1..=4_000 {
-    expect efforts([watts, watts], expected) == [:steady(watts), :steady(watts)]
+    expect levels_of([watts, watts], expected) == [:steady(watts), :steady(watts)]
   }
 }
 
 test "each level is the average of the readings that it stands for" (parts: List<(u8, Watts?)>) {
   var readings = List<Watts?>()
   for (seconds, reading) in parts.first_items(20) { readings.grow_by(1 + seconds % 16, reading) }
-  smoothed = efforts(readings, each([], [close_step]))
+  smoothed = levels_of(readings, each([], [close_step]))
   for level in smoothed {
     :steady(watts) = level else continue
     covered = List

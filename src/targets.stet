@@ -1,14 +1,15 @@
-// Turns a workout into watts for one rider, and says which efforts count toward each interval.
+// Turns a workout into watts for one rider, and says which levels count toward each interval. An
+// *effort* is an interval that's judged as hard.
 import ./fitness { Threshold, target_watts }
 import ./smoothing { Plateau, Step }
-import ./stretches { Effort }
+import ./stretches { Level }
 import ./workouts { Interval, Kind, Workout }
 
 // An easy interval may be ridden this far from its target, as a percentage of the rider's
 // threshold.
 const easy_leeway = 30
 
-// Under this percentage of its target, an effort isn't an attempt at a hard interval.
+// Under this percentage of its target, riding doesn't count for an effort.
 pub const hard_floor = 70
 
 // An easy interval is an under if it directly follows an effort, and is at most this many
@@ -38,19 +39,19 @@ pub fn Target.is_under(self) -> Bool { @interval.kind != @planned_kind }
 // What one second is to an interval.
 pub type Fit = on_target | off_target | paused | unknown
 
-pub fn Target.fit(self, effort: Effort) -> Fit {
-  claim (result is :unknown) == (effort is :unknown)
+pub fn Target.fit(self, level: Level) -> Fit {
+  claim (result is :unknown) == (level is :unknown)
 
   // Stopping only counts for a target of zero, and riding only within the band.
-  claim if effort is :paused {
+  claim if level is :paused {
     result == if @interval.percent == 0 { :on_target } else { :paused }
   }
 
-  claim if effort is :steady(watts) {
+  claim if level is :steady(watts) {
     result == if @band.low <= watts <= @band.high { :on_target } else { :off_target }
   }
 
-  match effort {
+  match level {
     :unknown => :unknown
     :paused => if @interval.percent == 0 { :on_target } else { :paused }
     :steady(watts) => if @band.has(watts) { :on_target } else { :off_target }

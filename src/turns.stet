@@ -3,20 +3,20 @@
 import ./alignment
 import ./progress
 import ./scoring { closeness }
-import ./stretches { Effort, Span }
+import ./stretches { Level, Span }
 import ./targets { Target }
 
 // Lets each interval that's short of time take it from the start of those that follow.
-pub fn share_out(plan: [Target], efforts: [Effort], aligned: [Span?]) -> List<Span?> {
+pub fn share_out(plan: [Target], levels: [Level], aligned: [Span?]) -> List<Span?> {
   claim result.size == aligned.size
   claim if alignment.in_order(aligned) { alignment.in_order(result) }
 
   var spans = copy aligned
   for at, target in plan {
     var shared = copy spans
-    var may_take = time_so_far(plan, efforts, spans, at) < target.seconds_to_complete()
-    while may_take { may_take = take_from_next(edit shared, plan, efforts, at) }
-    if is_attempt(shared[at], target, efforts) {
+    var may_take = time_so_far(plan, levels, spans, at) < target.seconds_to_complete()
+    while may_take { may_take = take_from_next(edit shared, plan, levels, at) }
+    if is_attempt(shared[at], target, levels) {
       spans = shared
     } else if spans[at] != aligned[at] {
       spans[at] = none  // An earlier interval has left it too little.
@@ -27,14 +27,14 @@ pub fn share_out(plan: [Target], efforts: [Effort], aligned: [Span?]) -> List<Sp
 }
 
 // Keeps the efforts of `spans`, and matches the easy intervals with the riding around them.
-pub fn with_rests(plan: [Target], efforts: [Effort], spans: [Span?]) -> List<Span?> {
+pub fn with_rests(plan: [Target], levels: [Level], spans: [Span?]) -> List<Span?> {
   claim result.size == plan.size and alignment.in_order(result)
 
-  share_out(plan, efforts, alignment.fit_rests(plan, efforts, spans))
+  share_out(plan, levels, alignment.fit_rests(plan, levels, spans))
 }
 
 // Returns true if it took all of the next span, and so may go on to the one after.
-fn take_from_next(edit spans: List<Span?>, plan: [Target], efforts: [Effort], at: Size) -> Bool {
+fn take_from_next(edit spans: List<Span?>, plan: [Target], levels: [Level], at: Size) -> Bool {
   claim spans.size == (old spans).size
   claim if alignment.in_order(old spans) { alignment.in_order(spans) }
 
@@ -50,18 +50,18 @@ fn take_from_next(edit spans: List<Span?>, plan: [Target], efforts: [Effort], at
   target = plan[at]
   is_rest = at > 0 and target.interval.kind is :easy and plan[at - 1].interval.kind is :hard
   rival = if is_rest { target } else { plan[next] }
-  needed = target.interval.seconds - time_so_far(plan, efforts, spans, at)
-  to = later.from + seconds_for(target, rival, needed, efforts[later.from..later.to])
-  spans[at] = alignment.trim(Span { from: own.from, to }, target, efforts)
-  spans[next] = alignment.trim(Span { from: to, to: later.to }, plan[next], efforts)
+  needed = target.interval.seconds - time_so_far(plan, levels, spans, at)
+  to = later.from + seconds_for(target, rival, needed, levels[later.from..later.to])
+  spans[at] = alignment.trim(Span { from: own.from, to }, target, levels)
+  spans[next] = alignment.trim(Span { from: to, to: later.to }, plan[next], levels)
   to == later.to
 }
 
 // Counts the interval's own time, and the readings that were lost between it and the one before.
-fn time_so_far(plan: [Target], efforts: [Effort], spans: [Span?], at: Size) -> Size {
-  from = spans[at..].filter_map(span => span).first()?.from else efforts.size
+fn time_so_far(plan: [Target], levels: [Level], spans: [Span?], at: Size) -> Size {
+  from = spans[at..].filter_map(span => span).first()?.from else levels.size
   since = if at == 0 { 0 } else { spans[at - 1]?.to else from }
-  efforts[since..from].count(effort => effort is :unknown) + time_in(spans[at], plan[at], efforts)
+  levels[since..from].count(level => level is :unknown) + time_in(spans[at], plan[at], levels)
 }
 
 // The two have to be of one kind. If the first is missing, the rider has to have come to it, and
@@ -74,52 +74,52 @@ fn may_share(plan: [Target], spans: [Span?], at: Size, next: Size) -> Bool {
 }
 
 // Counts the first seconds that suit `target` at least as well as `rival`, up to the time it needs.
-fn seconds_for(target: Target, rival: Target, needed: Int, efforts: [Effort]) -> Size {
-  claim result <= efforts.size
+fn seconds_for(target: Target, rival: Target, needed: Int, levels: [Level]) -> Size {
+  claim result <= levels.size
 
   var time = 0
-  for second, effort in efforts {
-    fit = target.fit(effort)
-    suits_rival = effort is :steady(watts) and closeness(rival, watts) > closeness(target, watts)
+  for second, level in levels {
+    fit = target.fit(level)
+    suits_rival = level is :steady(watts) and closeness(rival, watts) > closeness(target, watts)
     if time >= needed or fit is :off_target or suits_rival { return second }
     if fit is not :paused { time += 1 }
   }
 
-  efforts.size
+  levels.size
 }
 
-fn is_attempt(span: Span?, target: Target, efforts: [Effort]) -> Bool {
-  time_in(span, target, efforts) >= target.seconds_to_attempt()
+fn is_attempt(span: Span?, target: Target, levels: [Level]) -> Bool {
+  time_in(span, target, levels) >= target.seconds_to_attempt()
 }
 
-fn time_in(found: Span?, target: Target, efforts: [Effort]) -> Size {
+fn time_in(found: Span?, target: Target, levels: [Level]) -> Size {
   span = found else return 0
-  efforts[span.from..span.to].count(effort => target.fit(effort) is :on_target | :unknown)
+  levels[span.from..span.to].count(level => target.fit(level) is :on_target | :unknown)
 }
 
 // Holds each interval of an open ride to its own turn, given the second at which each turn starts.
 // Where the alignment has completed it in that turn, it stays. Nothing later is matched, apart from
 // a planned stop, which a rider begins just by stopping.
-pub fn keep_to(plan: [Target], efforts: [Effort], starts: [Size], aligned: [Span?]) -> List<Span?> {
+pub fn keep_to(plan: [Target], levels: [Level], starts: [Size], aligned: [Span?]) -> List<Span?> {
   require starts.is_sorted()
   claim result.size == plan.size and alignment.in_order(result)
   claim every later in starts.size..plan.size {
     result[later] is none or (later == starts.size and plan[later].interval.percent == 0)
   }
 
-  var spans = List<Span?>.filled(plan.size, none), end = efforts.size
+  var spans = List<Span?>.filled(plan.size, none), end = levels.size
   for at, from in reverse starts {
     invariant at == starts.size or starts[at] <= end
     invariant every other, found in spans {
       if found is some(span) { at <= other < starts.size and end <= span.from }
     }
 
-    first = first_seconds(plan[at], efforts, from, end)
+    first = first_seconds(plan[at], levels, from, end)
     began = first?.from else from
     is_in_turn = aligned[at] is some(span)
       and began <= span.from
       and span.to <= end
-      and completes(span, plan[at], efforts)
+      and completes(span, plan[at], levels)
     spans[at] = if is_in_turn { aligned[at] } else { first }
     end = began
   }
@@ -128,27 +128,27 @@ pub fn keep_to(plan: [Target], efforts: [Effort], starts: [Size], aligned: [Span
   var done_at = 0
   if starts.size > 0 {
     last = spans[starts.size - 1] else return spans
-    if not completes(last, plan[starts.size - 1], efforts) { return spans }
+    if not completes(last, plan[starts.size - 1], levels) { return spans }
     done_at = last.to
   }
 
-  spans[starts.size] = first_seconds(stop, efforts, done_at, efforts.size)
+  spans[starts.size] = first_seconds(stop, levels, done_at, levels.size)
   spans
 }
 
-pub fn completes(span: Span, target: Target, efforts: [Effort]) -> Bool {
-  alignment.time_on_target(target, efforts, span) >= target.seconds_to_complete()
+pub fn completes(span: Span, target: Target, levels: [Level]) -> Bool {
+  alignment.time_on_target(target, levels, span) >= target.seconds_to_complete()
 }
 
 // Returns the first of the seconds `from..end` that are on target, up to the interval's time.
-pub fn first_seconds(target: Target, efforts: [Effort], from: Size, end: Size) -> Span? {
+pub fn first_seconds(target: Target, levels: [Level], from: Size, end: Size) -> Span? {
   claim if result is some(span) { from <= span.from and span.to <= end }
 
   var to = from, ridden = 0
   while to < end and ridden < target.interval.seconds {
-    if target.fit(efforts[to]) is :on_target { ridden += 1 }
+    if target.fit(levels[to]) is :on_target { ridden += 1 }
     to += 1
   }
 
-  alignment.trim(Span { from, to }, target, efforts)
+  alignment.trim(Span { from, to }, target, levels)
 }
