@@ -2,10 +2,10 @@
 // Power is measured as a percentage of each interval's target, so unlike intervals can be compared.
 // Only the intervals that were planned hard have a part in this, so an under has none.
 import ./following
-import ./smoothing { Step }
 import ./progress
 import ./review { Finding, Review }
 import ./rides { Recording, Watts }
+import ./smoothing { Step }
 import ./stretches { Level }
 import ./targets { Band, Target }
 import ./units

@@ -12,7 +12,7 @@ import server/saved_state_disk
 import ./bikes
 import ./commands
 import ./report
-import ./rests
+import ./rest_clock
 import ./state { database }
 import ./talk
 
@@ -31,7 +31,7 @@ claim never uses Udp.send
 claim never uses saved_state.Database.change except [commands.change, bikes.save]
 
 // Only an interval's line in a report goes by the clock, so no fade or log does.
-claim never uses rests.judge except [report.line_text]
+claim never uses rest_clock.judge except [report.line_text]
 
 fn serve(options: Options, tokens: config.Tokens) {
   // Nothing else looks at what's saved, so nothing that a stranger is sent over TCP depends on it.

@@ -1,6 +1,6 @@
 // Writes a review for the coach.
 import ./fade
-import ./rests { Judgment }
+import ./rest_clock { Judgment }
 import ./review { Finding, Outcome, Review, Tally }
 import ./rides { Ride, Watts }
 import ./stretches { Level }
@@ -29,7 +29,7 @@ fn line_text(line: Line, found: Review) -> Text {
       :unknown => result == "unknown at={span.text()}"
       :extra => result.ends_with(" unknown={clock_text(line.tally.unknown)}")
       :interval(position) => {
-        rested = field("rested", rests.judge(found, position).rested)
+        rested = field("rested", rest_clock.judge(found, position).rested)
         result.ends_with(" unknown={clock_text(line.tally.unknown)}{rested}")
       }
       :pause => true  // The timeline puts none in a pause.
@@ -38,7 +38,7 @@ fn line_text(line: Line, found: Review) -> Text {
 
   // An interval's line gives its verdict by the clock, and ends with any rested time.
   claim if line.topic is :interval(position) {
-    judgment = rests.judge(found, position)
+    judgment = rest_clock.judge(found, position)
     said = verdict_text(found.findings[position].target, judgment.outcome)
     result.starts_with("{position + 1} {said}")
       and result.ends_with(field("rested", judgment.rested))
@@ -57,7 +57,7 @@ fn line_text(line: Line, found: Review) -> Text {
     :interval(position) => {
       finding = found.findings[position]
       total = watts_on_target(finding, readings, found.levels)
-      Judgment { outcome, rested } = rests.judge(found, position)
+      Judgment { outcome, rested } = rest_clock.judge(found, position)
       verdict = verdict_text(finding.target, outcome)
       "{position + 1} {verdict}{at}{tally_text(line.tally, total)}{field("rested", rested)}"
     }

@@ -9,7 +9,7 @@ import ./giving_up
 import ./progress
 import ./rejection { Rejection }
 import ./rides { Recording, Watts }
-import ./stops
+import ./stops_as_rests
 import ./stretches { Level, Span }
 import ./targets { Target }
 import ./turns
@@ -428,7 +428,7 @@ fn align_to_end(plan: [Target], levels: [Level]) -> List<Span?> {
   placed = gaps.place_missing(plan, levels, alignment.align_ended(plan, levels), has_ended: true)
   aligned = turns.share_out(plan, levels, placed)
   last_lost = levels.find_last_where(level => level is :unknown)
-    else return stops.realign(plan, levels, aligned)
+    else return stops_as_rests.realign(plan, levels, aligned)
 
   lost = levels.count(level => level is :unknown)
   loses_few_in_warm_up = alignment.effort_spans(plan, aligned)
@@ -436,7 +436,7 @@ fn align_to_end(plan: [Target], levels: [Level]) -> List<Span?> {
     and plan.all(target => target.interval.kind is :easy or lost < target.seconds_to_complete())
   if not loses_few_in_warm_up { return aligned }
 
-  realigned = stops.realign(plan, levels, aligned)
+  realigned = stops_as_rests.realign(plan, levels, aligned)
   shows_more =
     alignment.cut_short(plan, levels, realigned) > alignment.cut_short(plan, levels, aligned)
   if shows_more { realigned } else { aligned }

@@ -1,6 +1,6 @@
 // Divides a ride into stretches of steady power, pauses and lost readings.
-import ./smoothing { Step }
 import ./rides { Watts }
+import ./smoothing { Step }
 import ./units { clock_text }
 
 // A steady level carries on across a break that's shorter than this many seconds.

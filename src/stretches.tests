@@ -1,5 +1,5 @@
-import ./smoothing { Plateau }
 import ./riding { ride, roughen }
+import ./smoothing { Plateau }
 
 const close_step = Step {
   before: Plateau { watts: 210, seconds: 30 },

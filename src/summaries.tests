@@ -1,6 +1,6 @@
 // Boils a review down to a short text that a test can compare.
 import ./fade
-import ./rests
+import ./rest_clock
 import ./review { Outcome, Review }
 import ./riding { review_of, ride }
 
@@ -11,7 +11,7 @@ pub fn marks(found: Review) -> Text {
 
 // These are the report's verdicts, in which a rest may go by the clock.
 pub fn printed_marks(found: Review) -> Text {
-  List.filled_by(found.findings.size, at => mark(rests.judge(found, at).outcome)).join("")
+  List.filled_by(found.findings.size, at => mark(rest_clock.judge(found, at).outcome)).join("")
 }
 
 table mark(outcome: Outcome) -> Str {

@@ -1,6 +1,6 @@
+import ./fade
 import ./riding { ride, today }
 import ./workouts
-import ./fade
 
 const full = "1m@100 1m@200"
 const short = "1m@100 30s@200"

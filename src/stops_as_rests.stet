@@ -2,10 +2,11 @@
 // that one effort can run through, where riding the rest would have shown two. Nor do they see how
 // long it lasted, which is what shows that an effort was skipped.
 import ./alignment
+import ./planned_rests
 import ./progress
-import ./recoveries { Recovery }
 import ./scoring
 import ./stretches { Level, Span }
+import ./taken_rests { TakenRest }
 import ./targets { Target }
 import ./turns
 
@@ -14,23 +15,23 @@ import ./turns
 pub fn realign(plan: [Target], levels: [Level], aligned: [Span?]) -> List<Span?> {
   claim result == aligned or (result.size == plan.size and alignment.in_order(result))
 
-  spells = recoveries.spells_of_effort(plan, levels)
+  spells = taken_rests.spells_of_effort(plan, levels)
   if not may_hide_a_rest(plan, levels, spells, aligned) { return aligned }
 
   guess = guess_at(plan, levels, spells, first_numbers(plan, levels, spells, aligned))
-  stops = guess.recoveries.filter(each => each.may_be_sat_out() or guess.is_parted_by_stop(each))
+  stops = guess.rests.filter(each => each.may_be_sat_out() or guess.is_parted_by_stop(each))
   is_called_for = stops.any(stop => stop.may_be_sat_out())
     or not (stops.is_empty() or have_same_efforts(plan, guess.spans, aligned))
   if not is_called_for and not guess.is_whole_plan { return aligned }
 
   var pedaled = copy levels, best = copy aligned
-  for Recovery { rest, span, .. } in stops { rest.pedal(edit pedaled[span.from..span.to]) }
+  for TakenRest { rest, span, .. } in stops { rest.pedal(edit pedaled[span.from..span.to]) }
   if not stops.is_empty() {
     best = turns.share_out(plan, pedaled, alignment.align_ended(plan, pedaled))
   }
 
   // By points, two efforts can be joined even across a rest that's pedaled, if it's brief.
-  if guess.is_in_turn and runs_through(plan, best, guess.recoveries.map(each => each.span)) {
+  if guess.is_in_turn and runs_through(plan, best, guess.rests.map(each => each.span)) {
     best = turns.with_rests(plan, pedaled, guess.spans)
   }
 
@@ -48,14 +49,14 @@ fn have_same_efforts(plan: [Target], spans: [Span?], others: [Span?]) -> Bool {
 // A break that's long enough for a rest was taken for part of an effort, or else it has a stop and
 // the efforts weren't all completed with their rests between them.
 fn may_hide_a_rest(plan: [Target], levels: [Level], spells: [Span], aligned: [Span?]) -> Bool {
-  rests = recoveries.rests_in(plan)
-  breaks = recoveries.breaks_between(spells)
+  rests = planned_rests.rests_in(plan)
+  breaks = taken_rests.breaks_between(spells)
     .filter(span => rests.any(rest => rest.is_completed_in(span.size())))
   if runs_through(plan, aligned, breaks) { return true }
 
   planned = plan.count(target => target.interval.kind is :hard)
   is_done = alignment.completed(plan, levels, aligned) == planned
-    and recoveries.find(plan, levels, aligned).all(each => each.rest.is_completed_in(each.seconds))
+    and taken_rests.find(plan, levels, aligned).all(each => each.rest.is_completed_in(each.seconds))
   not is_done and breaks.any(span => rests.any(rest => rest.has_stop(levels[span.from..span.to])))
 }
 
@@ -67,7 +68,7 @@ fn runs_through(plan: [Target], spans: [Span?], breaks: [Span]) -> Bool {
 // A first guess at the efforts' numbers, which says what rest each stop could be.
 data Guess {
   spans: List<Span?>,
-  recoveries: List<Recovery>,
+  rests: List<TakenRest>,
   left_over: Size?,     // The start of the last spell that has no interval, or overruns it.
   is_in_turn: Bool,     // It accounts for every spell, with a rest's time for each rest so far.
   is_whole_plan: Bool,  // Every effort was attempted, with just its planned rest.
@@ -75,15 +76,15 @@ data Guess {
 
 // A rider who attempts the whole plan mustn't be told something else for having stopped, so for her
 // it doesn't matter if a later effort ran over.
-fn Guess.is_parted_by_stop(self, recovery: Recovery) -> Bool {
-  recovery.has_stop
-    and recovery.rest.could_last(recovery.seconds)
-    and (@is_whole_plan or @left_over is not some(second) or second < recovery.span.from)
+fn Guess.is_parted_by_stop(self, taken: TakenRest) -> Bool {
+  taken.has_stop
+    and taken.rest.could_last(taken.seconds)
+    and (@is_whole_plan or @left_over is not some(second) or second < taken.span.from)
 }
 
 // Parts the efforts wherever a rest could be, unless that drops a spell that `aligned` had matched.
 fn first_numbers(plan: [Target], levels: [Level], spells: [Span], aligned: [Span?]) -> List<Span?> {
-  parted = align_parted(plan, levels, recoveries.breaks_between(spells))
+  parted = align_parted(plan, levels, taken_rests.breaks_between(spells))
   is_counted = counted_seconds(plan, levels, parted)
   matched = alignment.effort_spans(plan, aligned).filter_map(span => span)
   drops_one = spells.any(spell => {
@@ -105,15 +106,15 @@ fn guess_at(plan: [Target], levels: [Level], spells: [Span], take spans: List<Sp
     }
   }
 
-  found = recoveries.find(plan, levels, spans)
+  found = taken_rests.find(plan, levels, spans)
   reached = alignment.effort_spans(plan, spans).find_last_where(span => span is not none) else 0
   is_in_turn = left_over is none
-    and found.size == recoveries.rests_in(plan[..reached + 1]).size
-    and found.all(recovery => recovery.rest.could_last(recovery.seconds))
+    and found.size == planned_rests.rests_in(plan[..reached + 1]).size
+    and found.all(taken => taken.rest.could_last(taken.seconds))
   is_whole_plan = not has_spare
-    and found.size == recoveries.rests_in(plan).size
-    and found.all(recovery => recovery.is_as_planned())
-  Guess { spans, recoveries: found, left_over, is_in_turn, is_whole_plan }
+    and found.size == planned_rests.rests_in(plan).size
+    and found.all(taken => taken.is_as_planned())
+  Guess { spans, rests: found, left_over, is_in_turn, is_whole_plan }
 }
 
 // Says for each second whether it counts for the interval that it's in.
@@ -147,7 +148,9 @@ fn align_parted(plan: [Target], levels: [Level], breaks: [Span]) -> List<Span?> 
     var pedaled = copy levels
     for span in breaks {
       is_rest = first_effort < at < cool_down and span.size() >= target.seconds_to_complete()
-      if is_rest { recoveries.pedal(edit pedaled[span.from..span.to], target) }
+      if is_rest {
+        planned_rests.pedal(edit pedaled[span.from..span.to], target)
+      }
     }
 
     alignment.add_interval(edit scores, plan, at, pedaled)
@@ -157,7 +160,8 @@ fn align_parted(plan: [Target], levels: [Level], breaks: [Span]) -> List<Span?> 
 // Charges an effort for each break in it that could be the rest on either side. If one has to be a
 // pause, it's one with a stop.
 fn parted_sheet(plan: [Target], at: Size, levels: [Level], breaks: [Span]) -> scoring.Sheet {
-  beside = [recoveries.rest_before(plan, at), recoveries.rest_after(plan, at)].filter_map(it => it)
+  beside =
+    [planned_rests.rest_before(plan, at), planned_rests.rest_after(plan, at)].filter_map(it => it)
   var costs = List.filled(levels.size + 1, 0)
   for span in breaks {
     rest = beside.first_where(rest => rest.could_last(span.size())) else continue
