@@ -1,10 +1,10 @@
 // Finds where a rider began to fade, which is the point from which no hard interval was held again.
 // Power is measured as a percentage of each interval's target, so unlike intervals can be compared.
 // Only the intervals that were planned hard have a part in this, so an under has none.
-import ./following
-import ./progress
 import ./review { Finding, Review }
+import ./ridden_so_far
 import ./rides { Recording, Watts }
+import ./room_for_plan
 import ./smoothing { Step }
 import ./stretches { Level }
 import ./targets { Band, Target }
@@ -46,10 +46,10 @@ spec fn could_be_held(found: Review) -> Bool {
   readings = found.recording.readings
   (every finding in found.findings { not is_blamed_effort(finding) })
     and if found.recording.has_ended {
-      following.follows(held(plan), plan.size, readings, readings.size)
+      room_for_plan.follows(held(plan), plan.size, readings, readings.size)
     } else {
       any at in 0..plan.size {
-        progress.is_riding(held(targets.told_apart(plan)), at, readings)
+        ridden_so_far.is_riding(held(targets.told_apart(plan)), at, readings)
       }
     }
 }
@@ -122,9 +122,9 @@ fn may_have_held_all(found: Review) -> Bool {
   Recording { readings, has_ended } = found.recording
   if has_ended {
     spans = found.findings.map(finding => finding.span)
-    following.room(held(plan), readings, found.levels, spans, has_ended) is :in_full
+    room_for_plan.room(held(plan), readings, found.levels, spans, has_ended) is :in_full
   } else {
-    progress.starts(plan, held(targets.told_apart(plan)), readings, found.levels) is not none
+    ridden_so_far.starts(plan, held(targets.told_apart(plan)), readings, found.levels) is not none
   }
 }
 

@@ -2,7 +2,7 @@
 // alignment gives each effort to the target that it's nearest, so it can credit a rider who was a
 // little off with a later effort that she never began.
 import ./alignment
-import ./progress { gear_change }
+import ./ridden_so_far { gear_change }
 import ./rides { Watts }
 import ./stretches { Level, Span, Stretch }
 import ./targets { Target, time_leeway }

@@ -3,17 +3,17 @@
 import time { Date }
 import ./alignment
 import ./fitness { Setting }
-import ./following { Room }
 import ./gaps
 import ./giving_up
-import ./progress
 import ./rejection { Rejection }
+import ./ridden_in_full
+import ./ridden_so_far
 import ./rides { Recording, Watts }
+import ./room_for_plan { Room }
 import ./stops_as_rests
 import ./stretches { Level, Span }
 import ./targets { Target }
 import ./turns
-import ./whole_plan
 import ./workouts { Workout }
 
 pub type Outcome = completed | shortened | skipped | unknown
@@ -237,7 +237,7 @@ pub fn review(workout: Workout, history: [Setting], day: Date, recording: Record
   // blamed, however much longer they rode or paused.
   claim if succeeds and recording.readings.has(none) {
     plan = targets.for_rider(workout, result.setting.threshold)
-    if following.follows(plan, plan.size, recording.readings, recording.readings.size) {
+    if room_for_plan.follows(plan, plan.size, recording.readings, recording.readings.size) {
       every finding in result.findings { finding.outcome is :completed | :unknown }
     }
   }
@@ -247,7 +247,7 @@ pub fn review(workout: Workout, history: [Setting], day: Date, recording: Record
   claim if succeeds and not recording.has_ended {
     plan = targets.told_apart(targets.for_rider(workout, result.setting.threshold))
     every at in 0..plan.size {
-      if progress.is_riding(plan, at, recording.readings) {
+      if ridden_so_far.is_riding(plan, at, recording.readings) {
         awaits_the_rest(result.findings, at)
           and every finding in result.findings { finding.outcome is :completed | :unknown }
       }
@@ -260,7 +260,7 @@ pub fn review(workout: Workout, history: [Setting], day: Date, recording: Record
   claim if succeeds and not recording.has_ended {
     plan = targets.at_own_power(targets.for_rider(workout, result.setting.threshold))
     every at in 0..plan.size {
-      if progress.is_riding(plan, at, recording.readings) {
+      if ridden_so_far.is_riding(plan, at, recording.readings) {
         awaits_later_intervals(result.findings, at)
           and every finding in result.findings { finding.outcome is :completed | :unknown }
       }
@@ -279,7 +279,7 @@ pub fn review(workout: Workout, history: [Setting], day: Date, recording: Record
   // they're all completed, whatever else the rider did between them.
   claim if succeeds and recording.has_ended and not recording.readings.has(none) {
     plan = targets.told_apart(targets.for_rider(workout, result.setting.threshold))
-    if whole_plan.is_in(plan, plan.size, recording.readings, recording.readings.size) {
+    if ridden_in_full.is_in(plan, plan.size, recording.readings, recording.readings.size) {
       every finding in result.findings { finding.outcome is :completed }
     }
   }
@@ -288,7 +288,7 @@ pub fn review(workout: Workout, history: [Setting], day: Date, recording: Record
   // room for the whole plan.
   claim if succeeds and recording.has_ended and loses_only_warm_up(result.findings, result.levels) {
     plan = targets.for_rider(workout, result.setting.threshold)
-    if not following.has_room(
+    if not room_for_plan.has_room(
       plan, plan.size, recording.readings, result.levels, recording.readings.size,
     ) {
       reports_short_efforts(result.findings, result.levels)
@@ -350,7 +350,7 @@ pub fn Review.with_readings(self, take readings: List<Watts?>) -> Review {
 fn review_against(plan: [Target], setting: Setting, recording: Recording) -> Review {
   claim if recording.has_ended
       and not recording.readings.has(none)
-      and whole_plan.is_in(
+      and ridden_in_full.is_in(
         targets.told_apart(plan),
         plan.size,
         recording.readings,
@@ -361,7 +361,7 @@ fn review_against(plan: [Target], setting: Setting, recording: Recording) -> Rev
 
   claim if recording.has_ended
       and loses_only_warm_up(result.findings, result.levels)
-      and not following.has_room(
+      and not room_for_plan.has_room(
         plan, plan.size, recording.readings, result.levels, recording.readings.size,
       ) {
     reports_short_efforts(result.findings, result.levels)
@@ -371,14 +371,14 @@ fn review_against(plan: [Target], setting: Setting, recording: Recording) -> Rev
   if not recording.has_ended or recording.readings.has(none) { return found }
 
   // Nobody is blamed whose readings show the whole plan, whatever the levels made of them.
-  spans = whole_plan.find(plan, recording.readings) else return found.allow_for_giving_up(plan)
+  spans = ridden_in_full.find(plan, recording.readings) else return found.allow_for_giving_up(plan)
   if found.findings.all(finding => finding.outcome is :completed) { return found }
   levels = recording.readings.map(reading => stretches.as_read(reading))
   prove every at, place in spans {
     place is some(span)
       and levels[span.from..span.to].count(level => plan[at].fit(level) is :on_target)
         == recording.readings[span.from..span.to].count(
-          reading => whole_plan.counts_for(plan[at], reading)
+          reading => ridden_in_full.counts_for(plan[at], reading)
         )
   }
 
@@ -403,8 +403,8 @@ fn review_by_levels(plan: [Target], setting: Setting, recording: Recording) -> R
     (align_to_end(plan, levels), false)
   } else {
     // The wider bands say how far the efforts can have got, even if the easy riding is loose.
-    begun = progress.starts(plan, targets.told_apart(plan), recording.readings, levels)?.size
-    starts = progress.starts(plan, targets.at_own_power(plan), recording.readings, levels)
+    begun = ridden_so_far.starts(plan, targets.told_apart(plan), recording.readings, levels)?.size
+    starts = ridden_so_far.starts(plan, targets.at_own_power(plan), recording.readings, levels)
     so_far = align_so_far(plan, begun else plan.size, starts, levels)
     (so_far, begun is not none or starts is not none)
   }
@@ -412,7 +412,7 @@ fn review_by_levels(plan: [Target], setting: Setting, recording: Recording) -> R
   room: Room = if has_kept_to_plan {
     :in_full
   } else if recording.readings.has(none) {
-    following.room(plan, recording.readings, levels, spans, recording.has_ended)
+    room_for_plan.room(plan, recording.readings, levels, spans, recording.has_ended)
   } else {
     :too_little
   }

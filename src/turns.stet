@@ -1,7 +1,7 @@
 // Shares out riding that could be for either of two intervals in a row. The alignment's points
 // favor whichever can take the most of it, but a rider comes to the earlier one first.
 import ./alignment
-import ./progress
+import ./ridden_so_far
 import ./scoring { closeness }
 import ./stretches { Level, Span }
 import ./targets { Target }
@@ -124,7 +124,7 @@ pub fn keep_to(plan: [Target], levels: [Level], starts: [Size], aligned: [Span?]
     end = began
   }
 
-  stop = progress.stop_at(plan, starts.size) else return spans
+  stop = ridden_so_far.stop_at(plan, starts.size) else return spans
   var done_at = 0
   if starts.size > 0 {
     last = spans[starts.size - 1] else return spans

@@ -1,4 +1,4 @@
-// Decides whether a ride could be the whole plan, with some readings lost. Unlike the alignment, it
+// Decides whether a ride with gaps has room for the whole plan. Unlike the alignment, it
 // weighs nothing, so no accident of timing can count against a rider who did everything.
 import ./rides { Watts }
 import ./stretches { Level, Span }

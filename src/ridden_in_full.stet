@@ -2,8 +2,8 @@
 // alignment, it weighs nothing and goes by the readings themselves, so it can't miss a short
 // interval whose level was blended with its neighbor's.
 import ./alignment
-import ./following { is_in_full, keeps_to, time_in }
 import ./rides { Watts }
+import ./room_for_plan { is_in_full, keeps_to, time_in }
 import ./stretches { Span }
 import ./targets { Target }
 

@@ -1,7 +1,7 @@
 // Decides whether a ride that's under way has kept to the plan, and how far it has got. It weighs
 // nothing, so no accident of timing can count against a rider who has done everything so far.
-import ./following { best_fit, is_in_full, keeps_to, time_in }
 import ./rides { Watts }
+import ./room_for_plan { best_fit, is_in_full, keeps_to, time_in }
 import ./stretches { Level, Span }
 import ./targets { Target }
 
