@@ -24,11 +24,11 @@ pub fn realign(
   var spans = List<Span?>.filled(plan.size, none), is_same = true
   for at, target in plan {
     if target.interval.kind is :easy { continue }
-    if ridden.get(at) is some(turn) {
-      spans[at] = turns.first_seconds(target, levels, turn.from, turn.to)
+    if ridden.get(at) is some(way) {
+      spans[at] = turns.first_seconds(target, levels, way.from, way.to)
       is_same = is_same
         and aligned[at] is some(span)
-        and span.overlaps(turn)
+        and span.overlaps(way)
         and turns.completes(span, target, levels)
     } else {
       is_same = is_same and aligned[at] is none
@@ -53,16 +53,16 @@ fn unblended(readings: [Watts?], levels: [Level]) -> List<Level> {
 // Returns when each of the first intervals was ridden, for as many as will account for the ride.
 fn intervals_in_turn(plan: [Target], levels: [Level]) -> List<Span>? {
   first_effort = try plan.find_where(target => target.interval.kind is :hard)
-  ride = Ride(levels)
+  profile = Profile(levels)
 
   // For each interval, these have a way to have ridden it up to each second at which it could end.
   var ways = List<List<Span>>(), starts: List<Size> = [0]
   for at in 0..plan.size {
-    turn = Turn(plan, at, levels, starts[0])
+    placer = Placer(plan, at, levels, starts[0])
     found = if at < first_effort {
-      turn.ways_to_warm_up(ride, starts, latest_end(plan[..=at], plan[first_effort]))
+      placer.ways_to_warm_up(profile, starts, latest_end(plan[..=at], plan[first_effort]))
     } else {
-      turn.ways(ride, starts)
+      placer.ways(profile, starts)
     }
 
     if found.is_empty() { break }
@@ -83,7 +83,8 @@ fn intervals_in_turn(plan: [Target], levels: [Level]) -> List<Span>? {
 fn trace_back(ways: [List<Span>], end: Size) -> List<Span> {
   var found = List<Span>(), to = end
   for choices in reverse ways {
-    way = choices.first_where(way => way.to == to) else panic("a turn starts where another ends")
+    way = choices.first_where(way => way.to == to)
+      else panic("an interval starts where another ends")
     found.push(way)
     to = way.from
   }
@@ -110,24 +111,27 @@ fn easy_limit(plan: [Target], last: Size) -> Int {
   max(floor - 1, min(near_easy, weakest * (100 - power_leeway) / 100 - 1))
 }
 
-// `stretch` says which stretch each second is in.
-type Ride { levels: [Level], stretch: List<Size> }
+// Says where a ride's level changes. `stretch` has the number of the stretch that each second is
+// in.
+type Profile { levels: [Level], stretch: List<Size> }
 
-fn Ride.new(levels: [Level]) -> Ride {
+fn Profile.new(levels: [Level]) -> Profile {
   var stretch = List<Size>()
   for number, each in stretches.divide(levels) { stretch.grow_to(each.span.to, number) }
-  Ride { levels, stretch }
+  Profile { levels, stretch }
 }
 
-fn Ride.changes_at(self, second: Size) -> Bool { @stretch.get(second - 1) != @stretch.get(second) }
+fn Profile.changes_at(self, second: Size) -> Bool {
+  @stretch.get(second - 1) != @stretch.get(second)
+}
 
-fn Ride.is_steady(self, span: Span) -> Bool { @stretch[span.from] == @stretch[span.to - 1] }
+fn Profile.is_steady(self, span: Span) -> Bool { @stretch[span.from] == @stretch[span.to - 1] }
 
-// One interval. From the second `first` on, it has running totals of the seconds that fit it, and
-// of their power.
-type Turn { target: Target, next: Target?, first: Size, fitting: List<Int>, watts: List<Int> }
+// Finds the spans in which one interval could have been ridden. From the second `first` on, it has
+// running totals of the seconds that fit the interval, and of their power.
+type Placer { target: Target, next: Target?, first: Size, fitting: List<Int>, watts: List<Int> }
 
-fn Turn.new(plan: [Target], at: Size, levels: [Level], earliest: Size) -> Turn {
+fn Placer.new(plan: [Target], at: Size, levels: [Level], earliest: Size) -> Placer {
   target = plan[at]
   var fitting: List<Int> = [0], watts: List<Int> = [0]
   for second, level in levels[earliest..] {
@@ -135,7 +139,7 @@ fn Turn.new(plan: [Target], at: Size, levels: [Level], earliest: Size) -> Turn {
     watts.push(watts[second] + if fits(target, level) { level.watts() } else { 0 })
   }
 
-  Turn { target, next: plan.get(at + 1), first: earliest, fitting, watts }
+  Placer { target, next: plan.get(at + 1), first: earliest, fitting, watts }
 }
 
 // Any gentler riding will do for an easy interval, and so will a stop.
@@ -145,14 +149,15 @@ fn fits(target: Target, level: Level) -> Bool {
 }
 
 // Each way has the earliest start that will do, so the interval before gets just its time.
-fn Turn.ways(self, ride: Ride, starts: [Size]) -> List<Span> {
+fn Placer.ways(self, profile: Profile, starts: [Size]) -> List<Span> {
   shortest = @target.seconds_to_complete()
   longest = @target.interval.seconds + time_leeway(@target.interval.seconds)
   var found = List<Span>()
-  for to in starts[0] + shortest..=min(starts[starts.size - 1] + longest, ride.levels.size) {
+  for to in starts[0] + shortest..=min(starts[starts.size - 1] + longest, profile.levels.size) {
     first = starts.partition_point(from => from < to - longest)
     last = starts.partition_point(from => from <= to - shortest)
-    if starts[first..last].first_where(from => @could_be(ride, Span { from, to })) is some(from) {
+    if starts[first..last].first_where(from => @could_be(profile, Span { from, to }))
+        is some(from) {
       found.push(Span { from, to })
     }
   }
@@ -161,51 +166,51 @@ fn Turn.ways(self, ride: Ride, starts: [Size]) -> List<Span> {
 }
 
 // A step of the warm-up may run long, so the latest start is as good as any.
-fn Turn.ways_to_warm_up(self, ride: Ride, starts: [Size], latest_end: Size) -> List<Span> {
+fn Placer.ways_to_warm_up(self, profile: Profile, starts: [Size], latest_end: Size) -> List<Span> {
   shortest = @target.seconds_to_complete()
   var found = List<Span>()
-  for to in starts[0] + shortest..=min(latest_end, ride.levels.size) {
+  for to in starts[0] + shortest..=min(latest_end, profile.levels.size) {
     way = Span { from: starts[starts.partition_point(from => from <= to - shortest) - 1], to }
-    if @could_be(ride, way) { found.push(way) }
+    if @could_be(profile, way) { found.push(way) }
   }
 
   found
 }
 
-fn Turn.could_be(self, ride: Ride, span: Span) -> Bool {
+fn Placer.could_be(self, profile: Profile, span: Span) -> Bool {
   (from, to) = (span.from - @first, span.to - @first)
   fitting = @fitting[to] - @fitting[from]
   strays = span.size() - fitting
   if @target.interval.kind is :easy {
     return strays <= gear_change
-      and (ride.changes_at(span.from) or fits(@target, ride.levels[span.from]))
-      and (ride.changes_at(span.to) or fits(@target, ride.levels[span.to - 1]))
+      and (profile.changes_at(span.from) or fits(@target, profile.levels[span.from]))
+      and (profile.changes_at(span.to) or fits(@target, profile.levels[span.to - 1]))
   }
 
   asked = fitting * @target.watts
   fitting >= @target.seconds_to_complete()
     and strays < (@next?.seconds_to_attempt() else targets.longest_attempt)
     and 100 * (@watts[to] - @watts[from] - asked).abs() <= power_leeway * asked
-    and @is_one_effort(ride, span)
+    and @is_one_effort(profile, span)
 }
 
 // An effort begins and ends where the level changes, or close steps could pass for one fewer. It
 // may end on time without a change if the next shares its stretch, or is too brief to have one.
-fn Turn.is_one_effort(self, ride: Ride, span: Span) -> Bool {
+fn Placer.is_one_effort(self, profile: Profile, span: Span) -> Bool {
   planned = @target.interval.seconds
-  ends_at_change = ride.changes_at(span.to)
-  if ride.is_steady(span) { return ends_at_change or span.size() >= planned }
+  ends_at_change = profile.changes_at(span.to)
+  if profile.is_steady(span) { return ends_at_change or span.size() >= planned }
 
   is_next_brief = @next is some(next) and next.interval.seconds <= time_leeway(planned)
-  moves_on = @is_like_next(ride.levels[span.to - 1 - gear_change])
-    and not @is_like_next(ride.levels[span.from + gear_change])
-  ride.changes_at(span.from)
+  moves_on = @is_like_next(profile.levels[span.to - 1 - gear_change])
+    and not @is_like_next(profile.levels[span.from + gear_change])
+  profile.changes_at(span.from)
     and (ends_at_change or (is_next_brief and span.size() == planned))
     and not moves_on
 }
 
 // Another effort follows with no rest, and this level is nearer to that one's target.
-fn Turn.is_like_next(self, level: Level) -> Bool {
+fn Placer.is_like_next(self, level: Level) -> Bool {
   @next is some(next)
     and next.interval.kind is :hard
     and (level.watts() - next.watts).abs() < (level.watts() - @target.watts).abs()

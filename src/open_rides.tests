@@ -152,7 +152,7 @@ test "under way, a pause never makes an interval short" {
   expect so_far(three, "5m@110 1m@220 2m@0 1m@220") == "+?????? 5:00-9:00 - - fade unknown"
 }
 
-test "under way, a sprint after a stop isn't the end of the effort before" {
+test "under way, a sprint after a zero interval isn't the end of the effort before" {
   plan = "hard:3m@110 easy:1m@0 hard:20s@110 easy:1m@0 hard:20s@110"
   expect so_far(plan, "178s@220 1m@0 20s@220 30s@0") == "+++?? 0:00-2:58 3:58-4:18 - fade unknown"
 }
@@ -329,7 +329,7 @@ test "under way, an interval that runs over isn't the next one at the same power
   expect so_far(plan, "5m@110 11m@190 9m@100") == "++++? 5:00-10:00 11:00-16:00 fade none"
 }
 
-test "under way, an effort runs on through a pause, unless that's the stop that's planned after it" {
+test "under way, an effort runs on through a pause, unless that's the zero interval after it" {
   plan = "easy:5m@55 {"hard:3m@110 easy:1m@0 ".repeat(3)}"
   (script, expected) = each(
     ("90s@220 1m@0 5m@220", "++?????"),
@@ -363,7 +363,7 @@ test "under way, running over never brings blame, or credit for an interval that
     random_ladder(edit rng),
     jumbled_plan(edit rng),
   ] {
-    // Where the plan has stops of its own, a pause could be one of those.
+    // Where the plan has zero intervals, a pause could be one of those.
     var parts = ride_overlong(edit rng, plan)
     if not "{plan} ".contains("@0 ") { parts = pause_some(edit rng, parts) }
     starts = starts_of(parts)

@@ -126,10 +126,10 @@ test "read back from its text, any report is in order and accounts for every rea
     expect unknown == covered.count(reading => reading is none)
     expect unknown + paused + riding == covered.size
 
-    // Stopping counts as riding an interval whose target is 0.
-    stops = covered.count(reading => reading == 0)
-    is_stop = value_of(line, "plan") is some(target) and target.ends_with("@0W")
-    expect paused == if is_stop { 0 } else { stops }
+    // A pause counts as riding an interval whose target is 0.
+    zeros = covered.count(reading => reading == 0)
+    is_zero_interval = value_of(line, "plan") is some(target) and target.ends_with("@0W")
+    expect paused == if is_zero_interval { 0 } else { zeros }
     shown_as_unknown += unknown
   }
 

@@ -161,7 +161,7 @@ spec fn awaits_the_rest(findings: [Finding], at: Int) -> Bool {
   }
 }
 
-// Nothing is known of any interval after this one, unless it's a planned stop.
+// Nothing is known of any interval after this one, unless it's a zero interval.
 spec fn awaits_later_intervals(findings: [Finding], at: Int) -> Bool {
   every later, finding in findings {
     if later > at and finding.target.interval.percent > 0 {
@@ -255,7 +255,7 @@ pub fn review(workout: Workout, history: [Setting], day: Date, recording: Record
   }
 
   // **Running over.** If each interval so far was at its own power, they aren't given a later one
-  // of either kind, however long any ran on. A planned stop is the exception, as any pause begins
+  // of either kind, however long any ran on. A zero interval is the exception, as any pause begins
   // it.
   claim if succeeds and not recording.has_ended {
     plan = targets.at_own_power(targets.for_rider(workout, result.setting.threshold))

@@ -17,8 +17,8 @@ spec fn has_pause(readings: [Watts?], from: Int, to: Int) -> Bool {
   any second in max(from, 0)..min(to, readings.size) { readings[second] == 0 }
 }
 
-// An interval may go on for any time, with pauses anywhere. But if the plan has a stop after an
-// effort, then stopping and going on past the effort's time could be that stop and the next effort.
+// An interval may go on for any time, with pauses anywhere. But if a zero interval follows an
+// effort, then pausing and going on past the effort's time could be that and the next effort.
 spec fn is_one_interval(plan: [Target], at: Int, readings: [Watts?], from: Int, to: Int) -> Bool {
   plan.get(at) is some(target)
     and (target.interval.kind is :easy
@@ -123,7 +123,7 @@ fn runs_into_next(plan: [Target], at: Size) -> Bool {
   plan.get(at + 1) is some(next) and plan[at].band.has(next.watts)
 }
 
-// A rider may stop before any interval, and may ride gently before an effort.
+// A rider may pause before any interval, and may ride gently before an effort.
 fn allow_extra_rest(edit can_start: List<Bool>, left: [Target], levels: [Level], may_ride: Bool) {
   claim can_start.size == (old can_start).size
   claim every second, could in old can_start {
@@ -184,8 +184,8 @@ fn attempts_at(
     target.seconds_to_complete()
   }
 
-  stop = if target.interval.kind is :hard {
-    stop_at(plan, at + 1)?.seconds_to_complete()
+  planned_zeros = if target.interval.kind is :hard {
+    zero_interval_at(plan, at + 1)?.seconds_to_complete()
   } else {
     none
   }
@@ -207,7 +207,7 @@ fn attempts_at(
     invariant every from in 0..second {
       if can_start[from] and began is not none {
         pedaled <= time_pedaled(readings, from, second)
-          and (not has_rested or (stop is not none and has_pause(readings, from, second)))
+          and (not has_rested or (planned_zeros is not none and has_pause(readings, from, second)))
       }
     }
 
@@ -232,8 +232,8 @@ fn attempts_at(
     if reading is some(watts) and watts > 0 { pedaled += 1 }
     zeros = if reading == 0 { zeros + 1 } else { 0 }
 
-    // An effort that's completed doesn't run on past the stop that's planned after it.
-    if zeros == stop and ridden >= needed { has_rested = true }
+    // An effort that's completed doesn't run on past the zero interval that's planned after it.
+    if zeros == planned_zeros and ridden >= needed { has_rested = true }
     if fit is :off_target or (has_rested and pedaled > target.interval.seconds) {
       began = none
     } else if ridden >= needed {
@@ -245,8 +245,8 @@ fn attempts_at(
   Attempts { is_done, completed, latest: began }
 }
 
-// Returns the interval at that position, if its target is to stop pedaling.
-pub fn stop_at(plan: [Target], at: Size) -> Target? {
+// Returns the interval at that position, if its target is 0%.
+pub fn zero_interval_at(plan: [Target], at: Size) -> Target? {
   target = try plan.get(at)
   if target.interval.percent == 0 { target } else { none }
 }

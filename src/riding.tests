@@ -94,7 +94,7 @@ pub fn random_blocks(edit rng: random.Rng) -> Text {
 }
 
 // Returns a warm-up that may have steps, efforts that differ in length and may differ in power, and
-// a cool-down. No interval is like the next, and a rest may be a stop.
+// a cool-down. No interval is like the next, and a rest may be a zero interval.
 pub fn random_ladder(edit rng: random.Rng) -> Text {
   var words: List<Text> = ["easy:4m@55"]
   if rng.below(2) == 0 {

@@ -1,5 +1,6 @@
 // Turns a workout into watts for one rider, and says which levels count toward each interval. An
-// *effort* is an interval that's judged as hard.
+// *effort* is an interval that's judged as hard. A *zero interval* has a target of 0%, and is the
+// only kind that a pause counts toward.
 import ./fitness { Threshold, target_watts }
 import ./smoothing { Plateau, Step }
 import ./stretches { Level }
@@ -42,7 +43,7 @@ pub type Fit = on_target | off_target | paused | unknown
 pub fn Target.fit(self, level: Level) -> Fit {
   claim (result is :unknown) == (level is :unknown)
 
-  // Stopping only counts for a target of zero, and riding only within the band.
+  // A pause only counts for a zero interval, and riding only within the band.
   claim if level is :paused {
     result == if @interval.percent == 0 { :on_target } else { :paused }
   }
@@ -179,14 +180,14 @@ pub fn told_apart(plan: [Target]) -> List<Target> {
 }
 
 // Narrows each band further, so that it stops halfway to an unlike interval of either kind that's
-// next to it, or has only planned stops before it. That leaves the interval's own power.
+// next to it, or has only zero intervals before it. That leaves the interval's own power.
 pub fn at_own_power(plan: [Target]) -> List<Target> {
   claim result.size == plan.size
 
   distinct = told_apart(plan)
   List.filled_by(plan.size, at => {
-    stops = plan[at + 1..].find_where(next => next.interval.percent > 0) else 0
-    apart_from(distinct[at], plan[max(at - 1, 0)..min(at + stops + 2, plan.size)])
+    zero_intervals = plan[at + 1..].find_where(next => next.interval.percent > 0) else 0
+    apart_from(distinct[at], plan[max(at - 1, 0)..min(at + zero_intervals + 2, plan.size)])
   })
 }
 

@@ -99,7 +99,7 @@ fn time_in(found: Span?, target: Target, levels: [Level]) -> Size {
 
 // Holds each interval of an open ride to its own turn, given the second at which each turn starts.
 // Where the alignment has completed it in that turn, it stays. Nothing later is matched, apart from
-// a planned stop, which a rider begins just by stopping.
+// a zero interval, which a rider begins just by pausing.
 pub fn keep_to(plan: [Target], levels: [Level], starts: [Size], aligned: [Span?]) -> List<Span?> {
   require starts.is_sorted()
   claim result.size == plan.size and alignment.in_order(result)
@@ -124,7 +124,7 @@ pub fn keep_to(plan: [Target], levels: [Level], starts: [Size], aligned: [Span?]
     end = began
   }
 
-  stop = ridden_so_far.stop_at(plan, starts.size) else return spans
+  zero_interval = ridden_so_far.zero_interval_at(plan, starts.size) else return spans
   var done_at = 0
   if starts.size > 0 {
     last = spans[starts.size - 1] else return spans
@@ -132,7 +132,7 @@ pub fn keep_to(plan: [Target], levels: [Level], starts: [Size], aligned: [Span?]
     done_at = last.to
   }
 
-  spans[starts.size] = first_seconds(stop, levels, done_at, levels.size)
+  spans[starts.size] = first_seconds(zero_interval, levels, done_at, levels.size)
   spans
 }
 
