@@ -99,7 +99,7 @@ pub fn completed(plan: [Target], levels: [Level], spans: [Span?]) -> Size {
   var count = 0
   for at, target in plan {
     if target.interval.kind is :hard and spans[at] is some(span) {
-      if time_on_target(target, levels, span) >= target.seconds_to_complete() { count += 1 }
+      if target.is_completed_by(levels, span) { count += 1 }
     }
   }
 
@@ -154,9 +154,9 @@ fn merit(plan: [Target], levels: [Level], spans: [Span?]) -> (Int, Int) {
   for at, target in plan {
     if target.interval.kind is :hard and spans[at] is some(span) {
       distinctive = Target { ..target, band: scoring.distinctive_band(plan, at) }
-      seconds = time_on_target(distinctive, levels, span)
+      seconds = distinctive.time_ridden(levels, span)
       work += seconds
-      borrowed += time_on_target(target, levels, span) - seconds
+      borrowed += target.time_ridden(levels, span) - seconds
     }
   }
 
@@ -178,10 +178,6 @@ fn align_untimed(plan: [Target], levels: [Level]) -> List<Span?> {
     scored = if plan[at].interval.kind is :easy { brief[..] } else { plan }
     add_interval(edit scores, scored, at, levels)
   })
-}
-
-pub fn time_on_target(target: Target, levels: [Level], span: Span) -> Size {
-  levels[span.from..span.to].count(level => target.fit(level) is :on_target)
 }
 
 // Finds the best alignment. `add` takes each interval in turn, as `add_interval` does.

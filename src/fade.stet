@@ -182,7 +182,7 @@ fn may_have_ended_unseen(found: Review) -> Bool {
   hard = found.findings.filter(finding => finding.target.planned_kind is :hard)
   last = hard.last() else return false
   span = last.span else return false
-  lost_after = found.levels[span.to..].count(level => level is :unknown)
+  lost_after = stretches.lost_in(found.levels[span.to..])
   hard.any(finding => finding.outcome is :unknown)
     and (not found.recording.has_ended or lost_after >= last.target.seconds_to_complete())
 }

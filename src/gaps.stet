@@ -105,7 +105,8 @@ fn suits_as_well(
     closeness_lost += scoring.closeness(matched, watts) - scoring.closeness(target, watts)
   }
 
-  lost = lost_in(levels, with_gaps_at_ends(levels, span))
+  reach = with_gaps_at_ends(levels, span)
+  lost = stretches.lost_in(levels[reach.from..reach.to])
   may_go_on = not has_ended and levels[span.to..].all(level => level is :unknown | :paused)
   would_fall_short = not may_go_on
     and ridden + lost < target.seconds_to_complete()
@@ -231,10 +232,6 @@ fn could_complete(from: Size, at: Size, plan: [Target], levels: [Level], spans: 
   left.has(:unknown)
     and left.count(level => plan[at].fit(level) is :on_target | :unknown)
       >= plan[at].seconds_to_complete()
-}
-
-fn lost_in(levels: [Level], span: Span) -> Size {
-  levels[span.from..span.to].count(level => level is :unknown)
 }
 
 pub fn with_gaps_at_ends(levels: [Level], span: Span) -> Span {

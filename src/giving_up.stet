@@ -29,7 +29,7 @@ pub fn realign(
       is_same = is_same
         and aligned[at] is some(span)
         and span.overlaps(way)
-        and turns.completes(span, target, levels)
+        and target.is_completed_by(levels, span)
     } else {
       is_same = is_same and aligned[at] is none
     }

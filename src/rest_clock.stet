@@ -93,7 +93,7 @@ pub fn judge(found: Review, at: Size) -> Judgment {
 
   levels = found.levels[span.from..span.to]
   rested = rested_time(finding.target, levels, found.recording.readings[span.from..span.to])
-  lost = levels.count(level => level is :unknown)
+  lost = stretches.lost_in(levels)
   seen = by_the_clock(finding.target, finding.outcome, rested)
   at_best = by_the_clock(finding.target, finding.outcome, rested + lost)
   Judgment {

@@ -430,7 +430,7 @@ fn align_to_end(plan: [Target], levels: [Level]) -> List<Span?> {
   last_lost = levels.find_last_where(level => level is :unknown)
     else return stops_as_rests.realign(plan, levels, aligned)
 
-  lost = levels.count(level => level is :unknown)
+  lost = stretches.lost_in(levels)
   loses_few_in_warm_up = alignment.effort_spans(plan, aligned)
       .all(found => found is not some(span) or last_lost < span.from)
     and plan.all(target => target.interval.kind is :easy or lost < target.seconds_to_complete())
@@ -597,8 +597,7 @@ fn Aligned.is_plain_effort(self, at: Size) -> Bool {
   }
 
   if @plan[at].interval.kind is :easy { return false }
-  span = @spans[at]
-    else return @levels.count(level => level is :unknown) < @plan[at].seconds_to_attempt()
+  span = @spans[at] else return stretches.lost_in(@levels) < @plan[at].seconds_to_attempt()
 
   var from = span.from, to = @levels.size
   for other, found in @spans {
@@ -702,7 +701,7 @@ fn Aligned.lost_around(self, at: Size) -> Size? {
   }
 
   if to is none and not @has_ended { return none }
-  @levels[from..(to else @levels.size)].count(level => level is :unknown)
+  stretches.lost_in(@levels[from..(to else @levels.size)])
 }
 
 // Only an effort that was seen whole shows where a missing interval belongs. One rest looks like

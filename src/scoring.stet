@@ -94,13 +94,9 @@ fn weight(plan: [Target], at: Size) -> Int {
 // The levels that are nearer to this target than to any easy one. Only they get a hard interval's
 // weight, so that it can't claim a brisk warm-up.
 pub fn distinctive_band(plan: [Target], at: Size) -> Band {
-  watts = plan[at].watts
   var band = plan[at].band
   for other in plan {
-    if other.interval.kind is :hard { continue }
-    halfway = (watts + other.watts) / 2
-    if other.watts < watts { band.low = max(band.low, halfway + 1) }
-    if other.watts > watts { band.high = min(band.high, halfway) }
+    if other.interval.kind is :easy { band.end_halfway(plan[at].watts, other.watts) }
   }
 
   band

@@ -14,6 +14,9 @@ pub fn Level.watts(self) -> Watts {
   if self is :steady(watts) { watts } else { 0 }
 }
 
+// Counts the seconds whose readings are lost.
+pub fn lost_in(levels: [Level]) -> Size { levels.count(level => level is :unknown) }
+
 // The seconds `from..to` of a ride.
 pub data Span { from: Size, to: Size } where from <= to
 

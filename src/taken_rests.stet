@@ -4,7 +4,6 @@ import ./planned_rests { Rest }
 import ./ridden_so_far
 import ./stretches { Level, Span }
 import ./targets { Target }
-import ./turns
 
 // Says for each second whether it could count for some effort.
 fn hard_seconds(plan: [Target], levels: [Level]) -> List<Bool> {
@@ -69,7 +68,7 @@ pub fn find(plan: [Target], levels: [Level], spans: [Span?]) -> List<TakenRest> 
       span: Span { from, to },
       seconds: is_hard[from..to].count(is_in_spell => not is_in_spell),
       has_stop: rest.has_stop(levels[from..to]),
-      follows_completed: turns.completes(before, plan[at], levels),
+      follows_completed: plan[at].is_completed_by(levels, before),
     })
   }
 

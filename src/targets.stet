@@ -3,7 +3,7 @@
 // only kind that a pause counts toward.
 import ./fitness { Threshold, target_watts }
 import ./smoothing { Plateau, Step }
-import ./stretches { Level }
+import ./stretches { Level, Span }
 import ./workouts { Interval, Kind, Workout }
 
 // An easy interval may be ridden this far from its target, as a percentage of the rider's
@@ -27,6 +27,14 @@ pub const like_leeway = 5
 pub data Band { low: Int, high: Int }
 
 pub fn Band.has(self, watts: Int) -> Bool { @low <= watts <= @high }
+
+// Narrows the band of a target of `own` watts, so that it ends halfway to a target of `other`. The
+// halfway point belongs to the lower of the two.
+pub fn Band.end_halfway(edit self, own: Size, other: Size) {
+  halfway = (own + other) / 2
+  if other < own { @low = max(@low, halfway + 1) }
+  if other > own { @high = min(@high, halfway) }
+}
 
 pub data Target {
   interval: Interval,  // As it's matched and judged, so an under is hard here.
@@ -67,6 +75,14 @@ pub fn time_leeway(planned_seconds: Size) -> Size { max(planned_seconds / 10, 3)
 
 pub fn Target.seconds_to_complete(self) -> Size {
   max(@interval.seconds - time_leeway(@interval.seconds), @seconds_to_attempt())
+}
+
+pub fn Target.time_ridden(self, levels: [Level], span: Span) -> Size {
+  levels[span.from..span.to].count(level => @fit(level) is :on_target)
+}
+
+pub fn Target.is_completed_by(self, levels: [Level], span: Span) -> Bool {
+  @time_ridden(levels, span) >= @seconds_to_complete()
 }
 
 // The interval is hard, or is an under once the unders before it are taken to be hard.
@@ -136,7 +152,7 @@ pub fn steps(plan: [Target]) -> List<Step> {
 
 fn Target.plateau(self) -> Plateau { Plateau { watts: @watts, seconds: @interval.seconds } }
 
-// A band stops halfway to the neighboring intervals of the other kind. So even if an easy interval
+// A band ends halfway to the neighboring intervals of the other kind. So even if an easy interval
 // is nearly as hard as an effort, riding one doesn't count as the other.
 fn band(intervals: [Interval], at: Size, threshold: Threshold) -> Band {
   interval = intervals[at]
@@ -151,17 +167,14 @@ fn band(intervals: [Interval], at: Size, threshold: Threshold) -> Band {
   after = intervals[at..].first_where(other => other.kind != interval.kind)
   for neighbor in [before?.percent, after?.percent] {
     other = target_watts(threshold, neighbor else continue)
-    halfway = (watts + other) / 2
-    match interval.kind {
-      :hard => if other < watts { found.low = max(found.low, halfway + 1) }
-      :easy => if other > watts { found.high = min(found.high, halfway) }
-    }
+    is_hard_one_higher = if interval.kind is :hard { watts > other } else { other > watts }
+    if is_hard_one_higher { found.end_halfway(watts, other) }
   }
 
   found
 }
 
-// Narrows each interval's band, so that it stops halfway to every unlike effort that could be
+// Narrows each interval's band, so that it ends halfway to every unlike effort that could be
 // mistaken for it. Those are the later ones, and one that comes just before.
 pub fn told_apart(plan: [Target]) -> List<Target> {
   claim result.size == plan.size
@@ -179,7 +192,7 @@ pub fn told_apart(plan: [Target]) -> List<Target> {
   })
 }
 
-// Narrows each band further, so that it stops halfway to an unlike interval of either kind that's
+// Narrows each band further, so that it ends halfway to an unlike interval of either kind that's
 // next to it, or has only zero intervals before it. That leaves the interval's own power.
 pub fn at_own_power(plan: [Target]) -> List<Target> {
   claim result.size == plan.size
@@ -199,10 +212,7 @@ fn apart_from(target: Target, others: [Target]) -> Target {
   var band = target.band
   for other in others {
     is_like = 100 * (other.watts - target.watts).abs() <= like_leeway * target.watts
-    if is_like { continue }
-    halfway = (target.watts + other.watts) / 2
-    if other.watts < target.watts { band.low = max(band.low, halfway + 1) }
-    if other.watts > target.watts { band.high = min(band.high, halfway) }
+    if not is_like { band.end_halfway(target.watts, other.watts) }
   }
 
   Target { ..target, band }

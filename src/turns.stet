@@ -61,7 +61,7 @@ fn take_from_next(edit spans: List<Span?>, plan: [Target], levels: [Level], at: 
 fn time_so_far(plan: [Target], levels: [Level], spans: [Span?], at: Size) -> Size {
   from = spans[at..].filter_map(span => span).first()?.from else levels.size
   since = if at == 0 { 0 } else { spans[at - 1]?.to else from }
-  levels[since..from].count(level => level is :unknown) + time_in(spans[at], plan[at], levels)
+  stretches.lost_in(levels[since..from]) + time_in(spans[at], plan[at], levels)
 }
 
 // The two have to be of one kind. If the first is missing, the rider has to have come to it, and
@@ -119,7 +119,7 @@ pub fn keep_to(plan: [Target], levels: [Level], starts: [Size], aligned: [Span?]
     is_in_turn = aligned[at] is some(span)
       and began <= span.from
       and span.to <= end
-      and completes(span, plan[at], levels)
+      and plan[at].is_completed_by(levels, span)
     spans[at] = if is_in_turn { aligned[at] } else { first }
     end = began
   }
@@ -128,16 +128,12 @@ pub fn keep_to(plan: [Target], levels: [Level], starts: [Size], aligned: [Span?]
   var done_at = 0
   if starts.size > 0 {
     last = spans[starts.size - 1] else return spans
-    if not completes(last, plan[starts.size - 1], levels) { return spans }
+    if not plan[starts.size - 1].is_completed_by(levels, last) { return spans }
     done_at = last.to
   }
 
   spans[starts.size] = first_seconds(zero_interval, levels, done_at, levels.size)
   spans
-}
-
-pub fn completes(span: Span, target: Target, levels: [Level]) -> Bool {
-  alignment.time_on_target(target, levels, span) >= target.seconds_to_complete()
 }
 
 // Returns the first of the seconds `from..end` that are on target, up to the interval's time.
