@@ -8,6 +8,12 @@ import ./targets { Target }
 // This outweighs all the points that easy intervals can earn.
 pub const kept_points = 1_000_000_000
 
+// A ride's last stretch may be a false start if it's too brief to be sure that it's an attempt.
+const false_start_limit = targets.always_an_attempt
+
+// When timing is ignored, this many seconds of a rest count, which is enough to part two efforts.
+const untimed_rest = targets.always_an_attempt
+
 // When timing is ignored, this many seconds of cool-down count. Any sprint is worth more.
 const untimed_cool_down = 5
 
@@ -47,7 +53,7 @@ pub fn align_ended(plan: [Target], levels: [Level]) -> List<Span?> {
 
   // An effort that was given up at once is no attempt, but its seconds can draw the others on.
   last = stretches.divide(levels).last()?.span else return best
-  may_be_false_start = last.to - last.from < targets.longest_attempt
+  may_be_false_start = last.size() < false_start_limit
   if may_be_false_start {
     without = align(plan, levels[..last.from])
     if (completed(plan, levels, without), -passed_over(plan, without))
@@ -170,7 +176,7 @@ fn align_untimed(plan: [Target], levels: [Level]) -> List<Span?> {
   var brief = copy plan
   for at, target in plan {
     if hard.any(other => other.band.has(target.watts)) { continue }
-    longest = if at < cool_down { targets.longest_attempt } else { untimed_cool_down }
+    longest = if at < cool_down { untimed_rest } else { untimed_cool_down }
     brief[at].interval.seconds = min(target.interval.seconds, longest)
   }
 

@@ -19,6 +19,10 @@ const slump_share = F64(slump_percent) / 100.0
 const telling_seconds = 60
 const telling_share = 0.90
 
+// A slump has to last a quarter of its effort, within these bounds in seconds.
+const briefest_slump = 10
+const always_a_slump = 60
+
 pub type Fade =
   | steady
   | unknown  // No fade was seen, but the last of the hard work wasn't either.
@@ -308,7 +312,7 @@ fn lowest_pars(found: Review) -> List<Par> {
 // Returns the ending that falls furthest short of `bar` in total, if any falls short. Easing off in
 // the last few seconds doesn't count.
 fn slump(work: [Sample], planned_seconds: Size, bar: F64) -> Slump? {
-  shortest = min((planned_seconds / 4).clamp(10, 60), work.size)
+  shortest = min((planned_seconds / 4).clamp(briefest_slump, always_a_slump), work.size)
   var worst: Slump? = none, worst_shortfall = 0.0, total = 0.0
   for at, sample in reverse work {
     total += sample.percent

@@ -17,6 +17,9 @@ const hidden_points = same_number_points * (max_intervals + 1)
 const to_come_points = hidden_points * (max_intervals + 1)
 const seen_points = to_come_points * (max_intervals + 1)
 
+// Easing off for fewer seconds than this is a lull in an effort, and not its end.
+const lull_limit = 20
+
 // An effort that was seen, and the hard interval that it was first matched with.
 data Seen { at: Size, span: Span }
 
@@ -207,7 +210,7 @@ fn whole_time_from(from: Size, target: Target, levels: [Level], own: Span?) -> S
       :paused | :unknown => {}
     }
 
-    if lull >= targets.longest_attempt { return none }
+    if lull >= lull_limit { return none }
     if heard == target.interval.seconds { return second + 1 }
   }
 

@@ -2,14 +2,16 @@
 // alignment gives each effort to the target that it's nearest, so it can credit a rider who was a
 // little off with a later effort that she never began.
 import ./alignment
-import ./ridden_so_far { gear_change }
 import ./rides { Watts }
 import ./stretches { Level, Span, Stretch }
-import ./targets { Target, time_leeway }
+import ./targets { Target, gear_change, time_leeway }
 import ./turns
 
 // An effort's power may be this many percent from its target, and an easy interval's this far over.
 const power_leeway = 10
+
+// Power that's held for less than this is a wobble, and not a step of its own.
+const min_step_seconds = 20
 
 // Returns none if the ride can't be read that way, or if `aligned` already says the same.
 pub fn realign(
@@ -43,7 +45,7 @@ pub fn realign(
 fn unblended(readings: [Watts?], levels: [Level]) -> List<Level> {
   var found = copy levels
   for Stretch { span, level } in stretches.divide(readings.map(each => stretches.as_read(each))) {
-    if span.size() < targets.longest_attempt { continue }
+    if span.size() < min_step_seconds { continue }
     for second in span.from..span.to { found[second] = level }
   }
 
@@ -189,7 +191,7 @@ fn Placer.could_be(self, profile: Profile, span: Span) -> Bool {
 
   asked = fitting * @target.watts
   fitting >= @target.seconds_to_complete()
-    and strays < (@next?.seconds_to_attempt() else targets.longest_attempt)
+    and strays < (@next?.seconds_to_attempt() else targets.always_an_attempt)
     and 100 * (@watts[to] - @watts[from] - asked).abs() <= power_leeway * asked
     and @is_one_effort(profile, span)
 }

@@ -103,7 +103,7 @@ test "a rider who keeps to the plan and then gives up has completed just what th
     last_part = seconds - (starts.last_where(start => start <= seconds) else 0)
     for at, finding in found.findings {
       if starts[at + 1] <= seconds { expect finding.outcome is :completed }
-      if finding.target.seconds_to_complete() <= last_part < targets.longest_attempt { continue }
+      if finding.target.seconds_to_complete() <= last_part < targets.always_an_attempt { continue }
       if starts[at] >= seconds and finding.target.interval.kind is :hard {
         expect finding.outcome is not :completed
       }

@@ -198,12 +198,12 @@ test "under way, the efforts so far have their true numbers, even if one was sho
   expect_rest_to_come(found, starts)
   for at, finding in found.findings {
     // An interval is plainly over once the rider has made an attempt at the next.
-    if starts[at + 1] + targets.longest_attempt > seconds { break }
+    if starts[at + 1] + targets.always_an_attempt > seconds { break }
 
     // A very short rest may be a lull in a short effort, until that would make the effort too long.
     if at == short and parts[at + 1].size < 30 {
       ridden = seconds - starts[at] - parts[at + 1].size
-      if ridden < finding.target.interval.seconds + targets.longest_attempt { break }
+      if ridden < finding.target.interval.seconds + targets.always_an_attempt { break }
     }
 
     expect finding.outcome == if at == short { :shortened } else { :completed }

@@ -469,7 +469,7 @@ fn align_so_far(plan: [Target], begun: Size, starts: List<Size>?, levels: [Level
   reached = plan[..next_effort(plan, begun)]
 
   // The ride goes on unheard, so an interval that has only just begun can still be matched.
-  extended = levels + List<Level>.filled(targets.longest_attempt, :unknown)
+  extended = levels + List<Level>.filled(targets.always_an_attempt, :unknown)
   seen = alignment.align_open(reached, extended)
   placed = gaps.place_missing(reached, extended, seen, has_ended: false)
   var spans = turns.share_out(reached, extended, placed)

@@ -3,10 +3,7 @@
 import ./rides { Watts }
 import ./room_for_plan { best_fit, is_in_full, keeps_to, time_in }
 import ./stretches { Level, Span }
-import ./targets { Target }
-
-// For this many seconds between two intervals, the power may fit neither.
-pub const gear_change = 2
+import ./targets { Target, gear_change }
 
 spec fn time_pedaled(readings: [Watts?], from: Int, to: Int) -> Int {
   if not (0 <= from <= to <= readings.size) { return 0 }

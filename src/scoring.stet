@@ -10,6 +10,10 @@ const loose_points = 60
 const unknown_points = 40
 const off_target_points = -50
 
+// Easy riding can show a skipped effort once it has taken this much of the time that was planned
+// for that effort and the interval before it.
+const skip_time_percent = 85
+
 // How one interval would score at each place in the ride. Each list has an item for every boundary
 // between seconds, from 0 to the ride's length.
 pub data Sheet {
@@ -124,7 +128,7 @@ fn pause_cost(plan: [Target], at: Size, pause: Size) -> Int {
 // What it costs an effort to run through a stop that's expected to be a rest. That's what it would
 // cost if the rest were pedaled, and more than any effort saves by not beginning again.
 pub fn joining_cost(stop: [Level]) -> Int {
-  2 * targets.longest_attempt * exact_points - off_target_points * stop.count(it => it is :paused)
+  2 * targets.always_an_attempt * exact_points - off_target_points * stop.count(it => it is :paused)
 }
 
 // Beginning partway through unbroken riding says that the interval before was left out. It's
@@ -173,5 +177,8 @@ fn omission_surcharge(plan: [Target], at: Size) -> (Int, Int) {
   if at >= cool_down_start(plan) { return (0, 0) }
 
   // A long rest is only two rests if there was about enough time for the effort between them.
-  (whole_worth, plan[max(at - 2, 0)..at].sum(target => target.interval.seconds) * 85 / 100)
+  (
+    whole_worth,
+    plan[max(at - 2, 0)..at].sum(target => target.interval.seconds) * skip_time_percent / 100,
+  )
 }

@@ -3,7 +3,6 @@
 // long it lasted, which is what shows that an effort was skipped.
 import ./alignment
 import ./planned_rests
-import ./ridden_so_far
 import ./scoring
 import ./stretches { Level, Span }
 import ./taken_rests { TakenRest }
@@ -100,7 +99,7 @@ fn guess_at(plan: [Target], levels: [Level], spells: [Span], take spans: List<Sp
   for spell in spells {
     counted = is_counted[spell.from..spell.to].count(it => it)
     if counted > 0 {
-      if spell.size() - counted > ridden_so_far.gear_change { left_over = spell.from }
+      if spell.size() - counted > targets.gear_change { left_over = spell.from }
     } else if not is_surge(spell, plan) {
       (left_over, has_spare) = (some(spell.from), true)
     }

@@ -1,7 +1,6 @@
 // Finds the rests that a rider really took, which are the breaks between her spells of effort.
 import ./alignment
 import ./planned_rests { Rest }
-import ./ridden_so_far
 import ./stretches { Level, Span }
 import ./targets { Target }
 
@@ -50,7 +49,7 @@ pub fn TakenRest.is_as_planned(self) -> Bool {
 
 // Whether the extra time does show a skipped effort is for the alignment to say.
 pub fn TakenRest.may_be_sat_out(self) -> Bool {
-  @has_stop and @follows_completed and @seconds > @rest.seconds() + ridden_so_far.gear_change
+  @has_stop and @follows_completed and @seconds > @rest.seconds() + targets.gear_change
 }
 
 pub fn find(plan: [Target], levels: [Level], spans: [Span?]) -> List<TakenRest> {

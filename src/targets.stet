@@ -18,7 +18,10 @@ pub const hard_floor = 70
 const under_leeway = 15
 
 // This many seconds are an attempt at any interval, however long.
-pub const longest_attempt = 20
+pub const always_an_attempt = 20
+
+// For this many seconds between two intervals, the power may fit neither.
+pub const gear_change = 2
 
 // Efforts are unlike if their power differs by more than this many percentage points.
 pub const like_leeway = 5
@@ -68,7 +71,9 @@ pub fn Target.fit(self, level: Level) -> Fit {
 }
 
 // Anything shorter is a surge or a lull, and not an attempt at the interval.
-pub fn Target.seconds_to_attempt(self) -> Size { (@interval.seconds / 4).clamp(3, longest_attempt) }
+pub fn Target.seconds_to_attempt(self) -> Size {
+  (@interval.seconds / 4).clamp(3, always_an_attempt)
+}
 
 // A rider needs a few seconds to get up to power, however short the interval is.
 pub fn time_leeway(planned_seconds: Size) -> Size { max(planned_seconds / 10, 3) }
