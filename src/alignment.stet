@@ -43,7 +43,7 @@ pub fn align(plan: [Target], levels: [Level]) -> List<Span?> {
   search(plan, levels, (scores, at) => add_interval(edit scores, plan, at, levels))
 }
 
-// Does the same for an ended ride. Points can be won at the cost of an effort that was ridden in
+// Aligns an ended ride. Points can be won at the cost of an effort that was ridden in
 // full. So if one is missing, two other alignments get the chance to complete more.
 pub fn align_ended(plan: [Target], levels: [Level]) -> List<Span?> {
   claim result.size == plan.size and in_order(result)
@@ -69,6 +69,33 @@ pub fn align_ended(plan: [Target], levels: [Level]) -> List<Span?> {
     and bouts(plan, levels, untimed) > bouts(plan, levels, best)
     and not (may_be_false_start and passed_over(plan, untimed) > passed_over(plan, best))
   if is_better { fit_rests(plan, levels, untimed) } else { best }
+}
+
+// Aligns an open ride. A long rest could pass there for later rests or the cool-down,
+// and be worth more than the efforts that this displaces. So timing gives way if it leaves any out.
+pub fn align_open(plan: [Target], levels: [Level]) -> List<Span?> {
+  timed = align(plan, levels)
+  if not timed.has(none) { return timed }
+  untimed = align_untimed(plan, levels)
+  (without_timing, with_timing) = (merit(plan, levels, untimed), merit(plan, levels, timed))
+  is_better = if without_timing == with_timing {
+    completed(plan, levels, untimed) > completed(plan, levels, timed)
+      and passed_over(plan, untimed) <= passed_over(plan, timed)
+  } else {
+    without_timing > with_timing
+  }
+
+  if is_better { untimed } else { timed }
+}
+
+// Keeps each effort where it is, and aligns the easy intervals around them.
+pub fn fit_rests(plan: [Target], levels: [Level], spans: [Span?]) -> List<Span?> {
+  search(plan, levels, (scores, at) => {
+    if plan[at].interval.kind is :easy { return add_interval(edit scores, plan, at, levels) }
+    var places = List<Place>()
+    if spans[at] is some(span) { places.push(Place { span, points: kept_points }) }
+    add_places(edit scores, places)
+  })
 }
 
 // Counts the efforts among the first `count` intervals that weren't matched.
@@ -101,6 +128,7 @@ fn bouts(plan: [Target], levels: [Level], spans: [Span?]) -> Size {
   count
 }
 
+// Counts the efforts that were matched for long enough.
 pub fn completed(plan: [Target], levels: [Level], spans: [Span?]) -> Size {
   var count = 0
   for at, target in plan {
@@ -124,33 +152,6 @@ pub fn effort_spans(plan: [Target], spans: [Span?]) -> List<Span?> {
   } else {
     none
   })
-}
-
-// Keeps each effort where it is, and aligns the easy intervals around them.
-pub fn fit_rests(plan: [Target], levels: [Level], spans: [Span?]) -> List<Span?> {
-  search(plan, levels, (scores, at) => {
-    if plan[at].interval.kind is :easy { return add_interval(edit scores, plan, at, levels) }
-    var places = List<Place>()
-    if spans[at] is some(span) { places.push(Place { span, points: kept_points }) }
-    add_places(edit scores, places)
-  })
-}
-
-// Does the same for an open ride. A long rest could pass there for later rests or the cool-down,
-// and be worth more than the efforts that this displaces. So timing gives way if it leaves any out.
-pub fn align_open(plan: [Target], levels: [Level]) -> List<Span?> {
-  timed = align(plan, levels)
-  if not timed.has(none) { return timed }
-  untimed = align_untimed(plan, levels)
-  (without_timing, with_timing) = (merit(plan, levels, untimed), merit(plan, levels, timed))
-  is_better = if without_timing == with_timing {
-    completed(plan, levels, untimed) > completed(plan, levels, timed)
-      and passed_over(plan, untimed) <= passed_over(plan, timed)
-  } else {
-    without_timing > with_timing
-  }
-
-  if is_better { untimed } else { timed }
 }
 
 // Ranks an alignment by the seconds of hard work that it matches, and then by how little it borrows
@@ -246,7 +247,7 @@ pub fn add_interval(
   add_sheet(edit scores, plan[at], scoring.sheet(plan, at, levels))
 }
 
-// Does the same, given how the interval would score.
+// Does what `add_interval` does, given how the interval would score.
 pub fn add_sheet(edit scores: List<Int>, target: Target, sheet: Sheet) -> List<Move> {
   without = copy scores
   for second, cost in sheet.skip_cost { scores[second] -= cost }

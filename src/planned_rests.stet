@@ -28,7 +28,10 @@ pub fn Rest.is_completed_in(self, seconds: Size) -> Bool {
   seconds >= @intervals[0].seconds_to_complete()
 }
 
-pub fn Rest.could_last(self, seconds: Size) -> Bool {
+// A break of this length is taken as the rest, even where the points would join the efforts on
+// either side. So it has to complete the rest, where the hint in `scoring.resembles_rest` needs
+// only half. Over twice the rest's time, it could as well be an interruption.
+pub fn Rest.parts_efforts_in(self, seconds: Size) -> Bool {
   @is_completed_in(seconds) and seconds <= 2 * @seconds()
 }
 

@@ -49,7 +49,7 @@ pub fn sheet(plan: [Target], at: Size, levels: [Level]) -> Sheet {
     if fit is :paused {
       pause = span.to - span.from
       points[span.to] -= pause_cost(plan, at, pause)
-      if stands_in_for_rest(plan, at, pause) { skip_cost[span.to] = 0 }
+      if resembles_rest(plan, at, pause) { skip_cost[span.to] = 0 }
     }
 
     // This only breaks ties, in favor of ending where the riding on target does.
@@ -108,17 +108,19 @@ pub fn distinctive_band(plan: [Target], at: Size) -> Band {
 
 fn opening_cost(target: Target) -> Int { target.seconds_to_attempt() * exact_points }
 
-// A rider who stops for about as long as a planned rest has probably taken that as the rest.
-fn stands_in_for_rest(plan: [Target], at: Int, pause: Size) -> Bool {
+// A rider who pauses for about as long as an easy interval has probably taken that in its place.
+// This only tips the points, which other evidence can outweigh, so half of its time is enough.
+// `Rest.parts_efforts_in` overrules the points, and so asks for more.
+fn resembles_rest(plan: [Target], at: Int, pause: Size) -> Bool {
   rest = plan.get(at)?.interval else return false
   rest.kind is :easy and rest.seconds / 2 <= pause <= rest.seconds * 2
 }
 
 // A pause is cheap however long it lasts, so the rider can always come back and finish. After one
-// that stands in for a rest, it's just a little cheaper to begin the next effort.
+// that resembles a rest, it's just a little cheaper to begin the next effort.
 fn pause_cost(plan: [Target], at: Size, pause: Size) -> Int {
   target = plan[at]
-  if target.interval.kind is :hard and stands_in_for_rest(plan, at + 1, pause) {
+  if target.interval.kind is :hard and resembles_rest(plan, at + 1, pause) {
     return opening_cost(target) * 5 / 4
   }
 

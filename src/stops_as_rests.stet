@@ -1,6 +1,12 @@
 // Lets a stop stand in for a rest in an ended ride. The alignment's points see a stop as a pause
 // that one effort can run through, where riding the rest would have shown two. Nor do they see how
 // long it lasted, which is what shows that an effort was skipped.
+//
+// It serves three rules:
+// - **Parting.** A stop of about a rest's length parts two efforts, as that rest would.
+// - **Sitting out.** After a completed effort, a long stop shows a skipped one if pedaling would.
+// - **Whole plan.** A rider who attempts every effort, with just its planned rest, gets the same
+//   efforts whether she pedals or stops.
 import ./alignment
 import ./planned_rests
 import ./scoring
@@ -18,27 +24,40 @@ pub fn realign(plan: [Target], levels: [Level], aligned: [Span?]) -> List<Span?>
   if not may_hide_a_rest(plan, levels, spells, aligned) { return aligned }
 
   guess = guess_at(plan, levels, spells, first_numbers(plan, levels, spells, aligned))
-  stops = guess.rests.filter(each => each.may_be_sat_out() or guess.is_parted_by_stop(each))
-  is_called_for = stops.any(stop => stop.may_be_sat_out())
-    or not (stops.is_empty() or have_same_efforts(plan, guess.spans, aligned))
-  if not is_called_for and not guess.is_whole_plan { return aligned }
+  may_have_sat_out = guess.rests.any(taken => taken.may_be_sat_out())
+  needs_parting = guess.rests.any(taken => guess.is_parted_by_stop(taken))
+    and not have_same_efforts(plan, guess.spans, aligned)
+  if not (needs_parting or may_have_sat_out or guess.is_whole_plan) { return aligned }
 
+  // Only the efforts are kept, since nobody is credited with pedaling that was made up.
+  best = align_as_if_pedaled(plan, levels, guess, aligned)
+  if have_same_efforts(plan, best, aligned) {
+    aligned
+  } else {
+    turns.with_rests(plan, levels, best)
+  }
+}
+
+fn align_as_if_pedaled(
+  plan: [Target],
+  levels: [Level],
+  guess: Guess,
+  aligned: [Span?],
+) -> List<Span?> {
+  // **Parting** and **sitting out** both ask what pedaling those stops would have shown.
+  stops = guess.rests.filter(taken => guess.is_parted_by_stop(taken) or taken.may_be_sat_out())
   var pedaled = copy levels, best = copy aligned
   for TakenRest { rest, span, .. } in stops { rest.pedal(edit pedaled[span.from..span.to]) }
   if not stops.is_empty() {
     best = turns.share_out(plan, pedaled, alignment.align_ended(plan, pedaled))
   }
 
-  // By points, two efforts can be joined even across a rest that's pedaled, if it's brief.
-  if guess.is_in_turn and runs_through(plan, best, guess.rests.map(each => each.span)) {
-    best = turns.with_rests(plan, pedaled, guess.spans)
-  }
-
-  if have_same_efforts(plan, best, aligned) {
-    aligned
-  } else {
-    turns.with_rests(plan, levels, best)
-  }
+  // By points, two efforts can be joined even across a rest that's pedaled, if it's brief. That
+  // would undo **parting**, and set a rider of the **whole plan** who pedals apart from one who
+  // stops.
+  joins_efforts =
+    guess.is_in_turn and runs_through(plan, best, guess.rests.map(taken => taken.span))
+  if joins_efforts { turns.with_rests(plan, pedaled, guess.spans) } else { best }
 }
 
 fn have_same_efforts(plan: [Target], spans: [Span?], others: [Span?]) -> Bool {
@@ -77,7 +96,7 @@ data Guess {
 // it doesn't matter if a later effort ran over.
 fn Guess.is_parted_by_stop(self, taken: TakenRest) -> Bool {
   taken.has_stop
-    and taken.rest.could_last(taken.seconds)
+    and taken.rest.parts_efforts_in(taken.seconds)
     and (@is_whole_plan or @left_over is not some(second) or second < taken.span.from)
 }
 
@@ -109,7 +128,7 @@ fn guess_at(plan: [Target], levels: [Level], spells: [Span], take spans: List<Sp
   reached = alignment.effort_spans(plan, spans).find_last_where(span => span is not none) else 0
   is_in_turn = left_over is none
     and found.size == planned_rests.rests_in(plan[..reached + 1]).size
-    and found.all(taken => taken.rest.could_last(taken.seconds))
+    and found.all(taken => taken.rest.parts_efforts_in(taken.seconds))
   is_whole_plan = not has_spare
     and found.size == planned_rests.rests_in(plan).size
     and found.all(taken => taken.is_as_planned())
@@ -163,7 +182,7 @@ fn parted_sheet(plan: [Target], at: Size, levels: [Level], breaks: [Span]) -> sc
     [planned_rests.rest_before(plan, at), planned_rests.rest_after(plan, at)].filter_map(it => it)
   var costs = List.filled(levels.size + 1, 0)
   for span in breaks {
-    rest = beside.first_where(rest => rest.could_last(span.size())) else continue
+    rest = beside.first_where(rest => rest.parts_efforts_in(span.size())) else continue
     between = levels[span.from..span.to]
     costs[span.to] = if rest.has_stop(between) {
       scoring.joining_cost(between)
