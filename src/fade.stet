@@ -1,6 +1,7 @@
 // Finds where a rider began to fade, which is the point from which no hard interval was held again.
 // Power is measured as a percentage of each interval's target, so unlike intervals can be compared.
 // Only the intervals that were planned hard have a part in this, so an under has none.
+import ./filled_rides
 import ./review { Finding, Review }
 import ./ridden_so_far
 import ./rides { Recording, Watts }
@@ -156,14 +157,14 @@ fn held(plan: [Target]) -> List<Target> {
 fn may_be_due_to_loss(found: Review) -> Bool {
   if not found.levels.has(:unknown) { return false }
   if may_have_ended_unseen(found) { return true }
-  filled = found.with_gaps_filled()
+  filled = filled_rides.as_planned(found)
   lowest = lowest_pars(found)
   if not has_fade(filled, lowest) { return true }
 
   // A review takes a while, and most gaps are filled alike both ways.
-  bridged = found.bridged_readings()
+  bridged = filled_rides.bridged_readings(found)
   not are_alike(bridged, filled.recording.readings)
-    and not has_fade(found.with_readings(bridged), lowest)
+    and not has_fade(filled_rides.with_readings(found, bridged), lowest)
 }
 
 // A gap that upsets the efforts' numbers upsets the pars too, so the review's own have to agree.

@@ -299,55 +299,7 @@ pub fn review(workout: Workout, history: [Setting], day: Date, recording: Record
   review_against(targets.for_rider(workout, setting.threshold), setting, recording)
 }
 
-// Reviews the ride again, as if each lost reading were what the plan asked for at that point, and
-// the efforts that are wholly hidden weren't in the plan. This is only for testing a conclusion,
-// and the coach never sees it.
-pub fn Review.with_gaps_filled(self) -> Review {
-  var plan = List<Target>(), planned = List<Size>(), between = @findings[0].target.watts
-  for at, Finding { target, span: found, tally, outcome } in @findings {
-    is_hidden = target.interval.kind is :hard and found is none and outcome is :unknown
-    if not is_hidden { plan.push(target) }
-    span = found else continue
-
-    // What's left of the interval goes in the gap after it, or else in the one before.
-    reach = gaps.with_gaps_at_ends(@levels, span)
-    time_left = target.interval.seconds - tally.ridden - tally.unknown
-    after = min(time_left, reach.to - span.to)
-    from = max(reach.from, span.from - (time_left - after))
-    planned.truncate(from)
-    planned.grow_to(from, between)
-    planned.grow_to(span.to + after, target.watts)
-    between =
-      @findings[at..].first_where(next => next.target.interval.kind is :easy)?.target.watts else 0
-  }
-
-  planned.grow_to(@levels.size, between)
-  readings = List<Watts?>.filled_by(@levels.size, second => {
-    @recording.readings[second] else Watts.of(planned[second])
-  })
-
-  review_against(plan, @setting, Recording { readings, has_ended: @recording.has_ended })
-}
-
-// Returns the readings as if the rider were already at their next level throughout each gap. A gap
-// at the end carries on from before it.
-pub fn Review.bridged_readings(self) -> List<Watts?> {
-  var readings = copy @recording.readings
-  var next = @levels.last_where(level => level is not :unknown) else :paused
-  for second, level in reverse @levels {
-    if level is :unknown { readings[second] = next.watts() } else { next = level }
-  }
-
-  readings
-}
-
-// Reviews other readings against the same plan. This too is only for testing a conclusion.
-pub fn Review.with_readings(self, take readings: List<Watts?>) -> Review {
-  plan = @findings.map(finding => finding.target)
-  review_against(plan, @setting, Recording { readings, has_ended: @recording.has_ended })
-}
-
-fn review_against(plan: [Target], setting: Setting, recording: Recording) -> Review {
+pub fn review_against(plan: [Target], setting: Setting, recording: Recording) -> Review {
   claim if recording.has_ended
       and not recording.readings.has(none)
       and ridden_in_full.is_in(
