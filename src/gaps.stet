@@ -2,7 +2,7 @@
 // ride. The first alignment goes by timing, which can't settle what happens in either. So it only
 // says which efforts were seen, and a second search numbers them.
 import ./alignment { Place }
-import ./review
+import ./review_spec
 import ./scoring
 import ./stretches { Level, Span }
 import ./targets { Target, like_leeway }
@@ -146,7 +146,7 @@ spec fn is_room_for(
     and 0 <= at < plan.size
     and (every later in at + 1..spans.size { spans[later] is not some(span) or to <= span.from })
     and levels[from..to].has(:unknown)
-    and review.is_enough(
+    and review_spec.is_enough(
       plan[at],
       levels[from..to].count(level => plan[at].fit(level) is :on_target | :unknown),
     )

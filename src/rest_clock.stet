@@ -1,6 +1,7 @@
 // Judges a rest between two efforts by how long it lasted, where the review found too little riding
 // for it. This comes after the review and doesn't change it, so a fade or a log never sees it.
 import ./review { Finding, Outcome, Review }
+import ./review_spec
 import ./rides { Watts }
 import ./stretches { Level, Span }
 import ./targets { Target }
@@ -38,8 +39,8 @@ spec fn is_rested_time(rested: Int, rest: Target, levels: [Level], readings: [Wa
 
 spec fn follows_from(judgment: Judgment, finding: Finding, rested: Int, lost: Int) -> Bool {
   attempt = (finding.target.interval.seconds / 4).clamp(3, 20)
-  outcome: Outcome = if review.is_enough(finding.target, rested + lost) {
-    if review.is_enough(finding.target, rested) { :completed } else { :unknown }
+  outcome: Outcome = if review_spec.is_enough(finding.target, rested + lost) {
+    if review_spec.is_enough(finding.target, rested) { :completed } else { :unknown }
   } else if finding.outcome is :skipped and rested + lost >= attempt {
     if rested >= attempt { :shortened } else { :unknown }
   } else {
