@@ -2,7 +2,7 @@
 // Power is measured as a percentage of each interval's target, so unlike intervals can be compared.
 // Only the intervals that were planned hard have a part in this, so an under has none.
 import ./filled_rides
-import ./review { Finding, Review }
+import ./review { Review }
 import ./ridden_so_far
 import ./rides { Recording, Watts }
 import ./room_for_plan
@@ -10,6 +10,7 @@ import ./smoothing { Step }
 import ./stretches { Level }
 import ./targets { Band, Target }
 import ./units
+import ./verdicts { Finding }
 
 // Riding slumps when it's under this share of the rider's par, which is their best hard interval so
 // far, or the target if that's less. So someone who is a little low all day hasn't faded.

@@ -1,9 +1,10 @@
 // Makes up readings for a ride's gaps, so that the fade can ask whether it would be found anyway.
 // The coach never sees these rides.
 import ./gaps
-import ./review { Finding, Review }
+import ./review { Review }
 import ./rides { Recording, Watts }
 import ./targets { Target }
+import ./verdicts { Finding }
 
 // Reviews the ride again, as if each lost reading were what the plan asked for at that point, and
 // the efforts that are wholly hidden weren't in the plan.

@@ -3,13 +3,14 @@ import random
 import ./fade
 import ./fitness { Setting }
 import ./plans { five_efforts, over_unders, six_times, sprints, three, workout_of }
-import ./review { Finding, Review }
+import ./review { Review }
 import ./rides { Recording }
 import ./riding {
   any_plan, lose_some, pause_some, random_plan, random_sets, review_of, ride, ride_at_leisure,
   ride_exactly, starts_of, today, with_gaps,
 }
 import ./summaries { marks, outcomes, summary }
+import ./verdicts { Finding }
 import ./workouts { Workout }
 
 // ## The benefit of the doubt

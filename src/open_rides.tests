@@ -3,7 +3,7 @@ import random
 import ./fade
 import ./fitness { Setting }
 import ./plans { five_efforts, over_unders, six_times, sprints, three, workout_of }
-import ./review { Finding, Review, Tally }
+import ./review { Review }
 import ./rides { Recording, Watts }
 import ./riding {
   any_plan, jumbled_plan, lose_some, pause_some, random_blocks, random_ladder, random_plan,
@@ -13,6 +13,7 @@ import ./stretches { Span }
 import ./summaries { marks, outcomes, summary }
 import ./targets
 import ./units
+import ./verdicts { Finding, Tally }
 import ./workouts { Workout }
 
 fn so_far(plan: Str, script: Str) -> Text { summary(plan, script, has_ended: false) }

@@ -1,12 +1,13 @@
 // Writes a review for the coach.
 import ./fade
 import ./rest_clock { Judgment }
-import ./review { Finding, Outcome, Review, Tally }
+import ./review { Review }
 import ./rides { Ride, Watts }
 import ./stretches { Level }
 import ./targets { Target }
 import ./timeline { Line }
 import ./units { Name, clock_text }
+import ./verdicts { Finding, Outcome, Tally }
 
 pub fn lines(workout: Name, found: Review) -> List<Text> {
   // The whole timeline follows the heading.

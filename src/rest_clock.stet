@@ -1,10 +1,11 @@
 // Judges a rest between two efforts by how long it lasted, where the review found too little riding
 // for it. This comes after the review and doesn't change it, so a fade or a log never sees it.
-import ./review { Finding, Outcome, Review }
+import ./review { Review }
 import ./review_spec
 import ./rides { Watts }
 import ./stretches { Level, Span }
 import ./targets { Target }
+import ./verdicts { Finding, Outcome }
 
 // What the report says of an interval. `rested` is 0 unless its line gives that time.
 pub data Judgment { outcome: Outcome, rested: Size = 0 }

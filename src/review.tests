@@ -7,6 +7,7 @@ import ./riding {
 }
 import ./summaries { marks, outcomes, summary }
 import ./units
+import ./verdicts { Tally }
 
 // ## Verdicts
 

@@ -1,9 +1,9 @@
 // The terms in which a review's claims are stated. None of this runs. It's written apart from the
 // code that it checks, even where they look alike, so that one slip can't change both.
-import ./review { Finding, Tally }
 import ./rides { Watts }
 import ./stretches { Level, Span }
 import ./targets { Target }
+import ./verdicts { Finding, Tally }
 
 pub spec fn is_true_count(finding: Finding, readings: [Watts?]) -> Bool {
   tally = finding.tally

@@ -2,7 +2,8 @@
 // prints, rounding and all, so that the coach would get the same by hand.
 import ./fade { Fade }
 import ./report
-import ./review { Finding, Review }
+import ./review { Review }
+import ./verdicts { Finding }
 
 pub type Verdict = done | partial | unknown
 

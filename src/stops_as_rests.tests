@@ -1,10 +1,11 @@
 import random
 import ./fade
 import ./plans { targets_of, three, workout_of }
-import ./review { Outcome, Review }
+import ./review { Review }
 import ./rides { Watts }
 import ./riding { random_ladder, random_plan, review_of, ride, ride_exactly, starts_of }
 import ./summaries { printed_marks, summary }
+import ./verdicts { Outcome }
 
 // ## Parting two efforts
 

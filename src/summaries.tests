@@ -1,8 +1,9 @@
 // Boils a review down to a short text that a test can compare.
 import ./fade
 import ./rest_clock
-import ./review { Outcome, Review }
+import ./review { Review }
 import ./riding { review_of, ride }
+import ./verdicts { Outcome }
 
 // Writes + for completed, < for shortened, - for skipped and ? for unknown.
 pub fn marks(found: Review) -> Text {

@@ -1,8 +1,9 @@
 // Decides which lines a report has: one for each interval, and one for whatever came between them.
 import ./alignment
-import ./review { Review, Tally }
+import ./review { Review }
 import ./rides { Watts }
 import ./stretches { Span }
+import ./verdicts { Tally }
 
 // A rider takes a moment to change gear, so less than this between intervals isn't worth a line.
 const min_extra_seconds = 10
