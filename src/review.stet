@@ -18,7 +18,7 @@ import ./stops_as_rests
 import ./stretches { Level, Span }
 import ./targets { Target }
 import ./turns
-import ./verdicts { Aligned, Finding }
+import ./verdicts { Aligned, Excuse, Finding }
 import ./workouts { Workout }
 
 // There's a finding for each interval, and a level for each second.
@@ -191,7 +191,7 @@ pub fn review_against(plan: [Target], setting: Setting, recording: Recording) ->
   }
 
   review_aligned(
-    Aligned { plan, spans, levels, has_ended: true, room: :too_little },
+    Aligned { plan, spans, levels, has_ended: true, excuse: :no_excuse },
     setting,
     recording,
   )
@@ -204,7 +204,7 @@ fn Review.allow_for_giving_up(take self, plan: [Target]) -> Review {
   aligned = @findings.map(finding => finding.span)
   spans = giving_up.realign(plan, @recording.readings, @levels, aligned) else return self
   review_aligned(
-    Aligned { plan, spans, levels: @levels, has_ended: true, room: :too_little },
+    Aligned { plan, spans, levels: @levels, has_ended: true, excuse: :no_excuse },
     @setting,
     @recording,
   )
@@ -223,19 +223,25 @@ fn review_by_levels(plan: [Target], setting: Setting, recording: Recording) -> R
     (so_far, begun is not none or starts is not none)
   }
 
-  room: Room = if has_kept_to_plan {
-    :in_full
+  excuse: Excuse = if has_kept_to_plan {
+    :may_be_as_planned
   } else if recording.readings.has(none) {
-    room_for_plan.room(plan, recording.readings, levels, spans, recording.has_ended)
+    excuse_for(room_for_plan.room(plan, recording.readings, levels, spans, recording.has_ended))
   } else {
-    :too_little
+    :no_excuse
   }
 
   review_aligned(
-    Aligned { plan, spans, levels, has_ended: recording.has_ended, room },
+    Aligned { plan, spans, levels, has_ended: recording.has_ended, excuse },
     setting,
     recording,
   )
+}
+
+table excuse_for(room: Room) -> Excuse {
+  :too_little  => :no_excuse
+  :to_complete => :room_to_complete
+  :in_full     => :may_be_as_planned
 }
 
 // Aligns an ended ride. A stop only stands in for a rest if nothing is lost, or if a few readings
@@ -322,12 +328,12 @@ fn review_aligned(aligned: Aligned, setting: Setting, recording: Recording) -> R
   proved require stretches.are_true_to(aligned.levels, recording.readings)
   proved require aligned.has_ended == recording.has_ended
   proved require if aligned.has_ended and not recording.readings.has(none) {
-    aligned.room is :too_little
+    aligned.excuse is :no_excuse
   }
 
   claim result.findings.map(finding => finding.span) == aligned.spans
   claim if aligned.has_ended
-      and aligned.room is not :in_full
+      and aligned.excuse is not :may_be_as_planned
       and loses_only_warm_up(result.findings, aligned.levels) {
     reports_short_efforts(result.findings, aligned.levels)
   }

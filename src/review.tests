@@ -1,6 +1,7 @@
 import random
 import ./fade
 import ./plans { three, workout_of }
+import ./rides { Watts }
 import ./riding {
   any_plan, jumbled_plan, pause_some, review_of, ride, ride_at_leisure, ride_exactly, roughen,
   starts_of, today,
@@ -51,11 +52,8 @@ test "there's no review without a fitness setting from that day or earlier" {
   expect review(workouts.parse(["easy:5m@50"]), later, today, recording) fails Rejection.no_fitness
 }
 
-test "any ride can be reviewed against any workout" (
-  workout: Workout,
-  parts: List<(u8, rides.Watts?)>,
-) {
-  var readings = List<rides.Watts?>()
+test "any ride can be reviewed against any workout" (workout: Workout, parts: List<(u8, Watts?)>) {
+  var readings = List<Watts?>()
   for (seconds, reading) in parts.first_items(units.max_ride_seconds / 255) {
     readings.grow_by(seconds, reading)
   }
@@ -179,10 +177,10 @@ test "every effort that's ridden in full is completed, however long or short the
 
   // Each rest is still long enough to part two efforts, and the cool-down may be left out.
   plan = words.join(" ")
-  var parts = List<List<rides.Watts?>>()
+  var parts = List<List<Watts?>>()
   for interval in workout_of(plan).intervals {
     seconds = if interval.kind is :hard { interval.seconds } else { 30 + rng.below(900) }
-    parts.push(List<rides.Watts?>.filled(seconds, 2 * interval.percent))
+    parts.push(List<Watts?>.filled(seconds, 2 * interval.percent))
   }
 
   if rng.below(2) == 0 { _ = parts.pop() }

@@ -2,7 +2,6 @@
 // favor, and an interval is only held against them if lost readings couldn't change that.
 import ./gaps
 import ./review_spec { is_earned, is_fair, is_plainly_short, loses_at_most }
-import ./room_for_plan { Room }
 import ./stretches { Level, Span }
 import ./targets { Target }
 
@@ -13,13 +12,20 @@ pub data Tally { ridden: Size = 0, off_target: Size = 0, paused: Size = 0, unkno
 
 pub data Finding { target: Target, span: Span?, tally: Tally, outcome: Outcome }
 
+// Why the ride as a whole may be let off an interval that seems short or missing. An ended ride
+// with nothing lost has no excuse, since its spans show all that was ridden.
+pub type Excuse =
+  | no_excuse
+  | room_to_complete   // With the lost readings, each interval could have been completed.
+  | may_be_as_planned  // With any lost readings, it could be the whole plan, or all of it so far.
+
 // A ride that has been aligned with its plan, which has a span for each interval.
 pub data Aligned {
   plan: [Target],
   spans: [Span?],
   levels: [Level],
   has_ended: Bool,
-  room: Room,  // Only lost readings, or keeping to the plan while under way, give a ride any.
+  excuse: Excuse,
 }
 
 spec fn Aligned.loses_only_warm_up(self) -> Bool {
@@ -50,12 +56,12 @@ pub fn Aligned.assess(self, at: Size) -> Finding {
   }
 
   claim result.tally == @tally(at)
-  claim if @has_ended and @room is :too_little and not @levels.has(:unknown) {
+  claim if @has_ended and @excuse is :no_excuse and not @levels.has(:unknown) {
     result.outcome is not :unknown
   }
 
   claim if @has_ended
-      and @room is not :in_full
+      and @excuse is not :may_be_as_planned
       and is_plainly_short(result, @levels)
       and @loses_only_warm_up() {
     result.outcome is :shortened | :skipped
@@ -69,7 +75,7 @@ pub fn Aligned.assess(self, at: Size) -> Finding {
 
 // Says whether the alignment may have given the interval less than its due.
 fn Aligned.is_in_doubt(self, at: Size) -> Bool {
-  if @room is :in_full or @may_be_in_short_effort(at) { return true }
+  if @excuse is :may_be_as_planned or @may_be_in_short_effort(at) { return true }
   if gaps.may_have_lent_time(@plan, @levels, @spans, at) { return true }
 
   // Room to complete every interval is a weaker excuse, since the tenth that's let off each of
@@ -82,7 +88,7 @@ fn Aligned.is_in_doubt(self, at: Size) -> Bool {
 
   // If a gap hides the interval next to this one, nothing shows where this one really ended or
   // began.
-  @room is :to_complete or @is_hidden(at - 1) or @is_hidden(at + 1)
+  @excuse is :room_to_complete or @is_hidden(at - 1) or @is_hidden(at + 1)
 }
 
 // An effort that was seen is plain if no reading is lost between the efforts on either side, apart
