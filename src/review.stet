@@ -1,10 +1,11 @@
-// Reviews a ride against its plan, and claims what a rider and her coach can rely on. The claims'
-// terms are in review_spec.stet.
+// Reviews a ride against its plan, and claims what a rider and her coach can rely on. matching.stet
+// finds where each interval was ridden, verdicts.stet says what became of it, and review_spec.stet
+// defines the claims' terms.
 import time { Date }
 import ./alignment
 import ./fitness { Setting }
 import ./gaps
-import ./giving_up
+import ./matching
 import ./rejection { Rejection }
 import ./review_spec {
   awaits_later_intervals, awaits_the_rest, is_earned, is_fair, is_in_no_short_effort,
@@ -13,12 +14,10 @@ import ./review_spec {
 import ./ridden_in_full
 import ./ridden_so_far
 import ./rides { Recording }
-import ./room_for_plan { Room }
-import ./stops_as_rests
-import ./stretches { Level, Span }
+import ./room_for_plan
+import ./stretches { Level }
 import ./targets { Target }
-import ./turns
-import ./verdicts { Aligned, Excuse, Finding }
+import ./verdicts { Aligned, Finding }
 import ./workouts { Workout }
 
 // There's a finding for each interval, and a level for each second.
@@ -175,152 +174,7 @@ pub fn review_against(plan: [Target], setting: Setting, recording: Recording) ->
     reports_short_efforts(result.findings, result.levels)
   }
 
-  found = review_by_levels(plan, setting, recording)
-  if not recording.has_ended or recording.readings.has(none) { return found }
-
-  // Nobody is blamed whose readings show the whole plan, whatever the levels made of them.
-  spans = ridden_in_full.find(plan, recording.readings) else return found.allow_for_giving_up(plan)
-  if found.findings.all(finding => finding.outcome is :completed) { return found }
-  levels = recording.readings.map(reading => stretches.as_read(reading))
-  prove every at, place in spans {
-    place is some(span)
-      and levels[span.from..span.to].count(level => plan[at].fit(level) is :on_target)
-        == recording.readings[span.from..span.to].count(
-          reading => ridden_in_full.counts_for(plan[at], reading)
-        )
-  }
-
-  review_aligned(
-    Aligned { plan, spans, levels, has_ended: true, excuse: :no_excuse },
-    setting,
-    recording,
-  )
-}
-
-// Gives each effort its own number, if the rider kept near the plan for as long as she rode.
-fn Review.allow_for_giving_up(take self, plan: [Target]) -> Review {
-  proved require @recording.has_ended
-
-  aligned = @findings.map(finding => finding.span)
-  spans = giving_up.realign(plan, @recording.readings, @levels, aligned) else return self
-  review_aligned(
-    Aligned { plan, spans, levels: @levels, has_ended: true, excuse: :no_excuse },
-    @setting,
-    @recording,
-  )
-}
-
-fn review_by_levels(plan: [Target], setting: Setting, recording: Recording) -> Review {
-  levels = stretches.levels_of(recording.readings, targets.steps(plan))
-
-  (spans, has_kept_to_plan) = if recording.has_ended {
-    (align_to_end(plan, levels), false)
-  } else {
-    // The wider bands say how far the efforts can have got, even if the easy riding is loose.
-    begun = ridden_so_far.starts(plan, targets.told_apart(plan), recording.readings, levels)?.size
-    starts = ridden_so_far.starts(plan, targets.at_own_power(plan), recording.readings, levels)
-    so_far = align_so_far(plan, begun else plan.size, starts, levels)
-    (so_far, begun is not none or starts is not none)
-  }
-
-  excuse: Excuse = if has_kept_to_plan {
-    :may_be_as_planned
-  } else if recording.readings.has(none) {
-    excuse_for(room_for_plan.room(plan, recording.readings, levels, spans, recording.has_ended))
-  } else {
-    :no_excuse
-  }
-
-  review_aligned(
-    Aligned { plan, spans, levels, has_ended: recording.has_ended, excuse },
-    setting,
-    recording,
-  )
-}
-
-table excuse_for(room: Room) -> Excuse {
-  :too_little  => :no_excuse
-  :to_complete => :room_to_complete
-  :in_full     => :may_be_as_planned
-}
-
-// Aligns an ended ride. A stop only stands in for a rest if nothing is lost, or if a few readings
-// lost in the warm-up would otherwise hide an effort that was cut short.
-fn align_to_end(plan: [Target], levels: [Level]) -> List<Span?> {
-  claim result.size == plan.size and alignment.in_order(result)
-
-  placed = gaps.place_missing(plan, levels, alignment.align_ended(plan, levels), has_ended: true)
-  aligned = turns.share_out(plan, levels, placed)
-  last_lost = levels.find_last_where(level => level is :unknown)
-    else return stops_as_rests.realign(plan, levels, aligned)
-
-  lost = stretches.lost_in(levels)
-  loses_few_in_warm_up = alignment.effort_spans(plan, aligned)
-      .all(found => found is not some(span) or last_lost < span.from)
-    and plan.all(target => target.interval.kind is :easy or lost < target.seconds_to_complete())
-  if not loses_few_in_warm_up { return aligned }
-
-  realigned = stops_as_rests.realign(plan, levels, aligned)
-  shows_more =
-    alignment.cut_short(plan, levels, realigned) > alignment.cut_short(plan, levels, aligned)
-  if shows_more { realigned } else { aligned }
-}
-
-// Aligns an open ride, up to the first effort that isn't among the first `begun` intervals. If each
-// interval so far was ridden at its own power, `starts` says when.
-fn align_so_far(plan: [Target], begun: Size, starts: List<Size>?, levels: [Level]) -> List<Span?> {
-  claim result.size == plan.size and alignment.in_order(result)
-  claim every effort in begun..plan.size {
-    if plan[effort].interval.kind is :hard {
-      every later in effort..plan.size { result[later] is none }
-    }
-  }
-
-  claim if starts is some(seconds) {
-    every later in seconds.size..plan.size {
-      result[later] is none or plan[later].interval.percent == 0
-    }
-  }
-
-  claim every at in 0..plan.size {
-    if plan[at].interval.kind is :hard and every later in at..plan.size {
-      plan[later].interval.kind is :easy or result[later] is none
-    } {
-      every later in at..plan.size { result[later] is none }
-    }
-  }
-
-  reached = plan[..next_effort(plan, begun)]
-
-  // The ride goes on unheard, so an interval that has only just begun can still be matched.
-  extended = levels + List<Level>.filled(targets.always_an_attempt, :unknown)
-  seen = alignment.align_open(reached, extended)
-  placed = gaps.place_missing(reached, extended, seen, has_ended: false)
-  var spans = turns.share_out(reached, extended, placed)
-  if starts is some(seconds) {
-    spans = turns.keep_to(reached, levels, seconds.first_items(reached.size), spans)
-  }
-
-  // The search's points already favor ending before the first unseen effort. This makes it certain.
-  var seen_up_to = 0
-  for at, span in spans {
-    invariant seen_up_to == 0
-      or (0 < seen_up_to <= at
-        and plan[seen_up_to - 1].interval.kind is :hard
-        and spans[seen_up_to - 1] is not none)
-
-    if plan[at].interval.kind is :hard and span is not none { seen_up_to = at + 1 }
-  }
-
-  spans.truncate(next_effort(plan, seen_up_to))
-  spans.grow_to(plan.size, none)
-  spans
-}
-
-// Returns the position of the first hard interval at or after `from`, or else the plan's size.
-fn next_effort(plan: [Target], from: Size) -> Size {
-  offset = plan[from..].find_where(target => target.interval.kind is :hard) else return plan.size
-  from + offset
+  review_aligned(matching.align(plan, recording), setting, recording)
 }
 
 fn review_aligned(aligned: Aligned, setting: Setting, recording: Recording) -> Review {

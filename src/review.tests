@@ -6,6 +6,7 @@ import ./riding {
   any_plan, jumbled_plan, pause_some, review_of, ride, ride_at_leisure, ride_exactly, roughen,
   starts_of, today,
 }
+import ./stretches { Span }
 import ./summaries { marks, outcomes, summary }
 import ./units
 import ./verdicts { Tally }

@@ -22,8 +22,8 @@ pub type Excuse =
 // A ride that has been aligned with its plan, which has a span for each interval.
 pub data Aligned {
   plan: [Target],
-  spans: [Span?],
-  levels: [Level],
+  spans: List<Span?>,
+  levels: List<Level>,
   has_ended: Bool,
   excuse: Excuse,
 }
