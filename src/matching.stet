@@ -26,18 +26,6 @@ import ./targets { Target }
 import ./turns
 import ./verdicts { Aligned, Excuse }
 
-// Each interval has a span, with enough of its seconds on target.
-spec fn has_enough_of_each(plan: [Target], levels: [Level], spans: [Span?]) -> Bool {
-  spans.size == plan.size and every at, found in spans {
-    found is some(span)
-      and span.to <= levels.size
-      and is_enough(
-        plan[at],
-        levels[span.from..span.to].count(level => plan[at].fit(level) is :on_target),
-      )
-  }
-}
-
 pub fn align(plan: [Target], recording: Recording) -> Aligned {
   Recording { readings, has_ended } = recording
   levels = stretches.levels_of(readings, targets.steps(plan))
@@ -52,7 +40,20 @@ pub fn align(plan: [Target], recording: Recording) -> Aligned {
 
 // ## An ended ride with nothing lost
 
+// Each interval has a span, with enough of its seconds on target.
+spec fn has_enough_of_each(plan: [Target], levels: [Level], spans: [Span?]) -> Bool {
+  spans.size == plan.size and every at, found in spans {
+    found is some(span)
+      and span.to <= levels.size
+      and is_enough(
+        plan[at],
+        levels[span.from..span.to].count(level => plan[at].fit(level) is :on_target),
+      )
+  }
+}
+
 fn align_all_heard(plan: [Target], readings: [Watts?], take levels: List<Level>) -> Aligned {
+  claim result.spans.size == plan.size and alignment.in_order(result.spans)
   claim if not readings.has(none)
       and ridden_in_full.is_in(targets.told_apart(plan), plan.size, readings, readings.size) {
     has_enough_of_each(plan, result.levels, result.spans)
@@ -100,6 +101,8 @@ fn at_face_value(plan: [Target], readings: [Watts?], take spans: List<Span?>) ->
 // ## An ended ride with gaps
 
 fn align_with_gaps(plan: [Target], readings: [Watts?], take levels: List<Level>) -> Aligned {
+  claim result.spans.size == plan.size and alignment.in_order(result.spans)
+
   var spans = alignment.align_ended(plan, levels)
   spans = gaps.place_missing(plan, levels, spans, has_ended: true)
   spans = turns.share_out(plan, levels, spans)
