@@ -1,23 +1,27 @@
 # Workout Plan Matcher
-A server that collects power readings from exercise bikes over UDP, divides each ride into stretches of steady effort, and aligns them with the coach's plan. The coach reads which intervals were completed, shortened or skipped, and where the rider began to fade.
+This server tells a cycling coach how closely each client followed a planned workout, though nobody presses a lap button. The coach writes workouts as hard and easy intervals, and assigns them to riders. Each rider's exercise bike sends a power reading for every second. The server matches those readings with the plan, and reports which intervals were completed, shortened or skipped, and where the rider began to fade.
 
 ## Try it
-Build it with `stet build`, and start it:
+Build the server and start it. It keeps its data in the folder `data`, which has to be new for this example.
 
+    stet build
     COACH_TOKENS=coach:try-me-0123456789 tmp/main --coach 127.0.0.1:7000 --bikes 127.0.0.1:7001 --data data
 
-Then play both the coach and the bike, in bash:
+In a second terminal, paste this into bash. It plays both the coach and the bike, and needs `openssl`.
 
 ```bash
 exec 3<>/dev/tcp/127.0.0.1/7000
 coach() { echo "$*" >&3; read -r ok n <&3; [ "$ok" = OK ] || { echo "$ok $n"; return; }
           for ((; n > 0; n--)); do read -r line <&3; echo "$line"; done; }
+
+# The coach plans four hard minutes for Ann, whose fitness setting is 200 W.
 coach AUTH try-me-0123456789
 coach WORKOUT hills easy:2m@55 $(for i in 1 2 3 4; do echo hard:1m@120 easy:1m@50; done)
 key=$(coach RIDER ann)
 coach FITNESS ann 2027-01-01 200
 coach ASSIGN ann 2027-01-07 hills
 
+# Ann's bike signs its readings with her key, and sends them.
 bike() { body="ann 2027-01-07T18:00:00 $*"
          mac=$(printf %s "$body" | openssl dgst -sha256 -hmac "$key" -r)
          printf %s "${mac%% *} $body" >/dev/udp/127.0.0.1/7001; }
@@ -27,6 +31,9 @@ ride 300 60 100; ride 360 60 238; ride 420 60 100; ride 480 45 0
 ride 525 40 205; ride 565 60 100; bike END 625
 sleep 1; coach REPORT ann 2027-01-07T18:00:00
 ```
+
+It prints the report of her ride:
+
 ```text
 workout hills fitness=200W ride=10:25 ended
 1 easy completed plan=2:00@110W at=0:00-2:00 ridden=2:00@110W
@@ -46,59 +53,22 @@ fade began interval=8 at=8:45
 For real use, make the token from 16 random bytes. Neither protocol is encrypted, so keep the coach's port on this machine or behind a tunnel.
 
 ## Reading a report
-| An interval is | When |
+A report has a numbered line for each planned interval, with one of four verdicts.
+
+| Verdict | Meaning |
 |-|-|
 | `completed` | It was ridden for nine tenths of its time, or for all but three seconds |
 | `shortened` | It was ridden for less than that |
 | `skipped` | It wasn't attempted |
-| `unknown` | Lost readings could change the answer, or the bike hasn't ended the ride and it may be still to come |
+| `unknown` | Lost readings could change the answer, or it may be still to come because the ride is *open*, which means that the bike hasn't ended it |
 
-`ridden` is the time that counted, and its average power. Interruptions are given as `off-target`, `paused` and `unknown`. Time between intervals gets a line of its own, which is `pause`, `unknown`, or `extra` for riding or a mixture.
+`plan` is the planned time and target, and `at` is where the interval was found in the ride. `ridden` is the time that counted, with its average power. Any interruptions follow as `off-target`, `paused` and `unknown`. A rest between two hard intervals also counts if the rider stood still for it, and its line then ends with `rested`.
 
-A *rest between efforts* is an easy interval, other than an under, with a hard interval or an under directly before it and a hard one directly after it. If its riding doesn't complete it, and both those efforts have an `at`, it goes by the clock, whether the ride is open or ended:
+Time between intervals gets a line of its own. That's `pause` if the rider wasn't pedaling, `unknown` if the readings were lost, and `extra` for riding or a mixture.
 
-```text
-3 easy completed plan=2:00@100W rested=2:00
-pause at=8:00-10:00
-```
+The last line gives the *fade*, which is the point from which no hard interval was held again. A hard interval isn't held if it's skipped or shortened, or if it ends under 95% of the rider's best one so far (or of its target, if that's less). The line is `fade none` or `fade began …`. If the readings leave it in doubt, it's `fade possible …` or `fade unknown`.
 
-`rested` is the time between those two efforts, less any riding that's too hard to count for the rest, and less any lost readings. The rest is `completed` if that's long enough by the table above. Otherwise `skipped` becomes `shortened` if it's long enough for an attempt. If the lost readings could change that answer, the rest is `unknown`. The line ends with `rested` if that's more than `ridden`, even where it's longer than planned. Its other fields stay as they are, and so do the `pause` and `extra` lines.
-
-Warm-ups, cool-downs, unders and other easy intervals that come two in a row never get `rested`. In an open ride, a stop followed by more of the same power can be one effort running over. The next effort then has no `at`, so a rest that was spent wholly stopped may stay `unknown` until the ride ends.
-
-A *stop* is time in which the rider doesn't pedal, or pedals too gently to count for the rest that's planned next. In an ended ride with nothing lost:
-
-- **A stop after an attempt at an effort parts it from the next, as the rest would.** It has to be long enough to complete that rest, and at most twice the rest's time. Each later spell of effort must still have a planned effort that it doesn't overrun, unless the rider attempted every effort with just its planned rest. The limit is that a pause of that length may split an effort, for a rider who also missed one.
-- **After a completed effort, a stop shows a skipped effort just when pedaling that long at the rest's target would.** The rests beside a skipped effort don't go by the clock. The limits are those of pedaling. A long rest can pass for a skipped effort if the rider then gives up early, and a long cool-down can make the skipped one seem to be the last. A stop in the warm-up, or after a short effort, shows no skip by its length.
-
-So a rider who attempts every effort, with just its planned rest, gets the same efforts and fade whether she pedals or stops. That can still fail, rarely, where efforts of a few seconds are cut short in a block or beside two easy intervals in a row. These rules also apply if a few readings lost in the warm-up would otherwise hide a short effort.
-
-**A rider who gives up keeps her efforts' numbers.** Suppose that an ended ride with nothing lost has the plan's first intervals in turn, and then only easy riding or nothing.
-
-- Each lasted its planned time, give or take a tenth or three seconds. The warm-up may run long, by less than the first effort's time.
-- Each effort's power counts for it, and averages within 10% of its target. Each easy interval's counts for it, or is no more than 10% over its target.
-
-Then those efforts are `completed`, and the later ones are `skipped`. The limit is that a rider who jumps over one of several close steps may be taken to have missed the last. A rider who gives up partway through an effort isn't covered, and noise can hide where a ramp's steps meet. Then an effort may still go to the target that it's nearest.
-
-When a hard interval is missing, and a run of lost readings is long enough to complete it with the efforts that were seen still in the plan's order, it's taken to be in that gap, however far that is from its planned time. It's `unknown`, and like efforts after the gap take the later numbers. Readings can't settle what happened in a gap, so a rider who really skipped an effort gets the benefit of the doubt.
-
-Lost readings elsewhere don't hide a short effort. If the ride has no room for every interval at its whole planned time, even counting them, an effort that was seen to be cut short is `shortened` and counts toward a fade. That needs every reading between the efforts seen on either side of it, or up to the ride's end after the last. Before the first, readings may be lost so long as they couldn't make up its time.
-
-**Of two efforts back to back, the first isn't blamed for a gap in the second,** if its whole time was heard at a power that counts for it, and lost readings could then complete the second. It's `completed` or `unknown`. That also reaches back to earlier efforts in the block that were heard in full, where no change of power shows that they ended early. The limit is that a rider who really cut the first short, and went straight on to the second, gets the benefit of the doubt.
-
-If an open ride can be read as every interval so far, in order, each in full and at its own power, it's read that way, however long any of them ran on. Where there's a choice, it's read as the fewest intervals. So of two in a row at one power, the second is `unknown` until the rider moves on from both. There are two limits. A rider who really skipped a ladder's short step gets the benefit of the doubt until the ride ends. For anyone else who has left the plan, the numbers stay a best guess until then.
-
-Until a ride ends, readings can't tell a skipped effort from a long rest. So a missing hard interval is taken to be still to come, if the efforts that were seen can take earlier numbers. It's `unknown`, and so is every interval after it, and none of them is matched with any riding. An effort that was cut short is still `shortened`, and an interval that was passed over for an unlike effort is still `skipped`. But a real skip among like efforts only shows once the ride has ended.
-
-The few seconds that a pause cuts off from an interval may be dropped. In an ended ride with nothing lost, that can make the interval `shortened`, as when an easy minute is ridden for 7 seconds and then, after a long pause, for 53. A rest that goes by the clock gets those seconds back. Under way, a rider who has kept to the plan isn't blamed for it. Among back-to-back efforts, the seconds may go to the next one, which can look like a fade. Neither the false verdict nor the false fade happens if the readings show every interval in full and at its target.
-
-Where one spell of riding could be either of two intervals in a row, the earlier one gets its time first. So a rider who gives up has cut the later one short, and the rest after the last effort comes before the cool-down.
-
-An `easy` interval that directly follows an effort, with a target at most 15 percentage points below that effort's, is an *under*. Every interval gets the verdict that it would get if the unders were planned `hard`. An under still prints as `easy`, and neither starts nor ends a fade. The limit is that an over that's ridden at the under's power may be `completed`, with its low average shown.
-
-Noise rarely brings a false verdict. It can if an `easy` interval that isn't an under is close to the effort after it, unless the bike holds the power steady. Noise can also show a false fade after sprints of a few seconds.
-
-The last line is `fade none`, `fade began …`, or if lost readings leave it in doubt, `fade possible …` or `fade unknown`. A fade is the point from which no hard interval was held again. NOTES.md has the thresholds. **An effort is measured against the rider's best one so far,** itself included, and never against a later one. The limit is that a first effort that's evenly weak is always held, if it's completed.
+So in the example, Ann completed two hard minutes, and another was never heard. She then paused, and cut the last one short, which is where she faded.
 
 ## Reading a log
 `LOG rider first last` has a line for each ride that began on those days, and for each planned day with no ride, oldest first. A total always follows.
@@ -115,14 +85,16 @@ A ride's line goes by its report. It says `no_plan`, or `no_fitness` and the wor
 
 | In a ride's line | Means |
 |-|-|
-| `done`, `partial`, `unknown` | Every key interval is completed, or one is shortened or skipped, or neither |
+| `done` | Every key interval is completed |
+| `partial` | A key interval is shortened or skipped |
+| `unknown` | None is shortened or skipped, but one is unknown |
 | `completed` | How many of the key intervals are completed |
 | `power` | Their printed averages as a share of their targets, each weighted by its `ridden` time. It's left out if that would divide by 0 |
 | `fade` | The word after `fade` in the report |
 | `work` | The sum of the ride's readings, rounded down to whole kilojoules |
 | `lost` | The time of the lost readings within `ride`, if there are any |
 
-In the total, each planned day counts once. It's `no_ride` if it has no ride, even if it's still to come, `done` if any of its rides is, `partial` if its only ride is, and otherwise `unknown`. The limit is that rides are never joined. So a workout that's split between two rides, as when a bike restarts, is `unknown`. `faded` counts the rides with `fade=began`, and `power` is over the key intervals of all the rides together.
+In the total, each planned day counts once. It's `no_ride` if it has no ride, even if it's still to come, `done` if any of its rides is, `partial` if its only ride is, and otherwise `unknown`. `faded` counts the rides with `fade=began`, and `power` is over the key intervals of all the rides together.
 
 `SQUAD first last` gives each rider's total, with their name in place of `total`.
 
@@ -155,88 +127,127 @@ A datagram is text, of up to 1,400 bytes:
 - `MAC` is the HMAC-SHA-256, in hex, of everything after the first space. Its key is the 32 characters that `RIDER` returned.
 - The reply is `MAC OK` once the datagram is on disk, or `MAC ERR word`. A wrong MAC gets no reply. After silence or `ERR down`, send it again. Order, repeats and delays don't matter.
 
-## Limits
-A name is up to 32 lower-case letters, digits and hyphens. A ride lasts up to 8 hours, with readings up to 4,000 W. A workout has up to 200 intervals, each of at least 5 seconds and up to 500%. A fitness setting is 20 to 1,000 W. There's room for 10,000 workouts, 10,000 riders, and 20,000 rides for each since their latest `RIDER` or `REKEY`. After that a new ride gets `ERR full`, until `REKEY`. Adding to a saved ride never counts, and no ride is removed. The largest report takes about 0.2 s and 40 MB, or 0.4 s if the ride is open or an effort is missing. With both a gap and a fade, or with stops and a short or missing effort, it takes up to about a second. With all of those, it takes up to two.
+## Sizes and speed
+A name is up to 32 lower-case letters, digits and hyphens. A ride lasts up to 8 hours, with readings up to 4,000 W. A workout has up to 200 intervals, each of at least 5 seconds and up to 500%. A fitness setting is 20 to 1,000 W. There's room for 10,000 workouts, 10,000 riders, and 20,000 rides for each since their latest `RIDER` or `REKEY`. After that a new ride gets `ERR full`, until `REKEY`. Adding to a saved ride never counts, and no ride is removed.
+
+The largest report takes about 0.2 s and 40 MB, or 0.4 s if the ride is open or an effort is missing. With both a gap and a fade, or with stops and a short or missing effort, it takes up to about a second. With all of those, it takes up to two.
 
 A log covers up to 92 days. If a rider has more than 500 rides in them, `LOG` gets `ERR full`, and their line in `SQUAD` is `NAME full`. A log takes as long as its rides' reports together, and bikes are answered meanwhile. The largest, of 500 eight-hour rides with gaps and fades, takes about five minutes and 125 MB. slow/longest_log.py tries it.
 
-## What's proved
-An *effort* is a hard interval. That includes an under, except in what's said of the fade. Riding is *on target* if its power counts for its interval. It's *clearly on target* if it's also nearer to that target than to an unlike effort's.
+## The fine points of a report
+The rest of this page uses these words. NOTES.md has the exact thresholds, and says how ties are broken.
 
-These gaps are shared by the rules below:
-- **Which riding is matched with which interval is only tested,** except as said under "A rider who keeps to the plan". A wrong match can give a wrong verdict, fade or log without breaking any proof.
-- **Keeping to the plan means riding the easy intervals on target too.** So those proofs don't cover a rider who stops or barely pedals through a rest, even if the clock completes it. That a stop parts efforts, or shows a skipped one, as the rest would is only tested.
-- Riding at exactly the target is always on target. How far from it still counts, or counts clearly, is only tested. So is how hard a rest may be ridden.
-- Verdicts go by each second's reading, or by its smoothed power. That the smoothed power is the average of the readings is only tested, as is the effect of noise.
-- The wording of replies is only tested, except as said under "The report". So is the parsing of both protocols.
-- No proof rules out a panic, or says how long anything takes.
-- The tests' rides are made up, so the thresholds haven't met a real bike.
+- An *under* is an `easy` interval that directly follows a hard interval or another under, with a target at most 15 percentage points below that one's. Every interval gets the verdict that it would get if the unders were planned `hard`. An under still prints as `easy`, and neither starts nor ends a fade.
+- An *effort* is a hard interval or an under. In what's said of the fade, it's only a hard interval.
+- A *rest* is any other easy interval that has an effort directly before it and directly after it.
+- A *zero interval* is an easy interval with a target of 0%.
+- A *stop* is time in which the rider doesn't pedal, or pedals too gently to count for the rest that's planned next.
+- A *gap* is a run of lost readings.
+
+**A rest can go by the clock.** That happens if its riding doesn't complete it and both of its efforts have an `at`, whether the ride is open or ended. No other kind of interval does this.
+
+```text
+3 easy completed plan=2:00@100W rested=2:00
+pause at=8:00-10:00
+```
+
+`rested` is the time between the two efforts, less any lost readings and any riding that's too hard for the rest. It's shown if it's more than `ridden`, even where it's longer than planned. The rest is `completed` if that time is enough. Otherwise `skipped` becomes `shortened` if it's enough for an attempt. If the lost readings could change that answer, the rest is `unknown`.
+
+**A stop can stand in for a rest.** In an ended ride with nothing lost, a stop parts two efforts if it's long enough to complete their rest, and at most twice the rest's time, so long as the later riding still fits the plan. After a completed effort, a longer stop shows a skipped effort just when pedaling for that long would. So a rider who attempts every effort, with just its planned rest, gets the same efforts and fade whether she pedals or stops.
+
+**A rider who gives up keeps her efforts' numbers.** Suppose that she keeps within about 10% of the plan's times and targets, and then only rides easily or gets off. If the ride has ended with nothing lost, the efforts that she rode are `completed`, and the later ones are `skipped`.
+
+**Lost readings get the benefit of the doubt.** If a gap is long enough to complete a missing effort, with the others still in order, that effort is taken to be in the gap, however far that is from its planned time. It's `unknown`, and like efforts after the gap take the later numbers. But readings that are lost elsewhere don't hide an effort that was seen to be cut short.
+
+**An open ride is read as the plan so far, if it can be,** however long any interval ran on. Readings can't yet tell a skipped effort from a long rest. So a missing effort is taken to be still to come, if the efforts that were seen can take earlier numbers. It's `unknown` and has no `at`, and the same goes for every interval after it. An effort that was cut short is still `shortened`, and an interval that was passed over for an unlike effort is still `skipped`.
+
+## Known limits of the matching
+In these cases a report or a log can mislead. src/known_limits.tests has worked examples of several.
+
+**Targets and power**
+- In a tempo workout, a rest or a cool-down can be an under, as 60% is after 75%. Riding it a little too gently then makes it `skipped`. Plan it at least 16 points below the effort.
+- A hard interval that's ridden at its under's power may be `completed`, with its low average shown.
+- A first effort that's evenly weak is always held if it's completed, since there's no earlier one to measure it against.
+- A zero interval is `skipped` if the rider spins through it at over 30% of her fitness setting.
+
+**Skipping an effort, or giving up**
+- A brief first effort that's left out can pass for a long warm-up, if it and its rest fit in a tenth of the warm-up's time. The last effort is then called `skipped`, with a fade.
+- A long rest or stop can pass for a skipped effort if the rider then gives up early. A long cool-down can make a skipped effort seem to be the last one.
+- A stop in the warm-up, or after a short effort, shows no skip by its length.
+- A rider who jumps over one of several close steps may be taken to have missed the last.
+- If a rider gives up partway through an effort, each effort may go to the target that it's nearest. So a ramp that's ridden 4% over, and left in the middle of a step, can have its first step `skipped`.
+- If a ride ends a few seconds into a long effort, those seconds may be taken for a later sprint that they'd complete.
+
+**Pauses**
+- The few seconds that a pause cuts off from an interval may be dropped, as when an easy minute is ridden for 7 seconds and, much later, for 53. In an ended ride with nothing lost, that can make it `shortened`, unless it goes by the clock. Among back-to-back efforts, it can look like a fade. Neither happens if the readings show every interval in full and at its target.
+- A pause of about a rest's length may split an effort in two, for a rider who also missed one.
+- Rarely, stopping for the rests gives a different answer from pedaling them. That's where efforts of a few seconds are cut short, in a block or beside two easy intervals in a row.
+
+**Lost and noisy readings**
+- An effort that was really skipped is `unknown` if a gap could hold it. One that was really cut short may go unblamed, if the next follows with no rest and has a gap.
+- If a rider really cut an effort short, a gap that's too short to complete an effort can, rarely, bring false blame for another interval or a false fade.
+- One false reading of thousands of watts can bring a false fade for a rider who is under target.
+- Noise can bring a false verdict if an easy interval, other than an under, is close in power to the effort after it. It can also hide where a ramp's steps meet, or show a false fade after sprints of a few seconds.
+
+**Open rides**
+- For a rider who has left the plan, the numbers are a best guess until the ride ends, and an effort with a long stop in it may be taken for two. A skip among like efforts, or of a ladder's short step, only shows once it has ended.
+- Efforts that are a little under target can pass for a long warm-up, if the warm-up has a step near their power. They're `unknown` until the ride ends.
+- A stop that's followed by more of the same power can be one effort running over. A ride that the bike never ends stays open, so stopping for every rest then hides all but the first of its like efforts.
+
+**Logs**
+- Rides are never joined. A workout that's split between two rides, as when a bike restarts, makes its day `unknown`.
+- A ride of just a moment has skipped every effort, so it adds to `faded`, even on a day that's `done`.
+
+## What's proved, and what's only tested
+`stet prove` checks the rules below for every possible input. `stet test --scripts` runs the tests, which try examples and rides that are drawn at random. `stet prove --list-claims` gives the exact claims, and some finer ones.
+
+**Which riding is matched with which interval is only tested,** except as said under "A rider who keeps to the plan". That includes the rules for stops, for giving up and for which gap holds a missing effort. A wrong match can give a wrong verdict, fade or log without breaking any proof.
+
+Riding is *on target* if its power counts for its interval. It's *clearly on target* if it's also nearer to that target than to an unlike effort's. Riding at exactly the target is proved to count. How far from it still counts, or counts clearly, is only tested, and so is how hard a rest may be ridden.
+
+Also only tested are the smoothing of the readings, the effect of noise, the parsing of both protocols, and most of the replies' wording. No proof rules out a panic, or says how long anything takes. The tests' rides are made up, so the thresholds haven't met a real bike.
 
 **Any ride**
 - Matched intervals are in the plan's order, and no second belongs to two of them.
-- `REPORT` uses the saved readings of the ride that was asked for, and that rider's plan for that day.
-- Each target is the planned share of the rider's latest fitness setting on or before the ride's day.
-- Hard intervals and unders are judged as hard, and no others are. That the verdicts are the same as if the unders were planned hard is only tested.
-- A second is unknown exactly when its reading is lost, and paused exactly when the bike read zero. The stretches cover the whole ride, and none mixes riding, pauses and lost readings.
-- An interval is completed exactly when enough of its matched riding is on target, and is only skipped if none is. Lost readings never count toward it. Rests that go by the clock have their own rules, below.
-- An ended ride with nothing lost leaves no interval unknown.
-- In an open ride, the effort after the last one that was matched is unknown and has no `at`. So is everything after it.
+- A report uses that ride's saved readings, and its rider's plan and fitness setting for that day.
+- Just the hard intervals and unders are judged as efforts. That an under gets the verdict of a hard interval is only tested.
+- Apart from rests that go by the clock, an interval is completed exactly when enough of its matched riding is on target, and is only skipped if none is.
+- A report has one line for each interval, in order. Every lost reading is shown as unknown, and as nothing else. The averages are only tested.
+- An ended ride with nothing lost leaves nothing in doubt in its verdicts, its fade or its line of a log.
+- In an open ride, the effort after the last matched one is unknown and has no `at`. So is everything after it.
 
-**A rider who keeps to the plan**
-
-That means riding each interval on target, in order, for its whole time or longer, with pauses anywhere. A lost reading is assumed to fit.
-- In an ended ride with nothing lost and every reading clearly on target, every interval is completed. Any other riding may come between the intervals. If even the cool-down is a second short, credit for the others is only tested.
-- If the whole plan was ridden and any reading is lost, no interval is called skipped or shortened.
-- In an open ride with every reading so far clearly on target, no interval is called skipped or shortened. The next effort and everything after it are unknown, and have no `at`.
-- The easy intervals before that effort that haven't begun are unknown too, apart from a planned stop. That needs each reading to be nearer to its own target than to an unlike neighbor's.
-- What a rider who gives up is credited with is only tested.
-- Extra rests between back-to-back efforts are only tested, unless the ride has ended with nothing lost.
-- For open rides, two things are only tested. One is that the intervals so far are completed where they were ridden. The other is an effort that both pauses and runs over, just before a planned stop.
+**A rider who keeps to the plan** rides every interval on target, in order, for its whole time or longer, with pauses anywhere. One who stops through a rest isn't covered here.
+- If she rode the whole plan and any reading is lost, no interval is called skipped or shortened.
+- If the ride has ended with nothing lost, and every reading is clearly on target, every interval is completed. If even the cool-down is a second short, credit for the others is only tested.
+- If the ride is open and every reading is clearly on target, no interval is called skipped or shortened, and she's given no effort that she hasn't begun. That leaves out an effort that both pauses and runs over, just before a zero interval. Credit for the intervals so far is only tested.
 
 **Lost readings**
-- An interval isn't called skipped or shortened if its missing time would fit in the readings lost between its matched neighbors. In an open ride, it's never called either before a later interval has been matched.
-- A missing interval isn't called skipped if it could be completed in the readings lost from an uncompleted effort that was seen just before or after it.
-- Of two efforts back to back, the first isn't called skipped or shortened if it was on target for its whole time from the start of its `at`, and lost readings could then complete the second before any later interval. If it has a break in it or no `at`, or the gap is further along the block, that's only tested.
-- Readings lost before the first matched effort don't hide a short effort, if they're too few to complete it. Nor do they hide a skipped one, if they're too few for an attempt. That's proved for an ended ride that loses no others, and has no room for the whole plan even counting them. For an open ride it's only tested.
-- Which gap a missing effort is put in, and how the others are then numbered, are only tested.
+- An interval isn't called skipped or shortened if its missing time would fit in the readings lost between its matched neighbors.
+- Nor is an effort that was on target for its whole time from the start of its `at`, if lost readings could then complete the effort that follows with no rest.
+- Readings lost before the first matched effort don't hide a short effort, if they're too few to complete it. That's proved for an ended ride that loses no others and has no room for the whole plan, and is otherwise only tested.
 
-**Rests between efforts**
-
-These only apply once the efforts on both sides have been matched.
+**Rests,** once the efforts on both sides have been matched
 - A rest is completed if its whole time lies between them, and every reading there arrived and isn't too hard for it.
-- By the clock, a rest's verdict and `rested` field follow from its rested time and lost readings, as "Reading a report" says.
-- The rested time has every second between the efforts that's stopped, or whose smoothed power is gentle enough. It has no lost reading, and no second of another interval. Of the other seconds, only those with a gentle reading can count, and which of them do is only tested.
-- The clock changes no other interval's verdict, no fade and no log. It never adds blame, or turns `shortened` into `skipped`.
-
-**The report**
-- Every interval has one line, in the plan's order. The lines' times are in order, and don't overlap.
-- Every lost reading is in some line, which shows it as unknown time and counts it as nothing else. A `pause` line is nothing but zeros, and an `unknown` line nothing but lost readings.
-- An interval's line is written from its verdict after going by the clock, and ends with any `rested` time.
-- The averages, and the line for an open ride's unheard end, are only tested.
+- Its verdict by the clock follows from its rested time and its lost readings. Which seconds are rested at the edges of hard riding is only tested.
+- The clock never adds blame, and changes no other verdict, no fade and no log.
 
 **The fade**
-- A rider who keeps to the plan, with every effort at 95% of its target or more and none called skipped or shortened, never gets `fade began`, whatever is lost. With nothing lost, they don't get `fade possible` either. In an open ride, the readings must be clearly on target.
-- It's never `fade began` if an effort from that point on is unknown, or `fade none` unless the last effort is called completed.
-- If the last effort is called skipped or shortened, it's `fade began` or `fade possible`.
-- An ended ride with nothing lost always gets `fade none` or `fade began`.
-- Which low power is a fade, where it begins, and that a later effort's power has no part in whether one was held, are only tested. So is the rule that lost readings don't cause a fade for a rider who was short or weak somewhere. Rule 8 in NOTES.md gives a rare case where they still do.
+- A rider who keeps to the plan, with every effort at 95% of its target or more and none called skipped or shortened, never gets `fade began`, whatever is lost. In an open ride, her readings must be clearly on target.
+- It's never `fade began` if an effort from that point on is unknown, or `fade none` unless the last effort is completed. If the last effort is skipped or shortened, it's `fade began` or `fade possible`.
+- Which low power is a fade, and where it begins, are only tested. So are the rules that a later effort's power has no part in it, and that lost readings don't cause a fade for a rider who was short or weak somewhere.
 
 **The log**
-- A log is worked out from its rider's own settings, plans and saved readings, as they all stood at one moment. A rider's line in `SQUAD` comes from their log alone. Neither command changes any data.
-- Each ride that was found is listed once, under its own day. It's reviewed as `REPORT` would review it, or is `no_plan` or `no_fitness` just when that can't be done. Finding the rides that began on those days is only tested.
-- A ride's result, `completed` counts and fade follow from that review, and its work and lost time from its readings. An ended ride with nothing lost is never `unknown`.
-- Every planned day counts exactly once, as "Reading a log" says. The total's rides, work and lost time add up those of all the rides.
-- `power` is rounded to the nearest whole percentage, with halves rounded up. The sums that go into it are only tested.
-- Also only tested are `faded`, the order of the lines, that `SQUAD` lists every rider, the limits of 92 days and 500 rides, and that bikes are answered meanwhile.
+- A log, or a line of `SQUAD`, comes from its rider's own data as it stood at one moment, and changes nothing.
+- Each ride that was found is listed once, and its result, counts and fade follow from the review that `REPORT` would make. Finding the rides is only tested.
+- Every planned day counts exactly once, and the total's rides, work and lost time add up. `faded`, the sums behind `power`, the order of the lines and the limits on a log's size are only tested.
 
 **Saved readings**
-- No change to the store alters or removes a reading, removes or shrinks a ride, changes an ended ride's length or reopens it, or saves a reading outside its ride. These are also checked at each write.
-- A signed, well-formed datagram is taken unless it passes a limit or contradicts what's saved. Its readings are then in its ride, and a ride reads back just as it's saved.
-- Right after `RIDER` or `REKEY`, no datagram is refused as `full`. That each key gets just 20,000 rides is only tested.
-- A bike is only told `OK` once the store has committed that change. That the store keeps it through a crash is the library's promise, which is only tested here.
+- No change to the store alters or removes a reading, removes or shrinks a ride, or changes an ended ride's length.
+- A signed, well-formed datagram is taken unless it passes a limit or contradicts what's saved. Right after `RIDER` or `REKEY`, none is refused as `full`.
+- A bike is only told `OK` once the store has committed its datagram. That the store keeps it through a crash is only tested.
 
 **Who may do what**
-- No command runs until the library has accepted a token on that connection, and nothing else on the coach's port can look at saved data.
-- No command adds to a ride or changes one. A datagram changes nothing but its own rider's rides, and only if its MAC matches that rider's current key.
-- A bike is only sent its own MAC and a fixed word. Whether its datagram is refused, and why, doesn't depend on another rider's readings, rides or key, unless the store itself fails. Whoever holds a rider's key can still test guesses at that rider's readings, by whether they get `ERR conflict`.
+- No command runs until a token has been accepted on that connection, and no command adds to a ride or changes one.
+- A datagram changes nothing but its own rider's rides, and only if its MAC matches that rider's current key.
+- A bike is only sent its own MAC and a fixed word, which doesn't depend on another rider's readings, rides or key unless the store fails. Whoever holds a rider's key can still test guesses at that rider's readings, by whether they get `ERR conflict`.
 - The proofs take the library's word for tokens, HMAC and the store, and say nothing of what a reply's timing gives away. That a wrong MAC gets no reply is only tested.
