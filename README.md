@@ -223,7 +223,7 @@ Also only tested are the smoothing of the readings, the effect of noise, the par
 
 **Lost readings**
 - An interval isn't called skipped or shortened if its missing time would fit in the readings lost between its matched neighbors.
-- Nor is an effort that was on target for its whole time from the start of its `at`, if lost readings could then complete the effort that follows with no rest.
+- Nor is an effort that was on target for its whole time from the start of its `at`, if lost readings could then complete an effort that follows it with no rest, before any later interval.
 - Readings lost before the first matched effort don't hide a short effort, if they're too few to complete it. That's proved for an ended ride that loses no others and has no room for the whole plan, and is otherwise only tested.
 
 **Rests,** once the efforts on both sides have been matched
